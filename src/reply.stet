@@ -1,0 +1,20 @@
+// What the console says to a command: indented lines of detail, and then one line that isn't
+// indented, which begins with OK, ASK or ERR.
+
+// The word after ERR, which is for scripts.
+pub type Code =
+  | usage    // There's no such command, or its arguments are wrong.
+  | exists   // A character already has that name.
+  | full     // A quota or the server's memory is used up.
+  | down     // The change couldn't be saved.
+  | unknown  // The change may or may not have been saved.
+
+pub data Refusal { code: Code, message: Text }
+
+pub fn Refusal.new(code: Code, message: Str) -> Refusal { Refusal { code, message } }
+
+pub fn Refusal.reply(self) -> Text { "ERR {@code.name}: {@message}\n" }
+
+pub fn ok(summary: Str, details: [Text] = []) -> Text { "{indented(details)}OK {summary}\n" }
+
+fn indented(lines: [Text]) -> Text { lines.map(line => "  {line}\n").join("") }
