@@ -4,8 +4,18 @@ import server/scenarios { power_loss, start, write_bytes }
 
 with scenarios
 
+const tokens = "TOKENS=mina:token-of-tester-mina,joon:token-of-tester-joon"
+
+// Starts the server, with two testers signed in on connections that have their names.
 fn with_server(scenario: fn()) {
-  scenarios.run(main, settings: ["--listen", "127.0.0.1:8090"], scenario)
+  scenarios.run(main, settings: ["--listen", "127.0.0.1:8090", tokens], () => {
+    for tester in ["mina", "joon"] { sign_in(tester, tester) }
+    scenario()
+  })
+}
+
+fn sign_in(connection: Str, tester: Str) {
+  expect send(connection, "LOGIN token-of-tester-{tester}") == "OK hello, {tester}"
 }
 
 // Sends a line on the named connection, which stays open, and returns the reply.
@@ -15,9 +25,10 @@ fn send(connection: Str, line: Str) -> Text {
 
 test "a character survives a power failure" {
   with_server(() => {
-    expect send("before", "CREATE 홍길동") == "OK created 홍길동"
+    expect send("mina", "CREATE 홍길동") == "OK created 홍길동"
     power_loss()
     start([])
+    sign_in("after", "mina")
     expect send("after", "characters") == "  홍길동\nOK 1 character"
   })
 }
@@ -33,5 +44,26 @@ test "when two testers create the same character at once, one is refused" {
   with_server(() => {
     replies = simulate(only: [], () => tasks.map(["mina", "joon"], who => send(who, "CREATE hero")))
     expect replies.sorted() == ["ERR exists: there's already a character hero", "OK created hero"]
+  })
+}
+
+test "nothing runs without a good token" {
+  with_server(() => {
+    first_line = each("CREATE hero", "LOGIN token-of-tester-nobody", "LOGIN", "")
+    response = write_bytes("stranger", "{first_line}\nCREATE hero\n", 10s)
+    expect response.bytes().starts_with("ERR denied") and response.is_closed()
+    expect send("mina", "CHARACTERS") == "OK 0 characters"
+  })
+}
+
+test "a tester's typing mistake doesn't end the session, and QUIT does" {
+  with_server(() => {
+    expect send("mina", each("CRAETE hero", "CREATE", "CREATE a:b")).starts_with("ERR usage")
+
+    // This is 한 in code page 949, as Korean Windows sends it.
+    expect write_bytes("mina", [0xc7, 0xd1, '\n'], 1s).bytes()
+      == "ERR usage: set your terminal to UTF-8\n"
+    expect send("mina", "\r\nhelp\r").starts_with("  CHARACTERS")
+    expect write_bytes("mina", "QUIT\n", 1s).is_closed()
   })
 }

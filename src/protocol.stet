@@ -3,17 +3,32 @@ import unicode
 import ./names { Name }
 import ./reply { Refusal }
 
-pub type Command = characters | create(Name)
+pub type Command = help | quit | characters | create(Name)
 
-pub fn parse(line: [u8]) -> Command {
+pub const help = """
+  CHARACTERS                list the characters
+  CREATE name               make a character that has done nothing
+  HELP, QUIT
+  """
+
+// Returns the token in a line that says `LOGIN token`.
+pub fn parse_login(line: [u8]) -> Text? {
+  [verb, token] = (try line.utf8()).words().list() else return none
+  if verb.upper_ascii() == "LOGIN" { token } else { none }
+}
+
+// Returns none for a blank line.
+pub fn parse(line: [u8]) -> Command? {
   // Some systems send Hangul as separate letters, which look the same as whole syllables.
   text = unicode.nfc(line.utf8() else fail Refusal(:usage, "set your terminal to UTF-8"))
   words = text.words().list()
-  verb = words.first() else fail Refusal(:usage, "that isn't a command")
-  match (verb.upper_ascii()[..], words[1..]) {
+  verb = (try words.first()).upper_ascii()
+  match (verb[..], words[1..]) {
+    ("HELP", []) => :help
+    ("QUIT", []) => :quit
     ("CHARACTERS", []) => :characters
     ("CREATE", [name]) => :create(parse_name(name))
-    else => fail Refusal(:usage, "that isn't a command")
+    else => fail Refusal(:usage, "HELP lists the commands and their arguments")
   }
 }
 

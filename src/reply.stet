@@ -3,6 +3,7 @@
 
 // The word after ERR, which is for scripts.
 pub type Code =
+  | denied   // The client hasn't signed in.
   | usage    // There's no such command, or its arguments are wrong.
   | exists   // A character already has that name.
   | full     // A quota or the server's memory is used up.

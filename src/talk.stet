@@ -1,35 +1,56 @@
-// Handles one connection: it reads each line, and sends the reply.
+// Handles one connection: it signs the tester in, and then replies to each line.
 import net
+import server/auth_throttle
+import server/config
 import server/listener
-import ./protocol { Command }
+import ./protocol
 import ./reply { Refusal }
-import ./state { database }
+import ./session { Session }
 
+const max_login_size = 1 << 10
 const max_line_size = 64 << 10
 
-pub const options: listener.Options = listener.Options { shutdown_timeout: 4s }
+// A tester leaves the console open while they play.
+const signed_in_idle_timeout = 8h
 
-pub fn handle_connection(edit connection: listener.Connection) {
+pub const options: listener.Options = listener.Options {
+  request_read_timeout: 5m,
+  shutdown_timeout: 4s,
+}
+
+pub fn handle_connection(edit connection: listener.Connection, tokens: config.Tokens) {
+  claim before Session.run(_, _) { auth_throttle.verify_token_text returned :valid(_) }
+
+  // Anything but a good LOGIN closes the connection, since it may be some other protocol.
+  connection.mark_idle()
+  login = connection.read_line(max_login_size)
+  tester = sign_in(connection.socket, login, tokens) catch refusal {
+    return connection.send(refusal.reply())
+  }
+
+  connection.send(reply.ok("hello, {tester}"))
+  connection.idle_timeout = signed_in_idle_timeout
+  var session = Session(tester)
   loop {
     connection.mark_idle()  // A shutdown doesn't wait for a connection that is between requests.
     line = connection.read_line(max_line_size)
-
-    // A bad line closes the connection, since the client may be speaking some other protocol.
-    command = protocol.parse(line) catch refusal { return connection.send(refusal.reply()) }
-    connection.send(run(command) catch refusal { refusal.reply() })
+    {
+      command = protocol.parse(line) else continue
+      connection.send(session.run(command))
+      if command is :quit { return }
+    } catch Refusal(refusal) {
+      connection.send(refusal.reply())
+    }
   }
 }
 
-fn run(command: Command) -> Text {
-  match command {
-    :characters => {
-      names = database.state().character_names()
-      reply.ok(names.size.with_noun("character", "characters"), names.map(name => "{name}"))
-    }
-    :create(name) => {
-      state.change((draft, now) => draft.create(name, now))
-      reply.ok("created {name}")
-    }
+// Returns the tester's name.
+fn sign_in(socket: net.Conn, line: [u8], tokens: config.Tokens) -> Text {
+  token = protocol.parse_login(line) else fail Refusal(:denied, "begin with LOGIN and your token")
+  match auth_throttle.verify_token_text(socket, token, tokens) {
+    :valid(tester) => tester
+    :invalid => fail Refusal(:denied, "that token is wrong")
+    :try_later => fail Refusal(:denied, "there have been too many tries, so wait a while")
   }
 }
 
