@@ -1,28 +1,38 @@
-// TOKENS=name:token,… story-jump --listen HOST:PORT [--data DIR]
+// TOKENS=name:token,… story-jump --listen HOST:PORT --quests FILE [--data DIR]
 //
 // A console that prepares a test character for a quest by giving it a legal history.
 import cli
 import net
+import settings
 import system
 import tasks
 import server/config
 import server/listener
 import server/saved_state
+import ./quest_file { QuestFile }
+import ./quests { Book }
 import ./state { database }
 import ./talk
 
 data Options is cli.Cli {
   listen: net.Address,  // where testers connect
+  quests: cli.File,     // the quest definitions, in JSON
   data: cli.File?,      // the folder that holds the characters (data by default)
 }
 
-fn serve(address: net.Address, tokens: config.Tokens) {
+fn read_book(file: cli.File) -> Book {
+  settings.json_file<QuestFile>(file.path()).to_book() catch quest_file.Mistake(mistake) {
+    fail config.exit_error(2, "in the quest definitions: {mistake.message}")
+  }
+}
+
+fn serve(address: net.Address, tokens: config.Tokens, book: Book) {
   has_listened = listener.serve(
     address.host,
     address.port,
     talk.options,
     port => Console.line("listening on {address.line_with_port(port)}"),
-    connection => talk.handle_connection(edit connection, tokens),
+    connection => talk.handle_connection(edit connection, tokens, book),
     talk.send_goodbye,
   )
   if not has_listened { tasks.quit(1) }
@@ -34,8 +44,9 @@ fn main() {
   system.private_file_modes()
   options = cli.read<Options>("story-jump")
   tokens = config.tokens_from_env("TOKENS")
+  book = read_book(options.quests)
   folder: Path = options.data?.path() else "data"
   with saved_state.Store = database.open_in(folder, saved_state.Options {}) {
-    database.upkeep().run(() => serve(options.listen, tokens))
+    database.upkeep().run(() => serve(options.listen, tokens, book))
   }
 }

@@ -1,6 +1,7 @@
 // These tests run the real main on a simulated network, disk and clock.
 import tasks
 import server/scenarios { power_loss, start, write_bytes }
+import ./samples
 
 with scenarios
 
@@ -8,7 +9,8 @@ const tokens = "TOKENS=mina:token-of-tester-mina,joon:token-of-tester-joon"
 
 // Starts the server, with two testers signed in on connections that have their names.
 fn with_server(scenario: fn()) {
-  scenarios.run(main, settings: ["--listen", "127.0.0.1:8090", tokens], () => {
+  arguments: [Str] = ["--listen", "127.0.0.1:8090", "--quests", "quests.json", tokens]
+  scenarios.run(main, settings: arguments, files: [("quests.json", samples.demo_file)], () => {
     for tester in ["mina", "joon"] { sign_in(tester, tester) }
     scenario()
   })
@@ -63,7 +65,18 @@ test "a tester's typing mistake doesn't end the session, and QUIT does" {
     // This is 한 in code page 949, as Korean Windows sends it.
     expect write_bytes("mina", [0xc7, 0xd1, '\n'], 1s).bytes()
       == "ERR usage: set your terminal to UTF-8\n"
-    expect send("mina", "\r\nhelp\r").starts_with("  CHARACTERS")
+    expect send("mina", "\r\nhelp\r").starts_with("  QUESTS")
     expect write_bytes("mina", "QUIT\n", 1s).is_closed()
+  })
+}
+
+test "quests are found by their name or their title" {
+  with_server(() => {
+    expect send("mina", "QUESTS").ends_with("OK 14 quests")
+    expect send("mina", "QUESTS {each("옥새", "SEAL")}") == """
+        lost-seal  사라진 옥새 (The lost seal)
+        seal-fate:return|sell  옥새의 운명 (The seal's fate)
+      OK 2 quests
+      """
   })
 }

@@ -3,9 +3,10 @@ import unicode
 import ./names { Name }
 import ./reply { Refusal }
 
-pub type Command = help | quit | characters | create(Name)
+pub type Command = help | quit | quests(word: Text) | characters | create(Name)
 
 pub const help = """
+  QUESTS [word]             list the quests, or those with the word in their name or title
   CHARACTERS                list the characters
   CREATE name               make a character that has done nothing
   HELP, QUIT
@@ -26,6 +27,8 @@ pub fn parse(line: [u8]) -> Command? {
   match (verb[..], words[1..]) {
     ("HELP", []) => :help
     ("QUIT", []) => :quit
+    ("QUESTS", []) => :quests("")
+    ("QUESTS", [word]) => :quests(word)
     ("CHARACTERS", []) => :characters
     ("CREATE", [name]) => :create(parse_name(name))
     else => fail Refusal(:usage, "HELP lists the commands and their arguments")

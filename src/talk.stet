@@ -4,6 +4,7 @@ import server/auth_throttle
 import server/config
 import server/listener
 import ./protocol
+import ./quests { Book }
 import ./reply { Refusal }
 import ./session { Session }
 
@@ -18,8 +19,8 @@ pub const options: listener.Options = listener.Options {
   shutdown_timeout: 4s,
 }
 
-pub fn handle_connection(edit connection: listener.Connection, tokens: config.Tokens) {
-  claim before Session.run(_, _) { auth_throttle.verify_token_text returned :valid(_) }
+pub fn handle_connection(edit connection: listener.Connection, tokens: config.Tokens, book: Book) {
+  claim before Session.run(_, _, _) { auth_throttle.verify_token_text returned :valid(_) }
 
   // Anything but a good LOGIN closes the connection, since it may be some other protocol.
   connection.mark_idle()
@@ -36,7 +37,7 @@ pub fn handle_connection(edit connection: listener.Connection, tokens: config.To
     line = connection.read_line(max_line_size)
     {
       command = protocol.parse(line) else continue
-      connection.send(session.run(command))
+      connection.send(session.run(book, command))
       if command is :quit { return }
     } catch Refusal(refusal) {
       connection.send(refusal.reply())

@@ -1,0 +1,53 @@
+import ./samples { book_of, mark, marks }
+
+test "an option's clauses are added to its quest's" {
+  book = book_of(`
+    {"id": "a"}, {"id": "b"}, {"id": "c"},
+    {"id": "q", "after": ["a"], "excludes": ["c"], "holds": {"key": 2}, "spends": {"coin": 5},
+     "gives": {"gem": 1}, "reputation": {"court": 3},
+     "min_reputation": {"court": -5}, "max_reputation": {"court": 9},
+     "options": [
+       {"id": "plain"},
+       {"id": "more", "after_any": ["a", "b"], "excludes": ["b"], "holds": {"key": 1},
+        "spends": {"coin": 1}, "gives": {"gem": 2}, "reputation": {"court": -4},
+        "min_reputation": {"court": -2}, "max_reputation": {"court": 20}}]}
+    `)
+
+  expect book.steps_covered_by(mark("q")) == marks("q:plain q:more")
+  expect book.terms.get(mark("q:plain"))?.spends == Map.of_pairs([("coin", 5)])
+  expect book.terms.get(mark("q:more")) == Terms {
+    prerequisites: [marks("a"), marks("a b")],
+    excludes: marks("c b"),
+    holds: Map.of_pairs([("key", 2)]),
+    min_reputation: Map.of_pairs([("court", -2)]),
+    max_reputation: Map.of_pairs([("court", 9)]),
+    spends: Map.of_pairs([("coin", 6)]),
+    gives: Map.of_pairs([("gem", 3)]),
+    reputation: Map.of_pairs([("court", -1)]),
+  }
+}
+
+test "definitions that contradict themselves are refused" {
+  (entries, message) = each(
+    (`{"id": "a"}, {"id": "a"}`, "a is defined twice"),
+    (`{"id": "a", "options": [{"id": "x"}, {"id": "x"}]}`, "a:x is defined twice"),
+    (`{"id": "a", "after": ["b"]}`, "a names b, which isn't defined"),
+    (`{"id": "a"}, {"id": "b", "excludes": ["a:x"]}`, "b names a:x, which isn't defined"),
+    (`{"id": "a", "excludes": ["a"]}`, "a excludes itself"),
+    (`{"id": "a", "after_any": ["b:"]}`, `"b:" isn't a quest's name`),
+  )
+  expect book_of(entries) fails Mistake(mistake) and mistake.message == message
+}
+
+test "a misspelled field, a bad amount or a bad name is refused" {
+  entries = each(
+    `{"id": "a", "exclude": []}`,
+    `{"id": "a", "options": [{"id": "x", "spend": {}}]}`,
+    `{"id": "a", "spends": {"coin": -1}}`,
+    `{"id": "a", "gives": {"coin": 1000000000001}}`,
+    `{"id": "a", "gives": {"gold coin": 1}}`,
+    `{"id": "a", "title": "two\nOK lines"}`,
+    `{"id": "\u1112\u1161\u11ab"}`,
+  )
+  expect book_of(entries) fails json.Error { .. }
+}

@@ -1,0 +1,52 @@
+// The quest definitions, as the rest of the program sees them.
+import ./names { Name }
+
+// Names a quest, as in `spy`, or one of its options, as in `spy:spare`.
+pub data Mark { quest: Name, option: Name? = none }
+
+pub Mark is Shown {
+  fn text(self) -> Text {
+    if @option is some(option) { "{@quest}:{option}" } else { "{@quest}" }
+  }
+}
+
+pub fn Mark.parse(text: Str) -> Mark? {
+  (quest, option) = text.cut(':')
+  if option is some(name) {
+    return Mark { quest: try Name.of(quest), option: try Name.of(name) }
+  }
+
+  Mark { quest: try Name.of(quest) }
+}
+
+// One way to play a quest. It names an option exactly when the quest has options.
+pub type Step = Mark
+
+// A mark with no option covers every way to play its quest.
+pub fn Mark.covers(self, step: Step) -> Bool {
+  @quest == step.quest and (@option is none or @option == step.option)
+}
+
+// What a step needs, and what it does.
+pub data Terms {
+  prerequisites: List<List<Mark>> = [],  // One mark from each group has to be done first.
+  excludes: List<Mark> = [],             // These can't be done, either before or after.
+  holds: Map<Name, Size> = Map(),        // These items are needed, but aren't used up.
+  min_reputation: Map<Name, Int> = Map(),
+  max_reputation: Map<Name, Int> = Map(),
+  spends: Map<Name, Size> = Map(),
+  gives: Map<Name, Size> = Map(),
+  reputation: Map<Name, Int> = Map(),  // The change with each faction.
+}
+
+pub data Quest { title: Text, steps: List<Step> }
+
+pub data Book { quests: Map<Name, Quest> = Map(), terms: Map<Step, Terms> = Map() }
+
+// Returns nothing if the book has no such quest or option.
+pub fn Book.steps_covered_by(self, mark: Mark) -> List<Step> {
+  quest = @quests.get(mark.quest) else return []
+  quest.steps.filter(step => mark.covers(step))
+}
+
+pub fn Book.defines(self, mark: Mark) -> Bool { not @steps_covered_by(mark).is_empty() }
