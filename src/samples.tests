@@ -1,7 +1,10 @@
 // Quest definitions that several files' tests use.
 import json
+import random { Rng }
+import ./names { Name }
 import ./quest_file { QuestFile }
-import ./quests { Book, Mark }
+import ./quests { Book, Mark, Quest, Step, Terms }
+import ./sheets
 
 pub const demo_file: [u8] = embed "../demo/quests.json"
 
@@ -15,3 +18,68 @@ pub fn book_of(quests: Str) -> Book {
 pub fn mark(text: Str) -> Mark { Mark.parse(text) else panic("that isn't a mark") }
 
 pub fn marks(text: Str) -> List<Mark> { text.words().map(word => mark(word)) }
+
+// A few quests that compete for the same items and factions. They may need each other in a circle.
+pub fn random_book(edit rng: Rng) -> Book {
+  var book = Book {}
+  for number in 0..3 + rng.below(5) {
+    quest: Name = "q{number}"
+    steps: List<Step> = if rng.below(3) == 0 {
+      marks("{quest}:a {quest}:b")
+    } else {
+      [Step { quest }]
+    }
+
+    book.quests[quest] = Quest { title: "", steps }
+  }
+
+  for step in book.quests.values().flat_map(quest => quest.steps) {
+    book.terms[step] = random_terms(edit rng, book, step)
+  }
+
+  book
+}
+
+fn random_terms(edit rng: Rng, book: Book, step: Step) -> Terms {
+  var terms = Terms {}
+  for _ in 0..1 + rng.below(5) {
+    item: Name = if rng.below(3) == 0 { "gem" } else { "coin" }
+    faction: Name = if rng.below(3) == 0 { "rebels" } else { "court" }
+    other = random_mark(edit rng, book)
+    match rng.below(14) {
+      0 | 1 => terms.prerequisites.push([other])
+      2 => terms.prerequisites.push([other, random_mark(edit rng, book)])
+      3 => if not other.covers(step) { terms.excludes.push(other) }
+      4 => terms.holds[item] = 1 + rng.below(3)
+      5 | 6 => terms.spends[item] = 1 + rng.below(2)
+      7 => terms.min_reputation[faction] = rng.below(5) - 1
+      8 => terms.max_reputation[faction] = rng.below(4) - 2
+      9 | 10 | 11 => terms.gives[item] = 1 + rng.below(3)
+      else => terms.reputation[faction] = rng.below(7) - 3
+    }
+  }
+
+  terms
+}
+
+pub fn random_mark(edit rng: Rng, book: Book) -> Mark {
+  steps = book.quests.values().flat_map(quest => quest.steps)
+  step = steps[rng.below(steps.size)]
+  if rng.below(2) == 0 { step } else { Mark { quest: step.quest } }
+}
+
+// The steps that the rules allow after a legal history.
+pub fn next_steps(book: Book, history: [Step]) -> List<Step> {
+  playthrough = sheets.replay(book, history)
+  book.terms.keys().filter(step => playthrough.obstacle_to(book, step) is none)
+}
+
+pub fn random_history(edit rng: Rng, book: Book) -> List<Step> {
+  var history = List<Step>()
+  while rng.below(3) > 0 {
+    steps = next_steps(book, history)
+    history.push(rng.choice(steps) else break)
+  }
+
+  history
+}
