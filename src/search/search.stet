@@ -1,0 +1,112 @@
+// Looks for steps that leave a character ready for a quest. Nothing here is trusted to be legal,
+// since every answer is replayed by the rules before a tester sees it.
+import ../quests { Mark, Step }
+import ./candidates { Guide }
+import ./effort { Effort, GaveUp }
+import ./graph { Conditions, Graph, MoveId }
+import ./outlook
+import ./position { Position }
+
+// A search gives up when its notes take about this many bytes.
+const max_memory = 64 << 20
+
+// Be able to play `quest`, having done all of `choices`.
+pub data Goal { quest: Mark, choices: List<Mark> = [] }
+
+pub type Outcome = found(List<Step>) | impossible | gave_up
+
+// `history` has to be legal, and the goal's marks have to be defined.
+pub fn search(graph: Graph, history: [Step], goal: Goal, edit effort: Effort) -> Outcome {
+  var outcome = Outcome.impossible
+  endings = graph.gates[graph.gate_of(goal.quest)].members
+  for tried, ending in endings {
+    // An option that's hard to reach mustn't use up the others' shares.
+    units = effort.left / (endings.size - tried)
+    var share = Effort(units)
+    result = search_for_ending(graph, history, ending, goal.choices, edit share) catch GaveUp {} {
+      Outcome.gave_up
+    }
+
+    effort.spend(units - share.left) catch _ { panic("a share is part of what's left") }
+    if result is :found(_) { return result }
+    if result is :gave_up { outcome = :gave_up }
+  }
+
+  outcome
+}
+
+fn search_for_ending(
+  graph: Graph,
+  history: [Step],
+  ending: MoveId,
+  choices: [Mark],
+  edit effort: Effort,
+) -> Outcome {
+  effort.spend(graph.size)
+  var position = Position(graph, history)
+  if position.is_blocked(ending) { return :impossible }
+  position.reserve(graph, ending)
+
+  var finish = graph.moves[ending].conditions
+  finish.gates.append(choices.map(choice => graph.gate_of(choice)))
+  if not explore(graph, edit position, finish, edit effort) { return :impossible }
+  :found(position.path.map(move => graph.moves[move].step))
+}
+
+// A position that had several candidates, of which these haven't been tried. The last is next.
+data Branch { path_length: Size, untried: List<MoveId> }
+
+// Searches depth first. Returns true with `position` at the finish, or false if there's no way.
+fn explore(graph: Graph, edit position: Position, finish: Conditions, edit effort: Effort) -> Bool {
+  var branches = List<Branch>(), seen = Set<List<u64>>(), memory = 0
+  while not position.meets(finish) {
+    if outlook.survey(graph, position, finish, edit effort) is some(surveyed) {
+      var guide = Guide(graph, position, surveyed)
+      description = guide.describe(graph, position, finish)
+      memory += 8 * description.size + 100
+      if seen.add(description) {
+        candidates =
+          play_forced_moves(graph, edit position, finish, edit guide, edit effort) else break
+        branches.push(Branch { path_length: position.path.size, untried: candidates.reversed() })
+        memory += 8 * candidates.size
+      }
+    }
+
+    if memory > max_memory { fail GaveUp {} }
+    if not play_next_untried(graph, edit position, edit branches) { return false }
+  }
+
+  true
+}
+
+// Plays on while there's just one candidate. Returns the candidates after that, or none at the
+// finish.
+fn play_forced_moves(
+  graph: Graph,
+  edit position: Position,
+  finish: Conditions,
+  edit guide: Guide,
+  edit effort: Effort,
+) -> List<MoveId>? {
+  while not position.meets(finish) {
+    candidates = guide.candidates(graph, position, finish, edit effort)
+    [only] = candidates else return candidates
+    position.play(graph, only)
+  }
+
+  none
+}
+
+// Returns false if every candidate has been tried.
+fn play_next_untried(graph: Graph, edit position: Position, edit branches: List<Branch>) -> Bool {
+  while branches.pop() is some(popped) {
+    var branch = popped
+    move = branch.untried.pop() else continue
+    position.rewind(graph, branch.path_length)
+    position.play(graph, move)
+    branches.push(branch)
+    return true
+  }
+
+  false
+}

@@ -1,0 +1,76 @@
+import random
+import ../quests { Book }
+import ../samples { book_of, demo, mark, marks }
+import ../sheets
+
+fn outcome_of(book: Book, history: [Step], goal: Goal, units: Int = 10_000_000) -> Outcome {
+  var effort = Effort(units)
+  search(Graph(book), history, goal, edit effort)
+}
+
+fn jump(book: Book, quest: Str, choices: Str = "") -> Outcome {
+  outcome_of(book, [], Goal { quest: mark(quest), choices: marks(choices) })
+}
+
+test "reputation is earned before the quest that needs it" {
+  expect jump(demo(), "join-guard") == :found(marks("arrival lost-seal seal-fate:return"))
+}
+
+test "an item that's spent for one choice can't pay for another" {
+  expect jump(demo(), "siege", "sick-child herb-market") == :impossible
+  expect jump(demo(), "forged-decree", "seal-fate") == :impossible
+}
+
+test "a quest that only needs to see an item comes before the one that spends it" {
+  book = book_of(`
+    {"id": "find", "gives": {"key": 1}}, {"id": "melt", "spends": {"key": 1}},
+    {"id": "unlock", "holds": {"key": 1}}, {"id": "end", "after": ["melt", "unlock"]}
+    `)
+  expect jump(book, "end") == :found(marks("find unlock melt"))
+}
+
+test "the quest to reach is never part of its own history" {
+  expect jump(demo(), "spy", each("spy", "spy:spare", "siege")) == :impossible
+}
+
+// A plain search, which tries every order of every legal step.
+fn can_reach(book: Book, history: [Step], goal: Goal, edit seen: Set<List<Text>>) -> Bool {
+  if not seen.add(history.map(step => "{step}").sorted()) { return false }
+  if meets_goal(book, history, goal) { return true }
+  for step in samples.next_steps(book, history) {
+    if can_reach(book, history + [step], goal, edit seen) { return true }
+  }
+
+  false
+}
+
+fn meets_goal(book: Book, history: [Step], goal: Goal) -> Bool {
+  playthrough = sheets.replay(book, history) catch _ { return false }
+  goal.choices.all(choice => playthrough.has_done(choice))
+    and book.steps_covered_by(goal.quest).any(step => playthrough.obstacle_to(book, step) is none)
+}
+
+test "it finds a history exactly when a plain search does, and with little effort may give up" (
+  seed: u32,
+) {
+  var rng = random.new(seed)
+  book = samples.random_book(edit rng)
+  history = samples.random_history(edit rng, book)
+  for _ in 0..10 {
+    quest = samples.random_mark(edit rng, book)
+    goal = Goal {
+      quest,
+      choices: List.filled_by(rng.below(4), _ => samples.random_mark(edit rng, book)),
+    }
+
+    var seen = Set<List<Text>>()
+    is_possible = can_reach(book, history, goal, edit seen)
+    for units in [10_000_000, rng.below(600)] {
+      match outcome_of(book, history, goal, units) {
+        :found(steps) => expect meets_goal(book, history + steps, goal)
+        :impossible => expect not is_possible
+        :gave_up => expect units < 600
+      }
+    }
+  }
+}
