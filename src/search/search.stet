@@ -6,6 +6,7 @@ import ./effort { Effort, GaveUp }
 import ./graph { Conditions, Graph, MoveId }
 import ./outlook
 import ./position { Position }
+import ./trim { trim }
 
 // A search gives up when its notes take about this many bytes.
 const max_memory = 64 << 20
@@ -49,7 +50,9 @@ fn search_for_ending(
 
   var finish = graph.moves[ending].conditions
   finish.gates.append(choices.map(choice => graph.gate_of(choice)))
+  first_look = outlook.survey(graph, position, finish, edit effort) else return :impossible
   if not explore(graph, edit position, finish, edit effort) { return :impossible }
+  trim(graph, edit position, finish, first_look.unavoidable_quests(graph), edit effort)
   :found(position.path.map(move => graph.moves[move].step))
 }
 

@@ -29,6 +29,16 @@ test "a quest that only needs to see an item comes before the one that spends it
   expect jump(book, "end") == :found(marks("find unlock melt"))
 }
 
+test "a side quest is dropped when the main story turns out to pay enough" {
+  book = book_of(`
+    {"id": "errand", "gives": {"coin": 1}},
+    {"id": "heist", "gives": {"coin": 9}, "reputation": {"court": -1}},
+    {"id": "end", "spends": {"coin": 5}, "min_reputation": {"court": -1}},
+    {"id": "riot", "gives": {"coin": 1}, "reputation": {"court": -1}}
+    `)
+  expect jump(book, "end") == :found(marks("heist"))
+}
+
 test "the quest to reach is never part of its own history" {
   expect jump(demo(), "spy", each("spy", "spy:spare", "siege")) == :impossible
 }
@@ -50,6 +60,19 @@ fn meets_goal(book: Book, history: [Step], goal: Goal) -> Bool {
     and book.steps_covered_by(goal.quest).any(step => playthrough.obstacle_to(book, step) is none)
 }
 
+// The steps only have to be needed for one option of the quest, since another may need less.
+fn has_needless_step(book: Book, history: [Step], steps: [Step], goal: Goal) -> Bool {
+  endings = samples.next_steps(book, history + steps).filter(step => goal.quest.covers(step))
+  endings.all(ending => {
+    for at in 0..steps.size {
+      shorter = history + steps[..at] + steps[at + 1..]
+      if meets_goal(book, shorter, Goal { ..goal, quest: ending }) { return true }
+    }
+
+    false
+  })
+}
+
 test "it finds a history exactly when a plain search does, and with little effort may give up" (
   seed: u32,
 ) {
@@ -67,7 +90,10 @@ test "it finds a history exactly when a plain search does, and with little effor
     is_possible = can_reach(book, history, goal, edit seen)
     for units in [10_000_000, rng.below(600)] {
       match outcome_of(book, history, goal, units) {
-        :found(steps) => expect meets_goal(book, history + steps, goal)
+        :found(steps) => {
+          expect meets_goal(book, history + steps, goal)
+          expect not has_needless_step(book, history, steps, goal)
+        }
         :impossible => expect not is_possible
         :gave_up => expect units < 600
       }
