@@ -22,6 +22,9 @@ pub fn Guide.new(graph: Graph, position: Position, take outlook: Outlook) -> Gui
   Guide { outlook, floors }
 }
 
+// Call this after taking moves back.
+pub fn Guide.restart(edit self) { @agenda_done = 0 }
+
 // The most promising move is first. `position` mustn't meet `finish` yet.
 pub fn Guide.candidates(
   edit self,
@@ -31,7 +34,7 @@ pub fn Guide.candidates(
   edit effort: Effort,
 ) -> List<MoveId> {
   // Every way to the finish has one of these in it, so the first of them might as well come now.
-  var moves = @first_helpers(graph, position, finish, edit effort)
+  moves = @first_helpers(graph, position, finish, edit effort).moves
   if moves.all(move => not @endangers_a_need(graph, finish, move)) { return moves }
 
   // But one that spends or loses something may have to wait for any of the other moves.
@@ -50,15 +53,18 @@ pub fn Guide.candidates(
   moves + others
 }
 
+// `shortages` has the counters that were too low along the way, beginning with the nearest.
+pub data Helpers { moves: List<MoveId>, shortages: List<CounterId> }
+
 // Works back from the next thing that has to happen, to the moves that can be played now. If it
 // comes to a harmless one, that's the only one that it returns.
-fn Guide.first_helpers(
+pub fn Guide.first_helpers(
   edit self,
   graph: Graph,
   position: Position,
   finish: Conditions,
   edit effort: Effort,
-) -> List<MoveId> {
+) -> Helpers {
   while @outlook.agenda.get(@agenda_done) is some(gate) and position.is_open(gate) {
     @agenda_done += 1
   }
@@ -79,13 +85,14 @@ fn Guide.first_helpers(
     if not position.allows(graph, move) {
       queue_helpers(graph, position, graph.moves[move].conditions, edit seen_counters, edit queue)
     } else if @is_harmless(graph, position, finish, move) {
-      return [move]
+      found = [move]
+      break
     } else {
       found.push(move)
     }
   }
 
-  found
+  Helpers { moves: found, shortages: seen_counters.keys() }
 }
 
 // Queues the moves that could help with just one of the conditions that aren't met.

@@ -4,6 +4,7 @@ import ../quests { Mark, Step }
 import ./candidates { Guide }
 import ./effort { Effort, GaveUp }
 import ./graph { Conditions, Graph, MoveId }
+import ./guess { guess }
 import ./outlook
 import ./position { Position }
 import ./trim { trim }
@@ -48,12 +49,19 @@ fn search_for_ending(
   if position.is_blocked(ending) { return :impossible }
   position.reserve(graph, ending)
 
-  var finish = graph.moves[ending].conditions
-  finish.gates.append(choices.map(choice => graph.gate_of(choice)))
+  finish = finish_for(graph, ending, choices)
   first_look = outlook.survey(graph, position, finish, edit effort) else return :impossible
-  if not explore(graph, edit position, finish, edit effort) { return :impossible }
+  is_found = guess(graph, edit position, finish, first_look, edit effort)
+    or explore(graph, edit position, finish, edit effort)
+  if not is_found { return :impossible }
   trim(graph, edit position, finish, first_look.unavoidable_quests(graph), edit effort)
   :found(position.path.map(move => graph.moves[move].step))
+}
+
+fn finish_for(graph: Graph, ending: MoveId, choices: [Mark]) -> Conditions {
+  var finish = graph.moves[ending].conditions
+  finish.gates.append(choices.map(choice => graph.gate_of(choice)))
+  finish
 }
 
 // A position that had several candidates, of which these haven't been tried. The last is next.

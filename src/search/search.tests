@@ -100,3 +100,43 @@ test "it finds a history exactly when a plain search does, and with little effor
     }
   }
 }
+
+// Guessing finds most histories first, which would hide a gap in what `explore` tries.
+test "exploring alone finds a history exactly when a plain search does" (seed: u32) {
+  var rng = random.new(seed)
+  book = samples.random_book(edit rng)
+  graph = Graph(book)
+  for step in book.terms.keys() {
+    goal = Goal {
+      quest: step,
+      choices: List.filled_by(rng.below(4), _ => samples.random_mark(edit rng, book)),
+    }
+
+    var position = Position(graph, []), effort = Effort(10_000_000), seen = Set<List<Text>>()
+    ending = graph.move_of(step)
+    position.reserve(graph, ending)
+    finish = finish_for(graph, ending, goal.choices)
+    expect explore(graph, edit position, finish, edit effort)
+      == can_reach(book, [], goal, edit seen)
+  }
+}
+
+test "early choices are changed to suit a reputation that's needed much later" {
+  // The trial needs 25 of the 40 disputes to go the court's way, and the revolt needs the other 15.
+  var entries: List<Text> = [`{"id": "day0"}`]
+  for day in 1..=300 {
+    clauses = match day {
+      1..=40 => `"options": [{"id": "a", "reputation": {"rebels": 1}}, {"id": "b", "reputation": {"court": 1}}]`
+      100 => `"reputation": {"court": -10}`
+      200 => `"min_reputation": {"court": 15}`
+      250 => `"min_reputation": {"rebels": 15}`
+      else => `"options": [{"id": "a", "gives": {"coin": 1}}, {"id": "b", "spends": {"coin": 1}}]`
+    }
+
+    entries.push("\{\"id\": \"day{day}\", \"after\": [\"day{day - 1}\"], {clauses}}")
+  }
+
+  book = book_of(entries.join(","))
+  expect jump(book, "day300") is :found(steps)
+    and meets_goal(book, steps, Goal { quest: mark("day300") })
+}
