@@ -1,4 +1,4 @@
-// TOKENS=name:token,… story-jump --listen HOST:PORT --quests FILE [--data DIR]
+// TOKENS=name:token,… story-jump --listen HOST:PORT --quests FILE [--data DIR] [--effort N]
 //
 // A console that prepares a test character for a quest by giving it a legal history.
 import cli
@@ -9,15 +9,19 @@ import tasks
 import server/config
 import server/listener
 import server/saved_state
+import ./planner { Planner }
 import ./quest_file { QuestFile }
 import ./quests { Book }
 import ./state { database }
 import ./talk
 
+type Effort = Int where 1 <= it <= 2_000_000_000
+
 data Options is cli.Cli {
-  listen: net.Address,  // where testers connect
-  quests: cli.File,     // the quest definitions, in JSON
-  data: cli.File?,      // the folder that holds the characters (data by default)
+  listen: net.Address,           // where testers connect
+  quests: cli.File,              // the quest definitions, in JSON
+  data: cli.File?,               // the folder that holds the characters (data by default)
+  effort: Effort = 200_000_000,  // how much work a search does before it gives up
 }
 
 fn read_book(file: cli.File) -> Book {
@@ -26,13 +30,13 @@ fn read_book(file: cli.File) -> Book {
   }
 }
 
-fn serve(address: net.Address, tokens: config.Tokens, book: Book) {
+fn serve(address: net.Address, tokens: config.Tokens, story: Planner) {
   has_listened = listener.serve(
     address.host,
     address.port,
     talk.options,
     port => Console.line("listening on {address.line_with_port(port)}"),
-    connection => talk.handle_connection(edit connection, tokens, book),
+    connection => talk.handle_connection(edit connection, tokens, story),
     talk.send_goodbye,
   )
   if not has_listened { tasks.quit(1) }
@@ -44,9 +48,9 @@ fn main() {
   system.private_file_modes()
   options = cli.read<Options>("story-jump")
   tokens = config.tokens_from_env("TOKENS")
-  book = read_book(options.quests)
+  story = Planner(read_book(options.quests), options.effort)
   folder: Path = options.data?.path() else "data"
   with saved_state.Store = database.open_in(folder, saved_state.Options {}) {
-    database.upkeep().run(() => serve(options.listen, tokens, book))
+    database.upkeep().run(() => serve(options.listen, tokens, story))
   }
 }

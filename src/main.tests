@@ -8,10 +8,20 @@ with scenarios
 const tokens = "TOKENS=mina:token-of-tester-mina,joon:token-of-tester-joon"
 
 // Starts the server, with two testers signed in on connections that have their names.
-fn with_server(scenario: fn()) {
-  arguments: [Str] = ["--listen", "127.0.0.1:8090", "--quests", "quests.json", tokens]
+fn with_server(flags: [Str] = [], scenario: fn()) {
+  var arguments: List<Str> = ["--listen", "127.0.0.1:8090", "--quests", "quests.json", tokens]
+  arguments.extend(flags)
   scenarios.run(main, settings: arguments, files: [("quests.json", samples.demo_file)], () => {
     for tester in ["mina", "joon"] { sign_in(tester, tester) }
+    scenario()
+  })
+}
+
+// The same, and both testers have selected a new character.
+fn with_hero(flags: [Str] = [], scenario: fn()) {
+  with_server(flags, () => {
+    expect send("mina", "CREATE hero") == "OK created hero"
+    for tester in ["mina", "joon"] { expect send(tester, "SELECT hero") == "OK selected hero" }
     scenario()
   })
 }
@@ -78,5 +88,35 @@ test "quests are found by their name or their title" {
         seal-fate:return|sell  옥새의 운명 (The seal's fate)
       OK 2 quests
       """
+  })
+}
+
+test "a preview lists the quests, and the items and reputation that they leave" {
+  with_hero(() => {
+    expect send("mina", "JUMP join-guard") == """
+        play arrival  한양 도착 (Arrival in Hanyang)
+        play lost-seal  사라진 옥새 (The lost seal)
+        play seal-fate:return  옥새의 운명 (The seal's fate)
+        item coin 20 (was 0)
+        item jade-seal 0
+        reputation court 20 (was 0)
+      OK preview: after 3 quests, hero can play join-guard
+      """
+  })
+}
+
+test "a jump that can't be made says why" {
+  with_hero(() => {
+    expect send("mina", "JUMP sick-child herb-market")
+      == "ERR impossible: no legal history leads from here to sick-child with herb-market"
+    expect send("mina", "JUMP siege spy:flee") == "ERR missing: spy:flee isn't among the QUESTS"
+    expect send("mina", "SELECT heor") == "ERR missing: there's no character heor"
+    expect send("mina", "JUMP siege") == "ERR usage: SELECT a character first"
+  })
+}
+
+test "a search that gives up says so" {
+  with_hero(["--effort", "100"], () => {
+    expect send("mina", "JUMP siege").starts_with("ERR gave_up")
   })
 }

@@ -3,12 +3,23 @@ import unicode
 import ./names { Name }
 import ./reply { Refusal }
 
-pub type Command = help | quit | quests(word: Text) | characters | create(Name)
+// SELECT and JUMP keep their words as they were typed. The session looks them up, so that it also
+// drops the last selection or preview when a name is malformed.
+pub type Command =
+  | help
+  | quit
+  | quests(word: Text)
+  | characters
+  | create(Name)
+  | select(name: Text)
+  | jump(quest: Text, choices: List<Text>)
 
 pub const help = """
   QUESTS [word]             list the quests, or those with the word in their name or title
   CHARACTERS                list the characters
   CREATE name               make a character that has done nothing
+  SELECT name               choose the character to work on
+  JUMP quest [choice ...]   preview a history that leads to the quest; a choice is quest[:option]
   HELP, QUIT
   """
 
@@ -31,11 +42,13 @@ pub fn parse(line: [u8]) -> Command? {
     ("QUESTS", [word]) => :quests(word)
     ("CHARACTERS", []) => :characters
     ("CREATE", [name]) => :create(parse_name(name))
+    ("SELECT", [name]) => :select(name)
+    ("JUMP", [quest, ..]) => :jump(quest, words[2..].map(word => "{word}"))
     else => fail Refusal(:usage, "HELP lists the commands and their arguments")
   }
 }
 
-fn parse_name(word: Str) -> Name {
+pub fn parse_name(word: Str) -> Name {
   Name.of(word)
     else fail Refusal(:usage, "a name is 1 to {names.max_name_size} bytes, with no colon")
 }

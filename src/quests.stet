@@ -1,8 +1,11 @@
 // The quest definitions, as the rest of the program sees them.
+import bytes { Bytes }
 import ./names { Name }
 
 // Names a quest, as in `spy`, or one of its options, as in `spy:spare`.
 pub data Mark { quest: Name, option: Name? = none }
+
+pub Mark is Bytes
 
 pub Mark is Shown {
   fn text(self) -> Text {
@@ -50,3 +53,13 @@ pub fn Book.steps_covered_by(self, mark: Mark) -> List<Step> {
 }
 
 pub fn Book.defines(self, mark: Mark) -> Bool { not @steps_covered_by(mark).is_empty() }
+
+// Be able to play `quest`, having done all of `choices`.
+pub data Goal { quest: Mark, choices: List<Mark> = [] }
+
+pub Goal is Shown {
+  fn text(self) -> Text {
+    if @choices.is_empty() { return "{@quest}" }
+    "{@quest} with {@choices.map(choice => "{choice}").join(" ")}"
+  }
+}

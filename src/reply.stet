@@ -3,12 +3,16 @@
 
 // The word after ERR, which is for scripts.
 pub type Code =
-  | denied   // The client hasn't signed in.
-  | usage    // There's no such command, or its arguments are wrong.
-  | exists   // A character already has that name.
-  | full     // A quota or the server's memory is used up.
-  | down     // The change couldn't be saved.
-  | unknown  // The change may or may not have been saved.
+  | denied      // The client hasn't signed in.
+  | usage       // There's no such command, its arguments are wrong, or another has to come first.
+  | missing     // There's no such character, quest or checkpoint.
+  | exists      // A character already has that name.
+  | impossible  // No legal history meets the goal.
+  | gave_up     // The search stopped without finding out.
+  | outdated    // The quest definitions have changed under a character or a checkpoint.
+  | full        // A quota or the server's memory is used up.
+  | down        // The change couldn't be saved.
+  | unknown     // The change may or may not have been saved.
 
 pub data Refusal { code: Code, message: Text }
 

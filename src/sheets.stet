@@ -1,5 +1,6 @@
 // Plays quests by the rules. No other module can make or change a Sheet, so a flag or an item can
 // only come from a step that was legal.
+import bytes { Bytes }
 import ./legality { excludes, is_done, is_legal, items_left, may_play, standing }
 import ./names { Name }
 import ./quests { Book, Mark, Step, Terms }
@@ -10,6 +11,8 @@ pub type Sheet {
   pub readonly items: Map<Name, Int> = Map(),
   pub readonly reputation: Map<Name, Int> = Map(),
 }
+
+pub Sheet is Bytes
 
 pub fn Sheet.blank() -> Sheet { Sheet {} }
 

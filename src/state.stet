@@ -4,10 +4,11 @@ import server/saved_state
 import server/store
 import ./names { Name }
 import ./reply { Refusal }
+import ./sheets { Sheet }
 
 const max_characters = 10_000
 
-pub data Character { created: Moment }
+pub data Character { created: Moment, sheet: Sheet }
 
 pub type State { characters: store.Table<Name, Character> = store.Table(max_rows: max_characters) }
 
@@ -44,8 +45,12 @@ pub fn change<T: Copy + Owned>(
 
 pub fn State.character_names(self) -> List<Name> { @characters.all().keys() }
 
+pub fn State.character(self, name: Name) -> Character {
+  @characters.get(name) else fail Refusal(:missing, "there's no character {name}")
+}
+
 pub fn State.create(edit self, name: Name, now: Moment) {
   if @characters.has(name) { fail Refusal(:exists, "there's already a character {name}") }
   if @characters.size() >= max_characters { fail Refusal(:full, "there are too many characters") }
-  @characters.insert(name, Character { created: now })
+  @characters.insert(name, Character { created: now, sheet: Sheet.blank() })
 }

@@ -1,10 +1,11 @@
 // Handles one connection: it signs the tester in, and then replies to each line.
 import net
+import tasks
 import server/auth_throttle
 import server/config
 import server/listener
+import ./planner { Planner }
 import ./protocol
-import ./quests { Book }
 import ./reply { Refusal }
 import ./session { Session }
 
@@ -17,9 +18,14 @@ const signed_in_idle_timeout = 8h
 pub const options: listener.Options = listener.Options {
   request_read_timeout: 5m,
   shutdown_timeout: 4s,
+  limits: tasks.Limits { cpu: :per_slice(2m), memory: 256 << 20 },
 }
 
-pub fn handle_connection(edit connection: listener.Connection, tokens: config.Tokens, book: Book) {
+pub fn handle_connection(
+  edit connection: listener.Connection,
+  tokens: config.Tokens,
+  story: Planner,
+) {
   claim before Session.run(_, _, _) { auth_throttle.verify_token_text returned :valid(_) }
 
   // Anything but a good LOGIN closes the connection, since it may be some other protocol.
@@ -37,7 +43,7 @@ pub fn handle_connection(edit connection: listener.Connection, tokens: config.To
     line = connection.read_line(max_line_size)
     {
       command = protocol.parse(line) else continue
-      connection.send(session.run(book, command))
+      connection.send(session.run(story, command))
       if command is :quit { return }
     } catch Refusal(refusal) {
       connection.send(refusal.reply())

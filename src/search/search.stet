@@ -1,6 +1,6 @@
 // Looks for steps that leave a character ready for a quest. Nothing here is trusted to be legal,
 // since every answer is replayed by the rules before a tester sees it.
-import ../quests { Mark, Step }
+import ../quests { Goal, Mark, Step }
 import ./candidates { Guide }
 import ./effort { Effort, GaveUp }
 import ./graph { Conditions, Graph, MoveId }
@@ -11,9 +11,6 @@ import ./trim { trim }
 
 // A search gives up when its notes take about this many bytes.
 const max_memory = 64 << 20
-
-// Be able to play `quest`, having done all of `choices`.
-pub data Goal { quest: Mark, choices: List<Mark> = [] }
 
 pub type Outcome = found(List<Step>) | impossible | gave_up
 

@@ -1,0 +1,41 @@
+// A way to prepare one character, once it has been replayed by the rules. No other module can make
+// a Plan, so nothing that the search proposes is shown or saved without that.
+import ./legality { is_covered, is_done, may_play }
+import ./quests { Book, Goal, Step }
+import ./sheets { Sheet }
+
+pub type Plan {
+  pub readonly goal: Goal,
+  pub readonly before: Sheet,
+  pub readonly steps: List<Step>,
+  pub readonly after: Sheet,
+}
+  claim @after.history == @before.history + @steps
+
+// Returns none unless the steps are legal after `before`, and meet the goal.
+pub fn Plan.checked(book: Book, before: Sheet, goal: Goal, steps: [Step]) -> Plan? {
+  claim if result is some(plan) {
+    identical(plan.before, before) and plan.goal == goal and plan.steps == steps
+  }
+
+  // **Legal histories.** Both ends of a plan are exactly what replaying their quests gives.
+  claim if result is some(plan) { plan.before.is_earned(book) and plan.after.is_earned(book) }
+
+  // **The tester's goal.** Every stated choice has been made, and the quest can be played next.
+  claim if result is some(plan) {
+    (every choice in goal.choices { is_done(plan.after.history, choice) }) and any step: Step {
+      is_covered(step, goal.quest) and may_play(book, plan.after.history, step)
+    }
+  }
+
+  if not before.replays(book) { return none }
+  playthrough = sheets.replay(book, before.history + steps) catch _ { return none }
+  if not goal.choices.all(choice => playthrough.has_done(choice)) { return none }
+  for step in book.steps_covered_by(goal.quest) {
+    if playthrough.obstacle_to(book, step) is none {
+      return Plan { goal, before, steps, after: playthrough.sheet }
+    }
+  }
+
+  none
+}
