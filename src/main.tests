@@ -1,11 +1,13 @@
 // These tests run the real main on a simulated network, disk and clock.
 import tasks
-import server/scenarios { power_loss, start, write_bytes }
+import server/scenarios { power_loss, set_disk_fault, start, write_bytes }
 import ./samples
 
 with scenarios
 
 const tokens = "TOKENS=mina:token-of-tester-mina,joon:token-of-tester-joon"
+
+const untouched = "OK hero has done nothing yet"
 
 // Starts the server, with two testers signed in on connections that have their names.
 fn with_server(flags: [Str] = [], scenario: fn()) {
@@ -100,7 +102,7 @@ test "a preview lists the quests, and the items and reputation that they leave" 
         item coin 20 (was 0)
         item jade-seal 0
         reputation court 20 (was 0)
-      OK preview: after 3 quests, hero can play join-guard
+      OK preview: after 3 quests, hero can play join-guard; CONFIRM or CANCEL
       """
   })
 }
@@ -115,8 +117,98 @@ test "a jump that can't be made says why" {
   })
 }
 
-test "a search that gives up says so" {
+test "a search that gives up says so, and leaves the character untouched" {
   with_hero(["--effort", "100"], () => {
     expect send("mina", "JUMP siege").starts_with("ERR gave_up")
+    expect send("mina", "CONFIRM") == "ERR usage: there's no preview to confirm"
+    expect send("mina", "SHOW") == untouched
+  })
+}
+
+fn preview(tester: Str, goal: Str) { expect send(tester, "JUMP {goal}").contains("OK preview") }
+
+fn prepare(tester: Str, goal: Str) {
+  preview(tester, goal)
+  expect send(tester, "CONFIRM").starts_with("OK hero can play")
+}
+
+test "a second jump goes on from the first, and what that spent stays spent" {
+  with_hero(() => {
+    preview("mina", "lost-seal herb-market")
+    expect send("joon", "SHOW") == untouched
+    expect send("mina", "CONFIRM") == "OK hero can play lost-seal; saved checkpoint 1"
+    expect send("mina", "CONFIRM").starts_with("ERR usage")
+    expect send("joon", "JUMP sick-child").starts_with("ERR impossible")
+
+    prepare("joon", "join-guard")
+    expect send("mina", "SHOW") == """
+        done arrival  한양 도착 (Arrival in Hanyang)
+        done herbs  산삼 캐기 (Digging ginseng)
+        done herb-market  약령시 (The herb market)
+        checkpoint 2
+        done lost-seal  사라진 옥새 (The lost seal)
+        done seal-fate:return  옥새의 운명 (The seal's fate)
+        item coin 60
+        item ginseng 0
+        item jade-seal 0
+        reputation court 20
+      OK hero replays legally from checkpoint 2
+      """
+  })
+}
+
+test "a preview can't be confirmed once the tester has moved on" {
+  with_hero(() => {
+    expect send("mina", "CREATE other") == "OK created other"
+    preview("mina", "herbs")
+    _ = send("mina", each("CANCEL", "SELECT other", "SELECT a:b", "JUMP a:b:c", "JUMP spy siege"))
+    expect send("mina", "CONFIRM") == "ERR usage: there's no preview to confirm"
+    expect send("joon", "SHOW") == untouched
+  })
+}
+
+test "when two testers confirm exclusive choices at once, only one is applied" {
+  with_hero(() => {
+    preview("mina", "herbs seal-fate:sell")
+    preview("joon", "herbs seal-fate:return")
+    replies = simulate(only: [], () => tasks.map(["mina", "joon"], who => send(who, "CONFIRM")))
+    expect replies.sorted() == [
+      "ERR changed: hero has changed since the preview, so JUMP again",
+      "OK hero can play herbs; saved checkpoint 1",
+    ]
+
+    shown = send("mina", "SHOW")
+    expect shown.contains("seal-fate:sell") == replies[0].starts_with("OK")
+    expect shown.contains("seal-fate:return") == replies[1].starts_with("OK")
+  })
+}
+
+test "a confirmation that can't be saved changes nothing, and can be tried again" {
+  with_hero(() => {
+    preview("mina", "herbs")
+    set_disk_fault(:full)
+    expect send("mina", "CONFIRM").starts_with("ERR down")
+    expect send("joon", "SHOW") == untouched
+    set_disk_fault(:ok)
+    expect send("mina", "CONFIRM") == "OK hero can play herbs; saved checkpoint 1"
+  })
+}
+
+test "whatever fails, a jump is applied with its checkpoint or not at all, and a confirmed one is kept" {
+  with_hero(() => {
+    preview("mina", "herbs")
+    confirmation = simulate(() => send("mina", "CONFIRM"))
+
+    sign_in("later", "joon")
+    expect send("later", "SELECT hero") == "OK selected hero"
+    shown = send("later", "SHOW")
+    was_applied = shown == """
+        checkpoint 1
+        done arrival  한양 도착 (Arrival in Hanyang)
+        item coin 20
+      OK hero replays legally from checkpoint 1
+      """
+    if confirmation.starts_with("OK") { expect was_applied }
+    expect was_applied or shown == untouched
   })
 }

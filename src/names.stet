@@ -1,16 +1,13 @@
 // The names of characters, quests, options, items and factions.
-import unicode
 
 pub const max_name_size = 120  // In bytes, which is 40 Hangul syllables.
 
-// A name is one word of a command. It has no colon, since that joins a quest to its option. It's
-// in Unicode's composed form, as commands are, so that Hangul has just one spelling.
-pub type Name = Text where is_name(it), "must be 1 to 120 bytes, in NFC, with no space or colon"
+// A name is one word of a command. It has no colon, since that joins a quest to its option.
+pub type Name = Text where is_name(it), "must be 1 to 120 bytes, with no space or colon"
 
 fn is_name(text: Str) -> Bool {
   1 <= text.size <= max_name_size
     and text.chars.all(c => c != ':' and not c.is_space() and not c.is_unsafe_to_print())
-    and text == unicode.nfc(text)
 }
 
 expect Name.of("홍길동") is not none

@@ -13,6 +13,9 @@ pub type Command =
   | create(Name)
   | select(name: Text)
   | jump(quest: Text, choices: List<Text>)
+  | confirm
+  | cancel
+  | show
 
 pub const help = """
   QUESTS [word]             list the quests, or those with the word in their name or title
@@ -20,6 +23,9 @@ pub const help = """
   CREATE name               make a character that has done nothing
   SELECT name               choose the character to work on
   JUMP quest [choice ...]   preview a history that leads to the quest; a choice is quest[:option]
+  CONFIRM                   apply the preview, after saving a checkpoint
+  CANCEL                    drop the preview
+  SHOW                      list the character's history, items and reputation, and replay it
   HELP, QUIT
   """
 
@@ -44,6 +50,9 @@ pub fn parse(line: [u8]) -> Command? {
     ("CREATE", [name]) => :create(parse_name(name))
     ("SELECT", [name]) => :select(name)
     ("JUMP", [quest, ..]) => :jump(quest, words[2..].map(word => "{word}"))
+    ("CONFIRM", []) => :confirm
+    ("CANCEL", []) => :cancel
+    ("SHOW", []) => :show
     else => fail Refusal(:usage, "HELP lists the commands and their arguments")
   }
 }

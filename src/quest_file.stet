@@ -45,7 +45,10 @@ pub fn QuestFile.to_book(self) -> Book fails Mistake {
 
   var book = Book {}
   for entry in @quests { add_quest(edit book, entry) }
-  for step, terms in book.terms { check_marks(book, step, terms) }
+  for step, terms in book.terms {
+    check_marks(book, step, terms)
+    check_spelling(step, terms)
+  }
 
   book
 }
@@ -106,5 +109,16 @@ fn check_marks(book: Book, step: Step, terms: Terms) {
 
   if terms.excludes.any(mark => mark.covers(step)) {
     fail Mistake { message: "{step} excludes itself" }
+  }
+}
+
+// Hangul can also be written as separate letters. That would look like the same name, but no
+// command could match it, and it would count as another item or faction.
+fn check_spelling(step: Step, terms: Terms) {
+  items = terms.holds.keys() + terms.spends.keys() + terms.gives.keys()
+  factions = terms.min_reputation.keys() + terms.max_reputation.keys() + terms.reputation.keys()
+  spelling: Text = "{step} {(items + factions).map(name => "{name}").join(" ")}"
+  if spelling != unicode.nfc(spelling) {
+    fail Mistake { message: "{step} has a name that isn't in Unicode's form NFC" }
   }
 }

@@ -47,7 +47,11 @@ test "a misspelled field, a bad amount or a bad name is refused" {
     `{"id": "a", "gives": {"coin": 1000000000001}}`,
     `{"id": "a", "gives": {"gold coin": 1}}`,
     `{"id": "a", "title": "two\nOK lines"}`,
-    `{"id": "\u1112\u1161\u11ab"}`,
   )
   expect book_of(entries) fails json.Error { .. }
+}
+
+test "Hangul has to be written in whole syllables" {
+  entries = each(`{"id": "\u1112\u1161\u11ab"}`, `{"id": "a", "gives": {"\u1112\u1161\u11ab": 1}}`)
+  expect book_of(entries) fails Mistake(mistake) and mistake.message.ends_with("NFC")
 }

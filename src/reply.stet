@@ -10,6 +10,7 @@ pub type Code =
   | impossible  // No legal history meets the goal.
   | gave_up     // The search stopped without finding out.
   | outdated    // The quest definitions have changed under a character or a checkpoint.
+  | changed     // The character has changed since the preview.
   | full        // A quota or the server's memory is used up.
   | down        // The change couldn't be saved.
   | unknown     // The change may or may not have been saved.
@@ -22,4 +23,4 @@ pub fn Refusal.reply(self) -> Text { "ERR {@code.name}: {@message}\n" }
 
 pub fn ok(summary: Str, details: [Text] = []) -> Text { "{indented(details)}OK {summary}\n" }
 
-fn indented(lines: [Text]) -> Text { lines.map(line => "  {line}\n").join("") }
+pub fn indented(lines: [Text]) -> Text { lines.map(line => "  {line}\n").join("") }

@@ -1,19 +1,27 @@
 // Carries out the commands of one tester who has signed in.
 import cores
+import server/saved_state
 import ./names { Name }
 import ./planner { Planner }
+import ./plans { Plan }
 import ./protocol { Command }
 import ./quests { Book, Goal, Mark }
 import ./reply { Refusal }
 import ./state { database }
 import ./views
 
-pub type Session { tester: Text, character: Name? = none }
+// How far the tester has got with a jump. It's always for the selected character.
+type Pending = nothing | preview(Plan)
+
+pub type Session { tester: Text, character: Name? = none, pending: Pending = :nothing }
 
 pub fn Session.new(tester: Str) -> Session { Session { tester } }
 
 // Returns the reply, or fails with a Refusal.
 pub fn Session.run(edit self, story: Planner, command: Command) -> Text {
+  // **Searching changes nothing,** whether it finds a history, finds none or gives up.
+  claim if command is not :create(_) | :confirm { saved_state.Database.change never called }
+
   match command {
     :help => reply.ok("those are the commands", protocol.help.lines().map(line => "{line}"))
     :quit => reply.ok("goodbye, {@tester}")
@@ -28,6 +36,12 @@ pub fn Session.run(edit self, story: Planner, command: Command) -> Text {
     }
     :select(name) => @select(name)
     :jump(quest, choices) => @jump(story, quest, choices)
+    :confirm => @confirm()
+    :cancel => {
+      @pending = :nothing
+      reply.ok("nothing was changed")
+    }
+    :show => views.character(story.book, database.state(), @selected())
   }
 }
 
@@ -38,6 +52,7 @@ fn Session.selected(self) -> Name {
 fn Session.select(edit self, word: Str) -> Text {
   // If this fails, the commands that follow it mustn't go to the last character instead.
   @character = none
+  @pending = :nothing
   name = protocol.parse_name(word)
   _ = database.state().character(name)
   @character = name
@@ -45,6 +60,7 @@ fn Session.select(edit self, word: Str) -> Text {
 }
 
 fn Session.jump(edit self, story: Planner, quest: Str, choices: [Text]) -> Text {
+  @pending = :nothing  // If this jump fails, CONFIRM mustn't apply the one before it.
   name = @selected()
   goal = Goal {
     quest: find_mark(story.book, quest),
@@ -53,7 +69,17 @@ fn Session.jump(edit self, story: Planner, quest: Str, choices: [Text]) -> Text 
 
   before = database.state().character(name).sheet
   plan = cores.compute(() => story.propose(before, goal)) else fail planner.gave_up()
+  @pending = :preview(plan)
   views.preview(story.book, name, plan)
+}
+
+fn Session.confirm(edit self) -> Text {
+  :preview(plan) = @pending else fail Refusal(:usage, "there's no preview to confirm")
+  name = @selected()
+  number = state.change((draft, now) => draft.confirm(name, plan, @tester, now))
+  summary = "{name} can play {plan.goal.quest}; saved checkpoint {number}"
+  @pending = :nothing
+  reply.ok(summary)
 }
 
 fn find_mark(book: Book, word: Str) -> Mark {

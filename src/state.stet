@@ -1,23 +1,65 @@
-// The stored characters.
+// The stored characters and their checkpoints.
 import server/rules
 import server/saved_state
 import server/store
 import ./names { Name }
+import ./plans { Plan }
+import ./quests { Mark }
 import ./reply { Refusal }
 import ./sheets { Sheet }
 
 const max_characters = 10_000
+const max_checkpoints = 100  // For each character.
 
-pub data Character { created: Moment, sheet: Sheet }
+// Each character's checkpoints count from 1, and a number is never used again.
+pub type CheckpointNumber = Int
 
-pub type State { characters: store.Table<Name, Character> = store.Table(max_rows: max_characters) }
+pub data Character {
+  created: Moment,
+  sheet: Sheet,
+  checkpoint: CheckpointNumber? = none,  // Where its latest quests were played from.
+  checkpoints_made: Int = 0,
+}
+
+// A character as it was just before a tester confirmed a jump to `quest`.
+pub data Checkpoint { sheet: Sheet, quest: Mark, tester: Text, saved: Moment }
+
+pub type State {
+  characters: store.Table<Name, Character> = store.Table(max_rows: max_characters),
+  checkpoints: store.Table<(Name, CheckpointNumber), Checkpoint> = store.Table(),
+}
 
 pub State is store.Tables
 
 pub const database = saved_state.Database<State>.new()
 
 pub State is saved_state.Stored {
-  fn rules(_before: State, _after: State, edit _tx: saved_state.Tx) {}
+  // This runs after every change, and nothing is saved if a rule is broken.
+  fn rules(before: State, after: State, edit tx: saved_state.Tx) {
+    checkpoints_are_fixed = after.checkpoints.all_changes(
+      before.checkpoints,
+      (_, was, now) => was is none or now is none or was == now,
+    )
+    tx.guard_rule("a checkpoint is never edited", checkpoints_are_fixed)
+
+    are_anchored = after.characters.all_changes(
+      before.characters,
+      (name, _, _) => after.is_anchored(name),
+    )
+      and after.checkpoints.all_changes(
+        before.checkpoints,
+        ((name, _), _, _) => after.is_anchored(name),
+      )
+    tx.guard_rule("a character's history continues its checkpoint's", are_anchored)
+  }
+}
+
+fn State.is_anchored(self, name: Name) -> Bool {
+  character = @characters.get(name) else return @checkpoints.count_under(name) == 0
+  history = character.sheet.history
+  number = character.checkpoint else return history.is_empty()
+  earlier = (@checkpoints.get((name, number)) else return false).sheet.history
+  history.first_items(earlier.size) == earlier
 }
 
 type Outcome<T: Copy + Owned> = saved(T) | refused(Refusal)
@@ -53,4 +95,57 @@ pub fn State.create(edit self, name: Name, now: Moment) {
   if @characters.has(name) { fail Refusal(:exists, "there's already a character {name}") }
   if @characters.size() >= max_characters { fail Refusal(:full, "there are too many characters") }
   @characters.insert(name, Character { created: now, sheet: Sheet.blank() })
+}
+
+pub fn State.checkpoint(self, name: Name, number: CheckpointNumber) -> Checkpoint {
+  @checkpoints.get((name, number)) else fail Refusal(:missing, "{name} has no checkpoint {number}")
+}
+
+// Saves the character as a new checkpoint, applies the plan, and returns the checkpoint's number.
+pub fn State.confirm(
+  edit self,
+  name: Name,
+  plan: Plan,
+  tester: Str,
+  now: Moment,
+) -> CheckpointNumber {
+  // **What was previewed.** The character gets exactly the plan's result, and only if it's still as
+  // the plan found it. The checkpoint holds what it had.
+  claim if succeeds {
+    (old @characters).row(name) is some(was)
+      and was.sheet == plan.before
+      and @characters.row(name) is some(prepared)
+      and identical(prepared.sheet, plan.after)
+      and prepared.checkpoint == result
+      and @checkpoints.row((name, result)) is some(checkpoint)
+      and identical(checkpoint.sheet, was.sheet)
+  }
+
+  // No other character changes, and no earlier checkpoint does.
+  claim @characters.differs_only_at(old @characters, name)
+  claim if succeeds {
+    (old @checkpoints).row((name, result)) is none
+      and @checkpoints.differs_only_at(old @checkpoints, (name, result))
+  }
+
+  character = @character(name)
+  if character.sheet != plan.before {
+    fail Refusal(:changed, "{name} has changed since the preview, so JUMP again")
+  }
+
+  if @checkpoints.count_under(name) >= max_checkpoints {
+    fail Refusal(:full, "{name} has too many checkpoints")
+  }
+
+  number = character.checkpoints_made + 1
+  checkpoint = Checkpoint { sheet: character.sheet, quest: plan.goal.quest, tester, saved: now }
+  @checkpoints.insert((name, number), checkpoint)
+  @characters.put(name, Character {
+    ..character,
+    sheet: plan.after,
+    checkpoint: number,
+    checkpoints_made: number,
+  })
+
+  number
 }

@@ -3,7 +3,8 @@ import unicode
 import ./names { Name }
 import ./plans { Plan }
 import ./quests { Book, Step }
-import ./reply
+import ./reply { Refusal }
+import ./state { State }
 
 pub fn quest_list(book: Book, word: Str) -> Text {
   wanted = unicode.lower(word)
@@ -23,7 +24,25 @@ pub fn preview(book: Book, name: Name, plan: Plan) -> Text {
     + amount_lines("item", plan.before.items, plan.after.items)
     + amount_lines("reputation", plan.before.reputation, plan.after.reputation)
   count = plan.steps.size.with_noun("quest", "quests")
-  reply.ok("preview: after {count}, {name} can play {plan.goal.quest}", lines)
+  reply.ok("preview: after {count}, {name} can play {plan.goal.quest}; CONFIRM or CANCEL", lines)
+}
+
+// The quests below the checkpoint's line are the ones that were played from it.
+pub fn character(book: Book, saved: State, name: Name) -> Text {
+  found = saved.character(name)
+  number = found.checkpoint else return reply.ok("{name} has done nothing yet")
+  sheet = found.sheet
+  earlier = saved.checkpoint(name, number).sheet
+  var lines = sheet.history.map(step => "done {titled(book, step)}")
+  lines.insert(earlier.history.size, "checkpoint {number}")
+  lines.append(amount_lines("item", sheet.items, sheet.items))
+  lines.append(amount_lines("reputation", sheet.reputation, sheet.reputation))
+  if not (earlier.replays(book) and sheet.replays(book)) {
+    refusal = Refusal(:outdated, "the quests have changed, and {name} no longer replays")
+    return reply.indented(lines) + refusal.reply()
+  }
+
+  reply.ok("{name} replays legally from checkpoint {number}", lines)
 }
 
 // A saved step may have no title, if its quest has since been removed.

@@ -1,0 +1,41 @@
+import ./quests { Goal }
+import ./samples { demo, mark, marks }
+
+const now = Moment.epoch()
+
+fn jump(edit state: State, quest: Str, steps: Str) -> CheckpointNumber {
+  before = state.character("hero").sheet
+  plan =
+    Plan.checked(demo(), before, Goal { quest: mark(quest) }, marks(steps)) else panic("no plan")
+  state.confirm("hero", plan, "mina", now)
+}
+
+// Checkpoint 1 is blank, and checkpoint 2 is after "arrival".
+fn prepared_twice() -> State {
+  var state = State {}
+  state.create("hero", now)
+  _ = jump(edit state, "herbs", "arrival")
+  _ = jump(edit state, "sick-child", "herbs")
+  state
+}
+
+fn is_allowed<E>(make_edit: fn(edit State) fails E) -> Bool {
+  before = prepared_twice()
+  var after = copy before, tx = saved_state.fake_tx("", now)
+  make_edit(edit after)
+  saved_state.run_rules(before, after, edit tx)
+  tx.broken_rule is none
+}
+
+test "the store refuses a change that would part a character from its checkpoint" {
+  expect is_allowed(state => { _ = jump(edit state, "join-rebels", "sick-child") })
+  expect not is_allowed(state => state.checkpoints.remove(("hero", 2)))
+  expect not is_allowed(state => state.characters.remove("hero"))
+  expect not is_allowed(state => {
+    _ = state.characters.update("hero", hero => { hero.sheet = Sheet.blank() })
+  })
+
+  expect not is_allowed(state => {
+    _ = state.checkpoints.update(("hero", 2), checkpoint => { checkpoint.sheet = Sheet.blank() })
+  })
+}
