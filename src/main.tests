@@ -212,3 +212,49 @@ test "whatever fails, a jump is applied with its checkpoint or not at all, and a
     expect was_applied or shown == untouched
   })
 }
+
+test "a checkpoint takes a character back, and a later one takes it forward again" {
+  with_hero(() => {
+    prepare("mina", "herb-market")
+    prepare("mina", "lost-seal herb-market")
+    prepare("joon", "join-guard")
+    listing = send("mina", "CHECKPOINTS").lines().map(line => "{line.cut_text(" at ").0}")
+    expect listing == [
+      "  1  0 quests done, before mina jumped to herb-market",
+      "  2  2 quests done, before mina jumped to lost-seal",
+      "  3  3 quests done, before joon jumped to join-guard",
+      "OK 3 checkpoints",
+    ]
+
+    expect send("mina", "RESTORE 2") == "OK hero is back at checkpoint 2"
+    expect send("mina", "SHOW").contains("  checkpoint 2\n  item coin 20\n  item ginseng 2\nOK")
+    prepare("mina", "lost-seal sick-child")
+
+    expect send("mina", "RESTORE 3") == "OK hero is back at checkpoint 3"
+    expect send("mina", "SHOW").contains("  checkpoint 3\n  item coin 60\n  item ginseng 0\nOK")
+  })
+}
+
+test "a preview is refused after someone else restores or deletes the character" {
+  with_hero(() => {
+    prepare("mina", "herbs")
+    preview("mina", "sick-child")
+    (command, refusal) = each(("RESTORE 1", "ERR changed"), ("DELETE hero", "ERR missing"))
+    expect send("joon", command).starts_with("OK")
+    expect send("mina", "CONFIRM").starts_with(refusal)
+  })
+}
+
+test "a checkpoint can be forgotten unless it's in use, and goes with its character" {
+  with_hero(() => {
+    prepare("mina", "herbs")
+    prepare("mina", "sick-child")
+    expect send("mina", "FORGET 2").starts_with("ERR usage")
+    expect send("mina", "FORGET 1") == "OK forgot checkpoint 1"
+    expect send("mina", "RESTORE 1") == "ERR missing: hero has no checkpoint 1"
+
+    expect send("mina", "DELETE hero") == "OK deleted hero"
+    expect send("mina", "CREATE hero") == "OK created hero"
+    expect send("mina", "CHECKPOINTS") == "OK 0 checkpoints"
+  })
+}

@@ -11,21 +11,29 @@ pub type Command =
   | quests(word: Text)
   | characters
   | create(Name)
+  | delete(Name)
   | select(name: Text)
   | jump(quest: Text, choices: List<Text>)
   | confirm
   | cancel
   | show
+  | checkpoints
+  | restore(Int)
+  | forget(Int)
 
 pub const help = """
   QUESTS [word]             list the quests, or those with the word in their name or title
   CHARACTERS                list the characters
   CREATE name               make a character that has done nothing
+  DELETE name               remove a character and its checkpoints
   SELECT name               choose the character to work on
   JUMP quest [choice ...]   preview a history that leads to the quest; a choice is quest[:option]
   CONFIRM                   apply the preview, after saving a checkpoint
   CANCEL                    drop the preview
   SHOW                      list the character's history, items and reputation, and replay it
+  CHECKPOINTS               list the character's checkpoints
+  RESTORE number            return the character to a checkpoint
+  FORGET number             remove a checkpoint
   HELP, QUIT
   """
 
@@ -48,11 +56,15 @@ pub fn parse(line: [u8]) -> Command? {
     ("QUESTS", [word]) => :quests(word)
     ("CHARACTERS", []) => :characters
     ("CREATE", [name]) => :create(parse_name(name))
+    ("DELETE", [name]) => :delete(parse_name(name))
     ("SELECT", [name]) => :select(name)
     ("JUMP", [quest, ..]) => :jump(quest, words[2..].map(word => "{word}"))
     ("CONFIRM", []) => :confirm
     ("CANCEL", []) => :cancel
     ("SHOW", []) => :show
+    ("CHECKPOINTS", []) => :checkpoints
+    ("RESTORE", [number]) => :restore(parse_number(number))
+    ("FORGET", [number]) => :forget(parse_number(number))
     else => fail Refusal(:usage, "HELP lists the commands and their arguments")
   }
 }
@@ -60,4 +72,8 @@ pub fn parse(line: [u8]) -> Command? {
 pub fn parse_name(word: Str) -> Name {
   Name.of(word)
     else fail Refusal(:usage, "a name is 1 to {names.max_name_size} bytes, with no colon")
+}
+
+fn parse_number(word: Str) -> Int {
+  word.parse_digits(10) else fail Refusal(:usage, "that isn't a number")
 }

@@ -20,7 +20,9 @@ pub fn Session.new(tester: Str) -> Session { Session { tester } }
 // Returns the reply, or fails with a Refusal.
 pub fn Session.run(edit self, story: Planner, command: Command) -> Text {
   // **Searching changes nothing,** whether it finds a history, finds none or gives up.
-  claim if command is not :create(_) | :confirm { saved_state.Database.change never called }
+  claim if command is not :create(_) | :delete(_) | :confirm | :restore(_) | :forget(_) {
+    saved_state.Database.change never called
+  }
 
   match command {
     :help => reply.ok("those are the commands", protocol.help.lines().map(line => "{line}"))
@@ -34,6 +36,10 @@ pub fn Session.run(edit self, story: Planner, command: Command) -> Text {
       state.change((draft, now) => draft.create(name, now))
       reply.ok("created {name}")
     }
+    :delete(name) => {
+      state.change((draft, _) => draft.delete(name))
+      reply.ok("deleted {name}")
+    }
     :select(name) => @select(name)
     :jump(quest, choices) => @jump(story, quest, choices)
     :confirm => @confirm()
@@ -42,6 +48,18 @@ pub fn Session.run(edit self, story: Planner, command: Command) -> Text {
       reply.ok("nothing was changed")
     }
     :show => views.character(story.book, database.state(), @selected())
+    :checkpoints => views.checkpoint_list(database.state(), @selected())
+    :restore(number) => {
+      name = @selected()
+      state.change((draft, _) => draft.restore(story.book, name, number))
+      @pending = :nothing
+      reply.ok("{name} is back at checkpoint {number}")
+    }
+    :forget(number) => {
+      name = @selected()
+      state.change((draft, _) => draft.forget(name, number))
+      reply.ok("forgot checkpoint {number}")
+    }
   }
 }
 

@@ -4,7 +4,7 @@ import server/saved_state
 import server/store
 import ./names { Name }
 import ./plans { Plan }
-import ./quests { Mark }
+import ./quests { Book, Mark }
 import ./reply { Refusal }
 import ./sheets { Sheet }
 
@@ -134,7 +134,7 @@ pub fn State.confirm(
   }
 
   if @checkpoints.count_under(name) >= max_checkpoints {
-    fail Refusal(:full, "{name} has too many checkpoints")
+    fail Refusal(:full, "{name} has too many checkpoints, so FORGET one")
   }
 
   number = character.checkpoints_made + 1
@@ -148,4 +148,46 @@ pub fn State.confirm(
   })
 
   number
+}
+
+pub fn State.checkpoints_of(self, name: Name) -> store.Iter<(Name, CheckpointNumber), Checkpoint> {
+  @checkpoints.all().under(name)
+}
+
+// Every checkpoint is kept, so the tester can go forward to a later one afterward.
+pub fn State.restore(edit self, book: Book, name: Name, number: CheckpointNumber) {
+  // **Returning.** The character becomes exactly what the checkpoint holds, which is still legal.
+  claim if succeeds {
+    @checkpoints.row((name, number)) is some(checkpoint)
+      and @characters.row(name) is some(restored)
+      and identical(restored.sheet, checkpoint.sheet)
+      and restored.checkpoint == number
+      and restored.sheet.is_earned(book)
+  }
+
+  claim identical(@checkpoints, old @checkpoints)
+  claim @characters.differs_only_at(old @characters, name)
+
+  character = @character(name)
+  sheet = @checkpoint(name, number).sheet
+  if not sheet.replays(book) {
+    fail Refusal(:outdated, "the quests have changed, and checkpoint {number} no longer replays")
+  }
+
+  @characters.put(name, Character { ..character, sheet, checkpoint: number })
+}
+
+pub fn State.forget(edit self, name: Name, number: CheckpointNumber) {
+  if @character(name).checkpoint == number {
+    fail Refusal(:usage, "{name} was prepared from checkpoint {number}, so it has to stay")
+  }
+
+  _ = @checkpoint(name, number)
+  @checkpoints.remove((name, number))
+}
+
+pub fn State.delete(edit self, name: Name) {
+  _ = @character(name)
+  for key in @checkpoints_of(name).keys() { @checkpoints.remove(key) }
+  @characters.remove(name)
 }

@@ -39,3 +39,19 @@ test "the store refuses a change that would part a character from its checkpoint
     _ = state.checkpoints.update(("hero", 2), checkpoint => { checkpoint.sheet = Sheet.blank() })
   })
 }
+
+test "a checkpoint that the new definitions don't allow can't be restored" {
+  var state = prepared_twice()
+  changed = samples.book_of(`{"id": "arrival", "gives": {"coin": 21}}`)
+  expect state.restore(changed, "hero", 2) fails Refusal { code: :outdated, .. }
+  state.restore(changed, "hero", 1)
+  expect state.character("hero").sheet == Sheet.blank()
+}
+
+test "forgetting a checkpoint makes room for another, under a new number" {
+  var state = prepared_twice()
+  for _ in 2..max_checkpoints { _ = jump(edit state, "sick-child", "") }
+  expect jump(edit state, "sick-child", "") fails Refusal { code: :full, .. }
+  state.forget("hero", 7)
+  expect jump(edit state, "sick-child", "") == 101
+}

@@ -45,6 +45,19 @@ pub fn character(book: Book, saved: State, name: Name) -> Text {
   reply.ok("{name} replays legally from checkpoint {number}", lines)
 }
 
+pub fn checkpoint_list(saved: State, name: Name) -> Text {
+  _ = saved.character(name)
+  var lines = List<Text>()
+  for row in saved.checkpoints_of(name) {
+    checkpoint = row.value()
+    count = checkpoint.sheet.history.size.with_noun("quest", "quests")
+    jump = "before {checkpoint.tester} jumped to {checkpoint.quest} at {checkpoint.saved}"
+    lines.push("{row.key().1}  {count} done, {jump}")
+  }
+
+  reply.ok(lines.size.with_noun("checkpoint", "checkpoints"), lines)
+}
+
 // A saved step may have no title, if its quest has since been removed.
 fn titled(book: Book, step: Step) -> Text {
   "{step}  {book.quests.get(step.quest)?.title else ""}".trim_end()
