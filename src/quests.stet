@@ -57,6 +57,8 @@ pub fn Book.defines(self, mark: Mark) -> Bool { not @steps_covered_by(mark).is_e
 // Be able to play `quest`, having done all of `choices`.
 pub data Goal { quest: Mark, choices: List<Mark> = [] }
 
+pub fn Goal.adding(self, choice: Mark) -> Goal { Goal { ..self, choices: @choices + [choice] } }
+
 pub Goal is Shown {
   fn text(self) -> Text {
     if @choices.is_empty() { return "{@quest}" }

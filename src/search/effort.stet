@@ -11,3 +11,12 @@ pub fn Effort.spend(edit self, units: Int) fails GaveUp {
   if units > @left { fail GaveUp {} }
   @left -= units
 }
+
+// Runs `work` on an even share of what's left, so that one hard search can't starve the others.
+pub fn Effort.share<T: Owned>(edit self, parts: Int, work: fn(edit Effort) -> T) -> T {
+  units = @left / parts
+  var share = Effort(units)
+  result = work(edit share)
+  @left -= units - share.left
+  result
+}

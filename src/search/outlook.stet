@@ -34,7 +34,7 @@ pub fn survey(
   }
 }
 
-pub fn Outlook.live_members(self, graph: Graph, gate: GateId) -> List<MoveId> {
+fn Outlook.live_members(self, graph: Graph, gate: GateId) -> List<MoveId> {
   graph.gates[gate].members.filter(move => @is_live[move])
 }
 
@@ -177,7 +177,7 @@ fn Outlook.unavoidable_gates(
 
 // Rules out each move that would block every way to open an unavoidable gate. Returns whether there
 // were any.
-fn Outlook.drop_rivals_of_agenda(edit self, graph: Graph) -> Bool {
+pub fn Outlook.drop_rivals_of_agenda(edit self, graph: Graph) -> Bool {
   var has_dropped = false
   for gate in @agenda {
     first = graph.gates[gate].members.first_where(move => @is_live[move]) else continue

@@ -19,14 +19,12 @@ pub fn search(graph: Graph, history: [Step], goal: Goal, edit effort: Effort) ->
   var outcome = Outcome.impossible
   endings = graph.gates[graph.gate_of(goal.quest)].members
   for tried, ending in endings {
-    // An option that's hard to reach mustn't use up the others' shares.
-    units = effort.left / (endings.size - tried)
-    var share = Effort(units)
-    result = search_for_ending(graph, history, ending, goal.choices, edit share) catch GaveUp {} {
-      Outcome.gave_up
-    }
+    result = effort.share(endings.size - tried, share => {
+      search_for_ending(graph, history, ending, goal.choices, edit share) catch GaveUp {} {
+        Outcome.gave_up
+      }
+    })
 
-    effort.spend(units - share.left) catch _ { panic("a share is part of what's left") }
     if result is :found(_) { return result }
     if result is :gave_up { outcome = :gave_up }
   }
@@ -55,7 +53,7 @@ fn search_for_ending(
   :found(position.path.map(move => graph.moves[move].step))
 }
 
-fn finish_for(graph: Graph, ending: MoveId, choices: [Mark]) -> Conditions {
+pub fn finish_for(graph: Graph, ending: MoveId, choices: [Mark]) -> Conditions {
   var finish = graph.moves[ending].conditions
   finish.gates.append(choices.map(choice => graph.gate_of(choice)))
   finish

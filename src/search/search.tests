@@ -1,7 +1,7 @@
 import random
 import ../quests { Book }
+import ../plain { can_reach, meets_goal }
 import ../samples { book_of, demo, mark, marks }
-import ../sheets
 
 fn outcome_of(book: Book, history: [Step], goal: Goal, units: Int = 10_000_000) -> Outcome {
   var effort = Effort(units)
@@ -43,23 +43,6 @@ test "the quest to reach is never part of its own history" {
   expect jump(demo(), "spy", each("spy", "spy:spare", "siege")) == :impossible
 }
 
-// A plain search, which tries every order of every legal step.
-fn can_reach(book: Book, history: [Step], goal: Goal, edit seen: Set<List<Text>>) -> Bool {
-  if not seen.add(history.map(step => "{step}").sorted()) { return false }
-  if meets_goal(book, history, goal) { return true }
-  for step in samples.next_steps(book, history) {
-    if can_reach(book, history + [step], goal, edit seen) { return true }
-  }
-
-  false
-}
-
-fn meets_goal(book: Book, history: [Step], goal: Goal) -> Bool {
-  playthrough = sheets.replay(book, history) catch _ { return false }
-  goal.choices.all(choice => playthrough.has_done(choice))
-    and book.steps_covered_by(goal.quest).any(step => playthrough.obstacle_to(book, step) is none)
-}
-
 // The steps only have to be needed for one option of the quest, since another may need less.
 fn has_needless_step(book: Book, history: [Step], steps: [Step], goal: Goal) -> Bool {
   endings = samples.next_steps(book, history + steps).filter(step => goal.quest.covers(step))
@@ -86,8 +69,7 @@ test "it finds a history exactly when a plain search does, and with little effor
       choices: List.filled_by(rng.below(4), _ => samples.random_mark(edit rng, book)),
     }
 
-    var seen = Set<List<Text>>()
-    is_possible = can_reach(book, history, goal, edit seen)
+    is_possible = can_reach(book, history, goal)
     for units in [10_000_000, rng.below(600)] {
       match outcome_of(book, history, goal, units) {
         :found(steps) => {
@@ -112,12 +94,11 @@ test "exploring alone finds a history exactly when a plain search does" (seed: u
       choices: List.filled_by(rng.below(4), _ => samples.random_mark(edit rng, book)),
     }
 
-    var position = Position(graph, []), effort = Effort(10_000_000), seen = Set<List<Text>>()
+    var position = Position(graph, []), effort = Effort(10_000_000)
     ending = graph.move_of(step)
     position.reserve(graph, ending)
     finish = finish_for(graph, ending, goal.choices)
-    expect explore(graph, edit position, finish, edit effort)
-      == can_reach(book, [], goal, edit seen)
+    expect explore(graph, edit position, finish, edit effort) == can_reach(book, [], goal)
   }
 }
 

@@ -1,0 +1,63 @@
+// Finds where a history took one of several exclusive branches, and another might have done too.
+import ../quests { Goal, Step }
+import ./effort { Effort }
+import ./graph { Graph }
+import ./outlook
+import ./position { Position }
+import ./search
+
+// `is_certain` is false if the search gave up before it knew whether this branch meets the goal.
+pub data Alternative { step: Step, is_certain: Bool }
+
+pub data Fork { taken: Step, alternatives: List<Alternative> }
+
+// `steps` meet the goal after `history`. Returns none if each of them is the only way at its fork.
+pub fn first_fork(
+  graph: Graph,
+  history: [Step],
+  goal: Goal,
+  steps: [Step],
+  edit effort: Effort,
+) -> Fork? {
+  is_possible = possible_moves(graph, history, goal, edit effort)
+  for taken in steps {
+    id = graph.move_of(taken)
+    rivals = graph.moves[id].rivals.filter(rival => rival != id and is_possible[rival])
+    var alternatives = List<Alternative>()
+    for tried, rival in rivals {
+      step = graph.moves[rival].step
+      outcome = effort.share(
+        rivals.size - tried,
+        share => search.search(graph, history, goal.adding(step), edit share),
+      )
+      if outcome is not :impossible {
+        alternatives.push(Alternative { step, is_certain: outcome is :found(_) })
+      }
+    }
+
+    if not alternatives.is_empty() { return Fork { taken, alternatives } }
+  }
+
+  none
+}
+
+// Rules out, with no search for each, the moves that the history or the goal plainly excludes. That
+// covers every fork that the tester has settled, so none is asked about twice.
+fn possible_moves(graph: Graph, history: [Step], goal: Goal, edit effort: Effort) -> List<Bool> {
+  var is_possible = List.filled(graph.moves.size, false)
+  for ending in graph.gates[graph.gate_of(goal.quest)].members {
+    var position = Position(graph, history)
+    position.reserve(graph, ending)
+    finish = search.finish_for(graph, ending, goal.choices)
+    var surveyed = outlook.survey(graph, position, finish, edit effort) else continue
+
+    // A survey also leaves out moves that are possible but no help, so put those back.
+    for move, edit is_live in surveyed.is_live { is_live = not position.is_blocked(move) }
+    _ = surveyed.drop_rivals_of_agenda(graph)
+    for move, is_live in surveyed.is_live {
+      if is_live { is_possible[move] = true }
+    }
+  }
+
+  is_possible
+}
