@@ -258,3 +258,35 @@ test "a checkpoint can be forgotten unless it's in use, and goes with its charac
     expect send("mina", "CHECKPOINTS") == "OK 0 checkpoints"
   })
 }
+
+test "the tester is asked at each fork where either branch would do" {
+  with_hero(() => {
+    expect send("mina", "JUMP siege") == """
+        1 seal-fate:return  옥새의 운명 (The seal's fate)
+        2 seal-fate:sell  옥새의 운명 (The seal's fate)
+      ASK which of these exclusive branches? ANSWER a number, or any
+      """
+    expect send("mina", "CONFIRM") == "ERR usage: there's no preview to confirm"
+    expect send("mina", "ANSWER {each(0, 3)}") == "ERR usage: that isn't one of the answers"
+    expect send("mina", "ANSWER 1").contains("  2 join-rebels")
+    expect send("mina", "ANSWER 2").contains("  2 spy:hand-over")
+
+    shown = send("mina", "ANSWER 2")
+    expect ["seal-fate:return", "join-rebels", "spy:hand-over"].all(
+      step => shown.contains("play {step}")
+    )
+    expect send("mina", "ANSWER 1") == "ERR usage: there's no question to answer"
+    expect send("mina", "CONFIRM") == "OK hero can play siege; saved checkpoint 1"
+  })
+}
+
+test "nothing is asked when the quest or the stated choices settle every fork" {
+  with_hero(() => preview("mina", each("audience", "siege seal-fate:sell spy:spare")))
+}
+
+test "ANSWER any skips the rest of the questions" {
+  with_hero(() => {
+    expect send("mina", "JUMP siege").contains("ASK")
+    expect send("mina", "ANSWER any").contains("OK preview")
+  })
+}

@@ -14,6 +14,8 @@ pub type Command =
   | delete(Name)
   | select(name: Text)
   | jump(quest: Text, choices: List<Text>)
+  | answer(Int)
+  | answer_any
   | confirm
   | cancel
   | show
@@ -28,8 +30,10 @@ pub const help = """
   DELETE name               remove a character and its checkpoints
   SELECT name               choose the character to work on
   JUMP quest [choice ...]   preview a history that leads to the quest; a choice is quest[:option]
+  ANSWER number             answer a question
+  ANSWER any                let the console choose at this fork and the ones after it
   CONFIRM                   apply the preview, after saving a checkpoint
-  CANCEL                    drop the preview
+  CANCEL                    drop the question or the preview
   SHOW                      list the character's history, items and reputation, and replay it
   CHECKPOINTS               list the character's checkpoints
   RESTORE number            return the character to a checkpoint
@@ -59,6 +63,8 @@ pub fn parse(line: [u8]) -> Command? {
     ("DELETE", [name]) => :delete(parse_name(name))
     ("SELECT", [name]) => :select(name)
     ("JUMP", [quest, ..]) => :jump(quest, words[2..].map(word => "{word}"))
+    ("ANSWER", [word]) if word.equals_no_case_ascii("any") => :answer_any
+    ("ANSWER", [number]) => :answer(parse_number(number))
     ("CONFIRM", []) => :confirm
     ("CANCEL", []) => :cancel
     ("SHOW", []) => :show

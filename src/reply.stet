@@ -23,4 +23,6 @@ pub fn Refusal.reply(self) -> Text { "ERR {@code.name}: {@message}\n" }
 
 pub fn ok(summary: Str, details: [Text] = []) -> Text { "{indented(details)}OK {summary}\n" }
 
+pub fn ask(question: Str, answers: [Text]) -> Text { "{indented(answers)}ASK {question}\n" }
+
 pub fn indented(lines: [Text]) -> Text { lines.map(line => "  {line}\n").join("") }

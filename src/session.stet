@@ -2,18 +2,18 @@
 import cores
 import server/saved_state
 import ./names { Name }
-import ./planner { Planner }
-import ./plans { Plan }
+import ./planner { Planner, Proposal }
 import ./protocol { Command }
 import ./quests { Book, Goal, Mark }
 import ./reply { Refusal }
 import ./state { database }
 import ./views
 
-// How far the tester has got with a jump. It's always for the selected character.
-type Pending = nothing | preview(Plan)
-
-pub type Session { tester: Text, character: Name? = none, pending: Pending = :nothing }
+pub type Session {
+  tester: Text,
+  character: Name? = none,
+  proposal: Proposal? = none,  // The open question or preview, which is for that character.
+}
 
 pub fn Session.new(tester: Str) -> Session { Session { tester } }
 
@@ -42,9 +42,14 @@ pub fn Session.run(edit self, story: Planner, command: Command) -> Text {
     }
     :select(name) => @select(name)
     :jump(quest, choices) => @jump(story, quest, choices)
+    :answer(number) => @answer(story, number)
+    :answer_any => {
+      some(:fork(plan, _)) = @proposal else fail Refusal(:usage, "there's no fork to choose at")
+      @offer(story.book, :ready(plan))
+    }
     :confirm => @confirm()
     :cancel => {
-      @pending = :nothing
+      @proposal = none
       reply.ok("nothing was changed")
     }
     :show => views.character(story.book, database.state(), @selected())
@@ -52,7 +57,7 @@ pub fn Session.run(edit self, story: Planner, command: Command) -> Text {
     :restore(number) => {
       name = @selected()
       state.change((draft, _) => draft.restore(story.book, name, number))
-      @pending = :nothing
+      @proposal = none
       reply.ok("{name} is back at checkpoint {number}")
     }
     :forget(number) => {
@@ -70,7 +75,7 @@ fn Session.selected(self) -> Name {
 fn Session.select(edit self, word: Str) -> Text {
   // If this fails, the commands that follow it mustn't go to the last character instead.
   @character = none
-  @pending = :nothing
+  @proposal = none
   name = protocol.parse_name(word)
   _ = database.state().character(name)
   @character = name
@@ -78,7 +83,7 @@ fn Session.select(edit self, word: Str) -> Text {
 }
 
 fn Session.jump(edit self, story: Planner, quest: Str, choices: [Text]) -> Text {
-  @pending = :nothing  // If this jump fails, CONFIRM mustn't apply the one before it.
+  @proposal = none  // If this jump fails, CONFIRM mustn't apply the one before it.
   name = @selected()
   goal = Goal {
     quest: find_mark(story.book, quest),
@@ -86,17 +91,33 @@ fn Session.jump(edit self, story: Planner, quest: Str, choices: [Text]) -> Text 
   }
 
   before = database.state().character(name).sheet
-  plan = cores.compute(() => story.propose(before, goal)) else fail planner.gave_up()
-  @pending = :preview(plan)
-  views.preview(story.book, name, plan)
+  proposal = cores.compute(() => story.propose(before, goal)) else fail planner.gave_up()
+  @offer(story.book, proposal)
+}
+
+// If the answer leads nowhere, the question stays open.
+fn Session.answer(edit self, story: Planner, number: Int) -> Text {
+  question = @proposal else fail planner.no_question()
+  proposal = cores.compute(() => story.answer(question, number)) else fail planner.gave_up()
+  @offer(story.book, proposal)
+}
+
+fn Session.offer(edit self, book: Book, take proposal: Proposal) -> Text {
+  text = match proposal {
+    :ready(plan) => views.preview(book, @selected(), plan)
+    :fork(_, fork) => views.fork_question(book, fork)
+  }
+
+  @proposal = proposal
+  text
 }
 
 fn Session.confirm(edit self) -> Text {
-  :preview(plan) = @pending else fail Refusal(:usage, "there's no preview to confirm")
+  some(:ready(plan)) = @proposal else fail Refusal(:usage, "there's no preview to confirm")
   name = @selected()
   number = state.change((draft, now) => draft.confirm(name, plan, @tester, now))
   summary = "{name} can play {plan.goal.quest}; saved checkpoint {number}"
-  @pending = :nothing
+  @proposal = none
   reply.ok(summary)
 }
 

@@ -4,6 +4,7 @@ import ./names { Name }
 import ./plans { Plan }
 import ./quests { Book, Step }
 import ./reply { Refusal }
+import ./search/forks { Fork }
 import ./state { State }
 
 pub fn quest_list(book: Book, word: Str) -> Text {
@@ -25,6 +26,16 @@ pub fn preview(book: Book, name: Name, plan: Plan) -> Text {
     + amount_lines("reputation", plan.before.reputation, plan.after.reputation)
   count = plan.steps.size.with_noun("quest", "quests")
   reply.ok("preview: after {count}, {name} can play {plan.goal.quest}; CONFIRM or CANCEL", lines)
+}
+
+pub fn fork_question(book: Book, fork: Fork) -> Text {
+  var lines: List<Text> = ["1 {titled(book, fork.taken)}"]
+  for i, alternative in fork.alternatives {
+    doubt = if alternative.is_certain { "" } else { "  [the search gave up on this one]" }
+    lines.push("{i + 2} {titled(book, alternative.step)}{doubt}")
+  }
+
+  reply.ask("which of these exclusive branches? ANSWER a number, or any", lines)
 }
 
 // The quests below the checkpoint's line are the ones that were played from it.
