@@ -109,8 +109,8 @@ test "a preview lists the quests, and the items and reputation that they leave" 
 
 test "a jump that can't be made says why" {
   with_hero(() => {
-    expect send("mina", "JUMP sick-child herb-market")
-      == "ERR impossible: no legal history leads from here to sick-child with herb-market"
+    expect send("mina", "JUMP sick-child herb-market sick-child")
+      == "ERR impossible: no legal history leads from here to sick-child with herb-market sick-child"
     expect send("mina", "JUMP siege spy:flee") == "ERR missing: spy:flee isn't among the QUESTS"
     expect send("mina", "SELECT heor") == "ERR missing: there's no character heor"
     expect send("mina", "JUMP siege") == "ERR usage: SELECT a character first"
@@ -288,5 +288,25 @@ test "ANSWER any skips the rest of the questions" {
   with_hero(() => {
     expect send("mina", "JUMP siege").contains("ASK")
     expect send("mina", "ANSWER any").contains("OK preview")
+  })
+}
+
+test "when stated choices exclude each other, the tester is asked which can go" {
+  with_hero(() => {
+    expect send("mina", "JUMP spy sick-child join-guard join-rebels") == """
+        1 without join-guard  금군 입대 (Joining the royal guard)
+        2 without join-rebels  활빈당 가입 (Joining the rebels)
+      ASK no legal history has all those choices; which can go? ANSWER a number, or CANCEL
+      """
+    expect send("mina", each("CONFIRM", "ANSWER any", "ANSWER 3")).starts_with("ERR usage")
+    shown = send("mina", "ANSWER 2")
+    expect shown.contains("play join-guard") and shown.contains("play sick-child")
+    expect not shown.contains("join-rebels") and shown.contains("OK preview")
+  })
+}
+
+test "a choice that would spend what the quest needs is pointed out" {
+  with_hero(() => {
+    expect send("mina", "JUMP sick-child herb-market").starts_with("  1 without herb-market")
   })
 }

@@ -1,6 +1,6 @@
 // Turns a tester's goal into a plan, or a question. It has no way to change a character.
 import ./plans { Plan }
-import ./quests { Book, Goal, Step }
+import ./quests { Book, Goal, Mark, Step }
 import ./reply { Refusal }
 import ./search/effort { Effort }
 import ./search/forks { Fork }
@@ -18,6 +18,10 @@ pub fn Planner.new(take book: Book, effort: Int) -> Planner {
 pub type Proposal =
   | ready(Plan)
   | fork(Plan, Fork)  // The plan takes a branch that the tester hasn't chosen.
+  | conflict(Conflict)
+
+// The goal can't be met, but it can without any one of the `spare` choices.
+pub data Conflict { before: Sheet, goal: Goal, spare: List<Mark> }
 
 // The goal's marks have to be defined.
 pub fn Planner.propose(self, before: Sheet, goal: Goal) -> Proposal fails Refusal uses nothing {
@@ -28,7 +32,11 @@ pub fn Planner.propose(self, before: Sheet, goal: Goal) -> Proposal fails Refusa
   var effort = Effort(@effort)
   match search.search(@graph, before.history, goal, edit effort) {
     :found(steps) => @review(before, goal, steps)
-    :impossible => fail Refusal(:impossible, "no legal history leads from here to {goal}")
+    :impossible => {
+      spare = @spare_choices(before, goal)
+      if spare.is_empty() { fail impossible(goal) }
+      :conflict(Conflict { before, goal, spare })
+    }
     :gave_up => fail gave_up()
   }
 }
@@ -44,7 +52,16 @@ pub fn Planner.answer(self, proposal: Proposal, number: Int) -> Proposal fails R
       }
 
       alternative = fork.alternatives.get(number - 2) else fail no_such_answer()
-      @propose(plan.before, plan.goal.adding(alternative.step))
+      goal = plan.goal.adding(alternative.step)
+      next = @propose(plan.before, goal)
+
+      // A doubtful branch has turned out to be closed. Another answer will do, so ask for no more.
+      if next is :conflict(_) { fail impossible(goal) }
+      next
+    }
+    :conflict(conflict) => {
+      choice = conflict.spare.get(number - 1) else fail no_such_answer()
+      @propose(conflict.before, conflict.goal.without(choice))
     }
   }
 }
@@ -58,6 +75,23 @@ fn Planner.review(self, before: Sheet, goal: Goal, steps: [Step]) -> Proposal {
   }
 
   if first is some(fork) { :fork(plan, fork) } else { :ready(plan) }
+}
+
+fn Planner.spare_choices(self, before: Sheet, goal: Goal) -> List<Mark> {
+  var effort = Effort(@effort), spare = List<Mark>()
+  for tried, choice in goal.choices {
+    outcome = effort.share(
+      goal.choices.size - tried,
+      share => search.search(@graph, before.history, goal.without(choice), edit share),
+    )
+    if outcome is :found(_) { spare.push(choice) }
+  }
+
+  spare
+}
+
+fn impossible(goal: Goal) -> Refusal {
+  Refusal(:impossible, "no legal history leads from here to {goal}")
 }
 
 pub fn no_question() -> Refusal { Refusal(:usage, "there's no question to answer") }

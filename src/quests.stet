@@ -59,6 +59,10 @@ pub data Goal { quest: Mark, choices: List<Mark> = [] }
 
 pub fn Goal.adding(self, choice: Mark) -> Goal { Goal { ..self, choices: @choices + [choice] } }
 
+pub fn Goal.without(self, choice: Mark) -> Goal {
+  Goal { ..self, choices: @choices.filter(each => each != choice) }
+}
+
 pub Goal is Shown {
   fn text(self) -> Text {
     if @choices.is_empty() { return "{@quest}" }

@@ -9,6 +9,8 @@ import ./reply { Refusal }
 import ./state { database }
 import ./views
 
+const max_choices = 1_000
+
 pub type Session {
   tester: Text,
   character: Name? = none,
@@ -85,6 +87,7 @@ fn Session.select(edit self, word: Str) -> Text {
 fn Session.jump(edit self, story: Planner, quest: Str, choices: [Text]) -> Text {
   @proposal = none  // If this jump fails, CONFIRM mustn't apply the one before it.
   name = @selected()
+  if choices.size > max_choices { fail Refusal(:usage, "state at most {max_choices} choices") }
   goal = Goal {
     quest: find_mark(story.book, quest),
     choices: choices.map(word => find_mark(story.book, word)),
@@ -106,6 +109,7 @@ fn Session.offer(edit self, book: Book, take proposal: Proposal) -> Text {
   text = match proposal {
     :ready(plan) => views.preview(book, @selected(), plan)
     :fork(_, fork) => views.fork_question(book, fork)
+    :conflict(conflict) => views.conflict_question(book, conflict.spare)
   }
 
   @proposal = proposal

@@ -2,7 +2,7 @@
 import unicode
 import ./names { Name }
 import ./plans { Plan }
-import ./quests { Book, Step }
+import ./quests { Book, Mark, Step }
 import ./reply { Refusal }
 import ./search/forks { Fork }
 import ./state { State }
@@ -36,6 +36,14 @@ pub fn fork_question(book: Book, fork: Fork) -> Text {
   }
 
   reply.ask("which of these exclusive branches? ANSWER a number, or any", lines)
+}
+
+pub fn conflict_question(book: Book, spare: [Mark]) -> Text {
+  lines = List.filled_by(spare.size, i => "{i + 1} without {titled(book, spare[i])}")
+  reply.ask(
+    "no legal history has all those choices; which can go? ANSWER a number, or CANCEL",
+    lines,
+  )
 }
 
 // The quests below the checkpoint's line are the ones that were played from it.
