@@ -1,0 +1,182 @@
+#!/usr/bin/env python3
+"""Runs the built server at full size, and replays what it prepares with rules written here."""
+import json, os, random, socket, subprocess, time
+from collections import Counter
+from concurrent.futures import ThreadPoolExecutor
+
+PORT = int(os.environ["PORT"])
+TOKEN = "token-of-tester-mina"
+MAX_QUESTS = 20_000
+servers = []
+
+
+def launch(quests):
+    with open("quests.json", "w") as file:
+        json.dump({"quests": quests}, file)
+    servers.append(subprocess.Popen(
+        [os.environ["PROGRAM"], "--listen", f"127.0.0.1:{PORT}", "--quests", "quests.json"],
+        env={**os.environ, "TOKENS": f"mina:{TOKEN}"}, stdout=subprocess.PIPE))
+    return servers[-1]
+
+
+def start(quests):
+    server = launch(quests)
+    assert server.stdout.readline().startswith(b"listening")
+    return server
+
+
+class Tester:
+    def __init__(self, character):
+        self.socket = socket.create_connection(("127.0.0.1", PORT), timeout=120)
+        self.file = self.socket.makefile(encoding="utf-8")
+        self.expect(f"LOGIN {TOKEN}", "OK")
+        self.expect(f"CREATE {character}", ("OK", "ERR exists"))
+        self.expect(f"SELECT {character}", "OK")
+
+    def expect(self, command, status):
+        """Returns the reply's lines of detail, split into words."""
+        began, details = time.time(), []
+        self.socket.sendall(f"{command}\n".encode())
+        while (line := self.file.readline()).startswith("  "):
+            details.append(line.split())
+        assert line.startswith(status), (command[:80], line)
+        if time.time() - began > 0.2:
+            print(f"{command[:30]} took {time.time() - began:.1f} s")
+        return details
+
+
+def quest_id(number):
+    return f"{'임무' * 18}{number}"
+
+
+def long_story():
+    """A main story with side quests, whose requirements suit one random way to play it."""
+    rng, factions = random.Random(1), ["조정", "활빈당", "백성", "승려", "상인"]
+    quests, chapter, coins, standing = [], None, 0, Counter()
+    for number in range(MAX_QUESTS):
+        quest = {"id": quest_id(number), "title": "제목", "after": [chapter] if chapter else []}
+        faction, other = rng.sample(factions, 2)
+        roll = rng.random()
+        if roll < 0.15 and coins > 0:
+            quest["spends"] = {"엽전": rng.randint(1, min(coins, 200))}
+            coins -= quest["spends"]["엽전"]
+        elif roll < 0.6:
+            quest["gives"] = {"엽전": rng.randint(1, 50)}
+            coins += quest["gives"]["엽전"]
+        elif roll < 0.7:
+            quest["min_reputation"] = {faction: standing[faction] - abs(standing[faction]) // 4}
+        elif roll < 0.8:
+            quest["options"] = [{"id": "a", "reputation": {faction: 10, other: -10}},
+                                {"id": "b", "reputation": {faction: -10, other: 10}}]
+            standing.update(rng.choice(quest["options"])["reputation"])
+        else:
+            quest["reputation"] = {faction: 10}
+            standing[faction] += 10
+        if rng.random() < 0.7:
+            chapter = quest["id"]
+        quests.append(quest)
+    return quests
+
+
+def check_sheet(quests, lines, target):
+    """Replays a reply to SHOW or JUMP, and then the quest that it was meant to reach."""
+    by_id = {quest["id"]: quest for quest in quests}
+    done, items, standing = set(), Counter(), Counter()
+
+    def check_ready(quest):
+        assert quest["id"] not in done and done.issuperset(quest["after"])
+        assert all(items[item] >= n for item, n in quest.get("spends", {}).items())
+        assert all(standing[name] >= n for name, n in quest.get("min_reputation", {}).items())
+
+    for step in (words[1] for words in lines if words[0] in ("play", "done")):
+        name, _, choice = step.partition(":")
+        quest = by_id[name]
+        check_ready(quest)
+        done.add(name)
+        items.subtract(quest.get("spends", {}))
+        items.update(quest.get("gives", {}))
+        standing.update(quest.get("reputation", {}))
+        if "options" in quest:
+            standing.update({each["id"]: each for each in quest["options"]}[choice]["reputation"])
+    check_ready(by_id[target])
+    for kind, totals in (("item", items), ("reputation", standing)):
+        assert {words[1]: int(words[2]) for words in lines if words[0] == kind} == dict(totals)
+
+
+def test_long_story():
+    quests, target = long_story(), quest_id(MAX_QUESTS - 1)
+    server = start(quests)
+    tester = Tester("홍길동")
+    assert len(tester.expect("QUESTS", "OK")) == MAX_QUESTS
+    tester.expect(f"JUMP {target}", "ASK")
+    tester.expect("ANSWER 2", "ASK")
+    check_sheet(quests, tester.expect("ANSWER any", "OK preview"), target)
+    tester.expect("CONFIRM", "OK")
+    sheet = tester.expect("SHOW", "OK")
+    check_sheet(quests, sheet, target)
+
+    for _ in range(99):
+        tester.expect(f"JUMP {target}", "OK preview: after 0 quests")
+        tester.expect("CONFIRM", "OK")
+    tester.expect("CHECKPOINTS", "OK 100 checkpoints")
+
+    def prepare_another(number):
+        other, goal = Tester(f"hero{number}"), quest_id(1000 + 900 * number)
+        other.expect(f"JUMP {goal}", "ASK")
+        other.expect("ANSWER any", "OK preview")
+        other.expect("CONFIRM", "OK")
+        check_sheet(quests, other.expect("SHOW", "OK"), goal)
+
+    with ThreadPoolExecutor(20) as pool:
+        list(pool.map(prepare_another, range(20)))
+
+    # What was confirmed survives a kill.
+    server.kill()
+    server.wait()
+    server = start(quests)
+    tester = Tester("홍길동")
+    tester.expect("RESTORE 100", "OK")
+    restored = tester.expect("SHOW", "OK")
+    assert restored.pop(restored.index(["checkpoint", "100"])) and restored == sheet[1:]
+    server.terminate()
+    assert server.wait() == 0
+
+    # A patch changes a reward under the character.
+    played = next(words[1] for words in sheet if words[0] == "done").partition(":")[0]
+    next(quest for quest in quests if quest["id"] == played)["gives"] = {"산삼": 1}
+    server = start(quests)
+    tester = Tester("홍길동")
+    for command in ("SHOW", f"JUMP {target}", "RESTORE 2"):
+        tester.expect(command, "ERR outdated")
+    tester.expect("RESTORE 1", "OK")
+    tester.expect("DELETE 홍길동", "OK")
+    server.terminate()
+    assert server.wait() == 0
+
+    assert launch(quests + [{"id": "one-too-many"}]).wait() == 2
+
+
+def test_hopeless_search():
+    """Even rewards never add up to an odd reputation, but only trying them all would show that."""
+    rng = random.Random(2)
+    rewards = [2 * rng.randrange(10**9) for _ in range(60)]
+    exactly = {"court": sum(rewards) // 2 | 1}
+    quests = [{"id": f"q{i}", "reputation": {"court": n}} for i, n in enumerate(rewards)]
+    start(quests + [{"id": "end", "min_reputation": exactly, "max_reputation": exactly}])
+    tester, other = Tester("patient"), Tester("patient")
+    with ThreadPoolExecutor(1) as pool:
+        search = pool.submit(tester.expect, "JUMP end", "ERR gave_up")
+        time.sleep(0.05)
+        other.expect("SHOW", "OK patient has done nothing yet")
+        assert not search.done(), "another tester had to wait for the search"
+        search.result()
+    tester.expect("SHOW", "OK patient has done nothing yet")
+
+
+try:
+    test_long_story()
+    test_hopeless_search()
+finally:
+    for server in servers:
+        server.kill()
+        server.wait()
