@@ -23,15 +23,16 @@ pub type Proposal =
 // The goal can't be met, but it can without any one of the `spare` choices.
 pub data Conflict { before: Sheet, goal: Goal, spare: List<Mark> }
 
-// The goal's marks have to be defined.
-pub fn Planner.propose(self, before: Sheet, goal: Goal) -> Proposal fails Refusal uses nothing {
+// The goal's marks have to be defined. `dead_ends` comes from the fork that was just answered.
+pub fn Planner.propose(self, before: Sheet, goal: Goal, dead_ends: Set<Step> = Set()) -> Proposal
+    fails Refusal uses nothing {
   if not before.replays(@book) {
     fail Refusal(:outdated, "the quests have changed, and this character's history no longer fits")
   }
 
   var effort = Effort(@effort)
   match search.search(@graph, before.history, goal, edit effort) {
-    :found(steps) => @review(before, goal, steps)
+    :found(steps) => @review(before, goal, steps, dead_ends)
     :impossible => {
       spare = @spare_choices(before, goal)
       if spare.is_empty() { fail impossible(goal) }
@@ -48,12 +49,12 @@ pub fn Planner.answer(self, proposal: Proposal, number: Int) -> Proposal fails R
     :ready(_) => fail no_question()
     :fork(plan, fork) => {
       if number == 1 {
-        return @review(plan.before, plan.goal.adding(fork.taken), plan.steps)
+        return @review(plan.before, plan.goal.adding(fork.taken), plan.steps, fork.dead_ends)
       }
 
       alternative = fork.alternatives.get(number - 2) else fail no_such_answer()
       goal = plan.goal.adding(alternative.step)
-      next = @propose(plan.before, goal)
+      next = @propose(plan.before, goal, fork.dead_ends)
 
       // A doubtful branch has turned out to be closed. Another answer will do, so ask for no more.
       if next is :conflict(_) { fail impossible(goal) }
@@ -67,10 +68,16 @@ pub fn Planner.answer(self, proposal: Proposal, number: Int) -> Proposal fails R
 }
 
 // Checks the steps that a search found, and looks for a fork in them.
-fn Planner.review(self, before: Sheet, goal: Goal, steps: [Step]) -> Proposal {
+fn Planner.review(
+  self,
+  before: Sheet,
+  goal: Goal,
+  steps: [Step],
+  dead_ends: Set<Step>,
+) -> Proposal {
   plan = Plan.checked(@book, before, goal, steps) else panic("the search broke a rule")
   var effort = Effort(@effort)
-  first = forks.first_fork(@graph, before.history, goal, steps, edit effort) catch _ {
+  first = forks.first_fork(@graph, before.history, goal, steps, dead_ends, edit effort) catch _ {
     fail gave_up()
   }
 

@@ -9,7 +9,14 @@ import ./search
 // `is_certain` is false if the search gave up before it knew whether this branch meets the goal.
 pub data Alternative { step: Step, is_certain: Bool }
 
-pub data Fork { taken: Step, alternatives: List<Alternative> }
+pub data Fork {
+  taken: Step,
+  alternatives: List<Alternative>,
+
+  // Branches that searches have ruled out so far. An answer only adds to the goal, so they stay
+  // ruled out, and the next question needn't search for them again.
+  dead_ends: Set<Step> = Set(),
+}
 
 // `steps` meet the goal after `history`. Returns none if each of them is the only way at its fork.
 pub fn first_fork(
@@ -17,25 +24,30 @@ pub fn first_fork(
   history: [Step],
   goal: Goal,
   steps: [Step],
+  known_dead_ends: Set<Step>,
   edit effort: Effort,
 ) -> Fork? {
   is_possible = possible_moves(graph, history, goal, edit effort)
+  var dead_ends = known_dead_ends
   for taken in steps {
     id = graph.move_of(taken)
     rivals = graph.moves[id].rivals.filter(rival => rival != id and is_possible[rival])
     var alternatives = List<Alternative>()
     for tried, rival in rivals {
       step = graph.moves[rival].step
+      if dead_ends.has(step) { continue }
       outcome = effort.share(
         rivals.size - tried,
         share => search.search(graph, history, goal.adding(step), edit share),
       )
-      if outcome is not :impossible {
+      if outcome is :impossible {
+        dead_ends.add(step)
+      } else {
         alternatives.push(Alternative { step, is_certain: outcome is :found(_) })
       }
     }
 
-    if not alternatives.is_empty() { return Fork { taken, alternatives } }
+    if not alternatives.is_empty() { return Fork { taken, alternatives, dead_ends } }
   }
 
   none

@@ -34,8 +34,13 @@ test "the first fork is offered with exactly the branches that a plain search ca
       Fork { taken, alternatives: others.map(step => Alternative { step, is_certain: true }) }
     })
 
-    expect first_fork(graph, history, goal, steps, edit effort)
-      == forks.filter(fork => not fork.alternatives.is_empty()).first()
+    expected = forks.filter(fork => not fork.alternatives.is_empty()).first()
+    if first_fork(graph, history, goal, steps, Set(), edit effort) is some(fork) {
+      expect Fork { ..fork, dead_ends: Set() } == expected
+      expect fork.dead_ends.all(step => not can_reach(book, history, goal.adding(step)))
+    } else {
+      expect expected is none
+    }
   }
 }
 
@@ -44,8 +49,9 @@ test "a branch that the search gives up on is still offered" {
     book_of(`{"id": "a", "options": [{"id": "x"}, {"id": "y"}]}, {"id": "end", "after": ["a"]}`)
   )
   var effort = Effort(2 * graph.size)
-  expect first_fork(graph, [], Goal { quest: mark("end") }, marks("a:x"), edit effort) == Fork {
-    taken: mark("a:x"),
-    alternatives: [Alternative { step: mark("a:y"), is_certain: false }],
-  }
+  expect first_fork(graph, [], Goal { quest: mark("end") }, marks("a:x"), Set(), edit effort)
+    == Fork {
+      taken: mark("a:x"),
+      alternatives: [Alternative { step: mark("a:y"), is_certain: false }],
+    }
 }
