@@ -30,10 +30,7 @@ test "whatever the tester answers, the questions end in a plan that has their an
   book = samples.random_book(edit rng)
   story = Planner(book, 10_000_000)
   before = sheets.replay(book, samples.random_history(edit rng, book)).sheet
-  var goal = Goal {
-    quest: samples.random_mark(edit rng, book),
-    choices: List.filled_by(rng.below(4), _ => samples.random_mark(edit rng, book)),
-  }
+  var goal = samples.random_goal(edit rng, book, before.history)
 
   var proposal = story.propose(before, goal) catch refusal {
     expect refusal.code == :impossible and not plain.can_reach(book, before.history, goal)

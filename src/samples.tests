@@ -3,7 +3,7 @@ import json
 import random { Rng }
 import ./names { Name }
 import ./quest_file { QuestFile }
-import ./quests { Book, Mark, Quest, Step, Terms }
+import ./quests { Book, Goal, Mark, Quest, Step, Terms }
 import ./sheets
 
 pub const demo_file: [u8] = embed "../demo/quests.json"
@@ -22,7 +22,7 @@ pub fn marks(text: Str) -> List<Mark> { text.words().map(word => mark(word)) }
 // A few quests that compete for the same items and factions. They may need each other in a circle.
 pub fn random_book(edit rng: Rng) -> Book {
   var book = Book {}
-  for number in 0..3 + rng.below(5) {
+  for number in 0..5 + rng.below(4) {
     quest: Name = "q{number}"
     steps: List<Step> = if rng.below(3) == 0 {
       marks("{quest}:a {quest}:b")
@@ -42,30 +42,38 @@ pub fn random_book(edit rng: Rng) -> Book {
 
 fn random_terms(edit rng: Rng, book: Book, step: Step) -> Terms {
   var terms = Terms {}
-  for _ in 0..1 + rng.below(5) {
-    item: Name = if rng.below(3) == 0 { "gem" } else { "coin" }
-    faction: Name = if rng.below(3) == 0 { "rebels" } else { "court" }
+  if rng.below(2) == 0 { terms.gives[random_item(edit rng)] = 1 + rng.below(3) }
+  if rng.below(2) == 0 {
+    terms.reputation[random_faction(edit rng)] = rng.below(7) - 3
+  }
+
+  for _ in 0..rng.below(3) {
     other = random_mark(edit rng, book)
-    match rng.below(14) {
+    match rng.below(9) {
       0 | 1 => terms.prerequisites.push([other])
       2 => terms.prerequisites.push([other, random_mark(edit rng, book)])
       3 => if not other.covers(step) { terms.excludes.push(other) }
-      4 => terms.holds[item] = 1 + rng.below(3)
-      5 | 6 => terms.spends[item] = 1 + rng.below(2)
-      7 => terms.min_reputation[faction] = rng.below(5) - 1
-      8 => terms.max_reputation[faction] = rng.below(4) - 2
-      9 | 10 | 11 => terms.gives[item] = 1 + rng.below(3)
-      else => terms.reputation[faction] = rng.below(7) - 3
+      4 => terms.holds[random_item(edit rng)] = 1 + rng.below(3)
+      5 | 6 => terms.spends[random_item(edit rng)] = 1 + rng.below(2)
+      7 => terms.min_reputation[random_faction(edit rng)] = rng.below(5) - 1
+      else => terms.max_reputation[random_faction(edit rng)] = rng.below(4) - 2
     }
   }
 
   terms
 }
 
-pub fn random_mark(edit rng: Rng, book: Book) -> Mark {
+fn random_item(edit rng: Rng) -> Name {
+  if rng.below(5) == 0 { "gem" } else { "coin" }
+}
+
+fn random_faction(edit rng: Rng) -> Name {
+  if rng.below(5) == 0 { "rebels" } else { "court" }
+}
+
+fn random_mark(edit rng: Rng, book: Book) -> Mark {
   steps = book.quests.values().flat_map(quest => quest.steps)
-  step = steps[rng.below(steps.size)]
-  if rng.below(2) == 0 { step } else { Mark { quest: step.quest } }
+  blur(edit rng, steps[rng.below(steps.size)])
 }
 
 // The steps that the rules allow after a legal history.
@@ -76,10 +84,34 @@ pub fn next_steps(book: Book, history: [Step]) -> List<Step> {
 
 pub fn random_history(edit rng: Rng, book: Book) -> List<Step> {
   var history = List<Step>()
-  while rng.below(3) > 0 {
+  while rng.below(2) > 0 {
     steps = next_steps(book, history)
     history.push(rng.choice(steps) else break)
   }
 
   history
+}
+
+// Most goals that are drawn blindly are plainly impossible. So this takes one from a random way to
+// play on, and half of the time adds a choice that may not fit.
+pub fn random_goal(edit rng: Rng, book: Book, history: [Step]) -> Goal {
+  var played = copy history
+  loop {
+    steps = next_steps(book, played)
+    played.push(rng.choice(steps) else break)
+  }
+
+  var goal = Goal { quest: blur(edit rng, played.pop() else random_mark(edit rng, book)) }
+  for step in played {
+    if rng.below(2) == 0 { goal.choices.push(blur(edit rng, step)) }
+  }
+
+  if rng.below(2) == 0 { goal.choices.push(random_mark(edit rng, book)) }
+  rng.shuffle(edit goal.choices)
+  goal
+}
+
+// Returns the step, or just its quest.
+fn blur(edit rng: Rng, step: Step) -> Mark {
+  if rng.below(2) == 0 { step } else { Mark { quest: step.quest } }
 }

@@ -19,11 +19,7 @@ test "the first fork is offered with exactly the branches that a plain search ca
   graph = Graph(book)
   history = samples.random_history(edit rng, book)
   for _ in 0..10 {
-    quest = samples.random_mark(edit rng, book)
-    goal = Goal {
-      quest,
-      choices: List.filled_by(rng.below(3), _ => samples.random_mark(edit rng, book)),
-    }
+    goal = samples.random_goal(edit rng, book, history)
 
     var effort = Effort(10_000_000)
     :found(steps) = search.search(graph, history, goal, edit effort) else continue

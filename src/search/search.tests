@@ -63,11 +63,7 @@ test "it finds a history exactly when a plain search does, and with little effor
   book = samples.random_book(edit rng)
   history = samples.random_history(edit rng, book)
   for _ in 0..10 {
-    quest = samples.random_mark(edit rng, book)
-    goal = Goal {
-      quest,
-      choices: List.filled_by(rng.below(4), _ => samples.random_mark(edit rng, book)),
-    }
+    goal = samples.random_goal(edit rng, book, history)
 
     is_possible = can_reach(book, history, goal)
     for units in [10_000_000, rng.below(600)] {
@@ -88,17 +84,15 @@ test "exploring alone finds a history exactly when a plain search does" (seed: u
   var rng = random.new(seed)
   book = samples.random_book(edit rng)
   graph = Graph(book)
-  for step in book.terms.keys() {
-    goal = Goal {
-      quest: step,
-      choices: List.filled_by(rng.below(4), _ => samples.random_mark(edit rng, book)),
-    }
-
+  for _ in 0..10 {
+    goal = samples.random_goal(edit rng, book, [])
+    step = book.steps_covered_by(goal.quest)[0]
     var position = Position(graph, []), effort = Effort(10_000_000)
     ending = graph.move_of(step)
     position.reserve(graph, ending)
     finish = finish_for(graph, ending, goal.choices)
-    expect explore(graph, edit position, finish, edit effort) == can_reach(book, [], goal)
+    expect explore(graph, edit position, finish, edit effort)
+      == can_reach(book, [], Goal { ..goal, quest: step })
   }
 }
 
