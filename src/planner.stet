@@ -23,9 +23,25 @@ pub type Proposal =
 // The goal can't be met, but it can without any one of the `spare` choices.
 pub data Conflict { before: Sheet, goal: Goal, spare: List<Mark> }
 
+// Any plan in it is legal, and is for the character and the goal that were asked about.
+spec fn Proposal.is_for(self, book: Book, before: Sheet, goal: Goal) -> Bool {
+  match self {
+    :ready(plan) | :fork(plan, _) =>
+      identical(plan.before, before) and plan.goal == goal and plan.after.is_earned(book)
+    :conflict(_) => true
+  }
+}
+
 // The goal's marks have to be defined. `dead_ends` comes from the fork that was just answered.
 pub fn Planner.propose(self, before: Sheet, goal: Goal, dead_ends: Set<Step> = Set()) -> Proposal
     fails Refusal uses nothing {
+  claim if succeeds { result.is_for(@book, before, goal) }
+
+  // **Giving up** is never passed off as there being no way.
+  claim if fails Refusal { code: :impossible, .. } {
+    search.search(goal: goal) returned :impossible
+  }
+
   if not before.replays(@book) {
     fail Refusal(:outdated, "the quests have changed, and this character's history no longer fits")
   }
@@ -75,6 +91,8 @@ fn Planner.review(
   steps: [Step],
   dead_ends: Set<Step>,
 ) -> Proposal {
+  claim if succeeds { result.is_for(@book, before, goal) }
+
   plan = Plan.checked(@book, before, goal, steps) else panic("the search broke a rule")
   var effort = Effort(@effort)
   first = forks.first_fork(@graph, before.history, goal, steps, dead_ends, edit effort) catch _ {
