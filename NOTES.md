@@ -13,3 +13,19 @@
 5. Confirming gives me exactly what I previewed, and its checkpoint takes me back to exactly what I had.
 6. A search that gives up says so, never calls the quest impossible, and leaves the character untouched.
 7. Where either of two exclusive branches would do, I'm asked.
+
+## Other rules
+- A history is plausible in that no one of its quests can be left out. It isn't always the shortest, and the same request gives the same history.
+- A quest with options is reached when any one of them can be played, unless the tester names one.
+- A stated choice may be one that the character has already made. A jump never undoes anything; only RESTORE does.
+- Forks are asked about one at a time, in the order of the history. Branches that can't meet the goal aren't offered. One that the search gave up on is offered, and says so. If it then fails, the question stays open.
+- When stated choices can't all hold, the tester is asked which one to drop. If the search finds no single one that would help, the jump is impossible.
+- A quest's costs are paid before its rewards arrive. Items have no cap, and reputation starts at 0 and may go below it.
+- A preview belongs to its connection. SELECT and JUMP drop it even when they fail, and a SELECT that fails leaves nothing selected.
+- A preview can't be confirmed if the character has changed since. Characters aren't locked, and any tester may change any of them.
+- A jump that needs no quests can still be confirmed, which saves a checkpoint of the character as it is.
+- RESTORE keeps every checkpoint, including later ones, but doesn't save the state that it replaces. The checkpoint that a character was last prepared from or restored to can't be forgotten.
+- If the definitions change so that a saved history is illegal or gives other items or reputation, it's outdated. SHOW says so, JUMP refuses that character, and RESTORE refuses that checkpoint. An earlier checkpoint that still replays can be restored.
+- Names are case-sensitive, are 1 to 120 bytes, and have no space or colon. Commands may be in any case, and are converted to Unicode's NFC. Names in the definitions have to be in NFC already.
+- The limits are 20,000 quests, amounts up to 10^12, 10,000 characters, 100 checkpoints for each, 1,000 stated choices and 64 KB in a line. A search also gives up once its notes take 64 MB, whatever `--effort` is.
+- A connection is closed if its first line isn't a good LOGIN, or after 8 idle hours.
