@@ -10,18 +10,18 @@ const tokens = "TOKENS=mina:token-of-tester-mina,joon:token-of-tester-joon"
 const untouched = "OK hero has done nothing yet"
 
 // Starts the server, with two testers signed in on connections that have their names.
-fn with_server(flags: [Str] = [], scenario: fn()) {
+fn with_server(flags: [Str] = [], quests: [u8] = samples.demo_file, scenario: fn()) {
   var arguments: List<Str> = ["--listen", "127.0.0.1:8090", "--quests", "quests.json", tokens]
   arguments.extend(flags)
-  scenarios.run(main, settings: arguments, files: [("quests.json", samples.demo_file)], () => {
+  scenarios.run(main, settings: arguments, files: [("quests.json", quests)], () => {
     for tester in ["mina", "joon"] { sign_in(tester, tester) }
     scenario()
   })
 }
 
 // The same, and both testers have selected a new character.
-fn with_hero(flags: [Str] = [], scenario: fn()) {
-  with_server(flags, () => {
+fn with_hero(flags: [Str] = [], quests: [u8] = samples.demo_file, scenario: fn()) {
+  with_server(flags, quests, () => {
     expect send("mina", "CREATE hero") == "OK created hero"
     for tester in ["mina", "joon"] { expect send(tester, "SELECT hero") == "OK selected hero" }
     scenario()
@@ -308,5 +308,62 @@ test "when stated choices exclude each other, the tester is asked which can go" 
 test "a choice that would spend what the quest needs is pointed out" {
   with_hero(() => {
     expect send("mina", "JUMP sick-child herb-market").starts_with("  1 without herb-market")
+  })
+}
+
+// The demo story and a quest with two options, which the file lists in either order.
+fn with_city_gate(scenario: fn()) {
+  bribe = `{"id": "bribe", "spends": {"coin": 80}}`
+  fight = `{"id": "fight"}`
+  options = each("{bribe}, {fight}", "{fight}, {bribe}")
+  gate = "\{\"id\": \"city-gate\", \"after\": [\"arrival\"], \"options\": [{options}]}"
+  with_hero([], concat([samples.demo_file.cut_last(']').0, ", {gate}]}"]), scenario)
+}
+
+// The steps in a reply, which has to be a preview.
+fn played(shown: Str) -> Text {
+  expect shown.contains("OK preview")
+  shown.lines().filter_map(line => line.strip_prefix("  play ")?.cut(' ').0).join(" ")
+}
+
+test "a quest with options is reached with no detour for another option" {
+  with_city_gate(() => {
+    expect send("mina", "JUMP city-gate") == """
+        play arrival  한양 도착 (Arrival in Hanyang)
+        item coin 20 (was 0)
+      OK preview: after 1 quest, hero can play city-gate; CONFIRM or CANCEL
+      """
+    expect send("mina", "CONFIRM") == "OK hero can play city-gate; saved checkpoint 1"
+    expect send("mina", "JUMP city-gate").contains("OK preview: after 0 quests")
+    preview("mina", "forged-decree")
+  })
+}
+
+test "an option that's named gets all that it needs" {
+  with_city_gate(() => {
+    shown = send("mina", "JUMP city-gate:bribe")
+    expect played(shown) == "arrival lost-seal seal-fate:sell"
+    expect shown.contains("item coin 80 (was 0)") and shown.contains("court -10 (was 0)")
+  })
+}
+
+test "a stated choice is played on the way to a quest with options, and nothing more" {
+  with_city_gate(() => {
+    expect played(send("mina", "JUMP city-gate sick-child")) == "arrival herbs sick-child"
+  })
+}
+
+test "a fork in a stated choice is asked about on the way to a quest with options" {
+  with_city_gate(() => {
+    [first, second, question] = send("mina", "JUMP city-gate seal-fate")
+        .lines()
+        .map(line => "{line}")
+      else panic("there are two branches")
+    branches = [first, second].map(line => "{line.words().list()[1]}")
+    expect question.starts_with("ASK")
+    expect branches.sorted() == ["seal-fate:return", "seal-fate:sell"]
+
+    at = each(0, 1)
+    expect played(send("mina", "ANSWER {at + 1}")) == "arrival lost-seal {branches[at]}"
   })
 }

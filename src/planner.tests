@@ -25,6 +25,20 @@ test "a doubtful branch that turns out to be closed is refused" {
   expect story.answer(:fork(plan, fork), 2) fails Refusal { code: :impossible, .. }
 }
 
+test "a character who can already play one option isn't prepared for another" {
+  // Neither quest on the way to the bribe can be left out by itself, since the theft stops a talk.
+  book = book_of(`
+    {"id": "theft", "reputation": {"court": -1}},
+    {"id": "fence", "after": ["theft"], "gives": {"coin": 1}},
+    {"id": "gate", "options": [
+      {"id": "bribe", "spends": {"coin": 1}}, {"id": "talk", "min_reputation": {"court": 0}}
+    ]}
+    `)
+  story = Planner(book, each(1_000_000, 1))
+  expect story.propose(Sheet.blank(), Goal { quest: mark("gate") }) is :ready(plan)
+    and plan.steps.is_empty()
+}
+
 test "whatever the tester answers, the questions end in a plan that has their answers" (seed: u32) {
   var rng = random.new(seed)
   book = samples.random_book(edit rng)
