@@ -23,3 +23,12 @@ pub fn meets_goal(book: Book, history: [Step], goal: Goal) -> Bool {
   goal.choices.all(choice => playthrough.has_done(choice))
     and book.steps_covered_by(goal.quest).any(step => playthrough.obstacle_to(book, step) is none)
 }
+
+// Whether the goal would still be met without one of the steps.
+pub fn has_needless_step(book: Book, history: [Step], steps: [Step], goal: Goal) -> Bool {
+  for at in 0..steps.size {
+    if meets_goal(book, history + steps[..at] + steps[at + 1..], goal) { return true }
+  }
+
+  false
+}

@@ -42,6 +42,13 @@ pub fn Planner.propose(self, before: Sheet, goal: Goal, dead_ends: Set<Step> = S
     search.search(goal: goal) returned :impossible
   }
 
+  // **No detour** is proposed to a character who can already play one of several options.
+  claim if @book.steps_covered_by(goal.quest).size > 1
+      and before.replays(@book)
+      and plans.meets(@book, before.history, goal) {
+    succeeds and result is :ready(plan) and plan.steps.is_empty()
+  }
+
   if not before.replays(@book) {
     fail Refusal(:outdated, "the quests have changed, and this character's history no longer fits")
   }

@@ -72,3 +72,47 @@ test "whatever the tester answers, the questions end in a plan that has their an
 
   expect proposal is :ready(plan) and plain.meets_goal(book, before.history + plan.steps, goal)
 }
+
+// The same quests, with each one's options in the opposite order.
+fn with_options_swapped(book: Book) -> Book {
+  var swapped = copy book
+  for _, edit quest in swapped.quests { quest.steps.reverse() }
+  swapped
+}
+
+// Follows every answer to every question. A fork's plan counts, since ANSWER any previews it.
+fn expect_no_detour(story: Planner, proposal: Proposal) {
+  if proposal is :ready(plan) | :fork(plan, _) {
+    history = plan.before.history
+    expect not plain.has_needless_step(story.book, history, plan.steps, plan.goal)
+    expect plan.steps.is_empty() == plain.meets_goal(story.book, history, plan.goal)
+  }
+
+  if proposal is :fork(plan, fork) { expect plan.steps.has(fork.taken) }
+  answers = match proposal {
+    :ready(_) => 0
+    :fork(_, fork) => 1 + fork.alternatives.size
+    :conflict(conflict) => conflict.spare.size
+  }
+
+  for number in 1..=answers { expect_no_detour(story, story.answer(proposal, number)) }
+}
+
+test "every quest of a preview is needed, in whatever order the options are listed" (seed: u32) {
+  var rng = random.new(seed)
+  book = samples.random_book(edit rng)
+  before = sheets.replay(book, samples.random_history(edit rng, book)).sheet
+  stories = [Planner(book, 10_000_000), Planner(with_options_swapped(book), 10_000_000)]
+  for quest in book.quests.keys() {
+    choices = samples.random_goal(edit rng, book, before.history).choices
+    goal = Goal { quest: Mark { quest }, choices: choices.first_items(rng.below(3)) }
+    for story in stories {
+      proposal = story.propose(before, goal) catch refusal {
+        expect refusal.code == :impossible and not plain.can_reach(book, before.history, goal)
+        continue
+      }
+
+      expect_no_detour(story, proposal)
+    }
+  }
+}

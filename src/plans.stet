@@ -1,6 +1,6 @@
 // A way to prepare one character, once it has been replayed by the rules. No other module can make
 // a Plan, so nothing that the search proposes is shown or saved without that.
-import ./legality { is_covered, is_done, may_play }
+import ./legality { is_covered, is_done, is_legal, may_play }
 import ./quests { Book, Goal, Step }
 import ./sheets { Sheet }
 
@@ -11,6 +11,13 @@ pub type Plan {
   pub readonly after: Sheet,
 }
   claim @after.history == @before.history + @steps
+
+// The history is legal, has every stated choice, and leaves some way to play the quest open.
+pub spec fn meets(book: Book, history: [Step], goal: Goal) -> Bool {
+  is_legal(book, history)
+    and (every choice in goal.choices { is_done(history, choice) })
+    and any step in book.steps_covered_by(goal.quest) { may_play(book, history, step) }
+}
 
 // Returns none unless the steps are legal after `before`, and meet the goal.
 pub fn Plan.checked(book: Book, before: Sheet, goal: Goal, steps: [Step]) -> Plan? {
@@ -27,6 +34,9 @@ pub fn Plan.checked(book: Book, before: Sheet, goal: Goal, steps: [Step]) -> Pla
       is_covered(step, goal.quest) and may_play(book, plan.after.history, step)
     }
   }
+
+  // Steps that do all that are never refused.
+  claim if before.replays(book) and meets(book, before.history + steps, goal) { result is not none }
 
   if not before.replays(book) { return none }
   playthrough = sheets.replay(book, before.history + steps) catch _ { return none }

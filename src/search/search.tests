@@ -1,6 +1,6 @@
 import random
 import ../quests { Book }
-import ../plain { can_reach, meets_goal }
+import ../plain { can_reach, has_needless_step, meets_goal }
 import ../samples { book_of, demo, mark, marks }
 
 fn outcome_of(book: Book, history: [Step], goal: Goal, units: Int = 10_000_000) -> Outcome {
@@ -41,19 +41,6 @@ test "a side quest is dropped when the main story turns out to pay enough" {
 
 test "the quest to reach is never part of its own history" {
   expect jump(demo(), "spy", each("spy", "spy:spare", "siege")) == :impossible
-}
-
-// The steps only have to be needed for one option of the quest, since another may need less.
-fn has_needless_step(book: Book, history: [Step], steps: [Step], goal: Goal) -> Bool {
-  endings = samples.next_steps(book, history + steps).filter(step => goal.quest.covers(step))
-  endings.all(ending => {
-    for at in 0..steps.size {
-      shorter = history + steps[..at] + steps[at + 1..]
-      if meets_goal(book, shorter, Goal { ..goal, quest: ending }) { return true }
-    }
-
-    false
-  })
 }
 
 test "it finds a history exactly when a plain search does, and with little effort may give up" (
