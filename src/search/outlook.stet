@@ -225,7 +225,7 @@ fn Outlook.is_best_way(self, graph: Graph, move: MoveId, counter: CounterId) -> 
 }
 
 // The result is indexed by each quest's gate.
-pub fn Outlook.unavoidable_quests(self, graph: Graph) -> List<Bool> {
+fn Outlook.unavoidable_quests(self, graph: Graph) -> List<Bool> {
   var is_unavoidable = List.filled(graph.gates.size, false)
   for gate in @agenda {
     members = graph.gates[gate].members

@@ -46,6 +46,20 @@ pub fn Position.rewind(edit self, graph: Graph, length: Size) {
   for move in @path.split_off(length) { @apply(graph, move, -1) }
 }
 
+// Takes the move at `at` out of the path, if the position without it `is_enough`. Returns whether
+// it did. The caller has to know that the later moves don't depend on it.
+pub fn Position.leave_out_if(
+  edit self,
+  graph: Graph,
+  at: Size,
+  is_enough: fn(Position) -> Bool,
+) -> Bool {
+  @apply(graph, @path[at], -1)
+  can_go = is_enough(self)
+  if can_go { _ = @path.remove(at) } else { @apply(graph, @path[at], 1) }
+  can_go
+}
+
 // Rules out whatever would stop `move` from being played later.
 pub fn Position.reserve(edit self, graph: Graph, move: MoveId) {
   for rival in graph.moves[move].rivals { @blockers[rival] += 1 }

@@ -49,7 +49,7 @@ fn search_for_ending(
   is_found = guess(graph, edit position, finish, first_look, edit effort)
     or explore(graph, edit position, finish, edit effort)
   if not is_found { return :impossible }
-  trim(graph, edit position, finish, first_look.unavoidable_quests(graph), edit effort)
+  trim(graph, edit position, finish, edit effort)
   :found(position.path.map(move => graph.moves[move].step))
 }
 

@@ -1,43 +1,53 @@
 // Drops the moves that a path turned out not to need, so that nobody gets a pointless detour.
 import ./effort { Effort }
-import ./graph { Conditions, Graph, MoveId }
+import ./graph { Conditions, CounterId, GateId, Graph, Move }
 import ./position { Position }
 
 // `position` meets `finish`, before and after. Afterward, no single move of its path can be left
-// out. `is_unavoidable` marks quests that aren't worth trying to leave out.
-pub fn trim(
-  graph: Graph,
-  edit position: Position,
-  finish: Conditions,
-  is_unavoidable: [Bool],
-  edit effort: Effort,
-) {
+// out.
+pub fn trim(graph: Graph, edit position: Position, finish: Conditions, edit effort: Effort) {
   loop {
-    var path = copy position.path
-    length = path.size
+    length = position.path.size
+    var earlier = copy position, tail = Tail { awaited: Set.of(finish.gates) }
     for at in reverse 0..length {
-      if is_unavoidable[graph.moves[path[at]].quest] { continue }
-      position.rewind(graph, at)
-      if play_all(graph, edit position, path[at + 1..], edit effort) and position.meets(finish) {
-        _ = path.remove(at)
-      }
+      move = graph.moves[position.path[at]]
+      earlier.rewind(graph, at)
+      is_dropped = not tail.depends_on(earlier, move)
+        and position.leave_out_if(graph, at, end => end.meets(finish))
+      if is_dropped { tail.do_without(move) } else { tail.prepend(earlier, move) }
     }
 
-    position.rewind(graph, 0)
-    for move in path { position.play(graph, move) }
-
     // Dropping a move that spent something can make a later one that earned it needless.
-    if path.size == length { return }
+    if position.path.size == length { return }
+    effort.spend(length)
   }
 }
 
-// Stops at the first move that isn't allowed.
-fn play_all(graph: Graph, edit position: Position, moves: [MoveId], edit effort: Effort) -> Bool {
-  for move in moves {
-    effort.spend(2)
-    if not position.allows(graph, move) { return false }
-    position.play(graph, move)
-  }
+// What the end of a path needs from the moves before it, so that it doesn't have to be replayed.
+data Tail {
+  awaited: Set<GateId>,                // The gates that have to be open when it begins.
+  slack: Map<CounterId, Int> = Map(),  // How much lower each counter that it needs could begin.
+}
 
-  true
+// `move` is played from `earlier`, just before the tail.
+fn Tail.depends_on(self, earlier: Position, move: Move) -> Bool {
+  move.opens.any(gate => @awaited.has(gate) and not earlier.is_open(gate))
+    or move.changes.any(
+      change => @slack.get(change.counter) is some(spare) and change.amount > spare
+    )
+}
+
+fn Tail.do_without(edit self, move: Move) {
+  for change in move.changes {
+    if edit @slack.get(change.counter) is some(spare) { spare -= change.amount }
+  }
+}
+
+fn Tail.prepend(edit self, earlier: Position, move: Move) {
+  for gate in move.opens { @awaited.swap_remove(gate) }
+  @awaited.extend(move.conditions.gates)
+  for need in move.conditions.needs {
+    spare = earlier.levels[need.counter] - need.least
+    @slack[need.counter] = min(spare, @slack.get(need.counter) else spare)
+  }
 }
