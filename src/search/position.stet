@@ -65,6 +65,11 @@ pub fn Position.reserve(edit self, graph: Graph, move: MoveId) {
   for rival in graph.moves[move].rivals { @blockers[rival] += 1 }
 }
 
+// Undoes `reserve`.
+pub fn Position.release(edit self, graph: Graph, move: MoveId) {
+  for rival in graph.moves[move].rivals { @blockers[rival] -= 1 }
+}
+
 fn Position.apply(edit self, graph: Graph, id: MoveId, sign: Int) {
   move = graph.moves[id]
   for change in move.changes { @levels[change.counter] += sign * change.amount }

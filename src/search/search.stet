@@ -20,7 +20,7 @@ pub fn search(graph: Graph, history: [Step], goal: Goal, edit effort: Effort) ->
   endings = graph.gates[graph.gate_of(goal.quest)].members
   for tried, ending in endings {
     result = effort.share(endings.size - tried, share => {
-      search_for_ending(graph, history, ending, goal.choices, edit share) catch GaveUp {} {
+      search_for_ending(graph, history, ending, goal, edit share) catch GaveUp {} {
         Outcome.gave_up
       }
     })
@@ -36,7 +36,7 @@ fn search_for_ending(
   graph: Graph,
   history: [Step],
   ending: MoveId,
-  choices: [Mark],
+  goal: Goal,
   edit effort: Effort,
 ) -> Outcome {
   effort.spend(graph.size)
@@ -44,12 +44,13 @@ fn search_for_ending(
   if position.is_blocked(ending) { return :impossible }
   position.reserve(graph, ending)
 
-  finish = finish_for(graph, ending, choices)
+  finish = finish_for(graph, ending, goal.choices)
   first_look = outlook.survey(graph, position, finish, edit effort) else return :impossible
   is_found = guess(graph, edit position, finish, first_look, edit effort)
     or explore(graph, edit position, finish, edit effort)
   if not is_found { return :impossible }
-  trim(graph, edit position, finish, edit effort)
+  position.release(graph, ending)
+  trim(graph, edit position, goal, edit effort)
   :found(position.path.map(move => graph.moves[move].step))
 }
 

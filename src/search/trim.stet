@@ -1,19 +1,26 @@
 // Drops the moves that a path turned out not to need, so that nobody gets a pointless detour.
+import ../quests { Goal, Mark }
 import ./effort { Effort }
-import ./graph { Conditions, CounterId, GateId, Graph, Move }
+import ./graph { CounterId, GateId, Graph, Move, MoveId }
 import ./position { Position }
 
-// `position` meets `finish`, before and after. Afterward, no single move of its path can be left
-// out.
-pub fn trim(graph: Graph, edit position: Position, finish: Conditions, edit effort: Effort) {
+// `position` meets `goal`, before and after, though it may be by another option of the quest.
+// Afterward, no single move of its path can be left out. It mustn't have a move reserved.
+pub fn trim(graph: Graph, edit position: Position, goal: Goal, edit effort: Effort) {
+  endings = graph.gates[graph.gate_of(goal.quest)].members
+  awaited = gates_for_every_ending(graph, endings, goal.choices)
   loop {
     length = position.path.size
-    var earlier = copy position, tail = Tail { awaited: Set.of(finish.gates) }
+    var earlier = copy position, tail = Tail { awaited }
     for at in reverse 0..length {
       move = graph.moves[position.path[at]]
       earlier.rewind(graph, at)
       is_dropped = not tail.depends_on(earlier, move)
-        and position.leave_out_if(graph, at, end => end.meets(finish))
+        and position.leave_out_if(
+          graph,
+          at,
+          end => endings.any(ending => end.allows(graph, ending)),
+        )
       if is_dropped { tail.do_without(move) } else { tail.prepend(earlier, move) }
     }
 
@@ -21,6 +28,17 @@ pub fn trim(graph: Graph, edit position: Position, finish: Conditions, edit effo
     if position.path.size == length { return }
     effort.spend(length)
   }
+}
+
+// The gates that have to end up open, whichever option is played.
+fn gates_for_every_ending(graph: Graph, endings: [MoveId], choices: [Mark]) -> Set<GateId> {
+  var gates = Set.of(graph.moves[endings[0]].conditions.gates)
+  for ending in endings[1..] {
+    gates = gates.intersection(Set.of(graph.moves[ending].conditions.gates))
+  }
+
+  gates.extend(choices.map(choice => graph.gate_of(choice)))
+  gates
 }
 
 // What the end of a path needs from the moves before it, so that it doesn't have to be replayed.

@@ -1,8 +1,7 @@
 import random
 import ../plain { has_needless_step, meets_goal }
-import ../quests { Goal, Step }
+import ../quests { Step }
 import ../samples
-import ./search
 
 // A search's own paths have little to drop, so this trims ones that were played at random.
 test "a trimmed path still meets the goal, and has no needless step" (seed: u32) {
@@ -13,14 +12,10 @@ test "a trimmed path still meets the goal, and has no needless step" (seed: u32)
   loop {
     next = samples.next_steps(book, played)
     step: Step = rng.choice(next) else break
-    goal = Goal { quest: step, choices: played.filter(_ => rng.below(3) == 0) }
+    quest = if rng.below(2) == 0 { step } else { Mark { quest: step.quest } }
+    goal = Goal { quest, choices: played.filter(_ => rng.below(3) == 0) }
     var trimmed = copy position, effort = Effort(10_000_000)
-    trim(
-      graph,
-      edit trimmed,
-      search.finish_for(graph, graph.move_of(step), goal.choices),
-      edit effort,
-    )
+    trim(graph, edit trimmed, goal, edit effort)
     steps = trimmed.path.map(move => graph.moves[move].step)
     expect meets_goal(book, steps, goal) and not has_needless_step(book, [], steps, goal)
 
