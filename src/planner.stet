@@ -53,6 +53,10 @@ pub fn Planner.propose(self, before: Sheet, goal: Goal, dead_ends: Set<Step> = S
     fail Refusal(:outdated, "the quests have changed, and this character's history no longer fits")
   }
 
+  // The search takes one option at a time, so it could miss that a later one needs nothing.
+  has_options = @book.steps_covered_by(goal.quest).size > 1
+  if has_options and Plan.checked(@book, before, goal, []) is some(plan) { return :ready(plan) }
+
   var effort = Effort(@effort)
   match search.search(@graph, before.history, goal, edit effort) {
     :found(steps) => @review(before, goal, steps, dead_ends)
