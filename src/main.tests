@@ -33,8 +33,8 @@ fn sign_in(connection: Str, tester: Str) {
 }
 
 // Sends a line on the named connection, which stays open, and returns the reply.
-fn send(connection: Str, line: Str) -> Text {
-  write_bytes(connection, "{line}\n", 10s).bytes().utf8_lossy().trim_end()
+fn send(connection: Str, line: [u8]) -> Text {
+  write_bytes(connection, concat([line, "\n"]), 10s).bytes().utf8_lossy().trim_end()
 }
 
 test "a character survives a power failure" {
@@ -365,5 +365,51 @@ test "a fork in a stated choice is asked about on the way to a quest with option
 
     at = each(0, 1)
     expect played(send("mina", "ANSWER {at + 1}")) == "arrival lost-seal {branches[at]}"
+  })
+}
+
+const no_preview = "ERR usage: there's no preview to confirm"
+const no_character = "ERR usage: SELECT a character first"
+
+test "after a mistyped SELECT, nothing falls on the last character" {
+  with_hero(() => {
+    preview("mina", "herbs")
+    (line, refusal) = each(
+      (concat(["SELECT min ji"]), "HELP lists the commands and their arguments"),
+      (concat(["select"]), "HELP lists the commands and their arguments"),
+      (concat(["SELECT ", [0xc8, 0xab, 0xb1, 0xe6, 0xb5, 0xbf]]), "set your terminal to UTF-8"),
+    )
+    expect send("mina", line) == "ERR usage: {refusal}"
+    expect send("mina", "CONFIRM") == no_preview
+    expect send("mina", "JUMP herbs") == no_character
+    expect send("mina", "SELECT hero") == "OK selected hero"
+    expect send("mina", "SHOW") == untouched
+  })
+}
+
+test "after a bare JUMP, the preview from before it can't be confirmed" {
+  with_hero(() => {
+    preview("mina", "herbs")
+    expect send("mina", "JUMP") == "ERR usage: HELP lists the commands and their arguments"
+    expect send("mina", "CONFIRM") == no_preview
+    expect send("mina", "SHOW") == untouched
+  })
+}
+
+test "a preview outlasts a mistake in another command" {
+  with_hero(() => {
+    preview("mina", "herbs")
+    expect send("mina", "SHOW me") == "ERR usage: HELP lists the commands and their arguments"
+    expect send("mina", "CONFIRM") == "OK hero can play herbs; saved checkpoint 1"
+    expect send("mina", "SHOW").contains("done arrival")
+  })
+}
+
+test "a SELECT that's too long to read ends the connection before the next line runs" {
+  with_hero(() => {
+    preview("mina", "herbs")
+    response = write_bytes("mina", "SELECT {"x".repeat(64 << 10)}\nCONFIRM\n", 10s)
+    expect response.bytes() == "ERR usage: the line is too long\n" and response.is_closed()
+    expect send("joon", "SHOW") == untouched
   })
 }
