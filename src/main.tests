@@ -1,4 +1,5 @@
 // These tests run the real main on a simulated network, disk and clock.
+import random
 import tasks
 import server/scenarios { power_loss, set_disk_fault, start, write_bytes }
 import ./samples
@@ -411,5 +412,52 @@ test "a SELECT that's too long to read ends the connection before the next line 
     response = write_bytes("mina", "SELECT {"x".repeat(64 << 10)}\nCONFIRM\n", 10s)
     expect response.bytes() == "ERR usage: the line is too long\n" and response.is_closed()
     expect send("joon", "SHOW") == untouched
+  })
+}
+
+// A line that begins with the word, in any case. What follows is mostly wrong.
+fn random_line(edit rng: random.Rng, word: Str) -> List<u8> {
+  spaces = [" ", " ", " ", "  ", "\t", "\u{a0}", "\u{3000}"]
+  arguments = ["hero", "nobody", "herbs", "siege", "a:b:c", "7", "any", "홍길동", "\u{1b}"]
+  var line = List<u8>()
+  if rng.below(4) == 0 { line.extend(spaces[rng.below(spaces.size)]) }
+  for byte in word.bytes {
+    line.push(if rng.below(2) == 0 { byte } else { byte.lower_ascii() })
+  }
+
+  for _ in 0..rng.below(4) {
+    line.extend(spaces[rng.below(spaces.size)])
+    if rng.below(4) > 0 {
+      line.extend(arguments[rng.below(arguments.size)])
+    } else {
+      line.push(u8(0x80 + rng.below(0x80)))
+    }
+  }
+
+  line
+}
+
+test "a refused line drops just what its first word would have replaced" (seed: u32) {
+  var rng = random.new(seed)
+  others =
+    "SHOW CREATE DELETE ANSWER CONFIRM CANCEL RESTORE FORGET HELP SELECTS JUMPS".words().list()
+
+  // Each JUMP leaves a preview or a question, and the command beside it only works while that
+  // lasts.
+  openings = [
+    ("JUMP herbs", "CONFIRM"),
+    ("JUMP siege", "ANSWER 1"),
+    ("JUMP sick-child herb-market", "ANSWER 1"),
+  ]
+
+  with_hero(() => {
+    for word in ["SELECT", "JUMP", others[rng.below(others.size)]] {
+      (opening, sequel) = openings[rng.below(openings.size)]
+      for line in ["DELETE hero", "CREATE hero", "SELECT hero", opening] { _ = send("mina", line) }
+      if not send("mina", random_line(edit rng, word)).starts_with("ERR") { continue }
+
+      expect send("mina", "SHOW") == if word == "SELECT" { no_character } else { untouched }
+      expect send("mina", sequel).starts_with("ERR usage") == (word is "SELECT" | "JUMP")
+    }
   })
 }
