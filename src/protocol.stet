@@ -3,8 +3,7 @@ import unicode
 import ./names { Name }
 import ./reply { Refusal }
 
-// SELECT and JUMP keep their words as they were typed. The session looks them up, so that it also
-// drops the last selection or preview when a name is malformed.
+// JUMP keeps its words as they were typed, and the session looks them up.
 pub type Command =
   | help
   | quit
@@ -12,7 +11,7 @@ pub type Command =
   | characters
   | create(Name)
   | delete(Name)
-  | select(name: Text)
+  | select(Name)
   | jump(quest: Text, choices: List<Text>)
   | answer(Int)
   | answer_any
@@ -47,6 +46,13 @@ pub fn parse_login(line: [u8]) -> Text? {
   if verb.upper_ascii() == "LOGIN" { token } else { none }
 }
 
+// The first word in capitals, as a tester would read it, even if the line can't be parsed. A Korean
+// keyboard can type a full-width space, which `parse` doesn't take for one.
+pub fn first_word(line: [u8]) -> Text {
+  text = line.utf8_lossy()
+  (unicode.words(text).first() else "").upper_ascii()
+}
+
 // Returns none for a blank line.
 pub fn parse(line: [u8]) -> Command? {
   // Some systems send Hangul as separate letters, which look the same as whole syllables.
@@ -61,7 +67,7 @@ pub fn parse(line: [u8]) -> Command? {
     ("CHARACTERS", []) => :characters
     ("CREATE", [name]) => :create(parse_name(name))
     ("DELETE", [name]) => :delete(parse_name(name))
-    ("SELECT", [name]) => :select(name)
+    ("SELECT", [name]) => :select(parse_name(name))
     ("JUMP", [quest, ..]) => :jump(quest, words[2..].map(word => "{word}"))
     ("ANSWER", [word]) if word.equals_no_case_ascii("any") => :answer_any
     ("ANSWER", [number]) => :answer(parse_number(number))
@@ -75,7 +81,7 @@ pub fn parse(line: [u8]) -> Command? {
   }
 }
 
-pub fn parse_name(word: Str) -> Name {
+fn parse_name(word: Str) -> Name {
   Name.of(word)
     else fail Refusal(:usage, "a name is 1 to {names.max_name_size} bytes, with no colon")
 }

@@ -70,22 +70,26 @@ pub fn Session.run(edit self, story: Planner, command: Command) -> Text {
   }
 }
 
+// Call this for every line that's refused, whether or not it was parsed. The lines that were pasted
+// after it mustn't go to the character or the preview that it was meant to replace.
+pub fn Session.note_refused(edit self, line: [u8]) {
+  word = protocol.first_word(line)
+  if word == "SELECT" { @character = none }
+  if word == "SELECT" or word == "JUMP" { @proposal = none }
+}
+
 fn Session.selected(self) -> Name {
   @character else fail Refusal(:usage, "SELECT a character first")
 }
 
-fn Session.select(edit self, word: Str) -> Text {
-  // If this fails, the commands that follow it mustn't go to the last character instead.
-  @character = none
-  @proposal = none
-  name = protocol.parse_name(word)
+fn Session.select(edit self, name: Name) -> Text {
   _ = database.state().character(name)
   @character = name
+  @proposal = none
   reply.ok("selected {name}")
 }
 
 fn Session.jump(edit self, story: Planner, quest: Str, choices: [Text]) -> Text {
-  @proposal = none  // If this jump fails, CONFIRM mustn't apply the one before it.
   name = @selected()
   if choices.size > max_choices { fail Refusal(:usage, "state at most {max_choices} choices") }
   goal = Goal {

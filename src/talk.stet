@@ -46,6 +46,7 @@ pub fn handle_connection(
       connection.send(session.run(story, command))
       if command is :quit { return }
     } catch Refusal(refusal) {
+      session.note_refused(line)
       connection.send(refusal.reply())
     }
   }
