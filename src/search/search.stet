@@ -49,8 +49,12 @@ fn search_for_ending(
   is_found = guess(graph, edit position, finish, first_look, edit effort)
     or explore(graph, edit position, finish, edit effort)
   if not is_found { return :impossible }
+
+  // Trim for this option first, so that its history stands unless another needs just a part of it.
   position.release(graph, ending)
-  trim(graph, edit position, goal, edit effort)
+  option = graph.moves[ending].step
+  trim(graph, edit position, Goal { ..goal, quest: option }, edit effort)
+  if option != goal.quest { trim(graph, edit position, goal, edit effort) }
   :found(position.path.map(move => graph.moves[move].step))
 }
 

@@ -102,3 +102,16 @@ test "early choices are changed to suit a reputation that's needed much later" {
   expect jump(book, "day300") is :found(steps)
     and meets_goal(book, steps, Goal { quest: mark("day300") })
 }
+
+test "a history with no detour isn't traded for one that suits a later option" {
+  book = book_of(`
+    {"id": "errand", "gives": {"coin": 1}},
+    {"id": "heist", "gives": {"coin": 9}, "reputation": {"court": -1}},
+    {"id": "riot", "gives": {"coin": 1}, "reputation": {"court": -1}},
+    {"id": "end", "options": [
+      {"id": "feast", "spends": {"coin": 5}, "min_reputation": {"court": -1}},
+      {"id": "snack", "spends": {"coin": 1}}
+    ]}
+    `)
+  expect jump(book, each("end:feast", "end")) == :found(marks("heist"))
+}
