@@ -156,6 +156,24 @@ def test_long_story():
     assert launch(quests + [{"id": "one-too-many"}]).wait() == 2
 
 
+def test_long_detour():
+    """Half of the story only pays for the first option, and comes before a stated choice's half."""
+    count = MAX_QUESTS // 2 - 1
+    jobs = [{"id": f"job{i}", "after": [f"job{i - 1}"] if i else [], "gives": {"coin": 1}}
+            for i in range(count)]
+    errands = [{"id": f"errand{i}"} for i in range(count)]
+    report = {"id": "report", "after": [errand["id"] for errand in errands]}
+    options = [{"id": "bribe", "after": [jobs[-1]["id"]], "spends": {"coin": count}}, {"id": "fight"}]
+    for listed in (options, options[::-1]):
+        server = start(jobs + errands + [report, {"id": "gate", "options": listed}])
+        tester = Tester("traveler")
+        preview = tester.expect("JUMP gate report", "OK preview")
+        assert [words[1] for words in preview] == report["after"] + ["report"]
+        tester.expect("JUMP gate:bribe report", f"OK preview: after {MAX_QUESTS - 1:,} quests")
+        server.terminate()
+        assert server.wait() == 0
+
+
 def test_hopeless_search():
     """Even rewards never add up to an odd reputation, but only trying them all would show that."""
     rng = random.Random(2)
@@ -175,6 +193,7 @@ def test_hopeless_search():
 
 try:
     test_long_story()
+    test_long_detour()
     test_hopeless_search()
 finally:
     for server in servers:
