@@ -1,9 +1,7 @@
 # Notes
 
 ## Open questions
-- **Where do the characters live?** SPEC.md names no game database, so the console keeps its own, and a new character starts with nothing. There's no import, since flags that were set by hand have no legal history.
-- **Does "reach a quest" include finishing it?** Here it doesn't. The character is left ready to play it, since that's the quest under test.
-- **Can a quest be repeated?** Here it can't. A daily quest has to be written out once for each time that it may be played.
+None.
 
 ## Rules that must always hold
 1. A prepared character can be reproduced by legally replaying its listed quests from its checkpoint.
@@ -12,16 +10,22 @@
 4. A prepared character can play the quest that I named, and has made every choice that I stated.
 5. Confirming gives me exactly what I previewed, and its checkpoint takes me back to exactly what I had.
 6. A search that gives up says so, never calls the quest impossible, and leaves the character untouched.
-7. Where either of two exclusive branches would do, I'm asked.
+7. Where either of two exclusive branches in my history would do, I'm asked.
+8. No one quest of a previewed history can be left out, in whatever order the file lists the options. Without it, the history would be illegal, lose a choice that I stated or answered, or leave no option playable (or not the one that I named).
+9. After a SELECT that failed, for whatever reason, no command falls on the character that I had selected before.
 
 ## Other rules
-- A history is plausible in that no one of its quests can be left out. It isn't always the shortest, and the same request gives the same history.
-- A quest with options is reached when any one of them can be played, unless the tester names one.
+- The console keeps its own characters, and a new one starts with nothing. There's no import, since flags that were set by hand have no legal history.
+- Reaching a quest leaves it ready to play, and unfinished.
+- A quest is played once. A daily quest has to be written out once for each time that it may be played.
+- A history isn't always the shortest, and which one is found can depend on the order of the file. The same request gives the same history.
+- A quest with options is reached when any one of them can be played, unless the tester names one. A character who can already play one, and has made the stated choices, gets a preview of 0 quests.
 - A stated choice may be one that the character has already made. A jump never undoes anything; only RESTORE does.
-- Forks are asked about one at a time, in the order of the history. Branches that can't meet the goal aren't offered. One that the search gave up on is offered, and says so. If it then fails, the question stays open.
+- Forks are asked about one at a time, in the order of the history, and only for quests that it can't leave out. Branches that can't meet the goal aren't offered. One that the search gave up on is offered, and says so. If it then fails, the question stays open.
 - When stated choices can't all hold, the tester is asked which one to drop. If the search finds no single one that would help, the jump is impossible.
 - A quest's costs are paid before its rewards arrive. Items have no cap, and reputation starts at 0 and may go below it.
-- A preview belongs to its connection. SELECT and JUMP drop it even when they fail, and a SELECT that fails leaves nothing selected.
+- A preview or a question belongs to its connection. Every line whose first word is SELECT or JUMP, in any case, drops it, even if the line is refused. A refused SELECT also leaves nothing selected. Any other refused line keeps both.
+- In a refused line, any Unicode space ends the first word, such as the full-width one of a Korean keyboard. The words of a command still have to be separated by ASCII spaces or tabs.
 - A preview can't be confirmed if the character has changed since. Characters aren't locked, and any tester may change any of them.
 - A jump that needs no quests can still be confirmed, which saves a checkpoint of the character as it is.
 - RESTORE keeps every checkpoint, including later ones, but doesn't save the state that it replaces. The checkpoint that a character was last prepared from or restored to can't be forgotten.

@@ -47,7 +47,7 @@ Connect with any line-based client in UTF-8, such as `nc 127.0.0.1 7000`. The te
 | `LOGIN token` | Has to come first |
 | `QUESTS [word]` | Lists the quests and their options, or those that contain the word |
 | `CHARACTERS`, `CREATE name`, `DELETE name`, `SELECT name` | Lists, makes, removes and chooses characters |
-| `JUMP quest [choice …]` | Looks for a history that leaves the character ready to play the quest. The quest and each choice is `quest` or `quest:option` |
+| `JUMP quest [choice …]` | Looks for a history that leaves the character ready to play the quest, by any of its options unless one is named. The quest and each choice is `quest` or `quest:option` |
 | `ANSWER number` | Picks a branch at a fork, or which stated choice to drop when they can't all hold |
 | `ANSWER any` | Accepts the search's own pick at this fork and all later ones |
 | `CONFIRM`, `CANCEL` | Applies the preview after saving a checkpoint, or drops it |
@@ -55,7 +55,7 @@ Connect with any line-based client in UTF-8, such as `nc 127.0.0.1 7000`. The te
 | `CHECKPOINTS`, `RESTORE number`, `FORGET number` | Lists checkpoints, returns to one, or removes one |
 | `HELP`, `QUIT` | |
 
-A reply is any number of indented lines, and then one that begins with `OK`, `ASK` or `ERR code:`. src/reply.stet lists the codes. `ERR impossible` means that there's no legal history, and `ERR gave_up` that the search stopped without knowing.
+A reply is any number of indented lines, and then one that begins with `OK`, `ASK` or `ERR code:`. src/reply.stet lists the codes. `ERR impossible` means that there's no legal history, and `ERR gave_up` that the search stopped without knowing. A refused SELECT or JUMP drops any preview or question, and a refused SELECT leaves no character selected.
 
 ## Quest definitions
 
@@ -81,11 +81,12 @@ An unknown field, a reference to an undefined quest or a repeated id stops the s
 - Saving a confirmed plan gives the character exactly the plan's result, only if it's still as the plan found it, and adds a checkpoint of what it had. Restoring gives it exactly what the checkpoint holds, and only if that's legal under today's definitions. Neither touches another character or an existing checkpoint.
 - Only CREATE, DELETE, CONFIRM, RESTORE and FORGET write to the store, so a search never changes a character.
 - JUMP only answers that a quest is impossible when the search said so, and not when it gave up.
+- A jump to a quest with several options plans no quests and asks nothing if the character isn't outdated, can already play one of them and has made the stated choices.
 - No command runs before a token has been accepted.
 
 **Checked on every call:** the search isn't trusted. Each history that it finds is replayed before it's shown, and has to be legal, include the stated choices and leave the quest playable. That this check lets nothing else through is proved. The store also refuses any change that edits a checkpoint, or leaves a character whose history doesn't continue its checkpoint's.
 
 **Only tested:**
-- That the search finds a history when there is one, is right when it says there's none, and asks at every open fork. These are compared with an exhaustive search on small random stories.
-- Reading the definitions, parsing commands, passing a tester's answers and preview on to the right character, and the text of replies.
+- That the search finds a history when there is one, is right when it says there's none, keeps no quest that could be left out, and asks at every open fork. These are compared with an exhaustive search on small random stories.
+- Reading the definitions, parsing commands, what a refused line drops, passing a tester's answers and preview on to the right character, and the text of replies.
 - Crashes, a full disk, testers who act at once, and a story of 20,000 quests (test/run.py).
