@@ -92,6 +92,19 @@ pub fn State.character(self, name: Name) -> Character {
 }
 
 pub fn State.create(edit self, name: Name, now: Moment) {
+  // A new character has nothing, and never takes the place of another.
+  claim succeeds
+    == ((old @characters).row(name) is none and old @characters.size() < max_characters)
+  claim if succeeds {
+    @characters.row(name) is some(created)
+      and created.sheet == Sheet.blank()
+      and created.checkpoint is none
+  }
+
+  // No other character changes, and no checkpoint does.
+  claim @characters.differs_only_at(old @characters, name)
+  claim identical(@checkpoints, old @checkpoints)
+
   if @characters.has(name) { fail Refusal(:exists, "there's already a character {name}") }
   if @characters.size() >= max_characters { fail Refusal(:full, "there are too many characters") }
   @characters.insert(name, Character { created: now, sheet: Sheet.blank() })
@@ -119,6 +132,11 @@ pub fn State.confirm(
       and prepared.checkpoint == result
       and @checkpoints.row((name, result)) is some(checkpoint)
       and identical(checkpoint.sheet, was.sheet)
+  }
+
+  // It's only refused for a character that has changed, or has no room for the checkpoint.
+  claim if (old @characters).row(name) is some(was) and was.sheet == plan.before {
+    succeeds == ((old @checkpoints).count_in(:under(name)) < max_checkpoints)
   }
 
   // No other character changes, and no earlier checkpoint does.
@@ -165,6 +183,12 @@ pub fn State.restore(edit self, book: Book, name: Name, number: CheckpointNumber
       and restored.sheet.is_earned(book)
   }
 
+  // A checkpoint that still replays can always be restored.
+  claim if (old @characters).row(name) is not none
+      and @checkpoints.row((name, number)) is some(checkpoint) {
+    succeeds == checkpoint.sheet.replays(book)
+  }
+
   claim identical(@checkpoints, old @checkpoints)
   claim @characters.differs_only_at(old @characters, name)
 
@@ -178,6 +202,17 @@ pub fn State.restore(edit self, book: Book, name: Name, number: CheckpointNumber
 }
 
 pub fn State.forget(edit self, name: Name, number: CheckpointNumber) {
+  // Any checkpoint can go, except for the one that the character's quests are replayed from.
+  claim succeeds
+    == (@characters.row(name) is some(character)
+      and character.checkpoint != number
+      and (old @checkpoints).row((name, number)) is not none)
+  claim if succeeds { @checkpoints.row((name, number)) is none }
+
+  // No character changes, and no other checkpoint does.
+  claim identical(@characters, old @characters)
+  claim @checkpoints.differs_only_at(old @checkpoints, (name, number))
+
   if @character(name).checkpoint == number {
     fail Refusal(:usage, "{name} was prepared from checkpoint {number}, so it has to stay")
   }
@@ -187,6 +222,19 @@ pub fn State.forget(edit self, name: Name, number: CheckpointNumber) {
 }
 
 pub fn State.delete(edit self, name: Name) {
+  // The character goes with all of its checkpoints, so a later one of that name inherits none.
+  claim succeeds == ((old @characters).row(name) is not none)
+  claim if succeeds {
+    @characters.row(name) is none
+      and every number: CheckpointNumber { @checkpoints.row((name, number)) is none }
+  }
+
+  // No other character changes, and none of their checkpoints does.
+  claim @characters.differs_only_at(old @characters, name)
+  claim every key: (Name, CheckpointNumber) {
+    key.0 == name or identical(@checkpoints.row(key), (old @checkpoints).row(key))
+  }
+
   _ = @character(name)
   for key in @checkpoints_of(name).keys() { @checkpoints.remove(key) }
   @characters.remove(name)
