@@ -34,13 +34,15 @@ pub State is store.Tables
 pub const database = saved_state.Database<State>.new()
 
 pub State is saved_state.Stored {
-  // This runs after every change, and nothing is saved if a rule is broken.
+  // This runs after every change, and nothing is saved if a rule is broken. It's also proved that
+  // no command breaks one, including any that's added later.
   fn rules(before: State, after: State, edit tx: saved_state.Tx) {
     checkpoints_are_fixed = after.checkpoints.all_changes(
       before.checkpoints,
       (_, was, now) => was is none or now is none or was == now,
     )
-    tx.guard_rule("a checkpoint is never edited", checkpoints_are_fixed)
+    kept_fixed = tx.keeps_rule("a checkpoint is never edited", checkpoints_are_fixed)
+    proved require kept_fixed
 
     are_anchored = after.characters.all_changes(
       before.characters,
@@ -51,8 +53,32 @@ pub State is saved_state.Stored {
         ((name, _), _, _) => after.is_anchored(name),
       )
     tx.guard_rule("a character's history continues its checkpoint's", are_anchored)
+    if not tx.skips_proof {
+      proved require if before.is_valid() { after.is_valid() }
+      proved require if before.is_valid() { are_anchored }
+    }
   }
 }
+
+// **Every character can be replayed from its checkpoint,** which is there, and holds the start of
+// its history. No checkpoint outlives its character.
+spec fn State.is_valid(self) -> Bool {
+  (every name: Name {
+    if @characters.row(name) is some(character) {
+      if character.checkpoint is some(number) {
+        @checkpoints.row((name, number)) is some(checkpoint)
+          and checkpoint.sheet.history.is_prefix_of(character.sheet.history)
+      } else {
+        character.sheet.history.is_empty()
+      }
+    }
+  })
+    and every key: (Name, CheckpointNumber) {
+      if @checkpoints.row(key) is not none { @characters.row(key.0) is not none }
+    }
+}
+
+pub proof fn new_state_is_valid() { claim State {}.is_valid() }
 
 fn State.is_anchored(self, name: Name) -> Bool {
   character = @characters.get(name) else return @checkpoints.count_under(name) == 0
@@ -97,7 +123,9 @@ pub fn State.create(edit self, name: Name, now: Moment) {
     == ((old @characters).row(name) is none and old @characters.size() < max_characters)
   claim if succeeds {
     @characters.row(name) is some(created)
-      and created.sheet == Sheet.blank()
+      and created.sheet.history.is_empty()
+      and created.sheet.items.is_empty()
+      and created.sheet.reputation.is_empty()
       and created.checkpoint is none
   }
 
