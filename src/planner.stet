@@ -23,19 +23,56 @@ pub type Proposal =
 // The goal can't be met, but it can without any one of the `spare` choices.
 pub data Conflict { before: Sheet, goal: Goal, spare: List<Mark> }
 
-// Any plan in it is legal, and is for the character and the goal that were asked about.
-spec fn Proposal.is_for(self, book: Book, before: Sheet, goal: Goal) -> Bool {
+// The character as the proposal found it.
+pub spec fn Proposal.before(self) -> Sheet {
   match self {
-    :ready(plan) | :fork(plan, _) =>
-      identical(plan.before, before) and plan.goal == goal and plan.after.is_earned(book)
-    :conflict(_) => true
+    :ready(plan) | :fork(plan, _) => plan.before
+    :conflict(conflict) => conflict.before
   }
+}
+
+pub spec fn Proposal.goal(self) -> Goal {
+  match self {
+    :ready(plan) | :fork(plan, _) => plan.goal
+    :conflict(conflict) => conflict.goal
+  }
+}
+
+// It's for this character and this goal. Any plan in it is legal and reaches that goal, and a
+// conflict only offers to drop choices that were stated.
+pub spec fn Proposal.is_for(self, book: Book, before: Sheet, goal: Goal) -> Bool {
+  identical(@before(), before) and @goal() == goal and match self {
+    :ready(plan) | :fork(plan, _) => plan.is_sound(book)
+    :conflict(conflict) => every choice in conflict.spare { goal.choices.has(choice) }
+  }
+}
+
+// What the question lists under this number: a branch to take, or a choice to drop.
+pub spec fn Proposal.listed(self, number: Int) -> Mark? {
+  match self {
+    :ready(_) => none
+    :fork(_, fork) => if number == 1 { fork.taken } else { fork.alternatives.get(number - 2)?.step }
+    :conflict(conflict) => conflict.spare.get(number - 1)
+  }
+}
+
+// The goal has the question's quest and choices, but for the one that this answer adds or drops.
+pub spec fn Proposal.leads_to(self, number: Int, goal: Goal) -> Bool {
+  picked = @listed(number) else return false
+  stated = @goal().choices
+  goal.quest == @goal().quest
+    and if self is :conflict(_) {
+      goal.choices == stated.filter(choice => choice != picked)
+    } else {
+      goal.choices == stated + [picked]
+    }
 }
 
 // The goal's marks have to be defined. `dead_ends` comes from the fork that was just answered.
 pub fn Planner.propose(self, before: Sheet, goal: Goal, dead_ends: Set<Step> = Set()) -> Proposal
     fails Refusal uses nothing {
   claim if succeeds { result.is_for(@book, before, goal) }
+  claim never fails Refusal { code: :usage, .. }
 
   // **Giving up** is never passed off as there being no way.
   claim if fails Refusal { code: :impossible, .. } {
@@ -72,6 +109,18 @@ pub fn Planner.propose(self, before: Sheet, goal: Goal, dead_ends: Set<Step> = S
 // Answers are numbered from 1, and at a fork the first is the branch that the plan takes.
 pub fn Planner.answer(self, proposal: Proposal, number: Int) -> Proposal fails Refusal
     uses nothing {
+  // **An answer changes just what was picked,** and keeps the character.
+  claim if succeeds {
+    proposal.leads_to(number, result.goal())
+      and result.is_for(@book, proposal.before(), result.goal())
+  }
+
+  // Picking a branch never leads to dropping a choice.
+  claim if succeeds and proposal is :fork(_, _) { result is not :conflict(_) }
+
+  // Every number that was listed is taken as an answer, and no other is.
+  claim (fails Refusal { code: :usage, .. }) == (proposal.listed(number) is none)
+
   match proposal {
     :ready(_) => fail no_question()
     :fork(plan, fork) => {
@@ -102,7 +151,11 @@ fn Planner.review(
   steps: [Step],
   dead_ends: Set<Step>,
 ) -> Proposal {
-  claim if succeeds { result.is_for(@book, before, goal) }
+  claim if succeeds {
+    result.is_for(@book, before, goal) and result is not :conflict(_)
+  }
+
+  claim if fails { fails Refusal { code: :gave_up, .. } }
 
   plan = Plan.checked(@book, before, goal, steps) else panic("the search broke a rule")
   var effort = Effort(@effort)
@@ -114,6 +167,8 @@ fn Planner.review(
 }
 
 fn Planner.spare_choices(self, before: Sheet, goal: Goal) -> List<Mark> {
+  claim every choice in result { goal.choices.has(choice) }
+
   var effort = Effort(@effort), spare = List<Mark>()
   for tried, choice in goal.choices {
     outcome = effort.share(

@@ -19,21 +19,28 @@ pub spec fn meets(book: Book, history: [Step], goal: Goal) -> Bool {
     and any step in book.steps_covered_by(goal.quest) { may_play(book, history, step) }
 }
 
+// Both ends are exactly what replaying their quests gives. Afterward, every stated choice has been
+// made, and the quest can be played next.
+pub spec fn Plan.is_sound(self, book: Book) -> Bool {
+  @before.is_earned(book)
+    and @after.is_earned(book)
+    and (every choice in @goal.choices { is_done(@after.history, choice) })
+    and any step: Step {
+      is_covered(step, @goal.quest) and may_play(book, @after.history, step)
+    }
+}
+
 // Returns none unless the steps are legal after `before`, and meet the goal.
 pub fn Plan.checked(book: Book, before: Sheet, goal: Goal, steps: [Step]) -> Plan? {
   claim if result is some(plan) {
     identical(plan.before, before) and plan.goal == goal and plan.steps == steps
   }
 
-  // **Legal histories.** Both ends of a plan are exactly what replaying their quests gives.
-  claim if result is some(plan) { plan.before.is_earned(book) and plan.after.is_earned(book) }
+  // **Only a legal history that reaches the tester's goal** becomes a plan.
+  claim if result is some(plan) { plan.is_sound(book) }
 
-  // **The tester's goal.** Every stated choice has been made, and the quest can be played next.
-  claim if result is some(plan) {
-    (every choice in goal.choices { is_done(plan.after.history, choice) }) and any step: Step {
-      is_covered(step, goal.quest) and may_play(book, plan.after.history, step)
-    }
-  }
+  // The character that it prepares isn't outdated, so it can be shown, jumped from and restored.
+  claim if result is some(plan) { plan.after.replays(book) }
 
   // Steps that do all that are never refused.
   claim if before.replays(book) and meets(book, before.history + steps, goal) { result is not none }
