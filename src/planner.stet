@@ -68,6 +68,11 @@ pub spec fn Proposal.leads_to(self, number: Int, goal: Goal) -> Bool {
     }
 }
 
+// A search for this goal, from this character, ran to its end and found no way.
+spec fn is_ruled_out(before: Sheet, goal: Goal) -> Bool {
+  search.search(history: before.history, goal: goal) returned :impossible
+}
+
 // The goal's marks have to be defined. `dead_ends` comes from the fork that was just answered.
 pub fn Planner.propose(self, before: Sheet, goal: Goal, dead_ends: Set<Step> = Set()) -> Proposal
     fails Refusal uses nothing {
@@ -75,9 +80,13 @@ pub fn Planner.propose(self, before: Sheet, goal: Goal, dead_ends: Set<Step> = S
   claim never fails Refusal { code: :usage, .. }
 
   // **Giving up** is never passed off as there being no way.
-  claim if fails Refusal { code: :impossible, .. } {
-    search.search(goal: goal) returned :impossible
-  }
+  claim if fails Refusal { code: :impossible, .. } { is_ruled_out(before, goal) }
+
+  claim if succeeds and result is :conflict(_) { is_ruled_out(before, goal) }
+
+  // A search that gives up says so, and so does one that can't finish looking for forks.
+  claim if search.search(goal: goal) returned :gave_up { fails Refusal { code: :gave_up, .. } }
+  claim if forks.first_fork failed _ { fails Refusal { code: :gave_up, .. } }
 
   // **No detour** is proposed to a character who can already play one of several options.
   claim if @book.steps_covered_by(goal.quest).size > 1
@@ -113,6 +122,13 @@ pub fn Planner.answer(self, proposal: Proposal, number: Int) -> Proposal fails R
   claim if succeeds {
     proposal.leads_to(number, result.goal())
       and result.is_for(@book, proposal.before(), result.goal())
+  }
+
+  // **Giving up** isn't passed off as there being no way here either.
+  claim if fails Refusal { code: :impossible, .. } {
+    any search.search(_, history, goal, _) returned :impossible {
+      history == proposal.before().history and proposal.leads_to(number, goal)
+    }
   }
 
   // Picking a branch never leads to dropping a choice.

@@ -27,6 +27,20 @@ pub fn first_fork(
   known_dead_ends: Set<Step>,
   edit effort: Effort,
 ) -> Fork? {
+  // A branch only becomes a dead end when a search has ruled it out, and not when one gave up.
+  claim if succeeds and result is some(fork) {
+    every step in fork.dead_ends {
+      known_dead_ends.has(step) or any search.search(_, _, tried, _) returned :impossible {
+        tried.quest == goal.quest and tried.choices == goal.choices + [step]
+      }
+    }
+  }
+
+  // **The tester is asked** if any search for another branch finds a way, or gives up.
+  claim if succeeds and result is none {
+    every search.search(_, _, _, _) returned outcome { outcome is :impossible }
+  }
+
   is_possible = possible_moves(graph, history, goal, edit effort)
   var dead_ends = known_dead_ends
   for taken in steps {

@@ -41,6 +41,8 @@ fn run_ahead(
   last_blamed: [Int],
   edit effort: Effort,
 ) -> List<MoveId>? {
+  claim if succeeds { Effort.spend never failed }
+
   var decisions = List<MoveId>()
   while not position.meets(finish) {
     helpers = guide.first_helpers(graph, position, finish, edit effort)

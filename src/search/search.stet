@@ -16,6 +16,18 @@ pub type Outcome = found(List<Step>) | impossible | gave_up
 
 // `history` has to be legal, and the goal's marks have to be defined.
 pub fn search(graph: Graph, history: [Step], goal: Goal, edit effort: Effort) -> Outcome {
+  // **There's only no way** if every option of the quest was searched, and none ran out of effort
+  // or memory.
+  claim if result is :impossible {
+    search_for_ending never failed and Effort.spend never failed and explore never failed
+  }
+
+  claim if result is :impossible {
+    every ending in graph.gates[graph.gate_of(goal.quest)].members {
+      search_for_ending(ending: ending) returned :impossible
+    }
+  }
+
   var outcome = Outcome.impossible
   endings = graph.gates[graph.gate_of(goal.quest)].members
   for tried, ending in endings {
@@ -69,6 +81,8 @@ data Branch { path_length: Size, untried: List<MoveId> }
 
 // Searches depth first. Returns true with `position` at the finish, or false if there's no way.
 fn explore(graph: Graph, edit position: Position, finish: Conditions, edit effort: Effort) -> Bool {
+  claim if succeeds { Effort.spend never failed }
+
   var branches = List<Branch>(), seen = Set<List<u64>>(), memory = 0
   while not position.meets(finish) {
     if outlook.survey(graph, position, finish, edit effort) is some(surveyed) {
@@ -99,6 +113,8 @@ fn play_forced_moves(
   edit guide: Guide,
   edit effort: Effort,
 ) -> List<MoveId>? {
+  claim if succeeds { Effort.spend never failed }
+
   while not position.meets(finish) {
     candidates = guide.candidates(graph, position, finish, edit effort)
     [only] = candidates else return candidates
