@@ -25,7 +25,7 @@ None.
 - When stated choices can't all hold, the tester is asked which one to drop. If the search finds no single one that would help, the jump is impossible.
 - A quest's costs are paid before its rewards arrive. Items have no cap, and reputation starts at 0 and may go below it.
 - A preview or a question belongs to its connection. Every line whose first word is SELECT or JUMP, in any case, drops it, even if the line is refused. A refused SELECT also leaves nothing selected. Any other refused line keeps both.
-- In a refused line, any Unicode space ends the first word, such as the full-width one of a Korean keyboard. The words of a command still have to be separated by ASCII spaces or tabs.
+- In a refused line, any Unicode space ends the first word, such as the full-width one of a Korean keyboard, and so do bytes that aren't UTF-8. The words of a command still have to be separated by ASCII spaces or tabs.
 - A preview can't be confirmed if the character has changed since. Characters aren't locked, and any tester may change any of them.
 - A jump that needs no quests can still be confirmed, which saves a checkpoint of the character as it is.
 - RESTORE keeps every checkpoint, including later ones, but doesn't save the state that it replaces. The checkpoint that a character was last prepared from or restored to can't be forgotten.

@@ -388,6 +388,17 @@ test "after a mistyped SELECT, nothing falls on the last character" {
   })
 }
 
+test "a SELECT with a full-width space in code page 949 leaves nothing selected either" {
+  with_hero(() => {
+    preview("mina", "herbs")
+    space: [u8; 2] = [0xa1, 0xa1]
+    line = each(concat(["SELECT", space, "other"]), concat([space, "SELECT other"]))
+    expect send("mina", line) == "ERR usage: set your terminal to UTF-8"
+    expect send("mina", "CONFIRM") == no_preview
+    expect send("mina", "JUMP herbs") == no_character
+  })
+}
+
 test "after a bare JUMP, the preview from before it can't be confirmed" {
   with_hero(() => {
     preview("mina", "herbs")

@@ -47,9 +47,10 @@ pub fn parse_login(line: [u8]) -> Text? {
 }
 
 // The first word in capitals, as a tester would read it, even if the line can't be parsed. A Korean
-// keyboard can type a full-width space, which `parse` doesn't take for one.
+// keyboard can type a full-width space, which `parse` doesn't take for one. In code page 949 that
+// isn't even UTF-8, so bytes that can't be read count as spaces too.
 pub fn first_word(line: [u8]) -> Text {
-  text = line.utf8_lossy()
+  text = line.utf8_lossy().replace("\u{fffd}", " ")
   (unicode.words(text).first() else "").upper_ascii()
 }
 
