@@ -19,12 +19,71 @@ pub type Session {
 
 pub fn Session.new(tester: Str) -> Session { Session { tester } }
 
+pub type Response = blank | done(Text) | refused(Refusal) | quit(Text)
+
+// Carries out one line. The lines that were pasted after a refused one mustn't go to the character
+// or the preview that it was meant to replace, whether or not it was parsed.
+pub fn Session.respond(edit self, story: Planner, line: [u8]) -> Response {
+  claim (result is :refused(_)) == (protocol.parse failed _ or Session.run failed _)
+
+  // **A refused SELECT** leaves nothing selected, and a refused JUMP leaves nothing to confirm.
+  claim if result is :refused(_) {
+    match protocol.first_word(line)[..] {
+      "SELECT" => @character is none and @proposal is none
+      "JUMP" => @character == old @character and @proposal is none
+      else => identical(self, old self)
+    }
+  }
+
+  // Only a SELECT can choose a character, and it's the one that was named.
+  claim if @character is some(name) and @character != old @character {
+    protocol.parse(line) returned some(:select(name))
+  }
+
+  {
+    command = protocol.parse(line) else return :blank
+    text = @run(story, command)
+    if command is :quit { Response.quit(text) } else { Response.done(text) }
+  } catch refusal {
+    word = protocol.first_word(line)
+    if word == "SELECT" { @character = none }
+    if word == "SELECT" or word == "JUMP" { @proposal = none }
+    Response.refused(refusal)
+  }
+}
+
 // Returns the reply, or fails with a Refusal.
-pub fn Session.run(edit self, story: Planner, command: Command) -> Text {
+fn Session.run(edit self, story: Planner, command: Command) -> Text {
   // **Searching changes nothing,** whether it finds a history, finds none or gives up.
   claim if command is not :create(_) | :delete(_) | :confirm | :restore(_) | :forget(_) {
     saved_state.Database.change never called
   }
+
+  claim if fails { identical(self, old self) }
+  claim if succeeds and command is :select(name) {
+    @character == name and @proposal is none
+  } else {
+    @character == old @character
+  }
+
+  // **Commands fall on the selected character,** and on none if there isn't one. CREATE and DELETE
+  // name their own.
+  claim before state.State.confirm(_, name, _, _, _) {
+    command is :confirm and old @character == name
+  }
+
+  claim before state.State.restore(_, _, name, number) {
+    command == :restore(number) and old @character == name
+  }
+
+  claim before state.State.forget(_, name, number) {
+    command == :forget(number) and old @character == name
+  }
+
+  claim before state.State.create(_, name, _) { command == :create(name) }
+  claim before state.State.delete(_, name) { command == :delete(name) }
+  claim before views.character(_, _, name) { old @character == name }
+  claim before views.checkpoint_list(_, name) { old @character == name }
 
   match command {
     :help => reply.ok("those are the commands", protocol.help.lines().map(line => "{line}"))
@@ -68,14 +127,6 @@ pub fn Session.run(edit self, story: Planner, command: Command) -> Text {
       reply.ok("forgot checkpoint {number}")
     }
   }
-}
-
-// Call this for every line that's refused, whether or not it was parsed. The lines that were pasted
-// after it mustn't go to the character or the preview that it was meant to replace.
-pub fn Session.note_refused(edit self, line: [u8]) {
-  word = protocol.first_word(line)
-  if word == "SELECT" { @character = none }
-  if word == "SELECT" or word == "JUMP" { @proposal = none }
 }
 
 fn Session.selected(self) -> Name {

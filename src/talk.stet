@@ -41,13 +41,11 @@ pub fn handle_connection(
   loop {
     connection.mark_idle()  // A shutdown doesn't wait for a connection that is between requests.
     line = connection.read_line(max_line_size)
-    {
-      command = protocol.parse(line) else continue
-      connection.send(session.run(story, command))
-      if command is :quit { return }
-    } catch Refusal(refusal) {
-      session.note_refused(line)
-      connection.send(refusal.reply())
+    match session.respond(story, line) {
+      :blank => {}
+      :done(text) => connection.send(text)
+      :refused(refusal) => connection.send(refusal.reply())
+      :quit(text) => return connection.send(text)
     }
   }
 }
