@@ -3,18 +3,20 @@ import cores
 import server/saved_state
 import ./names { Name }
 import ./planner { Planner, Proposal }
+import ./plans { Plan }
 import ./protocol { Command }
 import ./quests { Book, Goal, Mark }
 import ./reply { Refusal }
-import ./state { database }
+import ./state { CheckpointNumber, State, database }
 import ./views
 
 const max_choices = 1_000
 
 pub type Session {
   tester: Text,
-  character: Name? = none,
-  proposal: Proposal? = none,  // The open question or preview, which is for that character.
+  pub readonly character: Name? = none,
+  // The open question or preview, which is for that character.
+  pub readonly proposal: Proposal? = none,
 }
 
 pub fn Session.new(tester: Str) -> Session { Session { tester } }
@@ -68,20 +70,18 @@ fn Session.run(edit self, story: Planner, command: Command) -> Text {
 
   // **Commands fall on the selected character,** and on none if there isn't one. CREATE and DELETE
   // name their own.
-  claim before state.State.confirm(_, name, _, _, _) {
-    command is :confirm and old @character == name
-  }
+  claim before State.confirm(_, name, _, _, _) { command is :confirm and old @character == name }
 
-  claim before state.State.restore(_, _, name, number) {
+  claim before State.restore(_, _, name, number) {
     command == :restore(number) and old @character == name
   }
 
-  claim before state.State.forget(_, name, number) {
+  claim before State.forget(_, name, number) {
     command == :forget(number) and old @character == name
   }
 
-  claim before state.State.create(_, name, _) { command == :create(name) }
-  claim before state.State.delete(_, name) { command == :delete(name) }
+  claim before State.create(_, name, _) { command == :create(name) }
+  claim before State.delete(_, name) { command == :delete(name) }
   claim before views.character(_, _, name) { old @character == name }
   claim before views.checkpoint_list(_, name) { old @character == name }
 
@@ -161,12 +161,7 @@ fn Session.answer(edit self, story: Planner, number: Int) -> Text {
 }
 
 fn Session.offer(edit self, book: Book, take proposal: Proposal) -> Text {
-  text = match proposal {
-    :ready(plan) => views.preview(book, @selected(), plan)
-    :fork(_, fork) => views.fork_question(book, fork)
-    :conflict(conflict) => views.conflict_question(book, conflict.spare)
-  }
-
+  text = views.proposal(book, @selected(), proposal)
   @proposal = proposal
   text
 }
@@ -174,10 +169,22 @@ fn Session.offer(edit self, book: Book, take proposal: Proposal) -> Text {
 fn Session.confirm(edit self) -> Text {
   some(:ready(plan)) = @proposal else fail Refusal(:usage, "there's no preview to confirm")
   name = @selected()
-  number = state.change((draft, now) => draft.confirm(name, plan, @tester, now))
+  number = save_plan(name, plan, @tester)
   summary = "{name} can play {plan.goal.quest}; saved checkpoint {number}"
   @proposal = none
   reply.ok(summary)
+}
+
+// The store makes each change in a task of its own, where the connection's claim can't follow it.
+// So that claim stops at this function.
+pub fn save_plan(name: Name, plan: Plan, tester: Str) -> CheckpointNumber {
+  claim before State.confirm(_, saved_for, saved, _, _) {
+    saved_for == name and identical(saved, plan)
+  }
+
+  claim if succeeds { State.confirm returned result }
+
+  state.change((draft, now) => draft.confirm(name, plan, tester, now))
 }
 
 fn find_mark(book: Book, word: Str) -> Mark {

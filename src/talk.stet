@@ -7,7 +7,9 @@ import server/listener
 import ./planner { Planner }
 import ./protocol
 import ./reply { Refusal }
-import ./session { Session }
+import ./session { Session, save_plan }
+import ./state { State }
+import ./views
 
 const max_login_size = 1 << 10
 const max_line_size = 64 << 10
@@ -28,6 +30,17 @@ pub fn handle_connection(
 ) {
   claim before Session.run(_, _, _) { auth_throttle.verify_token_text returned :valid(_) }
 
+  // **CONFIRM** applies the plan that this connection was last shown, to the character that it was
+  // shown for. No question has been asked since.
+  claim never uses State.confirm except [save_plan]
+  claim before save_plan(name, plan, _) {
+    last views.proposal(_, shown_for, shown) returned text
+      and shown_for == name
+      and shown is :ready(previewed)
+      and identical(previewed, plan)
+      and listener.Connection.send(bytes: text.bytes) returned _
+  }
+
   // Anything but a good LOGIN closes the connection, since it may be some other protocol.
   connection.mark_idle()
   login = connection.read_line(max_login_size)
@@ -39,6 +52,13 @@ pub fn handle_connection(
   connection.idle_timeout = signed_in_idle_timeout
   var session = Session(tester)
   loop {
+    invariant if session.proposal is some(open) {
+      last views.proposal(_, shown_for, shown) returned text
+        and session.character == shown_for
+        and identical(shown, open)
+        and listener.Connection.send(bytes: text.bytes) returned _
+    }
+
     connection.mark_idle()  // A shutdown doesn't wait for a connection that is between requests.
     line = connection.read_line(max_line_size)
     match session.respond(story, line) {

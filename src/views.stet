@@ -1,6 +1,7 @@
 // Words the replies that show something.
 import unicode
 import ./names { Name }
+import ./planner { Proposal }
 import ./plans { Plan }
 import ./quests { Book, Mark, Step }
 import ./reply { Refusal }
@@ -20,7 +21,15 @@ pub fn quest_list(book: Book, word: Str) -> Text {
   reply.ok(lines.size.with_noun("quest", "quests"), lines)
 }
 
-pub fn preview(book: Book, name: Name, plan: Plan) -> Text {
+pub fn proposal(book: Book, name: Name, shown: Proposal) -> Text {
+  match shown {
+    :ready(plan) => preview(book, name, plan)
+    :fork(_, fork) => fork_question(book, fork)
+    :conflict(conflict) => conflict_question(book, conflict.spare)
+  }
+}
+
+fn preview(book: Book, name: Name, plan: Plan) -> Text {
   lines = plan.steps.map(step => "play {titled(book, step)}")
     + amount_lines("item", plan.before.items, plan.after.items)
     + amount_lines("reputation", plan.before.reputation, plan.after.reputation)
@@ -28,7 +37,7 @@ pub fn preview(book: Book, name: Name, plan: Plan) -> Text {
   reply.ok("preview: after {count}, {name} can play {plan.goal.quest}; CONFIRM or CANCEL", lines)
 }
 
-pub fn fork_question(book: Book, fork: Fork) -> Text {
+fn fork_question(book: Book, fork: Fork) -> Text {
   var lines: List<Text> = ["1 {titled(book, fork.taken)}"]
   for i, alternative in fork.alternatives {
     doubt = if alternative.is_certain { "" } else { "  [the search gave up on this one]" }
@@ -38,7 +47,7 @@ pub fn fork_question(book: Book, fork: Fork) -> Text {
   reply.ask("which of these exclusive branches? ANSWER a number, or any", lines)
 }
 
-pub fn conflict_question(book: Book, spare: [Mark]) -> Text {
+fn conflict_question(book: Book, spare: [Mark]) -> Text {
   lines = List.filled_by(spare.size, i => "{i + 1} without {titled(book, spare[i])}")
   reply.ask(
     "no legal history has all those choices; which can go? ANSWER a number, or CANCEL",
