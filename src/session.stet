@@ -21,6 +21,11 @@ pub type Session {
 
 pub fn Session.new(tester: Str) -> Session { Session { tester } }
 
+// Any plan that it holds is legal, and reaches its goal.
+pub spec fn Session.is_sound(self, book: Book) -> Bool {
+  if @proposal is some(:ready(plan) | :fork(plan, _)) { plan.is_sound(book) } else { true }
+}
+
 pub type Response = blank | done(Text) | refused(Refusal) | quit(Text)
 
 // Carries out one line. The lines that were pasted after a refused one mustn't go to the character
@@ -42,6 +47,20 @@ pub fn Session.respond(edit self, story: Planner, line: [u8]) -> Response {
     protocol.parse(line) returned some(:select(name))
   }
 
+  // The open preview or question is the one in this reply, or else it's the one from before.
+  claim if @proposal is some(open) {
+    if views.proposal called {
+      last views.proposal(_, shown_for, shown) returned text
+        and result == :done(text)
+        and @character == shown_for
+        and identical(shown, open)
+    } else {
+      identical(self, old self)
+    }
+  }
+
+  claim if (old self).is_sound(story.book) { @is_sound(story.book) }
+
   {
     command = protocol.parse(line) else return :blank
     text = @run(story, command)
@@ -62,6 +81,7 @@ fn Session.run(edit self, story: Planner, command: Command) -> Text {
   }
 
   claim if fails { identical(self, old self) }
+  claim if (old self).is_sound(story.book) { @is_sound(story.book) }
   claim if succeeds and command is :select(name) {
     @character == name and @proposal is none
   } else {
@@ -84,6 +104,39 @@ fn Session.run(edit self, story: Planner, command: Command) -> Text {
   claim before State.delete(_, name) { command == :delete(name) }
   claim before views.character(_, _, name) { old @character == name }
   claim before views.checkpoint_list(_, name) { old @character == name }
+
+  // **A JUMP** is planned for the selected character, and for the quest and choices that were
+  // typed.
+  claim if succeeds and command is :jump(quest, choices) {
+    @proposal is some(offered)
+      and is_typed_as(offered.goal(), quest, choices)
+      and any State.character(_, name) returned found {
+        @character == name and offered.is_for(story.book, found.sheet, offered.goal())
+      }
+  }
+
+  // **An ANSWER** goes to the open question, and ANSWER any previews that question's own plan.
+  claim if succeeds and command is :answer(number) {
+    old @proposal is some(question)
+      and @proposal is some(offered)
+      and question.leads_to(number, offered.goal())
+      and offered.is_for(story.book, question.before(), offered.goal())
+  }
+
+  claim if succeeds and command is :answer_any {
+    old @proposal is some(:fork(plan, _))
+      and @proposal is some(:ready(previewed))
+      and identical(previewed, plan)
+  }
+
+  // A CONFIRM that succeeds has saved its preview, which can't be confirmed again.
+  claim if succeeds and command is :confirm { save_plan returned _ and @proposal is none }
+
+  // Only the planner calls a jump impossible, and not a search that was canceled or never began.
+  claim if fails Refusal { code: :impossible, .. } and command is :jump(_, _) | :answer(_) {
+    Planner.propose failed Refusal { code: :impossible, .. }
+      or Planner.answer failed Refusal { code: :impossible, .. }
+  }
 
   match command {
     :help => reply.ok("those are the commands", protocol.help.lines().map(line => "{line}"))
@@ -127,6 +180,12 @@ fn Session.run(edit self, story: Planner, command: Command) -> Text {
       reply.ok("forgot checkpoint {number}")
     }
   }
+}
+
+spec fn is_typed_as(goal: Goal, quest: Str, choices: [Text]) -> Bool {
+  Mark.parse(quest) == goal.quest
+    and goal.choices.size == choices.size
+    and every i, word in choices { Mark.parse(word) == goal.choices[i] }
 }
 
 fn Session.selected(self) -> Name {

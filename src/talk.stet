@@ -41,6 +41,9 @@ pub fn handle_connection(
       and listener.Connection.send(bytes: text.bytes) returned _
   }
 
+  // Whatever is saved is legal under this story, and reaches its goal.
+  claim before save_plan(_, plan, _) { plan.is_sound(story.book) }
+
   // Anything but a good LOGIN closes the connection, since it may be some other protocol.
   connection.mark_idle()
   login = connection.read_line(max_login_size)
@@ -52,6 +55,7 @@ pub fn handle_connection(
   connection.idle_timeout = signed_in_idle_timeout
   var session = Session(tester)
   loop {
+    invariant session.is_sound(story.book)
     invariant if session.proposal is some(open) {
       last views.proposal(_, shown_for, shown) returned text
         and session.character == shown_for
