@@ -1,5 +1,6 @@
 // The quest definitions, as the rest of the program sees them.
 import bytes { Bytes }
+import ./legality { is_covered }
 import ./names { Name }
 
 // Names a quest, as in `spy`, or one of its options, as in `spy:spare`.
@@ -14,6 +15,11 @@ pub Mark is Shown {
 }
 
 pub fn Mark.parse(text: Str) -> Mark? {
+  // The claims on the file and on JUMP read names through this, so it has a claim of its own.
+  claim if result is some(mark) {
+    if mark.option is some(name) { text == "{mark.quest}:{name}" } else { text == mark.quest }
+  }
+
   (quest, option) = text.cut(':')
   if option is some(name) {
     return Mark { quest: try Name.of(quest), option: try Name.of(name) }
@@ -48,6 +54,13 @@ pub data Book { quests: Map<Name, Quest> = Map(), terms: Map<Step, Terms> = Map(
 
 // Returns nothing if the book has no such quest or option.
 pub fn Book.steps_covered_by(self, mark: Mark) -> List<Step> {
+  claim every step: Step {
+    result.has(step)
+      == (@quests.get(mark.quest) is some(quest)
+        and quest.steps.has(step)
+        and is_covered(step, mark))
+  }
+
   quest = @quests.get(mark.quest) else return []
   quest.steps.filter(step => mark.covers(step))
 }
