@@ -1,4 +1,8 @@
+import random
+import ./drawing
 import ./samples { book_of, mark, marks }
+import ./sheets
+import ./stories { Player }
 
 test "an option's clauses are added to its quest's" {
   book = book_of(`
@@ -24,6 +28,28 @@ test "an option's clauses are added to its quest's" {
     spends: Map.of_pairs([("coin", 6)]),
     gives: Map.of_pairs([("gem", 3)]),
     reputation: Map.of_pairs([("court", -1)]),
+  }
+}
+
+test "a story that's read from its file allows and gives just what its fields say" (seed: u32) {
+  var rng = random.new(seed)
+  story = drawing.short_story(edit rng)
+  (book, ways) = (story.book(), story.ways())
+  expect book.terms.keys() == ways.map(way => way.step())
+
+  var player = Player {}, history = List<Step>()
+  loop {
+    playthrough = sheets.replay(book, history)
+    for item in ["coin", "gem"] { expect playthrough.sheet.count(item) == player.count(item) }
+    for faction in ["court", "rebels"] {
+      expect playthrough.sheet.reputation_with(faction) == player.standing(faction)
+    }
+
+    allowed = ways.filter(way => player.may_play(way))
+    expect samples.next_steps(book, history) == allowed.map(way => way.step())
+    way = rng.choice(allowed) else break
+    player.play(way)
+    history.push(way.step())
   }
 }
 

@@ -1,9 +1,9 @@
 // Quest definitions that several files' tests use.
 import json
 import random { Rng }
-import ./names { Name }
+import ./drawing
 import ./quest_file { QuestFile }
-import ./quests { Book, Goal, Mark, Quest, Step, Terms }
+import ./quests { Book, Goal, Mark, Step }
 import ./sheets
 
 pub const demo_file: [u8] = embed "../demo/quests.json"
@@ -19,57 +19,8 @@ pub fn mark(text: Str) -> Mark { Mark.parse(text) else panic("that isn't a mark"
 
 pub fn marks(text: Str) -> List<Mark> { text.words().map(word => mark(word)) }
 
-// A few quests that compete for the same items and factions. They may need each other in a circle.
-pub fn random_book(edit rng: Rng) -> Book {
-  var book = Book {}
-  for number in 0..5 + rng.below(4) {
-    quest: Name = "q{number}"
-    steps: List<Step> = if rng.below(3) == 0 {
-      marks("{quest}:a {quest}:b")
-    } else {
-      [Step { quest }]
-    }
-
-    book.quests[quest] = Quest { title: "", steps }
-  }
-
-  for step in book.quests.values().flat_map(quest => quest.steps) {
-    book.terms[step] = random_terms(edit rng, book, step)
-  }
-
-  book
-}
-
-fn random_terms(edit rng: Rng, book: Book, step: Step) -> Terms {
-  var terms = Terms {}
-  if rng.below(2) == 0 { terms.gives[random_item(edit rng)] = 1 + rng.below(3) }
-  if rng.below(2) == 0 {
-    terms.reputation[random_faction(edit rng)] = rng.below(7) - 3
-  }
-
-  for _ in 0..rng.below(3) {
-    other = random_mark(edit rng, book)
-    match rng.below(9) {
-      0 | 1 => terms.prerequisites.push([other])
-      2 => terms.prerequisites.push([other, random_mark(edit rng, book)])
-      3 => if not other.covers(step) { terms.excludes.push(other) }
-      4 => terms.holds[random_item(edit rng)] = 1 + rng.below(3)
-      5 | 6 => terms.spends[random_item(edit rng)] = 1 + rng.below(2)
-      7 => terms.min_reputation[random_faction(edit rng)] = rng.below(5) - 1
-      else => terms.max_reputation[random_faction(edit rng)] = rng.below(4) - 2
-    }
-  }
-
-  terms
-}
-
-fn random_item(edit rng: Rng) -> Name {
-  if rng.below(5) == 0 { "gem" } else { "coin" }
-}
-
-fn random_faction(edit rng: Rng) -> Name {
-  if rng.below(5) == 0 { "rebels" } else { "court" }
-}
+// A short story, read from its file.
+pub fn random_book(edit rng: Rng) -> Book { drawing.short_story(edit rng).book() }
 
 fn random_mark(edit rng: Rng, book: Book) -> Mark {
   steps = book.quests.values().flat_map(quest => quest.steps)

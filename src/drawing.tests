@@ -1,0 +1,82 @@
+// Draws random stories, whose quests compete for the same few items and factions.
+import format { Flat }
+import random { Rng }
+import ./stories { Entry, Fields, OptionEntry, Player, Story, Way }
+
+// Five to eight quests, which may need each other in a circle.
+pub fn short_story(edit rng: Rng) -> Story {
+  var story = Story { quests: [] }
+  for number in 0..5 + rng.below(4) { story.quests.push(bare_entry(edit rng, number)) }
+  ways = story.ways()
+  for edit entry in story.quests { fill(edit rng, edit entry, ways, Player {}) }
+  story
+}
+
+// A third of the quests have options: mostly two, but anything from one to five.
+fn bare_entry(edit rng: Rng, number: Int) -> Entry {
+  counts = [1, 2, 2, 2, 2, 3, 3, 4, 5]
+  count = if rng.below(3) == 0 { counts[rng.below(counts.size)] } else { 0 }
+  Entry {
+    id: "q{number}",
+    options: List.filled_by(count, i => OptionEntry { id: "o{i}", fields: Flat(Fields {}) }),
+    fields: Flat(Fields {}),
+  }
+}
+
+fn fill(edit rng: Rng, edit entry: Entry, ways: [Way], player: Player) {
+  id = copy entry.id
+  for edit option in entry.options {
+    var fields = random_fields(edit rng, ways, player)
+    fields.excludes.retain(name => name != id and name != "{id}:{option.id}")
+    option.fields = Flat(fields)
+  }
+
+  if entry.options.is_empty() or rng.below(2) == 0 {
+    var fields = random_fields(edit rng, ways, player)
+    fields.excludes.retain(name => name.cut(':').0 != id)
+    entry.fields = Flat(fields)
+  }
+}
+
+// The fields name some of `ways`, and their amounts are close to what `player` has.
+fn random_fields(edit rng: Rng, ways: [Way], player: Player) -> Fields {
+  var fields = Fields {}
+  if rng.below(2) == 0 { fields.gives[random_item(edit rng)] = 1 + rng.below(3) }
+  if rng.below(2) == 0 {
+    fields.reputation[random_faction(edit rng)] = rng.below(7) - 3
+  }
+
+  for _ in 0..rng.below(3) {
+    (item, faction) = (random_item(edit rng), random_faction(edit rng))
+    match rng.below(9) {
+      0 | 1 => fields.after.append(random_names(edit rng, ways, 1))
+      2 => fields.after_any.append(random_names(edit rng, ways, 2))
+      3 => fields.excludes.append(random_names(edit rng, ways, 1))
+      4 => fields.holds[item] = 1 + rng.below(player.count(item) + 3)
+      5 | 6 => fields.spends[item] = 1 + rng.below(player.count(item) + 2)
+      7 => fields.min_reputation[faction] = player.standing(faction) + rng.below(5) - 1
+      else => fields.max_reputation[faction] = player.standing(faction) + rng.below(4) - 2
+    }
+  }
+
+  fields
+}
+
+fn random_item(edit rng: Rng) -> Text {
+  if rng.below(5) == 0 { "gem" } else { "coin" }
+}
+
+fn random_faction(edit rng: Rng) -> Text {
+  if rng.below(5) == 0 { "rebels" } else { "court" }
+}
+
+// Each names a way, or just its quest.
+fn random_names(edit rng: Rng, ways: [Way], count: Int) -> List<Text> {
+  var names = List<Text>()
+  for _ in 0..count {
+    way = rng.choice(ways) else break
+    names.push(if rng.below(2) == 0 { way.name } else { way.quest })
+  }
+
+  names
+}
