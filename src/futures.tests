@@ -1,0 +1,80 @@
+// Everything that a player can go on to do in a story, listed once, so that a test can ask about
+// many goals. It tries every legal step, by the rules in stories.tests.
+import ./quests { Goal, Mark, Step }
+import ./stories { Player, Story, Way }
+
+// Each of these has a bit for each of the story's ways.
+data Future { done: u64, playable: u64 }
+
+pub type Futures { pub readonly steps: List<Step>, ways: List<Way>, all: List<Future> = [] }
+
+// Returns none if the story has over 64 ways, or there are over `limit` futures.
+pub fn Futures.after(story: Story, history: [Step], limit: Int) -> Futures? {
+  ways = story.ways()
+  if ways.size > 64 { return none }
+  var futures = Futures { steps: ways.map(way => way.step()), ways }
+  var first = Player {}, start = u64(0)
+  for step in history {
+    at = futures.place_of(step)
+    first.play(futures.ways[at])
+    start |= bit(at)
+  }
+
+  var waiting: List<(Player, u64)> = [(first, start)], seen = Set<u64>()
+  while waiting.pop() is some((player, done)) {
+    var playable = u64(0)
+    for at, way in futures.ways {
+      if not player.may_play(way) { continue }
+      playable |= bit(at)
+      if not seen.add(done | bit(at)) { continue }
+      var next = copy player
+      next.play(way)
+      waiting.push((next, done | bit(at)))
+    }
+
+    futures.all.push(Future { done, playable })
+    if seen.size > limit { return none }
+  }
+
+  futures
+}
+
+pub fn Futures.can_reach(self, goal: Goal) -> Bool {
+  quest = @bits_of(goal.quest)
+  choices = goal.choices.map(choice => @bits_of(choice))
+  @all.any(future => {
+    (future.playable & quest) != 0 and choices.all(choice => (future.done & choice) != 0)
+  })
+}
+
+// The steps that can't be in a history with `taken`, and that the goal can be reached with.
+pub fn Futures.other_branches(self, goal: Goal, taken: Step) -> List<Step> {
+  way = @ways[@place_of(taken)]
+  rivals = @ways.filter(other => {
+    other.name != way.name
+      and (other.quest == way.quest or excludes(way, other) or excludes(other, way))
+  })
+
+  rivals.map(rival => rival.step()).filter(step => {
+    @can_reach(Goal { quest: goal.quest, choices: goal.choices + [step] })
+  })
+}
+
+fn excludes(way: Way, other: Way) -> Bool {
+  way.fields.any(fields => fields.excludes.has(other.quest) or fields.excludes.has(other.name))
+}
+
+fn Futures.place_of(self, step: Step) -> Size {
+  @steps.find(step) else panic("the step is from this story")
+}
+
+fn Futures.bits_of(self, mark: Mark) -> u64 {
+  var bits = u64(0)
+  for at, step in @steps {
+    if mark == step or mark == Mark { quest: step.quest } { bits |= bit(at) }
+  }
+
+  bits
+}
+
+fn bit(at: Size) -> u64 { u64(1) << at }

@@ -1,0 +1,128 @@
+// Compares every question of a jump, and not only the first, with all that a player could do.
+import random { Rng }
+import ./drawing
+import ./futures { Futures }
+import ./plain
+import ./planner { Planner, Proposal }
+import ./plans { Plan }
+import ./quests { Goal, Mark, Step }
+import ./reply { Refusal }
+import ./samples
+import ./search/forks { Alternative, Fork }
+import ./sheets { Sheet }
+import ./stories { Story }
+
+const ample_effort = 100_000_000
+
+// One character in one story. With ample effort, no search may give up.
+data Trial { story: Planner, before: Sheet, futures: Futures, may_give_up: Bool }
+
+fn Trial.of(story: Story, history: [Step], futures: Futures, effort: Int) -> Trial {
+  book = story.book()
+  before = sheets.replay(book, history).sheet
+  Trial { story: Planner(book, effort), before, futures, may_give_up: effort < ample_effort }
+}
+
+// Follows up to `paths` ways to answer, each to its end.
+fn Trial.jump(self, edit rng: Rng, goal: Goal, paths: Int) {
+  proposal = @story.propose(@before, goal) catch refusal {
+    if refusal.code == :impossible { @check_spare(goal, []) }
+    return @check_refusal(goal, refusal)
+  }
+
+  @follow(edit rng, goal, proposal, paths)
+}
+
+fn Trial.follow(self, edit rng: Rng, goal: Goal, proposal: Proposal, paths: Int) {
+  goals = @check(goal, proposal)
+  var picks = List.filled_by(goals.size, i => i)
+  rng.shuffle(edit picks)
+  for at in picks.first_items(paths) {
+    next = @story.answer(proposal, at + 1) catch refusal {
+      @check_refusal(goals[at], refusal)
+      continue
+    }
+
+    @follow(edit rng, goals[at], next, max(paths / goals.size, 1))
+  }
+}
+
+// Returns the goal that each answer stands for.
+fn Trial.check(self, goal: Goal, proposal: Proposal) -> List<Goal> {
+  match proposal {
+    :ready(plan) => {
+      @check_plan(goal, plan)
+      @expect_no_fork(goal, plan.steps)
+      []
+    }
+    :fork(plan, fork) => {
+      @check_plan(goal, plan)
+      @check_fork(goal, plan.steps, fork)
+      branches = [fork.taken] + fork.alternatives.map(alternative => alternative.step)
+      branches.map(step => goal.adding(step))
+    }
+    :conflict(conflict) => {
+      @check_spare(goal, conflict.spare)
+      conflict.spare.map(choice => goal.without(choice))
+    }
+  }
+}
+
+fn Trial.check_refusal(self, goal: Goal, refusal: Refusal) {
+  if @may_give_up and refusal.code == :gave_up { return }
+  expect refusal.code == :impossible and not @futures.can_reach(goal)
+}
+
+fn Trial.check_plan(self, goal: Goal, plan: Plan) {
+  expect plan.goal == goal and plan.before == @before
+  expect @futures.can_reach(Goal { ..goal, choices: goal.choices + plan.steps })
+  expect not plain.has_needless_step(@story.book, @before.history, plan.steps, goal)
+}
+
+fn Trial.expect_no_fork(self, goal: Goal, steps: [Step]) {
+  for step in steps { expect @futures.other_branches(goal, step) == [] }
+}
+
+// It's the history's first fork, and offers every branch that would do. Any other that it offers
+// is marked as doubtful.
+fn Trial.check_fork(self, goal: Goal, steps: [Step], fork: Fork) {
+  at = steps.find(fork.taken) else panic("the fork isn't in the history")
+  @expect_no_fork(goal, steps[..at])
+  expect not goal.choices.has(fork.taken)
+
+  open = @futures.other_branches(goal, fork.taken)
+  expect fork.alternatives.map(each => each.step).filter(step => open.has(step)) == open
+  for alternative in fork.alternatives {
+    expect if alternative.is_certain { open.has(alternative.step) } else { @may_give_up }
+  }
+
+  expect fork.dead_ends.all(step => not @futures.can_reach(goal.adding(step)))
+}
+
+fn Trial.check_spare(self, goal: Goal, spare: [Mark]) {
+  expect not @futures.can_reach(goal)
+  helpful = goal.choices.filter(choice => @futures.can_reach(goal.without(choice)))
+  expect if @may_give_up { spare.all(choice => helpful.has(choice)) } else { spare == helpful }
+}
+
+// Stated choices settle forks, so most of these goals have few.
+fn try_jumps(edit rng: Rng, story: Story, history: [Step], futures: Futures) {
+  trials = [ample_effort, 1 + rng.below(150 * futures.steps.size)].map(
+    effort => Trial.of(story, history, futures, effort)
+  )
+  for most_choices in [0, 0, 1, 2, 3, 100] {
+    drawn = samples.random_goal(edit rng, trials[0].story.book, history)
+    goal = Goal { ..drawn, choices: drawn.choices.first_items(most_choices) }
+    for trial in trials { trial.jump(edit rng, goal, paths: 8) }
+  }
+}
+
+test "in a short story, each fork and conflict is asked about with just the answers that work" (
+  seed: u32,
+) {
+  var rng = random.new(seed)
+  story = drawing.short_story(edit rng)
+  history = samples.random_history(edit rng, story.book())
+  futures = Futures.after(story, history, 6.pow(8)) else panic("a short story has no more")
+  try_jumps(edit rng, story, history, futures)
+}
