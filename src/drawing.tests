@@ -1,6 +1,7 @@
 // Draws random stories, whose quests compete for the same few items and factions.
 import format { Flat }
 import random { Rng }
+import ./quests { Step }
 import ./stories { Entry, Fields, OptionEntry, Player, Story, Way }
 
 // Five to eight quests, which may need each other in a circle.
@@ -10,6 +11,44 @@ pub fn short_story(edit rng: Rng) -> Story {
   ways = story.ways()
   for edit entry in story.quests { fill(edit rng, edit entry, ways, Player {}) }
   story
+}
+
+// `steps` is one legal way through the story, which plays most of it.
+pub data Walkthrough { story: Story, steps: List<Step> }
+
+// Long stories that are drawn blindly get stuck early. So this writes each quest for a player who
+// follows along, and often needs all that the player has. The file lists them in any order.
+pub fn long_story(edit rng: Rng, size: Int) -> Walkthrough {
+  var story = Story { quests: [] }, ways = List<Way>(), played = List<Way>(), player = Player {}
+  for number in 0..size {
+    var entry = bare_entry(edit rng, number)
+    for _ in 0..5 {
+      fill(edit rng, edit entry, ways.last_items(12), player)
+      if entry.ways().any(way => player.may_play(way)) { break }
+    }
+
+    // Most quests carry on from a recent one, and some are the rival of a side that wasn't taken.
+    var fields = copy entry.fields.value
+    if rng.below(4) > 0 and rng.choice(played.last_items(3)) is some(recent) {
+      fields.after.push(recent.quest)
+    }
+
+    skipped = ways.last_items(6).filter(way => not player.done.has(way.quest))
+    if rng.below(2) == 0 { fields.excludes.append(random_names(edit rng, skipped, 1)) }
+    entry.fields = Flat(fields)
+
+    allowed = entry.ways().filter(way => player.may_play(way))
+    if rng.below(5) > 0 and rng.choice(allowed) is some(way) {
+      player.play(way)
+      played.push(way)
+    }
+
+    ways.append(entry.ways())
+    story.quests.push(entry)
+  }
+
+  rng.shuffle(edit story.quests)
+  Walkthrough { story, steps: played.map(way => way.step()) }
 }
 
 // A third of the quests have options: mostly two, but anything from one to five.

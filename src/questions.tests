@@ -1,6 +1,6 @@
 // Compares every question of a jump, and not only the first, with all that a player could do.
 import random { Rng }
-import ./drawing
+import ./drawing { Walkthrough }
 import ./futures { Futures }
 import ./plain
 import ./planner { Planner, Proposal }
@@ -125,4 +125,77 @@ test "in a short story, each fork and conflict is asked about with just the answ
   history = samples.random_history(edit rng, story.book())
   futures = Futures.after(story, history, 6.pow(8)) else panic("a short story has no more")
   try_jumps(edit rng, story, history, futures)
+}
+
+test "the same holds in a story of 12 to 24 quests" (seed: u32) {
+  var rng = random.new(seed)
+
+  // A story is drawn again if it's too open to list its futures, which is about the test's time
+  // and not about the planner.
+  loop {
+    size = 12 + rng.below(13)
+    Walkthrough { story, steps } = drawing.long_story(edit rng, size)
+    history = steps.first_items(rng.below(4))
+    futures = Futures.after(story, history, 5_000) else continue
+    return try_jumps(edit rng, story, history, futures)
+  }
+}
+
+// Jumps to the end of a walkthrough, and answers as it does. Returns false if a search gave up.
+fn jump_along_walkthrough(seed: Int) -> Bool {
+  var rng = random.new(seed)
+  size = 30 + rng.below(71)
+  Walkthrough { story, steps } = drawing.long_story(edit rng, size)
+  quest = steps.last() else return true
+  known = steps[..steps.size - 1]
+  planner = Planner(story.book(), 1_000_000)
+  before = sheets.replay(planner.book, known.first_items(rng.below(10))).sheet
+  goal = Goal { quest, choices: known.filter(_ => rng.below(6) == 0) }
+  {
+    var proposal = planner.propose(before, goal)
+    while answer_along(planner, known, proposal) is some(number) {
+      proposal = planner.answer(proposal, number)
+    }
+
+    true
+  } catch Refusal { code: :gave_up, .. } {
+    false
+  }
+}
+
+// The `known` steps meet the proposal's goal. Returns the answer that keeps to them, if one does.
+fn answer_along(planner: Planner, known: [Step], proposal: Proposal) -> Int? {
+  :ready(plan) | :fork(plan, _) = proposal else panic("the choices all fit together")
+  expect not plain.has_needless_step(planner.book, plan.before.history, plan.steps, plan.goal)
+
+  // Where the plan takes another option than they do, either would do, so that has to be asked.
+  for step in plan.steps {
+    rivals = known.filter(other => other.quest == step.quest and other != step)
+    if proposal is :fork(_, fork) and fork.taken == step {
+      branches = [step] + fork.alternatives.map(alternative => alternative.step)
+      expect rivals.all(rival => branches.has(rival))
+      expect not known.any(other => fork.dead_ends.has(other))
+      return 1 + try branches.find_where(branch => known.has(branch))
+    }
+
+    expect rivals == []
+  }
+
+  none
+}
+
+// These are too long for a plain search, but the walkthrough shows that there's a way.
+test "in a story of 30 to 100 quests, a known way is never ruled out or passed over" (seed: u32) {
+  _ = jump_along_walkthrough(seed)
+}
+
+// A search that always gave up would pass that test. These stories are tight, and today's gives up
+// on two of them, which the spec allows.
+test "nearly all such stories are solved without giving up" {
+  var solved = 0
+  for seed in 0..50 {
+    if jump_along_walkthrough(seed) { solved += 1 }
+  }
+
+  expect solved >= 48
 }
