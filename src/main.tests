@@ -2,6 +2,8 @@
 import random
 import tasks
 import server/scenarios { power_loss, set_disk_fault, start, write_bytes }
+import ./console_model { send }
+import ./drawing
 import ./samples
 
 with scenarios
@@ -31,11 +33,6 @@ fn with_hero(flags: [Str] = [], quests: [u8] = samples.demo_file, scenario: fn()
 
 fn sign_in(connection: Str, tester: Str) {
   expect send(connection, "LOGIN token-of-tester-{tester}") == "OK hello, {tester}"
-}
-
-// Sends a line on the named connection, which stays open, and returns the reply.
-fn send(connection: Str, line: [u8]) -> Text {
-  write_bytes(connection, concat([line, "\n"]), 10s).bytes().utf8_lossy().trim_end()
 }
 
 test "a character survives a power failure" {
@@ -470,5 +467,16 @@ test "a refused line drops just what its first word would have replaced" (seed: 
       expect send("mina", "SHOW") == if word == "SELECT" { no_character } else { untouched }
       expect send("mina", sequel).starts_with("ERR usage") == (word is "SELECT" | "JUMP")
     }
+  })
+}
+
+test "whatever two testers do in a drawn story, every character is what its previews said" (
+  seed: u32,
+) {
+  var rng = random.new(seed)
+  story = drawing.long_story(edit rng, 12).story
+  with_server([], story.file(), () => {
+    sign_in("auditor", "mina")
+    console_model.compare(edit rng, story, turns: 40)
   })
 }

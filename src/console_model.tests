@@ -1,0 +1,202 @@
+// A plain model of the console, for main.tests. It learns each history from the text of a preview,
+// replays it by the rules in stories.tests, and says exactly what the other replies have to be.
+import random { Rng }
+import server/scenarios { write_bytes }
+import ./stories { Player, Story, Way }
+
+// One name begins with the other, as the keys of their checkpoints then do.
+const names: List<Text> = ["hero", "hero2"]
+
+data Character {
+  history: List<Text> = [],
+  checkpoint: Int? = none,
+  checkpoints: Map<Int, List<Text>> = Map(),
+  checkpoints_made: Int = 0,
+}
+
+data Preview { quest: Text, before: List<Text>, after: List<Text> }
+
+data Tester { connection: Text, selected: Text? = none, preview: Preview? = none }
+
+pub type Model { ways: List<Way>, characters: Map<Text, Character> = Map() }
+
+// Sends a line on the named connection, which stays open, and returns the reply.
+pub fn send(connection: Str, line: [u8]) -> Text {
+  write_bytes(connection, concat([line, "\n"]), 10s).bytes().utf8_lossy().trim_end()
+}
+
+// The testers mina and joon take turns at random, and an auditor looks after each turn.
+pub fn compare(edit rng: Rng, story: Story, turns: Int) {
+  var model = Model { ways: story.ways() }
+  var testers = [Tester { connection: "mina" }, Tester { connection: "joon" }]
+  for name in names { model.create(testers[0], name) }
+  for edit tester in testers { model.select(edit tester, names[rng.below(2)]) }
+  for _ in 0..turns {
+    at = rng.below(2)
+    model.take_turn(edit rng, edit testers[at])
+    for name in names { model.audit(name) }
+  }
+}
+
+fn Model.take_turn(edit self, edit rng: Rng, edit tester: Tester) {
+  (name, number) = (names[rng.below(2)], 1 + rng.below(3))
+  match rng.below(if tester.preview is none { 16 } else { 28 }) {
+    0 | 1 => @create(tester, name)
+    2 => @delete(tester, name)
+    3 | 4 => @select(edit tester, name)
+    5 => @select(edit tester, "nobody")
+    6 | 7 => @restore(edit tester, number)
+    8 => @forget(tester, number)
+    9 => {
+      tester.expect_reply("CANCEL", "OK")
+      tester.preview = none
+    }
+    10..=14 => @jump(edit rng, edit tester)
+    else => @confirm(edit tester)
+  }
+}
+
+fn Tester.expect_reply(self, line: Str, start: Str) {
+  expect send(@connection, line).first_bytes(start.size) == start
+}
+
+fn Model.create(edit self, tester: Tester, name: Text) {
+  if @characters.has(name) { return tester.expect_reply("CREATE {name}", "ERR exists") }
+  tester.expect_reply("CREATE {name}", "OK")
+  @characters[name] = Character {}
+}
+
+fn Model.delete(edit self, tester: Tester, name: Text) {
+  existed = @characters.swap_remove(name) is not none
+  tester.expect_reply("DELETE {name}", if existed { "OK" } else { "ERR missing" })
+}
+
+fn Model.select(self, edit tester: Tester, name: Text) {
+  exists = @characters.has(name)
+  tester.expect_reply("SELECT {name}", if exists { "OK" } else { "ERR missing" })
+  tester.selected = if exists { name } else { none }
+  tester.preview = none
+}
+
+fn Model.restore(edit self, edit tester: Tester, number: Int) {
+  line = "RESTORE {number}"
+  name = tester.selected else return tester.expect_reply(line, "ERR usage")
+  edit character = @characters.get(name) else return tester.expect_reply(line, "ERR missing")
+  saved = character.checkpoints.get(number) else return tester.expect_reply(line, "ERR missing")
+  tester.expect_reply(line, "OK {name} is back")
+  character.history = saved
+  character.checkpoint = number
+  tester.preview = none
+}
+
+fn Model.forget(edit self, tester: Tester, number: Int) {
+  line = "FORGET {number}"
+  name = tester.selected else return tester.expect_reply(line, "ERR usage")
+  edit character = @characters.get(name) else return tester.expect_reply(line, "ERR missing")
+  if character.checkpoint == number { return tester.expect_reply(line, "ERR usage") }
+  tester.expect_reply(line, if character.checkpoints.has(number) { "OK" } else { "ERR missing" })
+  character.checkpoints.retain((other, _) => other != number)
+}
+
+fn Model.confirm(edit self, edit tester: Tester) {
+  preview = tester.preview else return tester.expect_reply("CONFIRM", "ERR usage")
+  name = tester.selected else panic("a preview is for a character")
+  edit character = @characters.get(name) else return tester.expect_reply("CONFIRM", "ERR missing")
+  if character.history != preview.before { return tester.expect_reply("CONFIRM", "ERR changed") }
+
+  number = character.checkpoints_made + 1
+  tester.expect_reply("CONFIRM", "OK {name} can play {preview.quest}; saved checkpoint {number}")
+  character.checkpoints[number] = character.history
+  character.checkpoints_made = number
+  character.checkpoint = number
+  character.history = preview.after
+  tester.preview = none
+}
+
+// Answers by what the questions' lines say, and checks that the preview has all that was picked.
+fn Model.jump(self, edit rng: Rng, edit tester: Tester) {
+  quest = @ways[rng.below(@ways.size)].quest
+  var choices = List.filled_by(rng.below(3), _ => "{@ways[rng.below(@ways.size)].name}")
+  line = "JUMP {quest} {choices.join(" ")}"
+  tester.preview = none
+  name = tester.selected else return tester.expect_reply(line, "ERR usage")
+  character = @characters.get(name) else return tester.expect_reply(line, "ERR missing")
+
+  var shown = send(tester.connection, line)
+  if shown.starts_with("ERR impossible") { return }
+  while shown.contains("\nASK") {
+    tester.expect_reply("CONFIRM", "ERR usage")
+    lines = shown.lines().map(each => "{each}")
+    shown = match lines[rng.below(lines.size - 1)].words().list()[..] {
+      [number, "without", choice] => {
+        choices.retain(each => each != choice)
+        send(tester.connection, "ANSWER {number}")
+      }
+      [number, branch] => {
+        choices.push(branch)
+        is_any = number == "1" and rng.below(2) == 0
+        send(tester.connection, "ANSWER {if is_any { "any" } else { number }}")
+      }
+      else => panic("that isn't an answer")
+    }
+  }
+
+  steps = shown.lines().filter_map(each => each.strip_prefix("  play ")).map(step => "{step}")
+  after = character.history + steps
+  (was, player) = (@replay(character.history), @replay(after))
+  expect choices.all(choice => player.done.has(choice))
+  expect @ways.any(way => way.quest == quest and player.may_play(way))
+
+  count = steps.size.with_noun("quest", "quests")
+  expect shown
+    == listing("play", steps)
+      + amounts(was, player)
+      + "OK preview: after {count}, {name} can play {quest}; CONFIRM or CANCEL"
+  tester.preview = Preview { quest, before: character.history, after }
+}
+
+fn Model.audit(self, name: Text) {
+  var auditor = Tester { connection: "auditor" }
+  @select(edit auditor, name)
+  character = @characters.get(name) else return
+  listed = send("auditor", "CHECKPOINTS").lines().map(line => "{line.cut_text(" quest").0}")
+  expect listed[..listed.size - 1]
+    == character.checkpoints.map((number, history) => "  {number}  {history.size}")
+
+  number =
+    character.checkpoint else return auditor.expect_reply("SHOW", "OK {name} has done nothing")
+  earlier = character.checkpoints[number]
+  player = @replay(character.history)
+  expect send("auditor", "SHOW")
+    == listing("done", earlier)
+      + "  checkpoint {number}\n"
+      + listing("done", character.history[earlier.size..])
+      + amounts(player, player)
+      + "OK {name} replays legally from checkpoint {number}"
+}
+
+fn Model.replay(self, history: [Text]) -> Player {
+  var player = Player {}
+  for step in history {
+    way = @ways.first_where(each => each.name == step) else panic("the story has no such step")
+    expect player.may_play(way)
+    player.play(way)
+  }
+
+  player
+}
+
+fn listing(verb: Str, steps: [Text]) -> Text { steps.map(step => "  {verb} {step}\n").join("") }
+
+fn amounts(was: Player, now: Player) -> Text {
+  items =
+    now.items.keys().sorted().map(item => amount("item {item}", was.count(item), now.count(item)))
+  factions = now.reputation.keys()
+    .sorted()
+    .map(name => amount("reputation {name}", was.standing(name), now.standing(name)))
+  (items + factions).join("")
+}
+
+fn amount(label: Str, was: Int, now: Int) -> Text {
+  if was == now { "  {label} {now}\n" } else { "  {label} {now} (was {was})\n" }
+}
