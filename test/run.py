@@ -11,8 +11,12 @@ servers = []
 
 
 def launch(quests):
+    return launch_on_text(json.dumps({"quests": quests}))
+
+
+def launch_on_text(text):
     with open("quests.json", "w") as file:
-        json.dump({"quests": quests}, file)
+        file.write(text)
     servers.append(subprocess.Popen(
         [os.environ["PROGRAM"], "--listen", f"127.0.0.1:{PORT}", "--quests", "quests.json"],
         env={**os.environ, "TOKENS": f"mina:{TOKEN}"}, stdout=subprocess.PIPE))
@@ -174,6 +178,15 @@ def test_long_detour():
         assert server.wait() == 0
 
 
+def test_mistaken_definitions():
+    """Each of these would lose an exclusion or a cost, if the server read past it."""
+    for fields in ('"exclude": ["a"]', '"options": [{"id": "x", "spend": {"coin": 1}}]',
+                   '"excludes": ["a"], "excludes": []', '"spends": {"coin": 5, "coin": 1}',
+                   '"excludes": null', '"excludes": ["A"]'):
+        server = launch_on_text('{"quests": [{"id": "a"}, {"id": "b", %s}]}' % fields)
+        assert server.stdout.readline() == b"" and server.wait() == 2, fields
+
+
 def test_hopeless_search():
     """Even rewards never add up to an odd reputation, but only trying them all would show that."""
     rng = random.Random(2)
@@ -194,6 +207,7 @@ def test_hopeless_search():
 try:
     test_long_story()
     test_long_detour()
+    test_mistaken_definitions()
     test_hopeless_search()
 finally:
     for server in servers:
