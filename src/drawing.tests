@@ -13,6 +13,36 @@ pub fn short_story(edit rng: Rng) -> Story {
   story
 }
 
+// In other stories, options seldom have much in common. Here three or four of them come after the
+// same few quests and pay in the same items, and the last quests need nearly all that they can pay.
+pub fn crowded_story(edit rng: Rng) -> Story {
+  var story = Story { quests: [] }
+  for number in 0..7 {
+    ways = story.ways()
+    var entry = Entry { id: "q{number}", options: [], fields: Flat(Fields {}) }
+    var fields = Fields {}
+    if number < 3 {
+      fields = random_fields(edit rng, ways, Player {})
+      fields.excludes.append(random_names(edit rng, ways, rng.below(2)))
+    } else if number < 5 {
+      for i in 0..3 + rng.below(2) {
+        var own = Fields { after: random_names(edit rng, ways.first_items(2), rng.below(2)) }
+        own.gives[random_item(edit rng)] = 1 + rng.below(4)
+        entry.options.push(OptionEntry { id: "o{i}", fields: Flat(own) })
+      }
+    } else {
+      fields = random_fields(edit rng, ways, Player {})
+      fields.after.push("q{3 + rng.below(2)}")
+      fields.holds[random_item(edit rng)] = 1 + rng.below(8)
+    }
+
+    entry.fields = Flat(fields)
+    story.quests.push(entry)
+  }
+
+  story
+}
+
 // `steps` is one legal way through the story, which plays most of it.
 pub data Walkthrough { story: Story, steps: List<Step> }
 

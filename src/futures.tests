@@ -3,8 +3,8 @@
 import ./quests { Goal, Mark, Step }
 import ./stories { Player, Story, Way }
 
-// Each of these has a bit for each of the story's ways.
-data Future { done: u64, playable: u64 }
+// The numbers have a bit for each of the story's ways. `history` is one order that gets there.
+data Future { done: u64, playable: u64, history: List<Step> }
 
 pub type Futures { pub readonly steps: List<Step>, ways: List<Way>, all: List<Future> = [] }
 
@@ -20,8 +20,8 @@ pub fn Futures.after(story: Story, history: [Step], limit: Int) -> Futures? {
     start |= bit(at)
   }
 
-  var waiting: List<(Player, u64)> = [(first, start)], seen = Set<u64>()
-  while waiting.pop() is some((player, done)) {
+  var waiting: List<(Player, u64, List<Step>)> = [(first, start, history)], seen = Set<u64>()
+  while waiting.pop() is some((player, done, played)) {
     var playable = u64(0)
     for at, way in futures.ways {
       if not player.may_play(way) { continue }
@@ -29,10 +29,10 @@ pub fn Futures.after(story: Story, history: [Step], limit: Int) -> Futures? {
       if not seen.add(done | bit(at)) { continue }
       var next = copy player
       next.play(way)
-      waiting.push((next, done | bit(at)))
+      waiting.push((next, done | bit(at), played + [futures.steps[at]]))
     }
 
-    futures.all.push(Future { done, playable })
+    futures.all.push(Future { done, playable, history: played })
     if seen.size > limit { return none }
   }
 
@@ -45,6 +45,28 @@ pub fn Futures.can_reach(self, goal: Goal) -> Bool {
   @all.any(future => {
     (future.playable & quest) != 0 and choices.all(choice => (future.done & choice) != 0)
   })
+}
+
+pub data Prospect { history: List<Step>, is_ready: Bool, can_reach: Bool }
+
+// For each future, whether `step` can be played there, and whether it can there or later.
+pub fn Futures.prospects(self, step: Step) -> List<Prospect> {
+  wanted = bit(@place_of(step))
+  var hopeful = Set<u64>(), prospects = List<Prospect>()
+  for future in @all.sorted_by(each => -each.history.size) {
+    is_ready = (future.playable & wanted) != 0
+    var can_reach = is_ready
+    for at in 0..@steps.size {
+      if (future.playable & bit(at)) != 0 and hopeful.has(future.done | bit(at)) {
+        can_reach = true
+      }
+    }
+
+    if can_reach { hopeful.add(future.done) }
+    prospects.push(Prospect { history: future.history, is_ready, can_reach })
+  }
+
+  prospects
 }
 
 // The steps that can't be in a history with `taken`, and that the goal can be reached with.

@@ -25,6 +25,16 @@ test "a doubtful branch that turns out to be closed is refused" {
   expect story.answer(:fork(plan, fork), 2) fails Refusal { code: :impossible, .. }
 }
 
+test "every choice is offered when any one of three can go" {
+  book = book_of(`
+    {"id": "purse", "gives": {"coin": 2}}, {"id": "end"}, {"id": "a", "spends": {"coin": 1}},
+    {"id": "b", "spends": {"coin": 1}}, {"id": "c", "spends": {"coin": 1}}
+    `)
+  goal = Goal { quest: mark("end"), choices: marks("a purse b c") }
+  expect Planner(book, 1_000_000).propose(Sheet.blank(), goal) is :conflict(conflict)
+    and conflict.spare == marks("a b c")
+}
+
 test "a character who can already play one option isn't prepared for another" {
   // Neither quest on the way to the bribe can be left out by itself, since the theft stops a talk.
   book = book_of(`

@@ -121,10 +121,11 @@ test "in a short story, each fork and conflict is asked about with just the answ
   seed: u32,
 ) {
   var rng = random.new(seed)
-  story = drawing.short_story(edit rng)
-  history = samples.random_history(edit rng, story.book())
-  futures = Futures.after(story, history, 6.pow(8)) else panic("a short story has no more")
-  try_jumps(edit rng, story, history, futures)
+  for story in [drawing.short_story(edit rng), drawing.crowded_story(edit rng)] {
+    history = samples.random_history(edit rng, story.book())
+    futures = Futures.after(story, history, 6.pow(8)) else panic("a short story has no more")
+    try_jumps(edit rng, story, history, futures)
+  }
 }
 
 test "the same holds in a story of 12 to 24 quests" (seed: u32) {
