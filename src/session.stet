@@ -132,6 +132,17 @@ fn Session.run(edit self, story: Planner, command: Command) -> Text {
   // A CONFIRM that succeeds has saved its preview, which can't be confirmed again.
   claim if succeeds and command is :confirm { save_plan returned _ and @proposal is none }
 
+  // Nor does any other change say OK without having been made.
+  claim if succeeds {
+    match command {
+      :create(_) => State.create returned _
+      :delete(_) => State.delete returned _
+      :restore(_) => State.restore returned _
+      :forget(_) => State.forget returned _
+      else => true
+    }
+  }
+
   // Only the planner calls a jump impossible, and not a search that was canceled or never began.
   claim if fails Refusal { code: :impossible, .. } and command is :jump(_, _) | :answer(_) {
     Planner.propose failed Refusal { code: :impossible, .. }

@@ -4,6 +4,7 @@ import tasks
 import server/auth_throttle
 import server/config
 import server/listener
+import server/saved_state
 import ./planner { Planner }
 import ./protocol
 import ./reply { Refusal }
@@ -29,6 +30,9 @@ pub fn handle_connection(
   story: Planner,
 ) {
   claim before Session.run(_, _, _) { auth_throttle.verify_token_text returned :valid(_) }
+
+  // Only a command writes to the store, so the claims on Session.run cover every change.
+  claim never uses saved_state.Database.change except [Session.run]
 
   // **CONFIRM** applies the plan that this connection was last shown, to the character that it was
   // shown for. No question has been asked since.
