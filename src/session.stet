@@ -31,6 +31,7 @@ pub type Response = blank | done(Text) | refused(Refusal) | quit(Text)
 // Carries out one line. The lines that were pasted after a refused one mustn't go to the character
 // or the preview that it was meant to replace, whether or not it was parsed.
 pub fn Session.respond(edit self, story: Planner, line: [u8]) -> Response {
+  claim protocol.parse(line) called and (result is :blank) == (protocol.parse returned none)
   claim (result is :refused(_)) == (protocol.parse failed _ or Session.run failed _)
 
   // **A refused SELECT** leaves nothing selected, and a refused JUMP leaves nothing to confirm.
