@@ -23,10 +23,11 @@ None.
 - A stated choice may be one that the character has already made. A jump never undoes anything; only RESTORE does.
 - Forks are asked about one at a time, in the order of the history, and only for quests that it can't leave out. Branches that can't meet the goal aren't offered. One that the search gave up on is offered, and says so. If it then fails, the question stays open.
 - When stated choices can't all hold, the tester is asked which one to drop. If the search finds no single one that would help, the jump is impossible.
+- Where a quest and its option both name an item or a faction, costs and rewards add up, and the stricter `holds` or limit applies. `holds` is tested before costs are paid, so one item can be both held and spent.
 - A quest's costs are paid before its rewards arrive. Items have no cap, and reputation starts at 0 and may go below it.
 - A preview or a question belongs to its connection. Every line whose first word is SELECT or JUMP, in any case, drops it, even if the line is refused. A refused SELECT also leaves nothing selected. Any other refused line keeps both.
 - In a refused line, any Unicode space ends the first word, such as the full-width one of a Korean keyboard, and so do bytes that aren't UTF-8. The words of a command still have to be separated by ASCII spaces or tabs.
-- A preview can't be confirmed if the character has changed since. Characters aren't locked, and any tester may change any of them.
+- A preview can't be confirmed if the character's history, items or reputation have changed since. One that's back as it was, or a new one of the same name that matches, counts as unchanged. Characters aren't locked, and any tester may change any of them.
 - A jump that needs no quests can still be confirmed, which saves a checkpoint of the character as it is.
 - RESTORE keeps every checkpoint, including later ones, but doesn't save the state that it replaces. The checkpoint that a character was last prepared from or restored to can't be forgotten.
 - If the definitions change so that a saved history is illegal or gives other items or reputation, it's outdated. SHOW says so, JUMP refuses that character, and RESTORE refuses that checkpoint. An earlier checkpoint that still replays can be restored.

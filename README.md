@@ -75,18 +75,25 @@ An unknown field, a reference to an undefined quest or a repeated id stops the s
 
 ## What's proved, and what isn't
 
+The numbers are those of the rules in NOTES.md. The proofs take the store's and the listener's word for what they do, and most are about calls that don't panic.
+
 **Proved,** against the plain definition of a legal history in src/legality.stet:
-- Replaying accepts exactly the legal histories, and its items and reputation are exactly the sum of the quests' rewards and costs.
-- A legal history never repeats a quest, never has two choices that exclude each other, and never spends more of an item than it was given.
-- Saving a confirmed plan gives the character exactly the plan's result, only if it's still as the plan found it, and adds a checkpoint of what it had. Restoring gives it exactly what the checkpoint holds, and only if that's legal under today's definitions. Neither touches another character or an existing checkpoint.
-- Only CREATE, DELETE, CONFIRM, RESTORE and FORGET write to the store, so a search never changes a character.
-- JUMP only answers that a quest is impossible when the search said so, and not when it gave up.
-- A jump to a quest with several options plans no quests and asks nothing if the character isn't outdated, can already play one of them and has made the stated choices.
+- **The definitions (1 to 3).** If the file is accepted, the server has exactly its quests and options, and each option has its own fields and its quest's. src/quest_file_meaning.stet says how they combine. Decoding the JSON, and which files are accepted, are only tested.
+- **Legal histories (1 to 3).** Replaying accepts exactly the legal histories, and its items and reputation are exactly the sum of the quests' rewards and costs. A legal history never repeats a quest, never has two choices that exclude each other, and never spends more of an item than it was given.
+- **Checkpoints (1).** No command edits a checkpoint. After every command, each character's history continues that of its checkpoint, and no checkpoint has outlived its character, provided that this held before, as it does in a new store. The store also checks both at each change.
+- **The goal (4).** A JUMP is planned for the selected character, and for the quest and choices that were typed. An answer keeps the character, the quest and the choices, apart from the one that it adds or drops. `ANSWER any` previews the open question's own plan. That a question's text lists the answers under the right numbers is only tested.
+- **Confirming (5).** CONFIRM can only apply the plan that the connection was last shown, to the character that it was shown for. That character gets exactly the plan's result, only if it's still as the plan found it, with a checkpoint of what it had. That the preview's text describes the plan is only tested.
+- **Restoring (5).** RESTORE gives a character exactly what the checkpoint holds, and only if that's legal under today's definitions.
+- **Other characters (1 and 5).** CREATE, DELETE, CONFIRM, RESTORE and FORGET leave every other character and its checkpoints alone. Of the character's own checkpoints, CONFIRM only adds one, FORGET only removes the one named, and DELETE removes them all. A new character has nothing. No other command writes to the store, so a search never changes a character.
+- **Giving up (6).** JUMP and ANSWER only say `ERR impossible`, or ask which choice to drop, when the search ruled out that very goal. It only does so after trying every option of the quest without running out of effort. If the search for the goal gives up, the planner says so. That the search is right when it rules a goal out is only tested.
+- **Forks (7).** If a search for another branch finds a way or gives up, there's a question and not a preview, and a branch is only remembered as a dead end when a search has ruled it out. That the right branches are searched for is only tested.
+- **Detours (8).** A jump to a quest with several options plans no quests and asks nothing if the character isn't outdated, can already play one of them and has made the stated choices. The rest of rule 8 is only tested.
+- **Refused lines (9).** A refused line whose first word is SELECT leaves nothing selected and nothing to confirm, and only a SELECT chooses a character. JUMP, CONFIRM, SHOW, CHECKPOINTS, RESTORE and FORGET only fall on the selected one. Finding a line's first word is only tested.
 - No command runs before a token has been accepted.
 
-**Checked on every call:** the search isn't trusted. Each history that it finds is replayed before it's shown, and has to be legal, include the stated choices and leave the quest playable. That this check lets nothing else through is proved. The store also refuses any change that edits a checkpoint, or leaves a character whose history doesn't continue its checkpoint's.
+**Checked on every call:** the search isn't trusted. Each history that it finds is replayed before it's shown, and has to be legal, include the stated choices and leave the quest playable. That this check lets nothing else through is proved, and so is that nothing is confirmed without it.
 
-**Only tested:**
-- That the search finds a history when there is one, is right when it says there's none, keeps no quest that could be left out, and asks at every open fork. These are compared with an exhaustive search on small random stories.
-- Reading the definitions, parsing commands, what a refused line drops, passing a tester's answers and preview on to the right character, and the text of replies.
+**Only tested,** besides what's named above:
+- That the search finds a history when there is one, keeps no quest that could be left out, and asks at every open fork, with just the answers that work. Each question of a jump is compared with an exhaustive search, on random stories of up to 24 quests and five options, which are read from their files. On stories of up to 100 quests, it's only compared with one known way through.
+- Parsing commands, and the text of replies. A plain model of the console follows two testers through random commands, and replays what each preview lists.
 - Crashes, a full disk, testers who act at once, and a story of 20,000 quests (test/run.py).
