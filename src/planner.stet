@@ -73,10 +73,20 @@ spec fn is_ruled_out(before: Sheet, goal: Goal) -> Bool {
   search.search(history: before.history, goal: goal) returned :impossible
 }
 
+// It's only a preview if it has no steps, or they were searched for forks and had none.
+spec fn Proposal.hides_no_fork(self) -> Bool {
+  if self is :ready(plan) and not plan.steps.is_empty() {
+    forks.first_fork(history: plan.before.history, goal: plan.goal, steps: plan.steps) returned none
+  } else {
+    true
+  }
+}
+
 // The goal's marks have to be defined. `dead_ends` comes from the fork that was just answered.
 pub fn Planner.propose(self, before: Sheet, goal: Goal, dead_ends: Set<Step> = Set()) -> Proposal
     fails Refusal uses nothing {
   claim if succeeds { result.is_for(@book, before, goal) }
+  claim if succeeds { result.hides_no_fork() }
   claim never fails Refusal { code: :usage, .. }
 
   // **Giving up** is never passed off as there being no way.
@@ -131,6 +141,13 @@ pub fn Planner.answer(self, proposal: Proposal, number: Int) -> Proposal fails R
     }
   }
 
+  claim if succeeds and result is :conflict(_) { is_ruled_out(result.before(), result.goal()) }
+  claim if Planner.propose failed Refusal { code: :gave_up, .. } {
+    fails Refusal { code: :gave_up, .. }
+  }
+
+  claim if succeeds { result.hides_no_fork() }
+
   // Picking a branch never leads to dropping a choice.
   claim if succeeds and proposal is :fork(_, _) { result is not :conflict(_) }
 
@@ -171,6 +188,7 @@ fn Planner.review(
     result.is_for(@book, before, goal) and result is not :conflict(_)
   }
 
+  claim if succeeds { result.hides_no_fork() }
   claim if fails { fails Refusal { code: :gave_up, .. } }
 
   plan = Plan.checked(@book, before, goal, steps) else panic("the search broke a rule")
