@@ -396,6 +396,16 @@ test "a SELECT with a full-width space in code page 949 leaves nothing selected 
   })
 }
 
+test "nor does one after a byte order mark, in full-width letters, or run into a Korean name" {
+  with_hero(() => {
+    preview("mina", "herbs")
+    line = each("\u{feff}SELECT minji", "ＳＥＬＥＣＴ\u{3000}ｍｉｎｊｉ", "SELECT민지")
+    expect send("mina", line) == "ERR usage: HELP lists the commands and their arguments"
+    expect send("mina", "CONFIRM") == no_preview
+    expect send("mina", "JUMP herbs") == no_character
+  })
+}
+
 test "after a bare JUMP, the preview from before it can't be confirmed" {
   with_hero(() => {
     preview("mina", "herbs")
