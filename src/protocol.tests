@@ -25,3 +25,18 @@ test "that holds whichever byte is next to the word" {
     }
   }
 }
+
+test "the first word is the one that a tester sees, whichever character is next to it" {
+  for code in 0..0x1_0000 {
+    c = Char.of(u32(code)) else continue
+    is_unseen = c.is_space() or unicode.is_default_ignorable(c) or unicode.category(c) is :control
+    is_korean = unicode.script(c) is :hangul and unicode.is_letter(c)
+    if is_unseen { expect first_word("{c}select hero") == "SELECT" }
+    if is_unseen or is_korean { expect first_word("select{c}hero") == "SELECT" }
+
+    // A line that's seen to begin with something else isn't a SELECT.
+    if not is_unseen and (unicode.is_letter(c) or unicode.is_digit(c) or c is '!'..='~') {
+      expect first_word("{c} select hero") != "SELECT"
+    }
+  }
+}
