@@ -26,7 +26,7 @@ None.
 - Where a quest and its option both name an item or a faction, costs and rewards add up, and the stricter `holds` or limit applies. `holds` is tested before costs are paid, so one item can be both held and spent.
 - A quest's costs are paid before its rewards arrive. Items have no cap, and reputation starts at 0 and may go below it.
 - A preview or a question belongs to its connection. Every line whose first word is SELECT or JUMP, in any case, drops it, even if the line is refused. A refused SELECT also leaves nothing selected. Any other refused line keeps both.
-- In a refused line, any Unicode space ends the first word, such as the full-width one of a Korean keyboard, and so do bytes that aren't UTF-8. The words of a command still have to be separated by ASCII spaces or tabs.
+- A refused line's first word begins after anything that can't be seen, such as a byte order mark, or that isn't UTF-8. It may be in full-width letters, and ends at any other character that isn't printable ASCII, so `SELECT민지` is a refused SELECT. A command itself still has to be in ASCII, with spaces or tabs between its words.
 - A preview can't be confirmed if the character's history, items or reputation have changed since. One that's back as it was, or a new one of the same name that matches, counts as unchanged. Characters aren't locked, and any tester may change any of them.
 - A jump that needs no quests can still be confirmed, which saves a checkpoint of the character as it is.
 - RESTORE keeps every checkpoint, including later ones, but doesn't save the state that it replaces. The checkpoint that a character was last prepared from or restored to can't be forgotten.

@@ -46,12 +46,20 @@ pub fn parse_login(line: [u8]) -> Text? {
   if verb.upper_ascii() == "LOGIN" { token } else { none }
 }
 
-// The first word in capitals, as a tester would read it, even if the line can't be parsed. A Korean
-// keyboard can type a full-width space, which `parse` doesn't take for one. In code page 949 that
-// isn't even UTF-8, so bytes that can't be read count as spaces too.
+// The first word in capitals, as a tester would read it, even if the line can't be parsed. Its
+// letters may be full-width, and anything else that isn't printable ASCII ends it, such as a Korean
+// name with no space before it.
 pub fn first_word(line: [u8]) -> Text {
-  text = line.utf8_lossy().replace("\u{fffd}", " ")
-  (unicode.words(text).first() else "").upper_ascii()
+  text = unicode.nfkc(line.utf8_lossy())
+  (_, rest) = unicode.split_prefix_where(text, is_unseen)
+  (word, _) = unicode.split_prefix_where(rest, c => c is '!'..='~')
+  word.upper_ascii()
+}
+
+// An editor may begin a script with a byte order mark. A full-width space in code page 949 isn't
+// even UTF-8, so bytes that can't be read count too.
+fn is_unseen(c: Char) -> Bool {
+  c.is_space() or c.is_unsafe_to_print() or unicode.is_default_ignorable(c) or c == '\u{fffd}'
 }
 
 // Returns none for a blank line.
