@@ -1,7 +1,7 @@
 // These tests run the real main on a simulated network, disk and clock.
 import random
 import tasks
-import server/scenarios { power_loss, set_disk_fault, start, write_bytes }
+import server/scenarios { power_loss, set_disk_fault, start, write_bytes, write_file }
 import ./console_model { send }
 import ./drawing
 import ./samples
@@ -240,6 +240,42 @@ test "a preview is refused after someone else restores or deletes the character"
     (command, refusal) = each(("RESTORE 1", "ERR changed"), ("DELETE hero", "ERR missing"))
     expect send("joon", command).starts_with("OK")
     expect send("mina", "CONFIRM").starts_with(refusal)
+  })
+}
+
+// Restarts the server with one word of the demo story replaced. Both testers have hero selected.
+fn patch_story(was: Str, now: Str) {
+  write_file("quests.json", samples.demo_file.replace(was, now))
+  power_loss()
+  start([])
+  for tester in ["mina", "joon"] {
+    sign_in("{tester} again", tester)
+    expect send("{tester} again", "SELECT hero") == "OK selected hero"
+  }
+}
+
+test "renaming an item that a character has used up doesn't make it outdated" {
+  with_hero(() => {
+    prepare("mina", "lost-seal sick-child")
+    prepare("mina", "seal-fate")
+    patch_story("\"ginseng\"", "\"wild-ginseng\"")
+    expect send("mina again", "SHOW").ends_with("OK hero replays legally from checkpoint 2")
+    expect send("mina again", "RESTORE 2") == "OK hero is back at checkpoint 2"
+
+    // Nor has it changed, once a jump of no quests has saved it under the item's new name.
+    preview("mina again", "seal-fate")
+    prepare("joon again", "lost-seal")
+    expect send("mina again", "CONFIRM") == "OK hero can play seal-fate; saved checkpoint 4"
+  })
+}
+
+test "renaming an item that a character still has does" {
+  with_hero(() => {
+    prepare("mina", "sick-child")
+    prepare("mina", "seal-fate")
+    patch_story("\"ginseng\"", "\"wild-ginseng\"")
+    expect send("mina again", each("SHOW", "JUMP herb-market", "RESTORE 2"))
+      .contains("ERR outdated")
   })
 }
 
