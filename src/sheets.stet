@@ -31,6 +31,15 @@ pub spec fn Sheet.is_earned(self, book: Book) -> Bool {
     })
 }
 
+// They've done the same quests, and have as much of everything. To have 0 is to have none.
+pub spec fn Sheet.is_like(self, other: Sheet) -> Bool {
+  @history == other.history
+    and (every item: Name { (@items.get(item) else 0) == (other.items.get(item) else 0) })
+    and every name: Name {
+      (@reputation.get(name) else 0) == (other.reputation.get(name) else 0)
+    }
+}
+
 pub type Obstacle = undefined | repeated | excluded | prerequisite | items | reputation
 
 pub data IllegalStep { step: Step, obstacle: Obstacle }
@@ -144,7 +153,7 @@ pub fn replay(book: Book, history: [Step]) -> Playthrough fails IllegalStep {
 
 // This is false if the definitions have changed under a sheet that was made earlier.
 pub fn Sheet.replays(self, book: Book) -> Bool {
-  claim if result { @is_earned(book) }
+  claim result == @is_earned(book)
 
   playthrough = replay(book, @history) catch _ { return false }
   playthrough.sheet == self

@@ -154,7 +154,7 @@ pub fn State.confirm(
   // the plan found it. The checkpoint holds what it had.
   claim if succeeds {
     (old @characters).row(name) is some(was)
-      and was.sheet == plan.before
+      and was.sheet.is_like(plan.before)
       and @characters.row(name) is some(prepared)
       and identical(prepared.sheet, plan.after)
       and prepared.checkpoint == result
@@ -163,7 +163,7 @@ pub fn State.confirm(
   }
 
   // It's only refused for a character that has changed, or has no room for the checkpoint.
-  claim if (old @characters).row(name) is some(was) and was.sheet == plan.before {
+  claim if (old @characters).row(name) is some(was) and was.sheet.is_like(plan.before) {
     succeeds == ((old @checkpoints).count_in(:under(name)) < max_checkpoints)
   }
 
