@@ -40,6 +40,22 @@ pub spec fn Sheet.is_like(self, other: Sheet) -> Bool {
     }
 }
 
+// Use this in place of `==`, which also compares which used-up items are listed.
+pub fn Sheet.matches(self, other: Sheet) -> Bool {
+  claim result == @is_like(other)
+
+  @history == other.history
+    and are_same_amounts(@items, other.items)
+    and are_same_amounts(@reputation, other.reputation)
+}
+
+fn are_same_amounts(a: Map<Name, Int>, b: Map<Name, Int>) -> Bool {
+  claim result == every name: Name { (a.get(name) else 0) == (b.get(name) else 0) }
+
+  a.all((name, amount) => amount == (b.get(name) else 0))
+    and b.all((name, amount) => amount == (a.get(name) else 0))
+}
+
 pub type Obstacle = undefined | repeated | excluded | prerequisite | items | reputation
 
 pub data IllegalStep { step: Step, obstacle: Obstacle }
@@ -156,5 +172,5 @@ pub fn Sheet.replays(self, book: Book) -> Bool {
   claim result == @is_earned(book)
 
   playthrough = replay(book, @history) catch _ { return false }
-  playthrough.sheet == self
+  playthrough.sheet.matches(self)
 }

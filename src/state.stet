@@ -175,7 +175,7 @@ pub fn State.confirm(
   }
 
   character = @character(name)
-  if character.sheet != plan.before {
+  if not character.sheet.matches(plan.before) {
     fail Refusal(:changed, "{name} has changed since the preview, so JUMP again")
   }
 
