@@ -345,6 +345,31 @@ test "a choice that would spend what the quest needs is pointed out" {
   })
 }
 
+// Even rewards never add up to the odd reputation that `exam` needs, but a search can't see that.
+fn with_exam(scenario: fn()) {
+  rewards = List.filled_by(30, i => "\{\"id\": \"q{i}\", \"reputation\": \{\"court\": {2 << i}}}")
+  others = `
+    {"id": "exam", "min_reputation": {"court": 999999999}, "max_reputation": {"court": 999999999}},
+    {"id": "bribe", "excludes": ["exam"]}, {"id": "exile", "excludes": ["office"]}, {"id": "office"}
+    `
+  with_hero(["--effort", "100000"], "\{\"quests\": [{rewards.join(",")}, {others}]}", scenario)
+}
+
+test "when the search gives up on doing without a choice, the question says so" {
+  with_exam(() => {
+    question =
+      "ASK no legal history has all those choices; which can go? ANSWER a number, or CANCEL"
+    expect send("mina", "JUMP office exam exile")
+      == "  1 without exile  [the search gave up on this one]\n{question}"
+    expect send("mina", "JUMP office exam bribe")
+      == "  1 without exam\n  2 without bribe  [the search gave up on this one]\n{question}"
+
+    // The question stays open.
+    expect send("mina", "ANSWER 2").starts_with("ERR gave_up")
+    expect played(send("mina", "ANSWER 1")) == "bribe"
+  })
+}
+
 // The demo story and a quest with two options, which the file lists in either order.
 fn with_city_gate(scenario: fn()) {
   bribe = `{"id": "bribe", "spends": {"coin": 80}}`
