@@ -73,6 +73,10 @@ spec fn is_ruled_out(before: Sheet, goal: Goal) -> Bool {
   search.search(history: before.history, goal: goal) returned :impossible
 }
 
+spec fn offers_all_that_may_go(spare: [Mark], before: Sheet, goal: Goal) -> Bool {
+  every choice in goal.choices { spare.has(choice) or is_ruled_out(before, goal.without(choice)) }
+}
+
 // It's only a preview if it has no steps, or they were searched for forks and had none.
 spec fn Proposal.hides_no_fork(self) -> Bool {
   if self is :ready(plan) and not plan.steps.is_empty() {
@@ -93,6 +97,12 @@ pub fn Planner.propose(self, before: Sheet, goal: Goal, dead_ends: Set<Step> = S
   claim if fails Refusal { code: :impossible, .. } { is_ruled_out(before, goal) }
 
   claim if succeeds and result is :conflict(_) { is_ruled_out(before, goal) }
+
+  // Nor is a stated choice left out of the question, unless doing without it was ruled out too.
+  claim if fails Refusal { code: :impossible, .. } { offers_all_that_may_go([], before, goal) }
+  claim if succeeds and result is :conflict(conflict) {
+    offers_all_that_may_go(conflict.spare, before, goal)
+  }
 
   // A search that gives up says so, and so does one that can't finish looking for forks.
   claim if search.search(goal: goal) returned :gave_up { fails Refusal { code: :gave_up, .. } }

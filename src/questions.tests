@@ -102,7 +102,8 @@ fn Trial.check_fork(self, goal: Goal, steps: [Step], fork: Fork) {
 fn Trial.check_spare(self, goal: Goal, spare: [Mark]) {
   expect not @futures.can_reach(goal)
   helpful = goal.choices.filter(choice => @futures.can_reach(goal.without(choice)))
-  expect if @may_give_up { spare.all(choice => helpful.has(choice)) } else { spare == helpful }
+  expect spare.filter(choice => helpful.has(choice)) == helpful
+  expect @may_give_up or spare == helpful
 }
 
 // Stated choices settle forks, so most of these goals have few.
