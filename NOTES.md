@@ -22,7 +22,7 @@ None.
 - A quest with options is reached when any one of them can be played, unless the tester names one. A character who can already play one, and has made the stated choices, gets a preview of 0 quests.
 - A stated choice may be one that the character has already made. A jump never undoes anything; only RESTORE does.
 - Forks are asked about one at a time, in the order of the history, and only for quests that it can't leave out. Branches that can't meet the goal aren't offered. One that the search gave up on is offered, and says so. If it then fails, the question stays open.
-- When stated choices can't all hold, the tester is asked which one to drop. If the search finds no single one that would help, the jump is impossible.
+- When stated choices can't all hold, the tester is asked which one to drop. A choice that the search gave up on is offered and marked, as at a fork. If it's ruled out that any single one would help, the jump is impossible.
 - Where a quest and its option both name an item or a faction, costs and rewards add up, and the stricter `holds` or limit applies. `holds` is tested before costs are paid, so one item can be both held and spent.
 - A quest's costs are paid before its rewards arrive. Items have no cap, and reputation starts at 0 and may go below it.
 - A preview or a question belongs to its connection. Every line whose first word is SELECT or JUMP, in any case, drops it, even if the line is refused. A refused SELECT also leaves nothing selected. Any other refused line keeps both.

@@ -20,8 +20,11 @@ pub type Proposal =
   | fork(Plan, Fork)  // The plan takes a branch that the tester hasn't chosen.
   | conflict(Conflict)
 
-// The goal can't be met, but it can without any one of the `spare` choices.
-pub data Conflict { before: Sheet, goal: Goal, spare: List<Mark> }
+// The goal can't be met, but it may be without any one of the `spare` choices.
+pub data Conflict { before: Sheet, goal: Goal, spare: List<Spare> }
+
+// `is_certain` is false if the search gave up before it knew whether dropping this one is enough.
+pub data Spare { choice: Mark, is_certain: Bool }
 
 // The character as the proposal found it.
 pub spec fn Proposal.before(self) -> Sheet {
@@ -43,7 +46,7 @@ pub spec fn Proposal.goal(self) -> Goal {
 pub spec fn Proposal.is_for(self, book: Book, before: Sheet, goal: Goal) -> Bool {
   identical(@before(), before) and @goal() == goal and match self {
     :ready(plan) | :fork(plan, _) => plan.is_sound(book)
-    :conflict(conflict) => every choice in conflict.spare { goal.choices.has(choice) }
+    :conflict(conflict) => every each in conflict.spare { goal.choices.has(each.choice) }
   }
 }
 
@@ -52,7 +55,7 @@ pub spec fn Proposal.listed(self, number: Int) -> Mark? {
   match self {
     :ready(_) => none
     :fork(_, fork) => if number == 1 { fork.taken } else { fork.alternatives.get(number - 2)?.step }
-    :conflict(conflict) => conflict.spare.get(number - 1)
+    :conflict(conflict) => conflict.spare.get(number - 1)?.choice
   }
 }
 
@@ -73,8 +76,10 @@ spec fn is_ruled_out(before: Sheet, goal: Goal) -> Bool {
   search.search(history: before.history, goal: goal) returned :impossible
 }
 
-spec fn offers_all_that_may_go(spare: [Mark], before: Sheet, goal: Goal) -> Bool {
-  every choice in goal.choices { spare.has(choice) or is_ruled_out(before, goal.without(choice)) }
+spec fn offers_all_that_may_go(spare: [Spare], before: Sheet, goal: Goal) -> Bool {
+  every choice in goal.choices {
+    (any each in spare { each.choice == choice }) or is_ruled_out(before, goal.without(choice))
+  }
 }
 
 // It's only a preview if it has no steps, or they were searched for forks and had none.
@@ -151,15 +156,14 @@ pub fn Planner.answer(self, proposal: Proposal, number: Int) -> Proposal fails R
     }
   }
 
-  claim if succeeds and result is :conflict(_) { is_ruled_out(result.before(), result.goal()) }
   claim if Planner.propose failed Refusal { code: :gave_up, .. } {
     fails Refusal { code: :gave_up, .. }
   }
 
   claim if succeeds { result.hides_no_fork() }
 
-  // Picking a branch never leads to dropping a choice.
-  claim if succeeds and proposal is :fork(_, _) { result is not :conflict(_) }
+  // An answer never leads to dropping a further choice.
+  claim if succeeds { result is not :conflict(_) }
 
   // Every number that was listed is taken as an answer, and no other is.
   claim (fails Refusal { code: :usage, .. }) == (proposal.listed(number) is none)
@@ -172,18 +176,26 @@ pub fn Planner.answer(self, proposal: Proposal, number: Int) -> Proposal fails R
       }
 
       alternative = fork.alternatives.get(number - 2) else fail no_such_answer()
-      goal = plan.goal.adding(alternative.step)
-      next = @propose(plan.before, goal, fork.dead_ends)
-
-      // A doubtful branch has turned out to be closed. Another answer will do, so ask for no more.
-      if next is :conflict(_) { fail impossible(goal) }
-      next
+      @propose_as_answered(plan.before, plan.goal.adding(alternative.step), fork.dead_ends)
     }
     :conflict(conflict) => {
-      choice = conflict.spare.get(number - 1) else fail no_such_answer()
-      @propose(conflict.before, conflict.goal.without(choice))
+      spare = conflict.spare.get(number - 1) else fail no_such_answer()
+      @propose_as_answered(conflict.before, conflict.goal.without(spare.choice), Set())
     }
   }
+}
+
+// If a doubtful answer turns out to lead nowhere, another may do, so this asks to drop nothing
+// more.
+inline fn Planner.propose_as_answered(
+  self,
+  before: Sheet,
+  goal: Goal,
+  dead_ends: Set<Step>,
+) -> Proposal {
+  next = @propose(before, goal, dead_ends)
+  if next is :conflict(_) { fail impossible(goal) }
+  next
 }
 
 // Checks the steps that a search found, and looks for a fork in them.
@@ -210,16 +222,19 @@ fn Planner.review(
   if first is some(fork) { :fork(plan, fork) } else { :ready(plan) }
 }
 
-fn Planner.spare_choices(self, before: Sheet, goal: Goal) -> List<Mark> {
-  claim every choice in result { goal.choices.has(choice) }
+fn Planner.spare_choices(self, before: Sheet, goal: Goal) -> List<Spare> {
+  claim every each in result { goal.choices.has(each.choice) }
+  claim offers_all_that_may_go(result, before, goal)
 
-  var effort = Effort(@effort), spare = List<Mark>()
+  var effort = Effort(@effort), spare = List<Spare>()
   for tried, choice in goal.choices {
     outcome = effort.share(
       goal.choices.size - tried,
       share => search.search(@graph, before.history, goal.without(choice), edit share),
     )
-    if outcome is :found(_) { spare.push(choice) }
+    if outcome is not :impossible {
+      spare.push(Spare { choice, is_certain: outcome is :found(_) })
+    }
   }
 
   spare

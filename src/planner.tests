@@ -25,6 +25,13 @@ test "a doubtful branch that turns out to be closed is refused" {
   expect story.answer(:fork(plan, fork), 2) fails Refusal { code: :impossible, .. }
 }
 
+test "so is dropping a doubtful choice that turns out not to be enough" {
+  goal = Goal { quest: mark("spy"), choices: marks("herbs join-guard join-rebels") }
+  spare: List<Spare> = [Spare { choice: mark("herbs"), is_certain: false }]
+  question = Proposal.conflict(Conflict { before: Sheet.blank(), goal, spare })
+  expect Planner(demo(), 1_000_000).answer(question, 1) fails Refusal { code: :impossible, .. }
+}
+
 test "every choice is offered when any one of three can go" {
   book = book_of(`
     {"id": "purse", "gives": {"coin": 2}}, {"id": "end"}, {"id": "a", "spends": {"coin": 1}},
@@ -32,7 +39,7 @@ test "every choice is offered when any one of three can go" {
     `)
   goal = Goal { quest: mark("end"), choices: marks("a purse b c") }
   expect Planner(book, 1_000_000).propose(Sheet.blank(), goal) is :conflict(conflict)
-    and conflict.spare == marks("a b c")
+    and conflict.spare == marks("a b c").map(choice => Spare { choice, is_certain: true })
 }
 
 test "a character who can already play one option isn't prepared for another" {
@@ -74,7 +81,7 @@ test "whatever the tester answers, the questions end in a plan that has their an
       :conflict(conflict) => {
         expect not plain.can_reach(book, before.history, goal)
         at = rng.below(conflict.spare.size)
-        goal = goal.without(conflict.spare[at])
+        goal = goal.without(conflict.spare[at].choice)
         proposal = story.answer(proposal, at + 1)
       }
     }

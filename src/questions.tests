@@ -3,9 +3,9 @@ import random { Rng }
 import ./drawing { Walkthrough }
 import ./futures { Futures }
 import ./plain
-import ./planner { Planner, Proposal }
+import ./planner { Planner, Proposal, Spare }
 import ./plans { Plan }
-import ./quests { Goal, Mark, Step }
+import ./quests { Goal, Step }
 import ./reply { Refusal }
 import ./samples
 import ./search/forks { Alternative, Fork }
@@ -63,7 +63,7 @@ fn Trial.check(self, goal: Goal, proposal: Proposal) -> List<Goal> {
     }
     :conflict(conflict) => {
       @check_spare(goal, conflict.spare)
-      conflict.spare.map(choice => goal.without(choice))
+      conflict.spare.map(each => goal.without(each.choice))
     }
   }
 }
@@ -99,11 +99,15 @@ fn Trial.check_fork(self, goal: Goal, steps: [Step], fork: Fork) {
   expect fork.dead_ends.all(step => not @futures.can_reach(goal.adding(step)))
 }
 
-fn Trial.check_spare(self, goal: Goal, spare: [Mark]) {
+// It offers every choice that it would help to drop. Any other that it offers is marked as
+// doubtful.
+fn Trial.check_spare(self, goal: Goal, spare: [Spare]) {
   expect not @futures.can_reach(goal)
   helpful = goal.choices.filter(choice => @futures.can_reach(goal.without(choice)))
-  expect spare.filter(choice => helpful.has(choice)) == helpful
-  expect @may_give_up or spare == helpful
+  expect spare.map(each => each.choice).filter(choice => helpful.has(choice)) == helpful
+  for each in spare {
+    expect if each.is_certain { helpful.has(each.choice) } else { @may_give_up }
+  }
 }
 
 // Stated choices settle forks, so most of these goals have few.

@@ -1,9 +1,9 @@
 // Words the replies that show something.
 import unicode
 import ./names { Name }
-import ./planner { Proposal }
+import ./planner { Proposal, Spare }
 import ./plans { Plan }
-import ./quests { Book, Mark, Step }
+import ./quests { Book, Step }
 import ./reply { Refusal }
 import ./search/forks { Fork }
 import ./state { State }
@@ -40,19 +40,26 @@ fn preview(book: Book, name: Name, plan: Plan) -> Text {
 fn fork_question(book: Book, fork: Fork) -> Text {
   var lines: List<Text> = ["1 {titled(book, fork.taken)}"]
   for i, alternative in fork.alternatives {
-    doubt = if alternative.is_certain { "" } else { "  [the search gave up on this one]" }
-    lines.push("{i + 2} {titled(book, alternative.step)}{doubt}")
+    lines.push("{i + 2} {titled(book, alternative.step)}{doubt(alternative.is_certain)}")
   }
 
   reply.ask("which of these exclusive branches? ANSWER a number, or any", lines)
 }
 
-fn conflict_question(book: Book, spare: [Mark]) -> Text {
-  lines = List.filled_by(spare.size, i => "{i + 1} without {titled(book, spare[i])}")
+fn conflict_question(book: Book, spare: [Spare]) -> Text {
+  var lines = List<Text>()
+  for i, each in spare {
+    lines.push("{i + 1} without {titled(book, each.choice)}{doubt(each.is_certain)}")
+  }
+
   reply.ask(
     "no legal history has all those choices; which can go? ANSWER a number, or CANCEL",
     lines,
   )
+}
+
+fn doubt(is_certain: Bool) -> Text {
+  if is_certain { "" } else { "  [the search gave up on this one]" }
 }
 
 // The quests below the checkpoint's line are the ones that were played from it.
