@@ -339,6 +339,13 @@ test "when stated choices exclude each other, the tester is asked which can go" 
   })
 }
 
+test "a choice that's stated twice is offered once" {
+  with_hero(() => {
+    expect send("mina", "JUMP spy join-guard join-rebels join-guard")
+      == send("mina", "JUMP spy join-guard join-rebels")
+  })
+}
+
 test "a choice that would spend what the quest needs is pointed out" {
   with_hero(() => {
     expect send("mina", "JUMP sick-child herb-market").starts_with("  1 without herb-market")
