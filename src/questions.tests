@@ -35,6 +35,7 @@ fn Trial.jump(self, edit rng: Rng, goal: Goal, paths: Int) {
 
 fn Trial.follow(self, edit rng: Rng, goal: Goal, proposal: Proposal, paths: Int) {
   goals = @check(goal, proposal)
+  expect Set.of(goals.map(each => "{each}")).size == goals.size  // No two answers mean the same.
   var picks = List.filled_by(goals.size, i => i)
   rng.shuffle(edit picks)
   for at in picks.first_items(paths) {
@@ -103,7 +104,7 @@ fn Trial.check_fork(self, goal: Goal, steps: [Step], fork: Fork) {
 // doubtful.
 fn Trial.check_spare(self, goal: Goal, spare: [Spare]) {
   expect not @futures.can_reach(goal)
-  helpful = goal.choices.filter(choice => @futures.can_reach(goal.without(choice)))
+  helpful = Set.of(goal.choices).keys().filter(choice => @futures.can_reach(goal.without(choice)))
   expect spare.map(each => each.choice).filter(choice => helpful.has(choice)) == helpful
   for each in spare {
     expect if each.is_certain { helpful.has(each.choice) } else { @may_give_up }
@@ -117,7 +118,8 @@ fn try_jumps(edit rng: Rng, story: Story, history: [Step], futures: Futures) {
   )
   for most_choices in [0, 0, 1, 2, 3, 100] {
     drawn = samples.random_goal(edit rng, trials[0].story.book, history)
-    goal = Goal { ..drawn, choices: drawn.choices.first_items(most_choices) }
+    var goal = Goal { ..drawn, choices: drawn.choices.first_items(most_choices) }
+    if rng.below(3) == 0 and rng.choice(goal.choices) is some(repeat) { goal = goal.adding(repeat) }
     for trial in trials { trial.jump(edit rng, goal, paths: 8) }
   }
 }
