@@ -228,6 +228,7 @@ fn Planner.spare_choices(self, before: Sheet, goal: Goal) -> List<Spare> {
 
   var effort = Effort(@effort), spare = List<Spare>()
   for tried, choice in goal.choices {
+    if goal.choices[..tried].has(choice) { continue }  // It was stated twice.
     outcome = effort.share(
       goal.choices.size - tried,
       share => search.search(@graph, before.history, goal.without(choice), edit share),
