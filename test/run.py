@@ -10,21 +10,21 @@ MAX_QUESTS = 20_000
 servers = []
 
 
-def launch(quests):
-    return launch_on_text(json.dumps({"quests": quests}))
+def launch(quests, *flags, **settings):
+    return launch_on_text(json.dumps({"quests": quests}), *flags, **settings)
 
 
-def launch_on_text(text):
+def launch_on_text(text, *flags, **settings):
     with open("quests.json", "w") as file:
         file.write(text)
     servers.append(subprocess.Popen(
-        [os.environ["PROGRAM"], "--listen", f"127.0.0.1:{PORT}", "--quests", "quests.json"],
-        env={**os.environ, "TOKENS": f"mina:{TOKEN}"}, stdout=subprocess.PIPE))
+        [os.environ["PROGRAM"], "--listen", f"127.0.0.1:{PORT}", "--quests", "quests.json", *flags],
+        env={**os.environ, **settings, "TOKENS": f"mina:{TOKEN}"}, stdout=subprocess.PIPE))
     return servers[-1]
 
 
-def start(quests):
-    server = launch(quests)
+def start(quests, *flags, **settings):
+    server = launch(quests, *flags, **settings)
     assert server.stdout.readline().startswith(b"listening")
     return server
 
@@ -38,12 +38,13 @@ class Tester:
         self.expect(f"SELECT {character}", "OK")
 
     def expect(self, command, status):
-        """Returns the reply's lines of detail, split into words."""
+        """Returns the reply's lines of detail, split into words, and keeps its last as `status`."""
         began, details = time.time(), []
         self.socket.sendall(f"{command}\n".encode())
         while (line := self.file.readline()).startswith("  "):
             details.append(line.split())
         assert line.startswith(status), (command[:80], line)
+        self.status = line
         if time.time() - began > 0.2:
             print(f"{command[:30]} took {time.time() - began:.1f} s")
         return details
@@ -187,6 +188,24 @@ def test_mistaken_definitions():
         assert server.stdout.readline() == b"" and server.wait() == 2, fields
 
 
+def test_full_memory():
+    """Waiting never frees the memory that checkpoints take, so the tester has to be told."""
+    quests = [{"id": quest_id(i), "after": [quest_id(i - 1)] if i else []} for i in range(300)]
+    server = start(quests, "--data", "crowded", STET_MEMORY="96M")
+    for number in range(10_000):
+        if number % 100 == 0:
+            tester = Tester(f"hero{number}")
+        tester.expect(f"JUMP {quests[-1]['id']}", "OK preview")
+        tester.expect("CONFIRM", ("OK", "ERR full: the server's memory"))
+        if tester.status.startswith("ERR"):
+            break
+    assert tester.status.startswith("ERR")
+    tester.expect("DELETE hero0", "OK")
+    tester.expect("CONFIRM", "OK")
+    server.terminate()
+    assert server.wait() == 0
+
+
 def test_hopeless_search():
     """Even rewards never add up to an odd reputation, but only trying them all would show that."""
     rng = random.Random(2)
@@ -208,6 +227,7 @@ try:
     test_long_story()
     test_long_detour()
     test_mistaken_definitions()
+    test_full_memory()
     test_hopeless_search()
 finally:
     for server in servers:
