@@ -101,8 +101,15 @@ pub fn change<T: Copy + Owned>(
     }
   }) catch e {
     Log.line("can't save a change: {e}")
-    if e.had_no_effect() { fail Refusal(:down, "nothing was saved, so try again later") }
-    fail Refusal(:unknown, "the change may have been saved, so look before you try again")
+    if not e.had_no_effect() {
+      fail Refusal(:unknown, "the change may have been saved, so look before you try again")
+    }
+
+    if e.cause is :no_memory {
+      fail Refusal(:full, "the server's memory is full, so FORGET checkpoints or DELETE characters")
+    }
+
+    fail Refusal(:down, "nothing was saved, so try again later")
   }
 
   match outcome {
