@@ -1,6 +1,6 @@
 #!/usr/bin/env python3
 """Runs the built server at full size, and replays what it prepares with rules written here."""
-import json, os, random, socket, subprocess, time
+import json, os, random, resource, socket, subprocess, time
 from collections import Counter
 from concurrent.futures import ThreadPoolExecutor
 
@@ -206,13 +206,39 @@ def test_full_memory():
     assert server.wait() == 0
 
 
-def test_hopeless_search():
-    """Even rewards never add up to an odd reputation, but only trying them all would show that."""
+def hopeless():
+    """Returns quests, and a condition that they can't meet. Even rewards never add up to an odd
+    reputation, but only trying them all would show that."""
     rng = random.Random(2)
     rewards = [2 * rng.randrange(10**9) for _ in range(60)]
     exactly = {"court": sum(rewards) // 2 | 1}
     quests = [{"id": f"q{i}", "reputation": {"court": n}} for i, n in enumerate(rewards)]
-    start(quests + [{"id": "end", "min_reputation": exactly, "max_reputation": exactly}])
+    return quests, {"min_reputation": exactly, "max_reputation": exactly}
+
+
+def cpu_seconds(quests, status, effort):
+    """What it costs to start the server and JUMP to `end`."""
+    before = resource.getrusage(resource.RUSAGE_CHILDREN).ru_utime
+    server = start(quests, "--data", "timed", "--effort", str(effort))
+    Tester("patient").expect("JUMP end", status)
+    server.kill()
+    server.wait()
+    return resource.getrusage(resource.RUSAGE_CHILDREN).ru_utime - before
+
+
+def test_unrelated_side_quests():
+    """Quests that need the same reputation, but are no help, mustn't hold up a jump."""
+    favors = [{"id": f"favor{i}", "reputation": {"court": 1, "rebels": -1}} for i in range(3000)]
+    raids = [{"id": f"raid{i}", "min_reputation": {"rebels": i % 100}} for i in range(15_000)]
+    end = {"id": "end", "after": ["raid0"], "min_reputation": {"court": 2000}}
+    alone, crowded = (cpu_seconds(favors + others + [end], "OK preview: after 2,001", 200_000_000)
+                      for others in (raids[:1], raids))
+    assert crowded < 10 * alone, (crowded, alone)
+
+
+def test_hopeless_search():
+    quests, condition = hopeless()
+    start(quests + [{"id": "end", **condition}])
     tester, other = Tester("patient"), Tester("patient")
     with ThreadPoolExecutor(1) as pool:
         search = pool.submit(tester.expect, "JUMP end", "ERR gave_up")
@@ -228,6 +254,7 @@ try:
     test_long_detour()
     test_mistaken_definitions()
     test_full_memory()
+    test_unrelated_side_quests()
     test_hopeless_search()
 finally:
     for server in servers:
