@@ -236,6 +236,39 @@ def test_unrelated_side_quests():
     assert crowded < 10 * alone, (crowded, alone)
 
 
+def crowds(count):
+    """Each makes one of a story's lists very long: some quests, and the fields that need them."""
+    names = [f"side{i}" for i in range(count)]
+
+    def sides(**fields):
+        return [{"id": name, **fields} for name in names]
+
+    yield "prerequisites", sides(), {"after": names}
+    yield "ways in", sides(), {"after_any": names}
+    yield "exclusions", sides(), {"excludes": names}
+    yield "forks", sides(options=[{"id": "a"}, {"id": "b"}]), {"after": names}
+    yield "items", [{"id": name, "gives": {name: 1}} for name in names], {
+        "spends": dict.fromkeys(names, 1)}
+    yield "jobs", sides(gives={"coin": 1}), {"holds": {"coin": count // 10}}
+    yield "bystanders", sides(max_reputation={"court": 0}), {}
+    gifts = [{"id": f"gift{i}", "spends": {"coin": 1}, "gives": {"fame": 1}} for i in range(400)]
+    yield "shops", sides(spends={"coin": 50}) + gifts + [{"id": "purse", "gives": {"coin": 500}}], {
+        "holds": {"fame": 300}}
+
+
+def test_effort_bounds_time():
+    """However a story is shaped, giving up takes about as long as it does in a small one."""
+    quests, condition = hopeless()
+    effort = 40_000_000
+    usual = cpu_seconds(quests + [{"id": "end", **condition}], "ERR gave_up", effort)
+    for shape, crowd, fields in crowds(15_000):
+        on_the_way = {"id": "hub", "options": [{"id": "a"}, {"id": "b"}], **fields, **condition}
+        for last in ([{"id": "end", **fields, **condition}],
+                     [on_the_way, {"id": "end", "after": ["hub"]}]):
+            seconds = cpu_seconds(quests + crowd + last, "ERR gave_up", effort)
+            assert seconds < 10 * usual, (shape, last[0]["id"], seconds, usual)
+
+
 def test_hopeless_search():
     quests, condition = hopeless()
     start(quests + [{"id": "end", **condition}])
@@ -254,6 +287,7 @@ try:
     test_long_detour()
     test_mistaken_definitions()
     test_full_memory()
+    test_effort_bounds_time()
     test_unrelated_side_quests()
     test_hopeless_search()
 finally:
