@@ -269,6 +269,18 @@ def test_effort_bounds_time():
             assert seconds < 10 * usual, (shape, last[0]["id"], seconds, usual)
 
 
+def test_fork_with_many_rivals():
+    """Each rival of a side gets a search, and most of the story comes after either side."""
+    idle = [{"id": f"idle{i}"} for i in range(2000)]
+    story = [{"id": f"s{i}", "after_any": ["guard", "rebels"]} for i in range(10_000)]
+    story += idle + [{"id": "rebels"}, {"id": "end", "after": [quest["id"] for quest in story]}]
+    quests, condition = hopeless()
+    usual = cpu_seconds(quests + [{"id": "end", **condition}], "ERR gave_up", 200_000_000)
+    guard = {"id": "guard", "excludes": ["rebels"] + [quest["id"] for quest in idle]}
+    seconds = cpu_seconds([guard] + story, "ASK", 200_000_000)
+    assert seconds < 10 * usual, (seconds, usual)
+
+
 def test_hopeless_search():
     quests, condition = hopeless()
     start(quests + [{"id": "end", **condition}])
@@ -289,6 +301,7 @@ try:
     test_full_memory()
     test_effort_bounds_time()
     test_unrelated_side_quests()
+    test_fork_with_many_rivals()
     test_hopeless_search()
 finally:
     for server in servers:
