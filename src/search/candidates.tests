@@ -23,7 +23,7 @@ fn check_shortcuts(story: Story, futures: Futures, target: Step) {
     }
 
     // The search only explores the first position with each description.
-    description = Guide(graph, position, surveyed).describe(graph, position, finish)
+    description = Guide(graph, position, finish, surveyed).describe(graph, position, finish)
     expect verdicts.get_or_insert(description, prospect.can_reach) == prospect.can_reach
 
     // From the start, every way to the target opens every gate on the agenda.

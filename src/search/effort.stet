@@ -12,6 +12,16 @@ pub fn Effort.spend(edit self, units: Int) fails GaveUp {
   @left -= units
 }
 
+// Finds the first item that's wanted, and pays for those that it passes over. A story can make any
+// of its lists long, so use this to look through one at each move.
+pub fn Effort.find_where<T>(edit self, items: [T], is_wanted: fn(T) -> Bool) -> Int? fails GaveUp {
+  claim if succeeds { Effort.spend never failed }
+
+  at = items.find_where(is_wanted)
+  @spend(at else items.size)
+  at
+}
+
 // Runs `work` on an even share of what's left, so that one hard search can't starve the others.
 pub fn Effort.share<T: Owned>(edit self, parts: Int, work: fn(edit Effort) -> T) -> T {
   units = @left / parts

@@ -79,7 +79,7 @@ fn possible_moves(graph: Graph, history: [Step], goal: Goal, edit effort: Effort
 
     // A survey also leaves out moves that are possible but no help, so put those back.
     for move, edit is_live in surveyed.is_live { is_live = not position.is_blocked(move) }
-    _ = surveyed.drop_rivals_of_agenda(graph)
+    _ = surveyed.drop_rivals_of_agenda(graph, edit effort)
     for move, is_live in surveyed.is_live {
       if is_live { is_possible[move] = true }
     }

@@ -44,6 +44,7 @@ pub type Graph {
   pub readonly size: Int = 0,  // About how much work it is to visit all of it.
   move_ids: Map<Step, MoveId> = Map(),
   mark_gates: Map<Mark, GateId> = Map(),
+  group_gates: Map<List<MoveId>, GateId> = Map(),
   counter_ids: Map<CounterKey, CounterId> = Map(),
 }
 
@@ -97,9 +98,18 @@ fn Graph.moves_covered_by(self, marks: [Mark]) -> List<MoveId> {
   moves
 }
 
+// Many quests may come after the same few, and they share one gate.
+fn Graph.gate_for_any(edit self, marks: [Mark]) -> GateId {
+  members = @moves_covered_by(marks)
+  if @group_gates.get(members) is some(gate) { return gate }
+  added = @add_gate(members)
+  @group_gates[members] = added
+  added
+}
+
 fn Graph.add_conditions(edit self, move: MoveId, terms: Terms) {
   for group in terms.prerequisites {
-    gate = if group is [only] { @gate_of(only) } else { @add_gate(@moves_covered_by(group)) }
+    gate = if group is [only] { @gate_of(only) } else { @gate_for_any(group) }
     @moves[move].conditions.gates.push(gate)
     @gates[gate].waiting.push(move)
   }

@@ -16,7 +16,7 @@ pub fn guess(
   outlook: Outlook,
   edit effort: Effort,
 ) -> Bool {
-  var guide = Guide(graph, position, outlook)
+  var guide = Guide(graph, position, finish, outlook)
   var rng = random.new(1)  // The same request always gets the same history.
   var last_blamed = List.filled(graph.moves.size, 0)
   reserve = effort.left / 2  // This is kept for the search that tries everything.
@@ -44,8 +44,7 @@ fn run_ahead(
   claim if succeeds { Effort.spend never failed }
 
   var decisions = List<MoveId>()
-  while not position.meets(finish) {
-    helpers = guide.first_helpers(graph, position, finish, edit effort)
+  while guide.first_helpers(graph, position, finish, edit effort) is some(helpers) {
     move = helpers.moves.min_by(each => last_blamed[each]) else {
       shortage = helpers.shortages.first() else return decisions
       return decisions.filter(decision => is_to_blame(graph, decision, shortage))

@@ -16,6 +16,8 @@ pub fn survey(
   finish: Conditions,
   edit effort: Effort,
 ) -> Outlook? {
+  claim if succeeds { Effort.spend never failed }
+
   var is_live = List.filled_by(graph.moves.size, move => not position.is_blocked(move))
   loop {
     effort.spend(graph.size)
@@ -26,7 +28,7 @@ pub fn survey(
     }
 
     outlook.agenda = outlook.unavoidable_gates(graph, position, finish)
-    if not outlook.drop_rivals_of_agenda(graph) {
+    if not outlook.drop_rivals_of_agenda(graph, edit effort) {
       return if outlook.can_balance(graph, position, finish) { outlook } else { none }
     }
 
@@ -161,12 +163,8 @@ fn Outlook.unavoidable_gates(
       :enter(gate) => {
         if position.is_open(gate) or replace(edit is_seen[gate], true) { continue }
         visits.push(:leave(gate))
-        members = @live_members(graph, gate)
-        first = members.first() else panic("a live move only waits for gates that can open")
-        for _, earlier in reverse graph.moves[first].conditions.gates {
-          if members[1..].all(move => graph.moves[move].conditions.gates.has(earlier)) {
-            visits.push(:enter(earlier))
-          }
+        for _, earlier in reverse shared_gates(graph, @live_members(graph, gate)) {
+          visits.push(:enter(earlier))
         }
       }
     }
@@ -175,13 +173,27 @@ fn Outlook.unavoidable_gates(
   agenda
 }
 
+// The gates that all of these moves wait for, in the first one's order.
+fn shared_gates(graph: Graph, moves: [MoveId]) -> List<GateId> {
+  first = moves.first() else panic("a live move only waits for gates that can open")
+  var gates = copy graph.moves[first].conditions.gates
+  for move in moves[1..] {
+    if gates.is_empty() or gates == graph.moves[move].conditions.gates { continue }
+    own = Set.of(graph.moves[move].conditions.gates)
+    gates.retain(gate => own.has(gate))
+  }
+
+  gates
+}
+
 // Rules out each move that would block every way to open an unavoidable gate. Returns whether there
 // were any.
-pub fn Outlook.drop_rivals_of_agenda(edit self, graph: Graph) -> Bool {
+pub fn Outlook.drop_rivals_of_agenda(edit self, graph: Graph, edit effort: Effort) -> Bool {
   var has_dropped = false
   for gate in @agenda {
     first = graph.gates[gate].members.first_where(move => @is_live[move]) else continue
     members = graph.gates[gate].members
+    effort.spend(graph.moves[first].rivals.size)  // A move can be first in many gates.
     for rival in graph.moves[first].rivals {
       if not @is_live[rival] or members.has(rival) { continue }
       if members.all(move => not @is_live[move] or graph.moves[move].rivals.has(rival)) {

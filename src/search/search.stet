@@ -51,6 +51,8 @@ fn search_for_ending(
   goal: Goal,
   edit effort: Effort,
 ) -> Outcome {
+  claim if succeeds { Effort.spend never failed and explore never failed }
+
   effort.spend(graph.size)
   var position = Position(graph, history)
   if position.is_blocked(ending) { return :impossible }
@@ -86,7 +88,7 @@ fn explore(graph: Graph, edit position: Position, finish: Conditions, edit effor
   var branches = List<Branch>(), seen = Set<List<u64>>(), memory = 0
   while not position.meets(finish) {
     if outlook.survey(graph, position, finish, edit effort) is some(surveyed) {
-      var guide = Guide(graph, position, surveyed)
+      var guide = Guide(graph, position, finish, surveyed)
       description = guide.describe(graph, position, finish)
       memory += 8 * description.size + 100
       if seen.add(description) {
@@ -115,8 +117,7 @@ fn play_forced_moves(
 ) -> List<MoveId>? {
   claim if succeeds { Effort.spend never failed }
 
-  while not position.meets(finish) {
-    candidates = guide.candidates(graph, position, finish, edit effort)
+  while guide.candidates(graph, position, finish, edit effort) is some(candidates) {
     [only] = candidates else return candidates
     position.play(graph, only)
   }
