@@ -1,7 +1,11 @@
 # Notes
 
 ## Open questions
-None.
+1. Should a line that isn't any command drop the selection? `SELCT minji` and `SELECTminji` keep it, so a pasted JUMP and CONFIRM change the last character. Dropping it would cost a SELECT after each misspelled command.
+2. Should RESTORE save the state that it replaces, and should DELETE ask first? Today either can destroy another tester's prepared character for good. A selection is just a name, so it also falls on a new character that someone has made under that name.
+3. Should a jump with two separate conflicts be asked about? `JUMP siege join-guard join-rebels spy:spare spy:hand-over` is just called impossible, and doesn't say which choices clash.
+4. How many long histories have to fit? Every checkpoint is a whole copy in memory, and about 360 of 20,000 quests each fill 1 GB, far below the limits on characters and checkpoints. The alternatives are to keep them on disk, or to have them share their history.
+5. How often may a search give up where there's a way? It does on some tight stories of under 100 quests, and on a story of 16,000 that only has level limits. Today the tester has to jump in stages, or `--effort` has to be raised.
 
 ## Rules that must always hold
 1. A prepared character can be reproduced by legally replaying its listed quests from its checkpoint.
@@ -30,7 +34,7 @@ None.
 - A preview can't be confirmed if the character's history, items or reputation have changed since. One that's back as it was, or a new one of the same name that matches, counts as unchanged. Characters aren't locked, and any tester may change any of them.
 - A jump that needs no quests can still be confirmed, which saves a checkpoint of the character as it is.
 - RESTORE keeps every checkpoint, including later ones, but doesn't save the state that it replaces. The checkpoint that a character was last prepared from or restored to can't be forgotten.
-- If the definitions change so that a saved history is illegal or gives other items or reputation, it's outdated. SHOW says so, JUMP refuses that character, and RESTORE refuses that checkpoint. An earlier checkpoint that still replays can be restored.
+- If the definitions change so that a saved history is illegal or gives other items or reputation, it's outdated. SHOW says so, JUMP refuses that character, and RESTORE refuses that checkpoint. An earlier checkpoint that still replays can be restored. Having 0 of something is the same as having none, so renaming an item that's used up changes nothing. If only a character's checkpoint is outdated, SHOW still says so, but a JUMP works, and confirming it saves a good one.
 - Names are case-sensitive, are 1 to 120 bytes, and have no space or colon. Commands may be in any case, and are converted to Unicode's NFC. Names in the definitions have to be in NFC already.
-- The limits are 20,000 quests, amounts up to 10^12, 10,000 characters, 100 checkpoints for each, 1,000 stated choices and 64 KB in a line. A search also gives up once its notes take 64 MB, whatever `--effort` is.
+- The limits are 20,000 quests, amounts up to 10^12, 10,000 characters, 100 checkpoints for each, 1,000 stated choices and 64 KB in a line. A search also gives up once its notes take 64 MB, whatever `--effort` is. When the server's memory is nearly full, a change that needs more gets `ERR full`, and a connection that's working on a long history may be dropped.
 - A connection is closed if its first line isn't a good LOGIN, or after 8 idle hours.
