@@ -83,9 +83,9 @@ The numbers are those of the rules in NOTES.md. The proofs take the store's and 
 - **Checkpoints (1).** No command edits a checkpoint. After every command, each character's history continues that of its checkpoint, and no checkpoint has outlived its character, provided that this held before, as it does in a new store. The store also checks both at each change.
 - **The goal (4).** A JUMP is planned for the selected character, and for the quest and choices that were typed. An answer keeps the character, the quest and the choices, apart from the one that it adds or drops. `ANSWER any` previews the open question's own plan. That a question's text lists the answers under the right numbers is only tested.
 - **Confirming (5).** CONFIRM can only apply the plan that the connection was last shown, to the character that it was shown for. That character gets exactly the plan's result, only if it's still as the plan found it, with a checkpoint of what it had. That the preview's text describes the plan is only tested.
-- **Restoring (5).** RESTORE gives a character exactly what the checkpoint holds. A checkpoint is refused exactly when today's definitions make its history illegal, or give it other items or reputation.
+- **Restoring (5).** RESTORE gives a character exactly what the checkpoint holds. It's refused as outdated exactly when today's definitions make its history illegal, or give it other items or reputation.
 - **Other characters (1 and 5).** CREATE, DELETE, CONFIRM, RESTORE and FORGET leave every other character and its checkpoints alone. Of the character's own checkpoints, CONFIRM only adds one, FORGET only removes the one named, and DELETE removes them all. A new character has nothing. No other command writes to the store, so a search never changes a character.
-- **Giving up (6).** JUMP and ANSWER only say `ERR impossible`, or ask which choice to drop, when the search ruled out that very goal. It only does so after trying every option of the quest without running out of effort. If the search for the goal gives up, the planner says so. When stated choices can't all hold, the planner offers to drop each one, unless the search ruled out that doing so would help. That the search is right when it rules a goal out, and that an answer it gave up on is marked, are only tested.
+- **Giving up (6).** JUMP and ANSWER only say `ERR impossible`, or ask which choice to drop, when the search ruled out that very goal. It only does so after trying every option of the quest without running out of effort. If the search for the goal gives up, the planner says so. When a JUMP's stated choices can't all hold, the planner offers to drop each one, unless the search ruled out that doing so would help. That the search is right when it rules a goal out, and that an answer it gave up on is marked, are only tested.
 - **Forks (7).** If a search for another branch finds a way or gives up, there's a question and not a preview, and a branch is only remembered as a dead end when a search has ruled it out. That the right branches are searched for is only tested.
 - **Detours (8).** A jump to a quest with several options plans no quests and asks nothing if the character isn't outdated, can already play one of them and has made the stated choices. The rest of rule 8 is only tested.
 - **Refused lines (9).** A refused line whose first word is SELECT leaves nothing selected and nothing to confirm, and only a SELECT chooses a character. JUMP, CONFIRM, SHOW, CHECKPOINTS, RESTORE and FORGET only fall on the selected one. Finding a line's first word is only tested.
