@@ -35,6 +35,24 @@ fn sign_in(connection: Str, tester: Str) {
   expect send(connection, "LOGIN token-of-tester-{tester}") == "OK hello, {tester}"
 }
 
+test "an unknown field stops the server and is named, whatever the environment holds" {
+  (was, misspelled, field) = each(
+    (`"excludes"`, `"exclude"`, "exclude isn't"),
+    (`"sell", "gives"`, `"sell", "give"`, "give isn't"),
+    (`"after_any"`, `"선행 임무"`, "선행 임무"),
+    (`"quests"`, `"$schema": "", "quests"`, "$schema"),
+  )
+  with_server(() => {
+    power_loss()
+    write_file("quests.json", samples.demo_file.replace(was, misspelled))
+    since = scenarios.checkpoint()
+    start([each("STET_UNKNOWN_KEYS=warn", "UNRELATED=1")])
+    expect since.exit_codes() == [2]
+    expect since.log_lines().any(line => line.contains(field))
+    expect not since.was_logged("STET_UNKNOWN_KEYS")
+  })
+}
+
 test "a character survives a power failure" {
   with_server(() => {
     expect send("mina", "CREATE 홍길동") == "OK created 홍길동"
