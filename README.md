@@ -71,7 +71,7 @@ The file is JSON, `{"quests": [...]}`, and is read at startup. demo/quests.json 
 | `min_reputation`, `max_reputation` | `{"court": 10}` | The reputation that's needed to begin |
 | `reputation` | `{"court": -20}` | How reputation changes |
 
-An unknown field, a reference to an undefined quest or a repeated id stops the server from starting, with exit code 2.
+An unknown field, a reference to an undefined quest or a repeated id stops the server from starting, with exit code 2 and a message that names it. No setting turns that off.
 
 ## What's proved, and what isn't
 

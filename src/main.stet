@@ -2,8 +2,9 @@
 //
 // A console that prepares a test character for a quest by giving it a legal history.
 import cli
+import io
+import json
 import net
-import settings
 import system
 import tasks
 import server/config
@@ -24,8 +25,18 @@ data Options is cli.Cli {
   effort: Effort = 200_000_000,  // how much work a search does before it gives up
 }
 
-fn read_book(file: cli.File) -> Book {
-  settings.json_file<QuestFile>(file.path()).to_book() catch quest_file.Mistake(mistake) {
+// This can't read the environment, so no setting can make it overlook a field.
+fn read_book(file: Path) -> Book uses files.read {
+  source = io.read(file) catch e { fail config.exit_error(2, "can't read {e}") }
+  definitions = json.decode_strict<QuestFile>(source) catch e {
+    if e.path.is_empty() { fail config.exit_error(2, "{file} {e}") }
+
+    // The error's own text may leave out the field's name, which its path always has.
+    line = 1 + source[..e.offset else 0].count(byte => byte == '\n')
+    fail config.exit_error(2, "{file}:{line}: {e.path}: {e.reason}")
+  }
+
+  definitions.to_book() catch mistake {
     fail config.exit_error(2, "in the quest definitions: {mistake.message}")
   }
 }
@@ -48,7 +59,7 @@ fn main() {
   system.private_file_modes()
   options = cli.read<Options>("story-jump")
   tokens = config.tokens_from_env("TOKENS")
-  story = Planner(read_book(options.quests), options.effort)
+  story = Planner(read_book(options.quests.path()), options.effort)
   folder: Path = options.data?.path() else "data"
   with saved_state.Store = database.open_in(folder, saved_state.Options {}) {
     database.upkeep().run(() => serve(options.listen, tokens, story))

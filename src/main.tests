@@ -53,6 +53,17 @@ test "an unknown field stops the server and is named, whatever the environment h
   })
 }
 
+test "so do definitions that are missing, or aren't JSON" {
+  with_server(() => {
+    power_loss()
+    scenarios.remove_file("quests.json")
+    if each(true, false) { write_file("quests.json", samples.demo_file[..100]) }
+    since = scenarios.checkpoint()
+    start([])
+    expect since.exit_codes() == [2] and since.was_logged("quests.json")
+  })
+}
+
 test "a character survives a power failure" {
   with_server(() => {
     expect send("mina", "CREATE 홍길동") == "OK created 홍길동"
