@@ -120,6 +120,14 @@ test "quests are found by their name or their title" {
   })
 }
 
+test "a quest is found once by any of its options, in any case" {
+  with_server(() => {
+    expect send("mina", "QUESTS {each("spy:hand-over", "SPY:HAND", "spy:spare", "spy")}")
+      == "  spy:spare|hand-over  붙잡힌 첩자 (The captured spy)\nOK 1 quest"
+    expect send("mina", "QUESTS spy:sell") == "OK 0 quests"
+  })
+}
+
 test "a preview lists the quests, and the items and reputation that they leave" {
   with_hero(() => {
     expect send("mina", "JUMP join-guard") == """
