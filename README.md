@@ -45,7 +45,7 @@ Connect with any line-based client in UTF-8, such as `nc 127.0.0.1 7000`. The te
 | Command | What it does |
 |-|-|
 | `LOGIN token` | Has to come first |
-| `QUESTS [word]` | Lists the quests and their options, or those that contain the word |
+| `QUESTS [word]` | Lists the quests and their options, or those with the word in their name, their title or a `quest:option` name, in any case |
 | `CHARACTERS`, `CREATE name`, `DELETE name`, `SELECT name` | Lists, makes, removes and chooses characters |
 | `JUMP quest [choice …]` | Looks for a history that leaves the character ready to play the quest, by any of its options unless one is named. The quest and each choice is `quest` or `quest:option` |
 | `ANSWER number` | Picks a branch at a fork, or which stated choice to drop when they can't all hold |

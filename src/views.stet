@@ -9,13 +9,14 @@ import ./search/forks { Fork }
 import ./state { State }
 
 pub fn quest_list(book: Book, word: Str) -> Text {
-  wanted = unicode.lower(word)
+  wanted = unicode.fold_full(word)
   var lines = List<Text>()
   for name, quest in book.quests {
     options = quest.steps.filter_map(step => step.option).map(option => "{option}")
     suffix = if options.is_empty() { "" } else { ":{options.join("|")}" }
     line: Text = "{name}{suffix}  {quest.title}".trim_end()
-    if unicode.lower(line).contains(wanted) { lines.push(line) }
+    texts = [line] + quest.steps.map(step => "{step}")
+    if texts.any(text => unicode.fold_full(text).contains(wanted)) { lines.push(line) }
   }
 
   reply.ok(lines.size.with_noun("quest", "quests"), lines)
