@@ -21,8 +21,26 @@ pub data Character {
   checkpoints_made: Int = 0,
 }
 
-// A character as it was just before a tester confirmed a jump to `quest`.
-pub data Checkpoint { sheet: Sheet, quest: Mark, tester: Text, saved: Moment }
+// A character as it was just before a tester changed it.
+pub data Checkpoint { sheet: Sheet, occasion: Occasion, tester: Text, saved: Moment }
+
+pub type Occasion = jump(quest: Mark) | restore(CheckpointNumber)
+
+pub Checkpoint is store.Row {
+  version = 2
+  fn upgrade(take old: CheckpointV1) -> Checkpoint {
+    Checkpoint {
+      sheet: old.sheet,
+      occasion: :jump(old.quest),
+      tester: old.tester,
+      saved: old.saved,
+    }
+  }
+}
+
+data CheckpointV1 { sheet: Sheet, quest: Mark, tester: Text, saved: Moment }
+
+pub CheckpointV1 is store.Row
 
 pub type State {
   characters: store.Table<Name, Character> = store.Table(max_rows: max_characters),
@@ -191,7 +209,13 @@ pub fn State.confirm(
   }
 
   number = character.checkpoints_made + 1
-  checkpoint = Checkpoint { sheet: character.sheet, quest: plan.goal.quest, tester, saved: now }
+  checkpoint = Checkpoint {
+    sheet: character.sheet,
+    occasion: :jump(plan.goal.quest),
+    tester,
+    saved: now,
+  }
+
   @checkpoints.insert((name, number), checkpoint)
   @characters.put(name, Character {
     ..character,

@@ -87,8 +87,13 @@ pub fn checkpoint_list(saved: State, name: Name) -> Text {
   for row in saved.checkpoints_of(name) {
     checkpoint = row.value()
     count = checkpoint.sheet.history.size.with_noun("quest", "quests")
-    jump = "before {checkpoint.tester} jumped to {checkpoint.quest} at {checkpoint.saved}"
-    lines.push("{row.key().1}  {count} done, {jump}")
+    action = match checkpoint.occasion {
+      :jump(quest) => "jumped to {quest}"
+      :restore(number) => "restored checkpoint {number}"
+    }
+
+    when = "before {checkpoint.tester} {action} at {checkpoint.saved}"
+    lines.push("{row.key().1}  {count} done, {when}")
   }
 
   reply.ok(lines.size.with_noun("checkpoint", "checkpoints"), lines)

@@ -1,12 +1,13 @@
 #!/usr/bin/env python3
 """Runs the built server at full size, and replays what it prepares with rules written here."""
-import random
+import json, os, random, tarfile
 from collections import Counter
 from concurrent.futures import ThreadPoolExecutor
 
 from console import Tester, launch, launch_on_text, run_all, start
 
 MAX_QUESTS = 20_000
+HERE = os.path.dirname(os.path.abspath(__file__))
 
 
 def quest_id(number):
@@ -147,6 +148,22 @@ def test_mistaken_definitions():
         assert server.stdout.readline() == b"" and server.wait() == 2, fields
 
 
+def test_old_data():
+    """A build whose checkpoints only named a quest saved this folder, after two jumps."""
+    with tarfile.open(f"{HERE}/data-v1.tar.gz") as archive:
+        archive.extractall()
+    with open(f"{HERE}/../demo/quests.json", encoding="utf-8") as file:
+        server = start(json.load(file)["quests"], "--data", "data-v1")
+    tester = Tester("hero")
+    assert [" ".join(words) for words in tester.expect("CHECKPOINTS", "OK")] == [
+        "1 0 quests done, before mina jumped to herbs at 2027-01-09T10:27:01.194Z",
+        "2 1 quest done, before mina jumped to seal-fate:sell at 2027-01-09T10:27:01.194Z"]
+    tester.expect("SHOW", "OK hero replays legally from checkpoint 2")
+    tester.expect("RESTORE 2", "OK hero is back at checkpoint 2")
+    server.terminate()
+    assert server.wait() == 0
+
+
 def test_full_memory():
     """Waiting never frees the memory that checkpoints take, so the tester has to be told."""
     quests = [{"id": quest_id(i), "after": [quest_id(i - 1)] if i else []} for i in range(300)]
@@ -165,4 +182,5 @@ def test_full_memory():
     assert server.wait() == 0
 
 
-run_all(test_long_story, test_long_detour, test_mistaken_definitions, test_full_memory)
+run_all(test_long_story, test_long_detour, test_mistaken_definitions, test_old_data,
+        test_full_memory)
