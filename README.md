@@ -38,7 +38,7 @@ Connect with any line-based client in UTF-8, such as `nc 127.0.0.1 7000`. The te
     > CONFIRM
     OK 홍길동 can play siege; saved checkpoint 1
     > RESTORE 1
-    OK 홍길동 is back at checkpoint 1
+    OK 홍길동 is back at checkpoint 1; saved checkpoint 2
 
 ## Commands
 
@@ -52,7 +52,7 @@ Connect with any line-based client in UTF-8, such as `nc 127.0.0.1 7000`. The te
 | `ANSWER any` | Accepts the search's own pick at this fork and all later ones |
 | `CONFIRM`, `CANCEL` | Applies the preview after saving a checkpoint, or drops it |
 | `SHOW` | Lists the history, with the checkpoint's place in it, and the items and reputation. It replays the history to check it |
-| `CHECKPOINTS`, `RESTORE number`, `FORGET number` | Lists checkpoints, returns to one, or removes one |
+| `CHECKPOINTS`, `RESTORE number`, `FORGET number` | Lists checkpoints, returns to one, or removes one. RESTORE first saves the character as a new checkpoint, unless one already holds it |
 | `HELP`, `QUIT` | |
 
 A reply is any number of indented lines, and then one that begins with `OK`, `ASK` or `ERR code:`. src/reply.stet lists the codes. `ERR impossible` means that there's no legal history, and `ERR gave_up` that the search stopped without knowing. A refused SELECT or JUMP drops any preview or question, and a refused SELECT leaves no character selected.
@@ -83,8 +83,8 @@ The numbers are those of the rules in NOTES.md. The proofs take the store's and 
 - **Checkpoints (1).** No command edits a checkpoint. After every command, each character's history continues that of its checkpoint, and no checkpoint has outlived its character, provided that this held before, as it does in a new store. The store also checks both at each change.
 - **The goal (4).** A JUMP is planned for the selected character, and for the quest and choices that were typed. An answer keeps the character, the quest and the choices, apart from the one that it adds or drops. `ANSWER any` previews the open question's own plan. That a question's text lists the answers under the right numbers is only tested.
 - **Confirming (5).** CONFIRM can only apply the plan that the connection was last shown, to the character that it was shown for. That character gets exactly the plan's result, only if it's still as the plan found it, with a checkpoint of what it had. That the preview's text describes the plan is only tested.
-- **Restoring (5).** RESTORE gives a character exactly what the checkpoint holds. It's refused as outdated exactly when today's definitions make its history illegal, or give it other items or reputation.
-- **Other characters (1 and 5).** CREATE, DELETE, CONFIRM, RESTORE and FORGET leave every other character and its checkpoints alone. Of the character's own checkpoints, CONFIRM only adds one, FORGET only removes the one named, and DELETE removes them all. A new character has nothing. No other command writes to the store, so a search never changes a character.
+- **Restoring (5 and 10).** RESTORE gives a character exactly what the checkpoint holds, and afterward one of its checkpoints holds the history, items and reputation that it had. It saves a new one only if none did. It's refused as outdated exactly when today's definitions make the checkpoint's history illegal, or give it other items or reputation. Otherwise it's only refused if it needs a checkpoint and the character has 100, or the store can't save the change. A refused one changes nothing. How the new checkpoint is described is only tested.
+- **Other characters (1 and 5).** CREATE, DELETE, CONFIRM, RESTORE and FORGET leave every other character and its checkpoints alone. Of the character's own checkpoints, CONFIRM only adds one, RESTORE adds at most one, FORGET only removes the one named, and DELETE removes them all. A new character has nothing. No other command writes to the store, so a search never changes a character.
 - **Giving up (6).** JUMP and ANSWER only say `ERR impossible`, or ask which choice to drop, when the search ruled out that very goal. It only does so after trying every option of the quest without running out of effort. If the search for the goal gives up, the planner says so. When a JUMP's stated choices can't all hold, the planner offers to drop each one, unless the search ruled out that doing so would help. That the search is right when it rules a goal out, and that an answer it gave up on is marked, are only tested.
 - **Forks (7).** If a search for another branch finds a way or gives up, there's a question and not a preview, and a branch is only remembered as a dead end when a search has ruled it out. That the right branches are searched for is only tested.
 - **Detours (8).** A jump to a quest with several options plans no quests and asks nothing if the character isn't outdated, can already play one of them and has made the stated choices. The rest of rule 8 is only tested.
@@ -96,5 +96,5 @@ The numbers are those of the rules in NOTES.md. The proofs take the store's and 
 **Only tested,** besides what's named above:
 - That the search finds a history when there is one, keeps no quest that could be left out, and asks at every open fork, with just the answers that work. Each question of a jump is compared with an exhaustive search, on random stories of up to 24 quests and five options, which are read from their files. On stories of up to 100 quests, it's only compared with one known way through.
 - Parsing commands, and the text of replies. A plain model of the console follows two testers through random commands, and replays what each preview lists.
-- Crashes, a full disk, full memory, testers who act at once, and a story of 20,000 quests (test/run.py).
+- Crashes, a full disk, full memory, testers who act at once, data that an earlier build saved, and a story of 20,000 quests (test/run.py).
 - That `--effort` bounds a search's time, on stories with very long lists (test/effort.py).

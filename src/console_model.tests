@@ -14,6 +14,12 @@ data Character {
   checkpoints_made: Int = 0,
 }
 
+fn Character.save(edit self) -> Int {
+  @checkpoints_made += 1
+  @checkpoints[@checkpoints_made] = @history
+  @checkpoints_made
+}
+
 data Preview { quest: Text, before: List<Text>, after: List<Text> }
 
 data Tester { connection: Text, selected: Text? = none, preview: Preview? = none }
@@ -83,7 +89,11 @@ fn Model.restore(edit self, edit tester: Tester, number: Int) {
   name = tester.selected else return tester.expect_reply(line, "ERR usage")
   edit character = @characters.get(name) else return tester.expect_reply(line, "ERR missing")
   saved = character.checkpoints.get(number) else return tester.expect_reply(line, "ERR missing")
-  tester.expect_reply(line, "OK {name} is back")
+
+  // The story never changes here, so the same history means the same items and reputation.
+  is_held = character.checkpoints.values().has(character.history)
+  suffix = if is_held { "" } else { "; saved checkpoint {character.save()}" }
+  expect send(tester.connection, line) == "OK {name} is back at checkpoint {number}{suffix}"
   character.history = saved
   character.checkpoint = number
   tester.preview = none
@@ -104,10 +114,8 @@ fn Model.confirm(edit self, edit tester: Tester) {
   edit character = @characters.get(name) else return tester.expect_reply("CONFIRM", "ERR missing")
   if character.history != preview.before { return tester.expect_reply("CONFIRM", "ERR changed") }
 
-  number = character.checkpoints_made + 1
+  number = character.save()
   tester.expect_reply("CONFIRM", "OK {name} can play {preview.quest}; saved checkpoint {number}")
-  character.checkpoints[number] = character.history
-  character.checkpoints_made = number
   character.checkpoint = number
   character.history = preview.after
   tester.preview = none

@@ -261,11 +261,11 @@ test "a checkpoint takes a character back, and a later one takes it forward agai
       "OK 3 checkpoints",
     ]
 
-    expect send("mina", "RESTORE 2") == "OK hero is back at checkpoint 2"
+    expect send("mina", "RESTORE 2") == "OK hero is back at checkpoint 2; saved checkpoint 4"
     expect send("mina", "SHOW").contains("  checkpoint 2\n  item coin 20\n  item ginseng 2\nOK")
     prepare("mina", "lost-seal sick-child")
 
-    expect send("mina", "RESTORE 3") == "OK hero is back at checkpoint 3"
+    expect send("mina", "RESTORE 3") == "OK hero is back at checkpoint 3; saved checkpoint 6"
     expect send("mina", "SHOW").contains("  checkpoint 3\n  item coin 60\n  item ginseng 0\nOK")
   })
 }
@@ -283,11 +283,16 @@ test "a preview is refused after someone else restores or deletes the character"
 // Restarts the server with one word of the demo story replaced. Both testers have hero selected.
 fn patch_story(was: Str, now: Str) {
   write_file("quests.json", samples.demo_file.replace(was, now))
+  restart("again")
+}
+
+// The testers' new connections have `suffix` after their names.
+fn restart(suffix: Str) {
   power_loss()
   start([])
   for tester in ["mina", "joon"] {
-    sign_in("{tester} again", tester)
-    expect send("{tester} again", "SELECT hero") == "OK selected hero"
+    sign_in("{tester} {suffix}", tester)
+    expect send("{tester} {suffix}", "SELECT hero") == "OK selected hero"
   }
 }
 
@@ -297,12 +302,12 @@ test "renaming an item that a character has used up doesn't make it outdated" {
     prepare("mina", "seal-fate")
     patch_story("\"ginseng\"", "\"wild-ginseng\"")
     expect send("mina again", "SHOW").ends_with("OK hero replays legally from checkpoint 2")
-    expect send("mina again", "RESTORE 2") == "OK hero is back at checkpoint 2"
+    expect send("mina again", "RESTORE 2") == "OK hero is back at checkpoint 2; saved checkpoint 3"
 
     // Nor has it changed, once a jump of no quests has saved it under the item's new name.
     preview("mina again", "seal-fate")
     prepare("joon again", "lost-seal")
-    expect send("mina again", "CONFIRM") == "OK hero can play seal-fate; saved checkpoint 4"
+    expect send("mina again", "CONFIRM") == "OK hero can play seal-fate; saved checkpoint 5"
   })
 }
 
@@ -313,6 +318,90 @@ test "renaming an item that a character still has does" {
     patch_story("\"ginseng\"", "\"wild-ginseng\"")
     expect send("mina again", each("SHOW", "JUMP herb-market", "RESTORE 2"))
       .contains("ERR outdated")
+  })
+}
+
+test "RESTORE saves what it replaces, unless a checkpoint already holds that" {
+  with_hero(() => {
+    prepare("mina", "siege join-rebels spy:spare")
+    expect send("mina", "RESTORE 9").starts_with("ERR missing")
+    expect send("mina", "RESTORE 1") == "OK hero is back at checkpoint 1; saved checkpoint 2"
+    listing = send("mina", "CHECKPOINTS")
+    expect listing.lines()[1]
+      .starts_with("  2  7 quests done, before mina restored checkpoint 1 at ")
+
+    restart("again")
+    expect send("mina again", "RESTORE 2") == "OK hero is back at checkpoint 2"
+    shown = send("mina again", "SHOW")
+    expect shown.count("  done ") == 7 and shown.contains("  checkpoint 2\n  item coin 5\n")
+    expect send("mina again", "RESTORE 1") == "OK hero is back at checkpoint 1"
+    expect send("mina again", "CHECKPOINTS") == listing and listing.ends_with("OK 2 checkpoints")
+  })
+}
+
+test "an outdated character is saved too, and comes back when the patch is rolled back" {
+  with_hero(() => {
+    prepare("mina", "herbs")
+    patch_story(`"coin": 20`, `"coin": 25`)
+    expect send("mina again", "RESTORE 1") == "OK hero is back at checkpoint 1; saved checkpoint 2"
+    expect send("mina again", "RESTORE 2").starts_with("ERR outdated")
+
+    // A refusal saves nothing, and the same quests with other items are another character.
+    prepare("mina again", "herbs")
+    expect send("mina again", "RESTORE 2").starts_with("ERR outdated")
+    expect send("mina again", "RESTORE 1") == "OK hero is back at checkpoint 1; saved checkpoint 4"
+
+    write_file("quests.json", samples.demo_file)
+    restart("later")
+    expect send("mina later", "RESTORE 2") == "OK hero is back at checkpoint 2"
+    expect send("mina later", "SHOW") == """
+        done arrival  한양 도착 (Arrival in Hanyang)
+        checkpoint 2
+        item coin 20
+      OK hero replays legally from checkpoint 2
+      """
+  })
+}
+
+test "RESTORE is refused if it needs a checkpoint, and there's no room for one" {
+  with_hero(() => {
+    for _ in 0..99 { prepare("mina", "arrival") }
+    prepare("mina", "herbs")
+    expect send("mina", "RESTORE 101").starts_with("ERR missing")
+    expect send("mina", "RESTORE 1").starts_with("ERR full")
+    expect send("mina", "SHOW").contains("done arrival")
+    expect send("mina", "FORGET 2") == "OK forgot checkpoint 2"
+    expect send("mina", "RESTORE 1") == "OK hero is back at checkpoint 1; saved checkpoint 101"
+
+    // It's full again, but this needs no room.
+    expect send("mina", "RESTORE 101") == "OK hero is back at checkpoint 101"
+  })
+}
+
+test "when two testers restore at once, what the character had is saved once" {
+  with_hero(() => {
+    prepare("mina", "herbs")
+    testers = ["mina", "joon"]
+    replies = simulate(only: [], () => tasks.map(testers, who => send(who, "RESTORE 1")))
+    expect replies.sorted()
+      == ["OK hero is back at checkpoint 1", "OK hero is back at checkpoint 1; saved checkpoint 2"]
+
+    first = testers[if replies[0].contains("saved") { 0 } else { 1 }]
+    expect send("mina", "CHECKPOINTS").contains("  2  1 quest done, before {first} restored")
+  })
+}
+
+test "whatever fails, a character is restored with its checkpoint or not at all" {
+  with_hero(() => {
+    prepare("mina", "herbs")
+    answer = simulate(() => send("mina", "RESTORE 1"))
+
+    sign_in("later", "joon")
+    expect send("later", "SELECT hero") == "OK selected hero"
+    was_restored = not send("later", "SHOW").contains("done arrival")
+    if answer.starts_with("OK") { expect was_restored }
+    if answer.starts_with("ERR down") { expect not was_restored }
+    expect send("later", "CHECKPOINTS").contains("  2  1 quest done") == was_restored
   })
 }
 

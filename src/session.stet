@@ -93,7 +93,7 @@ fn Session.run(edit self, story: Planner, command: Command) -> Text {
   // name their own.
   claim before State.confirm(_, name, _, _, _) { command is :confirm and old @character == name }
 
-  claim before State.restore(_, _, name, number) {
+  claim before State.restore(_, _, name, number, _, _) {
     command == :restore(number) and old @character == name
   }
 
@@ -182,9 +182,10 @@ fn Session.run(edit self, story: Planner, command: Command) -> Text {
     :checkpoints => views.checkpoint_list(database.state(), @selected())
     :restore(number) => {
       name = @selected()
-      state.change((draft, _) => draft.restore(story.book, name, number))
+      added = state.change((draft, now) => draft.restore(story.book, name, number, @tester, now))
       @proposal = none
-      reply.ok("{name} is back at checkpoint {number}")
+      suffix = if added is some(saved) { "; saved checkpoint {saved}" } else { "" }
+      reply.ok("{name} is back at checkpoint {number}{suffix}")
     }
     :forget(number) => {
       name = @selected()

@@ -204,19 +204,7 @@ pub fn State.confirm(
     fail Refusal(:changed, "{name} has changed since the preview, so JUMP again")
   }
 
-  if @checkpoints.count_under(name) >= max_checkpoints {
-    fail Refusal(:full, "{name} has too many checkpoints, so FORGET one")
-  }
-
-  number = character.checkpoints_made + 1
-  checkpoint = Checkpoint {
-    sheet: character.sheet,
-    occasion: :jump(plan.goal.quest),
-    tester,
-    saved: now,
-  }
-
-  @checkpoints.insert((name, number), checkpoint)
+  number = @save_checkpoint(name, character, :jump(plan.goal.quest), tester, now)
   @characters.put(name, Character {
     ..character,
     sheet: plan.after,
@@ -227,28 +215,98 @@ pub fn State.confirm(
   number
 }
 
+// The caller has to save the number that this returns as the character's `checkpoints_made`.
+fn State.save_checkpoint(
+  edit self,
+  name: Name,
+  character: Character,
+  occasion: Occasion,
+  tester: Str,
+  now: Moment,
+) -> CheckpointNumber {
+  if @checkpoints.count_under(name) >= max_checkpoints {
+    fail Refusal(:full, "{name} has too many checkpoints, so FORGET one")
+  }
+
+  number = character.checkpoints_made + 1
+  checkpoint = Checkpoint { sheet: character.sheet, occasion, tester, saved: now }
+  @checkpoints.insert((name, number), checkpoint)
+  number
+}
+
 pub fn State.checkpoints_of(self, name: Name) -> store.Iter<(Name, CheckpointNumber), Checkpoint> {
   @checkpoints.all().under(name)
 }
 
+// One of the character's checkpoints has this history, and these items and reputation.
+spec fn State.holds(self, name: Name, sheet: Sheet) -> Bool {
+  any number: CheckpointNumber {
+    @checkpoints.row((name, number)) is some(checkpoint) and checkpoint.sheet.is_like(sheet)
+  }
+}
+
+fn State.has_checkpoint_like(self, name: Name, sheet: Sheet) -> Bool {
+  claim result == @holds(name, sheet)
+
+  for row in @checkpoints_of(name) {
+    prove @checkpoints.row((name, row.key().1)) is some(found) and identical(found, row.value())
+    if row.value().sheet.matches(sheet) { return true }
+  }
+
+  false
+}
+
+// Returns the number of the checkpoint that it saved the character as first, if it needed one.
 // Every checkpoint is kept, so the tester can go forward to a later one afterward.
-pub fn State.restore(edit self, book: Book, name: Name, number: CheckpointNumber) {
+pub fn State.restore(
+  edit self,
+  book: Book,
+  name: Name,
+  number: CheckpointNumber,
+  tester: Str,
+  now: Moment,
+) -> CheckpointNumber? {
   // **Returning.** The character becomes exactly what the checkpoint holds, which is still legal.
   claim if succeeds {
-    @checkpoints.row((name, number)) is some(checkpoint)
+    (old @checkpoints).row((name, number)) is some(checkpoint)
       and @characters.row(name) is some(restored)
       and identical(restored.sheet, checkpoint.sheet)
       and restored.checkpoint == number
       and restored.sheet.is_earned(book)
   }
 
-  // A checkpoint that still replays can always be restored.
-  claim if (old @characters).row(name) is not none
-      and @checkpoints.row((name, number)) is some(checkpoint) {
-    succeeds == checkpoint.sheet.replays(book)
+  // **Nothing is lost.** A checkpoint holds what the character had, even if that's outdated.
+  claim if succeeds {
+    (old @characters).row(name) is some(was) and @holds(name, was.sheet)
   }
 
-  claim identical(@checkpoints, old @checkpoints)
+  // It saves one only if none held that already, and no earlier one changes.
+  claim if succeeds and (old @characters).row(name) is some(was) {
+    if result is some(added) {
+      not (old self).holds(name, was.sheet)
+        and (old @checkpoints).row((name, added)) is none
+        and @checkpoints.row((name, added)) is some(checkpoint)
+        and identical(checkpoint.sheet, was.sheet)
+        and @checkpoints.differs_only_at(old @checkpoints, (name, added))
+    } else {
+      identical(@checkpoints, old @checkpoints)
+    }
+  }
+
+  // A checkpoint that still replays can be restored, unless there's no room to save the character.
+  claim if (old @characters).row(name) is some(was)
+      and (old @checkpoints).row((name, number)) is some(checkpoint) {
+    if not checkpoint.sheet.replays(book) {
+      fails Refusal { code: :outdated, .. }
+    } else if (old self).holds(name, was.sheet)
+        or (old @checkpoints).count_in(:under(name)) < max_checkpoints {
+      succeeds
+    } else {
+      fails Refusal { code: :full, .. }
+    }
+  }
+
+  claim if fails { identical(self, old self) }
   claim @characters.differs_only_at(old @characters, name)
 
   character = @character(name)
@@ -257,7 +315,20 @@ pub fn State.restore(edit self, book: Book, name: Name, number: CheckpointNumber
     fail Refusal(:outdated, "the quests have changed, and checkpoint {number} no longer replays")
   }
 
-  @characters.put(name, Character { ..character, sheet, checkpoint: number })
+  added: CheckpointNumber? = if @has_checkpoint_like(name, character.sheet) {
+    none
+  } else {
+    @save_checkpoint(name, character, :restore(number), tester, now)
+  }
+
+  @characters.put(name, Character {
+    ..character,
+    sheet,
+    checkpoint: number,
+    checkpoints_made: added else character.checkpoints_made,
+  })
+
+  added
 }
 
 pub fn State.forget(edit self, name: Name, number: CheckpointNumber) {

@@ -43,8 +43,8 @@ test "the store refuses a change that would part a character from its checkpoint
 test "a checkpoint that the new definitions don't allow can't be restored" {
   var state = prepared_twice()
   changed = samples.book_of(`{"id": "arrival", "gives": {"coin": 21}}`)
-  expect state.restore(changed, "hero", 2) fails Refusal { code: :outdated, .. }
-  state.restore(changed, "hero", 1)
+  expect state.restore(changed, "hero", 2, "mina", now) fails Refusal { code: :outdated, .. }
+  expect state.restore(changed, "hero", 1, "mina", now) == 3
   expect state.character("hero").sheet == Sheet.blank()
 }
 

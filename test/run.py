@@ -100,7 +100,7 @@ def test_long_story():
     server.wait()
     server = start(quests)
     tester = Tester("홍길동")
-    tester.expect("RESTORE 100", "OK")
+    tester.expect("RESTORE 100", "OK 홍길동 is back at checkpoint 100\n")
     restored = tester.expect("SHOW", "OK")
     assert restored.pop(restored.index(["checkpoint", "100"])) and restored == sheet[1:]
     server.terminate()
@@ -159,7 +159,7 @@ def test_old_data():
         "1 0 quests done, before mina jumped to herbs at 2027-01-09T10:27:01.194Z",
         "2 1 quest done, before mina jumped to seal-fate:sell at 2027-01-09T10:27:01.194Z"]
     tester.expect("SHOW", "OK hero replays legally from checkpoint 2")
-    tester.expect("RESTORE 2", "OK hero is back at checkpoint 2")
+    tester.expect("RESTORE 2", "OK hero is back at checkpoint 2; saved checkpoint 3")
     server.terminate()
     assert server.wait() == 0
 
@@ -168,6 +168,10 @@ def test_full_memory():
     """Waiting never frees the memory that checkpoints take, so the tester has to be told."""
     quests = [{"id": quest_id(i), "after": [quest_id(i - 1)] if i else []} for i in range(300)]
     server = start(quests, "--data", "crowded", STET_MEMORY="96M")
+    owner = Tester("precious")
+    owner.expect(f"JUMP {quests[-1]['id']}", "OK preview")
+    owner.expect("CONFIRM", "OK")
+    sheet = owner.expect("SHOW", "OK")
     for number in range(10_000):
         if number % 100 == 0:
             tester = Tester(f"hero{number}")
@@ -176,8 +180,11 @@ def test_full_memory():
         if tester.status.startswith("ERR"):
             break
     assert tester.status.startswith("ERR")
+    owner.expect("RESTORE 1", "ERR full: the server's memory")
+    assert owner.expect("SHOW", "OK") == sheet
     tester.expect("DELETE hero0", "OK")
     tester.expect("CONFIRM", "OK")
+    owner.expect("RESTORE 1", "OK precious is back at checkpoint 1; saved checkpoint 2")
     server.terminate()
     assert server.wait() == 0
 
