@@ -48,14 +48,14 @@ Connect with any line-based client in UTF-8, such as `nc 127.0.0.1 7000`. The te
 | `QUESTS [word]` | Lists the quests and their options, or those with the word in their name, their title or a `quest:option` name, in any case |
 | `CHARACTERS`, `CREATE name`, `DELETE name`, `SELECT name` | Lists, makes, removes and chooses characters |
 | `JUMP quest [choice …]` | Looks for a history that leaves the character ready to play the quest, by any of its options unless one is named. The quest and each choice is `quest` or `quest:option` |
-| `ANSWER number` | Picks a branch at a fork, or which stated choice to drop when they can't all hold |
+| `ANSWER number` | Picks a branch at a fork, or which stated choice to drop when they can't all hold. If they clash in several places, each clash is asked about in turn |
 | `ANSWER any` | Accepts the search's own pick at this fork and all later ones |
 | `CONFIRM`, `CANCEL` | Applies the preview after saving a checkpoint, or drops it |
 | `SHOW` | Lists the history, with the checkpoint's place in it, and the items and reputation. It replays the history to check it |
 | `CHECKPOINTS`, `RESTORE number`, `FORGET number` | Lists checkpoints, returns to one, or removes one. RESTORE first saves the character as a new checkpoint, unless one already holds it |
 | `HELP`, `QUIT` | |
 
-A reply is any number of indented lines, and then one that begins with `OK`, `ASK` or `ERR code:`. src/reply.stet lists the codes. `ERR impossible` means that there's no legal history, and `ERR gave_up` that the search stopped without knowing. A refused SELECT or JUMP drops any preview or question, and a refused SELECT leaves no character selected.
+A reply is any number of indented lines, and then one that begins with `OK`, `ASK` or `ERR code:`. src/reply.stet lists the codes. `ERR impossible` means that no legal history reaches the quest, even with no stated choices, or at a fork, that none does by that branch. `ERR gave_up` means that the search stopped without knowing. A refused SELECT or JUMP drops any preview or question, and a refused SELECT leaves no character selected.
 
 ## Quest definitions
 

@@ -124,14 +124,17 @@ fn Model.confirm(edit self, edit tester: Tester) {
 // Answers by what the questions' lines say, and checks that the preview has all that was picked.
 fn Model.jump(self, edit rng: Rng, edit tester: Tester) {
   quest = @ways[rng.below(@ways.size)].quest
-  var choices = List.filled_by(rng.below(3), _ => "{@ways[rng.below(@ways.size)].name}")
+  var choices = List.filled_by(rng.below(5), _ => "{@ways[rng.below(@ways.size)].name}")
   line = "JUMP {quest} {choices.join(" ")}"
   tester.preview = none
   name = tester.selected else return tester.expect_reply(line, "ERR usage")
   character = @characters.get(name) else return tester.expect_reply(line, "ERR missing")
 
   var shown = send(tester.connection, line)
-  if shown.starts_with("ERR impossible") { return }
+  if shown.starts_with("ERR impossible") {
+    return tester.expect_reply("JUMP {quest}", "ERR impossible")
+  }
+
   while shown.contains("\nASK") {
     tester.expect_reply("CONFIRM", "ERR usage")
     lines = shown.lines().map(each => "{each}")

@@ -144,6 +144,7 @@ test "a preview lists the quests, and the items and reputation that they leave" 
 
 test "a jump that can't be made says why" {
   with_hero(() => {
+    prepare("mina", "lost-seal herb-market")
     expect send("mina", "JUMP sick-child herb-market sick-child")
       == "ERR impossible: no legal history leads from here to sick-child with herb-market sick-child"
     expect send("mina", "JUMP siege spy:flee") == "ERR missing: spy:flee isn't among the QUESTS"
@@ -478,6 +479,58 @@ test "a choice that would spend what the quest needs is pointed out" {
   })
 }
 
+const which_can_go =
+  "ASK no legal history has all those choices; which can go? ANSWER a number, or CANCEL"
+
+// The choices in a reply, which has to ask which can go, with no doubt about any.
+fn offered(shown: Str) -> List<Text> {
+  expect shown.ends_with(which_can_go) and not shown.contains("gave up")
+  shown.lines().filter_map(line => line.cut_text(" without ").1).map(rest => "{rest.cut(' ').0}")
+}
+
+// Any clash will do, so the order of the questions here is just the one that they come in today.
+test "choices that clash twice are asked about one clash at a time" {
+  with_hero(() => {
+    line = "JUMP siege herbs join-guard join-rebels spy:spare spy:hand-over"
+    first = send("mina", line)
+    expect send("joon", line) == first
+    expect offered(first) == ["spy:spare", "spy:hand-over"]
+    expect offered(send("mina", "ANSWER 2")) == ["join-guard", "join-rebels"]
+
+    shown = send("mina", "ANSWER 1")
+    expect shown == send("joon", "JUMP siege herbs join-rebels spy:spare")
+    expect shown.ends_with("""
+        item coin 5 (was 0)
+        item ginseng 0
+        reputation court -20 (was 0)
+        reputation rebels 40 (was 0)
+        reputation villagers 25 (was 0)
+      OK preview: after 7 quests, hero can play siege; CONFIRM or CANCEL
+      """)
+  })
+}
+
+test "a choice that clashes with the quest itself is asked about alone" {
+  with_hero(() => {
+    expect offered(send("mina", "JUMP forged-decree herbs join-guard seal-fate:sell"))
+      == ["seal-fate:sell"]
+    expect offered(send("mina", "ANSWER 1")) == ["join-guard"]
+    shown = send("mina", "ANSWER 1")
+    expect shown.contains("after 8 quests") and shown.contains("item jade-seal 1 (was 0)")
+
+    expect offered(send("mina", "JUMP sick-child herb-market sick-child")) == ["sick-child"]
+  })
+}
+
+test "nothing is asked if the quest can't be reached with no choices either" {
+  with_hero(() => {
+    prepare("mina", "siege join-rebels spy:spare")
+    expect send("mina", "JUMP join-guard seal-fate:sell seal-fate:return")
+      .starts_with("ERR impossible")
+    expect send("mina", "ANSWER 1") == "ERR usage: there's no question to answer"
+  })
+}
+
 // Even rewards never add up to the odd reputation that `exam` needs, but a search can't see that.
 fn with_exam(scenario: fn()) {
   rewards = List.filled_by(30, i => "\{\"id\": \"q{i}\", \"reputation\": \{\"court\": {2 << i}}}")
@@ -490,16 +543,34 @@ fn with_exam(scenario: fn()) {
 
 test "when the search gives up on doing without a choice, the question says so" {
   with_exam(() => {
-    question =
-      "ASK no legal history has all those choices; which can go? ANSWER a number, or CANCEL"
     expect send("mina", "JUMP office exam exile")
-      == "  1 without exile  [the search gave up on this one]\n{question}"
+      == "  1 without exile  [the search gave up on this one]\n{which_can_go}"
     expect send("mina", "JUMP office exam bribe")
-      == "  1 without exam\n  2 without bribe  [the search gave up on this one]\n{question}"
+      == "  1 without exam\n  2 without bribe  [the search gave up on this one]\n{which_can_go}"
 
     // The question stays open.
     expect send("mina", "ANSWER 2").starts_with("ERR gave_up")
     expect played(send("mina", "ANSWER 1")) == "bribe"
+  })
+}
+
+test "when it gives up on whether a choice belongs in a clash, that one is listed and marked" {
+  with_exam(() => {
+    // Doing without the bribe leaves the exam, which may be a clash by itself.
+    expect send("mina", "JUMP q0 exile office exam bribe")
+      == "  1 without exam\n  2 without bribe  [the search gave up on this one]\n{which_can_go}"
+    expect offered(send("mina", "ANSWER 1")) == ["exile", "office"]
+
+    // These two surely clash, but it can't tell whether it's enough to drop one.
+    expect send("mina", "JUMP q0 exam exile office") == """
+        1 without exile  [the search gave up on this one]
+        2 without office  [the search gave up on this one]
+      {which_can_go}
+      """
+
+    // It can't tell whether the quest can be reached at all, so it doesn't call that impossible.
+    expect send("mina", "JUMP exam exile office bribe")
+      == "  1 without bribe  [the search gave up on this one]\n{which_can_go}"
   })
 }
 

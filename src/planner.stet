@@ -20,10 +20,11 @@ pub type Proposal =
   | fork(Plan, Fork)  // The plan takes a branch that the tester hasn't chosen.
   | conflict(Conflict)
 
-// The goal can't be met, but it may be without any one of the `spare` choices.
+// The goal can't be met. `spare` has each choice that it may be enough to drop, or if there's none,
+// the choices of one clash.
 pub data Conflict { before: Sheet, goal: Goal, spare: List<Spare> }
 
-// `is_certain` is false if the search gave up before it knew whether dropping this one is enough.
+// `is_certain` is false if the search gave up before it knew whether this one belongs in the list.
 pub data Spare { choice: Mark, is_certain: Bool }
 
 // The character as the proposal found it.
@@ -132,7 +133,7 @@ pub fn Planner.propose(self, before: Sheet, goal: Goal, dead_ends: Set<Step> = S
   match search.search(@graph, before.history, goal, edit effort) {
     :found(steps) => @review(before, goal, steps, dead_ends)
     :impossible => {
-      spare = @spare_choices(before, goal)
+      spare = @choices_to_offer(before, goal)
       if spare.is_empty() { fail impossible(goal) }
       :conflict(Conflict { before, goal, spare })
     }
@@ -162,8 +163,8 @@ pub fn Planner.answer(self, proposal: Proposal, number: Int) -> Proposal fails R
 
   claim if succeeds { result.hides_no_fork() }
 
-  // An answer never leads to dropping a further choice.
-  claim if succeeds { result is not :conflict(_) }
+  // Picking a branch never leads to dropping a choice.
+  claim if succeeds and proposal is :fork(_, _) { result is not :conflict(_) }
 
   // Every number that was listed is taken as an answer, and no other is.
   claim (fails Refusal { code: :usage, .. }) == (proposal.listed(number) is none)
@@ -176,26 +177,18 @@ pub fn Planner.answer(self, proposal: Proposal, number: Int) -> Proposal fails R
       }
 
       alternative = fork.alternatives.get(number - 2) else fail no_such_answer()
-      @propose_as_answered(plan.before, plan.goal.adding(alternative.step), fork.dead_ends)
+      goal = plan.goal.adding(alternative.step)
+      next = @propose(plan.before, goal, fork.dead_ends)
+
+      // If a doubtful branch turns out to lead nowhere, another will do, so nothing has to go.
+      if next is :conflict(_) { fail impossible(goal) }
+      next
     }
     :conflict(conflict) => {
       spare = conflict.spare.get(number - 1) else fail no_such_answer()
-      @propose_as_answered(conflict.before, conflict.goal.without(spare.choice), Set())
+      @propose(conflict.before, conflict.goal.without(spare.choice))
     }
   }
-}
-
-// If a doubtful answer turns out to lead nowhere, another may do, so this asks to drop nothing
-// more.
-inline fn Planner.propose_as_answered(
-  self,
-  before: Sheet,
-  goal: Goal,
-  dead_ends: Set<Step>,
-) -> Proposal {
-  next = @propose(before, goal, dead_ends)
-  if next is :conflict(_) { fail impossible(goal) }
-  next
 }
 
 // Checks the steps that a search found, and looks for a fork in them.
@@ -222,6 +215,19 @@ fn Planner.review(
   if first is some(fork) { :fork(plan, fork) } else { :ready(plan) }
 }
 
+// The goal has been ruled out. Returns nothing if its quest is too, with no stated choices.
+fn Planner.choices_to_offer(self, before: Sheet, goal: Goal) -> List<Spare> {
+  spare = @spare_choices(before, goal)
+  if spare.any(each => each.is_certain) { return spare }
+
+  // A choice that it's enough to drop is in every clash. If this one has a choice that may be, it
+  // isn't known whether its others belong in the list.
+  clash = @find_clash(before, goal)
+  is_in_doubt = Set.of(choices_in(clash)).has_any(Set.of(choices_in(spare)))
+  clash.map(each => Spare { ..each, is_certain: each.is_certain and not is_in_doubt })
+}
+
+// The choices that it may be enough to drop, each by itself.
 fn Planner.spare_choices(self, before: Sheet, goal: Goal) -> List<Spare> {
   claim every each in result { goal.choices.has(each.choice) }
   claim offers_all_that_may_go(result, before, goal)
@@ -240,6 +246,65 @@ fn Planner.spare_choices(self, before: Sheet, goal: Goal) -> List<Spare> {
 
   spare
 }
+
+// The goal has been ruled out. This leaves out each run of its choices that it's still ruled out
+// without: all of them at first, then halves, and so on down to single ones. So a small clash among
+// many choices takes few searches, and each of those gets a large share of the effort.
+fn Planner.find_clash(self, before: Sheet, goal: Goal) -> List<Spare> {
+  var effort = Effort(@effort)
+  var clash = Set.of(goal.choices).keys().map(choice => Spare { choice, is_certain: false })
+  lengths = halvings(clash.size)
+  for round, length in lengths {
+    clash = effort.share(lengths.size - round, share => {
+      @drop_runs(before, goal.quest, clash, length, edit share)
+    })
+  }
+
+  clash
+}
+
+// A choice that stays is certain if a search found a way without it alone.
+fn Planner.drop_runs(
+  self,
+  before: Sheet,
+  quest: Mark,
+  suspects: [Spare],
+  length: Int,
+  edit effort: Effort,
+) -> List<Spare> {
+  var kept = List<Spare>(), untried = suspects
+  while not untried.is_empty() {
+    run = untried.first_items(length)
+    later = untried[run.size..]
+    rest = Goal { quest, choices: choices_in(kept) + choices_in(later) }
+    outcome = effort.share(
+      untried.size.ceil_div(length),
+      share => search.search(@graph, before.history, rest, edit share),
+    )
+    if outcome is not :impossible {
+      is_certain = run.size == 1 and outcome is :found(_)
+      kept.append(run.map(each => Spare { ..each, is_certain }))
+    }
+
+    untried = later
+  }
+
+  kept
+}
+
+fn choices_in(spare: [Spare]) -> List<Mark> { spare.map(each => each.choice) }
+
+fn halvings(count: Int) -> List<Int> {
+  var lengths = List<Int>(), length = count
+  while length > 1 {
+    lengths.push(length)
+    length = length.ceil_div(2)
+  }
+
+  lengths + [1]
+}
+
+expect halvings(5) == [5, 3, 2, 1]
 
 fn impossible(goal: Goal) -> Refusal {
   Refusal(:impossible, "no legal history leads from here to {goal}")

@@ -25,11 +25,35 @@ test "a doubtful branch that turns out to be closed is refused" {
   expect story.answer(:fork(plan, fork), 2) fails Refusal { code: :impossible, .. }
 }
 
-test "so is dropping a doubtful choice that turns out not to be enough" {
+test "dropping a doubtful choice that turns out not to be enough leads to the next question" {
   goal = Goal { quest: mark("spy"), choices: marks("herbs join-guard join-rebels") }
   spare: List<Spare> = [Spare { choice: mark("herbs"), is_certain: false }]
   question = Proposal.conflict(Conflict { before: Sheet.blank(), goal, spare })
+  expect Planner(demo(), 1_000_000).answer(question, 1) is :conflict(next)
+    and next.goal.choices == marks("join-guard join-rebels")
+    and choices_in(next.spare) == next.goal.choices
+}
+
+test "or is refused, if the quest can't be reached with no choices either" {
+  before = sheets.replay(demo(), marks("arrival herbs herb-market")).sheet
+  goal = Goal { quest: mark("sick-child"), choices: marks("lost-seal rat-cellar") }
+  spare: List<Spare> = [Spare { choice: mark("lost-seal"), is_certain: false }]
+  question = Proposal.conflict(Conflict { before, goal, spare })
   expect Planner(demo(), 1_000_000).answer(question, 1) fails Refusal { code: :impossible, .. }
+}
+
+test "a clash of three is listed whole, when two of four have to go" {
+  book = book_of(`
+    {"id": "purse", "gives": {"coin": 2}}, {"id": "end"}, {"id": "a", "spends": {"coin": 1}},
+    {"id": "b", "spends": {"coin": 1}}, {"id": "c", "spends": {"coin": 1}},
+    {"id": "d", "spends": {"coin": 1}}
+    `)
+  goal = Goal { quest: mark("end"), choices: marks("a d purse b c d") }
+  expect Planner(book, 1_000_000).propose(Sheet.blank(), goal) is :conflict(conflict)
+    and conflict.spare.all(each => each.is_certain)
+    and ["a d b", "a d c", "a b c", "d b c"].any(
+      clash => choices_in(conflict.spare) == marks(clash)
+    )
 }
 
 test "every choice is offered when any one of three can go" {
@@ -68,8 +92,8 @@ test "whatever the tester answers, the questions end in a plan that has their an
     return
   }
 
-  // There's at most one conflict, and then a fork for each quest.
-  for _ in 0..=book.quests.size {
+  // There's at most a conflict for each choice, and then a fork for each quest.
+  for _ in 0..goal.choices.size + book.quests.size {
     match proposal {
       :ready(_) => break
       :fork(_, fork) => {

@@ -26,8 +26,7 @@ fn Trial.of(story: Story, history: [Step], futures: Futures, effort: Int) -> Tri
 // Follows up to `paths` ways to answer, each to its end.
 fn Trial.jump(self, edit rng: Rng, goal: Goal, paths: Int) {
   proposal = @story.propose(@before, goal) catch refusal {
-    if refusal.code == :impossible { @check_spare(goal, []) }
-    return @check_refusal(goal, refusal)
+    return @check_refusal(Goal { quest: goal.quest }, refusal)
   }
 
   @follow(edit rng, goal, proposal, paths)
@@ -40,7 +39,10 @@ fn Trial.follow(self, edit rng: Rng, goal: Goal, proposal: Proposal, paths: Int)
   rng.shuffle(edit picks)
   for at in picks.first_items(paths) {
     next = @story.answer(proposal, at + 1) catch refusal {
-      @check_refusal(goals[at], refusal)
+      @check_refusal(
+        if proposal is :fork(_, _) { goals[at] } else { Goal { quest: goal.quest } },
+        refusal,
+      )
       continue
     }
 
@@ -69,6 +71,7 @@ fn Trial.check(self, goal: Goal, proposal: Proposal) -> List<Goal> {
   }
 }
 
+// It may only say that it's impossible if `goal` is.
 fn Trial.check_refusal(self, goal: Goal, refusal: Refusal) {
   if @may_give_up and refusal.code == :gave_up { return }
   expect refusal.code == :impossible and not @futures.can_reach(goal)
@@ -100,14 +103,25 @@ fn Trial.check_fork(self, goal: Goal, steps: [Step], fork: Fork) {
   expect fork.dead_ends.all(step => not @futures.can_reach(goal.adding(step)))
 }
 
-// It offers every choice that it would help to drop. Any other that it offers is marked as
-// doubtful.
+// It offers every choice that it's enough to drop, or if there's none, a whole clash. Any other
+// that it offers is marked as doubtful.
 fn Trial.check_spare(self, goal: Goal, spare: [Spare]) {
   expect not @futures.can_reach(goal)
-  helpful = Set.of(goal.choices).keys().filter(choice => @futures.can_reach(goal.without(choice)))
-  expect spare.map(each => each.choice).filter(choice => helpful.has(choice)) == helpful
+  stated = Set.of(goal.choices).keys()
+  listed = Goal { quest: goal.quest, choices: spare.map(each => each.choice) }
+  expect not spare.is_empty() and listed.choices == stated.filter(each => listed.choices.has(each))
+
+  helpful = stated.filter(choice => @futures.can_reach(goal.without(choice)))
+  expect listed.choices.filter(choice => helpful.has(choice)) == helpful
+  if helpful.is_empty() { expect not @futures.can_reach(listed) }
   for each in spare {
-    expect if each.is_certain { helpful.has(each.choice) } else { @may_give_up }
+    belongs = if helpful.is_empty() {
+      @futures.can_reach(listed.without(each.choice))
+    } else {
+      helpful.has(each.choice)
+    }
+
+    expect if each.is_certain { belongs } else { @may_give_up }
   }
 }
 
@@ -122,6 +136,12 @@ fn try_jumps(edit rng: Rng, story: Story, history: [Step], futures: Futures) {
     if rng.below(3) == 0 and rng.choice(goal.choices) is some(repeat) { goal = goal.adding(repeat) }
     for trial in trials { trial.jump(edit rng, goal, paths: 8) }
   }
+
+  // Choices that are drawn blindly often clash more than once.
+  book = trials[0].story.book
+  quest = samples.random_goal(edit rng, book, history).quest
+  choices = List.filled_by(2 + rng.below(8), _ => samples.random_mark(edit rng, book))
+  for trial in trials { trial.jump(edit rng, Goal { quest, choices }, paths: 4) }
 }
 
 test "in a short story, each fork and conflict is asked about with just the answers that work" (

@@ -22,7 +22,7 @@ pub fn marks(text: Str) -> List<Mark> { text.words().map(word => mark(word)) }
 // A short story, read from its file.
 pub fn random_book(edit rng: Rng) -> Book { drawing.short_story(edit rng).book() }
 
-fn random_mark(edit rng: Rng, book: Book) -> Mark {
+pub fn random_mark(edit rng: Rng, book: Book) -> Mark {
   steps = book.quests.values().flat_map(quest => quest.steps)
   blur(edit rng, steps[rng.below(steps.size)])
 }
