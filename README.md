@@ -78,14 +78,15 @@ An unknown field, a reference to an undefined quest or a repeated id stops the s
 The numbers are those of the rules in NOTES.md. The proofs take the store's and the listener's word for what they do, and most are about calls that don't panic.
 
 **Proved,** against the plain definition of a legal history in src/legality.stet:
-- **The definitions (1 to 3).** If the file is accepted, the server has exactly its quests and options, and each option has its own fields and its quest's. src/quest_file_meaning.stet says how they combine. Decoding the JSON, and which files are accepted, are only tested.
+- **The definitions (1 to 3).** If the file is accepted, the server has exactly its quests and options, and each option has its own fields and its quest's. src/quest_file_meaning.stet says how they combine. Decoding the JSON, and which files are accepted, are only tested, and so is rule 12. The compiler checks that reading the file can't use the environment.
 - **Legal histories (1 to 3).** Replaying accepts exactly the legal histories, and its items and reputation are exactly the sum of the quests' rewards and costs. A legal history never repeats a quest, never has two choices that exclude each other, and never spends more of an item than it was given.
 - **Checkpoints (1).** No command edits a checkpoint. After every command, each character's history continues that of its checkpoint, and no checkpoint has outlived its character, provided that this held before, as it does in a new store. The store also checks both at each change.
 - **The goal (4).** A JUMP is planned for the selected character, and for the quest and choices that were typed. An answer keeps the character, the quest and the choices, apart from the one that it adds or drops. `ANSWER any` previews the open question's own plan. That a question's text lists the answers under the right numbers is only tested.
 - **Confirming (5).** CONFIRM can only apply the plan that the connection was last shown, to the character that it was shown for. That character gets exactly the plan's result, only if it's still as the plan found it, with a checkpoint of what it had. That the preview's text describes the plan is only tested.
 - **Restoring (5 and 10).** RESTORE gives a character exactly what the checkpoint holds, and afterward one of its checkpoints holds the history, items and reputation that it had. It saves a new one only if none did. It's refused as outdated exactly when today's definitions make the checkpoint's history illegal, or give it other items or reputation. Otherwise it's only refused if it needs a checkpoint and the character has 100, or the store can't save the change. A refused one changes nothing. How the new checkpoint is described is only tested.
 - **Other characters (1 and 5).** CREATE, DELETE, CONFIRM, RESTORE and FORGET leave every other character and its checkpoints alone. Of the character's own checkpoints, CONFIRM only adds one, RESTORE adds at most one, FORGET only removes the one named, and DELETE removes them all. A new character has nothing. No other command writes to the store, so a search never changes a character.
-- **Giving up (6).** JUMP and ANSWER only say `ERR impossible`, or ask which choice to drop, when the search ruled out that very goal. It only does so after trying every option of the quest without running out of effort. If the search for the goal gives up, the planner says so. When a JUMP's stated choices can't all hold, the planner offers to drop each one, unless the search ruled out that doing so would help. That the search is right when it rules a goal out, and that an answer it gave up on is marked, are only tested.
+- **Giving up (6).** JUMP and ANSWER only say `ERR impossible`, or ask which choice to drop, when the search ruled out that very goal. It only does so after trying every option of the quest without running out of effort. If the search for the goal gives up, the planner says so. That the search is right when it rules a goal out, and that a branch it gave up on is marked, are only tested.
+- **Choices that clash (11).** A JUMP, or an answer that drops a choice, only gets `ERR impossible` when the search ruled out the quest with no stated choices. A question lists at least one choice, and only stated ones. Either the search ruled out that dropping any one unlisted choice would do, or it ruled out the quest with listed choices alone. A listed choice is held to be in doubt unless the search found a way with all of the other listed ones. An answer drops just the choice that was picked. Which of the two lists is shown, its order, and the text that marks a doubt are only tested.
 - **Forks (7).** If a search for another branch finds a way or gives up, there's a question and not a preview, and a branch is only remembered as a dead end when a search has ruled it out. That the right branches are searched for is only tested.
 - **Detours (8).** A jump to a quest with several options plans no quests and asks nothing if the character isn't outdated, can already play one of them and has made the stated choices. The rest of rule 8 is only tested.
 - **Refused lines (9).** A refused line whose first word is SELECT leaves nothing selected and nothing to confirm, and only a SELECT chooses a character. JUMP, CONFIRM, SHOW, CHECKPOINTS, RESTORE and FORGET only fall on the selected one. Finding a line's first word is only tested.

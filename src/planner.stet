@@ -77,9 +77,38 @@ spec fn is_ruled_out(before: Sheet, goal: Goal) -> Bool {
   search.search(history: before.history, goal: goal) returned :impossible
 }
 
+spec fn lists(spare: [Spare], choice: Mark) -> Bool {
+  any each in spare { each.choice == choice }
+}
+
 spec fn offers_all_that_may_go(spare: [Spare], before: Sheet, goal: Goal) -> Bool {
   every choice in goal.choices {
-    (any each in spare { each.choice == choice }) or is_ruled_out(before, goal.without(choice))
+    lists(spare, choice) or is_ruled_out(before, goal.without(choice))
+  }
+}
+
+// A search ruled out the quest with no choices but listed ones. So one of those has to go, and it
+// couldn't help to drop any others.
+spec fn holds_a_clash(spare: [Spare], before: Sheet, quest: Mark) -> Bool {
+  any search.search(_, history, tried, _) returned :impossible {
+    history == before.history
+      and tried.quest == quest
+      and every choice in tried.choices { lists(spare, choice) }
+  }
+}
+
+// A search found a way with all of the listed choices but this one.
+spec fn is_to_blame(choice: Mark, spare: [Spare], before: Sheet, quest: Mark) -> Bool {
+  any search.search(_, history, tried, _) returned :found(_) {
+    history == before.history
+      and tried.quest == quest
+      and every other in spare { other.choice == choice or tried.choices.has(other.choice) }
+  }
+}
+
+spec fn marks_every_doubt(spare: [Spare], before: Sheet, quest: Mark) -> Bool {
+  every each in spare {
+    if each.is_certain { is_to_blame(each.choice, spare, before, quest) }
   }
 }
 
@@ -104,10 +133,18 @@ pub fn Planner.propose(self, before: Sheet, goal: Goal, dead_ends: Set<Step> = S
 
   claim if succeeds and result is :conflict(_) { is_ruled_out(before, goal) }
 
-  // Nor is a stated choice left out of the question, unless doing without it was ruled out too.
-  claim if fails Refusal { code: :impossible, .. } { offers_all_that_may_go([], before, goal) }
+  // **It's only impossible** if dropping every stated choice couldn't help.
+  claim if fails Refusal { code: :impossible, .. } {
+    is_ruled_out(before, Goal { quest: goal.quest })
+  }
+
+  // Nor is a stated choice left out of the question, unless it's known that dropping it isn't
+  // enough. One that's listed is marked, unless the others were found to fit without it.
   claim if succeeds and result is :conflict(conflict) {
-    offers_all_that_may_go(conflict.spare, before, goal)
+    not conflict.spare.is_empty()
+      and (offers_all_that_may_go(conflict.spare, before, goal)
+        or holds_a_clash(conflict.spare, before, goal.quest))
+      and marks_every_doubt(conflict.spare, before, goal.quest)
   }
 
   // A search that gives up says so, and so does one that can't finish looking for forks.
@@ -155,6 +192,10 @@ pub fn Planner.answer(self, proposal: Proposal, number: Int) -> Proposal fails R
     any search.search(_, history, goal, _) returned :impossible {
       history == proposal.before().history and proposal.leads_to(number, goal)
     }
+  }
+
+  claim if fails Refusal { code: :impossible, .. } and proposal is :conflict(conflict) {
+    is_ruled_out(conflict.before, Goal { quest: conflict.goal.quest })
   }
 
   claim if Planner.propose failed Refusal { code: :gave_up, .. } {
@@ -217,6 +258,13 @@ fn Planner.review(
 
 // The goal has been ruled out. Returns nothing if its quest is too, with no stated choices.
 fn Planner.choices_to_offer(self, before: Sheet, goal: Goal) -> List<Spare> {
+  claim every each in result { goal.choices.has(each.choice) }
+  claim marks_every_doubt(result, before, goal.quest)
+  claim (not result.is_empty() and offers_all_that_may_go(result, before, goal))
+    or holds_a_clash(result, before, goal.quest)
+    or every choice in goal.choices { lists(result, choice) }
+  claim search.search(goal: goal) never called
+
   spare = @spare_choices(before, goal)
   if spare.any(each => each.is_certain) { return spare }
 
@@ -231,6 +279,11 @@ fn Planner.choices_to_offer(self, before: Sheet, goal: Goal) -> List<Spare> {
 fn Planner.spare_choices(self, before: Sheet, goal: Goal) -> List<Spare> {
   claim every each in result { goal.choices.has(each.choice) }
   claim offers_all_that_may_go(result, before, goal)
+  claim every each in result {
+    if each.is_certain {
+      search.search(history: before.history, goal: goal.without(each.choice)) returned :found(_)
+    }
+  }
 
   var effort = Effort(@effort), spare = List<Spare>()
   for tried, choice in goal.choices {
@@ -251,10 +304,18 @@ fn Planner.spare_choices(self, before: Sheet, goal: Goal) -> List<Spare> {
 // without: all of them at first, then halves, and so on down to single ones. So a small clash among
 // many choices takes few searches, and each of those gets a large share of the effort.
 fn Planner.find_clash(self, before: Sheet, goal: Goal) -> List<Spare> {
+  claim every each in result { goal.choices.has(each.choice) }
+  claim marks_every_doubt(result, before, goal.quest)
+  claim holds_a_clash(result, before, goal.quest)
+    or every choice in goal.choices { lists(result, choice) }
+  claim search.search(goal: goal) never called
+
   var effort = Effort(@effort)
   var clash = Set.of(goal.choices).keys().map(choice => Spare { choice, is_certain: false })
   lengths = halvings(clash.size)
   for round, length in lengths {
+    invariant clash.size <= goal.choices.size
+
     clash = effort.share(lengths.size - round, share => {
       @drop_runs(before, goal.quest, clash, length, edit share)
     })
@@ -272,8 +333,24 @@ fn Planner.drop_runs(
   length: Int,
   edit effort: Effort,
 ) -> List<Spare> {
+  claim every each in result { lists(suspects, each.choice) }
+  claim marks_every_doubt(result, before, quest)
+  claim holds_a_clash(result, before, quest)
+    or every each in suspects { lists(result, each.choice) }
+  claim result.size <= suspects.size
+  claim before search.search(_, _, tried, _) { tried.choices.size < suspects.size }
+
   var kept = List<Spare>(), untried = suspects
   while not untried.is_empty() {
+    invariant kept.size + untried.size <= suspects.size
+    invariant every each in kept + untried { lists(suspects, each.choice) }
+    invariant every each in kept {
+      if each.is_certain { is_to_blame(each.choice, kept + untried, before, quest) }
+    }
+
+    invariant holds_a_clash(kept + untried, before, quest)
+      or every each in suspects { lists(kept + untried, each.choice) }
+
     run = untried.first_items(length)
     later = untried[run.size..]
     rest = Goal { quest, choices: choices_in(kept) + choices_in(later) }
