@@ -16,11 +16,11 @@ def hopeless():
     return quests, {"min_reputation": exactly, "max_reputation": exactly}
 
 
-def cpu_seconds(quests, status, effort):
+def cpu_seconds(quests, status, effort, choices=()):
     """What it costs to start the server and JUMP to `end`."""
     before = resource.getrusage(resource.RUSAGE_CHILDREN).ru_utime
     server = start(quests, "--data", "timed", "--effort", str(effort))
-    Tester("patient").expect("JUMP end", status)
+    Tester("patient").expect(" ".join(["JUMP end", *choices]), status)
     server.kill()
     server.wait()
     return resource.getrusage(resource.RUSAGE_CHILDREN).ru_utime - before
@@ -81,6 +81,24 @@ def test_fork_with_many_rivals():
     assert seconds < 10 * usual, (seconds, usual)
 
 
+def test_effort_bounds_a_clash():
+    """Each search of these 1,000 choices gives up, unless it has one of the clashes."""
+    quests, condition = hopeless()
+    quests.append({"id": "end", **condition})
+    usual = cpu_seconds(quests, "ERR gave_up", 200_000_000)
+    choices = [f"side{i}" for i in range(1000)]
+    rivals = {"side10": ["side990"], "side300": ["side600"]}
+    sides = [{"id": name, "excludes": rivals.get(name, [])} for name in choices]
+    seconds = cpu_seconds(quests + sides, "ASK", 200_000_000, choices)
+    assert seconds < 10 * usual, (seconds, usual)
+
+    # Here every choice but one is in the clash, so none of the searches can be skipped.
+    shops = [{"id": name, "spends": {"coin": 1}} for name in choices]
+    purse = {"id": "purse", "gives": {"coin": len(choices) - 2}}
+    seconds = cpu_seconds(quests + shops + [purse], "ASK", 200_000_000, choices)
+    assert seconds < 10 * usual, (seconds, usual)
+
+
 def test_hopeless_search():
     quests, condition = hopeless()
     start(quests + [{"id": "end", **condition}])
@@ -95,4 +113,4 @@ def test_hopeless_search():
 
 
 run_all(test_unrelated_side_quests, test_effort_bounds_time, test_fork_with_many_rivals,
-        test_hopeless_search)
+        test_effort_bounds_a_clash, test_hopeless_search)

@@ -139,6 +139,25 @@ def test_long_detour():
         assert server.wait() == 0
 
 
+def test_many_choices():
+    """Two pairs clash among 1,000 choices, in a story of the largest size."""
+    choices = [f"side{i}" for i in range(1000)]
+    pairs = [["side10", "side990"], ["side300", "side600"]]
+    sides = [{"id": name, "excludes": [b for a, b in pairs if a == name]} for name in choices]
+    chapters = [{"id": quest_id(i), "after": [quest_id(i - 1)] if i else []}
+                for i in range(MAX_QUESTS - len(sides))]
+    server = start(chapters + sides)
+    tester = Tester("reporter")
+    first = tester.expect(f"JUMP {chapters[-1]['id']} {' '.join(choices)}", "ASK")
+    second = tester.expect("ANSWER 1", "ASK")
+    asked = [[words[2] for words in question] for question in (first, second)]
+    assert sorted(asked) == pairs, asked
+    played = {words[1] for words in tester.expect("ANSWER 2", "OK preview")}
+    assert set(choices) - played == {asked[0][0], asked[1][1]}
+    server.terminate()
+    assert server.wait() == 0
+
+
 def test_mistaken_definitions():
     """Each of these would lose an exclusion or a cost, if the server read past it."""
     for fields in ('"exclude": ["a"]', '"options": [{"id": "x", "spend": {"coin": 1}}]',
@@ -189,5 +208,5 @@ def test_full_memory():
     assert server.wait() == 0
 
 
-run_all(test_long_story, test_long_detour, test_mistaken_definitions, test_old_data,
-        test_full_memory)
+run_all(test_long_story, test_long_detour, test_many_choices, test_mistaken_definitions,
+        test_old_data, test_full_memory)
