@@ -7,7 +7,9 @@ A TCP console that prepares a test character for any quest. A tester names the q
     stet build
     TOKENS=mina:token-of-tester-mina tmp/main --listen 127.0.0.1:7000 --quests demo/quests.json
 
-`TOKENS` is a comma-separated list of `tester:token`. Make real tokens from 16 random bytes. The connection isn't encrypted, so keep it on a trusted network or in a tunnel. Characters are saved in `./data`, or the folder that `--data` names. `--effort N` sets how much work a search does before it gives up. The default, 200000000, is usually a second or two, though a jump in a story of 20,000 quests can take up to twenty.
+`TOKENS` is a comma-separated list of `tester:token`. Make real tokens from 16 random bytes. The connection isn't encrypted, so keep it on a trusted network or in a tunnel. Characters are saved in `./data`, or the folder that `--data` names. `--effort N` sets how much work a search does before it gives up. The default, 200000000, is usually a second or two, though a jump in a story of 20,000 quests can take up to twenty. A search may give up where there's a way. If it does, jump in stages, confirming a jump to an earlier quest first, or raise `--effort`.
+
+Every character and checkpoint is a whole copy in memory, so checkpoints may fill it before a character has its limit of 100. Roughly 200 to 400 histories of 20,000 quests fit in 1 GB, and the longer the quests' names, the fewer. FORGET and DELETE make room.
 
 Connect with any line-based client in UTF-8, such as `nc 127.0.0.1 7000`. The tester types the lines that are marked `>`:
 
@@ -96,6 +98,6 @@ The numbers are those of the rules in NOTES.md. The proofs take the store's and 
 
 **Only tested,** besides what's named above:
 - That the search finds a history when there is one, keeps no quest that could be left out, and asks at every open fork, with just the answers that work. Each question of a jump is compared with an exhaustive search, on random stories of up to 24 quests and five options, which are read from their files. On stories of up to 100 quests, it's only compared with one known way through.
-- Parsing commands, and the text of replies. A plain model of the console follows two testers through random commands, and replays what each preview lists.
+- Parsing commands, what QUESTS finds, and the text of replies. A plain model of the console follows two testers through random commands, and replays what each preview lists.
 - Crashes, a full disk, full memory, testers who act at once, data that an earlier build saved, and a story of 20,000 quests (test/run.py).
-- That `--effort` bounds a search's time, on stories with very long lists (test/effort.py).
+- That `--effort` bounds a search's time, on stories with very long lists, and with 1,000 choices that clash (test/effort.py).

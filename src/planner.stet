@@ -324,7 +324,7 @@ fn Planner.find_clash(self, before: Sheet, goal: Goal) -> List<Spare> {
   clash
 }
 
-// A choice that stays is certain if a search found a way without it alone.
+// Returns the suspects that have to stay. One is certain if a search found a way without it alone.
 fn Planner.drop_runs(
   self,
   before: Sheet,
@@ -371,6 +371,7 @@ fn Planner.drop_runs(
 
 fn choices_in(spare: [Spare]) -> List<Mark> { spare.map(each => each.choice) }
 
+// The lengths of the runs in each round.
 fn halvings(count: Int) -> List<Int> {
   var lengths = List<Int>(), length = count
   while length > 1 {
