@@ -397,6 +397,8 @@ test "whatever fails, a character is restored with its checkpoint or not at all"
     prepare("mina", "herbs")
     answer = simulate(() => send("mina", "RESTORE 1"))
 
+    // If the connection broke, a slow disk could still finish the change between the reads below.
+    scenarios.wait(30s)
     sign_in("later", "joon")
     expect send("later", "SELECT hero") == "OK selected hero"
     was_restored = not send("later", "SHOW").contains("done arrival")
