@@ -20,6 +20,14 @@ pub spec fn clash(book: Book, a: Step, b: Step) -> Bool {
   a.quest == b.quest or excludes(book, a, b) or excludes(book, b, a)
 }
 
+// `step` plays the quest of `former` another way, or can't share a history with it.
+pub spec fn displaces(book: Book, step: Step, former: Step) -> Bool {
+  step != former
+    and (step.quest == former.quest
+      or (any mark in book.excluded_by(step) { is_covered(former, mark) })
+      or any mark in book.excluded_by(former) { is_covered(step, mark) })
+}
+
 pub spec fn given(book: Book, step: Step, item: Name) -> Int {
   if book.terms.get(step) is some(terms) { terms.gives.get(item) else 0 } else { 0 }
 }

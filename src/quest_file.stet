@@ -112,7 +112,11 @@ fn add_quest(edit book: Book, entry: QuestEntry) {
     steps.push(step)
   }
 
-  book.quests[entry.id] = Quest { title: unicode.nfc(entry.title), steps }
+  book.quests[entry.id] = Quest {
+    title: unicode.nfc(entry.title),
+    steps,
+    excludes: shared_terms.excludes,
+  }
 }
 
 fn add_clauses(edit terms: Terms, clauses: Clauses) {

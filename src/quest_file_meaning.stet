@@ -28,6 +28,9 @@ spec fn QuestEntry.has_step(self, step: Step) -> Bool {
 spec fn QuestEntry.is_in(self, book: Book) -> Bool {
   quest = book.quests.get(@id) else return false
   (every step: Step { quest.steps.has(step) == @has_step(step) })
+    and (every mark: Mark {
+      quest.excludes.has(mark) == lists(@clauses.value.excludes, mark)
+    })
     and if @options.is_empty() {
       has_terms(book, Step { quest: @id }, @clauses.value, Clauses {})
     } else {

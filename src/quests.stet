@@ -48,7 +48,8 @@ pub data Terms {
   reputation: Map<Name, Int> = Map(),  // The change with each faction.
 }
 
-pub data Quest { title: Text, steps: List<Step> }
+// `excludes` is the quest's own list, which the terms of each of its steps have too.
+pub data Quest { title: Text, steps: List<Step>, excludes: List<Mark> }
 
 pub data Book { quests: Map<Name, Quest> = Map(), terms: Map<Step, Terms> = Map() }
 
@@ -66,6 +67,12 @@ pub fn Book.steps_covered_by(self, mark: Mark) -> List<Step> {
 }
 
 pub fn Book.defines(self, mark: Mark) -> Bool { not @steps_covered_by(mark).is_empty() }
+
+// If a patch has removed this way to play its quest, it only has the quest's own exclusions.
+pub fn Book.excluded_by(self, step: Step) -> [Mark] {
+  if @terms.get(step) is some(terms) { return terms.excludes }
+  if @quests.get(step.quest) is some(quest) { quest.excludes } else { [] }
+}
 
 // Be able to play `quest`, having done all of `choices`.
 pub data Goal { quest: Mark, choices: List<Mark> = [] }
