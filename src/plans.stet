@@ -1,6 +1,7 @@
 // A way to prepare one character, once it has been replayed by the rules. No other module can make
 // a Plan, so nothing that the search proposes is shown or saved without that.
-import ./legality { is_covered, is_done, is_legal, may_play }
+import ./legality { displaces, is_covered, is_done, is_legal, may_play }
+import ./losses
 import ./quests { Book, Goal, Step }
 import ./sheets { Sheet }
 
@@ -16,15 +17,23 @@ pub type Plan {
 pub spec fn meets(book: Book, history: [Step], goal: Goal) -> Bool {
   is_legal(book, history)
     and (every choice in goal.choices { is_done(history, choice) })
+    and swaps_none(book, history, goal.protected.value)
     and any step in book.steps_covered_by(goal.quest) { may_play(book, history, step) }
 }
 
+pub spec fn swaps_none(book: Book, history: [Step], protected: [Step]) -> Bool {
+  every former in protected {
+    history.has(former) or every step in history { not displaces(book, step, former) }
+  }
+}
+
 // Both ends are exactly what replaying their quests gives. Afterward, every stated choice has been
-// made, and the quest can be played next.
+// made, no protected step has been swapped, and the quest can be played next.
 pub spec fn Plan.is_sound(self, book: Book) -> Bool {
   @before.is_earned(book)
     and @after.is_earned(book)
     and (every choice in @goal.choices { is_done(@after.history, choice) })
+    and swaps_none(book, @after.history, @goal.protected.value)
     and any step: Step {
       is_covered(step, @goal.quest) and may_play(book, @after.history, step)
     }
@@ -48,6 +57,10 @@ pub fn Plan.checked(book: Book, before: Sheet, goal: Goal, steps: [Step]) -> Pla
   if not before.replays(book) { return none }
   playthrough = sheets.replay(book, before.history + steps) catch _ { return none }
   if not goal.choices.all(choice => playthrough.has_done(choice)) { return none }
+  if not losses.swapped(book, goal.protected.value, playthrough.sheet.history).is_empty() {
+    return none
+  }
+
   for step in book.steps_covered_by(goal.quest) {
     if playthrough.obstacle_to(book, step) is none {
       return Plan { goal, before, steps, after: playthrough.sheet }

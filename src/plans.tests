@@ -18,3 +18,12 @@ test "steps that are illegal, fall short, go too far or skip a choice make no pl
   expect plan_after_arrival("join-guard", "", "lost-seal seal-fate:return join-guard") is none
   expect plan_after_arrival("join-guard", "herbs", "lost-seal seal-fate:return") is none
 }
+
+test "nor do steps that swap a protected one, though the quest to reach may be its rival" {
+  goal = Goal { quest: mark("join-guard") }
+  steps = marks("arrival lost-seal seal-fate:return")
+  expect Plan.checked(demo(), Sheet.blank(), goal.protecting(marks("seal-fate:sell")), steps)
+    is none
+  expect Plan.checked(demo(), Sheet.blank(), goal.protecting(marks("join-rebels")), steps)
+    is not none
+}

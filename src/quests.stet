@@ -75,7 +75,18 @@ pub fn Book.excluded_by(self, step: Step) -> [Mark] {
 }
 
 // Be able to play `quest`, having done all of `choices`.
-pub data Goal { quest: Mark, choices: List<Mark> = [] }
+pub data Goal {
+  quest: Mark,
+  choices: List<Mark> = [],
+
+  // Old steps that a rebuild may play again or leave out, but not swap. There may be thousands, and
+  // a goal is copied for each branch of a fork.
+  protected: Frozen<List<Step>> = Frozen.of([]),
+}
+
+pub fn Goal.protecting(self, take steps: List<Step>) -> Goal {
+  Goal { ..self, protected: Frozen.of(steps) }
+}
 
 pub fn Goal.adding(self, choice: Mark) -> Goal { Goal { ..self, choices: @choices + [choice] } }
 

@@ -73,7 +73,7 @@ fn possible_moves(graph: Graph, history: [Step], goal: Goal, edit effort: Effort
   var is_possible = List.filled(graph.moves.size, false)
   for ending in graph.gates[graph.gate_of(goal.quest)].members {
     var position = Position(graph, history)
-    position.reserve(graph, ending)
+    position.reserve(graph, ending, goal.protected.value)
     finish = search.finish_for(graph, ending, goal.choices)
     var surveyed = outlook.survey(graph, position, finish, edit effort) else continue
 

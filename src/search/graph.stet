@@ -46,11 +46,16 @@ pub type Graph {
   mark_gates: Map<Mark, GateId> = Map(),
   group_gates: Map<List<MoveId>, GateId> = Map(),
   counter_ids: Map<CounterKey, CounterId> = Map(),
+  quest_rivals: Map<Name, List<MoveId>> = Map(),  // A quest's ways, and the rivals of all of it.
 }
 
 pub fn Graph.new(book: Book) -> Graph {
   var graph = Graph {}
   for name, quest in book.quests { graph.add_quest(name, quest.steps) }
+  for name, quest in book.quests {
+    graph.quest_rivals[name] = graph.moves_covered_by(quest.excludes + [Mark { quest: name }])
+  }
+
   for step, terms in book.terms { graph.add_conditions(graph.move_of(step), terms) }
 
   // By now, the counters are those that something needs. The search can ignore the others.
@@ -65,6 +70,12 @@ pub fn Graph.move_of(self, step: Step) -> MoveId {
 
 pub fn Graph.gate_of(self, mark: Mark) -> GateId {
   @mark_gates.get(mark) else panic("the mark is from the graph's book")
+}
+
+// The moves that would swap an old step, which needn't be in the book any more.
+pub fn Graph.displacers_of(self, step: Step) -> List<MoveId> {
+  if @move_ids.get(step) is some(id) { return @moves[id].rivals.filter(rival => rival != id) }
+  @quest_rivals.get(step.quest) else []
 }
 
 pub fn Move.change_to(self, counter: CounterId) -> Int {
@@ -122,6 +133,10 @@ fn Graph.add_conditions(edit self, move: MoveId, terms: Terms) {
     @moves[move].rivals.push(rival)
     @moves[rival].rivals.push(move)
   }
+
+  for mark in terms.excludes {
+    if mark.option is none { @quest_rivals[mark.quest].push(move) }
+  }
 }
 
 fn Graph.add_need(edit self, move: MoveId, key: CounterKey, least: Int) {
@@ -151,6 +166,11 @@ fn Graph.sort_indexes(edit self) {
   for id, edit counter in @counters {
     counter.thresholds.sort_by(threshold => threshold.least)
     counter.suppliers.sort_by(move => -@moves[move].change_to(id))
+  }
+
+  for _, edit rivals in @quest_rivals {
+    rivals.sort()
+    rivals.dedup()
   }
 
   for edit move in @moves {

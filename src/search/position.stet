@@ -60,14 +60,21 @@ pub fn Position.leave_out_if(
   can_go
 }
 
-// Rules out whatever would stop `move` from being played later.
-pub fn Position.reserve(edit self, graph: Graph, move: MoveId) {
-  for rival in graph.moves[move].rivals { @blockers[rival] += 1 }
+// Rules out whatever would stop `move` from being played later, or swap a protected step.
+pub fn Position.reserve(edit self, graph: Graph, move: MoveId, protected: [Step] = []) {
+  @block(graph, move, protected, 1)
 }
 
 // Undoes `reserve`.
-pub fn Position.release(edit self, graph: Graph, move: MoveId) {
-  for rival in graph.moves[move].rivals { @blockers[rival] -= 1 }
+pub fn Position.release(edit self, graph: Graph, move: MoveId, protected: [Step]) {
+  @block(graph, move, protected, -1)
+}
+
+fn Position.block(edit self, graph: Graph, move: MoveId, protected: [Step], sign: Int) {
+  for rival in graph.moves[move].rivals { @blockers[rival] += sign }
+  for step in protected {
+    for rival in graph.displacers_of(step) { @blockers[rival] += sign }
+  }
 }
 
 fn Position.apply(edit self, graph: Graph, id: MoveId, sign: Int) {

@@ -56,7 +56,7 @@ fn search_for_ending(
   effort.spend(graph.size)
   var position = Position(graph, history)
   if position.is_blocked(ending) { return :impossible }
-  position.reserve(graph, ending)
+  position.reserve(graph, ending, goal.protected.value)
 
   finish = finish_for(graph, ending, goal.choices)
   first_look = outlook.survey(graph, position, finish, edit effort) else return :impossible
@@ -65,7 +65,7 @@ fn search_for_ending(
   if not is_found { return :impossible }
 
   // Trim for this option first, so that its history stands unless another needs just a part of it.
-  position.release(graph, ending)
+  position.release(graph, ending, goal.protected.value)
   option = graph.moves[ending].step
   trim(graph, edit position, Goal { ..goal, quest: option }, edit effort)
   if option != goal.quest { trim(graph, edit position, goal, edit effort) }

@@ -115,3 +115,14 @@ test "a history with no detour isn't traded for one that suits a later option" {
     `)
   expect jump(book, each("end:feast", "end")) == :found(marks("heist"))
 }
+
+test "a protected step is played again or left out, but never swapped" {
+  spy = Goal { quest: mark("spy:spare") }
+  expect outcome_of(demo(), [], spy.protecting(marks("join-rebels spy:hand-over"))) is :found(steps)
+    and steps.has(mark("join-rebels"))
+  expect outcome_of(demo(), [], spy.protecting(marks("join-rebels join-guard"))) == :impossible
+
+  // Today the seal's fate has options, so any way to play it is a swap.
+  guard = Goal { quest: mark("join-guard") }
+  expect outcome_of(demo(), [], guard.protecting(marks("seal-fate"))) == :impossible
+}
