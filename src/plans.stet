@@ -8,10 +8,32 @@ import ./sheets { Sheet }
 pub type Plan {
   pub readonly goal: Goal,
   pub readonly before: Sheet,
+  pub readonly rebuild: Rebuild? = none,  // This is none for a jump.
   pub readonly steps: List<Step>,
   pub readonly after: Sheet,
 }
-  claim @after.history == @before.history + @steps
+  claim if @rebuild is some(rebuild) {
+    rebuild.kept.history.is_prefix_of(@before.history)
+      and @after.history == rebuild.kept.history + @steps
+  } else {
+    @after.history == @before.history + @steps
+  }
+
+// `kept` has today's amounts. `is_certain` is false if a search gave up before it knew whether more
+// could be kept, or a swap avoided.
+pub data Rebuild { kept: Sheet, is_certain: Bool }
+
+// What the steps are played from.
+pub fn Plan.start(self) -> read Sheet {
+  if @rebuild is some(rebuild) { rebuild.kept } else { @before }
+}
+
+// The same plan, for a character that has to be taken back to its start first.
+pub fn Plan.rebuilding(self, before: Sheet, is_certain: Bool) -> Plan {
+  require before.history.first_items(@start().history.size) == @start().history
+
+  Plan { ..self, before, rebuild: Rebuild { kept: @start(), is_certain } }
+}
 
 // The history is legal, has every stated choice, and leaves some way to play the quest open.
 pub spec fn meets(book: Book, history: [Step], goal: Goal) -> Bool {
@@ -30,7 +52,7 @@ pub spec fn swaps_none(book: Book, history: [Step], protected: [Step]) -> Bool {
 // Both ends are exactly what replaying their quests gives. Afterward, every stated choice has been
 // made, no protected step has been swapped, and the quest can be played next.
 pub spec fn Plan.is_sound(self, book: Book) -> Bool {
-  @before.is_earned(book)
+  @start().is_earned(book)
     and @after.is_earned(book)
     and (every choice in @goal.choices { is_done(@after.history, choice) })
     and swaps_none(book, @after.history, @goal.protected.value)
@@ -42,7 +64,10 @@ pub spec fn Plan.is_sound(self, book: Book) -> Bool {
 // Returns none unless the steps are legal after `before`, and meet the goal.
 pub fn Plan.checked(book: Book, before: Sheet, goal: Goal, steps: [Step]) -> Plan? {
   claim if result is some(plan) {
-    identical(plan.before, before) and plan.goal == goal and plan.steps == steps
+    identical(plan.before, before)
+      and plan.rebuild is none
+      and plan.goal == goal
+      and plan.steps == steps
   }
 
   // **Only a legal history that reaches the tester's goal** becomes a plan.

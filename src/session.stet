@@ -7,7 +7,7 @@ import ./plans { Plan }
 import ./protocol { Command }
 import ./quests { Book, Goal, Mark }
 import ./reply { Refusal }
-import ./state { CheckpointNumber, State, database }
+import ./state { Saved, State, database }
 import ./views
 
 const max_choices = 1_000
@@ -241,15 +241,21 @@ fn Session.offer(edit self, book: Book, take proposal: Proposal) -> Text {
 fn Session.confirm(edit self) -> Text {
   some(:ready(plan)) = @proposal else fail Refusal(:usage, "there's no preview to confirm")
   name = @selected()
-  number = save_plan(name, plan, @tester)
-  summary = "{name} can play {plan.goal.quest}; saved checkpoint {number}"
+  saved = save_plan(name, plan, @tester)
+  numbers = if saved.kept is some(kept) {
+    "checkpoints {saved.before} (before) and {kept} (kept)"
+  } else {
+    "checkpoint {saved.before}"
+  }
+
+  summary = "{name} can play {plan.goal.quest}; saved {numbers}"
   @proposal = none
   reply.ok(summary)
 }
 
 // The store makes each change in a task of its own, where the connection's claim can't follow it.
 // So that claim stops at this function.
-pub fn save_plan(name: Name, plan: Plan, tester: Str) -> CheckpointNumber {
+pub fn save_plan(name: Name, plan: Plan, tester: Str) -> Saved {
   claim before State.confirm(_, saved_for, saved, _, _) {
     saved_for == name and identical(saved, plan)
   }

@@ -21,10 +21,10 @@ pub data Character {
   checkpoints_made: Int = 0,
 }
 
-// A character as it was just before a tester changed it.
+// A character as it was just before a tester changed it, or as a rebuild had taken it back to.
 pub data Checkpoint { sheet: Sheet, occasion: Occasion, tester: Text, saved: Moment }
 
-pub type Occasion = jump(quest: Mark) | restore(CheckpointNumber)
+pub type Occasion = jump(quest: Mark) | restore(CheckpointNumber) | rebuild(quest: Mark)
 
 pub Checkpoint is store.Row {
   version = 2
@@ -167,41 +167,63 @@ pub fn State.checkpoint(self, name: Name, number: CheckpointNumber) -> Checkpoin
   @checkpoints.get((name, number)) else fail Refusal(:missing, "{name} has no checkpoint {number}")
 }
 
-// Saves the character as a new checkpoint, applies the plan, and returns the checkpoint's number.
-pub fn State.confirm(
-  edit self,
-  name: Name,
-  plan: Plan,
-  tester: Str,
-  now: Moment,
-) -> CheckpointNumber {
+// The checkpoints that hold what a character had, and what a rebuild kept if that's different.
+pub data Saved { before: CheckpointNumber, kept: CheckpointNumber? = none }
+
+// Saves the character as a new checkpoint, and applies the plan.
+pub fn State.confirm(edit self, name: Name, plan: Plan, tester: Str, now: Moment) -> Saved {
   // **What was previewed.** The character gets exactly the plan's result, and only if it's still as
-  // the plan found it. The checkpoint holds what it had.
+  // the plan found it. The first checkpoint holds what it had, even if that's outdated.
   claim if succeeds {
     (old @characters).row(name) is some(was)
       and was.sheet.is_like(plan.before)
       and @characters.row(name) is some(prepared)
       and identical(prepared.sheet, plan.after)
-      and prepared.checkpoint == result
-      and @checkpoints.row((name, result)) is some(checkpoint)
+      and prepared.checkpoint == (result.kept else result.before)
+      and @checkpoints.row((name, result.before)) is some(checkpoint)
       and identical(checkpoint.sheet, was.sheet)
   }
 
-  // It's only refused for a character that has changed, or has no room for the checkpoint.
-  claim if (old @characters).row(name) is some(was) and was.sheet.is_like(plan.before) {
-    succeeds == ((old @checkpoints).count_in(:under(name)) < max_checkpoints)
+  // It's replayed from the plan's start, which only gets a checkpoint of its own if it differs.
+  claim if succeeds { (result.kept is none) == plan.before.is_like(plan.start()) }
+  claim if succeeds and result.kept is some(kept) {
+    @checkpoints.row((name, kept)) is some(checkpoint) and identical(checkpoint.sheet, plan.start())
   }
+
+  // It's only refused for a character that has changed, or has no room for the checkpoints.
+  claim if (old @characters).row(name) is some(was) and was.sheet.is_like(plan.before) {
+    needed = if plan.before.is_like(plan.start()) { 1 } else { 2 }
+    succeeds == ((old @checkpoints).count_in(:under(name)) + needed <= max_checkpoints)
+  }
+
+  claim if fails { identical(self, old self) }
 
   // No other character changes, and no earlier checkpoint does.
   claim @characters.differs_only_at(old @characters, name)
   claim if succeeds {
-    (old @checkpoints).row((name, result)) is none
-      and @checkpoints.differs_only_at(old @checkpoints, (name, result))
+    every key: (Name, CheckpointNumber) {
+      if key.0 == name and (key.1 == result.before or result.kept == key.1) {
+        (old @checkpoints).row(key) is none
+      } else {
+        identical(@checkpoints.row(key), (old @checkpoints).row(key))
+      }
+    }
   }
 
-  character = @character(name)
+  var character = @character(name)
   if not character.sheet.matches(plan.before) {
     fail Refusal(:changed, "{name} has changed since the preview, so JUMP again")
+  }
+
+  var replaced: CheckpointNumber? = none
+  if not plan.before.matches(plan.start()) {
+    if @checkpoints.count_under(name) + 2 > max_checkpoints {
+      fail Refusal(:full, "{name} needs room for two more checkpoints, so FORGET some")
+    }
+
+    first = @save_checkpoint(name, character, :rebuild(plan.goal.quest), tester, now)
+    character = Character { ..character, sheet: plan.start(), checkpoints_made: first }
+    replaced = first
   }
 
   number = @save_checkpoint(name, character, :jump(plan.goal.quest), tester, now)
@@ -212,7 +234,7 @@ pub fn State.confirm(
     checkpoints_made: number,
   })
 
-  number
+  if replaced is some(before) { Saved { before, kept: number } } else { Saved { before: number } }
 }
 
 // The caller has to save the number that this returns as the character's `checkpoints_made`.

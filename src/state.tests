@@ -7,7 +7,7 @@ fn jump(edit state: State, quest: Str, steps: Str) -> CheckpointNumber {
   before = state.character("hero").sheet
   plan =
     Plan.checked(demo(), before, Goal { quest: mark(quest) }, marks(steps)) else panic("no plan")
-  state.confirm("hero", plan, "mina", now)
+  state.confirm("hero", plan, "mina", now).before
 }
 
 // Checkpoint 1 is blank, and checkpoint 2 is after "arrival".
@@ -54,4 +54,27 @@ test "forgetting a checkpoint makes room for another, under a new number" {
   expect jump(edit state, "sick-child", "") fails Refusal { code: :full, .. }
   state.forget("hero", 7)
   expect jump(edit state, "sick-child", "") == 101
+}
+
+// Takes the character back to its arrival, and plays on from there.
+fn rebuild(edit state: State) -> Saved {
+  kept = sheets.replay(demo(), marks("arrival")).sheet
+  plan = Plan.checked(demo(), kept, Goal { quest: mark("seal-fate") }, marks("lost-seal"))
+    else panic("no plan")
+  state.confirm("hero", plan.rebuilding(state.character("hero").sheet, true), "mina", now)
+}
+
+test "a rebuild saves what the character had, and then what it's replayed from" {
+  expect is_allowed(state => { _ = rebuild(edit state) })
+  var state = prepared_twice()
+  had = state.character("hero").sheet
+  expect rebuild(edit state) == Saved { before: 3, kept: 4 }
+  expect state.checkpoint("hero", 3).sheet == had
+  expect state.checkpoint("hero", 4).sheet.history == marks("arrival")
+  expect state.character("hero").checkpoint == 4
+
+  // There's nothing to undo here, so it's saved as a jump is.
+  _ = state.restore(demo(), "hero", 4, "mina", now)
+  expect rebuild(edit state) == Saved { before: 6 }
+  expect state.checkpoint("hero", 6).occasion == :jump(mark("seal-fate"))
 }

@@ -89,6 +89,7 @@ pub fn checkpoint_list(saved: State, name: Name) -> Text {
     count = checkpoint.sheet.history.size.with_noun("quest", "quests")
     action = match checkpoint.occasion {
       :jump(quest) => "jumped to {quest}"
+      :rebuild(quest) => "rebuilt for {quest}"
       :restore(number) => "restored checkpoint {number}"
     }
 
