@@ -81,6 +81,39 @@ pub fn long_story(edit rng: Rng, size: Int) -> Walkthrough {
   Walkthrough { story, steps: played.map(way => way.step()) }
 }
 
+// The story after a patch, which removes a quest or an option, gives a quest options, makes two
+// quests rivals, or draws a quest's fields again.
+pub fn patched(edit rng: Rng, story: Story) -> Story {
+  var quests = copy story.quests
+  (at, other) = (rng.below(quests.size), rng.below(quests.size))
+  match rng.below(5) {
+    0 => _ = quests.remove(at)
+    1 => _ = quests[at].options.pop()
+    2 => {
+      for id in ["new0", "new1"] {
+        if quests[at].options.any(option => option.id == id) { continue }
+        quests[at].options.push(OptionEntry { id, fields: Flat(Fields {}) })
+      }
+    }
+    3 if at != other => quests[at].fields.value.excludes.push(story.quests[other].id)
+    else => fill(edit rng, edit quests[at], story.ways(), Player {})
+  }
+
+  names = Story { quests }.ways().flat_map(way => [way.quest, way.name])
+  for edit entry in quests {
+    keep_names(edit entry.fields.value, names)
+    for edit option in entry.options { keep_names(edit option.fields.value, names) }
+  }
+
+  Story { quests }
+}
+
+fn keep_names(edit fields: Fields, names: [Text]) {
+  fields.after.retain(name => names.has(name))
+  fields.after_any.retain(name => names.has(name))
+  fields.excludes.retain(name => names.has(name))
+}
+
 // A third of the quests have options: mostly two, but anything from one to five.
 fn bare_entry(edit rng: Rng, number: Int) -> Entry {
   counts = [1, 2, 2, 2, 2, 3, 3, 4, 5]

@@ -42,9 +42,18 @@ pub fn Futures.after(story: Story, history: [Step], limit: Int) -> Futures? {
 pub fn Futures.can_reach(self, goal: Goal) -> Bool {
   quest = @bits_of(goal.quest)
   choices = goal.choices.map(choice => @bits_of(choice))
-  @all.any(future => {
-    (future.playable & quest) != 0 and choices.all(choice => (future.done & choice) != 0)
-  })
+  @all.any(future => future.meets(quest, choices))
+}
+
+fn Future.meets(self, quest: u64, choices: [u64]) -> Bool {
+  (@playable & quest) != 0 and choices.all(choice => (@done & choice) != 0)
+}
+
+// Every history that meets the goal, in one of its orders.
+pub fn Futures.ways_to(self, goal: Goal) -> List<List<Step>> {
+  quest = @bits_of(goal.quest)
+  choices = goal.choices.map(choice => @bits_of(choice))
+  @all.filter(future => future.meets(quest, choices)).map(future => future.history)
 }
 
 pub data Prospect { history: List<Step>, is_ready: Bool, can_reach: Bool }

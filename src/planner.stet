@@ -5,7 +5,9 @@ import ./reply { Refusal }
 import ./search/effort { Effort }
 import ./search/forks { Fork }
 import ./search/graph { Graph }
+import ./search/keeping
 import ./search/search
+import ./search/swaps
 import ./sheets { Sheet }
 
 pub type Planner { pub readonly book: Book, graph: Graph, effort: Int }
@@ -21,8 +23,8 @@ pub type Proposal =
   | conflict(Conflict)
 
 // The goal can't be met. `spare` has each choice that it may be enough to drop, or if there's none,
-// the choices of one clash.
-pub data Conflict { before: Sheet, goal: Goal, spare: List<Spare> }
+// the choices of one clash. For a rebuild, those are the ones that a new character would have.
+pub data Conflict { before: Sheet, goal: Goal, spare: List<Spare>, is_rebuild: Bool = false }
 
 // `is_certain` is false if the search gave up before it knew whether this one belongs in the list.
 pub data Spare { choice: Mark, is_certain: Bool }
@@ -178,6 +180,36 @@ pub fn Planner.propose(self, before: Sheet, goal: Goal, dead_ends: Set<Step> = S
   }
 }
 
+// Like `propose`, but the character may be outdated, and is taken back as far as it has to be.
+pub fn Planner.rebuild(self, before: Sheet, goal: Goal) -> Proposal fails Refusal uses nothing {
+  legal = sheets.legal_length(@book, before.history)
+  known = keeping.bounds(@graph, before.history, legal, goal, @effort)
+  best = known.best else {
+    if known.too_long > 0 { fail gave_up() }
+    spare = @choices_to_offer(Sheet.blank(), goal)
+    if spare.is_empty() { fail impossible(goal) }
+    return :conflict(Conflict { before, goal, spare, is_rebuild: true })
+  }
+
+  (kept, former) = (before.history[..best.length], before.history[best.length..])
+  start = sheets.replay(@book, kept) catch _ { panic("a legal history's beginning is legal") }
+  way = swaps.minimize(@book, @graph, kept, former, goal, best.steps, @effort)
+
+  // From here on it's a jump from the kept quests, which may swap nothing else.
+  strict = goal.protecting(swaps.without(former, way.swapped))
+  @review(start.sheet, strict, way.steps, Set())
+    .rebuilding(before, known.are_tight() and way.is_certain)
+}
+
+// The proposal has a plan, which was made as a jump from what's kept of `before`.
+fn Proposal.rebuilding(take self, before: Sheet, is_certain: Bool) -> Proposal {
+  match take self {
+    :ready(plan) => :ready(plan.rebuilding(before, is_certain))
+    :fork(plan, fork) => :fork(plan.rebuilding(before, is_certain), fork)
+    :conflict(_) => panic("a rebuild only keeps quests that have a way to its goal")
+  }
+}
+
 // Answers are numbered from 1, and at a fork the first is the branch that the plan takes.
 pub fn Planner.answer(self, proposal: Proposal, number: Int) -> Proposal fails Refusal
     uses nothing {
@@ -213,23 +245,38 @@ pub fn Planner.answer(self, proposal: Proposal, number: Int) -> Proposal fails R
   match proposal {
     :ready(_) => fail no_question()
     :fork(plan, fork) => {
-      if number == 1 {
-        return @review(plan.before, plan.goal.adding(fork.taken), plan.steps, fork.dead_ends)
+      next = @take_branch(plan, fork, number)
+      if plan.rebuild is some(rebuild) {
+        next.rebuilding(plan.before, rebuild.is_certain)
+      } else {
+        next
       }
-
-      alternative = fork.alternatives.get(number - 2) else fail no_such_answer()
-      goal = plan.goal.adding(alternative.step)
-      next = @propose(plan.before, goal, fork.dead_ends)
-
-      // If a doubtful branch turns out to lead nowhere, another will do, so nothing has to go.
-      if next is :conflict(_) { fail impossible(goal) }
-      next
     }
     :conflict(conflict) => {
       spare = conflict.spare.get(number - 1) else fail no_such_answer()
-      @propose(conflict.before, conflict.goal.without(spare.choice))
+      goal = conflict.goal.without(spare.choice)
+      if conflict.is_rebuild {
+        @rebuild(conflict.before, goal)
+      } else {
+        @propose(conflict.before, goal)
+      }
     }
   }
+}
+
+// Returns a jump from the plan's start.
+fn Planner.take_branch(self, plan: Plan, fork: Fork, number: Int) -> Proposal {
+  if number == 1 {
+    return @review(plan.start(), plan.goal.adding(fork.taken), plan.steps, fork.dead_ends)
+  }
+
+  alternative = fork.alternatives.get(number - 2) else fail no_such_answer()
+  goal = plan.goal.adding(alternative.step)
+  next = @propose(plan.start(), goal, fork.dead_ends)
+
+  // If a doubtful branch turns out to lead nowhere, another will do, so nothing has to go.
+  if next is :conflict(_) { fail impossible(goal) }
+  next
 }
 
 // Checks the steps that a search found, and looks for a fork in them.
@@ -248,6 +295,7 @@ fn Planner.review(
   claim if fails { fails Refusal { code: :gave_up, .. } }
 
   plan = Plan.checked(@book, before, goal, steps) else panic("the search broke a rule")
+  if steps.is_empty() { return :ready(plan) }
   var effort = Effort(@effort)
   first = forks.first_fork(@graph, before.history, goal, steps, dead_ends, edit effort) catch _ {
     fail gave_up()

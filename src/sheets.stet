@@ -167,6 +167,22 @@ pub fn replay(book: Book, history: [Step]) -> Playthrough fails IllegalStep {
   playthrough
 }
 
+// How many of the history's first steps are legal, which is all unless the definitions have
+// changed.
+pub fn legal_length(book: Book, history: [Step]) -> Size {
+  claim result <= history.size and is_legal(book, history[..result])
+  claim result == history.size or not is_legal(book, history[..result + 1])
+
+  var playthrough = Playthrough {}
+  for at, step in history {
+    invariant playthrough.follows(book) and playthrough.sheet.history == history[..at]
+
+    playthrough.play(book, step) catch _ { return at }
+  }
+
+  history.size
+}
+
 // This is false if the definitions have changed under a sheet that was made earlier.
 pub fn Sheet.replays(self, book: Book) -> Bool {
   claim result == @is_earned(book)

@@ -44,6 +44,32 @@ pub fn Entry.ways(self) -> List<Way> {
 
 pub fn Story.ways(self) -> List<Way> { @quests.flat_map(entry => entry.ways()) }
 
+// Whether `step` plays the quest of `former` another way, or can't share a history with it.
+pub fn Story.displaces(self, step: Step, former: Step) -> Bool {
+  step != former
+    and (step.quest == former.quest or @excludes(step, former) or @excludes(former, step))
+}
+
+fn Story.excludes(self, step: Step, other: Step) -> Bool {
+  entry = @quests.first_where(each => each.id == step.quest) else return false
+  own = entry.options.filter(option => step.option is some(name) and option.id == name)
+  names = entry.fields.value.excludes + own.flat_map(option => option.fields.value.excludes)
+  names.has("{other.quest}") or names.has("{other}")
+}
+
+// The player after the longest beginning of the history that's legal, and how long that is.
+pub fn Story.play(self, history: [Step]) -> (Player, Size) {
+  ways = @ways()
+  var player = Player {}
+  for at, step in history {
+    way = ways.first_where(each => each.step() == step) else return (player, at)
+    if not player.may_play(way) { return (player, at) }
+    player.play(way)
+  }
+
+  (player, history.size)
+}
+
 pub data Player {
   done: List<Text> = [],  // Each way that was played, and its quest.
   excluded: List<Text> = [],
