@@ -725,24 +725,28 @@ fn random_line(edit rng: random.Rng, word: Str) -> List<u8> {
 test "a refused line drops just what its first word would have replaced" (seed: u32) {
   var rng = random.new(seed)
   others =
-    "SHOW CREATE DELETE ANSWER CONFIRM CANCEL RESTORE FORGET HELP SELECTS JUMPS".words().list()
+    "SHOW CREATE DELETE ANSWER CONFIRM CANCEL RESTORE FORGET HELP SELECTS JUMPS REBUILDS".words()
+      .list()
 
-  // Each JUMP leaves a preview or a question, and the command beside it only works while that
+  // Each opening leaves a preview or a question, and the command beside it only works while that
   // lasts.
   openings = [
     ("JUMP herbs", "CONFIRM"),
     ("JUMP siege", "ANSWER 1"),
     ("JUMP sick-child herb-market", "ANSWER 1"),
+    ("REBUILD herbs", "CONFIRM"),
+    ("REBUILD siege", "ANSWER 1"),
   ]
 
   with_hero(() => {
-    for word in ["SELECT", "JUMP", others[rng.below(others.size)]] {
+    for word in ["SELECT", "JUMP", "REBUILD", others[rng.below(others.size)]] {
       (opening, sequel) = openings[rng.below(openings.size)]
       for line in ["DELETE hero", "CREATE hero", "SELECT hero", opening] { _ = send("mina", line) }
       if not send("mina", random_line(edit rng, word)).starts_with("ERR") { continue }
 
       expect send("mina", "SHOW") == if word == "SELECT" { no_character } else { untouched }
-      expect send("mina", sequel).starts_with("ERR usage") == (word is "SELECT" | "JUMP")
+      expect send("mina", sequel).starts_with("ERR usage")
+        == (word is "SELECT" | "JUMP" | "REBUILD")
     }
   })
 }
@@ -755,5 +759,198 @@ test "whatever two testers do in a drawn story, every character is what its prev
   with_server([], story.file(), () => {
     sign_in("auditor", "mina")
     console_model.compare(edit rng, story, turns: 40)
+  })
+}
+
+// The hero has done seven quests, up to handing over the spy.
+fn with_veteran(scenario: fn()) {
+  with_hero(() => {
+    prepare("mina", "siege join-rebels spy:hand-over")
+    scenario()
+  })
+}
+
+// The reply without its quests' titles.
+fn untitled(shown: Str) -> Text {
+  shown.lines().map(line => "{line[..2]}{line[2..].cut_text("  ").0}").join("\n")
+}
+
+test "REBUILD takes a character back to an earlier quest, and a checkpoint holds what it had" {
+  with_veteran(() => {
+    expect send("mina", "HELP").contains("  REBUILD quest [choice ...]")
+    expect send("mina", "REBUILD ferry") == """
+        undo ferry
+        undo spy:hand-over
+        item coin 35 (was 5)
+        item ginseng 0
+        reputation court -20 (was -10)
+        reputation rebels 30
+        reputation villagers 25
+      OK preview: keeping 5 quests and playing 0, hero can play ferry; CONFIRM or CANCEL
+      """
+    expect send("mina", "CONFIRM")
+      == "OK hero can play ferry; saved checkpoints 2 (before) and 3 (kept)"
+
+    restart("again")
+    shown = send("mina again", "SHOW")
+    expect shown.count("  done ") == 5 and shown.ends_with("replays legally from checkpoint 3")
+    expect send("mina again", "CHECKPOINTS").lines().map(line => "{line.cut_text(" at ").0}") == [
+      "  1  0 quests done, before mina jumped to siege",
+      "  2  7 quests done, before mina rebuilt for ferry",
+      "  3  5 quests done, before mina jumped to ferry",
+      "OK 3 checkpoints",
+    ]
+
+    expect send("mina again", "RESTORE 2") == "OK hero is back at checkpoint 2"
+    expect send("mina again", "SHOW").count("  done ") == 7
+    expect send("mina again", "REBUILD arrival") == """
+        undo arrival
+        undo rat-cellar
+        undo herbs
+        undo sick-child
+        undo join-rebels
+        undo ferry
+        undo spy:hand-over
+        item coin 0 (was 5)
+        reputation court 0 (was -10)
+        reputation rebels 0 (was 30)
+        reputation villagers 0 (was 25)
+      OK preview: keeping 0 quests and playing 0, hero can play arrival; CONFIRM or CANCEL
+      """
+  })
+}
+
+test "it takes a character through a patched reward, and the old one is there after a rollback" {
+  with_veteran(() => {
+    patch_story(`"coin": 20`, `"coin": 25`)
+    expect send("mina again", "REBUILD siege") == """
+        item coin 10 (was 5)
+        item ginseng 0
+        reputation court -10
+        reputation rebels 30
+        reputation villagers 25
+      OK preview: keeping 7 quests and playing 0, hero can play siege; CONFIRM or CANCEL
+      """
+    expect send("mina again", "CONFIRM").ends_with("checkpoints 2 (before) and 3 (kept)")
+    expect send("mina again", "SHOW").ends_with("OK hero replays legally from checkpoint 3")
+    expect send("mina again", "RESTORE 2").starts_with("ERR outdated")
+
+    write_file("quests.json", samples.demo_file)
+    restart("later")
+    expect send("mina later", "RESTORE 2") == "OK hero is back at checkpoint 2"
+    expect send("mina later", "SHOW").contains("  item coin 5\n")
+  })
+}
+
+test "it makes up for a quest that was removed, and asks nothing that would mean a swap" {
+  with_veteran(() => {
+    (start, rest) = samples.demo_file.cut_bytes("\{\n      \"id\": \"rat-cellar\"")
+    write_file("quests.json", concat([start, (rest else "").cut_bytes("\n    },").1 else ""]))
+    restart("again")
+    expect untitled(send("mina again", "REBUILD siege")) == """
+        undo rat-cellar
+        play herbs
+        play sick-child
+        play join-rebels
+        play lost-seal
+        play seal-fate:sell
+        play ferry
+        play spy:hand-over
+        item coin 50 (was 5)
+        item ginseng 0
+        item jade-seal 0
+        reputation court -20 (was -10)
+        reputation rebels 30
+        reputation villagers 20 (was 25)
+      OK preview: keeping 1 quest and playing 7, hero can play siege; CONFIRM or CANCEL
+      """
+  })
+}
+
+test "it swaps what a stated choice or the quest needs swapped, and nothing else" {
+  with_veteran(() => {
+    expect untitled(send("mina", "REBUILD siege join-guard")) == """
+        play lost-seal
+        play seal-fate:return
+        play join-guard
+        play ferry
+        play spy:hand-over
+        swap join-rebels for join-guard
+        item coin 5
+        item ginseng 0
+        item jade-seal 0
+        reputation court 50 (was -10)
+        reputation rebels -20 (was 30)
+        reputation villagers 25
+      OK preview: keeping 4 quests and playing 5, hero can play siege; CONFIRM or CANCEL
+      """
+    expect untitled(send("mina", "REBUILD forged-decree")) == """
+        play spy:spare
+        play lost-seal
+        swap spy:hand-over for spy:spare
+        item coin 5
+        item ginseng 0
+        item jade-seal 1 (was 0)
+        reputation court -20 (was -10)
+        reputation rebels 40 (was 30)
+        reputation villagers 25
+      OK preview: keeping 6 quests and playing 2, hero can play forged-decree; CONFIRM or CANCEL
+      """
+  })
+}
+
+test "a quest that has been given options is asked about, and no answer swaps a later one" {
+  with_veteran(() => {
+    patch_story(`"id": "ferry",`, `"id": "ferry", "options": [{"id": "boat"}, {"id": "raft"}],`)
+    expect untitled(send("mina again", "REBUILD siege"))
+      .starts_with("  1 ferry:boat\n  2 ferry:raft\nASK")
+    (answer, way) = each(("2", "ferry:raft"), ("1", "ferry:boat"), ("any", "ferry:boat"))
+    shown = untitled(send("mina again", "ANSWER {answer}"))
+    expect shown.starts_with("  play {way}\n  play spy:hand-over\n  swap ferry for {way}\n  item")
+    expect shown.contains("OK preview: keeping 5 quests and playing 2,")
+    expect send("mina again", "CONFIRM").ends_with("checkpoints 2 (before) and 3 (kept)")
+  })
+}
+
+test "choices that no character could make are asked about, and then it keeps what it can" {
+  with_veteran(() => {
+    expect offered(send("mina", "REBUILD siege join-guard join-rebels"))
+      == ["join-guard", "join-rebels"]
+    expect send("mina", "ANSWER 1").contains("OK preview: keeping 7 quests and playing 0,")
+    expect send("mina", "CONFIRM") == "OK hero can play siege; saved checkpoint 2"
+  })
+}
+
+test "a quest that no character could reach is impossible" {
+  with_veteran(() => {
+    patch_story(`"court": 50`, `"court": 51`)
+    expect send("mina again", "REBUILD audience herbs")
+      == "ERR impossible: no legal history leads from here to audience with herbs"
+  })
+}
+
+test "a rebuild can't be confirmed after a refused one, or once the character has changed" {
+  with_veteran(() => {
+    expect send("mina", "REBUILD ferry").contains("OK preview")
+    expect send("mina", "REBUILD nowhere").starts_with("ERR missing")
+    expect send("mina", "CONFIRM") == no_preview
+
+    expect send("mina", "REBUILD ferry").contains("OK preview")
+    expect send("joon", "RESTORE 1").starts_with("OK")
+    expect send("mina", "CONFIRM").starts_with("ERR changed")
+  })
+}
+
+test "a rebuild needs room for both of its checkpoints" {
+  with_veteran(() => {
+    for _ in 0..98 { prepare("mina", "siege") }
+    expect send("mina", "REBUILD ferry").contains("OK preview")
+    expect send("mina", "CONFIRM").starts_with("ERR full")
+    expect send("mina", "SHOW").count("  done ") == 7
+    expect send("mina", "CHECKPOINTS").ends_with("OK 99 checkpoints")
+
+    expect send("mina", "FORGET 2") == "OK forgot checkpoint 2"
+    expect send("mina", "REBUILD ferry").contains("OK preview")
+    expect send("mina", "CONFIRM").ends_with("checkpoints 100 (before) and 101 (kept)")
   })
 }

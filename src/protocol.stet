@@ -3,7 +3,7 @@ import unicode
 import ./names { Name }
 import ./reply { Refusal }
 
-// JUMP keeps its words as they were typed, and the session looks them up.
+// JUMP and REBUILD keep their words as they were typed, and the session looks them up.
 pub type Command =
   | help
   | quit
@@ -13,6 +13,7 @@ pub type Command =
   | delete(Name)
   | select(Name)
   | jump(quest: Text, choices: List<Text>)
+  | rebuild(quest: Text, choices: List<Text>)
   | answer(Int)
   | answer_any
   | confirm
@@ -29,6 +30,8 @@ pub const help = """
   DELETE name               remove a character and its checkpoints
   SELECT name               choose the character to work on
   JUMP quest [choice ...]   preview a history that leads to the quest; a choice is quest[:option]
+  REBUILD quest [choice ...]
+                            like JUMP, but it may undo quests, and works on an outdated character
   ANSWER number             answer a question
   ANSWER any                let the console choose at this fork and the ones after it
   CONFIRM                   apply the preview, after saving a checkpoint
@@ -78,6 +81,7 @@ pub fn parse(line: [u8]) -> Command? {
     ("DELETE", [name]) => :delete(parse_name(name))
     ("SELECT", [name]) => :select(parse_name(name))
     ("JUMP", [quest, ..]) => :jump(quest, words[2..].map(word => "{word}"))
+    ("REBUILD", [quest, ..]) => :rebuild(quest, words[2..].map(word => "{word}"))
     ("ANSWER", [word]) if word.equals_no_case_ascii("any") => :answer_any
     ("ANSWER", [number]) => :answer(parse_number(number))
     ("CONFIRM", []) => :confirm

@@ -34,11 +34,12 @@ pub fn Session.respond(edit self, story: Planner, line: [u8]) -> Response {
   claim protocol.parse(line) called and (result is :blank) == (protocol.parse returned none)
   claim (result is :refused(_)) == (protocol.parse failed _ or Session.run failed _)
 
-  // **A refused SELECT** leaves nothing selected, and a refused JUMP leaves nothing to confirm.
+  // **A refused SELECT** leaves nothing selected, and a refused JUMP or REBUILD leaves nothing to
+  // confirm.
   claim if result is :refused(_) {
     match protocol.first_word(line)[..] {
       "SELECT" => @character is none and @proposal is none
-      "JUMP" => @character == old @character and @proposal is none
+      "JUMP" | "REBUILD" => @character == old @character and @proposal is none
       else => identical(self, old self)
     }
   }
@@ -69,7 +70,7 @@ pub fn Session.respond(edit self, story: Planner, line: [u8]) -> Response {
   } catch refusal {
     word = protocol.first_word(line)
     if word == "SELECT" { @character = none }
-    if word == "SELECT" or word == "JUMP" { @proposal = none }
+    if word == "SELECT" or word == "JUMP" or word == "REBUILD" { @proposal = none }
     Response.refused(refusal)
   }
 }
@@ -106,9 +107,9 @@ fn Session.run(edit self, story: Planner, command: Command) -> Text {
   claim before views.character(_, _, name) { old @character == name }
   claim before views.checkpoint_list(_, name) { old @character == name }
 
-  // **A JUMP** is planned for the selected character, and for the quest and choices that were
-  // typed.
-  claim if succeeds and command is :jump(quest, choices) {
+  // **A JUMP or a REBUILD** is planned for the selected character, and for the quest and choices
+  // that were typed.
+  claim if succeeds and command is :jump(quest, choices) | :rebuild(quest, choices) {
     @proposal is some(offered)
       and is_typed_as(offered.goal(), quest, choices)
       and any State.character(_, name) returned found {
@@ -145,8 +146,10 @@ fn Session.run(edit self, story: Planner, command: Command) -> Text {
   }
 
   // Only the planner calls a jump impossible, and not a search that was canceled or never began.
-  claim if fails Refusal { code: :impossible, .. } and command is :jump(_, _) | :answer(_) {
+  claim if fails Refusal { code: :impossible, .. }
+      and command is :jump(_, _) | :rebuild(_, _) | :answer(_) {
     Planner.propose failed Refusal { code: :impossible, .. }
+      or Planner.rebuild failed Refusal { code: :impossible, .. }
       or Planner.answer failed Refusal { code: :impossible, .. }
   }
 
@@ -168,6 +171,7 @@ fn Session.run(edit self, story: Planner, command: Command) -> Text {
     }
     :select(name) => @select(name)
     :jump(quest, choices) => @jump(story, quest, choices)
+    :rebuild(quest, choices) => @rebuild(story, quest, choices)
     :answer(number) => @answer(story, number)
     :answer_any => {
       some(:fork(plan, _)) = @proposal else fail Refusal(:usage, "there's no fork to choose at")
@@ -214,14 +218,17 @@ fn Session.select(edit self, name: Name) -> Text {
 
 fn Session.jump(edit self, story: Planner, quest: Str, choices: [Text]) -> Text {
   name = @selected()
-  if choices.size > max_choices { fail Refusal(:usage, "state at most {max_choices} choices") }
-  goal = Goal {
-    quest: find_mark(story.book, quest),
-    choices: choices.map(word => find_mark(story.book, word)),
-  }
-
+  goal = find_goal(story.book, quest, choices)
   before = database.state().character(name).sheet
   proposal = cores.compute(() => story.propose(before, goal)) else fail planner.gave_up()
+  @offer(story.book, proposal)
+}
+
+fn Session.rebuild(edit self, story: Planner, quest: Str, choices: [Text]) -> Text {
+  name = @selected()
+  goal = find_goal(story.book, quest, choices)
+  before = database.state().character(name).sheet
+  proposal = cores.compute(() => story.rebuild(before, goal)) else fail planner.gave_up()
   @offer(story.book, proposal)
 }
 
@@ -263,6 +270,11 @@ pub fn save_plan(name: Name, plan: Plan, tester: Str) -> Saved {
   claim if succeeds { State.confirm returned result }
 
   state.change((draft, now) => draft.confirm(name, plan, tester, now))
+}
+
+fn find_goal(book: Book, quest: Str, choices: [Text]) -> Goal {
+  if choices.size > max_choices { fail Refusal(:usage, "state at most {max_choices} choices") }
+  Goal { quest: find_mark(book, quest), choices: choices.map(word => find_mark(book, word)) }
 }
 
 fn find_mark(book: Book, word: Str) -> Mark {

@@ -1,5 +1,6 @@
 // Words the replies that show something.
 import unicode
+import ./losses { losses }
 import ./names { Name }
 import ./planner { Proposal, Spare }
 import ./plans { Plan }
@@ -31,11 +32,28 @@ pub fn proposal(book: Book, name: Name, shown: Proposal) -> Text {
 }
 
 fn preview(book: Book, name: Name, plan: Plan) -> Text {
-  lines = plan.steps.map(step => "play {titled(book, step)}")
-    + amount_lines("item", plan.before.items, plan.after.items)
+  plays = plan.steps.map(step => "play {titled(book, step)}")
+  amounts = amount_lines("item", plan.before.items, plan.after.items)
     + amount_lines("reputation", plan.before.reputation, plan.after.reputation)
-  count = plan.steps.size.with_noun("quest", "quests")
-  reply.ok("preview: after {count}, {name} can play {plan.goal.quest}; CONFIRM or CANCEL", lines)
+  offer = "{name} can play {plan.goal.quest}; CONFIRM or CANCEL"
+  rebuild = plan.rebuild else {
+    count = plan.steps.size.with_noun("quest", "quests")
+    return reply.ok("preview: after {count}, {offer}", plays + amounts)
+  }
+
+  var undos = List<Text>(), swaps = List<Text>()
+  for loss in losses(book, plan.before.history, plan.after.history) {
+    if loss.replacement is some(replacement) {
+      swaps.push("swap {loss.step} for {replacement}")
+    } else {
+      undos.push("undo {loss.step}")
+    }
+  }
+
+  var lines = undos + plays + swaps + amounts
+  if not rebuild.is_certain { lines.push("the search gave up on keeping more") }
+  kept = rebuild.kept.history.size.with_noun("quest", "quests")
+  reply.ok("preview: keeping {kept} and playing {plan.steps.size.with_commas()}, {offer}", lines)
 }
 
 fn fork_question(book: Book, fork: Fork) -> Text {
@@ -106,7 +124,13 @@ fn titled(book: Book, step: Step) -> Text {
 }
 
 fn amount_lines(kind: Str, before: Map<Name, Int>, after: Map<Name, Int>) -> List<Text> {
-  after.entry_list().sorted_by(entry => entry.key).map(entry => {
+  // After a rebuild, the new history may never mention something that the character had.
+  var amounts = copy after
+  for name, previous in before {
+    if previous != 0 and not after.has(name) { amounts[name] = 0 }
+  }
+
+  amounts.entry_list().sorted_by(entry => entry.key).map(entry => {
     previous = before.get(entry.key) else 0
     suffix = if entry.value == previous { "" } else { " (was {previous})" }
     "{kind} {entry.key} {entry.value}{suffix}"
