@@ -146,7 +146,7 @@ test "a jump that can't be made says why" {
   with_hero(() => {
     prepare("mina", "lost-seal herb-market")
     expect send("mina", "JUMP sick-child herb-market sick-child")
-      == "ERR impossible: no legal history leads from here to sick-child with herb-market sick-child"
+      == "ERR impossible: no legal history leads from here to sick-child with herb-market sick-child; try REBUILD"
     expect send("mina", "JUMP siege spy:flee") == "ERR missing: spy:flee isn't among the QUESTS"
     expect send("mina", "SELECT heor") == "ERR missing: there's no character heor"
     expect send("mina", "JUMP siege") == "ERR usage: SELECT a character first"
@@ -952,5 +952,23 @@ test "a rebuild needs room for both of its checkpoints" {
     expect send("mina", "FORGET 2") == "OK forgot checkpoint 2"
     expect send("mina", "REBUILD ferry").contains("OK preview")
     expect send("mina", "CONFIRM").ends_with("checkpoints 100 (before) and 101 (kept)")
+  })
+}
+
+test "a refused JUMP suggests REBUILD, if the character has done any quest" {
+  with_veteran(() => {
+    expect send("mina", "JUMP ferry")
+      == "ERR impossible: no legal history leads from here to ferry; try REBUILD"
+
+    patch_story(`"coin": 20`, `"coin": 25`)
+    outdated = send("mina again", "JUMP siege")
+    expect outdated.starts_with("ERR outdated") and outdated.ends_with("; try REBUILD")
+    expect not send("mina again", "SHOW").contains("REBUILD")
+
+    expect send("mina again", "RESTORE 1").starts_with("OK")
+    write_file("quests.json", samples.demo_file.replace(`"court": 50`, `"court": 51`))
+    restart("later")
+    expect send("mina later", "JUMP audience")
+      == "ERR impossible: no legal history leads from here to audience"
   })
 }

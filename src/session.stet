@@ -220,8 +220,16 @@ fn Session.jump(edit self, story: Planner, quest: Str, choices: [Text]) -> Text 
   name = @selected()
   goal = find_goal(story.book, quest, choices)
   before = database.state().character(name).sheet
-  proposal = cores.compute(() => story.propose(before, goal)) else fail planner.gave_up()
-  @offer(story.book, proposal)
+  proposal = cores.compute(() => story.propose(before, goal)) catch refusal {
+    fail if before.history.is_empty() { refusal } else { suggesting_rebuild(refusal) }
+  }
+
+  @offer(story.book, proposal else fail planner.gave_up())
+}
+
+fn suggesting_rebuild(refusal: Refusal) -> Refusal {
+  if refusal.code is not :outdated | :impossible { return refusal }
+  Refusal(refusal.code, "{refusal.message}; try REBUILD")
 }
 
 fn Session.rebuild(edit self, story: Planner, quest: Str, choices: [Text]) -> Text {
