@@ -2,6 +2,7 @@
 // replays it by the rules in stories.tests, and says exactly what the other replies have to be.
 import random { Rng }
 import server/scenarios { write_bytes }
+import ./samples { mark }
 import ./stories { Player, Story, Way }
 
 // One name begins with the other, as the keys of their checkpoints then do.
@@ -20,11 +21,11 @@ fn Character.save(edit self) -> Int {
   @checkpoints_made
 }
 
-data Preview { quest: Text, before: List<Text>, after: List<Text> }
+data Preview { quest: Text, before: List<Text>, kept: List<Text>, after: List<Text> }
 
 data Tester { connection: Text, selected: Text? = none, preview: Preview? = none }
 
-pub type Model { ways: List<Way>, characters: Map<Text, Character> = Map() }
+pub type Model { story: Story, ways: List<Way>, characters: Map<Text, Character> = Map() }
 
 // Sends a line on the named connection, which stays open, and returns the reply.
 pub fn send(connection: Str, line: [u8]) -> Text {
@@ -33,7 +34,7 @@ pub fn send(connection: Str, line: [u8]) -> Text {
 
 // The testers mina and joon take turns at random, and an auditor looks after each turn.
 pub fn compare(edit rng: Rng, story: Story, turns: Int) {
-  var model = Model { ways: story.ways() }
+  var model = Model { story, ways: story.ways() }
   var testers = [Tester { connection: "mina" }, Tester { connection: "joon" }]
   for name in names { model.create(testers[0], name) }
   for edit tester in testers { model.select(edit tester, names[rng.below(2)]) }
@@ -46,7 +47,7 @@ pub fn compare(edit rng: Rng, story: Story, turns: Int) {
 
 fn Model.take_turn(edit self, edit rng: Rng, edit tester: Tester) {
   (name, number) = (names[rng.below(2)], 1 + rng.below(3))
-  match rng.below(if tester.preview is none { 16 } else { 28 }) {
+  match rng.below(if tester.preview is none { 19 } else { 33 }) {
     0 | 1 => @create(tester, name)
     2 => @delete(tester, name)
     3 | 4 => @select(edit tester, name)
@@ -57,7 +58,8 @@ fn Model.take_turn(edit self, edit rng: Rng, edit tester: Tester) {
       tester.expect_reply("CANCEL", "OK")
       tester.preview = none
     }
-    10..=14 => @jump(edit rng, edit tester)
+    10..=14 => @jump(edit rng, edit tester, "JUMP")
+    15..=17 => @jump(edit rng, edit tester, "REBUILD")
     else => @confirm(edit tester)
   }
 }
@@ -115,24 +117,31 @@ fn Model.confirm(edit self, edit tester: Tester) {
   if character.history != preview.before { return tester.expect_reply("CONFIRM", "ERR changed") }
 
   number = character.save()
-  tester.expect_reply("CONFIRM", "OK {name} can play {preview.quest}; saved checkpoint {number}")
-  character.checkpoint = number
+  var saved: Text = "checkpoint {number}"
+  if preview.kept != preview.before {
+    character.history = preview.kept
+    saved = "checkpoints {number} (before) and {character.save()} (kept)"
+  }
+
+  expect send(tester.connection, "CONFIRM") == "OK {name} can play {preview.quest}; saved {saved}"
+  character.checkpoint = character.checkpoints_made
   character.history = preview.after
   tester.preview = none
 }
 
 // Answers by what the questions' lines say, and checks that the preview has all that was picked.
-fn Model.jump(self, edit rng: Rng, edit tester: Tester) {
+fn Model.jump(self, edit rng: Rng, edit tester: Tester, verb: Str) {
   quest = @ways[rng.below(@ways.size)].quest
   var choices = List.filled_by(rng.below(5), _ => "{@ways[rng.below(@ways.size)].name}")
-  line = "JUMP {quest} {choices.join(" ")}"
+  line = "{verb} {quest} {choices.join(" ")}"
   tester.preview = none
   name = tester.selected else return tester.expect_reply(line, "ERR usage")
   character = @characters.get(name) else return tester.expect_reply(line, "ERR missing")
 
   var shown = send(tester.connection, line)
   if shown.starts_with("ERR impossible") {
-    return tester.expect_reply("JUMP {quest}", "ERR impossible")
+    expect shown.ends_with("; try REBUILD") == (verb == "JUMP" and not character.history.is_empty())
+    return tester.expect_reply("{verb} {quest}", "ERR impossible")
   }
 
   while shown.contains("\nASK") {
@@ -153,17 +162,35 @@ fn Model.jump(self, edit rng: Rng, edit tester: Tester) {
   }
 
   steps = shown.lines().filter_map(each => each.strip_prefix("  play ")).map(step => "{step}")
-  after = character.history + steps
+  said_to_keep = shown.cut_text("OK preview: keeping ").1?.cut(' ').0.to_int()
+  kept = character.history[..said_to_keep else character.history.size]
+  after = kept + steps
   (was, player) = (@replay(character.history), @replay(after))
   expect choices.all(choice => player.done.has(choice))
   expect @ways.any(way => way.quest == quest and player.may_play(way))
 
-  count = steps.size.with_noun("quest", "quests")
+  var undone = List<Text>(), swaps = List<Text>()
+  for former in character.history.filter(step => not after.has(step)) {
+    if after.first_where(step => @story.displaces(mark(step), mark(former))) is some(step) {
+      swaps.push("{former} for {step}")
+    } else {
+      undone.push(former)
+    }
+  }
+
+  summary = if verb == "JUMP" {
+    "after {steps.size.with_noun("quest", "quests")}"
+  } else {
+    "keeping {kept.size.with_noun("quest", "quests")} and playing {steps.size}"
+  }
+
   expect shown
-    == listing("play", steps)
+    == listing("undo", undone)
+      + listing("play", steps)
+      + listing("swap", swaps)
       + amounts(was, player)
-      + "OK preview: after {count}, {name} can play {quest}; CONFIRM or CANCEL"
-  tester.preview = Preview { quest, before: character.history, after }
+      + "OK preview: {summary}, {name} can play {quest}; CONFIRM or CANCEL"
+  tester.preview = Preview { quest, before: character.history, kept, after }
 }
 
 fn Model.audit(self, name: Text) {
@@ -200,12 +227,16 @@ fn Model.replay(self, history: [Text]) -> Player {
 fn listing(verb: Str, steps: [Text]) -> Text { steps.map(step => "  {verb} {step}\n").join("") }
 
 fn amounts(was: Player, now: Player) -> Text {
-  items =
-    now.items.keys().sorted().map(item => amount("item {item}", was.count(item), now.count(item)))
-  factions = now.reputation.keys()
-    .sorted()
+  items = names_shown(was.items, now.items)
+    .map(item => amount("item {item}", was.count(item), now.count(item)))
+  factions = names_shown(was.reputation, now.reputation)
     .map(name => amount("reputation {name}", was.standing(name), now.standing(name)))
   (items + factions).join("")
+}
+
+// All that the history mentions, and whatever else has fallen to 0.
+fn names_shown(was: Map<Text, Int>, now: Map<Text, Int>) -> List<Text> {
+  (now.keys() + was.keys().filter(name => was[name] != 0 and not now.has(name))).sorted()
 }
 
 fn amount(label: Str, was: Int, now: Int) -> Text {

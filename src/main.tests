@@ -538,7 +538,9 @@ fn with_exam(scenario: fn()) {
   rewards = List.filled_by(30, i => "\{\"id\": \"q{i}\", \"reputation\": \{\"court\": {2 << i}}}")
   others = `
     {"id": "exam", "min_reputation": {"court": 999999999}, "max_reputation": {"court": 999999999}},
-    {"id": "bribe", "excludes": ["exam"]}, {"id": "exile", "excludes": ["office"]}, {"id": "office"}
+    {"id": "bribe", "excludes": ["exam"]}, {"id": "exile", "excludes": ["office"]}, {"id": "office"},
+    {"id": "throne", "after_any": ["exam", "office"]},
+    {"id": "gate", "options": [{"id": "east"}, {"id": "west"}]}
     `
   with_hero(["--effort", "100000"], "\{\"quests\": [{rewards.join(",")}, {others}]}", scenario)
 }
@@ -970,5 +972,60 @@ test "a refused JUMP suggests REBUILD, if the character has done any quest" {
     restart("later")
     expect send("mina later", "JUMP audience")
       == "ERR impossible: no legal history leads from here to audience"
+  })
+}
+
+test "when two testers confirm rebuilds at once, only one is applied, with both its checkpoints" {
+  with_veteran(() => {
+    expect send("mina", "REBUILD ferry").contains("OK preview")
+    expect send("joon", "REBUILD siege join-guard").contains("OK preview")
+    replies = simulate(only: [], () => tasks.map(["mina", "joon"], who => send(who, "CONFIRM")))
+    expect replies.sorted()[0].starts_with("ERR changed")
+    expect replies.sorted()[1].ends_with("checkpoints 2 (before) and 3 (kept)")
+    expect send("mina", "SHOW").contains("join-guard") == replies[1].starts_with("OK")
+    expect send("mina", "CHECKPOINTS").ends_with("OK 3 checkpoints")
+  })
+}
+
+test "whatever fails, a rebuild is applied with both its checkpoints or not at all" {
+  with_veteran(() => {
+    expect send("mina", "REBUILD ferry").contains("OK preview")
+    answer = simulate(() => send("mina", "CONFIRM"))
+
+    // If the connection broke, a slow disk could still finish the change between the reads below.
+    scenarios.wait(30s)
+    sign_in("later", "joon")
+    expect send("later", "SELECT hero") == "OK selected hero"
+    was_applied = not send("later", "SHOW").contains("done ferry")
+    if answer.starts_with("OK") { expect was_applied }
+    if answer.starts_with("ERR down") { expect not was_applied }
+    expect send("later", "CHECKPOINTS")
+      .ends_with(if was_applied { "OK 3 checkpoints" } else { "OK 1 checkpoint" })
+  })
+}
+
+test "a rebuild that might have kept more, or swapped less, says so whatever is answered" {
+  with_exam(() => {
+    // With the exile kept, or just not swapped, the only way to the throne would be the exam.
+    prepare("mina", "bribe gate:east exile")
+    (request, counts) =
+      each(("throne", "1 quest and playing 1"), ("throne gate:west", "0 quests and playing 2"))
+    expect send("mina", "REBUILD {request}")
+      .starts_with("  1 office\n  2 exile  [the search gave up on this one]\nASK")
+    expect send("mina", "ANSWER 2").starts_with("ERR gave_up")
+    expect send("mina", "ANSWER {each("1", "any")}").ends_with("""
+        swap exile for office
+        the search gave up on keeping more
+      OK preview: keeping {counts}, hero can play throne; CONFIRM or CANCEL
+      """)
+  })
+}
+
+test "one that finds no way, and can't rule one out, gives up and changes nothing" {
+  with_exam(() => {
+    prepare("mina", "office q0 bribe")
+    shown = send("mina", "SHOW")
+    expect send("mina", "REBUILD exam").starts_with("ERR gave_up")
+    expect send("mina", "CONFIRM") == no_preview and send("mina", "SHOW") == shown
   })
 }
