@@ -35,7 +35,7 @@ pub fn minimize(
   // works is doubled, so it takes few searches whether the needed swaps are rare or all in a row.
   contested = former.filter(step => not graph.displacers_of(step).is_empty())
   var untried = way.swapped.filter(step => not needed.has(step))
-  var length = untried.size, is_first = true
+  var length = untried.size, is_first = true, has_improved = false
   while not untried.is_empty() {
     run = copy untried.first_items(length)
     stricter = goal.protecting(without(contested, without(way.swapped, run)))
@@ -54,11 +54,17 @@ pub fn minimize(
       way.steps = better
       untried = losses.swapped(book, untried[run.size..], kept + better)
       length = 2 * run.size
+      has_improved = true
     } else if run.size > 1 {
       length = run.size.ceil_div(2)
     } else {
       step = untried.remove(0)
       if outcome is :impossible { needed.add(step) }
+    }
+
+    // With fewer swaps allowed there's less to search, so one that it gave up on may be easy now.
+    if untried.is_empty() and replace(edit has_improved, false) {
+      untried = way.swapped.filter(step => not needed.has(step))
     }
   }
 

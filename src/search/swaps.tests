@@ -41,3 +41,27 @@ test "with no effort, it keeps the way that it was given, and is in doubt" {
   expect improved(diary("", ""), "", 1)
     == Way { steps: every_day("a"), swapped: every_day("b"), is_certain: false }
 }
+
+// With the old side, the days' even rewards would have to add up to an odd number. A search can
+// only rule that out once most of the days are settled.
+test "a swap that it gave up on is tried again, once others have been avoided" {
+  days = List.filled_by(40, day => {
+    reward = "\"reputation\": \{\"court\": {2 * ((day + 7).pow(9) % 99_999_989)}}"
+    "\{\"id\": \"day{day}\", \"options\": [\{\"id\": \"a\"}, \{\"id\": \"b\", {reward}}]}"
+  })
+
+  others = `
+    {"id": "side", "options": [{"id": "old"}, {"id": "new"}]},
+    {"id": "exam", "min_reputation": {"court": 999999999}, "max_reputation": {"court": 999999999}},
+    {"id": "end", "after_any": ["exam", "side:new"]}
+    `
+  book = book_of("{days.join(",")}, {others}")
+  goal = Goal {
+    quest: mark("end"),
+    choices: every_day("a").map(step => Step { quest: step.quest }),
+  }
+
+  (former, steps) = (marks("side:old") + every_day("a"), marks("side:new") + every_day("b"))
+  way = minimize(book, Graph(book), [], former, goal, steps, 1_000_000)
+  expect way.swapped == marks("side:old") and way.is_certain
+}
