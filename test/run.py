@@ -199,9 +199,18 @@ def test_full_memory():
         if tester.status.startswith("ERR"):
             break
     assert tester.status.startswith("ERR")
+
+    # Right at the limit, a RESTORE may fit where a CONFIRM didn't. With a lower one, neither does.
+    server.terminate()
+    assert server.wait() == 0
+    server = start(quests, "--data", "crowded", STET_MEMORY="88M")
+    owner, tester = Tester("precious"), Tester(f"hero{number // 100 * 100}")
+    tester.expect(f"JUMP {quests[-1]['id']}", "OK preview")
+    tester.expect("CONFIRM", "ERR full: the server's memory")
     owner.expect("RESTORE 1", "ERR full: the server's memory")
     assert owner.expect("SHOW", "OK") == sheet
-    tester.expect("DELETE hero0", "OK")
+    for name in ("hero0", "hero100", "hero200"):
+        tester.expect(f"DELETE {name}", "OK")
     tester.expect("CONFIRM", "OK")
     owner.expect("RESTORE 1", "OK precious is back at checkpoint 1; saved checkpoint 2")
     server.terminate()
