@@ -16,11 +16,11 @@ def hopeless():
     return quests, {"min_reputation": exactly, "max_reputation": exactly}
 
 
-def cpu_seconds(quests, status, effort, choices=()):
-    """What it costs to start the server and JUMP to `end`."""
+def cpu_seconds(quests, status, effort, choices=(), verb="JUMP", character="patient"):
+    """What it costs to start the server and ask for `end`."""
     before = resource.getrusage(resource.RUSAGE_CHILDREN).ru_utime
     server = start(quests, "--data", "timed", "--effort", str(effort))
-    Tester("patient").expect(" ".join(["JUMP end", *choices]), status)
+    Tester(character).expect(" ".join([verb, "end", *choices]), status)
     server.kill()
     server.wait()
     return resource.getrusage(resource.RUSAGE_CHILDREN).ru_utime - before
@@ -99,6 +99,34 @@ def test_effort_bounds_a_clash():
     assert seconds < 10 * usual, (seconds, usual)
 
 
+def test_effort_bounds_a_rebuild():
+    """The character took b at 5,000 forks. After a patch, it's hopeless to tell whether any of them
+    can be kept, whether any swap can be avoided, or whether there's a way at all."""
+    days = [{"id": f"day{i}", "after": [f"day{i - 1}"] if i else [],
+             "options": [{"id": "b"}, {"id": "a"}]} for i in range(5000)]
+    end = {"id": "end", "after": [days[-1]["id"]]}
+    server = start(days + [end], "--data", "timed")
+    tester = Tester("veteran")
+    tester.expect("JUMP end", "ASK")
+    assert {words[1][-2:] for words in tester.expect("ANSWER any", "OK")} == {":b"}
+    tester.expect("CONFIRM", "OK")
+    server.kill()
+    server.wait()
+
+    quests, condition = hopeless()
+    quests.append({"id": "exam", **condition})
+    effort = 20_000_000
+    stuck = quests + days + [{**end, **condition}]
+    usual = cpu_seconds(stuck, "ERR gave_up", effort)
+    seconds = cpu_seconds(stuck, "ERR gave_up", effort, verb="REBUILD", character="veteran")
+    assert seconds < 10 * usual, (seconds, usual)
+
+    tolls = [{"id": f"toll{i}", "after_any": [f"day{i}:a", "exam"]} for i in range(len(days))]
+    tolled = quests + days + tolls + [{"id": "end", "after": [toll["id"] for toll in tolls]}]
+    seconds = cpu_seconds(tolled, "ASK", effort, verb="REBUILD", character="veteran")
+    assert seconds < 10 * usual, (seconds, usual)
+
+
 def test_hopeless_search():
     quests, condition = hopeless()
     start(quests + [{"id": "end", **condition}])
@@ -113,4 +141,4 @@ def test_hopeless_search():
 
 
 run_all(test_unrelated_side_quests, test_effort_bounds_time, test_fork_with_many_rivals,
-        test_effort_bounds_a_clash, test_hopeless_search)
+        test_effort_bounds_a_clash, test_effort_bounds_a_rebuild, test_hopeless_search)

@@ -1,12 +1,13 @@
 #!/usr/bin/env python3
 """Runs the built server at full size, and replays what it prepares with rules written here."""
-import json, os, random, tarfile
+import json, os, random, tarfile, time
 from collections import Counter
 from concurrent.futures import ThreadPoolExecutor
 
 from console import Tester, launch, launch_on_text, run_all, start
 
 MAX_QUESTS = 20_000
+GAVE_UP = "the search gave up on keeping more".split()
 HERE = os.path.dirname(os.path.abspath(__file__))
 
 
@@ -113,6 +114,21 @@ def test_long_story():
     tester = Tester("홍길동")
     for command in ("SHOW", f"JUMP {target}", "RESTORE 2"):
         tester.expect(command, "ERR outdated")
+
+    # It can be rebuilt, on the other side of its hundredth fork, once there's room for that.
+    early = [words[1] for words in sheet if ":" in words[1]][99]
+    other_side = early[:-1] + {"a": "b", "b": "a"}[early[-1]]
+    preview = tester.expect(f"REBUILD {target} {other_side}", ("OK preview", "ASK which"))
+    if tester.status.startswith("ASK"):
+        preview = tester.expect("ANSWER any", "OK preview")
+    assert ["swap", early, "for", other_side] in preview and GAVE_UP not in preview
+    for number in (98, 99):
+        tester.expect("CONFIRM", "ERR full")
+        tester.expect(f"FORGET {number}", "OK")
+    tester.expect("CONFIRM", f"OK 홍길동 can play {target}; saved checkpoints 101 (before) and 102")
+    check_sheet(quests, tester.expect("SHOW", "OK"), target)
+
+    tester.expect("FORGET 97", "OK")
     tester.expect("RESTORE 1", "OK")
     tester.expect("DELETE 홍길동", "OK")
     server.terminate()
@@ -158,6 +174,45 @@ def test_many_choices():
     assert server.wait() == 0
 
 
+def test_long_rebuild():
+    """Every tenth quest of a chain has options, and the character took b at all 1,999."""
+    quests = [{"id": f"q{i}", "after": [f"q{i - 1}"] if i > 1 else []}
+              for i in range(1, MAX_QUESTS)]
+    forks = quests[9::10]
+    for quest in forks:
+        quest["options"] = [{"id": "a"}, {"id": "b"}]
+    server = start(quests, "--data", "chain")
+    tester = Tester("veteran")
+    for target, part in (("q10001", forks[:1000]), ("q19999", forks[1000:])):
+        tester.expect(" ".join(["JUMP", target] + [f"{quest['id']}:b" for quest in part]), "OK")
+        tester.expect("CONFIRM", "OK")
+
+    def swaps_after_restart(flipped):
+        nonlocal server
+        server.terminate()
+        assert server.wait() == 0
+        server = start(quests + [{"id": "purse", "gives": {"coin": 1}}], "--data", "chain")
+        began, choices = time.time(), [f"{quest['id']}:a" for quest in flipped]
+        preview = Tester("veteran").expect(" ".join(["REBUILD q19999", *choices]),
+                                           "OK preview: keeping 1 quest and playing 19,998,")
+        assert time.time() - began < 10 and GAVE_UP not in preview
+        assert not any(words[0] == "undo" for words in preview)
+        return [" ".join(words) for words in preview if words[0] == "swap"]
+
+    quests[1]["spends"] = {"coin": 1}
+    assert swaps_after_restart(forks[:1]) == ["swap q10:b for q10:a"]
+    assert swaps_after_restart(forks[::2]) == [
+        f"swap {quest['id']}:b for {quest['id']}:a" for quest in forks[::2]]
+
+    # Now any 20 swaps would do, and it takes a search to see that each is needed.
+    for quest in forks:
+        quest["options"][1]["reputation"] = {"court": 1}
+    quests[-1]["max_reputation"] = {"court": len(forks) - 20}
+    assert len(swaps_after_restart([])) == 20
+    server.terminate()
+    assert server.wait() == 0
+
+
 def test_mistaken_definitions():
     """Each of these would lose an exclusion or a cost, if the server read past it."""
     for fields in ('"exclude": ["a"]', '"options": [{"id": "x", "spend": {"coin": 1}}]',
@@ -179,6 +234,22 @@ def test_old_data():
         "2 1 quest done, before mina jumped to seal-fate:sell at 2027-01-09T10:27:01.194Z"]
     tester.expect("SHOW", "OK hero replays legally from checkpoint 2")
     tester.expect("RESTORE 2", "OK hero is back at checkpoint 2; saved checkpoint 3")
+    server.terminate()
+    assert server.wait() == 0
+
+
+def test_data_from_before_rebuild():
+    """The last build without REBUILD saved this folder, after a jump and two RESTOREs."""
+    with tarfile.open(f"{HERE}/data-v2.tar.gz") as archive:
+        archive.extractall()
+    with open(f"{HERE}/../demo/quests.json", encoding="utf-8") as file:
+        server = start(json.load(file)["quests"], "--data", "data-v2")
+    tester = Tester("hero")
+    assert [" ".join(words) for words in tester.expect("CHECKPOINTS", "OK")] == [
+        "1 0 quests done, before mina jumped to siege at 2027-01-09T11:12:12.455Z",
+        "2 7 quests done, before mina restored checkpoint 1 at 2027-01-09T11:12:12.461Z"]
+    tester.expect("REBUILD ferry", "OK preview: keeping 5 quests")
+    tester.expect("CONFIRM", "OK hero can play ferry; saved checkpoints 3 (before) and 4 (kept)")
     server.terminate()
     assert server.wait() == 0
 
@@ -217,5 +288,5 @@ def test_full_memory():
     assert server.wait() == 0
 
 
-run_all(test_long_story, test_long_detour, test_many_choices, test_mistaken_definitions,
-        test_old_data, test_full_memory)
+run_all(test_long_story, test_long_detour, test_many_choices, test_long_rebuild,
+        test_mistaken_definitions, test_old_data, test_data_from_before_rebuild, test_full_memory)
