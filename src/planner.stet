@@ -1,4 +1,5 @@
 // Turns a tester's goal into a plan, or a question. It has no way to change a character.
+import ./legality { is_legal }
 import ./plans { Plan }
 import ./quests { Book, Goal, Mark, Step }
 import ./reply { Refusal }
@@ -37,6 +38,21 @@ pub spec fn Proposal.before(self) -> Sheet {
   }
 }
 
+pub spec fn Proposal.is_rebuild(self) -> Bool {
+  match self {
+    :ready(plan) | :fork(plan, _) => plan.rebuild is not none
+    :conflict(conflict) => conflict.is_rebuild
+  }
+}
+
+// What its goal was searched for from.
+spec fn Proposal.start(self) -> Sheet {
+  match self {
+    :ready(plan) | :fork(plan, _) => plan.start()
+    :conflict(conflict) => if conflict.is_rebuild { Sheet.blank() } else { conflict.before }
+  }
+}
+
 pub spec fn Proposal.goal(self) -> Goal {
   match self {
     :ready(plan) | :fork(plan, _) => plan.goal
@@ -62,11 +78,13 @@ pub spec fn Proposal.listed(self, number: Int) -> Mark? {
   }
 }
 
-// The goal has the question's quest and choices, but for the one that this answer adds or drops.
+// The goal has the question's quest and choices, but for the one that this answer adds or drops. It
+// protects the same old steps, unless a rebuild is worked out afresh.
 pub spec fn Proposal.leads_to(self, number: Int, goal: Goal) -> Bool {
   picked = @listed(number) else return false
   stated = @goal().choices
   goal.quest == @goal().quest
+    and (goal.protected == @goal().protected or (self is :conflict(_) and @is_rebuild()))
     and if self is :conflict(_) {
       goal.choices == stated.filter(choice => choice != picked)
     } else {
@@ -95,6 +113,7 @@ spec fn holds_a_clash(spare: [Spare], before: Sheet, quest: Mark) -> Bool {
   any search.search(_, history, tried, _) returned :impossible {
     history == before.history
       and tried.quest == quest
+      and tried.protected.value.is_empty()
       and every choice in tried.choices { lists(spare, choice) }
   }
 }
@@ -117,7 +136,11 @@ spec fn marks_every_doubt(spare: [Spare], before: Sheet, quest: Mark) -> Bool {
 // It's only a preview if it has no steps, or they were searched for forks and had none.
 spec fn Proposal.hides_no_fork(self) -> Bool {
   if self is :ready(plan) and not plan.steps.is_empty() {
-    forks.first_fork(history: plan.before.history, goal: plan.goal, steps: plan.steps) returned none
+    forks.first_fork(
+      history: plan.start().history,
+      goal: plan.goal,
+      steps: plan.steps,
+    ) returned none
   } else {
     true
   }
@@ -126,7 +149,10 @@ spec fn Proposal.hides_no_fork(self) -> Bool {
 // The goal's marks have to be defined. `dead_ends` comes from the fork that was just answered.
 pub fn Planner.propose(self, before: Sheet, goal: Goal, dead_ends: Set<Step> = Set()) -> Proposal
     fails Refusal uses nothing {
-  claim if succeeds { result.is_for(@book, before, goal) }
+  claim if succeeds {
+    result.is_for(@book, before, goal) and not result.is_rebuild()
+  }
+
   claim if succeeds { result.hides_no_fork() }
   claim never fails Refusal { code: :usage, .. }
 
@@ -136,7 +162,7 @@ pub fn Planner.propose(self, before: Sheet, goal: Goal, dead_ends: Set<Step> = S
   claim if succeeds and result is :conflict(_) { is_ruled_out(before, goal) }
 
   // **It's only impossible** if dropping every stated choice couldn't help.
-  claim if fails Refusal { code: :impossible, .. } {
+  claim if fails Refusal { code: :impossible, .. } and goal.protected.value.is_empty() {
     is_ruled_out(before, Goal { quest: goal.quest })
   }
 
@@ -180,8 +206,56 @@ pub fn Planner.propose(self, before: Sheet, goal: Goal, dead_ends: Set<Step> = S
   }
 }
 
+// One more step of the old history would be illegal, or leave no way to the goal.
+spec fn keeps_all_it_can(book: Book, plan: Plan, goal: Goal) -> Bool {
+  (history, more) = (plan.before.history, plan.start().history.size + 1)
+  more > history.size
+    or not is_legal(book, history[..more])
+    or keeping.is_ruled_out(history, more, goal)
+}
+
+// The old steps that it leaves unprotected all have to be swapped.
+spec fn swaps_only_what_it_must(book: Book, plan: Plan, goal: Goal) -> Bool {
+  kept = plan.start().history
+  former = plan.before.history[kept.size..]
+  exposed = former.filter(step => not plan.goal.protected.value.has(step))
+  every step in exposed { swaps.is_needed(step, exposed, book, kept, former, goal) }
+}
+
 // Like `propose`, but the character may be outdated, and is taken back as far as it has to be.
 pub fn Planner.rebuild(self, before: Sheet, goal: Goal) -> Proposal fails Refusal uses nothing {
+  claim if succeeds {
+    result.is_for(@book, before, Goal { ..goal, protected: result.goal().protected })
+      and result.is_rebuild()
+  }
+
+  claim if succeeds { result.hides_no_fork() }
+  claim if fails { fails Refusal { code: :impossible | :gave_up, .. } }
+
+  // **It undoes and swaps no more than it has to,** or else says that the search gave up.
+  claim if succeeds
+      and result is :ready(plan) | :fork(plan, _)
+      and plan.rebuild is some(rebuild)
+      and rebuild.is_certain {
+    keeps_all_it_can(@book, plan, goal) and swaps_only_what_it_must(@book, plan, goal)
+  }
+
+  // **There's only no way** if a new character has none, and then it's told what that one would be.
+  claim if fails Refusal { code: :impossible, .. } {
+    is_ruled_out(Sheet.blank(), goal)
+      and (not goal.protected.value.is_empty()
+        or is_ruled_out(Sheet.blank(), Goal { quest: goal.quest }))
+  }
+
+  claim if succeeds and result is :conflict(conflict) {
+    conflict.goal == goal
+      and is_ruled_out(Sheet.blank(), goal)
+      and not conflict.spare.is_empty()
+      and (offers_all_that_may_go(conflict.spare, Sheet.blank(), goal)
+        or holds_a_clash(conflict.spare, Sheet.blank(), goal.quest))
+      and marks_every_doubt(conflict.spare, Sheet.blank(), goal.quest)
+  }
+
   legal = sheets.legal_length(@book, before.history)
   known = keeping.bounds(@graph, before.history, legal, goal, @effort)
   best = known.best else {
@@ -217,20 +291,29 @@ pub fn Planner.answer(self, proposal: Proposal, number: Int) -> Proposal fails R
   claim if succeeds {
     proposal.leads_to(number, result.goal())
       and result.is_for(@book, proposal.before(), result.goal())
+      and result.is_rebuild() == proposal.is_rebuild()
+  }
+
+  // At a fork, it leaves what a rebuild keeps, and any doubt about that.
+  claim if succeeds and proposal is :fork(asked, _) and result is :ready(plan) | :fork(plan, _) {
+    identical(plan.rebuild, asked.rebuild)
   }
 
   // **Giving up** isn't passed off as there being no way here either.
   claim if fails Refusal { code: :impossible, .. } {
     any search.search(_, history, goal, _) returned :impossible {
-      history == proposal.before().history and proposal.leads_to(number, goal)
+      history == proposal.start().history and proposal.leads_to(number, goal)
     }
   }
 
-  claim if fails Refusal { code: :impossible, .. } and proposal is :conflict(conflict) {
-    is_ruled_out(conflict.before, Goal { quest: conflict.goal.quest })
+  claim if fails Refusal { code: :impossible, .. }
+      and proposal is :conflict(conflict)
+      and conflict.goal.protected.value.is_empty() {
+    is_ruled_out(proposal.start(), Goal { quest: conflict.goal.quest })
   }
 
-  claim if Planner.propose failed Refusal { code: :gave_up, .. } {
+  claim if Planner.propose failed Refusal { code: :gave_up, .. }
+      or Planner.rebuild failed Refusal { code: :gave_up, .. } {
     fails Refusal { code: :gave_up, .. }
   }
 
@@ -288,7 +371,7 @@ fn Planner.review(
   dead_ends: Set<Step>,
 ) -> Proposal {
   claim if succeeds {
-    result.is_for(@book, before, goal) and result is not :conflict(_)
+    result.is_for(@book, before, goal) and result is not :conflict(_) and not result.is_rebuild()
   }
 
   claim if succeeds { result.hides_no_fork() }

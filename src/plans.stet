@@ -1,6 +1,6 @@
 // A way to prepare one character, once it has been replayed by the rules. No other module can make
 // a Plan, so nothing that the search proposes is shown or saved without that.
-import ./legality { displaces, is_covered, is_done, is_legal, may_play }
+import ./legality { is_covered, is_done, is_legal, may_play }
 import ./losses
 import ./quests { Book, Goal, Step }
 import ./sheets { Sheet }
@@ -44,9 +44,7 @@ pub spec fn meets(book: Book, history: [Step], goal: Goal) -> Bool {
 }
 
 pub spec fn swaps_none(book: Book, history: [Step], protected: [Step]) -> Bool {
-  every former in protected {
-    history.has(former) or every step in history { not displaces(book, step, former) }
-  }
+  every former in protected { not losses.is_swapped(book, former, history) }
 }
 
 // Both ends are exactly what replaying their quests gives. Afterward, every stated choice has been

@@ -117,12 +117,20 @@ fn Session.run(edit self, story: Planner, command: Command) -> Text {
       }
   }
 
+  // A JUMP undoes nothing, and its search is free to take any branch.
+  claim if succeeds and command is :jump(_, _) {
+    @proposal is some(offered)
+      and not offered.is_rebuild()
+      and offered.goal().protected.value.is_empty()
+  }
+
   // **An ANSWER** goes to the open question, and ANSWER any previews that question's own plan.
   claim if succeeds and command is :answer(number) {
     old @proposal is some(question)
       and @proposal is some(offered)
       and question.leads_to(number, offered.goal())
       and offered.is_for(story.book, question.before(), offered.goal())
+      and offered.is_rebuild() == question.is_rebuild()
   }
 
   claim if succeeds and command is :answer_any {

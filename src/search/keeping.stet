@@ -17,9 +17,18 @@ pub type Bounds {
   hopeless: Set<Size> = Set(),  // The lengths that a search gave up on with all of the effort.
 }
 
+// A search ruled out the goal from this beginning of the history.
+pub spec fn is_ruled_out(history: [Step], length: Int, goal: Goal) -> Bool {
+  0 <= length <= history.size
+    and search.search(history: history[..length], goal: goal) returned :impossible
+}
+
 // The first `legal` steps of `history` have to be legal. Each of the five stages has `units` of
 // effort, and does nothing once the answer is known.
 pub fn bounds(graph: Graph, history: [Step], legal: Size, goal: Goal, units: Int) -> Bounds {
+  require legal <= history.size
+  claim result.too_long == legal + 1 or is_ruled_out(history, result.too_long, goal)
+
   var known = Bounds { too_long: legal + 1 }
   known.try_hard(graph, history, legal, goal, units)
 
@@ -45,6 +54,8 @@ fn Bounds.first_unknown(self) -> Size {
 pub fn Bounds.are_tight(self) -> Bool { @first_unknown() == @too_long }
 
 fn Bounds.try_hard(edit self, graph: Graph, history: [Step], length: Size, goal: Goal, units: Int) {
+  claim @too_long == old @too_long or is_ruled_out(history, @too_long, goal)
+
   if not (@first_unknown() <= length < @too_long) { return }
   var effort = Effort(units)
   if not @settle(graph, history, length, goal, edit effort) { @hopeless.add(length) }
@@ -60,8 +71,12 @@ fn Bounds.bisect(
   units: Int,
   on_giving_up: Direction,
 ) {
+  claim @too_long == old @too_long or is_ruled_out(history, @too_long, goal)
+
   var effort = Effort(units), low = @first_unknown(), high = @too_long
   while low < high {
+    invariant @too_long == old @too_long or is_ruled_out(history, @too_long, goal)
+
     length = (low + high) / 2
     searches_left = 64 - u64(high - low).leading_zeros()
     is_settled =
@@ -80,6 +95,8 @@ fn Bounds.settle(
   goal: Goal,
   edit effort: Effort,
 ) -> Bool {
+  claim @too_long == old @too_long or is_ruled_out(history, @too_long, goal)
+
   if @hopeless.has(length) { return false }
   match search_from(graph, history[..length], history[length..], goal, edit effort) {
     :found(steps) => @best = Beginning { length, steps }

@@ -14,6 +14,30 @@ const shares = 8
 // `is_certain` is false if a search gave up before it knew whether a swap could be avoided.
 pub data Way { steps: List<Step>, swapped: List<Step>, is_certain: Bool }
 
+// There's no way that only swaps the others of `swapped`. Either a kept step swaps this one, or
+// every way plainly does, or a search ruled out the goal with it and unswapped steps protected.
+pub spec fn is_needed(
+  step: Step,
+  swapped: [Step],
+  book: Book,
+  kept: [Step],
+  former: [Step],
+  goal: Goal,
+) -> Bool {
+  losses.is_swapped(book, step, kept)
+    or (any unavoidable(_, history, _, tried, _) returned found {
+      history == kept and tried == goal and found.has(step)
+    })
+    or any search.search(_, history, tried, _) returned :impossible {
+      history == kept
+        and tried.quest == goal.quest
+        and tried.choices == goal.choices
+        and every other in tried.protected.value {
+          other == step or (former.has(other) and not swapped.has(other))
+        }
+    }
+}
+
 // `steps` meet the goal after `kept`, and `former` is what the old history went on with.
 pub fn minimize(
   book: Book,
@@ -24,6 +48,10 @@ pub fn minimize(
   steps: [Step],
   units: Int,
 ) -> Way {
+  claim if result.is_certain {
+    every step in result.swapped { is_needed(step, result.swapped, book, kept, former, goal) }
+  }
+
   var way = Way { steps, swapped: losses.swapped(book, former, kept + steps), is_certain: true }
   if way.swapped.is_empty() { return way }
 
@@ -37,6 +65,8 @@ pub fn minimize(
   var untried = way.swapped.filter(step => not needed.has(step))
   var length = untried.size, is_first = true, has_improved = false
   while not untried.is_empty() {
+    invariant every step in needed { is_needed(step, way.swapped, book, kept, former, goal) }
+
     run = copy untried.first_items(length)
     stricter = goal.protecting(without(contested, without(way.swapped, run)))
     outcome = if replace(edit is_first, false) {
@@ -73,6 +103,10 @@ pub fn minimize(
 }
 
 pub fn without(steps: [Step], others: [Step]) -> List<Step> {
+  claim every step: Step {
+    result.has(step) == (steps.has(step) and not others.has(step))
+  }
+
   unwanted = Set.of(others)
   steps.filter(step => not unwanted.has(step))
 }
