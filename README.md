@@ -1,13 +1,13 @@
 # Story jump
 
-A TCP console that prepares a test character for any quest. A tester names the quest and any story choices that matter. The server searches the quest definitions for a legal history, asks wherever exclusive branches would both do, and previews the resulting items and reputation. Confirming applies them, and saves a checkpoint to return to.
+A TCP console that prepares a test character for any quest. A tester names the quest and any story choices that matter. The server searches the quest definitions for a legal history, asks wherever exclusive branches would both do, and previews the resulting items and reputation. Confirming applies them, and saves a checkpoint to return to. A character can also be rebuilt, for an earlier quest, the other side of a choice or a patched story, keeping as much of its history as it can.
 
 ## Running it
 
     stet build
     TOKENS=mina:token-of-tester-mina tmp/main --listen 127.0.0.1:7000 --quests demo/quests.json
 
-`TOKENS` is a comma-separated list of `tester:token`. Make real tokens from 16 random bytes. The connection isn't encrypted, so keep it on a trusted network or in a tunnel. Characters are saved in `./data`, or the folder that `--data` names. `--effort N` sets how much work a search does before it gives up. The default, 200000000, is usually a second or two, though a jump in a story of 20,000 quests can take up to twenty. A search may give up where there's a way. If it does, jump in stages, confirming a jump to an earlier quest first, or raise `--effort`.
+`TOKENS` is a comma-separated list of `tester:token`. Make real tokens from 16 random bytes. The connection isn't encrypted, so keep it on a trusted network or in a tunnel. Characters are saved in `./data`, or the folder that `--data` names. `--effort N` sets how much work a search does before it gives up. The default, 200000000, is usually a second or two, though a jump in a story of 20,000 quests can take up to twenty. A REBUILD may do up to three times a jump's work. A search may give up where there's a way. If it does, jump in stages, confirming a jump to an earlier quest first, or raise `--effort`.
 
 Every character and checkpoint is a whole copy in memory, so checkpoints may fill it before a character has its limit of 100. Roughly 200 to 400 histories of 20,000 quests fit in 1 GB, and the longer the quests' names, the fewer. FORGET and DELETE make room.
 
@@ -41,6 +41,19 @@ Connect with any line-based client in UTF-8, such as `nc 127.0.0.1 7000`. The te
     OK 홍길동 can play siege; saved checkpoint 1
     > RESTORE 1
     OK 홍길동 is back at checkpoint 1; saved checkpoint 2
+    > RESTORE 2
+    OK 홍길동 is back at checkpoint 2
+    > REBUILD siege spy:hand-over
+      play spy:hand-over  붙잡힌 첩자 (The captured spy)
+      swap spy:spare for spy:hand-over
+      item coin 5
+      item ginseng 0
+      reputation court -10 (was -20)
+      reputation rebels 30 (was 40)
+      reputation villagers 25
+    OK preview: keeping 6 quests and playing 1, 홍길동 can play siege; CONFIRM or CANCEL
+    > CONFIRM
+    OK 홍길동 can play siege; saved checkpoints 3 (before) and 4 (kept)
 
 ## Commands
 
@@ -50,14 +63,30 @@ Connect with any line-based client in UTF-8, such as `nc 127.0.0.1 7000`. The te
 | `QUESTS [word]` | Lists the quests and their options, or those with the word in their name, their title or a `quest:option` name, in any case |
 | `CHARACTERS`, `CREATE name`, `DELETE name`, `SELECT name` | Lists, makes, removes and chooses characters |
 | `JUMP quest [choice …]` | Looks for a history that leaves the character ready to play the quest, by any of its options unless one is named. The quest and each choice is `quest` or `quest:option` |
+| `REBUILD quest [choice …]` | Like JUMP, but it may undo quests, and works on a character that a patch has made outdated. See below |
 | `ANSWER number` | Picks a branch at a fork, or which stated choice to drop when they can't all hold. If they clash in several places, each clash is asked about in turn |
 | `ANSWER any` | Accepts the search's own pick at this fork and all later ones |
-| `CONFIRM`, `CANCEL` | Applies the preview after saving a checkpoint, or drops it |
+| `CONFIRM`, `CANCEL` | Applies the preview after saving a checkpoint, or two for most rebuilds, or drops it |
 | `SHOW` | Lists the history, with the checkpoint's place in it, and the items and reputation. It replays the history to check it |
 | `CHECKPOINTS`, `RESTORE number`, `FORGET number` | Lists checkpoints, returns to one, or removes one. RESTORE first saves the character as a new checkpoint, unless one already holds it |
 | `HELP`, `QUIT` | |
 
-A reply is any number of indented lines, and then one that begins with `OK`, `ASK` or `ERR code:`. src/reply.stet lists the codes. `ERR impossible` means that no legal history reaches the quest, even with no stated choices, or at a fork, that none does by that branch. `ERR gave_up` means that the search stopped without knowing. A refused SELECT or JUMP drops any preview or question, and a refused SELECT leaves no character selected.
+A reply is any number of indented lines, and then one that begins with `OK`, `ASK` or `ERR code:`. src/reply.stet lists the codes. `ERR impossible` means that no legal history reaches the quest, even with no stated choices, or at a fork, that none does by that branch (in a rebuild, with no further swap). `ERR gave_up` means that the search stopped without knowing. A refused SELECT, JUMP or REBUILD drops any preview or question, and a refused SELECT leaves no character selected. JUMP never undoes anything, so once a character has done a quest, its `ERR outdated` and `ERR impossible` end `; try REBUILD`.
+
+## Rebuilding
+
+REBUILD keeps the longest beginning of the history that's legal under today's definitions, and from which the quest and the stated choices can be reached. That may be all of it, or nothing. From there it plans as JUMP does, with today's amounts.
+
+An old step is *swapped* if the new history plays its quest another way, or has a step that it excludes or that excludes it. REBUILD swaps nothing if there's such a way from the kept quests, and otherwise each of its swaps is needed. It only asks about branches that need no further swap. If even a new character couldn't meet the request, it gets the same question or `ERR impossible` as that one would.
+
+The preview lists, in this order:
+- `undo STEP` for each old step that the new history lacks, and doesn't swap;
+- `play STEP` for each quest after the kept ones;
+- `swap OLD for NEW` for each swapped step, with the first step that displaces it;
+- the items and reputation, with `(was N)` against what the character has now;
+- `the search gave up on keeping more`, if it may have undone or swapped more than it had to. Raising `--effort` may help.
+
+CONFIRM saves two checkpoints: exactly what the character had, even if that's outdated, and then the kept quests with today's amounts, which the character is replayed from. If they'd be the same, it saves one. Builds from before REBUILD can't open data that has such a pair.
 
 ## Quest definitions
 
@@ -83,21 +112,25 @@ The numbers are those of the rules in NOTES.md. The proofs take the store's and 
 - **The definitions (1 to 3).** If the file is accepted, the server has exactly its quests and options, and each option has its own fields and its quest's. src/quest_file_meaning.stet says how they combine. Decoding the JSON, and which files are accepted, are only tested, and so is rule 12. The compiler checks that reading the file can't use the environment.
 - **Legal histories (1 to 3).** Replaying accepts exactly the legal histories, and its items and reputation are exactly the sum of the quests' rewards and costs. A legal history never repeats a quest, never has two choices that exclude each other, and never spends more of an item than it was given.
 - **Checkpoints (1).** No command edits a checkpoint. After every command, each character's history continues that of its checkpoint, and no checkpoint has outlived its character, provided that this held before, as it does in a new store. The store also checks both at each change.
-- **The goal (4).** A JUMP is planned for the selected character, and for the quest and choices that were typed. An answer keeps the character, the quest and the choices, apart from the one that it adds or drops. `ANSWER any` previews the open question's own plan. That a question's text lists the answers under the right numbers is only tested.
-- **Confirming (5).** CONFIRM can only apply the plan that the connection was last shown, to the character that it was shown for. That character gets exactly the plan's result, only if it's still as the plan found it, with a checkpoint of what it had. That the preview's text describes the plan is only tested.
+- **The goal (4).** A JUMP or a REBUILD is planned for the selected character, and for the quest and choices that were typed. A JUMP undoes nothing. An answer keeps the character, the quest and the choices, apart from the one that it adds or drops. `ANSWER any` previews the open question's own plan. That a question's text lists the answers under the right numbers is only tested.
+- **Confirming (5).** CONFIRM can only apply the plan that the connection was last shown, to the character that it was shown for. That character gets exactly the plan's result, only if it's still as the plan found it, with a checkpoint of what it had, and one of what a rebuild kept if that's different. Without room for those, nothing changes. That the preview's text describes the plan is only tested.
 - **Restoring (5 and 10).** RESTORE gives a character exactly what the checkpoint holds, and afterward one of its checkpoints holds the history, items and reputation that it had. It saves a new one only if none did. It's refused as outdated exactly when today's definitions make the checkpoint's history illegal, or give it other items or reputation. Otherwise it's only refused if it needs a checkpoint and the character has 100, or the store can't save the change. A refused one changes nothing. How the new checkpoint is described is only tested.
-- **Other characters (1 and 5).** CREATE, DELETE, CONFIRM, RESTORE and FORGET leave every other character and its checkpoints alone. Of the character's own checkpoints, CONFIRM only adds one, RESTORE adds at most one, FORGET only removes the one named, and DELETE removes them all. A new character has nothing. No other command writes to the store, so a search never changes a character.
-- **Giving up (6).** JUMP and ANSWER only say `ERR impossible`, or ask which choice to drop, when the search ruled out that very goal. It only does so after trying every option of the quest without running out of effort. If the search for the goal gives up, the planner says so. That the search is right when it rules a goal out, and that a branch it gave up on is marked, are only tested.
-- **Choices that clash (11).** A JUMP, or an answer that drops a choice, only gets `ERR impossible` when the search ruled out the quest with no stated choices. A question lists at least one choice, and only stated ones. Either the search ruled out that dropping any one unlisted choice would do, or it ruled out the quest with listed choices alone. A listed choice is held to be in doubt unless the search found a way with all of the other listed ones. An answer drops just the choice that was picked. Which of the two lists is shown, its order, and the text that marks a doubt are only tested.
+- **Other characters (1 and 5).** CREATE, DELETE, CONFIRM, RESTORE and FORGET leave every other character and its checkpoints alone. Of the character's own checkpoints, CONFIRM only adds one or two, RESTORE adds at most one, FORGET only removes the one named, and DELETE removes them all. A new character has nothing. No other command writes to the store, so a search never changes a character.
+- **Giving up (6).** JUMP, REBUILD and ANSWER only say `ERR impossible`, or ask which choice to drop, when the search ruled out that very goal. It only does so after trying every option of the quest without running out of effort. If a jump's search for the goal gives up, the planner says so. That the search is right when it rules a goal out, and that a branch it gave up on is marked, are only tested.
+- **Choices that clash (11).** A JUMP, a REBUILD, or an answer that drops a choice, only gets `ERR impossible` when the search ruled out the quest with no stated choices, which in a rebuild is for a new character. A question lists at least one choice, and only stated ones. Either the search ruled out that dropping any one unlisted choice would do, or it ruled out the quest with listed choices alone. A listed choice is held to be in doubt unless the search found a way with all of the other listed ones. An answer drops just the choice that was picked. Which of the two lists is shown, its order, and the text that marks a doubt are only tested.
 - **Forks (7).** If a search for another branch finds a way or gives up, there's a question and not a preview, and a branch is only remembered as a dead end when a search has ruled it out. That the right branches are searched for is only tested.
 - **Detours (8).** A jump to a quest with several options plans no quests and asks nothing if the character isn't outdated, can already play one of them and has made the stated choices. The rest of rule 8 is only tested.
-- **Refused lines (9).** A refused line whose first word is SELECT leaves nothing selected and nothing to confirm, and only a SELECT chooses a character. JUMP, CONFIRM, SHOW, CHECKPOINTS, RESTORE and FORGET only fall on the selected one. Finding a line's first word is only tested.
+- **Refused lines (9).** A refused line whose first word is SELECT leaves nothing selected and nothing to confirm, and only a SELECT chooses a character. JUMP, REBUILD, CONFIRM, SHOW, CHECKPOINTS, RESTORE and FORGET only fall on the selected one. Finding a line's first word is only tested.
+- **What a rebuild keeps (13).** It keeps a beginning of the old history, with the amounts that today's definitions give. Unless its plan is marked as in doubt, one more step would be illegal or the search ruled out the goal from there, and each swap is needed: a kept step causes it, or the search ruled out the goal without it and with no new one. An answer at a fork changes neither what's kept nor that mark. That the search is right when it rules those out, and that the mark is shown, are only tested.
+- **What a rebuild loses (14).** The list that a preview is worded from has exactly the old steps that the new history lacks, in the old order, each with the first step that displaces it, if there is one. Turning that list into `undo` and `swap` lines is only tested.
+- **Rebuilt characters (15).** A rebuild's plan goes through the same check as a jump's, and the claims on legal histories, checkpoints and confirming cover it too.
 - No command runs before a token has been accepted.
 
-**Checked on every call:** the search isn't trusted. Each history that it finds is replayed before it's shown, and has to be legal, include the stated choices and leave the quest playable. That this check lets nothing else through is proved, and so is that nothing is confirmed without it.
+**Checked on every call:** the search isn't trusted. Each history that it finds is replayed before it's shown, and has to be legal, include the stated choices and leave the quest playable. In a rebuild, it also can't swap any old step but those that were settled on before the first fork. That this check lets nothing else through is proved, and so is that nothing is confirmed without it.
 
 **Only tested,** besides what's named above:
 - That the search finds a history when there is one, keeps no quest that could be left out, and asks at every open fork, with just the answers that work. Each question of a jump is compared with an exhaustive search, on random stories of up to 24 quests and five options, which are read from their files. On stories of up to 100 quests, it's only compared with one known way through.
+- That a rebuild keeps the most that it can, swaps only what it has to, plays no needless quest and offers just the branches that need no further swap. That's compared with an exhaustive search from each beginning of the history, on random stories of up to 20 quests with random patches.
 - Parsing commands, what QUESTS finds, and the text of replies. A plain model of the console follows two testers through random commands, and replays what each preview lists.
 - Crashes, a full disk, full memory, testers who act at once, data that an earlier build saved, and a story of 20,000 quests (test/run.py).
-- That `--effort` bounds a search's time, on stories with very long lists, and with 1,000 choices that clash (test/effort.py).
+- That `--effort` bounds a search's time, on stories with very long lists, with 1,000 choices that clash, and in a rebuild with 5,000 swaps in doubt (test/effort.py).
