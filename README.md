@@ -7,7 +7,7 @@ A TCP console that prepares a test character for any quest. A tester names the q
     stet build
     TOKENS=mina:token-of-tester-mina tmp/main --listen 127.0.0.1:7000 --quests demo/quests.json
 
-`TOKENS` is a comma-separated list of `tester:token`. Make real tokens from 16 random bytes. The connection isn't encrypted, so keep it on a trusted network or in a tunnel. Characters are saved in `./data`, or the folder that `--data` names. `--effort N` sets how much work a search does before it gives up. The default, 200000000, is usually a second or two, though a jump in a story of 20,000 quests can take up to twenty. A REBUILD may do up to three times a jump's work. A search may give up where there's a way. If it does, jump in stages, confirming a jump to an earlier quest first, or raise `--effort`.
+`TOKENS` is a comma-separated list of `tester:token`. Make real tokens from 16 random bytes. The connection isn't encrypted, so keep it on a trusted network or in a tunnel. Characters are saved in `./data`, or the folder that `--data` names. `--effort N` sets how much work a search does before it gives up. The default, 200000000, is usually a second or two, though a jump in a story of 20,000 quests can take up to twenty. A REBUILD may do up to about three times a jump's work. A search may give up where there's a way. If it does, jump in stages, confirming a jump to an earlier quest first, or raise `--effort`.
 
 Every character and checkpoint is a whole copy in memory, so checkpoints may fill it before a character has its limit of 100. Roughly 200 to 400 histories of 20,000 quests fit in 1 GB, and the longer the quests' names, the fewer. FORGET and DELETE make room.
 

@@ -78,6 +78,8 @@ test "a character who can already play one option isn't prepared for another" {
   story = Planner(book, each(1_000_000, 1))
   expect story.propose(Sheet.blank(), Goal { quest: mark("gate") }) is :ready(plan)
     and plan.steps.is_empty()
+  expect story.rebuild(Sheet.blank(), Goal { quest: mark("gate") }) is :ready(plan)
+    and plan.steps.is_empty()
 }
 
 test "whatever the tester answers, the questions end in a plan that has their answers" (seed: u32) {
