@@ -1,7 +1,8 @@
 # Notes
 
 ## Open questions
-- Should two steps that only compete for an item count as a swap? For now, a step "can't share a history" with an old one only if it's another way to play the same quest, or one of them excludes the other. So if `herb-market` spends the ginseng that `sick-child` needed, the preview says `undo sick-child`, and REBUILD doesn't try to avoid that.
+- What should UNDO do when a later quest needed the one that I named, as `sick-child` needs `herbs`? The ticket says that the others stay, but their history would then break rule 1 or 3. For now it gets `ERR impossible`, which names the first step that couldn't have been played. Taking those out too, or playing something else in its place, would break rule 16.
+- The ticket has UNDO save one checkpoint, but rule 1 also needs one to replay the character from, and the one that it was prepared from may hold the undone step. For now it moves to another of its checkpoints. If it has none that fits, UNDO saves a second, of a character that has done nothing. Is that all right?
 
 ## Rules that must always hold
 1. A prepared character can be reproduced by legally replaying its listed quests from its checkpoint.
@@ -19,6 +20,9 @@
 13. A rebuild undoes and swaps no more than it has to, or says that the search gave up.
 14. A rebuild's preview names every old step that I'd lose.
 15. A rebuilt character keeps every rule that a jumped one does.
+16. UNDO takes out no quest but the one that I named, and adds none.
+17. After an UNDO, a checkpoint holds exactly what I had.
+18. A refused UNDO changes nothing and saves nothing.
 
 ## Other rules
 - The console keeps its own characters, and a new one starts with nothing. There's no import, since flags that were set by hand have no legal history.
@@ -26,14 +30,15 @@
 - A quest is played once. A daily quest has to be written out once for each time that it may be played.
 - A history isn't always the shortest, and which one is found can depend on the order of the file. The same request gives the same history.
 - A quest with options is reached when any one of them can be played, unless the tester names one. A character who can already play one, and has made the stated choices, gets a preview of 0 quests.
-- A stated choice may be one that the character has already made. A jump never undoes anything; only REBUILD and RESTORE do.
+- A stated choice may be one that the character has already made. A jump never undoes anything; only REBUILD, RESTORE and UNDO do.
 - REBUILD keeps the longest beginning of the history that's legal today, and from which the quest and the stated choices can be reached. Keeping comes first, even if keeping less would avoid a swap. Later old steps are only played again if they're needed.
 - Each swap is needed: no way from the kept quests swaps only some of them. They aren't always the fewest, and where either of two sets of swaps would do, the tester isn't asked, but can state a choice. The same request gets the same swaps.
+- Steps that only compete for an item aren't a swap. So if `herb-market` spends the ginseng that `sick-child` needed, the preview says `undo sick-child`, and REBUILD doesn't try to avoid that.
 - If a patch makes a kept step exclude a later old one, that one is swapped for the kept step. The quest to reach isn't played, so it swaps nothing.
 - An old step whose option is gone, or whose quest now has options, is swapped by any way to play its quest, and by any step that excludes the whole quest or that the quest's own `excludes` names. One whose quest is gone is just undone.
 - If a new character couldn't meet a REBUILD's request either, it gets that character's question or `ERR impossible`. After a choice is dropped, what's kept is worked out afresh. An answer at a fork leaves what's kept, and any line about giving up, as they were.
 - Confirming a rebuild saves what the character had, and then the kept quests with today's amounts. If those are the same, it saves one checkpoint, as a jump does. Without room for all that it needs, it saves none.
-- `; try REBUILD` ends the `ERR outdated` or `ERR impossible` of a JUMP line, if the character has done any quest. It isn't added to the reply to an ANSWER.
+- `; try REBUILD` ends the `ERR outdated` or `ERR impossible` of a JUMP or an UNDO, if the character has done any quest. It isn't added to the reply to an ANSWER.
 - Forks are asked about one at a time, in the order of the history, and only for quests that it can't leave out. Branches that can't meet the goal aren't offered. One that the search gave up on is offered, and says so. If it then fails, it gets `ERR impossible` or `ERR gave_up`, and the question stays open.
 - When stated choices can't all hold, the tester is asked which one to drop. If dropping a single one would do, each such choice is listed. Otherwise one clash is: a set of stated choices, perhaps just one, with which the quest can't be reached, though it can with any smaller part of the set. The same request gets the same clash. Choices are listed once each, in the order stated.
 - An answer drops just that choice, and if that isn't enough, the next question follows. A JUMP, a REBUILD or such an answer only gets `ERR impossible` if the quest can't be reached with no stated choices.
@@ -47,8 +52,11 @@
 - DELETE doesn't ask first. A selection is a name, so it also falls on a new character that someone has made under that name.
 - A jump that needs no quests can still be confirmed, which saves a checkpoint of the character as it is.
 - RESTORE first saves the character as a new, ordinary checkpoint, even if it's outdated, unless one of its checkpoints already holds the same history, items and reputation. If one is needed and there's no room, it gets `ERR full`, but `ERR missing` and `ERR outdated` come first. A refused RESTORE changes nothing and saves nothing.
-- RESTORE keeps every checkpoint, including later ones. The checkpoint that a character was last prepared from or restored to can't be forgotten.
-- If the definitions change so that a saved history is illegal or gives other items or reputation, it's outdated. SHOW says so, JUMP refuses that character though REBUILD doesn't, and RESTORE refuses that checkpoint. An earlier checkpoint that still replays can be restored. Having 0 of something is the same as having none, so renaming an item that's used up changes nothing. If only a character's checkpoint is outdated, SHOW still says so, but a JUMP works, and confirming it saves a good one.
+- RESTORE keeps every checkpoint, including later ones. The checkpoint that a character is replayed from, which SHOW names, can't be forgotten.
+- UNDO always saves what the character had, even if a checkpoint already holds that. Its refusals come in the order `ERR usage`, `ERR outdated`, `ERR missing`, `ERR impossible` and `ERR full`. A successful one drops the connection's preview or question.
+- UNDO only asks that the other steps are still legal, in their order. Rule 4 is about the moment of CONFIRM, so an UNDO may take out a stated choice, or leave the last jump's quest out of reach. Nor need the undone quest be playable at once, if a later one has spent what it needs, for example.
+- After an UNDO, a character is replayed from the same checkpoint if its history still begins with that one's, and that one isn't outdated. Otherwise it's the latest of which that's true. If there's none, and any quest is left, UNDO also saves a blank one, and says so in a line above the usual `OK`. Without room for both, it saves neither.
+- If the definitions change so that a saved history is illegal or gives other items or reputation, it's outdated. SHOW says so, JUMP and UNDO refuse that character though REBUILD doesn't, and RESTORE refuses that checkpoint. An earlier checkpoint that still replays can be restored. Having 0 of something is the same as having none, so renaming an item that's used up changes nothing. If only a character's checkpoint is outdated, SHOW still says so, but a JUMP or an UNDO works, and leaves it with a good one.
 - Names are case-sensitive, are 1 to 120 bytes, and have no space or colon. Commands may be in any case, and are converted to Unicode's NFC. Names in the definitions have to be in NFC already.
 - The JSON library reads `"stet_version": 1` in the definitions as the version of their format, so it isn't an unknown field. Any other value is refused.
 - The limits are 20,000 quests, amounts up to 10^12, 10,000 characters, 100 checkpoints for each, 1,000 stated choices and 64 KB in a line. A search also gives up once its notes take 64 MB, whatever `--effort` is. Checkpoints may fill the memory before their count reaches its limit. When it's nearly full, a change that needs more gets `ERR full`, and a connection that's working on a long history may be dropped.
