@@ -4,9 +4,10 @@ import server/saved_state
 import server/store
 import ./names { Name }
 import ./plans { Plan }
-import ./quests { Book, Mark }
+import ./quests { Book, Mark, Step }
 import ./reply { Refusal }
 import ./sheets { Sheet }
+import ./undoing { Undo }
 
 const max_characters = 10_000
 const max_checkpoints = 100  // For each character.
@@ -21,10 +22,16 @@ pub data Character {
   checkpoints_made: Int = 0,
 }
 
-// A character as it was just before a tester changed it, or as a rebuild had taken it back to.
+// A character as it was just before a tester changed it, or as a rebuild or an undo had taken it
+// back to.
 pub data Checkpoint { sheet: Sheet, occasion: Occasion, tester: Text, saved: Moment }
 
-pub type Occasion = jump(quest: Mark) | restore(CheckpointNumber) | rebuild(quest: Mark)
+pub type Occasion =
+  | jump(quest: Mark)
+  | restore(CheckpointNumber)
+  | rebuild(quest: Mark)
+  | undo(Step)
+  | replay(without: Step)  // An undo had no other checkpoint to replay the character from.
 
 pub Checkpoint is store.Row {
   version = 2
@@ -217,10 +224,7 @@ pub fn State.confirm(edit self, name: Name, plan: Plan, tester: Str, now: Moment
 
   var replaced: CheckpointNumber? = none
   if not plan.before.matches(plan.start()) {
-    if @checkpoints.count_under(name) + 2 > max_checkpoints {
-      fail Refusal(:full, "{name} needs room for two more checkpoints, so FORGET some")
-    }
-
+    @check_room_for_two(name)
     first = @save_checkpoint(name, character, :rebuild(plan.goal.quest), tester, now)
     character = Character { ..character, sheet: plan.start(), checkpoints_made: first }
     replaced = first
@@ -235,6 +239,12 @@ pub fn State.confirm(edit self, name: Name, plan: Plan, tester: Str, now: Moment
   })
 
   if replaced is some(before) { Saved { before, kept: number } } else { Saved { before: number } }
+}
+
+fn State.check_room_for_two(self, name: Name) {
+  if @checkpoints.count_under(name) + 2 > max_checkpoints {
+    fail Refusal(:full, "{name} needs room for two more checkpoints, so FORGET some")
+  }
 }
 
 // The caller has to save the number that this returns as the character's `checkpoints_made`.
@@ -351,6 +361,56 @@ pub fn State.restore(
   })
 
   added
+}
+
+// `before` holds what the character had. `blank` is only saved if the quests that are left have no
+// other checkpoint to be replayed from.
+pub data Undone { undo: Undo, before: CheckpointNumber, blank: CheckpointNumber? }
+
+// Saves the character as a new checkpoint, and takes one step out of its history.
+pub fn State.undo(
+  edit self,
+  book: Book,
+  name: Name,
+  named: Mark,
+  tester: Str,
+  now: Moment,
+) -> Undone {
+  var character = @character(name)
+  undo = undoing.take_out(book, character.sheet, named)
+  start = @find_start(book, name, undo.after)
+  needs_blank = start is none and not undo.after.history.is_empty()
+  if needs_blank { @check_room_for_two(name) }
+
+  before = @save_checkpoint(name, character, :undo(undo.step), tester, now)
+  blank: CheckpointNumber? = if needs_blank {
+    character = Character { ..character, sheet: Sheet.blank(), checkpoints_made: before }
+    @save_checkpoint(name, character, :replay(undo.step), tester, now)
+  } else {
+    none
+  }
+
+  @characters.put(name, Character {
+    ..character,
+    sheet: undo.after,
+    checkpoint: start else blank,
+    checkpoints_made: blank else before,
+  })
+
+  Undone { undo, before, blank }
+}
+
+// The character's latest checkpoint that the sheet can be replayed from.
+fn State.find_start(self, book: Book, name: Name, sheet: Sheet) -> CheckpointNumber? {
+  for row in @checkpoints_of(name).reversed() {
+    earlier = row.value().sheet
+    if sheet.history.first_items(earlier.history.size) == earlier.history
+        and earlier.replays(book) {
+      return row.key().1
+    }
+  }
+
+  none
 }
 
 pub fn State.forget(edit self, name: Name, number: CheckpointNumber) {

@@ -78,3 +78,64 @@ test "a rebuild saves what the character had, and then what it's replayed from" 
   expect rebuild(edit state) == Saved { before: 6 }
   expect state.checkpoint("hero", 6).occasion == :jump(mark("seal-fate"))
 }
+
+fn undo(edit state: State, quest: Str) -> Undone {
+  state.undo(demo(), "hero", mark(quest), "mina", now)
+}
+
+// Checkpoint 1 is blank, 2 is after "arrival", and 3, which is in use, is after "herbs" too.
+fn prepared_thrice() -> State {
+  var state = prepared_twice()
+  _ = jump(edit state, "sick-child", "rat-cellar lost-seal")
+  state
+}
+
+test "an undo saves what the character had, and leaves it at its checkpoint if it can" {
+  var state = prepared_thrice()
+  had = state.character("hero").sheet
+  expect undo(edit state, "rat-cellar") is Undone { before: 4, blank: none, .. }
+  expect state.checkpoint("hero", 4).sheet == had
+  expect state.character("hero").sheet.history == marks("arrival herbs lost-seal")
+  expect state.character("hero").checkpoint == 3
+}
+
+test "if that checkpoint has the undone step, the character is replayed from the latest that fits" {
+  expect is_allowed(state => {
+    _ = jump(edit state, "sick-child", "rat-cellar")
+    _ = undo(edit state, "herbs")
+  })
+
+  var state = prepared_thrice()
+  expect undo(edit state, "herbs") is Undone { before: 4, blank: none, .. }
+  expect state.character("hero").checkpoint == 2
+}
+
+test "nor is it left at a checkpoint that's outdated" {
+  var state = prepared_thrice()
+
+  // The character has the same amounts as before, but checkpoints 2 and 3 don't.
+  patched = samples.book_of(`
+    {"id": "arrival", "gives": {"coin": 15}}, {"id": "herbs", "gives": {"ginseng": 2}},
+    {"id": "rat-cellar", "gives": {"coin": 20}, "reputation": {"villagers": 5}},
+    {"id": "lost-seal", "gives": {"jade-seal": 1}}
+    `)
+  _ = state.undo(patched, "hero", mark("lost-seal"), "mina", now)
+  expect state.character("hero").checkpoint == 1
+}
+
+test "if none fits, it saves a blank one too, which does for later undos" {
+  var state = prepared_thrice()
+  for number in [1, 2] { state.forget("hero", number) }
+  expect undo(edit state, "herbs") is Undone { before: 4, blank: some(5), .. }
+  expect state.checkpoint("hero", 5).sheet == Sheet.blank()
+  expect state.character("hero").checkpoint == 5
+  expect undo(edit state, "rat-cellar") is Undone { before: 6, blank: none, .. }
+}
+
+test "a character that has nothing left needs none" {
+  var state = prepared_twice()
+  state.forget("hero", 1)
+  _ = undo(edit state, "herbs")
+  expect undo(edit state, "arrival") is Undone { before: 4, blank: none, .. }
+  expect state.character("hero").checkpoint is none and state.is_anchored("hero")
+}

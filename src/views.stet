@@ -109,6 +109,8 @@ pub fn checkpoint_list(saved: State, name: Name) -> Text {
       :jump(quest) => "jumped to {quest}"
       :rebuild(quest) => "rebuilt for {quest}"
       :restore(number) => "restored checkpoint {number}"
+      :undo(step) => "undid {step}"
+      :replay(step) => "replayed the history without {step}"
     }
 
     when = "before {checkpoint.tester} {action} at {checkpoint.saved}"
