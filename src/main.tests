@@ -726,9 +726,8 @@ fn random_line(edit rng: random.Rng, word: Str) -> List<u8> {
 
 test "a refused line drops just what its first word would have replaced" (seed: u32) {
   var rng = random.new(seed)
-  others =
-    "SHOW CREATE DELETE ANSWER CONFIRM CANCEL RESTORE FORGET HELP SELECTS JUMPS REBUILDS".words()
-      .list()
+  others = "SHOW CREATE DELETE ANSWER CONFIRM CANCEL UNDO RESTORE FORGET HELP SELECTS JUMPS REBUILDS".words()
+    .list()
 
   // Each opening leaves a preview or a question, and the command beside it only works while that
   // lasts.
@@ -1027,5 +1026,172 @@ test "one that finds no way, and can't rule one out, gives up and changes nothin
     shown = send("mina", "SHOW")
     expect send("mina", "REBUILD exam").starts_with("ERR gave_up")
     expect send("mina", "CONFIRM") == no_preview and send("mina", "SHOW") == shown
+  })
+}
+
+const seller_goal = "join-rebels rat-cellar sick-child seal-fate:sell"
+const seller_history = "arrival rat-cellar herbs sick-child lost-seal seal-fate:sell"
+
+// The hero has done six quests, up to selling the seal.
+fn with_seller(scenario: fn()) {
+  with_hero(() => {
+    prepare("mina", seller_goal)
+    scenario()
+  })
+}
+
+// The steps that SHOW lists.
+fn history_seen_by(tester: Str) -> Text {
+  send(tester, "SHOW")
+    .lines()
+    .filter_map(line => line.strip_prefix("  done ")?.cut(' ').0)
+    .join(" ")
+}
+
+test "UNDO takes out one quest, and a checkpoint holds what the character had" {
+  with_seller(() => {
+    expect send("mina", "HELP").contains("  UNDO quest")
+    expect send("mina", "UNDO rat-cellar") == """
+        item coin 80 (was 95)
+        item ginseng 0
+        item jade-seal 0
+        reputation court -10
+        reputation villagers 20 (was 25)
+      OK undid rat-cellar for hero; saved checkpoint 2
+      """
+
+    restart("again")
+    expect send("mina again", "SHOW").ends_with("OK hero replays legally from checkpoint 1")
+    expect history_seen_by("mina again") == "arrival herbs sick-child lost-seal seal-fate:sell"
+    expect send("mina again", "CHECKPOINTS")
+      .contains("\n  2  6 quests done, before mina undid rat-cellar at ")
+    expect send("mina again", "JUMP rat-cellar").contains("OK preview: after 0 quests")
+    expect send("mina again", "RESTORE 2") == "OK hero is back at checkpoint 2; saved checkpoint 3"
+    expect history_seen_by("mina again") == seller_history
+    expect send("mina again", "SHOW").contains("  item coin 95\n")
+  })
+}
+
+test "a choice is undone by its quest or its option, and can then be made the other way" {
+  with_seller(() => {
+    expect send("mina", each("undo seal-fate", "UNDO seal-fate:sell")) == """
+        item coin 35 (was 95)
+        item ginseng 0
+        item jade-seal 1 (was 0)
+        reputation court 0 (was -10)
+        reputation villagers 25
+      OK undid seal-fate:sell for hero; saved checkpoint 2
+      """
+    expect send("mina", "CHECKPOINTS").contains("before mina undid seal-fate:sell at ")
+    expect played(send("mina", "JUMP join-guard")) == "seal-fate:return"
+  })
+}
+
+test "one quest can be undone after another, but not twice" {
+  with_seller(() => {
+    expect send("mina", "UNDO rat-cellar").ends_with("saved checkpoint 2")
+    expect send("mina", "UNDO sick-child") == """
+        item coin 80
+        item ginseng 2 (was 0)
+        item jade-seal 0
+        reputation court -10
+        reputation villagers 0 (was 20)
+      OK undid sick-child for hero; saved checkpoint 3
+      """
+    expect send("mina", "UNDO sick-child") == "ERR missing: this character hasn't done sick-child"
+  })
+}
+
+test "a refused UNDO saves nothing, and keeps the preview" {
+  with_seller(() => {
+    preview("mina", "ferry join-rebels")
+    for quest in ["ferry", "seal-fate:return", "nowhere"] {
+      expect send("mina", "UNDO {quest}") == "ERR missing: this character hasn't done {quest}"
+    }
+
+    for line in ["UNDO", "UNDO herbs arrival", "UNDO a:b:c"] {
+      expect send("mina", line).starts_with("ERR usage")
+    }
+
+    expect send("mina", "UNDO herbs")
+      == "ERR impossible: without herbs, sick-child couldn't have been played; try REBUILD"
+    expect send("mina", "CHECKPOINTS").ends_with("OK 1 checkpoint")
+    expect send("mina", "CONFIRM") == "OK hero can play ferry; saved checkpoint 2"
+
+    sign_in("new", "mina")
+    expect send("new", "UNDO rat-cellar") == no_character
+  })
+}
+
+test "an UNDO drops its tester's preview or question, and another's can't be confirmed" {
+  with_seller(() => {
+    preview("joon", "ferry join-rebels")
+    (goal, sequel, refusal) = each(
+      ("ferry join-rebels", "CONFIRM", no_preview),
+      ("siege", "ANSWER 1", "ERR usage: there's no question to answer"),
+    )
+    expect send("mina", "JUMP {goal}").contains(if sequel == "CONFIRM" { "OK" } else { "ASK" })
+    expect send("mina", "UNDO rat-cellar").contains("OK undid")
+    expect send("mina", sequel) == refusal
+    expect send("joon", "CONFIRM").starts_with("ERR changed")
+  })
+}
+
+test "an outdated character can't have a quest undone" {
+  with_seller(() => {
+    patch_story(`"coin": 20`, `"coin": 25`)
+    refusal = send("mina again", "UNDO {each("rat-cellar", "nowhere")}")
+    expect refusal.starts_with("ERR outdated") and refusal.ends_with("; try REBUILD")
+    expect history_seen_by("mina again") == seller_history
+    expect send("mina again", "CHECKPOINTS").ends_with("OK 1 checkpoint")
+  })
+}
+
+test "UNDO needs room for its checkpoint" {
+  with_hero(() => {
+    for _ in 0..99 { prepare("mina", "arrival") }
+    prepare("mina", seller_goal)
+    expect send("mina", "UNDO ferry").starts_with("ERR missing")
+    expect send("mina", "UNDO herbs").starts_with("ERR impossible")
+    expect send("mina", "UNDO rat-cellar")
+      == "ERR full: hero has too many checkpoints, so FORGET one"
+    expect history_seen_by("mina") == seller_history
+    expect send("mina", "FORGET 1") == "OK forgot checkpoint 1"
+    expect send("mina", "UNDO rat-cellar").ends_with("for hero; saved checkpoint 101")
+  })
+}
+
+test "a quest from before the character's checkpoint is undone, and it's replayed from an earlier one" {
+  with_seller(() => {
+    prepare("mina", "ferry join-rebels")
+    expect send("mina", "UNDO rat-cellar").ends_with("for hero; saved checkpoint 3")
+    expect send("mina", "SHOW").ends_with("OK hero replays legally from checkpoint 1")
+    expect send("mina", "FORGET 1").starts_with("ERR usage")
+    for number in [2, 3] { expect send("mina", "FORGET {number}").starts_with("OK") }
+  })
+}
+
+test "if the earlier ones are forgotten, UNDO saves a blank one too, and needs room for both" {
+  with_seller(() => {
+    for _ in 0..99 { prepare("mina", "join-rebels") }
+    expect send("mina", "FORGET 1") == "OK forgot checkpoint 1"
+    expect send("mina", "UNDO rat-cellar")
+      == "ERR full: hero needs room for two more checkpoints, so FORGET some"
+    expect send("mina", "CHECKPOINTS").ends_with("OK 99 checkpoints")
+
+    expect send("mina", "FORGET 2") == "OK forgot checkpoint 2"
+    expect send("mina", "UNDO rat-cellar").ends_with("""
+        also saved checkpoint 102, a blank one to replay hero from
+      OK undid rat-cellar for hero; saved checkpoint 101
+      """)
+
+    restart("again")
+    expect send("mina again", "SHOW").ends_with("OK hero replays legally from checkpoint 102")
+    listing = send("mina again", "CHECKPOINTS").lines().map(line => "{line.cut_text(" at ").0}")
+    expect listing.last_items(3) == [
+      "  101  6 quests done, before mina undid rat-cellar",
+      "  102  0 quests done, before mina replayed the history without rat-cellar",
+      "OK 100 checkpoints",
+    ]
   })
 }

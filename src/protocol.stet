@@ -3,7 +3,7 @@ import unicode
 import ./names { Name }
 import ./reply { Refusal }
 
-// JUMP and REBUILD keep their words as they were typed, and the session looks them up.
+// JUMP, REBUILD and UNDO keep their words as they were typed, and the session looks them up.
 pub type Command =
   | help
   | quit
@@ -18,6 +18,7 @@ pub type Command =
   | answer_any
   | confirm
   | cancel
+  | undo(quest: Text)
   | show
   | checkpoints
   | restore(Int)
@@ -36,6 +37,7 @@ pub const help = """
   ANSWER any                let the console choose at this fork and the ones after it
   CONFIRM                   apply the preview, after saving a checkpoint
   CANCEL                    drop the question or the preview
+  UNDO quest[:option]       take one quest out of the history at once, after saving a checkpoint
   SHOW                      list the character's history, items and reputation, and replay it
   CHECKPOINTS               list the character's checkpoints
   RESTORE number            return the character to a checkpoint
@@ -86,6 +88,7 @@ pub fn parse(line: [u8]) -> Command? {
     ("ANSWER", [number]) => :answer(parse_number(number))
     ("CONFIRM", []) => :confirm
     ("CANCEL", []) => :cancel
+    ("UNDO", [quest]) => :undo(quest)
     ("SHOW", []) => :show
     ("CHECKPOINTS", []) => :checkpoints
     ("RESTORE", [number]) => :restore(parse_number(number))

@@ -7,7 +7,7 @@ pub type Code =
   | usage       // There's no such command, its arguments are wrong, or another has to come first.
   | missing     // There's no such character, quest or checkpoint.
   | exists      // A character already has that name.
-  | impossible  // No legal history meets the goal.
+  | impossible  // No legal history meets the goal, or is left by the undo.
   | gave_up     // The search stopped without finding out.
   | outdated    // The quest definitions have changed under a character or a checkpoint.
   | changed     // The character has changed since the preview.

@@ -78,7 +78,7 @@ pub fn Session.respond(edit self, story: Planner, line: [u8]) -> Response {
 // Returns the reply, or fails with a Refusal.
 fn Session.run(edit self, story: Planner, command: Command) -> Text {
   // **Searching changes nothing,** whether it finds a history, finds none or gives up.
-  claim if command is not :create(_) | :delete(_) | :confirm | :restore(_) | :forget(_) {
+  claim if command is not :create(_) | :delete(_) | :confirm | :undo(_) | :restore(_) | :forget(_) {
     saved_state.Database.change never called
   }
 
@@ -190,6 +190,7 @@ fn Session.run(edit self, story: Planner, command: Command) -> Text {
       @proposal = none
       reply.ok("nothing was changed")
     }
+    :undo(quest) => @undo(story.book, quest)
     :show => views.character(story.book, database.state(), @selected())
     :checkpoints => views.checkpoint_list(database.state(), @selected())
     :restore(number) => {
@@ -288,13 +289,28 @@ pub fn save_plan(name: Name, plan: Plan, tester: Str) -> Saved {
   state.change((draft, now) => draft.confirm(name, plan, tester, now))
 }
 
+fn Session.undo(edit self, book: Book, quest: Str) -> Text {
+  name = @selected()
+  named = parse_mark(quest)
+  undone = state.change((draft, now) => draft.undo(book, name, named, @tester, now)) catch refusal {
+    fail suggesting_rebuild(refusal)
+  }
+
+  @proposal = none
+  views.undone(name, undone)
+}
+
 fn find_goal(book: Book, quest: Str, choices: [Text]) -> Goal {
   if choices.size > max_choices { fail Refusal(:usage, "state at most {max_choices} choices") }
   Goal { quest: find_mark(book, quest), choices: choices.map(word => find_mark(book, word)) }
 }
 
 fn find_mark(book: Book, word: Str) -> Mark {
-  mark = Mark.parse(word) else fail Refusal(:usage, "write each as quest or quest:option")
+  mark = parse_mark(word)
   if not book.defines(mark) { fail Refusal(:missing, "{mark} isn't among the QUESTS") }
   mark
+}
+
+fn parse_mark(word: Str) -> Mark {
+  Mark.parse(word) else fail Refusal(:usage, "write each as quest or quest:option")
 }

@@ -7,7 +7,8 @@ import ./plans { Plan }
 import ./quests { Book, Step }
 import ./reply { Refusal }
 import ./search/forks { Fork }
-import ./state { State }
+import ./sheets { Sheet }
+import ./state { State, Undone }
 
 pub fn quest_list(book: Book, word: Str) -> Text {
   wanted = unicode.fold_full(word)
@@ -33,8 +34,7 @@ pub fn proposal(book: Book, name: Name, shown: Proposal) -> Text {
 
 fn preview(book: Book, name: Name, plan: Plan) -> Text {
   plays = plan.steps.map(step => "play {titled(book, step)}")
-  amounts = amount_lines("item", plan.before.items, plan.after.items)
-    + amount_lines("reputation", plan.before.reputation, plan.after.reputation)
+  amounts = changed_amounts(plan.before, plan.after)
   offer = "{name} can play {plan.goal.quest}; CONFIRM or CANCEL"
   rebuild = plan.rebuild else {
     count = plan.steps.size.with_noun("quest", "quests")
@@ -81,6 +81,15 @@ fn doubt(is_certain: Bool) -> Text {
   if is_certain { "" } else { "  [the search gave up on this one]" }
 }
 
+pub fn undone(name: Name, saved: Undone) -> Text {
+  var lines = changed_amounts(saved.undo.before, saved.undo.after)
+  if saved.blank is some(number) {
+    lines.push("also saved checkpoint {number}, a blank one to replay {name} from")
+  }
+
+  reply.ok("undid {saved.undo.step} for {name}; saved checkpoint {saved.before}", lines)
+}
+
 // The quests below the checkpoint's line are the ones that were played from it.
 pub fn character(book: Book, saved: State, name: Name) -> Text {
   found = saved.character(name)
@@ -125,8 +134,13 @@ fn titled(book: Book, step: Step) -> Text {
   "{step}  {book.quests.get(step.quest)?.title else ""}".trim_end()
 }
 
+fn changed_amounts(before: Sheet, after: Sheet) -> List<Text> {
+  amount_lines("item", before.items, after.items)
+    + amount_lines("reputation", before.reputation, after.reputation)
+}
+
 fn amount_lines(kind: Str, before: Map<Name, Int>, after: Map<Name, Int>) -> List<Text> {
-  // After a rebuild, the new history may never mention something that the character had.
+  // After a rebuild or an undo, the new history may never mention something that the character had.
   var amounts = copy after
   for name, previous in before {
     if previous != 0 and not after.has(name) { amounts[name] = 0 }
