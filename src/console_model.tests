@@ -47,7 +47,7 @@ pub fn compare(edit rng: Rng, story: Story, turns: Int) {
 
 fn Model.take_turn(edit self, edit rng: Rng, edit tester: Tester) {
   (name, number) = (names[rng.below(2)], 1 + rng.below(3))
-  match rng.below(if tester.preview is none { 19 } else { 33 }) {
+  match rng.below(if tester.preview is none { 23 } else { 37 }) {
     0 | 1 => @create(tester, name)
     2 => @delete(tester, name)
     3 | 4 => @select(edit tester, name)
@@ -60,6 +60,7 @@ fn Model.take_turn(edit self, edit rng: Rng, edit tester: Tester) {
     }
     10..=14 => @jump(edit rng, edit tester, "JUMP")
     15..=17 => @jump(edit rng, edit tester, "REBUILD")
+    18..=21 => @undo(edit rng, edit tester)
     else => @confirm(edit tester)
   }
 }
@@ -126,6 +127,41 @@ fn Model.confirm(edit self, edit tester: Tester) {
   expect send(tester.connection, "CONFIRM") == "OK {name} can play {preview.quest}; saved {saved}"
   character.checkpoint = character.checkpoints_made
   character.history = preview.after
+  tester.preview = none
+}
+
+// It mostly names a step that the character has played, or that step's quest.
+fn Model.undo(edit self, edit rng: Rng, edit tester: Tester) {
+  stray = copy @ways[rng.below(@ways.size)].name
+  name = tester.selected else return tester.expect_reply("UNDO {stray}", "ERR usage")
+  had = copy (@characters.get(name)
+    else return tester.expect_reply("UNDO {stray}", "ERR missing")).history
+  picked = copy had.get(rng.below(had.size + 1)) else stray
+  word: Text = if rng.below(2) == 0 { picked } else { picked.cut(':').0 }
+  line = "UNDO {word}"
+  step = had.first_where(each => each == word or each.cut(':').0 == word)
+    else return tester.expect_reply(line, "ERR missing")
+  rest = had.filter(each => each != step)
+  (player, played) = @story.play(rest.map(each => mark(each)))
+  if played < rest.size { return tester.expect_reply(line, "ERR impossible") }
+
+  var details = amounts(@replay(had), player)
+  edit character = @characters[name]
+  number = character.save()
+  character.checkpoint = character.checkpoints.keys()
+    .filter(
+      each => rest.first_items(character.checkpoints[each].size) == character.checkpoints[each]
+    )
+    .max()
+  if character.checkpoint is none and not rest.is_empty() {
+    character.history = []
+    character.checkpoint = character.save()
+    details.add("  also saved checkpoint {number + 1}, a blank one to replay {name} from\n")
+  }
+
+  expect send(tester.connection, line)
+    == "{details}OK undid {step} for {name}; saved checkpoint {number}"
+  character.history = rest
   tester.preview = none
 }
 

@@ -759,7 +759,7 @@ test "whatever two testers do in a drawn story, every character is what its prev
   story = drawing.long_story(edit rng, 12).story
   with_server([], story.file(), () => {
     sign_in("auditor", "mina")
-    console_model.compare(edit rng, story, turns: 40)
+    console_model.compare(edit rng, story, turns: 48)
   })
 }
 
@@ -1193,5 +1193,66 @@ test "if the earlier ones are forgotten, UNDO saves a blank one too, and needs r
       "  102  0 quests done, before mina replayed the history without rat-cellar",
       "OK 100 checkpoints",
     ]
+  })
+}
+
+test "when two testers undo at once, the second is judged by what the first has left" {
+  with_seller(() => {
+    // The ferry can be paid for without either of these quests, but not without both.
+    prepare("mina", "spy join-rebels")
+    (other, refusal) = each(("seal-fate", "ERR impossible"), ("rat-cellar", "ERR missing"))
+    turns = [("mina", "rat-cellar"), ("joon", other)]
+    replies =
+      simulate(only: [], () => tasks.map(turns, ((who, quest)) => send(who, "UNDO {quest}")))
+    first = if replies[0].contains("OK undid") { 0 } else { 1 }
+    expect replies[first].ends_with("saved checkpoint 3")
+      and replies[1 - first].starts_with(refusal)
+
+    left = history_seen_by("mina")
+    expect left.words().count() == 7 and not left.contains(turns[first].1)
+    expect send("mina", "CHECKPOINTS").ends_with("OK 3 checkpoints")
+  })
+}
+
+test "when one undoes as another confirms, neither change is lost" {
+  with_seller(() => {
+    preview("joon", "ferry join-rebels")
+    turns = [("mina", "UNDO rat-cellar"), ("joon", "CONFIRM")]
+    replies = simulate(only: [], () => tasks.map(turns, ((who, line)) => send(who, line)))
+    was_confirmed = replies[1] == "OK hero can play ferry; saved checkpoint 2"
+    expect was_confirmed or replies[1].starts_with("ERR changed")
+    expect replies[0].ends_with("saved checkpoint {if was_confirmed { 3 } else { 2 }}")
+    expect history_seen_by("mina")
+      == seller_history.replace(" rat-cellar", "") + if was_confirmed { " join-rebels" } else { "" }
+  })
+}
+
+test "an UNDO that can't be saved changes nothing, and keeps the preview" {
+  with_seller(() => {
+    preview("mina", "ferry join-rebels")
+    set_disk_fault(:full)
+    expect send("mina", "UNDO rat-cellar") == "ERR down: nothing was saved, so try again later"
+    set_disk_fault(:ok)
+    expect send("mina", "CONFIRM") == "OK hero can play ferry; saved checkpoint 2"
+  })
+}
+
+test "whatever fails, a quest is undone with all its checkpoints or not at all" {
+  with_seller(() => {
+    prepare("mina", "join-rebels")
+    expect send("mina", "FORGET 1") == "OK forgot checkpoint 1"
+    answer = simulate(() => send("mina", "UNDO rat-cellar"))
+
+    // If the connection broke, a slow disk could still finish the change between the reads below.
+    scenarios.wait(30s)
+    sign_in("later", "joon")
+    expect send("later", "SELECT hero") == "OK selected hero"
+    was_undone = history_seen_by("later") != seller_history
+    if answer.contains("OK undid") { expect was_undone }
+    if answer.starts_with("ERR down") { expect not was_undone }
+    expect send("later", "SHOW")
+      .ends_with("legally from checkpoint {if was_undone { 4 } else { 2 }}")
+    expect send("later", "CHECKPOINTS")
+      .ends_with(if was_undone { "OK 3 checkpoints" } else { "OK 1 checkpoint" })
   })
 }
