@@ -213,6 +213,43 @@ def test_long_rebuild():
     assert server.wait() == 0
 
 
+def test_long_undo():
+    """A character has done nearly all of the largest story, and has nearly all its checkpoints."""
+    chapters = [{"id": quest_id(i), "after": [quest_id(i - 1)] if i else [], "gives": {"coin": 2}}
+                for i in range(MAX_QUESTS - 3)]
+    sides = [{"id": name, "after": [], "gives": {"coin": 1}} for name in ("early", "late", "last")]
+    quests, target = chapters + sides, chapters[-1]["id"]
+    server = start(quests, "--data", "undone")
+    tester = Tester("veteran")
+    for goal in [f"{quest_id(9)} early"] + [target] * 96 + [f"{target} late", f"{target} last"]:
+        tester.expect(f"JUMP {goal}", "OK preview")
+        tester.expect("CONFIRM", "OK")
+
+    def check_undo(quest, saved, replayed_from):
+        had = [words for words in tester.expect("SHOW", ("OK", "ERR outdated")) if words[0] == "done"]
+        began = time.time()
+        tester.expect(f"UNDO {quest}", f"OK undid {quest} for veteran; saved checkpoint {saved}\n")
+        assert time.time() - began < 10
+        sheet = tester.expect("SHOW", f"OK veteran replays legally from checkpoint {replayed_from}\n")
+        assert [words for words in sheet if words[0] == "done"] == [
+            words for words in had if words[1] != quest]
+        check_sheet(quests, sheet, quest)
+
+    # This patch leaves the character as it was, but it has to try 96 checkpoints that are outdated.
+    server.terminate()
+    assert server.wait() == 0
+    chapters[20]["gives"], sides[1]["gives"] = {"coin": 1}, {"coin": 2}
+    server = start(quests, "--data", "undone")
+    tester = Tester("veteran")
+    tester.expect("FORGET 2", "OK")
+    tester.expect("UNDO " + quest_id(MAX_QUESTS - 6), "ERR impossible")
+    check_undo("late", 100, 1)
+    check_undo("early", 101, 1)
+    tester.expect("UNDO last", "ERR full")
+    server.terminate()
+    assert server.wait() == 0
+
+
 def test_mistaken_definitions():
     """Each of these would lose an exclusion or a cost, if the server read past it."""
     for fields in ('"exclude": ["a"]', '"options": [{"id": "x", "spend": {"coin": 1}}]',
@@ -254,6 +291,23 @@ def test_data_from_before_rebuild():
     assert server.wait() == 0
 
 
+def test_data_from_before_undo():
+    """The last build without UNDO saved this folder, after a jump and a rebuild."""
+    with tarfile.open(f"{HERE}/data-v3.tar.gz") as archive:
+        archive.extractall()
+    with open(f"{HERE}/../demo/quests.json", encoding="utf-8") as file:
+        server = start(json.load(file)["quests"], "--data", "data-v3")
+    tester = Tester("hero")
+    assert [" ".join(words) for words in tester.expect("CHECKPOINTS", "OK")] == [
+        "1 0 quests done, before mina jumped to siege at 2027-01-09T12:06:59.106Z",
+        "2 7 quests done, before mina rebuilt for siege at 2027-01-09T12:06:59.106Z",
+        "3 6 quests done, before mina jumped to siege at 2027-01-09T12:06:59.106Z"]
+    tester.expect("UNDO spy", "OK undid spy:hand-over for hero; saved checkpoint 4")
+    tester.expect("SHOW", "OK hero replays legally from checkpoint 3")
+    server.terminate()
+    assert server.wait() == 0
+
+
 def test_full_memory():
     """Waiting never frees the memory that checkpoints take, so the tester has to be told."""
     quests = [{"id": quest_id(i), "after": [quest_id(i - 1)] if i else []} for i in range(300)]
@@ -279,6 +333,7 @@ def test_full_memory():
     tester.expect(f"JUMP {quests[-1]['id']}", "OK preview")
     tester.expect("CONFIRM", "ERR full: the server's memory")
     owner.expect("RESTORE 1", "ERR full: the server's memory")
+    owner.expect(f"UNDO {quests[-2]['id']}", "ERR full: the server's memory")
     assert owner.expect("SHOW", "OK") == sheet
     for name in ("hero0", "hero100", "hero200"):
         tester.expect(f"DELETE {name}", "OK")
@@ -288,5 +343,6 @@ def test_full_memory():
     assert server.wait() == 0
 
 
-run_all(test_long_story, test_long_detour, test_many_choices, test_long_rebuild,
-        test_mistaken_definitions, test_old_data, test_data_from_before_rebuild, test_full_memory)
+run_all(test_long_story, test_long_detour, test_many_choices, test_long_rebuild, test_long_undo,
+        test_mistaken_definitions, test_old_data, test_data_from_before_rebuild,
+        test_data_from_before_undo, test_full_memory)
