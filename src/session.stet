@@ -98,6 +98,10 @@ fn Session.run(edit self, story: Planner, command: Command) -> Text {
     command == :restore(number) and old @character == name
   }
 
+  claim before State.undo(_, _, name, named, _, _) {
+    command is :undo(quest) and Mark.parse(quest) == named and old @character == name
+  }
+
   claim before State.forget(_, name, number) {
     command == :forget(number) and old @character == name
   }
@@ -142,11 +146,15 @@ fn Session.run(edit self, story: Planner, command: Command) -> Text {
   // A CONFIRM that succeeds has saved its preview, which can't be confirmed again.
   claim if succeeds and command is :confirm { save_plan returned _ and @proposal is none }
 
-  // Nor does any other change say OK without having been made.
+  // An UNDO leaves nothing to confirm or answer.
+  claim if succeeds and command is :undo(_) { @proposal is none }
+
+  // No other change says OK without having been made either.
   claim if succeeds {
     match command {
       :create(_) => State.create returned _
       :delete(_) => State.delete returned _
+      :undo(_) => State.undo returned _
       :restore(_) => State.restore returned _
       :forget(_) => State.forget returned _
       else => true

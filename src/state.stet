@@ -376,6 +376,57 @@ pub fn State.undo(
   tester: Str,
   now: Moment,
 ) -> Undone {
+  // **One step comes out,** and a new checkpoint holds exactly what the character had.
+  claim if succeeds {
+    (old @characters).row(name) is some(was)
+      and result.undo.is_of(book, was.sheet, named)
+      and @characters.row(name) is some(changed)
+      and identical(changed.sheet, result.undo.after)
+      and @checkpoints.row((name, result.before)) is some(checkpoint)
+      and identical(checkpoint.sheet, was.sheet)
+  }
+
+  // Any quests that are left can be replayed from its checkpoint, which isn't outdated.
+  claim if succeeds and @characters.row(name) is some(changed) {
+    if changed.checkpoint is some(number) {
+      @is_start(book, name, number, changed.sheet)
+    } else {
+      changed.sheet.history.is_empty()
+    }
+  }
+
+  // It only saves a second checkpoint if they have no other.
+  claim if succeeds and result.blank is not none {
+    not result.undo.after.history.is_empty() and every number: CheckpointNumber {
+      not (old self).is_start(book, name, number, result.undo.after)
+    }
+  }
+
+  // A step that can go is only refused for lack of room, and one checkpoint's room is enough for a
+  // character that has a blank one.
+  claim if (old @characters).row(name) is some(was)
+      and was.sheet.is_earned(book)
+      and undoing.can_go(book, was.sheet.history, named) {
+    needed = if (old self).holds(name, Sheet.blank()) { 1 } else { 2 }
+    succeeds
+      or (fails Refusal { code: :full, .. }
+        and (old @checkpoints).count_in(:under(name)) + needed > max_checkpoints)
+  }
+
+  claim if fails { identical(self, old self) }
+
+  // No other character changes, and no earlier checkpoint does.
+  claim @characters.differs_only_at(old @characters, name)
+  claim if succeeds {
+    every key: (Name, CheckpointNumber) {
+      if key.0 == name and (key.1 == result.before or result.blank == key.1) {
+        (old @checkpoints).row(key) is none
+      } else {
+        identical(@checkpoints.row(key), (old @checkpoints).row(key))
+      }
+    }
+  }
+
   var character = @character(name)
   undo = undoing.take_out(book, character.sheet, named)
   start = @find_start(book, name, undo.after)
@@ -400,14 +451,38 @@ pub fn State.undo(
   Undone { undo, before, blank }
 }
 
+// The checkpoint holds a beginning of the sheet's history, and isn't outdated.
+spec fn State.is_start(
+  self,
+  book: Book,
+  name: Name,
+  number: CheckpointNumber,
+  sheet: Sheet,
+) -> Bool {
+  @checkpoints.row((name, number)) is some(checkpoint)
+    and checkpoint.sheet.history.is_prefix_of(sheet.history)
+    and checkpoint.sheet.is_earned(book)
+}
+
 // The character's latest checkpoint that the sheet can be replayed from.
 fn State.find_start(self, book: Book, name: Name, sheet: Sheet) -> CheckpointNumber? {
+  claim if result is some(number) {
+    @is_start(book, name, number, sheet)
+  } else {
+    every number: CheckpointNumber { not @is_start(book, name, number, sheet) }
+  }
+
   for row in @checkpoints_of(name).reversed() {
-    earlier = row.value().sheet
-    if sheet.history.first_items(earlier.history.size) == earlier.history
-        and earlier.replays(book) {
-      return row.key().1
+    invariant every number: CheckpointNumber {
+      if @is_start(book, name, number, sheet) { _rest.rows_left().has((name, number)) }
     }
+
+    prove @checkpoints.row((name, row.key().1)) is some(found) and identical(found, row.value())
+    earlier = row.value().sheet
+    is_beginning = sheet.history.first_items(earlier.history.size) == earlier.history
+    prove is_beginning == earlier.history.is_prefix_of(sheet.history)
+    if is_beginning and earlier.replays(book) { return row.key().1 }
+    prove not @is_start(book, name, row.key().1, sheet)
   }
 
   none
