@@ -1,6 +1,6 @@
 # Story jump
 
-A TCP console that prepares a test character for any quest. A tester names the quest and any story choices that matter. The server searches the quest definitions for a legal history, asks wherever exclusive branches would both do, and previews the resulting items and reputation. Confirming applies them, and saves a checkpoint to return to. A character can also be rebuilt, for an earlier quest, the other side of a choice or a patched story, keeping as much of its history as it can.
+A TCP console that prepares a test character for any quest. A tester names the quest and any story choices that matter. The server searches the quest definitions for a legal history, asks wherever exclusive branches would both do, and previews the resulting items and reputation. Confirming applies them, and saves a checkpoint to return to. A character can also be rebuilt, for an earlier quest, the other side of a choice or a patched story, keeping as much of its history as it can, or have a single quest undone.
 
 ## Running it
 
@@ -67,11 +67,12 @@ Connect with any line-based client in UTF-8, such as `nc 127.0.0.1 7000`. The te
 | `ANSWER number` | Picks a branch at a fork, or which stated choice to drop when they can't all hold. If they clash in several places, each clash is asked about in turn |
 | `ANSWER any` | Accepts the search's own pick at this fork and all later ones |
 | `CONFIRM`, `CANCEL` | Applies the preview after saving a checkpoint, or two for most rebuilds, or drops it |
+| `UNDO quest` | Takes one quest out of the history at once, after saving a checkpoint. The quest is `quest` or `quest:option`. See below |
 | `SHOW` | Lists the history, with the checkpoint's place in it, and the items and reputation. It replays the history to check it |
 | `CHECKPOINTS`, `RESTORE number`, `FORGET number` | Lists checkpoints, returns to one, or removes one. RESTORE first saves the character as a new checkpoint, unless one already holds it |
 | `HELP`, `QUIT` | |
 
-A reply is any number of indented lines, and then one that begins with `OK`, `ASK` or `ERR code:`. src/reply.stet lists the codes. `ERR impossible` means that no legal history reaches the quest, even with no stated choices, or at a fork, that none does by that branch (in a rebuild, with no further swap). `ERR gave_up` means that the search stopped without knowing. A refused SELECT, JUMP or REBUILD drops any preview or question, and a refused SELECT leaves no character selected. JUMP never undoes anything, so once a character has done a quest, its `ERR outdated` and `ERR impossible` end `; try REBUILD`.
+A reply is any number of indented lines, and then one that begins with `OK`, `ASK` or `ERR code:`. src/reply.stet lists the codes. `ERR impossible` means that no legal history reaches the quest, even with no stated choices, or at a fork, that none does by that branch (in a rebuild, with no further swap). For an UNDO, it means that a later quest needed that one. `ERR gave_up` means that the search stopped without knowing. A refused SELECT, JUMP or REBUILD drops any preview or question, and a refused SELECT leaves no character selected. JUMP never undoes anything, so once a character has done a quest, its `ERR outdated` and `ERR impossible` end `; try REBUILD`.
 
 ## Rebuilding
 
@@ -87,6 +88,24 @@ The preview lists, in this order:
 - `the search gave up on keeping more`, if it may have undone or swapped more than it had to. Raising `--effort` may help.
 
 CONFIRM saves two checkpoints: exactly what the character had, even if that's outdated, and then the kept quests with today's amounts, which the character is replayed from. If they'd be the same, it saves one. Builds from before REBUILD can't open data that has such a pair.
+
+## Undoing one quest
+
+UNDO takes one step out of the history, so that it can be played again. The others stay, in their order, and the items and reputation become what they'd be had it never been played. There's no preview. It first saves the character as a new checkpoint, so RESTORE brings the quest back. Here it follows the session above:
+
+    > UNDO spy
+      item coin 5
+      item ginseng 0
+      reputation court -20 (was -10)
+      reputation rebels 30
+      reputation villagers 25
+    OK undid spy:hand-over for 홍길동; saved checkpoint 5
+    > UNDO rat-cellar
+    ERR impossible: without rat-cellar, ferry couldn't have been played; try REBUILD
+
+A history always has to be legal, so a quest can't be undone while a later one needs it, or needs the items or reputation that it gave. Undo that one first, or use REBUILD. An outdated character gets `ERR outdated`, a quest or option that it hasn't done gets `ERR missing`, and without room for the checkpoint it's `ERR full`. A successful UNDO drops the connection's preview or question, and a refused one keeps it.
+
+Afterward the character is replayed from its latest checkpoint that still fits its history. If all of those have been forgotten, UNDO saves a blank one too, and says so. Builds from before UNDO can't open data that has either of its checkpoints.
 
 ## Quest definitions
 
@@ -115,15 +134,16 @@ The numbers are those of the rules in NOTES.md. The proofs take the store's and 
 - **The goal (4).** A JUMP or a REBUILD is planned for the selected character, and for the quest and choices that were typed. A JUMP undoes nothing. An answer keeps the character, the quest and the choices, apart from the one that it adds or drops. `ANSWER any` previews the open question's own plan. That a question's text lists the answers under the right numbers is only tested.
 - **Confirming (5).** CONFIRM can only apply the plan that the connection was last shown, to the character that it was shown for. That character gets exactly the plan's result, only if it's still as the plan found it, with a checkpoint of what it had, and one of what a rebuild kept if that's different. Without room for those, nothing changes. That the preview's text describes the plan is only tested.
 - **Restoring (5 and 10).** RESTORE gives a character exactly what the checkpoint holds, and afterward one of its checkpoints holds the history, items and reputation that it had. It saves a new one only if none did. It's refused as outdated exactly when today's definitions make the checkpoint's history illegal, or give it other items or reputation. Otherwise it's only refused if it needs a checkpoint and the character has 100, or the store can't save the change. A refused one changes nothing. How the new checkpoint is described is only tested.
-- **Other characters (1 and 5).** CREATE, DELETE, CONFIRM, RESTORE and FORGET leave every other character and its checkpoints alone. Of the character's own checkpoints, CONFIRM only adds one or two, RESTORE adds at most one, FORGET only removes the one named, and DELETE removes them all. A new character has nothing. No other command writes to the store, so a search never changes a character.
+- **Other characters (1 and 5).** CREATE, DELETE, CONFIRM, UNDO, RESTORE and FORGET leave every other character and its checkpoints alone. Of the character's own checkpoints, CONFIRM and UNDO only add one or two, RESTORE adds at most one, FORGET only removes the one named, and DELETE removes them all. A new character has nothing. No other command writes to the store, so a search never changes a character.
 - **Giving up (6).** JUMP, REBUILD and ANSWER only say `ERR impossible`, or ask which choice to drop, when the search ruled out that very goal. It only does so after trying every option of the quest without running out of effort. If a jump's search for the goal gives up, the planner says so. That the search is right when it rules a goal out, and that a branch it gave up on is marked, are only tested.
 - **Choices that clash (11).** A JUMP, a REBUILD, or an answer that drops a choice, only gets `ERR impossible` when the search ruled out the quest with no stated choices, which in a rebuild is for a new character. A question lists at least one choice, and only stated ones. Either the search ruled out that dropping any one unlisted choice would do, or it ruled out the quest with listed choices alone. A listed choice is held to be in doubt unless the search found a way with all of the other listed ones. An answer drops just the choice that was picked. Which of the two lists is shown, its order, and the text that marks a doubt are only tested.
 - **Forks (7).** If a search for another branch finds a way or gives up, there's a question and not a preview, and a branch is only remembered as a dead end when a search has ruled it out. That the right branches are searched for is only tested.
 - **Detours (8).** A jump to a quest with several options plans no quests and asks nothing if the character isn't outdated, can already play one of them and has made the stated choices. The rest of rule 8 is only tested.
-- **Refused lines (9).** A refused line whose first word is SELECT leaves nothing selected and nothing to confirm, and only a SELECT chooses a character. JUMP, REBUILD, CONFIRM, SHOW, CHECKPOINTS, RESTORE and FORGET only fall on the selected one. Finding a line's first word is only tested.
+- **Refused lines (9).** A refused line whose first word is SELECT leaves nothing selected and nothing to confirm, and only a SELECT chooses a character. JUMP, REBUILD, CONFIRM, UNDO, SHOW, CHECKPOINTS, RESTORE and FORGET only fall on the selected one. Finding a line's first word is only tested.
 - **What a rebuild keeps (13).** It keeps a beginning of the old history, with the amounts that today's definitions give. Unless its plan is marked as in doubt, one more step would be illegal or the search ruled out the goal from there, and each swap is needed: a kept step causes it, or the search ruled out the goal without it and with no new one. An answer at a fork changes neither what's kept nor that mark. That the search is right when it rules those out, and that the mark is shown, are only tested.
 - **What a rebuild loses (14).** The list that a preview is worded from has exactly the old steps that the new history lacks, in the old order, each with the first step that displaces it, if there is one. Turning that list into `undo` and `swap` lines is only tested.
 - **Rebuilt characters (15).** A rebuild's plan goes through the same check as a jump's, and the claims on legal histories, checkpoints and confirming cover it too.
+- **Undoing (1 and 16 to 18).** UNDO takes out just the step that was typed, adds none, and keeps the others in their order. They're legal, and the items and reputation are exactly what they give. A new checkpoint holds exactly what the character had. Any quests that are left continue a checkpoint that isn't outdated, and it only saves a second one if no other would do. If the character isn't outdated, has done the step and would be legal without it, it's only refused for lack of room, or if the store can't save the change. A refused one changes nothing, and keeps the preview or question, which a successful one drops. The reply's text, how the checkpoints are described, and that it's the latest fitting one that's used are only tested.
 - No command runs before a token has been accepted.
 
 **Checked on every call:** the search isn't trusted. Each history that it finds is replayed before it's shown, and has to be legal, include the stated choices and leave the quest playable. In a rebuild, it also can't swap any old step but those that were settled on before the first fork. That this check lets nothing else through is proved, and so is that nothing is confirmed without it.
