@@ -125,25 +125,30 @@ An unknown field, a reference to an undefined quest or a repeated id stops the s
 
 ## What's proved, and what isn't
 
-The numbers are those of the rules in NOTES.md. The proofs take the store's and the listener's word for what they do, and most are about calls that don't panic.
+The numbers are those of the rules in NOTES.md. Most of the proofs are about calls that don't panic, and they share these gaps:
+- **Saving.** What a command does to a character is proved. Handing that change to the store is only tested, and the store and the network code are trusted. Where a refusal is said to change nothing, `ERR unknown` is the exception: the change may have been saved, so look before you try again.
+- **Searching.** "Ruled out" means that a search finished and found no way. That there really is none is only tested.
+- **Questions and rebuilds.** The rules on what's asked, on detours, and on how much a rebuild keeps and swaps are proved for the planner, the part that works out a preview or a question. That the tester gets the planner's answer unchanged is only tested, and so is that those rules still hold after a choice is dropped.
+- **Wording.** The text of every reply is only tested. That includes a preview's lines, a question's numbers, the marks that say that a search gave up, and the checkpoints' descriptions.
 
 **Proved,** against the plain definition of a legal history in src/legality.stet:
 - **The definitions (1 to 3).** If the file is accepted, the server has exactly its quests and options, and each option has its own fields and its quest's. src/quest_file_meaning.stet says how they combine. Decoding the JSON, and which files are accepted, are only tested, and so is rule 12. The compiler checks that reading the file can't use the environment.
 - **Legal histories (1 to 3).** Replaying accepts exactly the legal histories, and its items and reputation are exactly the sum of the quests' rewards and costs. A legal history never repeats a quest, never has two choices that exclude each other, and never spends more of an item than it was given.
 - **Checkpoints (1).** No command edits a checkpoint. After every command, each character's history continues that of its checkpoint, and no checkpoint has outlived its character, provided that this held before, as it does in a new store. The store also checks both at each change.
-- **The goal (4).** A JUMP or a REBUILD is planned for the selected character, and for the quest and choices that were typed. A JUMP undoes nothing. An answer keeps the character, the quest and the choices, apart from the one that it adds or drops. `ANSWER any` previews the open question's own plan. That a question's text lists the answers under the right numbers is only tested.
-- **Confirming (5).** CONFIRM can only apply the plan that the connection was last shown, to the character that it was shown for. That character gets exactly the plan's result, only if it's still as the plan found it, with a checkpoint of what it had, and one of what a rebuild kept if that's different. Without room for those, nothing changes. That the preview's text describes the plan is only tested.
-- **Restoring (5 and 10).** RESTORE gives a character exactly what the checkpoint holds, and afterward one of its checkpoints holds the history, items and reputation that it had. It saves a new one only if none did. It's refused as outdated exactly when today's definitions make the checkpoint's history illegal, or give it other items or reputation. Otherwise it's only refused if it needs a checkpoint and the character has 100, or the store can't save the change. A refused one changes nothing. How the new checkpoint is described is only tested.
+- **The goal (4).** A JUMP or a REBUILD is planned for the selected character, and for the quest and choices that were typed. A JUMP undoes nothing. An answer keeps the character, the quest and the choices, apart from the one that it adds or drops. `ANSWER any` previews the open question's own plan.
+- **Confirming (5).** CONFIRM can only apply the plan that the connection was last shown, to the character that it was shown for. That character gets exactly the plan's result, only if it's still as the plan found it, with a checkpoint of what it had, and one of what a rebuild kept if that's different. Without room for those, nothing changes.
+- **Restoring (5 and 10).** RESTORE gives a character exactly what the checkpoint holds, and afterward one of its checkpoints holds the history, items and reputation that it had, though that one can't be restored while it's outdated. It saves a new one only if none did. It's refused as outdated exactly when today's definitions make the checkpoint's history illegal, or give it other items or reputation. Otherwise it's only refused if it needs a checkpoint and the character has 100, or the store can't save the change. A refused one changes nothing.
 - **Other characters (1 and 5).** CREATE, DELETE, CONFIRM, UNDO, RESTORE and FORGET leave every other character and its checkpoints alone. Of the character's own checkpoints, CONFIRM and UNDO only add one or two, RESTORE adds at most one, FORGET only removes the one named, and DELETE removes them all. A new character has nothing. No other command writes to the store, so a search never changes a character.
-- **Giving up (6).** JUMP, REBUILD and ANSWER only say `ERR impossible`, or ask which choice to drop, when the search ruled out that very goal. It only does so after trying every option of the quest without running out of effort. If a jump's search for the goal gives up, the planner says so. That the search is right when it rules a goal out, and that a branch it gave up on is marked, are only tested.
-- **Choices that clash (11).** A JUMP, a REBUILD, or an answer that drops a choice, only gets `ERR impossible` when the search ruled out the quest with no stated choices, which in a rebuild is for a new character. A question lists at least one choice, and only stated ones. Either the search ruled out that dropping any one unlisted choice would do, or it ruled out the quest with listed choices alone. A listed choice is held to be in doubt unless the search found a way with all of the other listed ones. An answer drops just the choice that was picked. Which of the two lists is shown, its order, and the text that marks a doubt are only tested.
+- **Giving up (6).** JUMP, REBUILD and ANSWER only say `ERR impossible`, or ask which choice to drop, when the search ruled out that very goal. It only does so after trying every option of the quest without running out of effort. If a jump's search for the goal gives up, the planner says so.
+- **Choices that clash (11).** A JUMP or a REBUILD only gets `ERR impossible` when the search ruled out the quest even with no stated choices, and for a REBUILD, even for a new character. The same goes for an answer that drops a choice. A question lists at least one choice, and only stated ones. It lists either every choice that it might be enough to drop, or a set that was ruled out together. A listed choice counts as in doubt unless the search found a way with all of the other listed ones. An answer drops just the choice that was picked. Which of the two lists is used, and its order, are only tested.
 - **Forks (7).** If a search for another branch finds a way or gives up, there's a question and not a preview, and a branch is only remembered as a dead end when a search has ruled it out. That the right branches are searched for is only tested.
 - **Detours (8).** A jump to a quest with several options plans no quests and asks nothing if the character isn't outdated, can already play one of them and has made the stated choices. The rest of rule 8 is only tested.
 - **Refused lines (9).** A refused line whose first word is SELECT leaves nothing selected and nothing to confirm, and only a SELECT chooses a character. JUMP, REBUILD, CONFIRM, UNDO, SHOW, CHECKPOINTS, RESTORE and FORGET only fall on the selected one. Finding a line's first word is only tested.
-- **What a rebuild keeps (13).** It keeps a beginning of the old history, with the amounts that today's definitions give. Unless its plan is marked as in doubt, one more step would be illegal or the search ruled out the goal from there, and each swap is needed: a kept step causes it, or the search ruled out the goal without it and with no new one. An answer at a fork changes neither what's kept nor that mark. That the search is right when it rules those out, and that the mark is shown, are only tested.
-- **What a rebuild loses (14).** The list that a preview is worded from has exactly the old steps that the new history lacks, in the old order, each with the first step that displaces it, if there is one. Turning that list into `undo` and `swap` lines is only tested.
+- **What a rebuild keeps (13).** It keeps a beginning of the old history, with the amounts that today's definitions give. Unless it's marked as having given up, it couldn't keep one more step: that step would be illegal, or the search ruled out the goal from there. The search also ruled out avoiding any swap without making a new one. An answer at a fork changes neither what's kept nor that mark.
+- **What a rebuild loses (14).** Comparing two histories finds exactly the old steps that the new one lacks, in the old order, each with the first step that displaces it, if there is one. That a preview makes that comparison, and shows all of it, is only tested.
 - **Rebuilt characters (15).** A rebuild's plan goes through the same check as a jump's, and the claims on legal histories, checkpoints and confirming cover it too.
-- **Undoing (1 and 16 to 18).** UNDO takes out just the step that was typed, adds none, and keeps the others in their order. They're legal, and the items and reputation are exactly what they give. A new checkpoint holds exactly what the character had. Any quests that are left continue a checkpoint that isn't outdated, and it only saves a second one if no other would do. If the character isn't outdated, has done the step and would be legal without it, it's only refused for lack of room, or if the store can't save the change. A refused one changes nothing, and keeps the preview or question, which a successful one drops. The reply's text, how the checkpoints are described, and that it's the latest fitting one that's used are only tested.
+- **Undoing (1, 16 and 17).** UNDO takes out just the step that was typed, adds none, and keeps the others in their order. They're legal, and the items and reputation are exactly what they give. A new checkpoint holds exactly what the character had. Any quests that are left can be replayed from a checkpoint that isn't outdated, and UNDO only saves a second one if no other would do. That it picks the latest one that fits is only tested. It doesn't promise that the undone quest can be played next: a later quest may have spent what it needs.
+- **Refusing an UNDO (18).** A refused UNDO changes nothing, and keeps the preview or question, which a successful one drops. If the character isn't outdated, has done the step and would be legal without it, UNDO is only refused when there's no room for two checkpoints, or the store can't save the change. Room for one is enough if an earlier checkpoint fits what's left, but that's only proved for a character that has a blank one.
 - No command runs before a token has been accepted.
 
 **Checked on every call:** the search isn't trusted. Each history that it finds is replayed before it's shown, and has to be legal, include the stated choices and leave the quest playable. In a rebuild, it also can't swap any old step but those that were settled on before the first fork. That this check lets nothing else through is proved, and so is that nothing is confirmed without it.
@@ -151,6 +156,6 @@ The numbers are those of the rules in NOTES.md. The proofs take the store's and 
 **Only tested,** besides what's named above:
 - That the search finds a history when there is one, keeps no quest that could be left out, and asks at every open fork, with just the answers that work. Each question of a jump is compared with an exhaustive search, on random stories of up to 24 quests and five options, which are read from their files. On stories of up to 100 quests, it's only compared with one known way through.
 - That a rebuild keeps the most that it can, swaps only what it has to, plays no needless quest and offers just the branches that need no further swap. That's compared with an exhaustive search from each beginning of the history, on random stories of up to 20 quests with random patches.
-- Parsing commands, what QUESTS finds, and the text of replies. A plain model of the console follows two testers through random commands, and replays what each preview lists.
+- Parsing commands, and what QUESTS finds. A plain model of the console follows two testers through random commands, and replays what each preview lists.
 - Crashes, a full disk, full memory, testers who act at once, data that an earlier build saved, and a story of 20,000 quests (test/run.py).
 - That `--effort` bounds a search's time, on stories with very long lists, with 1,000 choices that clash, and in a rebuild with 5,000 swaps in doubt (test/effort.py).
