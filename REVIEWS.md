@@ -22,3 +22,23 @@ Each of these is deliberate or documented, but could hurt a tester. The first fi
 6. **A long story can get a question that has only one real answer.** In a chain of 19,000 quests, every tenth had options a and b, and the next spent a key that only a gives. The jump asked about `q8035`, with b marked `[the search gave up on this one]`. `ANSWER any` gets past such questions. With 1,500 quests, nothing was asked.
 7. **Data that's cut short after a crash opens with less in it.** With 100 characters, I killed the server and cut its journal in half. It started with 37, and logged only that it removed 16 incomplete bytes. After a clean stop, the same cut is refused with exit code 4. So copy the folder only after a clean stop.
 8. **A very large preview drops the connection with no reply.** That took 20,000 quests that each give 20 different items, with names of about 115 bytes, in a 62 MB file. Five items each worked.
+
+## 2027-01-09, at d69241e: no bug found
+
+### What I tried, on the built server
+I looked where the review above didn't: stories of ordinary size, a failing disk and a busy server.
+- 1,370 stories of 20 to 1,500 quests, each built around a known playthrough, most with tight costs and reputation limits, and patched twice. A separate player checked about 9,800 jumps and rebuilds for legality and detours, and most for amounts and losses too, with UNDOs between them. Three rebuilds gave up, and none was called impossible. This wasn't an exhaustive search.
+- Daily quests, crafting chains, chapters, reward boxes and large groups that exclude each other, with up to 19,000 quests. At the default `--effort`, the slowest reply on its own took 15 s, and at the highest, about two minutes. Both were a hopeless REBUILD.
+- 40 kills and stops while four testers made 29,000 changes. No change that got `OK` was lost.
+- Failing writes, syncs and truncations, which gave `ERR down` and `ERR unknown`, and recovery from them.
+- 24 hopeless searches at once, also with 512 MB of memory. Another tester's small jump waited 2 s at most. Also a shutdown during a search, a script that closes its end early, and a pause in the middle of a line.
+- 29 odd definition files, such as ones with repeated fields or in other encodings, definitions behind a link or in a pipe, and the limits on characters and stated choices.
+
+### For the owner to decide
+These are besides the eight above. Each is deliberate or documented, but could hurt a tester. All but the fourth were seen on the demo story.
+
+1. **DELETE can't be taken back, and anyone may use it on any character.** It doesn't ask, removes every checkpoint and isn't logged. If the name is then used again, an old selection falls on the new character: with hero selected on one connection, I deleted, created and prepared hero on another. `UNDO rat-cellar` on the first changed the new hero, with no warning.
+2. **A misspelled item or faction in the definitions is accepted.** With `rat-cellar` giving `coins` in place of `coin`, `JUMP siege join-rebels spy:spare` sells the seal to pay for the ferry. With `cuort` in `join-rebels`, the character loses nothing at court. Should startup warn of a name that's used only once?
+3. **After `ERR unknown`, looking may mislead.** With syncs and truncations failing, `UNDO rat-cellar` said to look before trying again. SHOW still had all six quests, and there was no new checkpoint. After a kill and a restart, the undo had been applied, with its checkpoint. CONFIRM did the same. If the disk recovered first, SHOW was right.
+4. **A small crafting story can make the search give up, and the advice doesn't help.** Take ten quests that give 2 ore, ten that turn 3 ore into a bar, and ten that turn 2 bars into a sword. A quest that spends 4 swords can't be reached, but gets `ERR gave_up` in under a second, even at the highest `--effort`. README.md's advice is to raise that or to jump in stages.
+5. **A JUMP to the other side of a choice doesn't suggest REBUILD.** After `JUMP siege join-rebels spy:spare` and `CONFIRM`, `JUMP siege spy:hand-over` says that no legal history has all those choices, and only offers to drop `spy:hand-over`. REBUILD would swap it.
