@@ -843,11 +843,16 @@ test "it takes a character through a patched reward, and the old one is there af
   })
 }
 
+// Like `patch_story`, but it removes a quest.
+fn remove_rat_cellar() {
+  (start, rest) = samples.demo_file.cut_bytes("\{\n      \"id\": \"rat-cellar\"")
+  write_file("quests.json", concat([start, (rest else "").cut_bytes("\n    },").1 else ""]))
+  restart("again")
+}
+
 test "it makes up for a quest that was removed, and asks nothing that would mean a swap" {
   with_veteran(() => {
-    (start, rest) = samples.demo_file.cut_bytes("\{\n      \"id\": \"rat-cellar\"")
-    write_file("quests.json", concat([start, (rest else "").cut_bytes("\n    },").1 else ""]))
-    restart("again")
+    remove_rat_cellar()
     expect untitled(send("mina again", "REBUILD siege")) == """
         undo rat-cellar
         play herbs
@@ -1254,5 +1259,89 @@ test "whatever fails, a quest is undone with all its checkpoints or not at all" 
       .ends_with("legally from checkpoint {if was_undone { 4 } else { 2 }}")
     expect send("later", "CHECKPOINTS")
       .ends_with(if was_undone { "OK 3 checkpoints" } else { "OK 1 checkpoint" })
+  })
+}
+
+const rebel_history = "arrival rat-cellar herbs sick-child join-rebels ferry spy:spare"
+
+// The hero has done seven quests, up to sparing the spy.
+fn with_rebel(scenario: fn()) {
+  with_hero(() => {
+    prepare("mina", "siege join-rebels spy:spare")
+    scenario()
+  })
+}
+
+const outdated_line = "  hero is outdated; try REBUILD\n"
+
+test "a checkpoint that a patch has outdated can be restored anyway, and then rebuilt" {
+  with_rebel(() => {
+    expect send("mina", "HELP").contains("  RESTORE number anyway")
+    patch_story(`"coin": 20`, `"coin": 25`)
+    expect send("mina again", "RESTORE 1") == "OK hero is back at checkpoint 1; saved checkpoint 2"
+    expect send("mina again", "RESTORE 2")
+      == "ERR outdated: the quests have changed, and checkpoint 2 no longer replays; try RESTORE 2 anyway"
+    expect history_seen_by("mina again") == ""
+    expect send("mina again", "RESTORE 2 anyway")
+      == "{outdated_line}OK hero is back at checkpoint 2"
+
+    restart("later")
+    expect history_seen_by("mina later") == rebel_history
+    shown = send("mina later", "SHOW")
+    expect shown.contains("  item coin 5\n")
+    expect shown.ends_with("\nERR outdated: the quests have changed, and hero no longer replays")
+    for line in ["JUMP siege", "UNDO spy"] {
+      expect send("mina later", line).starts_with("ERR outdated")
+    }
+
+    rebuilt = send("mina later", "REBUILD siege")
+    expect rebuilt.starts_with("  item coin 10 (was 5)\n")
+    expect rebuilt.contains("OK preview: keeping 7 quests and playing 0,")
+    expect send("mina later", "CONFIRM")
+      == "OK hero can play siege; saved checkpoints 3 (before) and 4 (kept)"
+    expect send("mina later", "SHOW").ends_with("OK hero replays legally from checkpoint 4")
+  })
+}
+
+test "in all else, RESTORE anyway is an ordinary RESTORE" {
+  with_rebel(() => {
+    patch_story(`"coin": 20`, `"coin": 25`)
+    expect send("mina again", "RESTORE 1").ends_with("saved checkpoint 2")
+    preview("mina again", "herbs")
+    expect send("mina again", "CONFIRM").ends_with("saved checkpoint 3")
+    for tester in ["mina again", "joon again"] { preview(tester, "sick-child") }
+    expect send("mina again", "restore 2 ANYWAY")
+      == "{outdated_line}OK hero is back at checkpoint 2; saved checkpoint 4"
+    expect send("mina again", "CONFIRM") == no_preview
+    expect send("joon again", "CONFIRM").starts_with("ERR changed")
+
+    expect send("mina again", "RESTORE 4 anyway") == "OK hero is back at checkpoint 4"
+    expect untitled(send("mina again", "SHOW"))
+      == "  done arrival\n  checkpoint 4\n  item coin 25\nOK hero replays legally from checkpoint 4"
+    expect send("mina again", "RESTORE 9 anyway").starts_with("ERR missing")
+    for line in ["RESTORE 2 please", "RESTORE anyway", "RESTORE anyway 2", "RESTORE 2 anyway 2"] {
+      expect send("mina again", line).starts_with("ERR usage")
+    }
+  })
+}
+
+test "it needs room to save the character, and can bring back a quest that was removed" {
+  with_rebel(() => {
+    expect send("mina", "RESTORE 1").ends_with("saved checkpoint 2")
+    for _ in 0..97 { prepare("mina", "arrival") }
+    preview("mina", "herbs")
+    expect send("mina", "CONFIRM").ends_with("saved checkpoint 100")
+
+    remove_rat_cellar()
+    expect send("mina again", "RESTORE 2").starts_with("ERR outdated")
+    expect send("mina again", "RESTORE 2 anyway").starts_with("ERR full")
+    expect history_seen_by("mina again") == "arrival"
+    expect send("mina again", "FORGET 3") == "OK forgot checkpoint 3"
+    expect send("mina again", "RESTORE 2 anyway")
+      == "{outdated_line}OK hero is back at checkpoint 2; saved checkpoint 101"
+    expect history_seen_by("mina again") == rebel_history
+
+    rebuilt = send("mina again", "REBUILD siege")
+    expect rebuilt.starts_with("  undo rat-cellar\n") and rebuilt.contains("keeping 1 quest and")
   })
 }
