@@ -2,26 +2,41 @@
 // replays it by the rules in stories.tests, and says exactly what the other replies have to be.
 import random { Rng }
 import server/scenarios { write_bytes }
+import ./drawing
 import ./samples { mark }
 import ./stories { Player, Story, Way }
 
 // One name begins with the other, as the keys of their checkpoints then do.
 const names: List<Text> = ["hero", "hero2"]
 
+// The player has the amounts that the history gave when it was played, which may be before a patch.
+data Progress { history: List<Text> = [], player: Player = Player {} }
+
+fn Progress.is_like(self, other: Progress) -> Bool {
+  @history == other.history
+    and without_zeros(@player.items) == without_zeros(other.player.items)
+    and without_zeros(@player.reputation) == without_zeros(other.player.reputation)
+}
+
+fn without_zeros(take counts: Map<Text, Int>) -> Map<Text, Int> {
+  counts.retain((_, count) => count != 0)
+  counts
+}
+
 data Character {
-  history: List<Text> = [],
+  progress: Progress = Progress {},
   checkpoint: Int? = none,
-  checkpoints: Map<Int, List<Text>> = Map(),
+  checkpoints: Map<Int, Progress> = Map(),
   checkpoints_made: Int = 0,
 }
 
 fn Character.save(edit self) -> Int {
   @checkpoints_made += 1
-  @checkpoints[@checkpoints_made] = @history
+  @checkpoints[@checkpoints_made] = @progress
   @checkpoints_made
 }
 
-data Preview { quest: Text, before: List<Text>, kept: List<Text>, after: List<Text> }
+data Preview { quest: Text, before: Progress, kept: Progress, after: Progress }
 
 data Tester { connection: Text, selected: Text? = none, preview: Preview? = none }
 
@@ -32,16 +47,50 @@ pub fn send(connection: Str, line: [u8]) -> Text {
   write_bytes(connection, concat([line, "\n"]), 10s).bytes().utf8_lossy().trim_end()
 }
 
-// The testers mina and joon take turns at random, and an auditor looks after each turn.
-pub fn compare(edit rng: Rng, story: Story, turns: Int) {
+// The testers mina and joon take turns at random, and an auditor looks after each turn. They take
+// as many again after each patch.
+pub fn compare(edit rng: Rng, story: Story, turns: Int, patches: Int = 0) {
   var model = Model { story, ways: story.ways() }
   var testers = [Tester { connection: "mina" }, Tester { connection: "joon" }]
   for name in names { model.create(testers[0], name) }
   for edit tester in testers { model.select(edit tester, names[rng.below(2)]) }
-  for _ in 0..turns {
-    at = rng.below(2)
-    model.take_turn(edit rng, edit testers[at])
-    for name in names { model.audit(name) }
+  for round in 0..=patches {
+    if round > 0 {
+      model.patch(edit rng)
+      for edit tester in testers { model.select(edit tester, names[rng.below(2)]) }
+    }
+
+    for _ in 0..turns {
+      at = rng.below(2)
+      model.take_turn(edit rng, edit testers[at])
+      for name in names { model.audit(name) }
+    }
+  }
+
+  if patches > 0 {
+    for name in names { model.visit_checkpoints(edit testers[0], name) }
+  }
+}
+
+// Restarts the server on a story that has changed in a few places.
+fn Model.patch(edit self, edit rng: Rng) {
+  for _ in 0..3 { @story = drawing.patched(edit rng, @story) }
+  @ways = @story.ways()
+  scenarios.power_loss()
+  scenarios.write_file("quests.json", @story.file())
+  scenarios.start([])
+  for (connection, tester) in [("mina", "mina"), ("joon", "joon"), ("auditor", "mina")] {
+    scenarios.close(connection)
+    expect send(connection, "LOGIN token-of-tester-{tester}") == "OK hello, {tester}"
+  }
+}
+
+// Whatever has been patched, the character can get back exactly what each checkpoint holds.
+fn Model.visit_checkpoints(edit self, edit tester: Tester, name: Text) {
+  @select(edit tester, name)
+  for number in (@characters.get(name) else return).checkpoints.keys() {
+    for anyway in [false, true] { @restore(edit tester, number, anyway) }
+    @audit(name)
   }
 }
 
@@ -52,7 +101,7 @@ fn Model.take_turn(edit self, edit rng: Rng, edit tester: Tester) {
     2 => @delete(tester, name)
     3 | 4 => @select(edit tester, name)
     5 => @select(edit tester, "nobody")
-    6 | 7 => @restore(edit tester, number)
+    6 | 7 => @restore(edit tester, number, anyway: rng.below(2) == 0)
     8 => @forget(tester, number)
     9 => {
       tester.expect_reply("CANCEL", "OK")
@@ -67,6 +116,11 @@ fn Model.take_turn(edit self, edit rng: Rng, edit tester: Tester) {
 
 fn Tester.expect_reply(self, line: Str, start: Str) {
   expect send(@connection, line).first_bytes(start.size) == start
+}
+
+fn Tester.expect_outdated(self, line: Str, advice: Str) {
+  refusal = send(@connection, line)
+  expect refusal.starts_with("ERR outdated") and refusal.ends_with(advice)
 }
 
 fn Model.create(edit self, tester: Tester, name: Text) {
@@ -87,17 +141,22 @@ fn Model.select(self, edit tester: Tester, name: Text) {
   tester.preview = none
 }
 
-fn Model.restore(edit self, edit tester: Tester, number: Int) {
-  line = "RESTORE {number}"
+fn Model.restore(edit self, edit tester: Tester, number: Int, anyway: Bool) {
+  line = "RESTORE {number}{if anyway { " anyway" } else { "" }}"
   name = tester.selected else return tester.expect_reply(line, "ERR usage")
-  edit character = @characters.get(name) else return tester.expect_reply(line, "ERR missing")
-  saved = character.checkpoints.get(number) else return tester.expect_reply(line, "ERR missing")
+  saved = @characters.get(name)?.checkpoints.get(number)
+    else return tester.expect_reply(line, "ERR missing")
+  is_outdated = @is_outdated(saved)
+  if is_outdated and not anyway {
+    return tester.expect_outdated(line, "; try RESTORE {number} anyway")
+  }
 
-  // The story never changes here, so the same history means the same items and reputation.
-  is_held = character.checkpoints.values().has(character.history)
+  edit character = @characters[name]
+  is_held = character.checkpoints.any((_, each) => each.is_like(character.progress))
+  warning = if is_outdated { "  {name} is outdated; try REBUILD\n" } else { "" }
   suffix = if is_held { "" } else { "; saved checkpoint {character.save()}" }
-  expect send(tester.connection, line) == "OK {name} is back at checkpoint {number}{suffix}"
-  character.history = saved
+  expect send(tester.connection, line) == "{warning}OK {name} is back at checkpoint {number}{suffix}"
+  character.progress = saved
   character.checkpoint = number
   tester.preview = none
 }
@@ -115,18 +174,18 @@ fn Model.confirm(edit self, edit tester: Tester) {
   preview = tester.preview else return tester.expect_reply("CONFIRM", "ERR usage")
   name = tester.selected else panic("a preview is for a character")
   edit character = @characters.get(name) else return tester.expect_reply("CONFIRM", "ERR missing")
-  if character.history != preview.before { return tester.expect_reply("CONFIRM", "ERR changed") }
+  if not character.progress.is_like(preview.before) { return tester.expect_reply("CONFIRM", "ERR changed") }
 
   number = character.save()
   var saved: Text = "checkpoint {number}"
-  if preview.kept != preview.before {
-    character.history = preview.kept
+  if not preview.kept.is_like(preview.before) {
+    character.progress = preview.kept
     saved = "checkpoints {number} (before) and {character.save()} (kept)"
   }
 
   expect send(tester.connection, "CONFIRM") == "OK {name} can play {preview.quest}; saved {saved}"
   character.checkpoint = character.checkpoints_made
-  character.history = preview.after
+  character.progress = preview.after
   tester.preview = none
 }
 
@@ -135,33 +194,35 @@ fn Model.undo(edit self, edit rng: Rng, edit tester: Tester) {
   stray = copy @ways[rng.below(@ways.size)].name
   name = tester.selected else return tester.expect_reply("UNDO {stray}", "ERR usage")
   had = copy (@characters.get(name)
-    else return tester.expect_reply("UNDO {stray}", "ERR missing")).history
-  picked = copy had.get(rng.below(had.size + 1)) else stray
+    else return tester.expect_reply("UNDO {stray}", "ERR missing")).progress
+  picked = copy had.history.get(rng.below(had.history.size + 1)) else stray
   word: Text = if rng.below(2) == 0 { picked } else { picked.cut(':').0 }
   line = "UNDO {word}"
-  step = had.first_where(each => each == word or each.cut(':').0 == word)
+  if @is_outdated(had) { return tester.expect_outdated(line, "; try REBUILD") }
+  step = had.history.first_where(each => each == word or each.cut(':').0 == word)
     else return tester.expect_reply(line, "ERR missing")
-  rest = had.filter(each => each != step)
+  rest = had.history.filter(each => each != step)
   (player, played) = @story.play(rest.map(each => mark(each)))
   if played < rest.size { return tester.expect_reply(line, "ERR impossible") }
 
-  var details = amounts(@replay(had), player)
+  var details = amounts(had.player, player)
+  starts = @characters[name].checkpoints.filter_map((number, each) => {
+    is_beginning = rest.first_items(each.history.size) == each.history
+    if is_beginning and not @is_outdated(each) { number } else { none }
+  })
+
   edit character = @characters[name]
   number = character.save()
-  character.checkpoint = character.checkpoints.keys()
-    .filter(
-      each => rest.first_items(character.checkpoints[each].size) == character.checkpoints[each]
-    )
-    .max()
+  character.checkpoint = starts.max()
   if character.checkpoint is none and not rest.is_empty() {
-    character.history = []
+    character.progress = Progress {}
     character.checkpoint = character.save()
     details.add("  also saved checkpoint {number + 1}, a blank one to replay {name} from\n")
   }
 
   expect send(tester.connection, line)
     == "{details}OK undid {step} for {name}; saved checkpoint {number}"
-  character.history = rest
+  character.progress = Progress { history: rest, player }
   tester.preview = none
 }
 
@@ -172,11 +233,12 @@ fn Model.jump(self, edit rng: Rng, edit tester: Tester, verb: Str) {
   line = "{verb} {quest} {choices.join(" ")}"
   tester.preview = none
   name = tester.selected else return tester.expect_reply(line, "ERR usage")
-  character = @characters.get(name) else return tester.expect_reply(line, "ERR missing")
+  had = (@characters.get(name) else return tester.expect_reply(line, "ERR missing")).progress
+  if verb == "JUMP" and @is_outdated(had) { return tester.expect_outdated(line, "; try REBUILD") }
 
   var shown = send(tester.connection, line)
   if shown.starts_with("ERR impossible") {
-    expect shown.ends_with("; try REBUILD") == (verb == "JUMP" and not character.history.is_empty())
+    expect shown.ends_with("; try REBUILD") == (verb == "JUMP" and not had.history.is_empty())
     return tester.expect_reply("{verb} {quest}", "ERR impossible")
   }
 
@@ -199,14 +261,14 @@ fn Model.jump(self, edit rng: Rng, edit tester: Tester, verb: Str) {
 
   steps = shown.lines().filter_map(each => each.strip_prefix("  play ")).map(step => "{step}")
   said_to_keep = shown.cut_text("OK preview: keeping ").1?.cut(' ').0.to_int()
-  kept = character.history[..said_to_keep else character.history.size]
+  kept = had.history[..said_to_keep else had.history.size]
   after = kept + steps
-  (was, player) = (@replay(character.history), @replay(after))
+  player = @replay(after).player
   expect choices.all(choice => player.done.has(choice))
   expect @ways.any(way => way.quest == quest and player.may_play(way))
 
   var undone = List<Text>(), swaps = List<Text>()
-  for former in character.history.filter(step => not after.has(step)) {
+  for former in had.history.filter(step => not after.has(step)) {
     if after.first_where(step => @story.displaces(mark(step), mark(former))) is some(step) {
       swaps.push("{former} for {step}")
     } else {
@@ -224,9 +286,9 @@ fn Model.jump(self, edit rng: Rng, edit tester: Tester, verb: Str) {
     == listing("undo", undone)
       + listing("play", steps)
       + listing("swap", swaps)
-      + amounts(was, player)
+      + amounts(had.player, player)
       + "OK preview: {summary}, {name} can play {quest}; CONFIRM or CANCEL"
-  tester.preview = Preview { quest, before: character.history, kept, after }
+  tester.preview = Preview { quest, before: had, kept: @replay(kept), after: @replay(after) }
 }
 
 fn Model.audit(self, name: Text) {
@@ -235,21 +297,31 @@ fn Model.audit(self, name: Text) {
   character = @characters.get(name) else return
   listed = send("auditor", "CHECKPOINTS").lines().map(line => "{line.cut_text(" quest").0}")
   expect listed[..listed.size - 1]
-    == character.checkpoints.map((number, history) => "  {number}  {history.size}")
+    == character.checkpoints.map((number, each) => "  {number}  {each.history.size}")
 
   number =
     character.checkpoint else return auditor.expect_reply("SHOW", "OK {name} has done nothing")
-  earlier = character.checkpoints[number]
-  player = @replay(character.history)
+  (earlier, now) = (character.checkpoints[number], character.progress)
+  verdict = if @is_outdated(earlier) or @is_outdated(now) {
+    "ERR outdated: the quests have changed, and {name} no longer replays"
+  } else {
+    "OK {name} replays legally from checkpoint {number}"
+  }
+
   expect send("auditor", "SHOW")
-    == listing("done", earlier)
+    == listing("done", earlier.history)
       + "  checkpoint {number}\n"
-      + listing("done", character.history[earlier.size..])
-      + amounts(player, player)
-      + "OK {name} replays legally from checkpoint {number}"
+      + listing("done", now.history[earlier.history.size..])
+      + amounts(now.player, now.player)
+      + verdict
 }
 
-fn Model.replay(self, history: [Text]) -> Player {
+fn Model.is_outdated(self, saved: Progress) -> Bool {
+  (player, played) = @story.play(saved.history.map(each => mark(each)))
+  not saved.is_like(Progress { history: saved.history[..played], player })
+}
+
+fn Model.replay(self, history: [Text]) -> Progress {
   var player = Player {}
   for step in history {
     way = @ways.first_where(each => each.name == step) else panic("the story has no such step")
@@ -257,7 +329,7 @@ fn Model.replay(self, history: [Text]) -> Player {
     player.play(way)
   }
 
-  player
+  Progress { history, player }
 }
 
 fn listing(verb: Str, steps: [Text]) -> Text { steps.map(step => "  {verb} {step}\n").join("") }

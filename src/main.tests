@@ -763,6 +763,15 @@ test "whatever two testers do in a drawn story, every character is what its prev
   })
 }
 
+test "that holds through patches, and every checkpoint can then be got back" (seed: u32) {
+  var rng = random.new(seed)
+  story = drawing.long_story(edit rng, 12).story
+  with_server([], story.file(), () => {
+    sign_in("auditor", "mina")
+    console_model.compare(edit rng, story, turns: 16, patches: 2)
+  })
+}
+
 // The hero has done seven quests, up to handing over the spy.
 fn with_veteran(scenario: fn()) {
   with_hero(() => {
