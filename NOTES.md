@@ -9,7 +9,7 @@
 2. Choices that exclude each other never appear together.
 3. Spent items stay spent, and nobody spends what they don't have.
 4. A prepared character can play the quest that I named, and has made every choice that I stated and didn't drop.
-5. Confirming gives me exactly what I previewed, and a checkpoint holds exactly what I had, and takes me back to it unless it's outdated.
+5. Confirming gives me exactly what I previewed, and a checkpoint holds exactly what I had, and takes me back to it, though only `RESTORE number anyway` does if it's outdated.
 6. A search that gives up says so, never calls the quest impossible, and leaves the character untouched.
 7. Where either of two exclusive branches in my history would do, I'm asked. In a rebuild, a branch that needs a further swap won't do.
 8. No one quest that a preview plays can be left out, in whatever order the file lists the options. Without it, the history would be illegal, lose a choice that I stated or answered, or leave no option playable (or not the one that I named).
@@ -23,6 +23,8 @@
 16. UNDO takes out no quest but the one that I named, and adds none.
 17. After an UNDO, a checkpoint holds exactly what I had.
 18. A refused UNDO changes nothing and saves nothing.
+19. Given room to save, I can get back exactly what any checkpoint holds, whatever has been patched since.
+20. Only `RESTORE number anyway` can give a character an outdated history, and it says so exactly when it does. Rules 1 to 3 then apply to it no further than to a character that a patch has outdated.
 
 ## Other rules
 - The console keeps its own characters, and a new one starts with nothing. There's no import, since flags that were set by hand have no legal history.
@@ -56,7 +58,7 @@
 - UNDO always saves what the character had, even if a checkpoint already holds that. Its refusals come in the order `ERR usage`, `ERR outdated`, `ERR missing`, `ERR impossible` and `ERR full`. A successful one drops the connection's preview or question.
 - UNDO only asks that the other steps are still legal, in their order. Rule 4 is about the moment of CONFIRM, so an UNDO may take out a stated choice, or leave the last jump's quest out of reach. Nor need the undone quest be playable at once, if a later one has spent what it needs, for example.
 - After an UNDO, a character is replayed from the latest of its checkpoints that holds a beginning of its new history, and isn't outdated. If there's none, and any quest is left, UNDO also saves a blank one, and says so in a line above the usual `OK`. Without room for both, it saves neither.
-- If the definitions change so that a saved history is illegal or gives other items or reputation, it's outdated. SHOW says so, JUMP and UNDO refuse that character though REBUILD doesn't, and RESTORE refuses that checkpoint. An earlier checkpoint that still replays can be restored. Having 0 of something is the same as having none, so renaming an item that's used up changes nothing. If only a character's checkpoint is outdated, SHOW still says so, but a JUMP or an UNDO works, and leaves it with a good one.
+- If the definitions change so that a saved history is illegal or gives other items or reputation, it's outdated. SHOW says so, JUMP and UNDO refuse that character though REBUILD doesn't, and RESTORE refuses that checkpoint without `anyway`. An earlier checkpoint that still replays can be restored. Having 0 of something is the same as having none, so renaming an item that's used up changes nothing. If only a character's checkpoint is outdated, SHOW still says so, but a JUMP or an UNDO works, and leaves it with a good one.
 - Names are case-sensitive, are 1 to 120 bytes, and have no space or colon. Commands may be in any case, and are converted to Unicode's NFC. Names in the definitions have to be in NFC already.
 - The JSON library reads `"stet_version": 1` in the definitions as the version of their format, so it isn't an unknown field. Any other value is refused.
 - The limits are 20,000 quests, amounts up to 10^12, 10,000 characters, 100 checkpoints for each, 1,000 stated choices and 64 KB in a line. A search also gives up once its notes take 64 MB, whatever `--effort` is. Checkpoints may fill the memory before their count reaches its limit. When it's nearly full, a change that needs more gets `ERR full`, and a connection that's working on a long history may be dropped.

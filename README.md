@@ -70,6 +70,7 @@ Connect with any line-based client in UTF-8, such as `nc 127.0.0.1 7000`. The te
 | `UNDO quest` | Takes one quest out of the history at once, after saving a checkpoint. The quest is `quest` or `quest:option`. See below |
 | `SHOW` | Lists the history, with the checkpoint's place in it, and the items and reputation. It replays the history to check it |
 | `CHECKPOINTS`, `RESTORE number`, `FORGET number` | Lists checkpoints, returns to one, or removes one. RESTORE first saves the character as a new checkpoint, unless one already holds it |
+| `RESTORE number anyway` | The same, but it also takes a checkpoint that a patch has made outdated. See below |
 | `HELP`, `QUIT` | |
 
 A reply is any number of indented lines, and then one that begins with `OK`, `ASK` or `ERR code:`. src/reply.stet lists the codes. `ERR impossible` means that no legal history reaches the quest, even with no stated choices, or at a fork, that none does by that branch (in a rebuild, with no further swap). For an UNDO, it means that a later quest needed that one. `ERR gave_up` means that the search stopped without knowing. A refused SELECT, JUMP or REBUILD drops any preview or question, and a refused SELECT leaves no character selected. JUMP never undoes anything, so once a character has done a quest, its `ERR outdated` and `ERR impossible` end `; try REBUILD`.
@@ -88,6 +89,18 @@ The preview lists, in this order:
 - `the search gave up on keeping more`, if it may have undone or swapped more than it had to. Raising `--effort` may help.
 
 CONFIRM saves two checkpoints: exactly what the character had, even if that's outdated, and then the kept quests with today's amounts, which the character is replayed from. If they'd be the same, it saves one. Builds from before REBUILD can't open data that has such a pair.
+
+## Restoring after a patch
+
+A checkpoint is *outdated* if today's definitions make its history illegal, or give it other items or reputation. Plain RESTORE refuses it. With the word `anyway`, in any case, the character gets exactly what the checkpoint holds:
+
+    > RESTORE 2
+    ERR outdated: the quests have changed, and checkpoint 2 no longer replays; try RESTORE 2 anyway
+    > RESTORE 2 anyway
+      홍길동 is outdated; try REBUILD
+    OK 홍길동 is back at checkpoint 2
+
+It's then like any character that a patch has outdated: SHOW says so, JUMP and UNDO refuse it, and REBUILD mends it. In all else this is an ordinary RESTORE, which saves what it replaces.
 
 ## Undoing one quest
 
@@ -137,7 +150,8 @@ The numbers are those of the rules in NOTES.md. Most of the proofs are about cal
 - **Checkpoints (1).** No command edits a checkpoint. After every command, each character's history continues that of its checkpoint, and no checkpoint has outlived its character, provided that this held before, as it does in a new store. The store also checks both at each change.
 - **The goal (4).** A JUMP or a REBUILD is planned for the selected character, and for the quest and choices that were typed. A JUMP undoes nothing. An answer keeps the character, the quest and the choices, apart from the one that it adds or drops. `ANSWER any` previews the open question's own plan.
 - **Confirming (5).** CONFIRM can only apply the plan that the connection was last shown, to the character that it was shown for. That character gets exactly the plan's result, only if it's still as the plan found it, with a checkpoint of what it had, and one of what a rebuild kept if that's different. Without room for those, nothing changes.
-- **Restoring (5 and 10).** RESTORE gives a character exactly what the checkpoint holds, and afterward one of its checkpoints holds the history, items and reputation that it had, though that one can't be restored while it's outdated. It saves a new one only if none did. It's refused as outdated exactly when today's definitions make the checkpoint's history illegal, or give it other items or reputation. Otherwise it's only refused if it needs a checkpoint and the character has 100, or the store can't save the change. A refused one changes nothing.
+- **Restoring (5, 10 and 19).** RESTORE gives a character exactly what the checkpoint holds, and afterward one of its checkpoints holds the history, items and reputation that it had. It saves a new one only if none did. It's refused as outdated exactly when the checkpoint is, and the command didn't say `anyway`. Otherwise a checkpoint that's there is only refused if the character has to be saved and already has 100, or the store can't save the change. A refused one changes nothing.
+- **Outdated histories (20).** CONFIRM, UNDO and plain RESTORE never leave a character outdated. `RESTORE number anyway` works out correctly whether it has. That its reply then says so is only tested.
 - **Other characters (1 and 5).** CREATE, DELETE, CONFIRM, UNDO, RESTORE and FORGET leave every other character and its checkpoints alone. Of the character's own checkpoints, CONFIRM and UNDO only add one or two, RESTORE adds at most one, FORGET only removes the one named, and DELETE removes them all. A new character has nothing. No other command writes to the store, so a search never changes a character.
 - **Giving up (6).** JUMP, REBUILD and ANSWER only say `ERR impossible`, or ask which choice to drop, when the search ruled out that very goal. It only does so after trying every option of the quest without running out of effort. If a jump's search for the goal gives up, the planner says so.
 - **Choices that clash (11).** A JUMP or a REBUILD only gets `ERR impossible` when the search ruled out the quest even with no stated choices, and for a REBUILD, even for a new character. The same goes for an answer that drops a choice. A question lists at least one choice, and only stated ones. It lists either every choice that it might be enough to drop, or a set that was ruled out together. A listed choice counts as in doubt unless the search found a way with all of the other listed ones. An answer drops just the choice that was picked. Which of the two lists is used, and its order, are only tested.
@@ -156,6 +170,6 @@ The numbers are those of the rules in NOTES.md. Most of the proofs are about cal
 **Only tested,** besides what's named above:
 - That the search finds a history when there is one, keeps no quest that could be left out, and asks at every open fork, with just the answers that work. Each question of a jump is compared with an exhaustive search, on random stories of up to 24 quests and five options, which are read from their files. On stories of up to 100 quests, it's only compared with one known way through.
 - That a rebuild keeps the most that it can, swaps only what it has to, plays no needless quest and offers just the branches that need no further swap. That's compared with an exhaustive search from each beginning of the history, on random stories of up to 20 quests with random patches.
-- Parsing commands, and what QUESTS finds. A plain model of the console follows two testers through random commands, and replays what each preview lists.
+- Parsing commands, and what QUESTS finds. A plain model of the console follows two testers through random commands and patches, and replays what each preview lists.
 - Crashes, a full disk, full memory, testers who act at once, data that an earlier build saved, and a story of 20,000 quests (test/run.py).
 - That `--effort` bounds a search's time, on stories with very long lists, with 1,000 choices that clash, and in a rebuild with 5,000 swaps in doubt (test/effort.py).

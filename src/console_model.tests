@@ -155,7 +155,8 @@ fn Model.restore(edit self, edit tester: Tester, number: Int, anyway: Bool) {
   is_held = character.checkpoints.any((_, each) => each.is_like(character.progress))
   warning = if is_outdated { "  {name} is outdated; try REBUILD\n" } else { "" }
   suffix = if is_held { "" } else { "; saved checkpoint {character.save()}" }
-  expect send(tester.connection, line) == "{warning}OK {name} is back at checkpoint {number}{suffix}"
+  expect send(tester.connection, line)
+    == "{warning}OK {name} is back at checkpoint {number}{suffix}"
   character.progress = saved
   character.checkpoint = number
   tester.preview = none
@@ -174,7 +175,9 @@ fn Model.confirm(edit self, edit tester: Tester) {
   preview = tester.preview else return tester.expect_reply("CONFIRM", "ERR usage")
   name = tester.selected else panic("a preview is for a character")
   edit character = @characters.get(name) else return tester.expect_reply("CONFIRM", "ERR missing")
-  if not character.progress.is_like(preview.before) { return tester.expect_reply("CONFIRM", "ERR changed") }
+  if not character.progress.is_like(preview.before) {
+    return tester.expect_reply("CONFIRM", "ERR changed")
+  }
 
   number = character.save()
   var saved: Text = "checkpoint {number}"

@@ -21,7 +21,7 @@ pub type Command =
   | undo(quest: Text)
   | show
   | checkpoints
-  | restore(Int)
+  | restore(number: Int, anyway: Bool)
   | forget(Int)
 
 pub const help = """
@@ -41,6 +41,7 @@ pub const help = """
   SHOW                      list the character's history, items and reputation, and replay it
   CHECKPOINTS               list the character's checkpoints
   RESTORE number            return the character to a checkpoint
+  RESTORE number anyway     do so even if a patch has made the checkpoint outdated
   FORGET number             remove a checkpoint
   HELP, QUIT
   """
@@ -91,7 +92,10 @@ pub fn parse(line: [u8]) -> Command? {
     ("UNDO", [quest]) => :undo(quest)
     ("SHOW", []) => :show
     ("CHECKPOINTS", []) => :checkpoints
-    ("RESTORE", [number]) => :restore(parse_number(number))
+    ("RESTORE", [number]) => :restore(parse_number(number), anyway: false)
+    ("RESTORE", [number, word]) if word.equals_no_case_ascii("anyway") => {
+      :restore(parse_number(number), anyway: true)
+    }
     ("FORGET", [number]) => :forget(parse_number(number))
     else => fail Refusal(:usage, "HELP lists the commands and their arguments")
   }

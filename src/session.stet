@@ -78,7 +78,12 @@ pub fn Session.respond(edit self, story: Planner, line: [u8]) -> Response {
 // Returns the reply, or fails with a Refusal.
 fn Session.run(edit self, story: Planner, command: Command) -> Text {
   // **Searching changes nothing,** whether it finds a history, finds none or gives up.
-  claim if command is not :create(_) | :delete(_) | :confirm | :undo(_) | :restore(_) | :forget(_) {
+  claim if command is not :create(_)
+      | :delete(_)
+      | :confirm
+      | :undo(_)
+      | :restore(_, _)
+      | :forget(_) {
     saved_state.Database.change never called
   }
 
@@ -94,8 +99,8 @@ fn Session.run(edit self, story: Planner, command: Command) -> Text {
   // name their own.
   claim before State.confirm(_, name, _, _, _) { command is :confirm and old @character == name }
 
-  claim before State.restore(_, _, name, number, _, _) {
-    command == :restore(number) and old @character == name
+  claim before State.restore(_, _, name, number, _, _, anyway) {
+    command == :restore(number, anyway) and old @character == name
   }
 
   claim before State.undo(_, _, name, named, _, _) {
@@ -155,7 +160,7 @@ fn Session.run(edit self, story: Planner, command: Command) -> Text {
       :create(_) => State.create returned _
       :delete(_) => State.delete returned _
       :undo(_) => State.undo returned _
-      :restore(_) => State.restore returned _
+      :restore(_, _) => State.restore returned _
       :forget(_) => State.forget returned _
       else => true
     }
@@ -201,12 +206,14 @@ fn Session.run(edit self, story: Planner, command: Command) -> Text {
     :undo(quest) => @undo(story.book, quest)
     :show => views.character(story.book, database.state(), @selected())
     :checkpoints => views.checkpoint_list(database.state(), @selected())
-    :restore(number) => {
+    :restore(number, anyway) => {
       name = @selected()
-      added = state.change((draft, now) => draft.restore(story.book, name, number, @tester, now))
+      restored = state.change((draft, now) => {
+        draft.restore(story.book, name, number, @tester, now, anyway)
+      })
+
       @proposal = none
-      suffix = if added is some(saved) { "; saved checkpoint {saved}" } else { "" }
-      reply.ok("{name} is back at checkpoint {number}{suffix}")
+      views.restored(name, number, restored)
     }
     :forget(number) => {
       name = @selected()

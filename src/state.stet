@@ -288,8 +288,11 @@ fn State.has_checkpoint_like(self, name: Name, sheet: Sheet) -> Bool {
   false
 }
 
-// Returns the number of the checkpoint that it saved the character as first, if it needed one.
-// Every checkpoint is kept, so the tester can go forward to a later one afterward.
+// `added` is the checkpoint that the character was saved as first, if it needed one.
+pub data Restored { added: CheckpointNumber?, is_outdated: Bool }
+
+// Every checkpoint is kept, so the tester can go forward to a later one afterward. With `anyway`,
+// this one may be outdated.
 pub fn State.restore(
   edit self,
   book: Book,
@@ -297,14 +300,23 @@ pub fn State.restore(
   number: CheckpointNumber,
   tester: Str,
   now: Moment,
-) -> CheckpointNumber? {
-  // **Returning.** The character becomes exactly what the checkpoint holds, which is still legal.
+  anyway: Bool = false,
+) -> Restored {
+  // **Returning.** The character becomes exactly what the checkpoint holds.
   claim if succeeds {
     (old @checkpoints).row((name, number)) is some(checkpoint)
       and @characters.row(name) is some(restored)
       and identical(restored.sheet, checkpoint.sheet)
       and restored.checkpoint == number
-      and restored.sheet.is_earned(book)
+  }
+
+  // **It's only left outdated** by `anyway`, and the result says whether it is.
+  claim if succeeds and @characters.row(name) is some(restored) {
+    if restored.sheet.is_earned(book) {
+      not result.is_outdated
+    } else {
+      anyway and result.is_outdated
+    }
   }
 
   // **Nothing is lost.** A checkpoint holds what the character had, even if that's outdated.
@@ -314,7 +326,7 @@ pub fn State.restore(
 
   // It saves one only if none held that already, and no earlier one changes.
   claim if succeeds and (old @characters).row(name) is some(was) {
-    if result is some(added) {
+    if result.added is some(added) {
       not (old self).holds(name, was.sheet)
         and (old @checkpoints).row((name, added)) is none
         and @checkpoints.row((name, added)) is some(checkpoint)
@@ -325,10 +337,11 @@ pub fn State.restore(
     }
   }
 
-  // A checkpoint that still replays can be restored, unless there's no room to save the character.
+  // **No checkpoint is stranded.** One that still replays can be restored, and with `anyway` so can
+  // any other, unless there's no room to save the character.
   claim if (old @characters).row(name) is some(was)
       and (old @checkpoints).row((name, number)) is some(checkpoint) {
-    if not checkpoint.sheet.replays(book) {
+    if not (anyway or checkpoint.sheet.replays(book)) {
       fails Refusal { code: :outdated, .. }
     } else if (old self).holds(name, was.sheet)
         or (old @checkpoints).count_in(:under(name)) < max_checkpoints {
@@ -343,8 +356,10 @@ pub fn State.restore(
 
   character = @character(name)
   sheet = @checkpoint(name, number).sheet
-  if not sheet.replays(book) {
-    fail Refusal(:outdated, "the quests have changed, and checkpoint {number} no longer replays")
+  is_outdated = not sheet.replays(book)
+  if is_outdated and not anyway {
+    reason = "the quests have changed, and checkpoint {number} no longer replays"
+    fail Refusal(:outdated, "{reason}; try RESTORE {number} anyway")
   }
 
   added: CheckpointNumber? = if @has_checkpoint_like(name, character.sheet) {
@@ -360,7 +375,7 @@ pub fn State.restore(
     checkpoints_made: added else character.checkpoints_made,
   })
 
-  added
+  Restored { added, is_outdated }
 }
 
 // `before` holds what the character had. `blank` is only saved if the quests that are left have no

@@ -40,12 +40,15 @@ test "the store refuses a change that would part a character from its checkpoint
   })
 }
 
-test "a checkpoint that the new definitions don't allow can't be restored" {
+test "a checkpoint that the new definitions don't allow can only be restored anyway" {
   var state = prepared_twice()
   changed = samples.book_of(`{"id": "arrival", "gives": {"coin": 21}}`)
   expect state.restore(changed, "hero", 2, "mina", now) fails Refusal { code: :outdated, .. }
-  expect state.restore(changed, "hero", 1, "mina", now) == 3
+  expect state.restore(changed, "hero", 1, "mina", now) == Restored { added: 3, is_outdated: false }
   expect state.character("hero").sheet == Sheet.blank()
+  expect state.restore(changed, "hero", 2, "mina", now, anyway: true)
+    == Restored { added: none, is_outdated: true }
+  expect state.character("hero").sheet == state.checkpoint("hero", 2).sheet
 }
 
 test "forgetting a checkpoint makes room for another, under a new number" {

@@ -8,7 +8,7 @@ import ./quests { Book, Step }
 import ./reply { Refusal }
 import ./search/forks { Fork }
 import ./sheets { Sheet }
-import ./state { State, Undone }
+import ./state { CheckpointNumber, Restored, State, Undone }
 
 pub fn quest_list(book: Book, word: Str) -> Text {
   wanted = unicode.fold_full(word)
@@ -79,6 +79,12 @@ fn conflict_question(book: Book, spare: [Spare]) -> Text {
 
 fn doubt(is_certain: Bool) -> Text {
   if is_certain { "" } else { "  [the search gave up on this one]" }
+}
+
+pub fn restored(name: Name, number: CheckpointNumber, outcome: Restored) -> Text {
+  lines: List<Text> = if outcome.is_outdated { ["{name} is outdated; try REBUILD"] } else { [] }
+  suffix = if outcome.added is some(added) { "; saved checkpoint {added}" } else { "" }
+  reply.ok("{name} is back at checkpoint {number}{suffix}", lines)
 }
 
 pub fn undone(name: Name, saved: Undone) -> Text {
