@@ -1354,3 +1354,24 @@ test "it needs room to save the character, and can bring back a quest that was r
     expect rebuilt.starts_with("  undo rat-cellar\n") and rebuilt.contains("keeping 1 quest and")
   })
 }
+
+const which_can_go_from_here = "ASK no legal history from here has all those choices; which can go? ANSWER a number, CANCEL, or try REBUILD"
+
+test "a JUMP's question about a clash only speaks of histories from here, and suggests REBUILD" {
+  with_rebel(() => {
+    expect untitled(send("mina", "JUMP siege spy:hand-over"))
+      == "  1 without spy:hand-over\n{which_can_go_from_here}"
+
+    expect untitled(send("mina", "JUMP siege join-guard spy:hand-over"))
+      == "  1 without spy:hand-over\n{which_can_go_from_here}"
+    expect untitled(send("mina", "ANSWER 1")) == "  1 without join-guard\n{which_can_go_from_here}"
+  })
+}
+
+test "that of a REBUILD, or of a character that has done nothing, speaks of every history" {
+  with_rebel(() => {
+    expect send("mina", "REBUILD siege join-guard join-rebels").ends_with(which_can_go)
+    expect send("mina", "RESTORE 1").starts_with("OK")
+    expect send("mina", "JUMP siege join-guard join-rebels").ends_with(which_can_go)
+  })
+}
