@@ -9,6 +9,12 @@ import ./stories { Player, Story, Way }
 // One name begins with the other, as the keys of their checkpoints then do.
 const names: List<Text> = ["hero", "hero2"]
 
+pub const which_can_go =
+  "ASK no legal history has all those choices; which can go? ANSWER a number, or CANCEL"
+
+pub const which_can_go_from_here =
+  "ASK no legal history from here has all those choices; which can go? ANSWER a number, CANCEL, or try REBUILD"
+
 // The player has the amounts that the history gave when it was played, which may be before a patch.
 data Progress { history: List<Text> = [], player: Player = Player {} }
 
@@ -239,9 +245,10 @@ fn Model.jump(self, edit rng: Rng, edit tester: Tester, verb: Str) {
   had = (@characters.get(name) else return tester.expect_reply(line, "ERR missing")).progress
   if verb == "JUMP" and @is_outdated(had) { return tester.expect_outdated(line, "; try REBUILD") }
 
+  could_rebuild = verb == "JUMP" and not had.history.is_empty()
   var shown = send(tester.connection, line)
   if shown.starts_with("ERR impossible") {
-    expect shown.ends_with("; try REBUILD") == (verb == "JUMP" and not had.history.is_empty())
+    expect shown.ends_with("; try REBUILD") == could_rebuild
     return tester.expect_reply("{verb} {quest}", "ERR impossible")
   }
 
@@ -250,6 +257,8 @@ fn Model.jump(self, edit rng: Rng, edit tester: Tester, verb: Str) {
     lines = shown.lines().map(each => "{each}")
     shown = match lines[rng.below(lines.size - 1)].words().list()[..] {
       [number, "without", choice] => {
+        if shown.ends_with(which_can_go) { @expect_no_history(name, quest, choices) }
+        expect shown.ends_with(if could_rebuild { which_can_go_from_here } else { which_can_go })
         choices.retain(each => each != choice)
         send(tester.connection, "ANSWER {number}")
       }
@@ -292,6 +301,13 @@ fn Model.jump(self, edit rng: Rng, edit tester: Tester, verb: Str) {
       + amounts(had.player, player)
       + "OK preview: {summary}, {name} can play {quest}; CONFIRM or CANCEL"
   tester.preview = Preview { quest, before: had, kept: @replay(kept), after: @replay(after) }
+}
+
+// A tester who's told that no legal history has the choices mustn't be able to rebuild one.
+fn Model.expect_no_history(self, name: Text, quest: Str, choices: [Text]) {
+  var auditor = Tester { connection: "auditor" }
+  @select(edit auditor, name)
+  expect send("auditor", "REBUILD {quest} {choices.join(" ")}").ends_with(which_can_go)
 }
 
 fn Model.audit(self, name: Text) {

@@ -2,7 +2,7 @@
 import random
 import tasks
 import server/scenarios { power_loss, set_disk_fault, start, write_bytes, write_file }
-import ./console_model { send }
+import ./console_model { send, which_can_go, which_can_go_from_here }
 import ./drawing
 import ./samples
 
@@ -480,9 +480,6 @@ test "a choice that would spend what the quest needs is pointed out" {
     expect send("mina", "JUMP sick-child herb-market").starts_with("  1 without herb-market")
   })
 }
-
-const which_can_go =
-  "ASK no legal history has all those choices; which can go? ANSWER a number, or CANCEL"
 
 // The choices in a reply, which has to ask which can go, with no doubt about any.
 fn offered(shown: Str) -> List<Text> {
@@ -1354,8 +1351,6 @@ test "it needs room to save the character, and can bring back a quest that was r
     expect rebuilt.starts_with("  undo rat-cellar\n") and rebuilt.contains("keeping 1 quest and")
   })
 }
-
-const which_can_go_from_here = "ASK no legal history from here has all those choices; which can go? ANSWER a number, CANCEL, or try REBUILD"
 
 test "a JUMP's question about a clash only speaks of histories from here, and suggests REBUILD" {
   with_rebel(() => {
