@@ -73,7 +73,7 @@ Connect with any line-based client in UTF-8, such as `nc 127.0.0.1 7000`. The te
 | `RESTORE number anyway` | The same, but it also takes a checkpoint that a patch has made outdated. See below |
 | `HELP`, `QUIT` | |
 
-A reply is any number of indented lines, and then one that begins with `OK`, `ASK` or `ERR code:`. src/reply.stet lists the codes. `ERR impossible` means that no legal history reaches the quest, even with no stated choices, or at a fork, that none does by that branch (in a rebuild, with no further swap). For an UNDO, it means that a later quest needed that one. `ERR gave_up` means that the search stopped without knowing. A refused SELECT, JUMP or REBUILD drops any preview or question, and a refused SELECT leaves no character selected. JUMP never undoes anything, so once a character has done a quest, its `ERR outdated` and `ERR impossible` end `; try REBUILD`.
+A reply is any number of indented lines, and then one that begins with `OK`, `ASK` or `ERR code:`. src/reply.stet lists the codes. `ERR impossible` means that no legal history reaches the quest (for a JUMP, from what the character has done), even with no stated choices, or at a fork, that none does by that branch (in a rebuild, with no further swap). For an UNDO, it means that a later quest needed that one. `ERR gave_up` means that the search stopped without knowing. A refused SELECT, JUMP or REBUILD drops any preview or question, and a refused SELECT leaves no character selected. JUMP never undoes anything, so once a character has done a quest, its `ERR outdated` and `ERR impossible` end `; try REBUILD`. Its question about which choice can go then says `from here`, and suggests REBUILD too, whether or not that would help.
 
 ## Rebuilding
 

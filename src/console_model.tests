@@ -12,8 +12,7 @@ const names: List<Text> = ["hero", "hero2"]
 pub const which_can_go =
   "ASK no legal history has all those choices; which can go? ANSWER a number, or CANCEL"
 
-pub const which_can_go_from_here =
-  "ASK no legal history from here has all those choices; which can go? ANSWER a number, CANCEL, or try REBUILD"
+pub const which_can_go_from_here = "ASK no legal history from here has all those choices; which can go? ANSWER a number, CANCEL, or try REBUILD"
 
 // The player has the amounts that the history gave when it was played, which may be before a patch.
 data Progress { history: List<Text> = [], player: Player = Player {} }

@@ -2,7 +2,7 @@
 import unicode
 import ./losses { losses }
 import ./names { Name }
-import ./planner { Proposal, Spare }
+import ./planner { Conflict, Proposal }
 import ./plans { Plan }
 import ./quests { Book, Step }
 import ./reply { Refusal }
@@ -28,7 +28,7 @@ pub fn proposal(book: Book, name: Name, shown: Proposal) -> Text {
   match shown {
     :ready(plan) => preview(book, name, plan)
     :fork(_, fork) => fork_question(book, fork)
-    :conflict(conflict) => conflict_question(book, conflict.spare)
+    :conflict(conflict) => conflict_question(book, conflict)
   }
 }
 
@@ -65,16 +65,20 @@ fn fork_question(book: Book, fork: Fork) -> Text {
   reply.ask("which of these exclusive branches? ANSWER a number, or any", lines)
 }
 
-fn conflict_question(book: Book, spare: [Spare]) -> Text {
+fn conflict_question(book: Book, conflict: Conflict) -> Text {
   var lines = List<Text>()
-  for i, each in spare {
+  for i, each in conflict.spare {
     lines.push("{i + 1} without {titled(book, each.choice)}{doubt(each.is_certain)}")
   }
 
-  reply.ask(
-    "no legal history has all those choices; which can go? ANSWER a number, or CANCEL",
-    lines,
-  )
+  // A jump only rules out the histories that continue the character's own.
+  question = if conflict.is_rebuild or conflict.before.history.is_empty() {
+    "no legal history has all those choices; which can go? ANSWER a number, or CANCEL"
+  } else {
+    "no legal history from here has all those choices; which can go? ANSWER a number, CANCEL, or try REBUILD"
+  }
+
+  reply.ask(question, lines)
 }
 
 fn doubt(is_certain: Bool) -> Text {
