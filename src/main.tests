@@ -1370,3 +1370,58 @@ test "that of a REBUILD, or of a character that has done nothing, speaks of ever
     expect send("mina", "JUMP siege join-guard join-rebels").ends_with(which_can_go)
   })
 }
+
+// The hero has forged the decree, and then sold the seal that it needs.
+fn with_forger(scenario: fn()) {
+  with_hero(() => {
+    prepare("mina", "siege forged-decree seal-fate:sell join-rebels spy:spare")
+    scenario()
+  })
+}
+
+test "UNDO says so if its step can't be played now" {
+  with_forger(() => {
+    expect send("mina", "UNDO forged-decree") == """
+        item coin 65
+        item ginseng 0
+        item jade-seal 0
+        reputation court -30
+        reputation rebels 40
+        reputation villagers 25
+        forged-decree can't be played now; try JUMP or REBUILD
+      OK undid forged-decree for hero; saved checkpoint 2
+      """
+    expect send("mina", "UNDO seal-fate")
+      .ends_with("  reputation villagers 25\nOK undid seal-fate:sell for hero; saved checkpoint 3")
+    expect send("mina", "JUMP forged-decree").contains("OK preview: after 0 quests")
+  })
+}
+
+test "that line is just above the OK, even if a blank checkpoint was saved" {
+  with_forger(() => {
+    prepare("mina", "siege")
+    expect send("mina", "FORGET 1") == "OK forgot checkpoint 1"
+    expect send("mina", "UNDO forged-decree").ends_with("""
+        also saved checkpoint 4, a blank one to replay hero from
+        forged-decree can't be played now; try JUMP or REBUILD
+      OK undid forged-decree for hero; saved checkpoint 3
+      """)
+  })
+}
+
+test "it's about the option that was undone, though another could be played" {
+  quests = `
+    {"id": "wages", "gives": {"coin": 1}}, {"id": "end"},
+    {"id": "gate", "options": [{"id": "boast", "holds": {"coin": 1}}, {"id": "fight"}]},
+    {"id": "feast", "spends": {"coin": 1}}
+    `
+  with_hero([], "\{\"quests\": [{quests}]}", () => {
+    prepare("mina", "end gate:boast feast")
+    expect send("mina", "UNDO gate") == """
+        item coin 0
+        gate:boast can't be played now; try JUMP or REBUILD
+      OK undid gate:boast for hero; saved checkpoint 2
+      """
+    expect send("mina", "JUMP gate").contains("OK preview: after 0 quests")
+  })
+}
