@@ -228,6 +228,10 @@ fn Model.undo(edit self, edit rng: Rng, edit tester: Tester) {
     details.add("  also saved checkpoint {number + 1}, a blank one to replay {name} from\n")
   }
 
+  if not @ways.any(way => way.name == step and player.may_play(way)) {
+    details.add("  {step} can't be played now; try JUMP or REBUILD\n")
+  }
+
   expect send(tester.connection, line)
     == "{details}OK undid {step} for {name}; saved checkpoint {number}"
   character.progress = Progress { history: rest, player }

@@ -1,5 +1,8 @@
 import random { Rng }
+import ./drawing
+import ./quests { Mark }
 import ./samples { book_of }
+import ./undoing
 
 // Each letter in both cases. A small sigma has two forms, and a capital ß is two letters.
 const letters: List<(Text, Text)> = [("a", "A"), ("σ", "Σ"), ("ς", "Σ"), ("ß", "SS"), ("한", "한")]
@@ -31,4 +34,17 @@ test "any part of any name that JUMP takes, in any case, lists its quest once" (
 
   expect quest_list(book, "").ends_with("OK 1 quest\n")
   expect quest_list(book, "{spell(edit rng, quest)}:b") == "OK 0 quests\n"
+}
+
+test "an undo says that its step can't be played just when a plain player couldn't" (seed: u32) {
+  var rng = random.new(seed)
+  drawn = drawing.long_story(edit rng, 24)
+  book = drawn.story.book()
+  before = sheets.replay(book, drawn.steps).sheet
+  for way in drawn.story.ways().filter(each => drawn.steps.has(each.step())) {
+    undo = undoing.take_out(book, before, Mark { quest: way.step().quest }) catch _ { continue }
+    (player, _) = drawn.story.play(drawn.steps.filter(step => step != way.step()))
+    shown = undone("hero", Undone { undo, before: 1, blank: none })
+    expect shown.contains("  {way.name} can't be played now") == not player.may_play(way)
+  }
 }
