@@ -118,6 +118,8 @@ UNDO takes one step out of the history, so that it can be played again. The othe
 
 A history always has to be legal, so a quest can't be undone while a later one needs it, or needs the items or reputation that it gave. Undo that one first, or use REBUILD. An outdated character gets `ERR outdated`, a quest or option that it hasn't done gets `ERR missing`, and without room for the checkpoint it's `ERR full`. A successful UNDO drops the connection's preview or question, and a refused one keeps it.
 
+The undone step may not be playable at once, as when a later quest has spent what it needs. The UNDO still succeeds, and the line just above its `OK` is then `STEP can't be played now; try JUMP or REBUILD`. That's about the option that was undone, even if the quest has another that's open.
+
 Afterward the character is replayed from its latest checkpoint that still fits its history. If all of those have been forgotten, UNDO saves a blank one too, and says so. Builds from before UNDO can't open data that has either of its checkpoints.
 
 ## Quest definitions
@@ -161,7 +163,7 @@ The numbers are those of the rules in NOTES.md. Most of the proofs are about cal
 - **What a rebuild keeps (13).** It keeps a beginning of the old history, with the amounts that today's definitions give. Unless it's marked as having given up, it couldn't keep one more step: that step would be illegal, or the search ruled out the goal from there. The search also ruled out avoiding any swap without making a new one. An answer at a fork changes neither what's kept nor that mark.
 - **What a rebuild loses (14).** Comparing two histories finds exactly the old steps that the new one lacks, in the old order, each with the first step that displaces it, if there is one. That a preview makes that comparison, and shows all of it, is only tested.
 - **Rebuilt characters (15).** A rebuild's plan goes through the same check as a jump's, and the claims on legal histories, checkpoints and confirming cover it too.
-- **Undoing (1, 16 and 17).** UNDO takes out just the step that was typed, adds none, and keeps the others in their order. They're legal, and the items and reputation are exactly what they give. A new checkpoint holds exactly what the character had. Any quests that are left can be replayed from a checkpoint that isn't outdated, and UNDO only saves a second one if no other would do. That it picks the latest one that fits is only tested. It doesn't promise that the undone quest can be played next: a later quest may have spent what it needs.
+- **Undoing (1, 16, 17 and 21).** UNDO takes out just the step that was typed, adds none, and keeps the others in their order. They're legal, and the items and reputation are exactly what they give. A new checkpoint holds exactly what the character had. Any quests that are left can be replayed from a checkpoint that isn't outdated, and UNDO only saves a second one if no other would do. That it picks the latest one that fits is only tested. It works out correctly whether the undone step can be played next. That its reply then says so is only tested.
 - **Refusing an UNDO (18).** A refused UNDO changes nothing, and keeps the preview or question, which a successful one drops. If the character isn't outdated, has done the step and would be legal without it, UNDO is only refused when there's no room for two checkpoints, or the store can't save the change. Room for one is enough if an earlier checkpoint fits what's left, but that's only proved for a character that has a blank one.
 - No command runs before a token has been accepted.
 

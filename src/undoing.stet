@@ -1,14 +1,15 @@
 // Takes one step out of a history, and plays the others again without it.
-import ./legality { is_covered, is_done, is_legal }
+import ./legality { is_covered, is_done, is_legal, may_play }
 import ./quests { Book, Mark, Step }
 import ./reply { Refusal }
 import ./sheets { Sheet }
 
-// `step` is as it was played, with any option.
-pub data Undo { step: Step, before: Sheet, after: Sheet }
+// `step` is as it was played, with any option. `is_playable` says whether it can be played next.
+pub data Undo { step: Step, before: Sheet, after: Sheet, is_playable: Bool }
 
 // **Just the step that was named** is gone, and the others are in their order. They're legal, and
-// the items and reputation are exactly what they lead to.
+// the items and reputation are exactly what they lead to. It's called playable exactly when the
+// rules allow it after them.
 pub spec fn Undo.is_of(self, book: Book, had: Sheet, named: Mark) -> Bool {
   identical(@before, had)
     and is_covered(@step, named)
@@ -16,6 +17,7 @@ pub spec fn Undo.is_of(self, book: Book, had: Sheet, named: Mark) -> Bool {
       had.history[at] == @step and @after.history == without(had.history, at)
     })
     and @after.is_earned(book)
+    and @is_playable == may_play(book, @after.history, @step)
 }
 
 spec fn without(history: [Step], at: Int) -> [Step] { history[..at] + history[at + 1..] }
@@ -60,5 +62,5 @@ pub fn take_out(book: Book, before: Sheet, named: Mark) -> Undo fails Refusal {
     fail Refusal(:impossible, "without {step}, {illegal.step} couldn't have been played")
   }
 
-  Undo { step, before, after: rest.sheet }
+  Undo { step, before, after: rest.sheet, is_playable: rest.obstacle_to(book, step) is none }
 }

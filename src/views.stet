@@ -97,6 +97,10 @@ pub fn undone(name: Name, saved: Undone) -> Text {
     lines.push("also saved checkpoint {number}, a blank one to replay {name} from")
   }
 
+  if not saved.undo.is_playable {
+    lines.push("{saved.undo.step} can't be played now; try JUMP or REBUILD")
+  }
+
   reply.ok("undid {saved.undo.step} for {name}; saved checkpoint {saved.before}", lines)
 }
 
