@@ -288,8 +288,8 @@ fn patch_story(was: Str, now: Str) {
 }
 
 // The testers' new connections have `suffix` after their names.
-fn restart(suffix: Str) {
-  power_loss()
+fn restart(suffix: Str, by_kill: Bool = false) {
+  if by_kill { scenarios.kill() } else { power_loss() }
   start([])
   for tester in ["mina", "joon"] {
     sign_in("{tester} {suffix}", tester)
@@ -1423,5 +1423,28 @@ test "it's about the option that was undone, though another could be played" {
       OK undid gate:boast for hero; saved checkpoint 2
       """
     expect send("mina", "JUMP gate").contains("OK preview: after 0 quests")
+  })
+}
+
+const outcome_unknown = "ERR unknown: the change may have been saved, and you can't tell until a later change succeeds or the server restarts"
+
+// The next write reaches the disk, but its sync fails, and so does all that would take it back.
+fn break_disk() {
+  scenarios.main_host().edit_disk(disk => { disk.failing_changes = [1] + List.filled(1_000, 0) })
+}
+
+fn mend_disk() {
+  scenarios.main_host().edit_disk(disk => disk.failing_changes.clear())
+}
+
+test "after ERR unknown, the tester is told when SHOW can be trusted again" {
+  with_rebel(() => {
+    break_disk()
+    expect send("mina", "UNDO spy") == outcome_unknown
+    mend_disk()
+    expect send("mina", "CREATE minji") == "OK created minji"
+    shown = send("mina", "SHOW")
+    restart("again", by_kill: true)
+    expect send("mina again", "SHOW") == shown
   })
 }
