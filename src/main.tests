@@ -1448,3 +1448,36 @@ test "after ERR unknown, the tester is told when SHOW can be trusted again" {
     expect send("mina again", "SHOW") == shown
   })
 }
+
+fn all_seen_by(tester: Str) -> Text {
+  ["CHARACTERS", "SHOW", "CHECKPOINTS"].map(line => send(tester, line)).join("\n")
+}
+
+test "whichever change was in doubt, it's settled by just what the advice says to wait for" {
+  with_rebel(() => {
+    for line in ["CREATE other", "RESTORE 1", "RESTORE 2"] {
+      expect send("mina", line).starts_with("OK")
+    }
+
+    preview("mina", "siege lost-seal")
+    break_disk()
+    doubtful = each("CREATE more", "DELETE other", "CONFIRM", "UNDO spy", "RESTORE 1", "FORGET 1")
+    answer = send("mina", doubtful)
+
+    // A RESTORE to where the character is changes nothing, but a tester would count it.
+    later = each("CREATE minji", "RESTORE 2", "a restart")
+    if later == "a restart" {
+      mend_disk()
+      restart("again", by_kill: true)
+    } else {
+      expect send("joon", later).starts_with("ERR down")
+      mend_disk()
+      expect send("joon", later).starts_with("OK")
+    }
+
+    seen = all_seen_by(if later == "a restart" { "mina again" } else { "mina" })
+    restart("later", by_kill: each(true, false))
+    expect all_seen_by("mina later") == seen
+    expect answer == outcome_unknown
+  })
+}
