@@ -75,6 +75,8 @@ Connect with any line-based client in UTF-8, such as `nc 127.0.0.1 7000`. The te
 
 A reply is any number of indented lines, and then one that begins with `OK`, `ASK` or `ERR code:`. src/reply.stet lists the codes. `ERR impossible` means that no legal history reaches the quest (for a JUMP, from what the character has done), even with no stated choices, or at a fork, that none does by that branch (in a rebuild, with no further swap). For an UNDO, it means that a later quest needed that one. `ERR gave_up` means that the search stopped without knowing. A refused SELECT, JUMP or REBUILD drops any preview or question, and a refused SELECT leaves no character selected. JUMP never undoes anything, so once a character has done a quest, its `ERR outdated` and `ERR impossible` end `; try REBUILD`. Its question about which choice can go then says `from here`, and suggests REBUILD too, whether or not that would help.
 
+After `ERR unknown`, the change may have been saved, and you can't tell until a later change succeeds or the server restarts. Until then, SHOW may list what a crash would replace.
+
 ## Rebuilding
 
 REBUILD keeps the longest beginning of the history that's legal under today's definitions, and from which the quest and the stated choices can be reached. That may be all of it, or nothing. From there it plans as JUMP does, with today's amounts.
@@ -141,7 +143,7 @@ An unknown field, a reference to an undefined quest or a repeated id stops the s
 ## What's proved, and what isn't
 
 The numbers are those of the rules in NOTES.md. Most of the proofs are about calls that don't panic, and they share these gaps:
-- **Saving.** What a command does to a character is proved. Handing that change to the store is only tested, and the store and the network code are trusted. Where a refusal is said to change nothing, `ERR unknown` is the exception: the change may have been saved, so look before you try again.
+- **Saving.** What a command does to a character is proved. Handing that change to the store is only tested, and the store and the network code are trusted. Where a refusal is said to change nothing, `ERR unknown` is the exception: the change may have been saved.
 - **Searching.** "Ruled out" means that a search finished and found no way. That there really is none is only tested.
 - **Questions and rebuilds.** The rules on what's asked, on detours, and on how much a rebuild keeps and swaps are proved for the planner, the part that works out a preview or a question. That the tester gets the planner's answer unchanged is only tested, and so is that those rules still hold after a choice is dropped.
 - **Wording.** The text of every reply is only tested. That includes a preview's lines, a question's numbers, the marks that say that a search gave up, and the checkpoints' descriptions.
@@ -173,5 +175,5 @@ The numbers are those of the rules in NOTES.md. Most of the proofs are about cal
 - That the search finds a history when there is one, keeps no quest that could be left out, and asks at every open fork, with just the answers that work. Each question of a jump is compared with an exhaustive search, on random stories of up to 24 quests and five options, which are read from their files. On stories of up to 100 quests, it's only compared with one known way through.
 - That a rebuild keeps the most that it can, swaps only what it has to, plays no needless quest and offers just the branches that need no further swap. That's compared with an exhaustive search from each beginning of the history, on random stories of up to 20 quests with random patches.
 - Parsing commands, and what QUESTS finds. A plain model of the console follows two testers through random commands and patches, and replays what each preview lists.
-- Crashes, a full disk, full memory, testers who act at once, data that an earlier build saved, and a story of 20,000 quests (test/run.py).
+- Crashes, a full or failing disk, the advice after `ERR unknown`, full memory, testers who act at once, data that an earlier build saved, and a story of 20,000 quests (test/run.py).
 - That `--effort` bounds a search's time, on stories with very long lists, with 1,000 choices that clash, and in a rebuild with 5,000 swaps in doubt (test/effort.py).

@@ -127,7 +127,10 @@ pub fn change<T: Copy + Owned>(
   }) catch e {
     Log.line("can't save a change: {e}")
     if not e.had_no_effect() {
-      fail Refusal(:unknown, "the change may have been saved, so look before you try again")
+      fail Refusal(
+        :unknown,
+        "the change may have been saved, and you can't tell until a later change succeeds or the server restarts",
+      )
     }
 
     if e.cause is :no_memory {
