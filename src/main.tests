@@ -1481,3 +1481,13 @@ test "whichever change was in doubt, it's settled by just what the advice says t
     expect answer == outcome_unknown
   })
 }
+
+test "ERR changed names the command whose preview it was" {
+  with_rebel(() => {
+    (verb, goal) = each(("REBUILD", "siege spy:hand-over"), ("REBUILD", "siege"), ("JUMP", "siege"))
+    expect send("joon", "{verb} {goal}").contains("OK preview")
+    expect send("mina", "UNDO spy").contains("OK undid")
+    expect send("joon", "CONFIRM")
+      == "ERR changed: hero has changed since the preview, so {verb} again"
+  })
+}
