@@ -41,7 +41,7 @@ fn Character.save(edit self) -> Int {
   @checkpoints_made
 }
 
-data Preview { quest: Text, before: Progress, kept: Progress, after: Progress }
+data Preview { verb: Text, quest: Text, before: Progress, kept: Progress, after: Progress }
 
 data Tester { connection: Text, selected: Text? = none, preview: Preview? = none }
 
@@ -181,7 +181,8 @@ fn Model.confirm(edit self, edit tester: Tester) {
   name = tester.selected else panic("a preview is for a character")
   edit character = @characters.get(name) else return tester.expect_reply("CONFIRM", "ERR missing")
   if not character.progress.is_like(preview.before) {
-    return tester.expect_reply("CONFIRM", "ERR changed")
+    advice = "so {preview.verb} again"
+    return tester.expect_reply("CONFIRM", "ERR changed: {name} has changed since the preview, {advice}")
   }
 
   number = character.save()
@@ -303,7 +304,7 @@ fn Model.jump(self, edit rng: Rng, edit tester: Tester, verb: Str) {
       + listing("swap", swaps)
       + amounts(had.player, player)
       + "OK preview: {summary}, {name} can play {quest}; CONFIRM or CANCEL"
-  tester.preview = Preview { quest, before: had, kept: @replay(kept), after: @replay(after) }
+  tester.preview = Preview { verb, quest, before: had, kept: @replay(kept), after: @replay(after) }
 }
 
 // A tester who's told that no legal history has the choices mustn't be able to rebuild one.
