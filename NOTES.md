@@ -51,7 +51,7 @@
 - A quest's costs are paid before its rewards arrive. Items have no cap, and reputation starts at 0 and may go below it.
 - A preview or a question belongs to its connection. Every line whose first word is SELECT, JUMP or REBUILD, in any case, drops it, even if the line is refused. A refused SELECT also leaves nothing selected. Any other refused line keeps both, even one that isn't any command, such as `SELCT minji`.
 - A refused line's first word begins after anything that can't be seen, such as a byte order mark, or that isn't UTF-8. It may be in full-width letters, and ends at any other character that isn't printable ASCII, so `SELECT민지` is a refused SELECT. A command itself still has to be in ASCII, with spaces or tabs between its words.
-- A preview can't be confirmed if the character's history, items or reputation have changed since. One that's back as it was, or a new one of the same name that matches, counts as unchanged. Characters aren't locked, and any tester may change any of them.
+- A preview can't be confirmed if the character's history, items or reputation have changed since. It gets `ERR changed`, which says to JUMP or REBUILD again, whichever made the preview. A character that's back as it was, or a new one of the same name that matches, counts as unchanged. Characters aren't locked, and any tester may change any of them.
 - DELETE doesn't ask first. A selection is a name, so it also falls on a new character that someone has made under that name.
 - A jump that needs no quests can still be confirmed, which saves a checkpoint of the character as it is.
 - RESTORE first saves the character as a new, ordinary checkpoint, even if it's outdated, unless one of its checkpoints already holds the same history, items and reputation. If one is needed and there's no room, it gets `ERR full`, but `ERR missing` and `ERR outdated` come first. A refused RESTORE changes nothing and saves nothing.

@@ -182,7 +182,10 @@ fn Model.confirm(edit self, edit tester: Tester) {
   edit character = @characters.get(name) else return tester.expect_reply("CONFIRM", "ERR missing")
   if not character.progress.is_like(preview.before) {
     advice = "so {preview.verb} again"
-    return tester.expect_reply("CONFIRM", "ERR changed: {name} has changed since the preview, {advice}")
+    return tester.expect_reply(
+      "CONFIRM",
+      "ERR changed: {name} has changed since the preview, {advice}",
+    )
   }
 
   number = character.save()

@@ -222,7 +222,8 @@ pub fn State.confirm(edit self, name: Name, plan: Plan, tester: Str, now: Moment
 
   var character = @character(name)
   if not character.sheet.matches(plan.before) {
-    fail Refusal(:changed, "{name} has changed since the preview, so JUMP again")
+    command = if plan.rebuild is none { "JUMP" } else { "REBUILD" }
+    fail Refusal(:changed, "{name} has changed since the preview, so {command} again")
   }
 
   var replaced: CheckpointNumber? = none
