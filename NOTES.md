@@ -1,8 +1,7 @@
 # Notes
 
 ## Open questions
-- What should UNDO do when a later quest needed the one that I named, as `sick-child` needs `herbs`? The ticket says that the others stay, but their history would then break rule 1 or 3. For now it gets `ERR impossible`, which names the first step that couldn't have been played. Taking those out too, or playing something else in its place, would break rule 16.
-- The ticket has UNDO save one checkpoint, but rule 1 also needs one to replay the character from, and the one that it was prepared from may hold the undone step. For now it moves to another of its checkpoints. If it has none that fits, UNDO saves a second, of a character that has done nothing. Is that all right?
+None.
 
 ## Rules that must always hold
 1. A prepared character can be reproduced by legally replaying its listed quests from its checkpoint.
@@ -26,6 +25,8 @@
 19. Given room to save, I can get back exactly what any checkpoint holds, whatever has been patched since.
 20. Only `RESTORE number anyway` can give a character an outdated history, and it says so exactly when it does. Rules 1 to 3 then apply to it no further than to a character that a patch has outdated.
 21. A successful UNDO says that its step can't be played now exactly when that's true, for the option that it had.
+22. UNDO is refused when a later step needed the quest. It gets `ERR impossible`, which names the first step that couldn't have been played.
+23. UNDO saves a blank checkpoint to replay the remaining quests from when no other fits.
 
 ## Other rules
 - The console keeps its own characters, and a new one starts with nothing. There's no import, since flags that were set by hand have no legal history.
@@ -58,7 +59,7 @@
 - RESTORE keeps every checkpoint, including later ones. The checkpoint that a character is replayed from, which SHOW names, can't be forgotten.
 - UNDO always saves what the character had, even if a checkpoint already holds that. Its refusals come in the order `ERR usage`, `ERR outdated`, `ERR missing`, `ERR impossible` and `ERR full`. A successful one drops the connection's preview or question.
 - UNDO only asks that the other steps are still legal, in their order. Rule 4 is about the moment of CONFIRM, so an UNDO may take out a stated choice, or leave the last jump's quest out of reach.
-- After an UNDO, a character is replayed from the latest of its checkpoints that holds a beginning of its new history, and isn't outdated. If there's none, and any quest is left, UNDO also saves a blank one, and says so in a line after the amounts. Without room for both, it saves neither.
+- After an UNDO, a character is replayed from the latest of its checkpoints that holds a beginning of its new history, and isn't outdated. If it has to save a blank one, it says so in a line after the amounts. Without room for both, it saves neither. A character with no quests left needs none.
 - If the definitions change so that a saved history is illegal or gives other items or reputation, it's outdated. SHOW says so, JUMP and UNDO refuse that character though REBUILD doesn't, and RESTORE refuses that checkpoint without `anyway`. An earlier checkpoint that still replays can be restored. Having 0 of something is the same as having none, so renaming an item that's used up changes nothing. If only a character's checkpoint is outdated, SHOW still says so, but a JUMP or an UNDO works, and leaves it with a good one.
 - Names are case-sensitive, are 1 to 120 bytes, and have no space or colon. Commands may be in any case, and are converted to Unicode's NFC. Names in the definitions have to be in NFC already.
 - The JSON library reads `"stet_version": 1` in the definitions as the version of their format, so it isn't an unknown field. Any other value is refused.

@@ -165,8 +165,8 @@ The numbers are those of the rules in NOTES.md. Most of the proofs are about cal
 - **What a rebuild keeps (13).** It keeps a beginning of the old history, with the amounts that today's definitions give. Unless it's marked as having given up, it couldn't keep one more step: that step would be illegal, or the search ruled out the goal from there. The search also ruled out avoiding any swap without making a new one. An answer at a fork changes neither what's kept nor that mark.
 - **What a rebuild loses (14).** Comparing two histories finds exactly the old steps that the new one lacks, in the old order, each with the first step that displaces it, if there is one. That a preview makes that comparison, and shows all of it, is only tested.
 - **Rebuilt characters (15).** A rebuild's plan goes through the same check as a jump's, and the claims on legal histories, checkpoints and confirming cover it too.
-- **Undoing (1, 16, 17 and 21).** UNDO takes out just the step that was typed, adds none, and keeps the others in their order. They're legal, and the items and reputation are exactly what they give. A new checkpoint holds exactly what the character had. Any quests that are left can be replayed from a checkpoint that isn't outdated, and UNDO only saves a second one if no other would do. That it picks the latest one that fits is only tested. It works out correctly whether the undone step can be played next. That its reply then says so is only tested.
-- **Refusing an UNDO (18).** A refused UNDO changes nothing, and keeps the preview or question, which a successful one drops. If the character isn't outdated, has done the step and would be legal without it, UNDO is only refused when there's no room for two checkpoints, or the store can't save the change. Room for one is enough if an earlier checkpoint fits what's left, but that's only proved for a character that has a blank one.
+- **Undoing (1, 16, 17, 21 and 23).** UNDO takes out just the step that was typed, adds none, and keeps the others in their order. They're legal, and the items and reputation are exactly what they give. A new checkpoint holds exactly what the character had. Any quests that are left can be replayed from a checkpoint that isn't outdated, and UNDO only saves a second one if no other would do. That it picks the latest one that fits is only tested. It works out correctly whether the undone step can be played next. That its reply then says so is only tested.
+- **Refusing an UNDO (18 and 22).** It's refused if the other steps would be illegal without that one. That the reply names the first of them is only tested. A refused UNDO changes nothing, and keeps the preview or question, which a successful one drops. If the character isn't outdated, has done the step and would be legal without it, UNDO is only refused when there's no room for two checkpoints, or the store can't save the change. Room for one is enough if an earlier checkpoint fits what's left, but that's only proved for a character that has a blank one.
 - No command runs before a token has been accepted.
 
 **Checked on every call:** the search isn't trusted. Each history that it finds is replayed before it's shown, and has to be legal, include the stated choices and leave the quest playable. In a rebuild, it also can't swap any old step but those that were settled on before the first fork. That this check lets nothing else through is proved, and so is that nothing is confirmed without it.
