@@ -130,6 +130,12 @@ def test_long_story():
 
     tester.expect("FORGET 97", "OK")
     tester.expect("RESTORE 1", "OK")
+
+    # What it had before the patch is still within reach, though there's no room to save any more.
+    warning = tester.expect("RESTORE 101 anyway", "OK 홍길동 is back at checkpoint 101\n")
+    assert warning == ["홍길동 is outdated; try REBUILD".split()]
+    restored = tester.expect("SHOW", "ERR outdated")
+    assert restored.pop(restored.index(["checkpoint", "101"])) and restored == sheet[1:]
     tester.expect("DELETE 홍길동", "OK")
     server.terminate()
     assert server.wait() == 0
@@ -228,8 +234,9 @@ def test_long_undo():
     def check_undo(quest, saved, replayed_from):
         had = [words for words in tester.expect("SHOW", ("OK", "ERR outdated")) if words[0] == "done"]
         began = time.time()
-        tester.expect(f"UNDO {quest}", f"OK undid {quest} for veteran; saved checkpoint {saved}\n")
-        assert time.time() - began < 10
+        lines = tester.expect(f"UNDO {quest}",
+                              f"OK undid {quest} for veteran; saved checkpoint {saved}\n")
+        assert time.time() - began < 10 and all(words[0] == "item" for words in lines)
         sheet = tester.expect("SHOW", f"OK veteran replays legally from checkpoint {replayed_from}\n")
         assert [words for words in sheet if words[0] == "done"] == [
             words for words in had if words[1] != quest]
