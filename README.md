@@ -155,7 +155,7 @@ The numbers are those of the rules in NOTES.md. Most of the proofs are about cal
 - **The goal (4).** A JUMP or a REBUILD is planned for the selected character, and for the quest and choices that were typed. A JUMP undoes nothing. An answer keeps the character, the quest and the choices, apart from the one that it adds or drops. `ANSWER any` previews the open question's own plan.
 - **Confirming (5).** CONFIRM can only apply the plan that the connection was last shown, to the character that it was shown for. That character gets exactly the plan's result, only if it's still as the plan found it, with a checkpoint of what it had, and one of what a rebuild kept if that's different. Without room for those, nothing changes.
 - **Restoring (5, 10 and 19).** RESTORE gives a character exactly what the checkpoint holds, and afterward one of its checkpoints holds the history, items and reputation that it had. It saves a new one only if none did. It's refused as outdated exactly when the checkpoint is, and the command didn't say `anyway`. Otherwise a checkpoint that's there is only refused if the character has to be saved and already has 100, or the store can't save the change. A refused one changes nothing.
-- **Outdated histories (20).** CONFIRM, UNDO and plain RESTORE never leave a character outdated. `RESTORE number anyway` works out correctly whether it has. That its reply then says so is only tested.
+- **Outdated histories (20).** A CONFIRM, an UNDO or a plain RESTORE that succeeds never leaves its character outdated. `RESTORE number anyway` works out correctly whether it has. That its reply then says so is only tested.
 - **Other characters (1 and 5).** CREATE, DELETE, CONFIRM, UNDO, RESTORE and FORGET leave every other character and its checkpoints alone. Of the character's own checkpoints, CONFIRM and UNDO only add one or two, RESTORE adds at most one, FORGET only removes the one named, and DELETE removes them all. A new character has nothing. No other command writes to the store, so a search never changes a character.
 - **Giving up (6).** JUMP, REBUILD and ANSWER only say `ERR impossible`, or ask which choice to drop, when the search ruled out that very goal. It only does so after trying every option of the quest without running out of effort. If a jump's search for the goal gives up, the planner says so.
 - **Choices that clash (11).** A JUMP or a REBUILD only gets `ERR impossible` when the search ruled out the quest even with no stated choices, and for a REBUILD, even for a new character. The same goes for an answer that drops a choice. A question lists at least one choice, and only stated ones. It lists either every choice that it might be enough to drop, or a set that was ruled out together. A listed choice counts as in doubt unless the search found a way with all of the other listed ones. An answer drops just the choice that was picked. Which of the two lists is used, and its order, are only tested.

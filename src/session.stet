@@ -99,12 +99,15 @@ fn Session.run(edit self, story: Planner, command: Command) -> Text {
   // name their own.
   claim before State.confirm(_, name, _, _, _) { command is :confirm and old @character == name }
 
-  claim before State.restore(_, _, name, number, _, _, anyway) {
-    command == :restore(number, anyway) and old @character == name
+  claim before State.restore(_, book, name, number, _, _, anyway) {
+    command == :restore(number, anyway) and old @character == name and identical(book, story.book)
   }
 
-  claim before State.undo(_, _, name, named, _, _) {
-    command is :undo(quest) and Mark.parse(quest) == named and old @character == name
+  claim before State.undo(_, book, name, named, _, _) {
+    command is :undo(quest)
+      and Mark.parse(quest) == named
+      and old @character == name
+      and identical(book, story.book)
   }
 
   claim before State.forget(_, name, number) {
