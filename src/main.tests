@@ -233,11 +233,8 @@ test "a confirmation that can't be saved changes nothing, and can be tried again
 test "whatever fails, a jump is applied with its checkpoint or not at all, and a confirmed one is kept" {
   with_hero(() => {
     preview("mina", "herbs")
-    confirmation = simulate(() => send("mina", "CONFIRM"))
-
-    sign_in("later", "joon")
-    expect send("later", "SELECT hero") == "OK selected hero"
-    shown = send("later", "SHOW")
+    confirmation = send_despite_faults("CONFIRM")
+    shown = send("joon", "SHOW")
     was_applied = shown == """
         checkpoint 1
         done arrival  한양 도착 (Arrival in Hanyang)
@@ -284,17 +281,30 @@ test "a preview is refused after someone else restores or deletes the character"
 // Restarts the server with one word of the demo story replaced. Both testers have hero selected.
 fn patch_story(was: Str, now: Str) {
   write_file("quests.json", samples.demo_file.replace(was, now))
-  restart("again")
+  restart()
 }
 
-// The testers' new connections have `suffix` after their names.
-fn restart(suffix: Str, by_kill: Bool = false) {
+fn restart(by_kill: Bool = false) {
   if by_kill { scenarios.kill() } else { power_loss() }
   start([])
-  for tester in ["mina", "joon"] {
-    sign_in("{tester} {suffix}", tester)
-    expect send("{tester} {suffix}", "SELECT hero") == "OK selected hero"
-  }
+  for tester in ["mina", "joon"] { reconnect(tester) }
+}
+
+// The new connection has the tester's name, as the old one did, and has hero selected.
+fn reconnect(tester: Str) {
+  scenarios.close(tester)
+  sign_in(tester, tester)
+  expect send(tester, "SELECT hero") == "OK selected hero"
+}
+
+// Returns the reply that mina gets while anything may fail. Afterward, joon can look at hero.
+fn send_despite_faults(line: Str) -> Text {
+  answer = simulate(() => send("mina", line))
+
+  // If the connection broke, a slow disk could still finish the change between two of joon's reads.
+  scenarios.wait(30s)
+  reconnect("joon")
+  answer
 }
 
 test "renaming an item that a character has used up doesn't make it outdated" {
@@ -302,13 +312,13 @@ test "renaming an item that a character has used up doesn't make it outdated" {
     prepare("mina", "lost-seal sick-child")
     prepare("mina", "seal-fate")
     patch_story("\"ginseng\"", "\"wild-ginseng\"")
-    expect send("mina again", "SHOW").ends_with("OK hero replays legally from checkpoint 2")
-    expect send("mina again", "RESTORE 2") == "OK hero is back at checkpoint 2; saved checkpoint 3"
+    expect send("mina", "SHOW").ends_with("OK hero replays legally from checkpoint 2")
+    expect send("mina", "RESTORE 2") == "OK hero is back at checkpoint 2; saved checkpoint 3"
 
     // Nor has it changed, once a jump of no quests has saved it under the item's new name.
-    preview("mina again", "seal-fate")
-    prepare("joon again", "lost-seal")
-    expect send("mina again", "CONFIRM") == "OK hero can play seal-fate; saved checkpoint 5"
+    preview("mina", "seal-fate")
+    prepare("joon", "lost-seal")
+    expect send("mina", "CONFIRM") == "OK hero can play seal-fate; saved checkpoint 5"
   })
 }
 
@@ -317,8 +327,7 @@ test "renaming an item that a character still has does" {
     prepare("mina", "sick-child")
     prepare("mina", "seal-fate")
     patch_story("\"ginseng\"", "\"wild-ginseng\"")
-    expect send("mina again", each("SHOW", "JUMP herb-market", "RESTORE 2"))
-      .contains("ERR outdated")
+    expect send("mina", each("SHOW", "JUMP herb-market", "RESTORE 2")).contains("ERR outdated")
   })
 }
 
@@ -331,12 +340,12 @@ test "RESTORE saves what it replaces, unless a checkpoint already holds that" {
     expect listing.lines()[1]
       .starts_with("  2  7 quests done, before mina restored checkpoint 1 at ")
 
-    restart("again")
-    expect send("mina again", "RESTORE 2") == "OK hero is back at checkpoint 2"
-    shown = send("mina again", "SHOW")
+    restart()
+    expect send("mina", "RESTORE 2") == "OK hero is back at checkpoint 2"
+    shown = send("mina", "SHOW")
     expect shown.count("  done ") == 7 and shown.contains("  checkpoint 2\n  item coin 5\n")
-    expect send("mina again", "RESTORE 1") == "OK hero is back at checkpoint 1"
-    expect send("mina again", "CHECKPOINTS") == listing and listing.ends_with("OK 2 checkpoints")
+    expect send("mina", "RESTORE 1") == "OK hero is back at checkpoint 1"
+    expect send("mina", "CHECKPOINTS") == listing and listing.ends_with("OK 2 checkpoints")
   })
 }
 
@@ -344,18 +353,18 @@ test "an outdated character is saved too, and comes back when the patch is rolle
   with_hero(() => {
     prepare("mina", "herbs")
     patch_story(`"coin": 20`, `"coin": 25`)
-    expect send("mina again", "RESTORE 1") == "OK hero is back at checkpoint 1; saved checkpoint 2"
-    expect send("mina again", "RESTORE 2").starts_with("ERR outdated")
+    expect send("mina", "RESTORE 1") == "OK hero is back at checkpoint 1; saved checkpoint 2"
+    expect send("mina", "RESTORE 2").starts_with("ERR outdated")
 
     // A refusal saves nothing, and the same quests with other items are another character.
-    prepare("mina again", "herbs")
-    expect send("mina again", "RESTORE 2").starts_with("ERR outdated")
-    expect send("mina again", "RESTORE 1") == "OK hero is back at checkpoint 1; saved checkpoint 4"
+    prepare("mina", "herbs")
+    expect send("mina", "RESTORE 2").starts_with("ERR outdated")
+    expect send("mina", "RESTORE 1") == "OK hero is back at checkpoint 1; saved checkpoint 4"
 
     write_file("quests.json", samples.demo_file)
-    restart("later")
-    expect send("mina later", "RESTORE 2") == "OK hero is back at checkpoint 2"
-    expect send("mina later", "SHOW") == """
+    restart()
+    expect send("mina", "RESTORE 2") == "OK hero is back at checkpoint 2"
+    expect send("mina", "SHOW") == """
         done arrival  한양 도착 (Arrival in Hanyang)
         checkpoint 2
         item coin 20
@@ -395,16 +404,11 @@ test "when two testers restore at once, what the character had is saved once" {
 test "whatever fails, a character is restored with its checkpoint or not at all" {
   with_hero(() => {
     prepare("mina", "herbs")
-    answer = simulate(() => send("mina", "RESTORE 1"))
-
-    // If the connection broke, a slow disk could still finish the change between the reads below.
-    scenarios.wait(30s)
-    sign_in("later", "joon")
-    expect send("later", "SELECT hero") == "OK selected hero"
-    was_restored = not send("later", "SHOW").contains("done arrival")
+    answer = send_despite_faults("RESTORE 1")
+    was_restored = not send("joon", "SHOW").contains("done arrival")
     if answer.starts_with("OK") { expect was_restored }
     if answer.starts_with("ERR down") { expect not was_restored }
-    expect send("later", "CHECKPOINTS").contains("  2  1 quest done") == was_restored
+    expect send("joon", "CHECKPOINTS").contains("  2  1 quest done") == was_restored
   })
 }
 
@@ -798,19 +802,19 @@ test "REBUILD takes a character back to an earlier quest, and a checkpoint holds
     expect send("mina", "CONFIRM")
       == "OK hero can play ferry; saved checkpoints 2 (before) and 3 (kept)"
 
-    restart("again")
-    shown = send("mina again", "SHOW")
+    restart()
+    shown = send("mina", "SHOW")
     expect shown.count("  done ") == 5 and shown.ends_with("replays legally from checkpoint 3")
-    expect send("mina again", "CHECKPOINTS").lines().map(line => "{line.cut_text(" at ").0}") == [
+    expect send("mina", "CHECKPOINTS").lines().map(line => "{line.cut_text(" at ").0}") == [
       "  1  0 quests done, before mina jumped to siege",
       "  2  7 quests done, before mina rebuilt for ferry",
       "  3  5 quests done, before mina jumped to ferry",
       "OK 3 checkpoints",
     ]
 
-    expect send("mina again", "RESTORE 2") == "OK hero is back at checkpoint 2"
-    expect send("mina again", "SHOW").count("  done ") == 7
-    expect send("mina again", "REBUILD arrival") == """
+    expect send("mina", "RESTORE 2") == "OK hero is back at checkpoint 2"
+    expect send("mina", "SHOW").count("  done ") == 7
+    expect send("mina", "REBUILD arrival") == """
         undo arrival
         undo rat-cellar
         undo herbs
@@ -830,7 +834,7 @@ test "REBUILD takes a character back to an earlier quest, and a checkpoint holds
 test "it takes a character through a patched reward, and the old one is there after a rollback" {
   with_veteran(() => {
     patch_story(`"coin": 20`, `"coin": 25`)
-    expect send("mina again", "REBUILD siege") == """
+    expect send("mina", "REBUILD siege") == """
         item coin 10 (was 5)
         item ginseng 0
         reputation court -10
@@ -838,14 +842,14 @@ test "it takes a character through a patched reward, and the old one is there af
         reputation villagers 25
       OK preview: keeping 7 quests and playing 0, hero can play siege; CONFIRM or CANCEL
       """
-    expect send("mina again", "CONFIRM").ends_with("checkpoints 2 (before) and 3 (kept)")
-    expect send("mina again", "SHOW").ends_with("OK hero replays legally from checkpoint 3")
-    expect send("mina again", "RESTORE 2").starts_with("ERR outdated")
+    expect send("mina", "CONFIRM").ends_with("checkpoints 2 (before) and 3 (kept)")
+    expect send("mina", "SHOW").ends_with("OK hero replays legally from checkpoint 3")
+    expect send("mina", "RESTORE 2").starts_with("ERR outdated")
 
     write_file("quests.json", samples.demo_file)
-    restart("later")
-    expect send("mina later", "RESTORE 2") == "OK hero is back at checkpoint 2"
-    expect send("mina later", "SHOW").contains("  item coin 5\n")
+    restart()
+    expect send("mina", "RESTORE 2") == "OK hero is back at checkpoint 2"
+    expect send("mina", "SHOW").contains("  item coin 5\n")
   })
 }
 
@@ -853,13 +857,13 @@ test "it takes a character through a patched reward, and the old one is there af
 fn remove_rat_cellar() {
   (start, rest) = samples.demo_file.cut_bytes("\{\n      \"id\": \"rat-cellar\"")
   write_file("quests.json", concat([start, (rest else "").cut_bytes("\n    },").1 else ""]))
-  restart("again")
+  restart()
 }
 
 test "it makes up for a quest that was removed, and asks nothing that would mean a swap" {
   with_veteran(() => {
     remove_rat_cellar()
-    expect untitled(send("mina again", "REBUILD siege")) == """
+    expect untitled(send("mina", "REBUILD siege")) == """
         undo rat-cellar
         play herbs
         play sick-child
@@ -914,13 +918,13 @@ test "it swaps what a stated choice or the quest needs swapped, and nothing else
 test "a quest that has been given options is asked about, and no answer swaps a later one" {
   with_veteran(() => {
     patch_story(`"id": "ferry",`, `"id": "ferry", "options": [{"id": "boat"}, {"id": "raft"}],`)
-    expect untitled(send("mina again", "REBUILD siege"))
+    expect untitled(send("mina", "REBUILD siege"))
       .starts_with("  1 ferry:boat\n  2 ferry:raft\nASK")
     (answer, way) = each(("2", "ferry:raft"), ("1", "ferry:boat"), ("any", "ferry:boat"))
-    shown = untitled(send("mina again", "ANSWER {answer}"))
+    shown = untitled(send("mina", "ANSWER {answer}"))
     expect shown.starts_with("  play {way}\n  play spy:hand-over\n  swap ferry for {way}\n  item")
     expect shown.contains("OK preview: keeping 5 quests and playing 2,")
-    expect send("mina again", "CONFIRM").ends_with("checkpoints 2 (before) and 3 (kept)")
+    expect send("mina", "CONFIRM").ends_with("checkpoints 2 (before) and 3 (kept)")
   })
 }
 
@@ -936,7 +940,7 @@ test "choices that no character could make are asked about, and then it keeps wh
 test "a quest that no character could reach is impossible" {
   with_veteran(() => {
     patch_story(`"court": 50`, `"court": 51`)
-    expect send("mina again", "REBUILD audience herbs")
+    expect send("mina", "REBUILD audience herbs")
       == "ERR impossible: no legal history leads from here to audience with herbs"
   })
 }
@@ -973,14 +977,14 @@ test "a refused JUMP suggests REBUILD, if the character has done any quest" {
       == "ERR impossible: no legal history leads from here to ferry; try REBUILD"
 
     patch_story(`"coin": 20`, `"coin": 25`)
-    outdated = send("mina again", "JUMP siege")
+    outdated = send("mina", "JUMP siege")
     expect outdated.starts_with("ERR outdated") and outdated.ends_with("; try REBUILD")
-    expect not send("mina again", "SHOW").contains("REBUILD")
+    expect not send("mina", "SHOW").contains("REBUILD")
 
-    expect send("mina again", "RESTORE 1").starts_with("OK")
+    expect send("mina", "RESTORE 1").starts_with("OK")
     write_file("quests.json", samples.demo_file.replace(`"court": 50`, `"court": 51`))
-    restart("later")
-    expect send("mina later", "JUMP audience")
+    restart()
+    expect send("mina", "JUMP audience")
       == "ERR impossible: no legal history leads from here to audience"
   })
 }
@@ -1000,16 +1004,11 @@ test "when two testers confirm rebuilds at once, only one is applied, with both 
 test "whatever fails, a rebuild is applied with both its checkpoints or not at all" {
   with_veteran(() => {
     expect send("mina", "REBUILD ferry").contains("OK preview")
-    answer = simulate(() => send("mina", "CONFIRM"))
-
-    // If the connection broke, a slow disk could still finish the change between the reads below.
-    scenarios.wait(30s)
-    sign_in("later", "joon")
-    expect send("later", "SELECT hero") == "OK selected hero"
-    was_applied = not send("later", "SHOW").contains("done ferry")
+    answer = send_despite_faults("CONFIRM")
+    was_applied = not send("joon", "SHOW").contains("done ferry")
     if answer.starts_with("OK") { expect was_applied }
     if answer.starts_with("ERR down") { expect not was_applied }
-    expect send("later", "CHECKPOINTS")
+    expect send("joon", "CHECKPOINTS")
       .ends_with(if was_applied { "OK 3 checkpoints" } else { "OK 1 checkpoint" })
   })
 }
@@ -1071,15 +1070,15 @@ test "UNDO takes out one quest, and a checkpoint holds what the character had" {
       OK undid rat-cellar for hero; saved checkpoint 2
       """
 
-    restart("again")
-    expect send("mina again", "SHOW").ends_with("OK hero replays legally from checkpoint 1")
-    expect history_seen_by("mina again") == "arrival herbs sick-child lost-seal seal-fate:sell"
-    expect send("mina again", "CHECKPOINTS")
+    restart()
+    expect send("mina", "SHOW").ends_with("OK hero replays legally from checkpoint 1")
+    expect history_seen_by("mina") == "arrival herbs sick-child lost-seal seal-fate:sell"
+    expect send("mina", "CHECKPOINTS")
       .contains("\n  2  6 quests done, before mina undid rat-cellar at ")
-    expect send("mina again", "JUMP rat-cellar").contains("OK preview: after 0 quests")
-    expect send("mina again", "RESTORE 2") == "OK hero is back at checkpoint 2; saved checkpoint 3"
-    expect history_seen_by("mina again") == seller_history
-    expect send("mina again", "SHOW").contains("  item coin 95\n")
+    expect send("mina", "JUMP rat-cellar").contains("OK preview: after 0 quests")
+    expect send("mina", "RESTORE 2") == "OK hero is back at checkpoint 2; saved checkpoint 3"
+    expect history_seen_by("mina") == seller_history
+    expect send("mina", "SHOW").contains("  item coin 95\n")
   })
 }
 
@@ -1151,10 +1150,10 @@ test "an UNDO drops its tester's preview or question, and another's can't be con
 test "an outdated character can't have a quest undone" {
   with_seller(() => {
     patch_story(`"coin": 20`, `"coin": 25`)
-    refusal = send("mina again", "UNDO {each("rat-cellar", "nowhere")}")
+    refusal = send("mina", "UNDO {each("rat-cellar", "nowhere")}")
     expect refusal.starts_with("ERR outdated") and refusal.ends_with("; try REBUILD")
-    expect history_seen_by("mina again") == seller_history
-    expect send("mina again", "CHECKPOINTS").ends_with("OK 1 checkpoint")
+    expect history_seen_by("mina") == seller_history
+    expect send("mina", "CHECKPOINTS").ends_with("OK 1 checkpoint")
   })
 }
 
@@ -1196,9 +1195,9 @@ test "if the earlier ones are forgotten, UNDO saves a blank one too, and needs r
       OK undid rat-cellar for hero; saved checkpoint 101
       """)
 
-    restart("again")
-    expect send("mina again", "SHOW").ends_with("OK hero replays legally from checkpoint 102")
-    listing = send("mina again", "CHECKPOINTS").lines().map(line => "{line.cut_text(" at ").0}")
+    restart()
+    expect send("mina", "SHOW").ends_with("OK hero replays legally from checkpoint 102")
+    listing = send("mina", "CHECKPOINTS").lines().map(line => "{line.cut_text(" at ").0}")
     expect listing.last_items(3) == [
       "  101  6 quests done, before mina undid rat-cellar",
       "  102  0 quests done, before mina replayed the history without rat-cellar",
@@ -1252,18 +1251,13 @@ test "whatever fails, a quest is undone with all its checkpoints or not at all" 
   with_seller(() => {
     prepare("mina", "join-rebels")
     expect send("mina", "FORGET 1") == "OK forgot checkpoint 1"
-    answer = simulate(() => send("mina", "UNDO rat-cellar"))
-
-    // If the connection broke, a slow disk could still finish the change between the reads below.
-    scenarios.wait(30s)
-    sign_in("later", "joon")
-    expect send("later", "SELECT hero") == "OK selected hero"
-    was_undone = history_seen_by("later") != seller_history
+    answer = send_despite_faults("UNDO rat-cellar")
+    was_undone = history_seen_by("joon") != seller_history
     if answer.contains("OK undid") { expect was_undone }
     if answer.starts_with("ERR down") { expect not was_undone }
-    expect send("later", "SHOW")
+    expect send("joon", "SHOW")
       .ends_with("legally from checkpoint {if was_undone { 4 } else { 2 }}")
-    expect send("later", "CHECKPOINTS")
+    expect send("joon", "CHECKPOINTS")
       .ends_with(if was_undone { "OK 3 checkpoints" } else { "OK 1 checkpoint" })
   })
 }
@@ -1284,49 +1278,46 @@ test "a checkpoint that a patch has outdated can be restored anyway, and then re
   with_rebel(() => {
     expect send("mina", "HELP").contains("  RESTORE number anyway")
     patch_story(`"coin": 20`, `"coin": 25`)
-    expect send("mina again", "RESTORE 1") == "OK hero is back at checkpoint 1; saved checkpoint 2"
-    expect send("mina again", "RESTORE 2")
+    expect send("mina", "RESTORE 1") == "OK hero is back at checkpoint 1; saved checkpoint 2"
+    expect send("mina", "RESTORE 2")
       == "ERR outdated: the quests have changed, and checkpoint 2 no longer replays; try RESTORE 2 anyway"
-    expect history_seen_by("mina again") == ""
-    expect send("mina again", "RESTORE 2 anyway")
-      == "{outdated_line}OK hero is back at checkpoint 2"
+    expect history_seen_by("mina") == ""
+    expect send("mina", "RESTORE 2 anyway") == "{outdated_line}OK hero is back at checkpoint 2"
 
-    restart("later")
-    expect history_seen_by("mina later") == rebel_history
-    shown = send("mina later", "SHOW")
+    restart()
+    expect history_seen_by("mina") == rebel_history
+    shown = send("mina", "SHOW")
     expect shown.contains("  item coin 5\n")
     expect shown.ends_with("\nERR outdated: the quests have changed, and hero no longer replays")
-    for line in ["JUMP siege", "UNDO spy"] {
-      expect send("mina later", line).starts_with("ERR outdated")
-    }
+    for line in ["JUMP siege", "UNDO spy"] { expect send("mina", line).starts_with("ERR outdated") }
 
-    rebuilt = send("mina later", "REBUILD siege")
+    rebuilt = send("mina", "REBUILD siege")
     expect rebuilt.starts_with("  item coin 10 (was 5)\n")
     expect rebuilt.contains("OK preview: keeping 7 quests and playing 0,")
-    expect send("mina later", "CONFIRM")
+    expect send("mina", "CONFIRM")
       == "OK hero can play siege; saved checkpoints 3 (before) and 4 (kept)"
-    expect send("mina later", "SHOW").ends_with("OK hero replays legally from checkpoint 4")
+    expect send("mina", "SHOW").ends_with("OK hero replays legally from checkpoint 4")
   })
 }
 
 test "in all else, RESTORE anyway is an ordinary RESTORE" {
   with_rebel(() => {
     patch_story(`"coin": 20`, `"coin": 25`)
-    expect send("mina again", "RESTORE 1").ends_with("saved checkpoint 2")
-    preview("mina again", "herbs")
-    expect send("mina again", "CONFIRM").ends_with("saved checkpoint 3")
-    for tester in ["mina again", "joon again"] { preview(tester, "sick-child") }
-    expect send("mina again", "restore 2 ANYWAY")
+    expect send("mina", "RESTORE 1").ends_with("saved checkpoint 2")
+    preview("mina", "herbs")
+    expect send("mina", "CONFIRM").ends_with("saved checkpoint 3")
+    for tester in ["mina", "joon"] { preview(tester, "sick-child") }
+    expect send("mina", "restore 2 ANYWAY")
       == "{outdated_line}OK hero is back at checkpoint 2; saved checkpoint 4"
-    expect send("mina again", "CONFIRM") == no_preview
-    expect send("joon again", "CONFIRM").starts_with("ERR changed")
+    expect send("mina", "CONFIRM") == no_preview
+    expect send("joon", "CONFIRM").starts_with("ERR changed")
 
-    expect send("mina again", "RESTORE 4 anyway") == "OK hero is back at checkpoint 4"
-    expect untitled(send("mina again", "SHOW"))
+    expect send("mina", "RESTORE 4 anyway") == "OK hero is back at checkpoint 4"
+    expect untitled(send("mina", "SHOW"))
       == "  done arrival\n  checkpoint 4\n  item coin 25\nOK hero replays legally from checkpoint 4"
-    expect send("mina again", "RESTORE 9 anyway").starts_with("ERR missing")
+    expect send("mina", "RESTORE 9 anyway").starts_with("ERR missing")
     for line in ["RESTORE 2 please", "RESTORE anyway", "RESTORE anyway 2", "RESTORE 2 anyway 2"] {
-      expect send("mina again", line).starts_with("ERR usage")
+      expect send("mina", line).starts_with("ERR usage")
     }
   })
 }
@@ -1339,15 +1330,15 @@ test "it needs room to save the character, and can bring back a quest that was r
     expect send("mina", "CONFIRM").ends_with("saved checkpoint 100")
 
     remove_rat_cellar()
-    expect send("mina again", "RESTORE 2").starts_with("ERR outdated")
-    expect send("mina again", "RESTORE 2 anyway").starts_with("ERR full")
-    expect history_seen_by("mina again") == "arrival"
-    expect send("mina again", "FORGET 3") == "OK forgot checkpoint 3"
-    expect send("mina again", "RESTORE 2 anyway")
+    expect send("mina", "RESTORE 2").starts_with("ERR outdated")
+    expect send("mina", "RESTORE 2 anyway").starts_with("ERR full")
+    expect history_seen_by("mina") == "arrival"
+    expect send("mina", "FORGET 3") == "OK forgot checkpoint 3"
+    expect send("mina", "RESTORE 2 anyway")
       == "{outdated_line}OK hero is back at checkpoint 2; saved checkpoint 101"
-    expect history_seen_by("mina again") == rebel_history
+    expect history_seen_by("mina") == rebel_history
 
-    rebuilt = send("mina again", "REBUILD siege")
+    rebuilt = send("mina", "REBUILD siege")
     expect rebuilt.starts_with("  undo rat-cellar\n") and rebuilt.contains("keeping 1 quest and")
   })
 }
@@ -1444,8 +1435,8 @@ test "after ERR unknown, the tester is told when SHOW can be trusted again" {
     mend_disk()
     expect send("mina", "CREATE minji") == "OK created minji"
     shown = send("mina", "SHOW")
-    restart("again", by_kill: true)
-    expect send("mina again", "SHOW") == shown
+    restart(by_kill: true)
+    expect send("mina", "SHOW") == shown
   })
 }
 
@@ -1468,16 +1459,16 @@ test "whichever change was in doubt, it's settled by just what the advice says t
     later = each("CREATE minji", "RESTORE 2", "a restart")
     if later == "a restart" {
       mend_disk()
-      restart("again", by_kill: true)
+      restart(by_kill: true)
     } else {
       expect send("joon", later).starts_with("ERR down")
       mend_disk()
       expect send("joon", later).starts_with("OK")
     }
 
-    seen = all_seen_by(if later == "a restart" { "mina again" } else { "mina" })
-    restart("later", by_kill: each(true, false))
-    expect all_seen_by("mina later") == seen
+    seen = all_seen_by("mina")
+    restart(by_kill: each(true, false))
+    expect all_seen_by("mina") == seen
     expect answer == outcome_unknown
   })
 }
