@@ -31,6 +31,22 @@ fn with_hero(flags: [Str] = [], quests: [u8] = samples.demo_file, scenario: fn()
   })
 }
 
+// The same, and mina has confirmed a jump to the goal, which saved checkpoint 1.
+fn with_prepared(goal: Str, scenario: fn()) {
+  with_hero(() => {
+    prepare("mina", goal)
+    scenario()
+  })
+}
+
+// These are the goals that most tests prepare hero for.
+const rebel = "siege join-rebels spy:spare"  // Seven quests, up to sparing the spy.
+const veteran = "siege join-rebels spy:hand-over"  // The same, but the spy is handed over.
+const seller = "join-rebels rat-cellar sick-child seal-fate:sell"  // Six, up to selling the seal.
+
+// This one forges the decree, and then sells the seal that it needs.
+const forger = "siege forged-decree seal-fate:sell join-rebels spy:spare"
+
 fn sign_in(connection: Str, tester: Str) {
   expect send(connection, "LOGIN token-of-tester-{tester}") == "OK hello, {tester}"
 }
@@ -332,8 +348,7 @@ test "renaming an item that a character still has does" {
 }
 
 test "RESTORE saves what it replaces, unless a checkpoint already holds that" {
-  with_hero(() => {
-    prepare("mina", "siege join-rebels spy:spare")
+  with_prepared(rebel, () => {
     expect send("mina", "RESTORE 9").starts_with("ERR missing")
     expect send("mina", "RESTORE 1") == "OK hero is back at checkpoint 1; saved checkpoint 2"
     listing = send("mina", "CHECKPOINTS")
@@ -526,8 +541,7 @@ test "a choice that clashes with the quest itself is asked about alone" {
 }
 
 test "nothing is asked if the quest can't be reached with no choices either" {
-  with_hero(() => {
-    prepare("mina", "siege join-rebels spy:spare")
+  with_prepared(rebel, () => {
     expect send("mina", "JUMP join-guard seal-fate:sell seal-fate:return")
       .starts_with("ERR impossible")
     expect send("mina", "ANSWER 1") == "ERR usage: there's no question to answer"
@@ -773,21 +787,13 @@ test "that holds through patches, and every checkpoint can then be got back" (se
   })
 }
 
-// The hero has done seven quests, up to handing over the spy.
-fn with_veteran(scenario: fn()) {
-  with_hero(() => {
-    prepare("mina", "siege join-rebels spy:hand-over")
-    scenario()
-  })
-}
-
 // The reply without its quests' titles.
 fn untitled(shown: Str) -> Text {
   shown.lines().map(line => "{line[..2]}{line[2..].cut_text("  ").0}").join("\n")
 }
 
 test "REBUILD takes a character back to an earlier quest, and a checkpoint holds what it had" {
-  with_veteran(() => {
+  with_prepared(veteran, () => {
     expect send("mina", "HELP").contains("  REBUILD quest [choice ...]")
     expect send("mina", "REBUILD ferry") == """
         undo ferry
@@ -832,7 +838,7 @@ test "REBUILD takes a character back to an earlier quest, and a checkpoint holds
 }
 
 test "it takes a character through a patched reward, and the old one is there after a rollback" {
-  with_veteran(() => {
+  with_prepared(veteran, () => {
     patch_story(`"coin": 20`, `"coin": 25`)
     expect send("mina", "REBUILD siege") == """
         item coin 10 (was 5)
@@ -861,7 +867,7 @@ fn remove_rat_cellar() {
 }
 
 test "it makes up for a quest that was removed, and asks nothing that would mean a swap" {
-  with_veteran(() => {
+  with_prepared(veteran, () => {
     remove_rat_cellar()
     expect untitled(send("mina", "REBUILD siege")) == """
         undo rat-cellar
@@ -884,7 +890,7 @@ test "it makes up for a quest that was removed, and asks nothing that would mean
 }
 
 test "it swaps what a stated choice or the quest needs swapped, and nothing else" {
-  with_veteran(() => {
+  with_prepared(veteran, () => {
     expect untitled(send("mina", "REBUILD siege join-guard")) == """
         play lost-seal
         play seal-fate:return
@@ -916,7 +922,7 @@ test "it swaps what a stated choice or the quest needs swapped, and nothing else
 }
 
 test "a quest that has been given options is asked about, and no answer swaps a later one" {
-  with_veteran(() => {
+  with_prepared(veteran, () => {
     patch_story(`"id": "ferry",`, `"id": "ferry", "options": [{"id": "boat"}, {"id": "raft"}],`)
     expect untitled(send("mina", "REBUILD siege"))
       .starts_with("  1 ferry:boat\n  2 ferry:raft\nASK")
@@ -929,7 +935,7 @@ test "a quest that has been given options is asked about, and no answer swaps a 
 }
 
 test "choices that no character could make are asked about, and then it keeps what it can" {
-  with_veteran(() => {
+  with_prepared(veteran, () => {
     expect offered(send("mina", "REBUILD siege join-guard join-rebels"))
       == ["join-guard", "join-rebels"]
     expect send("mina", "ANSWER 1").contains("OK preview: keeping 7 quests and playing 0,")
@@ -938,7 +944,7 @@ test "choices that no character could make are asked about, and then it keeps wh
 }
 
 test "a quest that no character could reach is impossible" {
-  with_veteran(() => {
+  with_prepared(veteran, () => {
     patch_story(`"court": 50`, `"court": 51`)
     expect send("mina", "REBUILD audience herbs")
       == "ERR impossible: no legal history leads from here to audience with herbs"
@@ -946,7 +952,7 @@ test "a quest that no character could reach is impossible" {
 }
 
 test "a rebuild can't be confirmed after a refused one, or once the character has changed" {
-  with_veteran(() => {
+  with_prepared(veteran, () => {
     expect send("mina", "REBUILD ferry").contains("OK preview")
     expect send("mina", "REBUILD nowhere").starts_with("ERR missing")
     expect send("mina", "CONFIRM") == no_preview
@@ -958,7 +964,7 @@ test "a rebuild can't be confirmed after a refused one, or once the character ha
 }
 
 test "a rebuild needs room for both of its checkpoints" {
-  with_veteran(() => {
+  with_prepared(veteran, () => {
     for _ in 0..98 { prepare("mina", "siege") }
     expect send("mina", "REBUILD ferry").contains("OK preview")
     expect send("mina", "CONFIRM").starts_with("ERR full")
@@ -972,7 +978,7 @@ test "a rebuild needs room for both of its checkpoints" {
 }
 
 test "a refused JUMP suggests REBUILD, if the character has done any quest" {
-  with_veteran(() => {
+  with_prepared(veteran, () => {
     expect send("mina", "JUMP ferry")
       == "ERR impossible: no legal history leads from here to ferry; try REBUILD"
 
@@ -990,7 +996,7 @@ test "a refused JUMP suggests REBUILD, if the character has done any quest" {
 }
 
 test "when two testers confirm rebuilds at once, only one is applied, with both its checkpoints" {
-  with_veteran(() => {
+  with_prepared(veteran, () => {
     expect send("mina", "REBUILD ferry").contains("OK preview")
     expect send("joon", "REBUILD siege join-guard").contains("OK preview")
     replies = simulate(only: [], () => tasks.map(["mina", "joon"], who => send(who, "CONFIRM")))
@@ -1002,7 +1008,7 @@ test "when two testers confirm rebuilds at once, only one is applied, with both 
 }
 
 test "whatever fails, a rebuild is applied with both its checkpoints or not at all" {
-  with_veteran(() => {
+  with_prepared(veteran, () => {
     expect send("mina", "REBUILD ferry").contains("OK preview")
     answer = send_despite_faults("CONFIRM")
     was_applied = not send("joon", "SHOW").contains("done ferry")
@@ -1039,16 +1045,7 @@ test "one that finds no way, and can't rule one out, gives up and changes nothin
   })
 }
 
-const seller_goal = "join-rebels rat-cellar sick-child seal-fate:sell"
 const seller_history = "arrival rat-cellar herbs sick-child lost-seal seal-fate:sell"
-
-// The hero has done six quests, up to selling the seal.
-fn with_seller(scenario: fn()) {
-  with_hero(() => {
-    prepare("mina", seller_goal)
-    scenario()
-  })
-}
 
 // The steps that SHOW lists.
 fn history_seen_by(tester: Str) -> Text {
@@ -1059,7 +1056,7 @@ fn history_seen_by(tester: Str) -> Text {
 }
 
 test "UNDO takes out one quest, and a checkpoint holds what the character had" {
-  with_seller(() => {
+  with_prepared(seller, () => {
     expect send("mina", "HELP").contains("  UNDO quest")
     expect send("mina", "UNDO rat-cellar") == """
         item coin 80 (was 95)
@@ -1083,7 +1080,7 @@ test "UNDO takes out one quest, and a checkpoint holds what the character had" {
 }
 
 test "a choice is undone by its quest or its option, and can then be made the other way" {
-  with_seller(() => {
+  with_prepared(seller, () => {
     expect send("mina", each("undo seal-fate", "UNDO seal-fate:sell")) == """
         item coin 35 (was 95)
         item ginseng 0
@@ -1098,7 +1095,7 @@ test "a choice is undone by its quest or its option, and can then be made the ot
 }
 
 test "one quest can be undone after another, but not twice" {
-  with_seller(() => {
+  with_prepared(seller, () => {
     expect send("mina", "UNDO rat-cellar").ends_with("saved checkpoint 2")
     expect send("mina", "UNDO sick-child") == """
         item coin 80
@@ -1113,7 +1110,7 @@ test "one quest can be undone after another, but not twice" {
 }
 
 test "a refused UNDO saves nothing, and keeps the preview" {
-  with_seller(() => {
+  with_prepared(seller, () => {
     preview("mina", "ferry join-rebels")
     for quest in ["ferry", "seal-fate:return", "nowhere"] {
       expect send("mina", "UNDO {quest}") == "ERR missing: this character hasn't done {quest}"
@@ -1134,7 +1131,7 @@ test "a refused UNDO saves nothing, and keeps the preview" {
 }
 
 test "an UNDO drops its tester's preview or question, and another's can't be confirmed" {
-  with_seller(() => {
+  with_prepared(seller, () => {
     preview("joon", "ferry join-rebels")
     (goal, sequel, refusal) = each(
       ("ferry join-rebels", "CONFIRM", no_preview),
@@ -1148,7 +1145,7 @@ test "an UNDO drops its tester's preview or question, and another's can't be con
 }
 
 test "an outdated character can't have a quest undone" {
-  with_seller(() => {
+  with_prepared(seller, () => {
     patch_story(`"coin": 20`, `"coin": 25`)
     refusal = send("mina", "UNDO {each("rat-cellar", "nowhere")}")
     expect refusal.starts_with("ERR outdated") and refusal.ends_with("; try REBUILD")
@@ -1160,7 +1157,7 @@ test "an outdated character can't have a quest undone" {
 test "UNDO needs room for its checkpoint" {
   with_hero(() => {
     for _ in 0..99 { prepare("mina", "arrival") }
-    prepare("mina", seller_goal)
+    prepare("mina", seller)
     expect send("mina", "UNDO ferry").starts_with("ERR missing")
     expect send("mina", "UNDO herbs").starts_with("ERR impossible")
     expect send("mina", "UNDO rat-cellar")
@@ -1172,7 +1169,7 @@ test "UNDO needs room for its checkpoint" {
 }
 
 test "a quest from before the character's checkpoint is undone, and it's replayed from an earlier one" {
-  with_seller(() => {
+  with_prepared(seller, () => {
     prepare("mina", "ferry join-rebels")
     expect send("mina", "UNDO rat-cellar").ends_with("for hero; saved checkpoint 3")
     expect send("mina", "SHOW").ends_with("OK hero replays legally from checkpoint 1")
@@ -1182,7 +1179,7 @@ test "a quest from before the character's checkpoint is undone, and it's replaye
 }
 
 test "if the earlier ones are forgotten, UNDO saves a blank one too, and needs room for both" {
-  with_seller(() => {
+  with_prepared(seller, () => {
     for _ in 0..99 { prepare("mina", "join-rebels") }
     expect send("mina", "FORGET 1") == "OK forgot checkpoint 1"
     expect send("mina", "UNDO rat-cellar")
@@ -1207,7 +1204,7 @@ test "if the earlier ones are forgotten, UNDO saves a blank one too, and needs r
 }
 
 test "when two testers undo at once, the second is judged by what the first has left" {
-  with_seller(() => {
+  with_prepared(seller, () => {
     // The ferry can be paid for without either of these quests, but not without both.
     prepare("mina", "spy join-rebels")
     (other, refusal) = each(("seal-fate", "ERR impossible"), ("rat-cellar", "ERR missing"))
@@ -1225,7 +1222,7 @@ test "when two testers undo at once, the second is judged by what the first has 
 }
 
 test "when one undoes as another confirms, neither change is lost" {
-  with_seller(() => {
+  with_prepared(seller, () => {
     preview("joon", "ferry join-rebels")
     turns = [("mina", "UNDO rat-cellar"), ("joon", "CONFIRM")]
     replies = simulate(only: [], () => tasks.map(turns, ((who, line)) => send(who, line)))
@@ -1238,7 +1235,7 @@ test "when one undoes as another confirms, neither change is lost" {
 }
 
 test "an UNDO that can't be saved changes nothing, and keeps the preview" {
-  with_seller(() => {
+  with_prepared(seller, () => {
     preview("mina", "ferry join-rebels")
     set_disk_fault(:full)
     expect send("mina", "UNDO rat-cellar") == "ERR down: nothing was saved, so try again later"
@@ -1248,7 +1245,7 @@ test "an UNDO that can't be saved changes nothing, and keeps the preview" {
 }
 
 test "whatever fails, a quest is undone with all its checkpoints or not at all" {
-  with_seller(() => {
+  with_prepared(seller, () => {
     prepare("mina", "join-rebels")
     expect send("mina", "FORGET 1") == "OK forgot checkpoint 1"
     answer = send_despite_faults("UNDO rat-cellar")
@@ -1264,18 +1261,10 @@ test "whatever fails, a quest is undone with all its checkpoints or not at all" 
 
 const rebel_history = "arrival rat-cellar herbs sick-child join-rebels ferry spy:spare"
 
-// The hero has done seven quests, up to sparing the spy.
-fn with_rebel(scenario: fn()) {
-  with_hero(() => {
-    prepare("mina", "siege join-rebels spy:spare")
-    scenario()
-  })
-}
-
 const outdated_line = "  hero is outdated; try REBUILD\n"
 
 test "a checkpoint that a patch has outdated can be restored anyway, and then rebuilt" {
-  with_rebel(() => {
+  with_prepared(rebel, () => {
     expect send("mina", "HELP").contains("  RESTORE number anyway")
     patch_story(`"coin": 20`, `"coin": 25`)
     expect send("mina", "RESTORE 1") == "OK hero is back at checkpoint 1; saved checkpoint 2"
@@ -1301,7 +1290,7 @@ test "a checkpoint that a patch has outdated can be restored anyway, and then re
 }
 
 test "in all else, RESTORE anyway is an ordinary RESTORE" {
-  with_rebel(() => {
+  with_prepared(rebel, () => {
     patch_story(`"coin": 20`, `"coin": 25`)
     expect send("mina", "RESTORE 1").ends_with("saved checkpoint 2")
     preview("mina", "herbs")
@@ -1323,7 +1312,7 @@ test "in all else, RESTORE anyway is an ordinary RESTORE" {
 }
 
 test "it needs room to save the character, and can bring back a quest that was removed" {
-  with_rebel(() => {
+  with_prepared(rebel, () => {
     expect send("mina", "RESTORE 1").ends_with("saved checkpoint 2")
     for _ in 0..97 { prepare("mina", "arrival") }
     preview("mina", "herbs")
@@ -1344,7 +1333,7 @@ test "it needs room to save the character, and can bring back a quest that was r
 }
 
 test "a JUMP's question about a clash only speaks of histories from here, and suggests REBUILD" {
-  with_rebel(() => {
+  with_prepared(rebel, () => {
     expect untitled(send("mina", "JUMP siege spy:hand-over"))
       == "  1 without spy:hand-over\n{which_can_go_from_here}"
 
@@ -1355,23 +1344,15 @@ test "a JUMP's question about a clash only speaks of histories from here, and su
 }
 
 test "that of a REBUILD, or of a character that has done nothing, speaks of every history" {
-  with_rebel(() => {
+  with_prepared(rebel, () => {
     expect send("mina", "REBUILD siege join-guard join-rebels").ends_with(which_can_go)
     expect send("mina", "RESTORE 1").starts_with("OK")
     expect send("mina", "JUMP siege join-guard join-rebels").ends_with(which_can_go)
   })
 }
 
-// The hero has forged the decree, and then sold the seal that it needs.
-fn with_forger(scenario: fn()) {
-  with_hero(() => {
-    prepare("mina", "siege forged-decree seal-fate:sell join-rebels spy:spare")
-    scenario()
-  })
-}
-
 test "UNDO says so if its step can't be played now" {
-  with_forger(() => {
+  with_prepared(forger, () => {
     expect send("mina", "UNDO forged-decree") == """
         item coin 65
         item ginseng 0
@@ -1389,7 +1370,7 @@ test "UNDO says so if its step can't be played now" {
 }
 
 test "that line is just above the OK, even if a blank checkpoint was saved" {
-  with_forger(() => {
+  with_prepared(forger, () => {
     prepare("mina", "siege")
     expect send("mina", "FORGET 1") == "OK forgot checkpoint 1"
     expect send("mina", "UNDO forged-decree").ends_with("""
@@ -1429,7 +1410,7 @@ fn mend_disk() {
 }
 
 test "after ERR unknown, the tester is told when SHOW can be trusted again" {
-  with_rebel(() => {
+  with_prepared(rebel, () => {
     break_disk()
     expect send("mina", "UNDO spy") == outcome_unknown
     mend_disk()
@@ -1445,7 +1426,7 @@ fn all_seen_by(tester: Str) -> Text {
 }
 
 test "whichever change was in doubt, it's settled by just what the advice says to wait for" {
-  with_rebel(() => {
+  with_prepared(rebel, () => {
     for line in ["CREATE other", "RESTORE 1", "RESTORE 2"] {
       expect send("mina", line).starts_with("OK")
     }
@@ -1474,7 +1455,7 @@ test "whichever change was in doubt, it's settled by just what the advice says t
 }
 
 test "ERR changed names the command whose preview it was" {
-  with_rebel(() => {
+  with_prepared(rebel, () => {
     (verb, goal) = each(("REBUILD", "siege spy:hand-over"), ("REBUILD", "siege"), ("JUMP", "siege"))
     expect send("joon", "{verb} {goal}").contains("OK preview")
     expect send("mina", "UNDO spy").contains("OK undid")
