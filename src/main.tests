@@ -69,7 +69,7 @@ test "an unknown field stops the server and is named, whatever the environment h
   })
 }
 
-test "so do definitions that are missing, or aren't JSON" {
+test "definitions that are missing, or aren't JSON, stop the server" {
   with_server(() => {
     power_loss()
     scenarios.remove_file("quests.json")
@@ -338,7 +338,7 @@ test "renaming an item that a character has used up doesn't make it outdated" {
   })
 }
 
-test "renaming an item that a character still has does" {
+test "renaming an item that a character still has makes it outdated" {
   with_hero(() => {
     prepare("mina", "sick-child")
     prepare("mina", "seal-fate")
@@ -364,7 +364,7 @@ test "RESTORE saves what it replaces, unless a checkpoint already holds that" {
   })
 }
 
-test "an outdated character is saved too, and comes back when the patch is rolled back" {
+test "RESTORE saves an outdated character, which comes back when the patch is rolled back" {
   with_hero(() => {
     prepare("mina", "herbs")
     patch_story(`"coin": 20`, `"coin": 25`)
@@ -540,7 +540,7 @@ test "a choice that clashes with the quest itself is asked about alone" {
   })
 }
 
-test "nothing is asked if the quest can't be reached with no choices either" {
+test "nothing is asked about clashing choices if the quest can't be reached without them" {
   with_prepared(rebel, () => {
     expect send("mina", "JUMP join-guard seal-fate:sell seal-fate:return")
       .starts_with("ERR impossible")
@@ -573,7 +573,7 @@ test "when the search gives up on doing without a choice, the question says so" 
   })
 }
 
-test "when it gives up on whether a choice belongs in a clash, that one is listed and marked" {
+test "a choice is listed and marked if the search gives up on whether it belongs in a clash" {
   with_exam(() => {
     // Doing without the bribe leaves the exam, which may be a clash by itself.
     expect send("mina", "JUMP q0 exile office exam bribe")
@@ -669,7 +669,7 @@ test "after a mistyped SELECT, nothing falls on the last character" {
   })
 }
 
-test "a SELECT with a full-width space in code page 949 leaves nothing selected either" {
+test "a SELECT with a full-width space in code page 949 leaves nothing selected" {
   with_hero(() => {
     preview("mina", "herbs")
     space: [u8; 2] = [0xa1, 0xa1]
@@ -680,7 +680,7 @@ test "a SELECT with a full-width space in code page 949 leaves nothing selected 
   })
 }
 
-test "nor does one after a byte order mark, in full-width letters, or run into a Korean name" {
+test "a SELECT after a byte order mark, in full width or run into a name leaves nothing selected" {
   with_hero(() => {
     preview("mina", "herbs")
     line = each("\u{feff}SELECT minji", "ＳＥＬＥＣＴ\u{3000}ｍｉｎｊｉ", "SELECT민지")
@@ -778,7 +778,9 @@ test "whatever two testers do in a drawn story, every character is what its prev
   })
 }
 
-test "that holds through patches, and every checkpoint can then be got back" (seed: u32) {
+test "through patches, characters are what their previews said, and checkpoints can be got back" (
+  seed: u32,
+) {
   var rng = random.new(seed)
   story = drawing.long_story(edit rng, 12).story
   with_server([], story.file(), () => {
@@ -837,7 +839,7 @@ test "REBUILD takes a character back to an earlier quest, and a checkpoint holds
   })
 }
 
-test "it takes a character through a patched reward, and the old one is there after a rollback" {
+test "REBUILD takes a character through a patched reward, and a rollback finds the old one" {
   with_prepared(veteran, () => {
     patch_story(`"coin": 20`, `"coin": 25`)
     expect send("mina", "REBUILD siege") == """
@@ -866,7 +868,7 @@ fn remove_rat_cellar() {
   restart()
 }
 
-test "it makes up for a quest that was removed, and asks nothing that would mean a swap" {
+test "REBUILD makes up for a quest that was removed, and asks nothing that would mean a swap" {
   with_prepared(veteran, () => {
     remove_rat_cellar()
     expect untitled(send("mina", "REBUILD siege")) == """
@@ -889,7 +891,7 @@ test "it makes up for a quest that was removed, and asks nothing that would mean
   })
 }
 
-test "it swaps what a stated choice or the quest needs swapped, and nothing else" {
+test "REBUILD swaps what a stated choice or the quest needs swapped, and nothing else" {
   with_prepared(veteran, () => {
     expect untitled(send("mina", "REBUILD siege join-guard")) == """
         play lost-seal
@@ -921,7 +923,7 @@ test "it swaps what a stated choice or the quest needs swapped, and nothing else
   })
 }
 
-test "a quest that has been given options is asked about, and no answer swaps a later one" {
+test "REBUILD asks about a quest that has been given options, and no answer swaps a later one" {
   with_prepared(veteran, () => {
     patch_story(`"id": "ferry",`, `"id": "ferry", "options": [{"id": "boat"}, {"id": "raft"}],`)
     expect untitled(send("mina", "REBUILD siege"))
@@ -934,7 +936,7 @@ test "a quest that has been given options is asked about, and no answer swaps a 
   })
 }
 
-test "choices that no character could make are asked about, and then it keeps what it can" {
+test "REBUILD asks about choices that no character could make, and then keeps what it can" {
   with_prepared(veteran, () => {
     expect offered(send("mina", "REBUILD siege join-guard join-rebels"))
       == ["join-guard", "join-rebels"]
@@ -943,7 +945,7 @@ test "choices that no character could make are asked about, and then it keeps wh
   })
 }
 
-test "a quest that no character could reach is impossible" {
+test "a rebuild for a quest that no character could reach is impossible" {
   with_prepared(veteran, () => {
     patch_story(`"court": 50`, `"court": 51`)
     expect send("mina", "REBUILD audience herbs")
@@ -1036,7 +1038,7 @@ test "a rebuild that might have kept more, or swapped less, says so whatever is 
   })
 }
 
-test "one that finds no way, and can't rule one out, gives up and changes nothing" {
+test "a rebuild that finds no way, and can't rule one out, gives up and changes nothing" {
   with_exam(() => {
     prepare("mina", "office q0 bribe")
     shown = send("mina", "SHOW")
@@ -1178,7 +1180,7 @@ test "a quest from before the character's checkpoint is undone, and it's replaye
   })
 }
 
-test "if the earlier ones are forgotten, UNDO saves a blank one too, and needs room for both" {
+test "if no checkpoint fits what's left, UNDO saves a blank one too, and needs room for both" {
   with_prepared(seller, () => {
     for _ in 0..99 { prepare("mina", "join-rebels") }
     expect send("mina", "FORGET 1") == "OK forgot checkpoint 1"
@@ -1221,7 +1223,7 @@ test "when two testers undo at once, the second is judged by what the first has 
   })
 }
 
-test "when one undoes as another confirms, neither change is lost" {
+test "when one tester undoes as another confirms, neither change is lost" {
   with_prepared(seller, () => {
     preview("joon", "ferry join-rebels")
     turns = [("mina", "UNDO rat-cellar"), ("joon", "CONFIRM")]
@@ -1289,7 +1291,7 @@ test "a checkpoint that a patch has outdated can be restored anyway, and then re
   })
 }
 
-test "in all else, RESTORE anyway is an ordinary RESTORE" {
+test "RESTORE anyway saves the character, drops previews and is refused as a plain RESTORE is" {
   with_prepared(rebel, () => {
     patch_story(`"coin": 20`, `"coin": 25`)
     expect send("mina", "RESTORE 1").ends_with("saved checkpoint 2")
@@ -1311,7 +1313,7 @@ test "in all else, RESTORE anyway is an ordinary RESTORE" {
   })
 }
 
-test "it needs room to save the character, and can bring back a quest that was removed" {
+test "RESTORE anyway needs room to save the character, and can bring back a removed quest" {
   with_prepared(rebel, () => {
     expect send("mina", "RESTORE 1").ends_with("saved checkpoint 2")
     for _ in 0..97 { prepare("mina", "arrival") }
@@ -1343,7 +1345,7 @@ test "a JUMP's question about a clash only speaks of histories from here, and su
   })
 }
 
-test "that of a REBUILD, or of a character that has done nothing, speaks of every history" {
+test "a question about a clash speaks of every history in a REBUILD, or for a new character" {
   with_prepared(rebel, () => {
     expect send("mina", "REBUILD siege join-guard join-rebels").ends_with(which_can_go)
     expect send("mina", "RESTORE 1").starts_with("OK")
@@ -1369,7 +1371,7 @@ test "UNDO says so if its step can't be played now" {
   })
 }
 
-test "that line is just above the OK, even if a blank checkpoint was saved" {
+test "UNDO warns of an unplayable step just above its OK, even if it saved a blank checkpoint" {
   with_prepared(forger, () => {
     prepare("mina", "siege")
     expect send("mina", "FORGET 1") == "OK forgot checkpoint 1"
@@ -1381,7 +1383,7 @@ test "that line is just above the OK, even if a blank checkpoint was saved" {
   })
 }
 
-test "it's about the option that was undone, though another could be played" {
+test "UNDO warns that the undone option can't be played, though another option could be" {
   quests = `
     {"id": "wages", "gives": {"coin": 1}}, {"id": "end"},
     {"id": "gate", "options": [{"id": "boast", "holds": {"coin": 1}}, {"id": "fight"}]},
@@ -1425,7 +1427,7 @@ fn all_seen_by(tester: Str) -> Text {
   ["CHARACTERS", "SHOW", "CHECKPOINTS"].map(line => send(tester, line)).join("\n")
 }
 
-test "whichever change was in doubt, it's settled by just what the advice says to wait for" {
+test "any change that got ERR unknown is settled by just what the advice says to wait for" {
   with_prepared(rebel, () => {
     for line in ["CREATE other", "RESTORE 1", "RESTORE 2"] {
       expect send("mina", line).starts_with("OK")

@@ -34,7 +34,7 @@ test "dropping a doubtful choice that turns out not to be enough leads to the ne
     and choices_in(next.spare) == next.goal.choices
 }
 
-test "or is refused, if the quest can't be reached with no choices either" {
+test "dropping a doubtful choice is refused if the quest can't be reached with no choices" {
   before = sheets.replay(demo(), marks("arrival herbs herb-market")).sheet
   goal = Goal { quest: mark("sick-child"), choices: marks("lost-seal rat-cellar") }
   spare: List<Spare> = [Spare { choice: mark("lost-seal"), is_certain: false }]

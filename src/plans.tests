@@ -19,7 +19,7 @@ test "steps that are illegal, fall short, go too far or skip a choice make no pl
   expect plan_after_arrival("join-guard", "herbs", "lost-seal seal-fate:return") is none
 }
 
-test "nor do steps that swap a protected one, though the quest to reach may be its rival" {
+test "steps that swap a protected one make no plan, though the quest to reach may be its rival" {
   goal = Goal { quest: mark("join-guard") }
   steps = marks("arrival lost-seal seal-fate:return")
   expect Plan.checked(demo(), Sheet.blank(), goal.protecting(marks("seal-fate:sell")), steps)

@@ -18,7 +18,7 @@ test "a line that parses is a SELECT, a JUMP or a REBUILD exactly when that's it
   }
 }
 
-test "that holds whichever byte is next to the word" {
+test "parse and first_word agree whichever byte is next to the word" {
   for code in 0..256 {
     for verb in ["SELECT", "JUMP", "REBUILD"] {
       expect_agreement(concat([[u8(code)], verb, " hero"]))

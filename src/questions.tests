@@ -155,7 +155,7 @@ test "in a short story, each fork and conflict is asked about with just the answ
   }
 }
 
-test "the same holds in a story of 12 to 24 quests" (seed: u32) {
+test "in a story of 12 to 24 quests, each question has just the answers that work" (seed: u32) {
   var rng = random.new(seed)
 
   // A story is drawn again if it's too open to list its futures, which is about the test's time
@@ -219,7 +219,7 @@ test "in a story of 30 to 100 quests, a known way is never ruled out or passed o
 
 // A search that always gave up would pass that test. These stories are tight, and today's gives up
 // on two of them, which the spec allows.
-test "nearly all such stories are solved without giving up" {
+test "nearly all stories of 30 to 100 quests are solved without giving up" {
   var solved = 0
   for seed in 0..50 {
     if jump_along_walkthrough(seed) { solved += 1 }

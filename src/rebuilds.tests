@@ -163,7 +163,9 @@ test "in a short story, a rebuild keeps all that it can, and only swaps what it 
   }
 }
 
-test "the same holds in a story of 10 to 20 quests" (seed: u32) {
+test "in a story of 10 to 20 quests, a rebuild keeps all that it can, and swaps no more" (
+  seed: u32,
+) {
   var rng = random.new(seed)
 
   // A story is drawn again if it's too open to list its futures, which is about the test's time.

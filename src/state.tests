@@ -102,7 +102,7 @@ test "an undo saves what the character had, and leaves it at its checkpoint if i
   expect state.character("hero").checkpoint == 3
 }
 
-test "if that checkpoint has the undone step, the character is replayed from the latest that fits" {
+test "if its checkpoint has the undone step, a character is replayed from the latest that fits" {
   expect is_allowed(state => {
     _ = jump(edit state, "sick-child", "rat-cellar")
     _ = undo(edit state, "herbs")
@@ -113,7 +113,7 @@ test "if that checkpoint has the undone step, the character is replayed from the
   expect state.character("hero").checkpoint == 2
 }
 
-test "nor is it left at a checkpoint that's outdated" {
+test "an undo doesn't leave a character at a checkpoint that's outdated" {
   var state = prepared_thrice()
 
   // The character has the same amounts as before, but checkpoints 2 and 3 don't.
@@ -126,7 +126,7 @@ test "nor is it left at a checkpoint that's outdated" {
   expect state.character("hero").checkpoint == 1
 }
 
-test "if none fits, it saves a blank one too, which does for later undos" {
+test "if no checkpoint fits, an undo saves a blank one too, which does for later undos" {
   var state = prepared_thrice()
   for number in [1, 2] { state.forget("hero", number) }
   expect undo(edit state, "herbs") is Undone { before: 4, blank: some(5), .. }
@@ -135,7 +135,7 @@ test "if none fits, it saves a blank one too, which does for later undos" {
   expect undo(edit state, "rat-cellar") is Undone { before: 6, blank: none, .. }
 }
 
-test "a character that has nothing left needs none" {
+test "a character that an undo leaves with nothing needs no checkpoint" {
   var state = prepared_twice()
   state.forget("hero", 1)
   _ = undo(edit state, "herbs")

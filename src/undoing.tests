@@ -42,7 +42,7 @@ test "a step stays if a later one needed it in any way" {
     and refusal == Refusal(:impossible, "without early, late couldn't have been played")
 }
 
-test "it can go if another step had already met that need" {
+test "a step can go if another had already met a later one's need" {
   history = "arrival rat-cellar herbs sick-child join-rebels"
   expect undo_in(demo(), history, "rat-cellar").after.reputation_with("villagers") == 20
   expect undo_in(demo(), history, "sick-child") fails Refusal { code: :impossible, .. }
