@@ -5,51 +5,13 @@ import server/scenarios { power_loss, set_disk_fault, start, write_bytes, write_
 import ./console_model { send, which_can_go, which_can_go_from_here }
 import ./drawing
 import ./samples
+import ./scenes/helpers {
+  forger, history_seen_by, no_character, no_preview, offered, patch_story, played, prepare, preview,
+  rebel, remove_rat_cellar, restart, seller, send_despite_faults, sign_in, untitled, untouched,
+  veteran, with_exam, with_hero, with_prepared, with_server,
+}
 
 with scenarios
-
-const tokens = "TOKENS=mina:token-of-tester-mina,joon:token-of-tester-joon"
-
-const untouched = "OK hero has done nothing yet"
-
-// Starts the server, with two testers signed in on connections that have their names.
-fn with_server(flags: [Str] = [], quests: [u8] = samples.demo_file, scenario: fn()) {
-  var arguments: List<Str> = ["--listen", "127.0.0.1:8090", "--quests", "quests.json", tokens]
-  arguments.extend(flags)
-  scenarios.run(main, settings: arguments, files: [("quests.json", quests)], () => {
-    for tester in ["mina", "joon"] { sign_in(tester, tester) }
-    scenario()
-  })
-}
-
-// The same, and both testers have selected a new character.
-fn with_hero(flags: [Str] = [], quests: [u8] = samples.demo_file, scenario: fn()) {
-  with_server(flags, quests, () => {
-    expect send("mina", "CREATE hero") == "OK created hero"
-    for tester in ["mina", "joon"] { expect send(tester, "SELECT hero") == "OK selected hero" }
-    scenario()
-  })
-}
-
-// The same, and mina has confirmed a jump to the goal, which saved checkpoint 1.
-fn with_prepared(goal: Str, scenario: fn()) {
-  with_hero(() => {
-    prepare("mina", goal)
-    scenario()
-  })
-}
-
-// These are the goals that most tests prepare hero for.
-const rebel = "siege join-rebels spy:spare"  // Seven quests, up to sparing the spy.
-const veteran = "siege join-rebels spy:hand-over"  // The same, but the spy is handed over.
-const seller = "join-rebels rat-cellar sick-child seal-fate:sell"  // Six, up to selling the seal.
-
-// This one forges the decree, and then sells the seal that it needs.
-const forger = "siege forged-decree seal-fate:sell join-rebels spy:spare"
-
-fn sign_in(connection: Str, tester: Str) {
-  expect send(connection, "LOGIN token-of-tester-{tester}") == "OK hello, {tester}"
-}
 
 test "an unknown field stops the server and is named, whatever the environment holds" {
   (was, misspelled, field) = each(
@@ -177,13 +139,6 @@ test "a search that gives up says so, and leaves the character untouched" {
   })
 }
 
-fn preview(tester: Str, goal: Str) { expect send(tester, "JUMP {goal}").contains("OK preview") }
-
-fn prepare(tester: Str, goal: Str) {
-  preview(tester, goal)
-  expect send(tester, "CONFIRM").starts_with("OK hero can play")
-}
-
 test "a second jump goes on from the first, and what that spent stays spent" {
   with_hero(() => {
     preview("mina", "lost-seal herb-market")
@@ -292,35 +247,6 @@ test "a preview is refused after someone else restores or deletes the character"
     expect send("joon", command).starts_with("OK")
     expect send("mina", "CONFIRM").starts_with(refusal)
   })
-}
-
-// Restarts the server with one word of the demo story replaced. Both testers have hero selected.
-fn patch_story(was: Str, now: Str) {
-  write_file("quests.json", samples.demo_file.replace(was, now))
-  restart()
-}
-
-fn restart(by_kill: Bool = false) {
-  if by_kill { scenarios.kill() } else { power_loss() }
-  start([])
-  for tester in ["mina", "joon"] { reconnect(tester) }
-}
-
-// The new connection has the tester's name, as the old one did, and has hero selected.
-fn reconnect(tester: Str) {
-  scenarios.close(tester)
-  sign_in(tester, tester)
-  expect send(tester, "SELECT hero") == "OK selected hero"
-}
-
-// Returns the reply that mina gets while anything may fail. Afterward, joon can look at hero.
-fn send_despite_faults(line: Str) -> Text {
-  answer = simulate(() => send("mina", line))
-
-  // If the connection broke, a slow disk could still finish the change between two of joon's reads.
-  scenarios.wait(30s)
-  reconnect("joon")
-  answer
 }
 
 test "renaming an item that a character has used up doesn't make it outdated" {
@@ -500,12 +426,6 @@ test "a choice that would spend what the quest needs is pointed out" {
   })
 }
 
-// The choices in a reply, which has to ask which can go, with no doubt about any.
-fn offered(shown: Str) -> List<Text> {
-  expect shown.ends_with(which_can_go) and not shown.contains("gave up")
-  shown.lines().filter_map(line => line.cut_text(" without ").1).map(rest => "{rest.cut(' ').0}")
-}
-
 // Any clash will do, so the order of the questions here is just the one that they come in today.
 test "choices that clash twice are asked about one clash at a time" {
   with_hero(() => {
@@ -546,18 +466,6 @@ test "nothing is asked about clashing choices if the quest can't be reached with
       .starts_with("ERR impossible")
     expect send("mina", "ANSWER 1") == "ERR usage: there's no question to answer"
   })
-}
-
-// Even rewards never add up to the odd reputation that `exam` needs, but a search can't see that.
-fn with_exam(scenario: fn()) {
-  rewards = List.filled_by(30, i => "\{\"id\": \"q{i}\", \"reputation\": \{\"court\": {2 << i}}}")
-  others = `
-    {"id": "exam", "min_reputation": {"court": 999999999}, "max_reputation": {"court": 999999999}},
-    {"id": "bribe", "excludes": ["exam"]}, {"id": "exile", "excludes": ["office"]}, {"id": "office"},
-    {"id": "throne", "after_any": ["exam", "office"]},
-    {"id": "gate", "options": [{"id": "east"}, {"id": "west"}]}
-    `
-  with_hero(["--effort", "100000"], "\{\"quests\": [{rewards.join(",")}, {others}]}", scenario)
 }
 
 test "when the search gives up on doing without a choice, the question says so" {
@@ -602,12 +510,6 @@ fn with_city_gate(scenario: fn()) {
   with_hero([], concat([samples.demo_file.cut_last(']').0, ", {gate}]}"]), scenario)
 }
 
-// The steps in a reply, which has to be a preview.
-fn played(shown: Str) -> Text {
-  expect shown.contains("OK preview")
-  shown.lines().filter_map(line => line.strip_prefix("  play ")?.cut(' ').0).join(" ")
-}
-
 test "a quest with options is reached with no detour for another option" {
   with_city_gate(() => {
     expect send("mina", "JUMP city-gate") == """
@@ -649,9 +551,6 @@ test "a fork in a stated choice is asked about on the way to a quest with option
     expect played(send("mina", "ANSWER {at + 1}")) == "arrival lost-seal {branches[at]}"
   })
 }
-
-const no_preview = "ERR usage: there's no preview to confirm"
-const no_character = "ERR usage: SELECT a character first"
 
 test "after a mistyped SELECT, nothing falls on the last character" {
   with_hero(() => {
@@ -789,11 +688,6 @@ test "through patches, characters are what their previews said, and checkpoints 
   })
 }
 
-// The reply without its quests' titles.
-fn untitled(shown: Str) -> Text {
-  shown.lines().map(line => "{line[..2]}{line[2..].cut_text("  ").0}").join("\n")
-}
-
 test "REBUILD takes a character back to an earlier quest, and a checkpoint holds what it had" {
   with_prepared(veteran, () => {
     expect send("mina", "HELP").contains("  REBUILD quest [choice ...]")
@@ -859,13 +753,6 @@ test "REBUILD takes a character through a patched reward, and a rollback finds t
     expect send("mina", "RESTORE 2") == "OK hero is back at checkpoint 2"
     expect send("mina", "SHOW").contains("  item coin 5\n")
   })
-}
-
-// Like `patch_story`, but it removes a quest.
-fn remove_rat_cellar() {
-  (start, rest) = samples.demo_file.cut_bytes("\{\n      \"id\": \"rat-cellar\"")
-  write_file("quests.json", concat([start, (rest else "").cut_bytes("\n    },").1 else ""]))
-  restart()
 }
 
 test "REBUILD makes up for a quest that was removed, and asks nothing that would mean a swap" {
@@ -1048,14 +935,6 @@ test "a rebuild that finds no way, and can't rule one out, gives up and changes 
 }
 
 const seller_history = "arrival rat-cellar herbs sick-child lost-seal seal-fate:sell"
-
-// The steps that SHOW lists.
-fn history_seen_by(tester: Str) -> Text {
-  send(tester, "SHOW")
-    .lines()
-    .filter_map(line => line.strip_prefix("  done ")?.cut(' ').0)
-    .join(" ")
-}
 
 test "UNDO takes out one quest, and a checkpoint holds what the character had" {
   with_prepared(seller, () => {
@@ -1262,7 +1141,6 @@ test "whatever fails, a quest is undone with all its checkpoints or not at all" 
 }
 
 const rebel_history = "arrival rat-cellar herbs sick-child join-rebels ferry spy:spare"
-
 const outdated_line = "  hero is outdated; try REBUILD\n"
 
 test "a checkpoint that a patch has outdated can be restored anyway, and then rebuilt" {
