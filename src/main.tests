@@ -1,11 +1,12 @@
-// These tests run the real main on a simulated network, disk and clock.
+// Starting up, signing in, the commands that need no character, and the console against its model.
+// The other commands' tests are in scenes/.
 import random
 import tasks
 import server/scenarios { power_loss, start, write_bytes, write_file }
 import ./console_model { send }
 import ./drawing
 import ./samples
-import ./scenes/helpers { preview, rebel, restart, sign_in, with_prepared, with_server }
+import ./scenes/helpers { sign_in, with_server }
 
 with scenarios
 
@@ -121,61 +122,5 @@ test "through patches, characters are what their previews said, and checkpoints 
   with_server([], story.file(), () => {
     sign_in("auditor", "mina")
     console_model.compare(edit rng, story, turns: 16, patches: 2)
-  })
-}
-
-const outcome_unknown = "ERR unknown: the change may have been saved, and you can't tell until a later change succeeds or the server restarts"
-
-// The next write reaches the disk, but its sync fails, and so does all that would take it back.
-fn break_disk() {
-  scenarios.main_host().edit_disk(disk => { disk.failing_changes = [1] + List.filled(1_000, 0) })
-}
-
-fn mend_disk() {
-  scenarios.main_host().edit_disk(disk => disk.failing_changes.clear())
-}
-
-test "after ERR unknown, the tester is told when SHOW can be trusted again" {
-  with_prepared(rebel, () => {
-    break_disk()
-    expect send("mina", "UNDO spy") == outcome_unknown
-    mend_disk()
-    expect send("mina", "CREATE minji") == "OK created minji"
-    shown = send("mina", "SHOW")
-    restart(by_kill: true)
-    expect send("mina", "SHOW") == shown
-  })
-}
-
-fn all_seen_by(tester: Str) -> Text {
-  ["CHARACTERS", "SHOW", "CHECKPOINTS"].map(line => send(tester, line)).join("\n")
-}
-
-test "any change that got ERR unknown is settled by just what the advice says to wait for" {
-  with_prepared(rebel, () => {
-    for line in ["CREATE other", "RESTORE 1", "RESTORE 2"] {
-      expect send("mina", line).starts_with("OK")
-    }
-
-    preview("mina", "siege lost-seal")
-    break_disk()
-    doubtful = each("CREATE more", "DELETE other", "CONFIRM", "UNDO spy", "RESTORE 1", "FORGET 1")
-    answer = send("mina", doubtful)
-
-    // A RESTORE to where the character is changes nothing, but a tester would count it.
-    later = each("CREATE minji", "RESTORE 2", "a restart")
-    if later == "a restart" {
-      mend_disk()
-      restart(by_kill: true)
-    } else {
-      expect send("joon", later).starts_with("ERR down")
-      mend_disk()
-      expect send("joon", later).starts_with("OK")
-    }
-
-    seen = all_seen_by("mina")
-    restart(by_kill: each(true, false))
-    expect all_seen_by("mina") == seen
-    expect answer == outcome_unknown
   })
 }
