@@ -52,11 +52,11 @@ pub fn send(connection: Str, line: [u8]) -> Text {
   write_bytes(connection, concat([line, "\n"]), 10s).bytes().utf8_lossy().trim_end()
 }
 
-// The testers mina and joon take turns at random, and an auditor looks after each turn. They take
+// The testers mina and jun take turns at random, and an auditor looks after each turn. They take
 // as many again after each patch.
 pub fn compare(edit rng: Rng, story: Story, turns: Int, patches: Int = 0) {
   var model = Model { story, ways: story.ways() }
-  var testers = [Tester { connection: "mina" }, Tester { connection: "joon" }]
+  var testers = [Tester { connection: "mina" }, Tester { connection: "jun" }]
   for name in names { model.create(testers[0], name) }
   for edit tester in testers { model.select(edit tester, names[rng.below(2)]) }
   for round in 0..=patches {
@@ -84,7 +84,7 @@ fn Model.patch(edit self, edit rng: Rng) {
   scenarios.power_loss()
   scenarios.write_file("quests.json", @story.file())
   scenarios.start([])
-  for (connection, tester) in [("mina", "mina"), ("joon", "joon"), ("auditor", "mina")] {
+  for (connection, tester) in [("mina", "mina"), ("jun", "jun"), ("auditor", "mina")] {
     scenarios.close(connection)
     expect send(connection, "LOGIN token-of-tester-{tester}") == "OK hello, {tester}"
   }

@@ -58,7 +58,7 @@ test "Hangul that's sent as separate letters names the same character" {
 
 test "when two testers create the same character at once, one is refused" {
   with_server(() => {
-    replies = simulate(only: [], () => tasks.map(["mina", "joon"], who => send(who, "CREATE hero")))
+    replies = simulate(only: [], () => tasks.map(["mina", "jun"], who => send(who, "CREATE hero")))
     expect replies.sorted() == ["ERR exists: there's already a character hero", "OK created hero"]
   })
 }

@@ -69,12 +69,12 @@ test "choices that clash twice are asked about one clash at a time" {
   with_hero(() => {
     line = "JUMP siege herbs join-guard join-rebels spy:spare spy:hand-over"
     first = send("mina", line)
-    expect send("joon", line) == first
+    expect send("jun", line) == first
     expect offered(first) == ["spy:spare", "spy:hand-over"]
     expect offered(send("mina", "ANSWER 2")) == ["join-guard", "join-rebels"]
 
     shown = send("mina", "ANSWER 1")
-    expect shown == send("joon", "JUMP siege herbs join-rebels spy:spare")
+    expect shown == send("jun", "JUMP siege herbs join-rebels spy:spare")
     expect shown.ends_with("""
         item coin 5 (was 0)
         item ginseng 0

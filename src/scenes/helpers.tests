@@ -4,14 +4,14 @@ import ../console_model { send, which_can_go }
 import ../main
 import ../samples
 
-const tokens = "TOKENS=mina:token-of-tester-mina,joon:token-of-tester-joon"
+const tokens = "TOKENS=mina:token-of-tester-mina,jun:token-of-tester-jun"
 
 // Starts the server, with two testers signed in on connections that have their names.
 pub fn with_server(flags: [Str] = [], quests: [u8] = samples.demo_file, scenario: fn()) {
   var arguments: List<Str> = ["--listen", "127.0.0.1:8090", "--quests", "quests.json", tokens]
   arguments.extend(flags)
   scenarios.run(main.main, settings: arguments, files: [("quests.json", quests)], () => {
-    for tester in ["mina", "joon"] { sign_in(tester, tester) }
+    for tester in ["mina", "jun"] { sign_in(tester, tester) }
     scenario()
   })
 }
@@ -20,7 +20,7 @@ pub fn with_server(flags: [Str] = [], quests: [u8] = samples.demo_file, scenario
 pub fn with_hero(flags: [Str] = [], quests: [u8] = samples.demo_file, scenario: fn()) {
   with_server(flags, quests, () => {
     expect send("mina", "CREATE hero") == "OK created hero"
-    for tester in ["mina", "joon"] { expect send(tester, "SELECT hero") == "OK selected hero" }
+    for tester in ["mina", "jun"] { expect send(tester, "SELECT hero") == "OK selected hero" }
     scenario()
   })
 }
@@ -75,20 +75,20 @@ pub fn prepare(tester: Str, goal: Str) {
   expect send(tester, "CONFIRM").starts_with("OK hero can play")
 }
 
-// Returns the reply that mina gets while anything may fail. Afterward, joon can look at hero.
+// Returns the reply that mina gets while anything may fail. Afterward, jun can look at hero.
 pub fn send_despite_faults(line: Str) -> Text {
   answer = simulate(() => send("mina", line))
 
-  // If the connection broke, a slow disk could still finish the change between two of joon's reads.
+  // If the connection broke, a slow disk could still finish the change between two of jun's reads.
   scenarios.wait(30s)
-  reconnect("joon")
+  reconnect("jun")
   answer
 }
 
 pub fn restart(by_kill: Bool = false) {
   if by_kill { scenarios.kill() } else { power_loss() }
   start([])
-  for tester in ["mina", "joon"] { reconnect(tester) }
+  for tester in ["mina", "jun"] { reconnect(tester) }
 }
 
 // Restarts the server with one word of the demo story replaced. Both testers have hero selected.

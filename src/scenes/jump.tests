@@ -36,12 +36,12 @@ test "a preview lists the quests, and the items and reputation that they leave" 
 test "a second jump goes on from the first, and what that spent stays spent" {
   with_hero(() => {
     preview("mina", "lost-seal herb-market")
-    expect send("joon", "SHOW") == untouched
+    expect send("jun", "SHOW") == untouched
     expect send("mina", "CONFIRM") == "OK hero can play lost-seal; saved checkpoint 1"
     expect send("mina", "CONFIRM").starts_with("ERR usage")
-    expect send("joon", "JUMP sick-child").starts_with("ERR impossible")
+    expect send("jun", "JUMP sick-child").starts_with("ERR impossible")
 
-    prepare("joon", "join-guard")
+    prepare("jun", "join-guard")
     expect send("mina", "SHOW") == """
         done arrival  한양 도착 (Arrival in Hanyang)
         done herbs  산삼 캐기 (Digging ginseng)
@@ -143,7 +143,7 @@ test "a preview can't be confirmed once the tester has moved on" {
     preview("mina", "herbs")
     _ = send("mina", each("CANCEL", "SELECT other", "SELECT a:b", "JUMP a:b:c", "JUMP spy siege"))
     expect send("mina", "CONFIRM") == "ERR usage: there's no preview to confirm"
-    expect send("joon", "SHOW") == untouched
+    expect send("jun", "SHOW") == untouched
   })
 }
 
@@ -152,7 +152,7 @@ test "a preview is refused after someone else restores or deletes the character"
     prepare("mina", "herbs")
     preview("mina", "sick-child")
     (command, refusal) = each(("RESTORE 1", "ERR changed"), ("DELETE hero", "ERR missing"))
-    expect send("joon", command).starts_with("OK")
+    expect send("jun", command).starts_with("OK")
     expect send("mina", "CONFIRM").starts_with(refusal)
   })
 }
@@ -160,9 +160,9 @@ test "a preview is refused after someone else restores or deletes the character"
 test "ERR changed names the command whose preview it was" {
   with_prepared(rebel, () => {
     (verb, goal) = each(("REBUILD", "siege spy:hand-over"), ("REBUILD", "siege"), ("JUMP", "siege"))
-    expect send("joon", "{verb} {goal}").contains("OK preview")
+    expect send("jun", "{verb} {goal}").contains("OK preview")
     expect send("mina", "UNDO spy").contains("OK undid")
-    expect send("joon", "CONFIRM")
+    expect send("jun", "CONFIRM")
       == "ERR changed: hero has changed since the preview, so {verb} again"
   })
 }
@@ -170,8 +170,8 @@ test "ERR changed names the command whose preview it was" {
 test "when two testers confirm exclusive choices at once, only one is applied" {
   with_hero(() => {
     preview("mina", "herbs seal-fate:sell")
-    preview("joon", "herbs seal-fate:return")
-    replies = simulate(only: [], () => tasks.map(["mina", "joon"], who => send(who, "CONFIRM")))
+    preview("jun", "herbs seal-fate:return")
+    replies = simulate(only: [], () => tasks.map(["mina", "jun"], who => send(who, "CONFIRM")))
     expect replies.sorted() == [
       "ERR changed: hero has changed since the preview, so JUMP again",
       "OK hero can play herbs; saved checkpoint 1",
@@ -188,7 +188,7 @@ test "a confirmation that can't be saved changes nothing, and can be tried again
     preview("mina", "herbs")
     set_disk_fault(:full)
     expect send("mina", "CONFIRM").starts_with("ERR down")
-    expect send("joon", "SHOW") == untouched
+    expect send("jun", "SHOW") == untouched
     set_disk_fault(:ok)
     expect send("mina", "CONFIRM") == "OK hero can play herbs; saved checkpoint 1"
   })
@@ -198,7 +198,7 @@ test "whatever fails, a jump is applied with its checkpoint or not at all, and a
   with_hero(() => {
     preview("mina", "herbs")
     confirmation = send_despite_faults("CONFIRM")
-    shown = send("joon", "SHOW")
+    shown = send("jun", "SHOW")
     was_applied = shown == """
         checkpoint 1
         done arrival  한양 도착 (Arrival in Hanyang)

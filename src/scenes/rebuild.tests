@@ -195,7 +195,7 @@ test "a rebuild can't be confirmed after a refused one, or once the character ha
     expect send("mina", "CONFIRM") == no_preview
 
     expect send("mina", "REBUILD ferry").contains("OK preview")
-    expect send("joon", "RESTORE 1").starts_with("OK")
+    expect send("jun", "RESTORE 1").starts_with("OK")
     expect send("mina", "CONFIRM").starts_with("ERR changed")
   })
 }
@@ -217,8 +217,8 @@ test "a rebuild needs room for both of its checkpoints" {
 test "when two testers confirm rebuilds at once, only one is applied, with both its checkpoints" {
   with_prepared(veteran, () => {
     expect send("mina", "REBUILD ferry").contains("OK preview")
-    expect send("joon", "REBUILD siege join-guard").contains("OK preview")
-    replies = simulate(only: [], () => tasks.map(["mina", "joon"], who => send(who, "CONFIRM")))
+    expect send("jun", "REBUILD siege join-guard").contains("OK preview")
+    replies = simulate(only: [], () => tasks.map(["mina", "jun"], who => send(who, "CONFIRM")))
     expect replies.sorted()[0].starts_with("ERR changed")
     expect replies.sorted()[1].ends_with("checkpoints 2 (before) and 3 (kept)")
     expect send("mina", "SHOW").contains("join-guard") == replies[1].starts_with("OK")
@@ -230,10 +230,10 @@ test "whatever fails, a rebuild is applied with both its checkpoints or not at a
   with_prepared(veteran, () => {
     expect send("mina", "REBUILD ferry").contains("OK preview")
     answer = send_despite_faults("CONFIRM")
-    was_applied = not send("joon", "SHOW").contains("done ferry")
+    was_applied = not send("jun", "SHOW").contains("done ferry")
     if answer.starts_with("OK") { expect was_applied }
     if answer.starts_with("ERR down") { expect not was_applied }
-    expect send("joon", "CHECKPOINTS")
+    expect send("jun", "CHECKPOINTS")
       .ends_with(if was_applied { "OK 3 checkpoints" } else { "OK 1 checkpoint" })
   })
 }

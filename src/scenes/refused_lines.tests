@@ -88,7 +88,7 @@ test "a SELECT that's too long to read ends the connection before the next line 
     preview("mina", "herbs")
     response = write_bytes("mina", "SELECT {"x".repeat(64 << 10)}\nCONFIRM\n", 10s)
     expect response.bytes() == "ERR usage: the line is too long\n" and response.is_closed()
-    expect send("joon", "SHOW") == untouched
+    expect send("jun", "SHOW") == untouched
   })
 }
 

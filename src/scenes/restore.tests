@@ -17,12 +17,12 @@ test "a checkpoint takes a character back, and a later one takes it forward agai
   with_hero(() => {
     prepare("mina", "herb-market")
     prepare("mina", "lost-seal herb-market")
-    prepare("joon", "join-guard")
+    prepare("jun", "join-guard")
     listing = send("mina", "CHECKPOINTS").lines().map(line => "{line.cut_text(" at ").0}")
     expect listing == [
       "  1  0 quests done, before mina jumped to herb-market",
       "  2  2 quests done, before mina jumped to lost-seal",
-      "  3  3 quests done, before joon jumped to join-guard",
+      "  3  3 quests done, before jun jumped to join-guard",
       "OK 3 checkpoints",
     ]
 
@@ -91,7 +91,7 @@ test "renaming an item that a character has used up doesn't make it outdated" {
 
     // Nor has it changed, once a jump of no quests has saved it under the item's new name.
     preview("mina", "seal-fate")
-    prepare("joon", "lost-seal")
+    prepare("jun", "lost-seal")
     expect send("mina", "CONFIRM") == "OK hero can play seal-fate; saved checkpoint 5"
   })
 }
@@ -161,11 +161,11 @@ test "RESTORE anyway saves the character, drops previews and is refused as a pla
     expect send("mina", "RESTORE 1").ends_with("saved checkpoint 2")
     preview("mina", "herbs")
     expect send("mina", "CONFIRM").ends_with("saved checkpoint 3")
-    for tester in ["mina", "joon"] { preview(tester, "sick-child") }
+    for tester in ["mina", "jun"] { preview(tester, "sick-child") }
     expect send("mina", "restore 2 ANYWAY")
       == "{outdated_line}OK hero is back at checkpoint 2; saved checkpoint 4"
     expect send("mina", "CONFIRM") == no_preview
-    expect send("joon", "CONFIRM").starts_with("ERR changed")
+    expect send("jun", "CONFIRM").starts_with("ERR changed")
 
     expect send("mina", "RESTORE 4 anyway") == "OK hero is back at checkpoint 4"
     expect untitled(send("mina", "SHOW"))
@@ -201,7 +201,7 @@ test "RESTORE anyway needs room to save the character, and can bring back a remo
 test "when two testers restore at once, what the character had is saved once" {
   with_hero(() => {
     prepare("mina", "herbs")
-    testers = ["mina", "joon"]
+    testers = ["mina", "jun"]
     replies = simulate(only: [], () => tasks.map(testers, who => send(who, "RESTORE 1")))
     expect replies.sorted()
       == ["OK hero is back at checkpoint 1", "OK hero is back at checkpoint 1; saved checkpoint 2"]
@@ -215,9 +215,9 @@ test "whatever fails, a character is restored with its checkpoint or not at all"
   with_hero(() => {
     prepare("mina", "herbs")
     answer = send_despite_faults("RESTORE 1")
-    was_restored = not send("joon", "SHOW").contains("done arrival")
+    was_restored = not send("jun", "SHOW").contains("done arrival")
     if answer.starts_with("OK") { expect was_restored }
     if answer.starts_with("ERR down") { expect not was_restored }
-    expect send("joon", "CHECKPOINTS").contains("  2  1 quest done") == was_restored
+    expect send("jun", "CHECKPOINTS").contains("  2  1 quest done") == was_restored
   })
 }

@@ -88,7 +88,7 @@ test "a refused UNDO saves nothing, and keeps the preview" {
 
 test "an UNDO drops its tester's preview or question, and another's can't be confirmed" {
   with_prepared(seller, () => {
-    preview("joon", "ferry join-rebels")
+    preview("jun", "ferry join-rebels")
     (goal, sequel, refusal) = each(
       ("ferry join-rebels", "CONFIRM", no_preview),
       ("siege", "ANSWER 1", "ERR usage: there's no question to answer"),
@@ -96,7 +96,7 @@ test "an UNDO drops its tester's preview or question, and another's can't be con
     expect send("mina", "JUMP {goal}").contains(if sequel == "CONFIRM" { "OK" } else { "ASK" })
     expect send("mina", "UNDO rat-cellar").contains("OK undid")
     expect send("mina", sequel) == refusal
-    expect send("joon", "CONFIRM").starts_with("ERR changed")
+    expect send("jun", "CONFIRM").starts_with("ERR changed")
   })
 }
 
@@ -211,7 +211,7 @@ test "when two testers undo at once, the second is judged by what the first has 
     // The ferry can be paid for without either of these quests, but not without both.
     prepare("mina", "spy join-rebels")
     (other, refusal) = each(("seal-fate", "ERR impossible"), ("rat-cellar", "ERR missing"))
-    turns = [("mina", "rat-cellar"), ("joon", other)]
+    turns = [("mina", "rat-cellar"), ("jun", other)]
     replies =
       simulate(only: [], () => tasks.map(turns, ((who, quest)) => send(who, "UNDO {quest}")))
     first = if replies[0].contains("OK undid") { 0 } else { 1 }
@@ -226,8 +226,8 @@ test "when two testers undo at once, the second is judged by what the first has 
 
 test "when one tester undoes as another confirms, neither change is lost" {
   with_prepared(seller, () => {
-    preview("joon", "ferry join-rebels")
-    turns = [("mina", "UNDO rat-cellar"), ("joon", "CONFIRM")]
+    preview("jun", "ferry join-rebels")
+    turns = [("mina", "UNDO rat-cellar"), ("jun", "CONFIRM")]
     replies = simulate(only: [], () => tasks.map(turns, ((who, line)) => send(who, line)))
     was_confirmed = replies[1] == "OK hero can play ferry; saved checkpoint 2"
     expect was_confirmed or replies[1].starts_with("ERR changed")
@@ -252,12 +252,11 @@ test "whatever fails, a quest is undone with all its checkpoints or not at all" 
     prepare("mina", "join-rebels")
     expect send("mina", "FORGET 1") == "OK forgot checkpoint 1"
     answer = send_despite_faults("UNDO rat-cellar")
-    was_undone = history_seen_by("joon") != seller_history
+    was_undone = history_seen_by("jun") != seller_history
     if answer.contains("OK undid") { expect was_undone }
     if answer.starts_with("ERR down") { expect not was_undone }
-    expect send("joon", "SHOW")
-      .ends_with("legally from checkpoint {if was_undone { 4 } else { 2 }}")
-    expect send("joon", "CHECKPOINTS")
+    expect send("jun", "SHOW").ends_with("legally from checkpoint {if was_undone { 4 } else { 2 }}")
+    expect send("jun", "CHECKPOINTS")
       .ends_with(if was_undone { "OK 3 checkpoints" } else { "OK 1 checkpoint" })
   })
 }

@@ -49,9 +49,9 @@ test "any change that got ERR unknown is settled by just what the advice says to
       mend_disk()
       restart(by_kill: true)
     } else {
-      expect send("joon", later).starts_with("ERR down")
+      expect send("jun", later).starts_with("ERR down")
       mend_disk()
-      expect send("joon", later).starts_with("OK")
+      expect send("jun", later).starts_with("OK")
     }
 
     seen = all_seen_by("mina")
