@@ -4,8 +4,8 @@ import server/scenarios { set_disk_fault, write_file }
 import ../console_model { send }
 import ../samples
 import ./helpers {
-  patch_story, played, prepare, preview, rebel, restart, send_despite_faults, untouched, veteran,
-  with_hero, with_prepared,
+  no_preview, patch_story, played, prepare, preview, rebel, restart, send_despite_faults, untouched,
+  veteran, with_hero, with_prepared,
 }
 
 with scenarios
@@ -111,6 +111,15 @@ test "a jump that can't be made says why" {
   })
 }
 
+test "a JUMP may state 1,000 choices, and no more" {
+  with_hero(() => {
+    expect send("mina", "JUMP herbs{" arrival".repeat(1_000)}").contains("preview: after 1 quest,")
+    expect send("mina", "JUMP herbs{" arrival".repeat(1_001)}")
+      == "ERR usage: state at most 1000 choices"
+    expect send("mina", "CONFIRM") == no_preview
+  })
+}
+
 test "a refused JUMP suggests REBUILD, if the character has done any quest" {
   with_prepared(veteran, () => {
     expect send("mina", "JUMP ferry")
@@ -147,6 +156,20 @@ test "a preview can't be confirmed once the tester has moved on" {
   })
 }
 
+test "CANCEL drops a preview or a question, and says the same when there's neither" {
+  with_prepared(rebel, () => {
+    expect send("mina", "REBUILD siege spy:hand-over").contains("OK preview")
+    expect send("mina", "CANCEL") == "OK nothing was changed"
+    expect send("mina", "CONFIRM") == no_preview
+    expect send("mina", "CANCEL") == "OK nothing was changed"
+
+    expect send("mina", "JUMP siege spy:hand-over").contains("ASK")
+    expect send("mina", "CANCEL") == "OK nothing was changed"
+    expect send("mina", "ANSWER 1") == "ERR usage: there's no question to answer"
+    expect send("mina", "CHECKPOINTS").ends_with("OK 1 checkpoint")
+  })
+}
+
 test "a preview is refused after someone else restores or deletes the character" {
   with_hero(() => {
     prepare("mina", "herbs")
@@ -154,6 +177,27 @@ test "a preview is refused after someone else restores or deletes the character"
     (command, refusal) = each(("RESTORE 1", "ERR changed"), ("DELETE hero", "ERR missing"))
     expect send("jun", command).starts_with("OK")
     expect send("mina", "CONFIRM").starts_with(refusal)
+  })
+}
+
+test "a preview can be confirmed once its character is back as it was" {
+  with_prepared(rebel, () => {
+    expect played(send("jun", "JUMP forged-decree")) == "lost-seal"
+    expect send("mina", "UNDO spy").contains("OK undid")
+    expect send("mina", "RESTORE 2").starts_with("OK")
+    expect send("jun", "CONFIRM") == "OK hero can play forged-decree; saved checkpoint 4"
+    expect send("jun", "CHECKPOINTS")
+      .contains("\n  4  7 quests done, before jun jumped to forged-decree at 20")
+  })
+}
+
+test "a preview for a deleted character can be confirmed for a new one of that name" {
+  with_hero(() => {
+    preview("mina", "herbs")
+    expect send("jun", "DELETE hero") == "OK deleted hero"
+    expect send("mina", "CONFIRM") == "ERR missing: there's no character hero"
+    expect send("jun", "CREATE hero") == "OK created hero"
+    expect send("mina", "CONFIRM") == "OK hero can play herbs; saved checkpoint 1"
   })
 }
 

@@ -83,6 +83,14 @@ test "a preview outlasts a mistake in another command" {
   })
 }
 
+test "a misspelled SELECT isn't one, so it keeps the character and the preview" {
+  with_hero(() => {
+    preview("mina", "herbs")
+    expect send("mina", "SELCT minji") == "ERR usage: HELP lists the commands and their arguments"
+    expect send("mina", "CONFIRM") == "OK hero can play herbs; saved checkpoint 1"
+  })
+}
+
 test "a SELECT that's too long to read ends the connection before the next line runs" {
   with_hero(() => {
     preview("mina", "herbs")

@@ -105,6 +105,24 @@ test "renaming an item that a character still has makes it outdated" {
   })
 }
 
+test "if only a character's checkpoint is outdated, SHOW says so, and a jump gives it a good one" {
+  with_prepared("sick-child", () => {
+    prepare("mina", rebel)
+
+    // Arrival gives 5 coins more and rat-cellar 5 fewer, and checkpoint 2 is between them.
+    patched = samples.demo_file.replace(`"coin": 20`, `"coin": 25`)
+    write_file("quests.json", patched.replace(`"coin": 15`, `"coin": 10`))
+    restart()
+    shown = send("mina", "SHOW")
+    expect shown.contains("  item coin 5\n")
+    expect shown.ends_with("\nERR outdated: the quests have changed, and hero no longer replays")
+
+    expect send("mina", "JUMP siege").contains("OK preview: after 0 quests")
+    expect send("mina", "CONFIRM") == "OK hero can play siege; saved checkpoint 3"
+    expect send("mina", "SHOW").ends_with("OK hero replays legally from checkpoint 3")
+  })
+}
+
 test "RESTORE saves an outdated character, which comes back when the patch is rolled back" {
   with_hero(() => {
     prepare("mina", "herbs")

@@ -4,7 +4,7 @@ import server/scenarios { set_disk_fault }
 import ../console_model { send }
 import ./helpers {
   forger, history_seen_by, no_character, no_preview, patch_story, played, prepare, preview, restart,
-  seller, send_despite_faults, sign_in, with_hero, with_prepared,
+  seller, send_despite_faults, sign_in, untouched, with_hero, with_prepared,
 }
 
 with scenarios
@@ -62,6 +62,16 @@ test "one quest can be undone after another, but not twice" {
       OK undid sick-child for hero; saved checkpoint 3
       """
     expect send("mina", "UNDO sick-child") == "ERR missing: this character hasn't done sick-child"
+  })
+}
+
+test "an UNDO may leave the last jump's quest out of reach, and another jump mends that" {
+  with_prepared(seller, () => {
+    expect send("mina", "UNDO sick-child").ends_with("""
+        reputation villagers 5 (was 25)
+      OK undid sick-child for hero; saved checkpoint 2
+      """)
+    expect played(send("mina", "JUMP join-rebels")) == "sick-child"
   })
 }
 
@@ -156,6 +166,18 @@ test "if no checkpoint fits what's left, UNDO saves a blank one too, and needs r
       "  102  0 quests done, before mina replayed the history without rat-cellar",
       "OK 100 checkpoints",
     ]
+  })
+}
+
+test "undoing a character's only quest saves no blank checkpoint, though no other fits" {
+  with_prepared("herbs", () => {
+    prepare("mina", "herbs")
+    expect send("mina", "FORGET 1") == "OK forgot checkpoint 1"
+    expect send("mina", "UNDO arrival")
+      == "  item coin 0 (was 20)\nOK undid arrival for hero; saved checkpoint 3"
+    expect send("mina", "SHOW") == untouched
+    expect send("mina", "CHECKPOINTS").lines().map(line => "{line.cut(',').0}")
+      == ["  2  1 quest done", "  3  1 quest done", "OK 2 checkpoints"]
   })
 }
 
