@@ -9,23 +9,13 @@ import ./quests { Goal, Step }
 import ./reply { Refusal }
 import ./samples
 import ./search/forks { Alternative, Fork }
-import ./sheets { Sheet }
+import ./sheets
 import ./stories { Story }
-
-const ample_effort = 100_000_000
-
-// One character in one story. With ample effort, no search may give up.
-data Trial { story: Planner, before: Sheet, futures: Futures, may_give_up: Bool }
-
-fn Trial.of(story: Story, history: [Step], futures: Futures, effort: Int) -> Trial {
-  book = story.book()
-  before = sheets.replay(book, history).sheet
-  Trial { story: Planner(book, effort), before, futures, may_give_up: effort < ample_effort }
-}
+import ./trials { Trial }
 
 // Follows up to `paths` ways to answer, each to its end.
 fn Trial.jump(self, edit rng: Rng, goal: Goal, paths: Int) {
-  proposal = @story.propose(@before, goal) catch refusal {
+  proposal = @planner.propose(@before, goal) catch refusal {
     return @check_refusal(Goal { quest: goal.quest }, refusal)
   }
 
@@ -38,7 +28,7 @@ fn Trial.follow(self, edit rng: Rng, goal: Goal, proposal: Proposal, paths: Int)
   var picks = List.filled_by(goals.size, i => i)
   rng.shuffle(edit picks)
   for at in picks.first_items(paths) {
-    next = @story.answer(proposal, at + 1) catch refusal {
+    next = @planner.answer(proposal, at + 1) catch refusal {
       @check_refusal(
         if proposal is :fork(_, _) { goals[at] } else { Goal { quest: goal.quest } },
         refusal,
@@ -71,20 +61,14 @@ fn Trial.check(self, goal: Goal, proposal: Proposal) -> List<Goal> {
   }
 }
 
-// It may only say that it's impossible if `goal` is.
-fn Trial.check_refusal(self, goal: Goal, refusal: Refusal) {
-  if @may_give_up and refusal.code == :gave_up { return }
-  expect refusal.code == :impossible and not @futures.can_reach(goal)
-}
-
 fn Trial.check_plan(self, goal: Goal, plan: Plan) {
   expect plan.goal == goal and plan.before == @before
-  expect @futures.can_reach(Goal { ..goal, choices: goal.choices + plan.steps })
-  expect not plain.has_needless_step(@story.book, @before.history, plan.steps, goal)
+  expect @futures().can_reach(Goal { ..goal, choices: goal.choices + plan.steps })
+  expect not plain.has_needless_step(@planner.book, @before.history, plan.steps, goal)
 }
 
 fn Trial.expect_no_fork(self, goal: Goal, steps: [Step]) {
-  for step in steps { expect @futures.other_branches(goal, step) == [] }
+  for step in steps { expect @futures().other_branches(goal, step) == [] }
 }
 
 // It's the history's first fork, and offers every branch that would do. Any other that it offers
@@ -94,29 +78,29 @@ fn Trial.check_fork(self, goal: Goal, steps: [Step], fork: Fork) {
   @expect_no_fork(goal, steps[..at])
   expect not goal.choices.has(fork.taken)
 
-  open = @futures.other_branches(goal, fork.taken)
+  open = @futures().other_branches(goal, fork.taken)
   expect fork.alternatives.map(each => each.step).filter(step => open.has(step)) == open
   for alternative in fork.alternatives {
     expect if alternative.is_certain { open.has(alternative.step) } else { @may_give_up }
   }
 
-  expect fork.dead_ends.all(step => not @futures.can_reach(goal.adding(step)))
+  expect fork.dead_ends.all(step => not @futures().can_reach(goal.adding(step)))
 }
 
 // It offers every choice that it's enough to drop, or if there's none, a whole clash. Any other
 // that it offers is marked as doubtful.
 fn Trial.check_spare(self, goal: Goal, spare: [Spare]) {
-  expect not @futures.can_reach(goal)
+  expect not @futures().can_reach(goal)
   stated = Set.of(goal.choices).keys()
   listed = Goal { quest: goal.quest, choices: spare.map(each => each.choice) }
   expect not spare.is_empty() and listed.choices == stated.filter(each => listed.choices.has(each))
 
-  helpful = stated.filter(choice => @futures.can_reach(goal.without(choice)))
+  helpful = stated.filter(choice => @futures().can_reach(goal.without(choice)))
   expect listed.choices.filter(choice => helpful.has(choice)) == helpful
-  if helpful.is_empty() { expect not @futures.can_reach(listed) }
+  if helpful.is_empty() { expect not @futures().can_reach(listed) }
   for each in spare {
     belongs = if helpful.is_empty() {
-      @futures.can_reach(listed.without(each.choice))
+      @futures().can_reach(listed.without(each.choice))
     } else {
       helpful.has(each.choice)
     }
@@ -127,21 +111,20 @@ fn Trial.check_spare(self, goal: Goal, spare: [Spare]) {
 
 // Stated choices settle forks, so most of these goals have few.
 fn try_jumps(edit rng: Rng, story: Story, history: [Step], futures: Futures) {
-  trials = [ample_effort, 1 + rng.below(150 * futures.steps.size)].map(
-    effort => Trial.of(story, history, futures, effort)
-  )
+  book = story.book()
+  before = sheets.replay(book, history).sheet
+  both = trials.with_much_and_little_effort(edit rng, story, before, [futures])
   for most_choices in [0, 0, 1, 2, 3, 100] {
-    drawn = samples.random_goal(edit rng, trials[0].story.book, history)
+    drawn = samples.random_goal(edit rng, book, history)
     var goal = Goal { ..drawn, choices: drawn.choices.first_items(most_choices) }
     if rng.below(3) == 0 and rng.choice(goal.choices) is some(repeat) { goal = goal.adding(repeat) }
-    for trial in trials { trial.jump(edit rng, goal, paths: 8) }
+    for trial in both { trial.jump(edit rng, goal, paths: 8) }
   }
 
   // Choices that are drawn blindly often clash more than once.
-  book = trials[0].story.book
   quest = samples.random_goal(edit rng, book, history).quest
   choices = List.filled_by(2 + rng.below(8), _ => samples.random_mark(edit rng, book))
-  for trial in trials { trial.jump(edit rng, Goal { quest, choices }, paths: 4) }
+  for trial in both { trial.jump(edit rng, Goal { quest, choices }, paths: 4) }
 }
 
 test "in a short story, each fork and conflict is asked about with just the answers that work" (

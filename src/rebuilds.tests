@@ -5,32 +5,16 @@ import ./drawing
 import ./futures { Futures }
 import ./losses { Loss }
 import ./plain
-import ./planner { Planner, Proposal }
+import ./planner { Proposal }
 import ./plans { Plan }
 import ./quests { Goal, Step }
-import ./reply { Refusal }
 import ./samples
 import ./sheets { Sheet }
 import ./stories { Story }
-
-const ample_effort = 100_000_000
-
-// One character in today's story. `futures` has an entry for each legal beginning of its history.
-data Trial {
-  story: Story,
-  planner: Planner,
-  before: Sheet,
-  futures: List<Futures>,
-  may_give_up: Bool,
-}
+import ./trials { Trial }
 
 fn Trial.swaps(self, history: [Step]) -> List<Step> {
   @before.history.filter(former => history.any(step => @story.displaces(step, former)))
-}
-
-fn Trial.check_refusal(self, goal: Goal, refusal: Refusal) {
-  if @may_give_up and refusal.code == :gave_up { return }
-  expect refusal.code == :impossible and not @futures[0].can_reach(Goal { quest: goal.quest })
 }
 
 // The proposal is a REBUILD's first, or follows the dropping of a choice.
@@ -41,8 +25,8 @@ fn Trial.check_fresh(self, edit rng: Rng, goal: Goal, proposal: Proposal) {
     swaps = @swaps(plan.after.history)
     expect rebuild.is_certain or @may_give_up
     if rebuild.is_certain {
-      expect @futures.find_last_where(futures => futures.can_reach(goal)) == kept
-      for other in @futures[kept].ways_to(goal).map(history => @swaps(history)) {
+      expect @starts.find_last_where(futures => futures.can_reach(goal)) == kept
+      for other in @starts[kept].ways_to(goal).map(history => @swaps(history)) {
         expect other == swaps or other.any(step => not swaps.has(step))
       }
     }
@@ -51,13 +35,16 @@ fn Trial.check_fresh(self, edit rng: Rng, goal: Goal, proposal: Proposal) {
   }
 
   :conflict(conflict) = proposal else panic("it has no plan")
-  expect not @futures[0].can_reach(goal)
+  expect not @futures().can_reach(goal)
   as_new = @planner.propose(Sheet.blank(), goal) catch _ { return }
   expect as_new is :conflict(other) and other.spare == conflict.spare
 
   at = rng.below(conflict.spare.size)
   rest = goal.without(conflict.spare[at].choice)
-  next = @planner.answer(proposal, at + 1) catch refusal { return @check_refusal(rest, refusal) }
+  next = @planner.answer(proposal, at + 1) catch refusal {
+    return @check_refusal(Goal { quest: goal.quest }, refusal)
+  }
+
   @check_fresh(edit rng, rest, next)
 }
 
@@ -70,11 +57,10 @@ fn Trial.follow_forks(self, edit rng: Rng, goal: Goal, first: Plan, proposal: Pr
   expect @swaps(plan.after.history).all(step => allowed.has(step))
   @check_plan(goal, plan)
 
-  ways = @futures[kept.size].ways_to(goal).filter(way => @swaps(way).all(step => allowed.has(step)))
+  ways = @starts[kept.size].ways_to(goal).filter(way => @swaps(way).all(step => allowed.has(step)))
   open = plan.steps.map(taken => {
-    @futures[0].steps.filter(
-      step => @story.displaces(step, taken) and ways.any(way => way.has(step))
-    )
+    @futures().steps
+      .filter(step => @story.displaces(step, taken) and ways.any(way => way.has(step)))
   })
 
   :fork(_, fork) = proposal else {
@@ -136,14 +122,12 @@ fn try_rebuilds(edit rng: Rng, original: Story) -> Bool {
   }
 
   book = story.book()
-  for effort in [ample_effort, 1 + rng.below(150 * book.terms.size)] {
-    planner = Planner(book, effort)
-    trial = Trial { story, planner, before, futures, may_give_up: effort < ample_effort }
+  for trial in trials.with_much_and_little_effort(edit rng, story, before, futures) {
     for most_choices in [0, 0, 1, 1, 2, 3, 100] {
       drawn = samples.random_goal(edit rng, book, [])
       goal = Goal { ..drawn, choices: drawn.choices.first_items(most_choices) }
-      proposal = planner.rebuild(before, goal) catch refusal {
-        trial.check_refusal(goal, refusal)
+      proposal = trial.planner.rebuild(before, goal) catch refusal {
+        trial.check_refusal(Goal { quest: goal.quest }, refusal)
         continue
       }
 
