@@ -25,6 +25,17 @@ def start(quests, *flags, **settings):
     return server
 
 
+def stop(server):
+    """Asks the server to stop, which it has to do cleanly."""
+    server.terminate()
+    assert server.wait() == 0
+
+
+def kill(server):
+    server.kill()
+    server.wait()
+
+
 class Tester:
     def __init__(self, character):
         self.socket = socket.create_connection(("127.0.0.1", PORT), timeout=120)
@@ -52,5 +63,4 @@ def run_all(*tests):
             test()
     finally:
         for server in servers:
-            server.kill()
-            server.wait()
+            kill(server)

@@ -3,7 +3,7 @@
 import random, resource, time
 from concurrent.futures import ThreadPoolExecutor
 
-from console import Tester, run_all, start
+from console import Tester, kill, run_all, start
 
 
 def hopeless():
@@ -21,8 +21,7 @@ def cpu_seconds(quests, status, effort, choices=(), verb="JUMP", character="pati
     before = resource.getrusage(resource.RUSAGE_CHILDREN).ru_utime
     server = start(quests, "--data", "timed", "--effort", str(effort))
     Tester(character).expect(" ".join([verb, "end", *choices]), status)
-    server.kill()
-    server.wait()
+    kill(server)
     return resource.getrusage(resource.RUSAGE_CHILDREN).ru_utime - before
 
 
@@ -110,8 +109,7 @@ def test_effort_bounds_a_rebuild():
     tester.expect("JUMP end", "ASK")
     assert {words[1][-2:] for words in tester.expect("ANSWER any", "OK")} == {":b"}
     tester.expect("CONFIRM", "OK")
-    server.kill()
-    server.wait()
+    kill(server)
 
     quests, condition = hopeless()
     quests.append({"id": "exam", **condition})

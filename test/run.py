@@ -3,8 +3,9 @@
 import json, os, random, tarfile, time
 from collections import Counter
 from concurrent.futures import ThreadPoolExecutor
+from contextlib import contextmanager
 
-from console import Tester, launch, launch_on_text, run_all, start
+from console import Tester, kill, launch, launch_on_text, run_all, start, stop
 
 MAX_QUESTS = 20_000
 GAVE_UP = "the search gave up on keeping more".split()
@@ -97,15 +98,13 @@ def test_long_story():
         list(pool.map(prepare_another, range(20)))
 
     # What was confirmed survives a kill.
-    server.kill()
-    server.wait()
+    kill(server)
     server = start(quests)
     tester = Tester("홍길동")
     tester.expect("RESTORE 100", "OK 홍길동 is back at checkpoint 100\n")
     restored = tester.expect("SHOW", "OK")
     assert restored.pop(restored.index(["checkpoint", "100"])) and restored == sheet[1:]
-    server.terminate()
-    assert server.wait() == 0
+    stop(server)
 
     # A patch changes a reward under the character.
     played = next(words[1] for words in sheet if words[0] == "done").partition(":")[0]
@@ -137,8 +136,7 @@ def test_long_story():
     restored = tester.expect("SHOW", "ERR outdated")
     assert restored.pop(restored.index(["checkpoint", "101"])) and restored == sheet[1:]
     tester.expect("DELETE 홍길동", "OK")
-    server.terminate()
-    assert server.wait() == 0
+    stop(server)
 
     assert launch(quests + [{"id": "one-too-many"}]).wait() == 2
 
@@ -157,8 +155,7 @@ def test_long_detour():
         preview = tester.expect("JUMP gate report", "OK preview")
         assert [words[1] for words in preview] == report["after"] + ["report"]
         tester.expect("JUMP gate:bribe report", f"OK preview: after {MAX_QUESTS - 1:,} quests")
-        server.terminate()
-        assert server.wait() == 0
+        stop(server)
 
 
 def test_many_choices():
@@ -176,8 +173,7 @@ def test_many_choices():
     assert sorted(asked) == pairs, asked
     played = {words[1] for words in tester.expect("ANSWER 2", "OK preview")}
     assert set(choices) - played == {asked[0][0], asked[1][1]}
-    server.terminate()
-    assert server.wait() == 0
+    stop(server)
 
 
 def test_long_rebuild():
@@ -195,8 +191,7 @@ def test_long_rebuild():
 
     def swaps_after_restart(flipped):
         nonlocal server
-        server.terminate()
-        assert server.wait() == 0
+        stop(server)
         server = start(quests + [{"id": "purse", "gives": {"coin": 1}}], "--data", "chain")
         began, choices = time.time(), [f"{quest['id']}:a" for quest in flipped]
         preview = Tester("veteran").expect(" ".join(["REBUILD q19999", *choices]),
@@ -215,8 +210,7 @@ def test_long_rebuild():
         quest["options"][1]["reputation"] = {"court": 1}
     quests[-1]["max_reputation"] = {"court": len(forks) - 20}
     assert len(swaps_after_restart([])) == 20
-    server.terminate()
-    assert server.wait() == 0
+    stop(server)
 
 
 def test_long_undo():
@@ -243,8 +237,7 @@ def test_long_undo():
         check_sheet(quests, sheet, quest)
 
     # This patch leaves the character as it was, but it has to try 96 checkpoints that are outdated.
-    server.terminate()
-    assert server.wait() == 0
+    stop(server)
     chapters[20]["gives"], sides[1]["gives"] = {"coin": 1}, {"coin": 2}
     server = start(quests, "--data", "undone")
     tester = Tester("veteran")
@@ -253,8 +246,7 @@ def test_long_undo():
     check_undo("late", 100, 1)
     check_undo("early", 101, 1)
     tester.expect("UNDO last", "ERR full")
-    server.terminate()
-    assert server.wait() == 0
+    stop(server)
 
 
 def test_mistaken_definitions():
@@ -266,53 +258,48 @@ def test_mistaken_definitions():
         assert server.stdout.readline() == b"" and server.wait() == 2, fields
 
 
-def test_old_data():
-    """A build whose checkpoints only named a quest saved this folder, after two jumps."""
-    with tarfile.open(f"{HERE}/data-v1.tar.gz") as archive:
+@contextmanager
+def old_data(folder, checkpoints):
+    """Yields a tester who has selected hero in data that an earlier build saved, on the demo story."""
+    with tarfile.open(f"{HERE}/{folder}.tar.gz") as archive:
         archive.extractall()
     with open(f"{HERE}/../demo/quests.json", encoding="utf-8") as file:
-        server = start(json.load(file)["quests"], "--data", "data-v1")
+        server = start(json.load(file)["quests"], "--data", folder)
     tester = Tester("hero")
-    assert [" ".join(words) for words in tester.expect("CHECKPOINTS", "OK")] == [
+    assert [" ".join(words) for words in tester.expect("CHECKPOINTS", "OK")] == checkpoints
+    yield tester
+    stop(server)
+
+
+def test_old_data():
+    """A build whose checkpoints only named a quest saved this folder, after two jumps."""
+    checkpoints = [
         "1 0 quests done, before mina jumped to herbs at 2027-01-09T10:27:01.194Z",
         "2 1 quest done, before mina jumped to seal-fate:sell at 2027-01-09T10:27:01.194Z"]
-    tester.expect("SHOW", "OK hero replays legally from checkpoint 2")
-    tester.expect("RESTORE 2", "OK hero is back at checkpoint 2; saved checkpoint 3")
-    server.terminate()
-    assert server.wait() == 0
+    with old_data("data-v1", checkpoints) as tester:
+        tester.expect("SHOW", "OK hero replays legally from checkpoint 2")
+        tester.expect("RESTORE 2", "OK hero is back at checkpoint 2; saved checkpoint 3")
 
 
 def test_data_from_before_rebuild():
     """The last build without REBUILD saved this folder, after a jump and two RESTOREs."""
-    with tarfile.open(f"{HERE}/data-v2.tar.gz") as archive:
-        archive.extractall()
-    with open(f"{HERE}/../demo/quests.json", encoding="utf-8") as file:
-        server = start(json.load(file)["quests"], "--data", "data-v2")
-    tester = Tester("hero")
-    assert [" ".join(words) for words in tester.expect("CHECKPOINTS", "OK")] == [
+    checkpoints = [
         "1 0 quests done, before mina jumped to siege at 2027-01-09T11:12:12.455Z",
         "2 7 quests done, before mina restored checkpoint 1 at 2027-01-09T11:12:12.461Z"]
-    tester.expect("REBUILD ferry", "OK preview: keeping 5 quests")
-    tester.expect("CONFIRM", "OK hero can play ferry; saved checkpoints 3 (before) and 4 (kept)")
-    server.terminate()
-    assert server.wait() == 0
+    with old_data("data-v2", checkpoints) as tester:
+        tester.expect("REBUILD ferry", "OK preview: keeping 5 quests")
+        tester.expect("CONFIRM", "OK hero can play ferry; saved checkpoints 3 (before) and 4 (kept)")
 
 
 def test_data_from_before_undo():
     """The last build without UNDO saved this folder, after a jump and a rebuild."""
-    with tarfile.open(f"{HERE}/data-v3.tar.gz") as archive:
-        archive.extractall()
-    with open(f"{HERE}/../demo/quests.json", encoding="utf-8") as file:
-        server = start(json.load(file)["quests"], "--data", "data-v3")
-    tester = Tester("hero")
-    assert [" ".join(words) for words in tester.expect("CHECKPOINTS", "OK")] == [
+    checkpoints = [
         "1 0 quests done, before mina jumped to siege at 2027-01-09T12:06:59.106Z",
         "2 7 quests done, before mina rebuilt for siege at 2027-01-09T12:06:59.106Z",
         "3 6 quests done, before mina jumped to siege at 2027-01-09T12:06:59.106Z"]
-    tester.expect("UNDO spy", "OK undid spy:hand-over for hero; saved checkpoint 4")
-    tester.expect("SHOW", "OK hero replays legally from checkpoint 3")
-    server.terminate()
-    assert server.wait() == 0
+    with old_data("data-v3", checkpoints) as tester:
+        tester.expect("UNDO spy", "OK undid spy:hand-over for hero; saved checkpoint 4")
+        tester.expect("SHOW", "OK hero replays legally from checkpoint 3")
 
 
 def test_full_memory():
@@ -333,8 +320,7 @@ def test_full_memory():
     assert tester.status.startswith("ERR")
 
     # Right at the limit, a RESTORE may fit where a CONFIRM didn't. With a lower one, neither does.
-    server.terminate()
-    assert server.wait() == 0
+    stop(server)
     server = start(quests, "--data", "crowded", STET_MEMORY="88M")
     owner, tester = Tester("precious"), Tester(f"hero{number // 100 * 100}")
     tester.expect(f"JUMP {quests[-1]['id']}", "OK preview")
@@ -346,8 +332,7 @@ def test_full_memory():
         tester.expect(f"DELETE {name}", "OK")
     tester.expect("CONFIRM", "OK")
     owner.expect("RESTORE 1", "OK precious is back at checkpoint 1; saved checkpoint 2")
-    server.terminate()
-    assert server.wait() == 0
+    stop(server)
 
 
 run_all(test_long_story, test_long_detour, test_many_choices, test_long_rebuild, test_long_undo,
