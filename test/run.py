@@ -1,9 +1,10 @@
 #!/usr/bin/env python3
 """Runs the built server at full size, and replays what it prepares with rules written here."""
-import json, os, random, tarfile, time
+import json, os, random, shutil, tarfile, time
 from collections import Counter
 from concurrent.futures import ThreadPoolExecutor
 from contextlib import contextmanager
+from functools import cache
 
 from console import Tester, kill, launch, launch_on_text, run_all, start, stop
 
@@ -14,6 +15,9 @@ HERE = os.path.dirname(os.path.abspath(__file__))
 
 def quest_id(number):
     return f"{'임무' * 18}{number}"
+
+
+LAST_QUEST = quest_id(MAX_QUESTS - 1)
 
 
 def long_story():
@@ -70,22 +74,43 @@ def check_sheet(quests, lines, target):
         assert {words[1]: int(words[2]) for words in lines if words[0] == kind} == dict(totals)
 
 
-def test_long_story():
-    quests, target = long_story(), quest_id(MAX_QUESTS - 1)
-    server = start(quests)
+def prepare_for_last_quest(quests):
+    """Takes 홍길동 to the end of the long story, and fills its 100 checkpoints. Returns what SHOW
+    listed after the first jump, when it was replayed from checkpoint 1."""
     tester = Tester("홍길동")
-    assert len(tester.expect("QUESTS", "OK")) == MAX_QUESTS
-    tester.expect(f"JUMP {target}", "ASK")
+    tester.expect(f"JUMP {LAST_QUEST}", "ASK")
     tester.expect("ANSWER 2", "ASK")
-    check_sheet(quests, tester.expect("ANSWER any", "OK preview"), target)
+    check_sheet(quests, tester.expect("ANSWER any", "OK preview"), LAST_QUEST)
     tester.expect("CONFIRM", "OK")
     sheet = tester.expect("SHOW", "OK")
-    check_sheet(quests, sheet, target)
+    check_sheet(quests, sheet, LAST_QUEST)
 
     for _ in range(99):
-        tester.expect(f"JUMP {target}", "OK preview: after 0 quests")
+        tester.expect(f"JUMP {LAST_QUEST}", "OK preview: after 0 quests")
         tester.expect("CONFIRM", "OK")
     tester.expect("CHECKPOINTS", "OK 100 checkpoints")
+    return sheet
+
+
+def check_restored(shown, number, sheet):
+    """SHOW lists the same as `sheet`, but for the checkpoint's line."""
+    shown.remove(["checkpoint", str(number)])
+    assert shown == sheet[1:]
+
+
+def test_largest_story():
+    quests = long_story()
+    server = start(quests)
+    assert len(Tester("홍길동").expect("QUESTS", "OK")) == MAX_QUESTS
+    stop(server)
+    assert launch(quests + [{"id": "one-too-many"}]).wait() == 2
+
+
+def test_long_jumps_survive_a_kill():
+    """One tester fills a character's checkpoints, and then twenty jump at once."""
+    quests = long_story()
+    server = start(quests, "--data", "killed")
+    sheet = prepare_for_last_quest(quests)
 
     def prepare_another(number):
         other, goal = Tester(f"hero{number}"), quest_id(1000 + 900 * number)
@@ -97,48 +122,78 @@ def test_long_story():
     with ThreadPoolExecutor(20) as pool:
         list(pool.map(prepare_another, range(20)))
 
-    # What was confirmed survives a kill.
     kill(server)
-    server = start(quests)
+    server = start(quests, "--data", "killed")
     tester = Tester("홍길동")
     tester.expect("RESTORE 100", "OK 홍길동 is back at checkpoint 100\n")
-    restored = tester.expect("SHOW", "OK")
-    assert restored.pop(restored.index(["checkpoint", "100"])) and restored == sheet[1:]
+    check_restored(tester.expect("SHOW", "OK"), 100, sheet)
     stop(server)
 
-    # A patch changes a reward under the character.
+
+@cache
+def save_unpatched():
+    """Prepares 홍길동 just once, in the folder `unpatched`, since that takes a while."""
+    quests = long_story()
+    server = start(quests, "--data", "unpatched")
+    sheet = prepare_for_last_quest(quests)
+    stop(server)
+    return sheet
+
+
+@contextmanager
+def patched_long_story():
+    """A patch has changed a reward under 홍길동. Yields a tester, the quests, and the old sheet."""
+    sheet, quests = save_unpatched(), long_story()
     played = next(words[1] for words in sheet if words[0] == "done").partition(":")[0]
     next(quest for quest in quests if quest["id"] == played)["gives"] = {"산삼": 1}
-    server = start(quests)
-    tester = Tester("홍길동")
-    for command in ("SHOW", f"JUMP {target}", "RESTORE 2"):
-        tester.expect(command, "ERR outdated")
+    shutil.copytree("unpatched", "patched")
+    server = start(quests, "--data", "patched")
+    yield Tester("홍길동"), quests, sheet
+    stop(server)
+    shutil.rmtree("patched")
 
-    # It can be rebuilt, on the other side of its hundredth fork, once there's room for that.
+
+def preview_other_side(tester, sheet):
+    """Previews a rebuild on the other side of the sheet's hundredth fork."""
     early = [words[1] for words in sheet if ":" in words[1]][99]
     other_side = early[:-1] + {"a": "b", "b": "a"}[early[-1]]
-    preview = tester.expect(f"REBUILD {target} {other_side}", ("OK preview", "ASK which"))
+    preview = tester.expect(f"REBUILD {LAST_QUEST} {other_side}", ("OK preview", "ASK which"))
     if tester.status.startswith("ASK"):
         preview = tester.expect("ANSWER any", "OK preview")
     assert ["swap", early, "for", other_side] in preview and GAVE_UP not in preview
-    for number in (98, 99):
-        tester.expect("CONFIRM", "ERR full")
-        tester.expect(f"FORGET {number}", "OK")
-    tester.expect("CONFIRM", f"OK 홍길동 can play {target}; saved checkpoints 101 (before) and 102")
-    check_sheet(quests, tester.expect("SHOW", "OK"), target)
 
-    tester.expect("FORGET 97", "OK")
-    tester.expect("RESTORE 1", "OK")
 
-    # What it had before the patch is still within reach, though there's no room to save any more.
-    warning = tester.expect("RESTORE 101 anyway", "OK 홍길동 is back at checkpoint 101\n")
-    assert warning == ["홍길동 is outdated; try REBUILD".split()]
-    restored = tester.expect("SHOW", "ERR outdated")
-    assert restored.pop(restored.index(["checkpoint", "101"])) and restored == sheet[1:]
-    tester.expect("DELETE 홍길동", "OK")
-    stop(server)
+def test_patch_outdates_a_long_history():
+    with patched_long_story() as (tester, _, _):
+        for command in ("SHOW", f"JUMP {LAST_QUEST}", "RESTORE 2"):
+            tester.expect(command, "ERR outdated")
 
-    assert launch(quests + [{"id": "one-too-many"}]).wait() == 2
+
+def test_rebuild_after_a_patch():
+    """It can be confirmed once there's room for two checkpoints."""
+    with patched_long_story() as (tester, quests, sheet):
+        preview_other_side(tester, sheet)
+        for number in (98, 99):
+            tester.expect("CONFIRM", "ERR full")
+            tester.expect(f"FORGET {number}", "OK")
+        tester.expect("CONFIRM",
+                      f"OK 홍길동 can play {LAST_QUEST}; saved checkpoints 101 (before) and 102")
+        check_sheet(quests, tester.expect("SHOW", "OK"), LAST_QUEST)
+
+
+def test_restore_after_a_patch():
+    """What it had before a rebuild is within reach, though there's no room to save any more."""
+    with patched_long_story() as (tester, _, sheet):
+        for number in (97, 98, 99):
+            tester.expect(f"FORGET {number}", "OK")
+        preview_other_side(tester, sheet)
+        tester.expect("CONFIRM", "OK")
+        tester.expect("RESTORE 1", "OK 홍길동 is back at checkpoint 1; saved checkpoint 103")
+
+        warning = tester.expect("RESTORE 101 anyway", "OK 홍길동 is back at checkpoint 101\n")
+        assert warning == ["홍길동 is outdated; try REBUILD".split()]
+        check_restored(tester.expect("SHOW", "ERR outdated"), 101, sheet)
+        tester.expect("DELETE 홍길동", "OK")
 
 
 def test_long_detour():
@@ -335,6 +390,7 @@ def test_full_memory():
     stop(server)
 
 
-run_all(test_long_story, test_long_detour, test_many_choices, test_long_rebuild, test_long_undo,
-        test_mistaken_definitions, test_old_data, test_data_from_before_rebuild,
-        test_data_from_before_undo, test_full_memory)
+run_all(test_largest_story, test_long_jumps_survive_a_kill, test_patch_outdates_a_long_history,
+        test_rebuild_after_a_patch, test_restore_after_a_patch, test_long_detour, test_many_choices,
+        test_long_rebuild, test_long_undo, test_mistaken_definitions, test_old_data,
+        test_data_from_before_rebuild, test_data_from_before_undo, test_full_memory)
