@@ -30,7 +30,7 @@ pub fn Plan.start(self) -> read Sheet {
 
 // The same plan, for a character that has to be taken back to its start first.
 pub fn Plan.rebuilding(take self, before: Sheet, is_certain: Bool) -> Plan {
-  require before.history.first_items(@start().history.size) == @start().history
+  require before.continues(@start())
 
   Plan { ..self, before, rebuild: Rebuild { kept: @start(), is_certain } }
 }

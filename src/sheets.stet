@@ -49,6 +49,13 @@ pub fn Sheet.matches(self, other: Sheet) -> Bool {
     and are_same_amounts(@reputation, other.reputation)
 }
 
+// Whether the earlier sheet's history is a beginning of this one's, or all of it.
+pub fn Sheet.continues(self, earlier: Sheet) -> Bool {
+  claim result == earlier.history.is_prefix_of(@history)
+
+  @history.starts_with(earlier.history)
+}
+
 fn are_same_amounts(a: Map<Name, Int>, b: Map<Name, Int>) -> Bool {
   claim result == every name: Name { (a.get(name) else 0) == (b.get(name) else 0) }
 

@@ -107,10 +107,9 @@ pub proof fn new_state_is_valid() { claim State {}.is_valid() }
 
 fn State.is_anchored(self, name: Name) -> Bool {
   character = @characters.get(name) else return @checkpoints.count_under(name) == 0
-  history = character.sheet.history
-  number = character.checkpoint else return history.is_empty()
-  earlier = (@checkpoints.get((name, number)) else return false).sheet.history
-  history.first_items(earlier.size) == earlier
+  number = character.checkpoint else return character.sheet.history.is_empty()
+  @checkpoints.get((name, number)) is some(checkpoint)
+    and character.sheet.continues(checkpoint.sheet)
 }
 
 type Outcome<T: Copy + Owned> = saved(T) | refused(Refusal)
@@ -498,9 +497,7 @@ fn State.find_start(self, book: Book, name: Name, sheet: Sheet) -> CheckpointNum
 
     prove @checkpoints.row((name, row.key().1)) is some(found) and identical(found, row.value())
     earlier = row.value().sheet
-    is_beginning = sheet.history.first_items(earlier.history.size) == earlier.history
-    prove is_beginning == earlier.history.is_prefix_of(sheet.history)
-    if is_beginning and earlier.replays(book) { return row.key().1 }
+    if sheet.continues(earlier) and earlier.replays(book) { return row.key().1 }
     prove not @is_start(book, name, row.key().1, sheet)
   }
 
