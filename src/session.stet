@@ -284,10 +284,10 @@ fn Session.confirm(edit self) -> Text {
   some(:ready(plan)) = @proposal else fail Refusal(:usage, "there's no preview to confirm")
   name = @selected()
   saved = save_plan(name, plan, @tester)
-  numbers = if saved.kept is some(kept) {
-    "checkpoints {saved.before} (before) and {kept} (kept)"
+  numbers = if saved.start is some(kept) {
+    "checkpoints {saved.backup} (before) and {kept} (kept)"
   } else {
-    "checkpoint {saved.before}"
+    "checkpoint {saved.backup}"
   }
 
   summary = "{name} can play {plan.goal.quest}; saved {numbers}"

@@ -176,8 +176,9 @@ pub fn State.checkpoint(self, name: Name, number: CheckpointNumber) -> Checkpoin
   @checkpoints.get((name, number)) else fail Refusal(:missing, "{name} has no checkpoint {number}")
 }
 
-// The checkpoints that hold what a character had, and what a rebuild kept if that's different.
-pub data Saved { before: CheckpointNumber, kept: CheckpointNumber? = none }
+// The checkpoints that one change saved. `backup` holds what the character had. `start` is only
+// saved if its new history needs another checkpoint to be replayed from.
+pub data Saved { backup: CheckpointNumber, start: CheckpointNumber? = none }
 
 // Saves the character as a new checkpoint, and applies the plan.
 pub fn State.confirm(edit self, name: Name, plan: Plan, tester: Str, now: Moment) -> Saved {
@@ -188,14 +189,14 @@ pub fn State.confirm(edit self, name: Name, plan: Plan, tester: Str, now: Moment
       and was.sheet.is_like(plan.before)
       and @characters.row(name) is some(prepared)
       and identical(prepared.sheet, plan.after)
-      and prepared.checkpoint == (result.kept else result.before)
-      and @checkpoints.row((name, result.before)) is some(checkpoint)
+      and prepared.checkpoint == (result.start else result.backup)
+      and @checkpoints.row((name, result.backup)) is some(checkpoint)
       and identical(checkpoint.sheet, was.sheet)
   }
 
   // It's replayed from the plan's start, which only gets a checkpoint of its own if it differs.
-  claim if succeeds { (result.kept is none) == plan.before.is_like(plan.start()) }
-  claim if succeeds and result.kept is some(kept) {
+  claim if succeeds { (result.start is none) == plan.before.is_like(plan.start()) }
+  claim if succeeds and result.start is some(kept) {
     @checkpoints.row((name, kept)) is some(checkpoint) and identical(checkpoint.sheet, plan.start())
   }
 
@@ -211,7 +212,7 @@ pub fn State.confirm(edit self, name: Name, plan: Plan, tester: Str, now: Moment
   claim @characters.differs_only_at(old @characters, name)
   claim if succeeds {
     every key: (Name, CheckpointNumber) {
-      if key.0 == name and (key.1 == result.before or result.kept == key.1) {
+      if key.0 == name and (key.1 == result.backup or result.start == key.1) {
         (old @checkpoints).row(key) is none
       } else {
         identical(@checkpoints.row(key), (old @checkpoints).row(key))
@@ -225,48 +226,53 @@ pub fn State.confirm(edit self, name: Name, plan: Plan, tester: Str, now: Moment
     fail Refusal(:changed, "{name} has changed since the preview, so {command} again")
   }
 
-  var replaced: CheckpointNumber? = none
-  if not plan.before.matches(plan.start()) {
-    @check_room_for_two(name)
-    first = @save_checkpoint(name, character, :rebuild(plan.goal.quest), tester, now)
-    character = Character { ..character, sheet: plan.start(), checkpoints_made: first }
-    replaced = first
+  quest = plan.goal.quest
+  saved = if plan.before.matches(plan.start()) {
+    @save_checkpoints(name, edit character, :jump(quest), tester, now)
+  } else {
+    kept = Checkpoint { sheet: plan.start(), occasion: :jump(quest), tester, saved: now }
+    @save_checkpoints(name, edit character, :rebuild(quest), tester, now, start: kept)
   }
 
-  number = @save_checkpoint(name, character, :jump(plan.goal.quest), tester, now)
-  @characters.put(name, Character {
-    ..character,
-    sheet: plan.after,
-    checkpoint: number,
-    checkpoints_made: number,
-  })
-
-  if replaced is some(before) { Saved { before, kept: number } } else { Saved { before: number } }
+  checkpoint = saved.start else saved.backup
+  @characters.put(name, Character { ..character, sheet: plan.after, checkpoint })
+  saved
 }
 
-fn State.check_room_for_two(self, name: Name) {
-  if @checkpoints.count_under(name) + 2 > max_checkpoints {
-    fail Refusal(:full, "{name} needs room for two more checkpoints, so FORGET some")
-  }
-}
-
-// The caller has to save the number that this returns as the character's `checkpoints_made`.
-fn State.save_checkpoint(
+// Saves the character as it is, and then any `start`, or neither if there isn't room for both.
+fn State.save_checkpoints(
   edit self,
   name: Name,
-  character: Character,
+  edit character: Character,
   occasion: Occasion,
   tester: Str,
   now: Moment,
-) -> CheckpointNumber {
-  if @checkpoints.count_under(name) >= max_checkpoints {
+  take start: Checkpoint? = none,
+) -> Saved {
+  room = max_checkpoints - @checkpoints.count_under(name)
+  if start is not none and room < 2 {
+    fail Refusal(:full, "{name} needs room for two more checkpoints, so FORGET some")
+  }
+
+  if room < 1 {
     fail Refusal(:full, "{name} has too many checkpoints, so FORGET one")
   }
 
-  number = character.checkpoints_made + 1
-  checkpoint = Checkpoint { sheet: character.sheet, occasion, tester, saved: now }
-  @checkpoints.insert((name, number), checkpoint)
-  number
+  had = Checkpoint { sheet: character.sheet, occasion, tester, saved: now }
+  backup = @add_checkpoint(name, edit character, had)
+  second = take start else return Saved { backup }
+  Saved { backup, start: @add_checkpoint(name, edit character, second) }
+}
+
+fn State.add_checkpoint(
+  edit self,
+  name: Name,
+  edit character: Character,
+  take checkpoint: Checkpoint,
+) -> CheckpointNumber {
+  character.checkpoints_made += 1
+  @checkpoints.insert((name, character.checkpoints_made), checkpoint)
+  character.checkpoints_made
 }
 
 pub fn State.checkpoints_of(self, name: Name) -> store.Iter<(Name, CheckpointNumber), Checkpoint> {
@@ -357,7 +363,7 @@ pub fn State.restore(
   claim if fails { identical(self, old self) }
   claim @characters.differs_only_at(old @characters, name)
 
-  character = @character(name)
+  var character = @character(name)
   sheet = @checkpoint(name, number).sheet
   is_outdated = not sheet.replays(book)
   if is_outdated and not anyway {
@@ -368,22 +374,16 @@ pub fn State.restore(
   added: CheckpointNumber? = if @has_checkpoint_like(name, character.sheet) {
     none
   } else {
-    @save_checkpoint(name, character, :restore(number), tester, now)
+    @save_checkpoints(name, edit character, :restore(number), tester, now).backup
   }
 
-  @characters.put(name, Character {
-    ..character,
-    sheet,
-    checkpoint: number,
-    checkpoints_made: added else character.checkpoints_made,
-  })
-
+  @characters.put(name, Character { ..character, sheet, checkpoint: number })
   Restored { added, is_outdated }
 }
 
-// `before` holds what the character had. `blank` is only saved if the quests that are left have no
-// other checkpoint to be replayed from.
-pub data Undone { undo: Undo, before: CheckpointNumber, blank: CheckpointNumber? }
+// `saved.start` is a blank checkpoint, if the quests that are left had no other to be replayed
+// from.
+pub data Undone { undo: Undo, saved: Saved }
 
 // Saves the character as a new checkpoint, and takes one step out of its history.
 pub fn State.undo(
@@ -400,7 +400,7 @@ pub fn State.undo(
       and result.undo.is_of(book, was.sheet, named)
       and @characters.row(name) is some(changed)
       and identical(changed.sheet, result.undo.after)
-      and @checkpoints.row((name, result.before)) is some(checkpoint)
+      and @checkpoints.row((name, result.saved.backup)) is some(checkpoint)
       and identical(checkpoint.sheet, was.sheet)
   }
 
@@ -414,7 +414,7 @@ pub fn State.undo(
   }
 
   // It only saves a second checkpoint if they have no other.
-  claim if succeeds and result.blank is not none {
+  claim if succeeds and result.saved.start is not none {
     not result.undo.after.history.is_empty() and every number: CheckpointNumber {
       not (old self).is_start(book, name, number, result.undo.after)
     }
@@ -437,7 +437,7 @@ pub fn State.undo(
   claim @characters.differs_only_at(old @characters, name)
   claim if succeeds {
     every key: (Name, CheckpointNumber) {
-      if key.0 == name and (key.1 == result.before or result.blank == key.1) {
+      if key.0 == name and (key.1 == result.saved.backup or result.saved.start == key.1) {
         (old @checkpoints).row(key) is none
       } else {
         identical(@checkpoints.row(key), (old @checkpoints).row(key))
@@ -447,26 +447,17 @@ pub fn State.undo(
 
   var character = @character(name)
   undo = undoing.take_out(book, character.sheet, named)
-  start = @find_start(book, name, undo.after)
-  needs_blank = start is none and not undo.after.history.is_empty()
-  if needs_blank { @check_room_for_two(name) }
-
-  before = @save_checkpoint(name, character, :undo(undo.step), tester, now)
-  blank: CheckpointNumber? = if needs_blank {
-    character = Character { ..character, sheet: Sheet.blank(), checkpoints_made: before }
-    @save_checkpoint(name, character, :replay(undo.step), tester, now)
+  earlier = @find_start(book, name, undo.after)
+  blank: Checkpoint? = if earlier is none and not undo.after.history.is_empty() {
+    Checkpoint { sheet: Sheet.blank(), occasion: :replay(undo.step), tester, saved: now }
   } else {
     none
   }
 
-  @characters.put(name, Character {
-    ..character,
-    sheet: undo.after,
-    checkpoint: start else blank,
-    checkpoints_made: blank else before,
-  })
-
-  Undone { undo, before, blank }
+  saved = @save_checkpoints(name, edit character, :undo(undo.step), tester, now, start: blank)
+  checkpoint = earlier else saved.start
+  @characters.put(name, Character { ..character, sheet: undo.after, checkpoint })
+  Undone { undo, saved }
 }
 
 // The checkpoint holds a beginning of the sheet's history, and isn't outdated.

@@ -7,7 +7,7 @@ fn jump(edit state: State, quest: Str, steps: Str) -> CheckpointNumber {
   before = state.character("hero").sheet
   plan =
     Plan.checked(demo(), before, Goal { quest: mark(quest) }, marks(steps)) else panic("no plan")
-  state.confirm("hero", plan, "mina", now).before
+  state.confirm("hero", plan, "mina", now).backup
 }
 
 // Checkpoint 1 is blank, and checkpoint 2 is after "arrival".
@@ -71,14 +71,14 @@ test "a rebuild saves what the character had, and then what it's replayed from" 
   expect is_allowed(state => { _ = rebuild(edit state) })
   var state = prepared_twice()
   had = state.character("hero").sheet
-  expect rebuild(edit state) == Saved { before: 3, kept: 4 }
+  expect rebuild(edit state) == Saved { backup: 3, start: 4 }
   expect state.checkpoint("hero", 3).sheet == had
   expect state.checkpoint("hero", 4).sheet.history == marks("arrival")
   expect state.character("hero").checkpoint == 4
 
   // There's nothing to undo here, so it's saved as a jump is.
   _ = state.restore(demo(), "hero", 4, "mina", now)
-  expect rebuild(edit state) == Saved { before: 6 }
+  expect rebuild(edit state) == Saved { backup: 6 }
   expect state.checkpoint("hero", 6).occasion == :jump(mark("seal-fate"))
 }
 
@@ -96,7 +96,7 @@ fn prepared_thrice() -> State {
 test "an undo saves what the character had, and leaves it at its checkpoint if it can" {
   var state = prepared_thrice()
   had = state.character("hero").sheet
-  expect undo(edit state, "rat-cellar") is Undone { before: 4, blank: none, .. }
+  expect undo(edit state, "rat-cellar").saved == Saved { backup: 4, start: none }
   expect state.checkpoint("hero", 4).sheet == had
   expect state.character("hero").sheet.history == marks("arrival herbs lost-seal")
   expect state.character("hero").checkpoint == 3
@@ -109,7 +109,7 @@ test "if its checkpoint has the undone step, a character is replayed from the la
   })
 
   var state = prepared_thrice()
-  expect undo(edit state, "herbs") is Undone { before: 4, blank: none, .. }
+  expect undo(edit state, "herbs").saved == Saved { backup: 4, start: none }
   expect state.character("hero").checkpoint == 2
 }
 
@@ -129,16 +129,16 @@ test "an undo doesn't leave a character at a checkpoint that's outdated" {
 test "if no checkpoint fits, an undo saves a blank one too, which does for later undos" {
   var state = prepared_thrice()
   for number in [1, 2] { state.forget("hero", number) }
-  expect undo(edit state, "herbs") is Undone { before: 4, blank: some(5), .. }
+  expect undo(edit state, "herbs").saved == Saved { backup: 4, start: 5 }
   expect state.checkpoint("hero", 5).sheet == Sheet.blank()
   expect state.character("hero").checkpoint == 5
-  expect undo(edit state, "rat-cellar") is Undone { before: 6, blank: none, .. }
+  expect undo(edit state, "rat-cellar").saved == Saved { backup: 6, start: none }
 }
 
 test "a character that an undo leaves with nothing needs no checkpoint" {
   var state = prepared_twice()
   state.forget("hero", 1)
   _ = undo(edit state, "herbs")
-  expect undo(edit state, "arrival") is Undone { before: 4, blank: none, .. }
+  expect undo(edit state, "arrival").saved == Saved { backup: 4, start: none }
   expect state.character("hero").checkpoint is none and state.is_anchored("hero")
 }

@@ -91,17 +91,18 @@ pub fn restored(name: Name, number: CheckpointNumber, outcome: Restored) -> Text
   reply.ok("{name} is back at checkpoint {number}{suffix}", lines)
 }
 
-pub fn undone(name: Name, saved: Undone) -> Text {
-  var lines = changed_amounts(saved.undo.before, saved.undo.after)
-  if saved.blank is some(number) {
+pub fn undone(name: Name, outcome: Undone) -> Text {
+  Undone { undo, saved } = outcome
+  var lines = changed_amounts(undo.before, undo.after)
+  if saved.start is some(number) {
     lines.push("also saved checkpoint {number}, a blank one to replay {name} from")
   }
 
-  if not saved.undo.is_playable {
-    lines.push("{saved.undo.step} can't be played now; try JUMP or REBUILD")
+  if not undo.is_playable {
+    lines.push("{undo.step} can't be played now; try JUMP or REBUILD")
   }
 
-  reply.ok("undid {saved.undo.step} for {name}; saved checkpoint {saved.before}", lines)
+  reply.ok("undid {undo.step} for {name}; saved checkpoint {saved.backup}", lines)
 }
 
 // The quests below the checkpoint's line are the ones that were played from it.

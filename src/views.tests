@@ -2,6 +2,7 @@ import random { Rng }
 import ./drawing
 import ./quests { Mark }
 import ./samples { book_of }
+import ./state { Saved }
 import ./undoing
 
 // Each letter in both cases. A small sigma has two forms, and a capital ß is two letters.
@@ -44,7 +45,7 @@ test "an undo says that its step can't be played just when a plain player couldn
   for way in drawn.story.ways().filter(each => drawn.steps.has(each.step())) {
     undo = undoing.take_out(book, before, Mark { quest: way.step().quest }) catch _ { continue }
     (player, _) = drawn.story.play(drawn.steps.filter(step => step != way.step()))
-    shown = undone("hero", Undone { undo, before: 1, blank: none })
+    shown = undone("hero", Undone { undo, saved: Saved { backup: 1 } })
     expect shown.contains("  {way.name} can't be played now") == not player.may_play(way)
   }
 }
