@@ -3,11 +3,12 @@ import ./legality { is_legal }
 import ./plans { Plan }
 import ./quests { Book, Goal, Mark, Step }
 import ./reply { Refusal }
+import ./search/clashes { Suspect }
 import ./search/effort { Effort }
 import ./search/forks { Fork }
 import ./search/graph { Graph }
 import ./search/keeping
-import ./search/search
+import ./search/search { is_ruled_out }
 import ./search/swaps
 import ./sheets { Sheet }
 
@@ -23,12 +24,9 @@ pub type Proposal =
   | fork(Plan, Fork)  // The plan takes a branch that the tester hasn't chosen.
   | conflict(Conflict)
 
-// The goal can't be met. `spare` has each choice that it may be enough to drop, or if there's none,
-// the choices of one clash. For a rebuild, those are the ones that a new character would have.
-pub data Conflict { before: Sheet, goal: Goal, spare: List<Spare>, is_rebuild: Bool = false }
-
-// `is_certain` is false if the search gave up before it knew whether this one belongs in the list.
-pub data Spare { choice: Mark, is_certain: Bool }
+// The goal can't be met. The tester is asked which of the `suspects` can go. For a rebuild, those
+// are the ones that a new character would have.
+pub data Conflict { before: Sheet, goal: Goal, suspects: List<Suspect>, is_rebuild: Bool = false }
 
 // The character as the proposal found it.
 pub spec fn Proposal.before(self) -> Sheet {
@@ -65,7 +63,7 @@ pub spec fn Proposal.goal(self) -> Goal {
 pub spec fn Proposal.is_for(self, book: Book, before: Sheet, goal: Goal) -> Bool {
   identical(@before(), before) and @goal() == goal and match self {
     :ready(plan) | :fork(plan, _) => plan.is_sound(book)
-    :conflict(conflict) => every each in conflict.spare { goal.choices.has(each.choice) }
+    :conflict(conflict) => every each in conflict.suspects { goal.choices.has(each.choice) }
   }
 }
 
@@ -74,7 +72,7 @@ pub spec fn Proposal.listed(self, number: Int) -> Mark? {
   match self {
     :ready(_) => none
     :fork(_, fork) => if number == 1 { fork.taken } else { fork.alternatives.get(number - 2)?.step }
-    :conflict(conflict) => conflict.spare.get(number - 1)?.choice
+    :conflict(conflict) => conflict.suspects.get(number - 1)?.choice
   }
 }
 
@@ -90,47 +88,6 @@ pub spec fn Proposal.leads_to(self, number: Int, goal: Goal) -> Bool {
     } else {
       goal.choices == stated + [picked]
     }
-}
-
-// A search for this goal, from this character, ran to its end and found no way.
-spec fn is_ruled_out(before: Sheet, goal: Goal) -> Bool {
-  search.search(history: before.history, goal: goal) returned :impossible
-}
-
-spec fn lists(spare: [Spare], choice: Mark) -> Bool {
-  any each in spare { each.choice == choice }
-}
-
-spec fn offers_all_that_may_go(spare: [Spare], before: Sheet, goal: Goal) -> Bool {
-  every choice in goal.choices {
-    lists(spare, choice) or is_ruled_out(before, goal.without(choice))
-  }
-}
-
-// A search ruled out the quest with no choices but listed ones. So one of those has to go, and it
-// couldn't help to drop any others.
-spec fn holds_a_clash(spare: [Spare], before: Sheet, quest: Mark) -> Bool {
-  any search.search(_, history, tried, _) returned :impossible {
-    history == before.history
-      and tried.quest == quest
-      and tried.protected.value.is_empty()
-      and every choice in tried.choices { lists(spare, choice) }
-  }
-}
-
-// A search found a way with all of the listed choices but this one.
-spec fn is_to_blame(choice: Mark, spare: [Spare], before: Sheet, quest: Mark) -> Bool {
-  any search.search(_, history, tried, _) returned :found(_) {
-    history == before.history
-      and tried.quest == quest
-      and every other in spare { other.choice == choice or tried.choices.has(other.choice) }
-  }
-}
-
-spec fn marks_every_doubt(spare: [Spare], before: Sheet, quest: Mark) -> Bool {
-  every each in spare {
-    if each.is_certain { is_to_blame(each.choice, spare, before, quest) }
-  }
 }
 
 // It's only a preview if it has no steps, or they were searched for forks and had none.
@@ -157,22 +114,17 @@ pub fn Planner.propose(self, before: Sheet, goal: Goal, dead_ends: Set<Step> = S
   claim never fails Refusal { code: :usage, .. }
 
   // **Giving up** is never passed off as there being no way.
-  claim if fails Refusal { code: :impossible, .. } { is_ruled_out(before, goal) }
+  claim if fails Refusal { code: :impossible, .. } { is_ruled_out(before.history, goal) }
 
-  claim if succeeds and result is :conflict(_) { is_ruled_out(before, goal) }
+  claim if succeeds and result is :conflict(_) { is_ruled_out(before.history, goal) }
 
   // **It's only impossible** if dropping every stated choice couldn't help.
   claim if fails Refusal { code: :impossible, .. } and goal.protected.value.is_empty() {
-    is_ruled_out(before, Goal { quest: goal.quest })
+    is_ruled_out(before.history, Goal { quest: goal.quest })
   }
 
-  // Nor is a stated choice left out of the question, unless it's known that dropping it isn't
-  // enough. One that's listed is marked, unless the others were found to fit without it.
   claim if succeeds and result is :conflict(conflict) {
-    not conflict.spare.is_empty()
-      and (offers_all_that_may_go(conflict.spare, before, goal)
-        or holds_a_clash(conflict.spare, before, goal.quest))
-      and marks_every_doubt(conflict.spare, before, goal.quest)
+    clashes.is_fair_question(conflict.suspects, before.history, goal)
   }
 
   // A search that gives up says so, and so does one that can't finish looking for forks.
@@ -198,9 +150,9 @@ pub fn Planner.propose(self, before: Sheet, goal: Goal, dead_ends: Set<Step> = S
   match search.search(@graph, before.history, goal, edit effort) {
     :found(steps) => @review(before, goal, steps, dead_ends)
     :impossible => {
-      spare = @choices_to_offer(before, goal)
-      if spare.is_empty() { fail impossible(goal) }
-      :conflict(Conflict { before, goal, spare })
+      suspects = clashes.choices_to_offer(@graph, before.history, goal, @effort)
+      if suspects.is_empty() { fail impossible(goal) }
+      :conflict(Conflict { before, goal, suspects })
     }
     :gave_up => fail gave_up()
   }
@@ -242,27 +194,23 @@ pub fn Planner.rebuild(self, before: Sheet, goal: Goal) -> Proposal fails Refusa
 
   // **There's only no way** if a new character has none, and then it's told what that one would be.
   claim if fails Refusal { code: :impossible, .. } {
-    is_ruled_out(Sheet.blank(), goal)
-      and (not goal.protected.value.is_empty()
-        or is_ruled_out(Sheet.blank(), Goal { quest: goal.quest }))
+    is_ruled_out([], goal)
+      and (not goal.protected.value.is_empty() or is_ruled_out([], Goal { quest: goal.quest }))
   }
 
   claim if succeeds and result is :conflict(conflict) {
     conflict.goal == goal
-      and is_ruled_out(Sheet.blank(), goal)
-      and not conflict.spare.is_empty()
-      and (offers_all_that_may_go(conflict.spare, Sheet.blank(), goal)
-        or holds_a_clash(conflict.spare, Sheet.blank(), goal.quest))
-      and marks_every_doubt(conflict.spare, Sheet.blank(), goal.quest)
+      and is_ruled_out([], goal)
+      and clashes.is_fair_question(conflict.suspects, [], goal)
   }
 
   legal = sheets.legal_length(@book, before.history)
   known = keeping.bounds(@graph, before.history, legal, goal, @effort)
   best = known.best else {
     if known.too_long > 0 { fail gave_up() }
-    spare = @choices_to_offer(Sheet.blank(), goal)
-    if spare.is_empty() { fail impossible(goal) }
-    return :conflict(Conflict { before, goal, spare, is_rebuild: true })
+    suspects = clashes.choices_to_offer(@graph, [], goal, @effort)
+    if suspects.is_empty() { fail impossible(goal) }
+    return :conflict(Conflict { before, goal, suspects, is_rebuild: true })
   }
 
   (kept, former) = (before.history[..best.length], before.history[best.length..])
@@ -309,7 +257,7 @@ pub fn Planner.answer(self, proposal: Proposal, number: Int) -> Proposal fails R
   claim if fails Refusal { code: :impossible, .. }
       and proposal is :conflict(conflict)
       and conflict.goal.protected.value.is_empty() {
-    is_ruled_out(proposal.start(), Goal { quest: conflict.goal.quest })
+    is_ruled_out(proposal.start().history, Goal { quest: conflict.goal.quest })
   }
 
   claim if Planner.propose failed Refusal { code: :gave_up, .. }
@@ -336,8 +284,8 @@ pub fn Planner.answer(self, proposal: Proposal, number: Int) -> Proposal fails R
       }
     }
     :conflict(conflict) => {
-      spare = conflict.spare.get(number - 1) else fail no_such_answer()
-      goal = conflict.goal.without(spare.choice)
+      picked = conflict.suspects.get(number - 1) else fail no_such_answer()
+      goal = conflict.goal.without(picked.choice)
       if conflict.is_rebuild {
         @rebuild(conflict.before, goal)
       } else {
@@ -386,134 +334,6 @@ fn Planner.review(
 
   if first is some(fork) { :fork(plan, fork) } else { :ready(plan) }
 }
-
-// The goal has been ruled out. Returns nothing if its quest is too, with no stated choices.
-fn Planner.choices_to_offer(self, before: Sheet, goal: Goal) -> List<Spare> {
-  claim every each in result { goal.choices.has(each.choice) }
-  claim marks_every_doubt(result, before, goal.quest)
-  claim (not result.is_empty() and offers_all_that_may_go(result, before, goal))
-    or holds_a_clash(result, before, goal.quest)
-    or every choice in goal.choices { lists(result, choice) }
-  claim search.search(goal: goal) never called
-
-  spare = @spare_choices(before, goal)
-  if spare.any(each => each.is_certain) { return spare }
-
-  // A choice that it's enough to drop is in every clash. If this one has a choice that may be, it
-  // isn't known whether its others belong in the list.
-  clash = @find_clash(before, goal)
-  is_in_doubt = Set.of(choices_in(clash)).has_any(Set.of(choices_in(spare)))
-  clash.map(each => Spare { ..each, is_certain: each.is_certain and not is_in_doubt })
-}
-
-// The choices that it may be enough to drop, each by itself.
-fn Planner.spare_choices(self, before: Sheet, goal: Goal) -> List<Spare> {
-  claim every each in result { goal.choices.has(each.choice) }
-  claim offers_all_that_may_go(result, before, goal)
-  claim every each in result {
-    if each.is_certain {
-      search.search(history: before.history, goal: goal.without(each.choice)) returned :found(_)
-    }
-  }
-
-  var effort = Effort(@effort), spare = List<Spare>()
-  for tried, choice in goal.choices {
-    if goal.choices[..tried].has(choice) { continue }  // It was stated twice.
-    outcome = effort.share(
-      goal.choices.size - tried,
-      share => search.search(@graph, before.history, goal.without(choice), edit share),
-    )
-    if outcome is not :impossible {
-      spare.push(Spare { choice, is_certain: outcome is :found(_) })
-    }
-  }
-
-  spare
-}
-
-// The goal has been ruled out. This leaves out each run of its choices that it's still ruled out
-// without: all of them at first, then halves, and so on down to single ones. So a small clash among
-// many choices takes few searches, and each of those gets a large share of the effort.
-fn Planner.find_clash(self, before: Sheet, goal: Goal) -> List<Spare> {
-  claim every each in result { goal.choices.has(each.choice) }
-  claim marks_every_doubt(result, before, goal.quest)
-  claim holds_a_clash(result, before, goal.quest)
-    or every choice in goal.choices { lists(result, choice) }
-  claim search.search(goal: goal) never called
-
-  var effort = Effort(@effort)
-  var clash = Set.of(goal.choices).keys().map(choice => Spare { choice, is_certain: false })
-  lengths = halvings(clash.size)
-  for round, length in lengths {
-    invariant clash.size <= goal.choices.size
-
-    clash = effort.share(lengths.size - round, share => {
-      @drop_runs(before, goal.quest, clash, length, edit share)
-    })
-  }
-
-  clash
-}
-
-// Returns the suspects that have to stay. One is certain if a search found a way without it alone.
-fn Planner.drop_runs(
-  self,
-  before: Sheet,
-  quest: Mark,
-  suspects: [Spare],
-  length: Int,
-  edit effort: Effort,
-) -> List<Spare> {
-  claim every each in result { lists(suspects, each.choice) }
-  claim marks_every_doubt(result, before, quest)
-  claim holds_a_clash(result, before, quest)
-    or every each in suspects { lists(result, each.choice) }
-  claim result.size <= suspects.size
-  claim before search.search(_, _, tried, _) { tried.choices.size < suspects.size }
-
-  var kept = List<Spare>(), untried = suspects
-  while not untried.is_empty() {
-    invariant kept.size + untried.size <= suspects.size
-    invariant every each in kept + untried { lists(suspects, each.choice) }
-    invariant every each in kept {
-      if each.is_certain { is_to_blame(each.choice, kept + untried, before, quest) }
-    }
-
-    invariant holds_a_clash(kept + untried, before, quest)
-      or every each in suspects { lists(kept + untried, each.choice) }
-
-    run = untried.first_items(length)
-    later = untried[run.size..]
-    rest = Goal { quest, choices: choices_in(kept) + choices_in(later) }
-    outcome = effort.share(
-      untried.size.ceil_div(length),
-      share => search.search(@graph, before.history, rest, edit share),
-    )
-    if outcome is not :impossible {
-      is_certain = run.size == 1 and outcome is :found(_)
-      kept.append(run.map(each => Spare { ..each, is_certain }))
-    }
-
-    untried = later
-  }
-
-  kept
-}
-
-fn choices_in(spare: [Spare]) -> List<Mark> { spare.map(each => each.choice) }
-
-// The lengths of the runs in each round.
-fn halvings(count: Int) -> List<Int> {
-  var lengths = List<Int>(), length = count
-  while length > 1 {
-    lengths.push(length)
-    length = length.ceil_div(2)
-  }
-
-  lengths + [1]
-}
-
-expect halvings(5) == [5, 3, 2, 1]
 
 fn impossible(goal: Goal) -> Refusal {
   Refusal(:impossible, "no legal history leads from here to {goal}")

@@ -2,6 +2,8 @@ import random
 import ./plain
 import ./samples { book_of, demo, mark, marks }
 
+fn listed_choices(conflict: Conflict) -> List<Mark> { conflict.suspects.map(each => each.choice) }
+
 test "a character whose quests have changed isn't planned for" {
   before = sheets.replay(book_of(`{"id": "arrival"}`), marks("arrival")).sheet
   expect Planner(demo(), 1_000_000).propose(before, Goal { quest: mark("herbs") }) fails Refusal {
@@ -27,18 +29,18 @@ test "a doubtful branch that turns out to be closed is refused" {
 
 test "dropping a doubtful choice that turns out not to be enough leads to the next question" {
   goal = Goal { quest: mark("spy"), choices: marks("herbs join-guard join-rebels") }
-  spare: List<Spare> = [Spare { choice: mark("herbs"), is_certain: false }]
-  question = Proposal.conflict(Conflict { before: Sheet.blank(), goal, spare })
+  suspects: List<Suspect> = [Suspect { choice: mark("herbs"), is_certain: false }]
+  question = Proposal.conflict(Conflict { before: Sheet.blank(), goal, suspects })
   expect Planner(demo(), 1_000_000).answer(question, 1) is :conflict(next)
     and next.goal.choices == marks("join-guard join-rebels")
-    and choices_in(next.spare) == next.goal.choices
+    and listed_choices(next) == next.goal.choices
 }
 
 test "dropping a doubtful choice is refused if the quest can't be reached with no choices" {
   before = sheets.replay(demo(), marks("arrival herbs herb-market")).sheet
   goal = Goal { quest: mark("sick-child"), choices: marks("lost-seal rat-cellar") }
-  spare: List<Spare> = [Spare { choice: mark("lost-seal"), is_certain: false }]
-  question = Proposal.conflict(Conflict { before, goal, spare })
+  suspects: List<Suspect> = [Suspect { choice: mark("lost-seal"), is_certain: false }]
+  question = Proposal.conflict(Conflict { before, goal, suspects })
   expect Planner(demo(), 1_000_000).answer(question, 1) fails Refusal { code: :impossible, .. }
 }
 
@@ -50,10 +52,8 @@ test "a clash of three is listed whole, when two of four have to go" {
     `)
   goal = Goal { quest: mark("end"), choices: marks("a d purse b c d") }
   expect Planner(book, 1_000_000).propose(Sheet.blank(), goal) is :conflict(conflict)
-    and conflict.spare.all(each => each.is_certain)
-    and ["a d b", "a d c", "a b c", "d b c"].any(
-      clash => choices_in(conflict.spare) == marks(clash)
-    )
+    and conflict.suspects.all(each => each.is_certain)
+    and ["a d b", "a d c", "a b c", "d b c"].any(clash => listed_choices(conflict) == marks(clash))
 }
 
 test "every choice is offered when any one of three can go" {
@@ -63,7 +63,7 @@ test "every choice is offered when any one of three can go" {
     `)
   goal = Goal { quest: mark("end"), choices: marks("a purse b c") }
   expect Planner(book, 1_000_000).propose(Sheet.blank(), goal) is :conflict(conflict)
-    and conflict.spare == marks("a b c").map(choice => Spare { choice, is_certain: true })
+    and conflict.suspects == marks("a b c").map(choice => Suspect { choice, is_certain: true })
 }
 
 test "a character who can already play one option isn't prepared for another" {
@@ -106,8 +106,8 @@ test "whatever the tester answers, the questions end in a plan that has their an
       }
       :conflict(conflict) => {
         expect not plain.can_reach(book, before.history, goal)
-        at = rng.below(conflict.spare.size)
-        goal = goal.without(conflict.spare[at].choice)
+        at = rng.below(conflict.suspects.size)
+        goal = goal.without(conflict.suspects[at].choice)
         proposal = story.answer(proposal, at + 1)
       }
     }
@@ -135,7 +135,7 @@ fn expect_no_detour(story: Planner, proposal: Proposal) {
   answers = match proposal {
     :ready(_) => 0
     :fork(_, fork) => 1 + fork.alternatives.size
-    :conflict(conflict) => conflict.spare.size
+    :conflict(conflict) => conflict.suspects.size
   }
 
   for number in 1..=answers { expect_no_detour(story, story.answer(proposal, number)) }

@@ -3,11 +3,12 @@ import random { Rng }
 import ./drawing { Walkthrough }
 import ./futures { Futures }
 import ./plain
-import ./planner { Planner, Proposal, Spare }
+import ./planner { Planner, Proposal }
 import ./plans { Plan }
 import ./quests { Goal, Step }
 import ./reply { Refusal }
 import ./samples
+import ./search/clashes { Suspect }
 import ./search/forks { Alternative, Fork }
 import ./sheets
 import ./stories { Story }
@@ -55,8 +56,8 @@ fn Trial.check(self, goal: Goal, proposal: Proposal) -> List<Goal> {
       branches.map(step => goal.adding(step))
     }
     :conflict(conflict) => {
-      @check_spare(goal, conflict.spare)
-      conflict.spare.map(each => goal.without(each.choice))
+      @check_suspects(goal, conflict.suspects)
+      conflict.suspects.map(each => goal.without(each.choice))
     }
   }
 }
@@ -89,16 +90,17 @@ fn Trial.check_fork(self, goal: Goal, steps: [Step], fork: Fork) {
 
 // It offers every choice that it's enough to drop, or if there's none, a whole clash. Any other
 // that it offers is marked as doubtful.
-fn Trial.check_spare(self, goal: Goal, spare: [Spare]) {
+fn Trial.check_suspects(self, goal: Goal, suspects: [Suspect]) {
   expect not @futures().can_reach(goal)
   stated = Set.of(goal.choices).keys()
-  listed = Goal { quest: goal.quest, choices: spare.map(each => each.choice) }
-  expect not spare.is_empty() and listed.choices == stated.filter(each => listed.choices.has(each))
+  listed = Goal { quest: goal.quest, choices: suspects.map(each => each.choice) }
+  expect not suspects.is_empty()
+    and listed.choices == stated.filter(each => listed.choices.has(each))
 
   helpful = stated.filter(choice => @futures().can_reach(goal.without(choice)))
   expect listed.choices.filter(choice => helpful.has(choice)) == helpful
   if helpful.is_empty() { expect not @futures().can_reach(listed) }
-  for each in spare {
+  for each in suspects {
     belongs = if helpful.is_empty() {
       @futures().can_reach(listed.without(each.choice))
     } else {

@@ -37,10 +37,10 @@ fn Trial.check_fresh(self, edit rng: Rng, goal: Goal, proposal: Proposal) {
   :conflict(conflict) = proposal else panic("it has no plan")
   expect not @futures().can_reach(goal)
   as_new = @planner.propose(Sheet.blank(), goal) catch _ { return }
-  expect as_new is :conflict(other) and other.spare == conflict.spare
+  expect as_new is :conflict(other) and other.suspects == conflict.suspects
 
-  at = rng.below(conflict.spare.size)
-  rest = goal.without(conflict.spare[at].choice)
+  at = rng.below(conflict.suspects.size)
+  rest = goal.without(conflict.suspects[at].choice)
   next = @planner.answer(proposal, at + 1) catch refusal {
     return @check_refusal(Goal { quest: goal.quest }, refusal)
   }

@@ -67,7 +67,7 @@ fn fork_question(book: Book, fork: Fork) -> Text {
 
 fn conflict_question(book: Book, conflict: Conflict) -> Text {
   var lines = List<Text>()
-  for i, each in conflict.spare {
+  for i, each in conflict.suspects {
     lines.push("{i + 1} without {titled(book, each.choice)}{doubt(each.is_certain)}")
   }
 

@@ -19,8 +19,7 @@ pub type Bounds {
 
 // A search ruled out the goal from this beginning of the history.
 pub spec fn is_ruled_out(history: [Step], length: Int, goal: Goal) -> Bool {
-  0 <= length <= history.size
-    and search.search(history: history[..length], goal: goal) returned :impossible
+  0 <= length <= history.size and search.is_ruled_out(history[..length], goal)
 }
 
 // The first `legal` steps of `history` have to be legal. Each of the five stages has `units` of

@@ -14,6 +14,11 @@ const max_memory = 64 << 20
 
 pub type Outcome = found(List<Step>) | impossible | gave_up
 
+// A search for this goal, after this history, ran to its end and found no way.
+pub spec fn is_ruled_out(history: [Step], goal: Goal) -> Bool {
+  search(history: history, goal: goal) returned :impossible
+}
+
 // `history` has to be legal, and the goal's marks have to be defined.
 pub fn search(graph: Graph, history: [Step], goal: Goal, edit effort: Effort) -> Outcome {
   // **There's only no way** if every option of the quest was searched, and none ran out of effort
