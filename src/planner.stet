@@ -1,9 +1,10 @@
 // Turns a tester's goal into a plan, or a question. It has no way to change a character.
 import ./legality { is_legal }
 import ./plans { Plan }
-import ./quests { Book, Goal, Mark, Step }
+import ./proposals { Conflict, Proposal }
+import ./quests { Book, Goal, Step }
 import ./reply { Refusal }
-import ./search/clashes { Suspect }
+import ./search/clashes
 import ./search/effort { Effort }
 import ./search/forks { Fork }
 import ./search/graph { Graph }
@@ -17,90 +18,6 @@ pub type Planner { pub readonly book: Book, graph: Graph, effort: Int }
 // `effort` is how much work a search may do before it gives up.
 pub fn Planner.new(take book: Book, effort: Int) -> Planner {
   Planner { graph: Graph(book), book, effort }
-}
-
-pub type Proposal =
-  | ready(Plan)
-  | fork(Plan, Fork)  // The plan takes a branch that the tester hasn't chosen.
-  | conflict(Conflict)
-
-// The goal can't be met. The tester is asked which of the `suspects` can go. For a rebuild, those
-// are the ones that a new character would have.
-pub data Conflict { before: Sheet, goal: Goal, suspects: List<Suspect>, is_rebuild: Bool = false }
-
-// The character as the proposal found it.
-pub spec fn Proposal.before(self) -> Sheet {
-  match self {
-    :ready(plan) | :fork(plan, _) => plan.before
-    :conflict(conflict) => conflict.before
-  }
-}
-
-pub spec fn Proposal.is_rebuild(self) -> Bool {
-  match self {
-    :ready(plan) | :fork(plan, _) => plan.rebuild is not none
-    :conflict(conflict) => conflict.is_rebuild
-  }
-}
-
-// What its goal was searched for from.
-spec fn Proposal.start(self) -> Sheet {
-  match self {
-    :ready(plan) | :fork(plan, _) => plan.start()
-    :conflict(conflict) => if conflict.is_rebuild { Sheet.blank() } else { conflict.before }
-  }
-}
-
-pub spec fn Proposal.goal(self) -> Goal {
-  match self {
-    :ready(plan) | :fork(plan, _) => plan.goal
-    :conflict(conflict) => conflict.goal
-  }
-}
-
-// It's for this character and this goal. Any plan in it is legal and reaches that goal, and a
-// conflict only offers to drop choices that were stated.
-pub spec fn Proposal.is_for(self, book: Book, before: Sheet, goal: Goal) -> Bool {
-  identical(@before(), before) and @goal() == goal and match self {
-    :ready(plan) | :fork(plan, _) => plan.is_sound(book)
-    :conflict(conflict) => every each in conflict.suspects { goal.choices.has(each.choice) }
-  }
-}
-
-// What the question lists under this number: a branch to take, or a choice to drop.
-pub spec fn Proposal.listed(self, number: Int) -> Mark? {
-  match self {
-    :ready(_) => none
-    :fork(_, fork) => if number == 1 { fork.taken } else { fork.alternatives.get(number - 2)?.step }
-    :conflict(conflict) => conflict.suspects.get(number - 1)?.choice
-  }
-}
-
-// The goal has the question's quest and choices, but for the one that this answer adds or drops. It
-// protects the same old steps, unless a rebuild is worked out afresh.
-pub spec fn Proposal.leads_to(self, number: Int, goal: Goal) -> Bool {
-  picked = @listed(number) else return false
-  stated = @goal().choices
-  goal.quest == @goal().quest
-    and (goal.protected == @goal().protected or (self is :conflict(_) and @is_rebuild()))
-    and if self is :conflict(_) {
-      goal.choices == stated.filter(choice => choice != picked)
-    } else {
-      goal.choices == stated + [picked]
-    }
-}
-
-// It's only a preview if it has no steps, or they were searched for forks and had none.
-spec fn Proposal.hides_no_fork(self) -> Bool {
-  if self is :ready(plan) and not plan.steps.is_empty() {
-    forks.first_fork(
-      history: plan.start().history,
-      goal: plan.goal,
-      steps: plan.steps,
-    ) returned none
-  } else {
-    true
-  }
 }
 
 // The goal's marks have to be defined. `dead_ends` comes from the fork that was just answered.
@@ -221,15 +138,6 @@ pub fn Planner.rebuild(self, before: Sheet, goal: Goal) -> Proposal fails Refusa
   strict = goal.protecting(swaps.without(former, way.swapped))
   @review(start.sheet, strict, way.steps, Set())
     .rebuilding(before, known.are_tight() and way.is_certain)
-}
-
-// The proposal has a plan, which was made as a jump from what's kept of `before`.
-fn Proposal.rebuilding(take self, before: Sheet, is_certain: Bool) -> Proposal {
-  match take self {
-    :ready(plan) => :ready(plan.rebuilding(before, is_certain))
-    :fork(plan, fork) => :fork(plan.rebuilding(before, is_certain), fork)
-    :conflict(_) => panic("a rebuild only keeps quests that have a way to its goal")
-  }
 }
 
 // Answers are numbered from 1, and at a fork the first is the branch that the plan takes.

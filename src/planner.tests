@@ -1,6 +1,8 @@
 import random
 import ./plain
+import ./quests { Mark }
 import ./samples { book_of, demo, mark, marks }
+import ./search/clashes { Suspect }
 
 fn listed_choices(conflict: Conflict) -> List<Mark> { conflict.suspects.map(each => each.choice) }
 

@@ -3,8 +3,9 @@ import random { Rng }
 import ./drawing { Walkthrough }
 import ./futures { Futures }
 import ./plain
-import ./planner { Planner, Proposal }
+import ./planner { Planner }
 import ./plans { Plan }
+import ./proposals { Proposal }
 import ./quests { Goal, Step }
 import ./reply { Refusal }
 import ./samples

@@ -5,8 +5,8 @@ import ./drawing
 import ./futures { Futures }
 import ./losses { Loss }
 import ./plain
-import ./planner { Proposal }
 import ./plans { Plan }
+import ./proposals { Proposal }
 import ./quests { Goal, Step }
 import ./samples
 import ./sheets { Sheet }

@@ -2,8 +2,9 @@
 import cores
 import server/saved_state
 import ./names { Name }
-import ./planner { Planner, Proposal }
+import ./planner { Planner }
 import ./plans { Plan }
+import ./proposals { Proposal }
 import ./protocol { Command }
 import ./quests { Book, Goal, Mark }
 import ./reply { Refusal }

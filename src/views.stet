@@ -2,8 +2,8 @@
 import unicode
 import ./losses { losses }
 import ./names { Name }
-import ./planner { Conflict, Proposal }
 import ./plans { Plan }
+import ./proposals { Conflict, Proposal }
 import ./quests { Book, Step }
 import ./reply { Refusal }
 import ./search/forks { Fork }
