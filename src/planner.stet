@@ -1,5 +1,6 @@
 // Turns a tester's goal into a plan, or a question. It has no way to change a character.
 import ./legality { is_legal }
+import ./origins { Origin }
 import ./plans { Plan }
 import ./proposals { Conflict, Proposal }
 import ./quests { Book, Goal, Step }
@@ -20,28 +21,33 @@ pub fn Planner.new(take book: Book, effort: Int) -> Planner {
   Planner { graph: Graph(book), book, effort }
 }
 
-// The goal's marks have to be defined. `dead_ends` comes from the fork that was just answered.
-pub fn Planner.propose(self, before: Sheet, goal: Goal, dead_ends: Set<Step> = Set()) -> Proposal
-    fails Refusal uses nothing {
+// Plans from the origin's start, and undoes nothing more. The goal's marks have to be defined.
+// `dead_ends` comes from the fork that was just answered.
+pub fn Planner.propose(
+  self,
+  take origin: Origin,
+  goal: Goal,
+  dead_ends: Set<Step> = Set(),
+) -> Proposal fails Refusal uses nothing {
   claim if succeeds {
-    result.is_for(@book, before, goal) and not result.is_rebuild()
+    result.is_for(@book, origin.before, goal) and identical(result.origin(), origin)
   }
 
   claim if succeeds { result.hides_no_fork() }
   claim never fails Refusal { code: :usage, .. }
 
   // **Giving up** is never passed off as there being no way.
-  claim if fails Refusal { code: :impossible, .. } { is_ruled_out(before.history, goal) }
+  claim if fails Refusal { code: :impossible, .. } { is_ruled_out(origin.start().history, goal) }
 
-  claim if succeeds and result is :conflict(_) { is_ruled_out(before.history, goal) }
+  claim if succeeds and result is :conflict(_) { is_ruled_out(origin.start().history, goal) }
 
   // **It's only impossible** if dropping every stated choice couldn't help.
   claim if fails Refusal { code: :impossible, .. } and goal.protected.value.is_empty() {
-    is_ruled_out(before.history, Goal { quest: goal.quest })
+    is_ruled_out(origin.start().history, Goal { quest: goal.quest })
   }
 
   claim if succeeds and result is :conflict(conflict) {
-    clashes.is_fair_question(conflict.suspects, before.history, goal)
+    clashes.is_fair_question(conflict.suspects, origin.start().history, goal)
   }
 
   // A search that gives up says so, and so does one that can't finish looking for forks.
@@ -50,34 +56,30 @@ pub fn Planner.propose(self, before: Sheet, goal: Goal, dead_ends: Set<Step> = S
 
   // **No detour** is proposed to a character who can already play one of several options.
   claim if @book.steps_covered_by(goal.quest).size > 1
-      and before.replays(@book)
-      and plans.meets(@book, before.history, goal) {
+      and origin.start().replays(@book)
+      and plans.meets(@book, origin.start().history, goal) {
     succeeds and result is :ready(plan) and plan.steps.is_empty()
   }
 
-  if not before.replays(@book) {
+  if not origin.start().replays(@book) {
     fail Refusal(:outdated, "the quests have changed, and this character's history no longer fits")
   }
 
   // The search takes one option at a time, so it could miss that a later one needs nothing.
   has_options = @book.steps_covered_by(goal.quest).size > 1
-  if has_options and Plan.checked(@book, before, goal, []) is some(plan) { return :ready(plan) }
+  if has_options and Plan.checked(@book, origin, goal, []) is some(plan) { return :ready(plan) }
 
   var effort = Effort(@effort)
-  match search.search(@graph, before.history, goal, edit effort) {
-    :found(steps) => @review(before, goal, steps, dead_ends)
-    :impossible => {
-      suspects = clashes.choices_to_offer(@graph, before.history, goal, @effort)
-      if suspects.is_empty() { fail impossible(goal) }
-      :conflict(Conflict { before, goal, suspects })
-    }
+  match search.search(@graph, origin.start().history, goal, edit effort) {
+    :found(steps) => @review(origin, goal, steps, dead_ends)
+    :impossible => @ask_what_can_go(origin, goal)
     :gave_up => fail gave_up()
   }
 }
 
 // One more step of the old history would be illegal, or leave no way to the goal.
 spec fn keeps_all_it_can(book: Book, plan: Plan, goal: Goal) -> Bool {
-  (history, more) = (plan.before.history, plan.start().history.size + 1)
+  (history, more) = (plan.origin.before.history, plan.start().history.size + 1)
   more > history.size
     or not is_legal(book, history[..more])
     or keeping.is_ruled_out(history, more, goal)
@@ -86,7 +88,7 @@ spec fn keeps_all_it_can(book: Book, plan: Plan, goal: Goal) -> Bool {
 // The old steps that it leaves unprotected all have to be swapped.
 spec fn swaps_only_what_it_must(book: Book, plan: Plan, goal: Goal) -> Bool {
   kept = plan.start().history
-  former = plan.before.history[kept.size..]
+  former = plan.origin.before.history[kept.size..]
   exposed = former.filter(step => not plan.goal.protected.value.has(step))
   every step in exposed { swaps.is_needed(step, exposed, book, kept, former, goal) }
 }
@@ -104,7 +106,7 @@ pub fn Planner.rebuild(self, before: Sheet, goal: Goal) -> Proposal fails Refusa
   // **It undoes and swaps no more than it has to,** or else says that the search gave up.
   claim if succeeds
       and result is :ready(plan) | :fork(plan, _)
-      and plan.rebuild is some(rebuild)
+      and plan.origin.rebuild is some(rebuild)
       and rebuild.is_certain {
     keeps_all_it_can(@book, plan, goal) and swaps_only_what_it_must(@book, plan, goal)
   }
@@ -125,19 +127,18 @@ pub fn Planner.rebuild(self, before: Sheet, goal: Goal) -> Proposal fails Refusa
   known = keeping.bounds(@graph, before.history, legal, goal, @effort)
   best = known.best else {
     if known.too_long > 0 { fail gave_up() }
-    suspects = clashes.choices_to_offer(@graph, [], goal, @effort)
-    if suspects.is_empty() { fail impossible(goal) }
-    return :conflict(Conflict { before, goal, suspects, is_rebuild: true })
+    nothing_kept = Origin.of_rebuild(before, Sheet.blank(), is_certain: true)
+    return @ask_what_can_go(nothing_kept, goal)
   }
 
   (kept, former) = (before.history[..best.length], before.history[best.length..])
   start = sheets.replay(@book, kept) catch _ { panic("a legal history's beginning is legal") }
   way = swaps.minimize(@book, @graph, kept, former, goal, best.steps, @effort)
 
-  // From here on it's a jump from the kept quests, which may swap nothing else.
+  // From here on it's like a jump from the kept quests, which may swap nothing else.
+  origin = Origin.of_rebuild(before, start.sheet, known.are_tight() and way.is_certain)
   strict = goal.protecting(swaps.without(former, way.swapped))
-  @review(start.sheet, strict, way.steps, Set())
-    .rebuilding(before, known.are_tight() and way.is_certain)
+  @review(origin, strict, way.steps, Set())
 }
 
 // Answers are numbered from 1, and at a fork the first is the branch that the plan takes.
@@ -152,7 +153,7 @@ pub fn Planner.answer(self, proposal: Proposal, number: Int) -> Proposal fails R
 
   // At a fork, it leaves what a rebuild keeps, and any doubt about that.
   claim if succeeds and proposal is :fork(asked, _) and result is :ready(plan) | :fork(plan, _) {
-    identical(plan.rebuild, asked.rebuild)
+    identical(plan.origin, asked.origin)
   }
 
   // **Giving up** isn't passed off as there being no way here either.
@@ -183,35 +184,24 @@ pub fn Planner.answer(self, proposal: Proposal, number: Int) -> Proposal fails R
 
   match proposal {
     :ready(_) => fail no_question()
-    :fork(plan, fork) => {
-      next = @take_branch(plan, fork, number)
-      if plan.rebuild is some(rebuild) {
-        next.rebuilding(plan.before, rebuild.is_certain)
-      } else {
-        next
-      }
-    }
+    :fork(plan, fork) => @take_branch(plan, fork, number)
     :conflict(conflict) => {
       picked = conflict.suspects.get(number - 1) else fail no_such_answer()
       goal = conflict.goal.without(picked.choice)
-      if conflict.is_rebuild {
-        @rebuild(conflict.before, goal)
-      } else {
-        @propose(conflict.before, goal)
-      }
+      origin = conflict.origin
+      if origin.is_rebuild() { @rebuild(origin.before, goal) } else { @propose(origin, goal) }
     }
   }
 }
 
-// Returns a jump from the plan's start.
 fn Planner.take_branch(self, plan: Plan, fork: Fork, number: Int) -> Proposal {
   if number == 1 {
-    return @review(plan.start(), plan.goal.adding(fork.taken), plan.steps, fork.dead_ends)
+    return @review(plan.origin, plan.goal.adding(fork.taken), plan.steps, fork.dead_ends)
   }
 
   alternative = fork.alternatives.get(number - 2) else fail no_such_answer()
   goal = plan.goal.adding(alternative.step)
-  next = @propose(plan.start(), goal, fork.dead_ends)
+  next = @propose(plan.origin, goal, fork.dead_ends)
 
   // If a doubtful branch turns out to lead nowhere, another will do, so nothing has to go.
   if next is :conflict(_) { fail impossible(goal) }
@@ -221,26 +211,36 @@ fn Planner.take_branch(self, plan: Plan, fork: Fork, number: Int) -> Proposal {
 // Checks the steps that a search found, and looks for a fork in them.
 fn Planner.review(
   self,
-  before: Sheet,
+  take origin: Origin,
   goal: Goal,
   steps: [Step],
   dead_ends: Set<Step>,
 ) -> Proposal {
   claim if succeeds {
-    result.is_for(@book, before, goal) and result is not :conflict(_) and not result.is_rebuild()
+    result.is_for(@book, origin.before, goal)
+      and identical(result.origin(), origin)
+      and result is not :conflict(_)
   }
 
   claim if succeeds { result.hides_no_fork() }
   claim if fails { fails Refusal { code: :gave_up, .. } }
 
-  plan = Plan.checked(@book, before, goal, steps) else panic("the search broke a rule")
+  plan = Plan.checked(@book, origin, goal, steps) else panic("the search broke a rule")
   if steps.is_empty() { return :ready(plan) }
   var effort = Effort(@effort)
-  first = forks.first_fork(@graph, before.history, goal, steps, dead_ends, edit effort) catch _ {
+  history = plan.start().history
+  first = forks.first_fork(@graph, history, goal, steps, dead_ends, edit effort) catch _ {
     fail gave_up()
   }
 
   if first is some(fork) { :fork(plan, fork) } else { :ready(plan) }
+}
+
+// The goal has been ruled out from the origin's start.
+fn Planner.ask_what_can_go(self, take origin: Origin, goal: Goal) -> Proposal {
+  suspects = clashes.choices_to_offer(@graph, origin.start().history, goal, @effort)
+  if suspects.is_empty() { fail impossible(goal) }
+  :conflict(Conflict { origin, goal, suspects })
 }
 
 fn impossible(goal: Goal) -> Refusal {

@@ -4,19 +4,22 @@ import ./quests { Mark }
 import ./samples { book_of, demo, mark, marks }
 import ./search/clashes { Suspect }
 
+fn new_character() -> Origin { Origin.of_jump(Sheet.blank()) }
+
 fn listed_choices(conflict: Conflict) -> List<Mark> { conflict.suspects.map(each => each.choice) }
 
 test "a character whose quests have changed isn't planned for" {
   before = sheets.replay(book_of(`{"id": "arrival"}`), marks("arrival")).sheet
-  expect Planner(demo(), 1_000_000).propose(before, Goal { quest: mark("herbs") }) fails Refusal {
-    code: :outdated,
-    ..,
-  }
+  expect Planner(demo(), 1_000_000)
+    .propose(Origin.of_jump(before), Goal { quest: mark("herbs") }) fails Refusal {
+      code: :outdated,
+      ..,
+    }
 }
 
 test "a doubtful branch that turns out to be closed is refused" {
   story = Planner(demo(), 1_000_000)
-  :ready(plan) = story.propose(Sheet.blank(), Goal {
+  :ready(plan) = story.propose(new_character(), Goal {
     quest: mark("ferry"),
     choices: marks("join-guard"),
   }) else panic("there's one way")
@@ -32,7 +35,7 @@ test "a doubtful branch that turns out to be closed is refused" {
 test "dropping a doubtful choice that turns out not to be enough leads to the next question" {
   goal = Goal { quest: mark("spy"), choices: marks("herbs join-guard join-rebels") }
   suspects: List<Suspect> = [Suspect { choice: mark("herbs"), is_certain: false }]
-  question = Proposal.conflict(Conflict { before: Sheet.blank(), goal, suspects })
+  question = Proposal.conflict(Conflict { origin: new_character(), goal, suspects })
   expect Planner(demo(), 1_000_000).answer(question, 1) is :conflict(next)
     and next.goal.choices == marks("join-guard join-rebels")
     and listed_choices(next) == next.goal.choices
@@ -42,7 +45,7 @@ test "dropping a doubtful choice is refused if the quest can't be reached with n
   before = sheets.replay(demo(), marks("arrival herbs herb-market")).sheet
   goal = Goal { quest: mark("sick-child"), choices: marks("lost-seal rat-cellar") }
   suspects: List<Suspect> = [Suspect { choice: mark("lost-seal"), is_certain: false }]
-  question = Proposal.conflict(Conflict { before, goal, suspects })
+  question = Proposal.conflict(Conflict { origin: Origin.of_jump(before), goal, suspects })
   expect Planner(demo(), 1_000_000).answer(question, 1) fails Refusal { code: :impossible, .. }
 }
 
@@ -53,7 +56,7 @@ test "a clash of three is listed whole, when two of four have to go" {
     {"id": "d", "spends": {"coin": 1}}
     `)
   goal = Goal { quest: mark("end"), choices: marks("a d purse b c d") }
-  expect Planner(book, 1_000_000).propose(Sheet.blank(), goal) is :conflict(conflict)
+  expect Planner(book, 1_000_000).propose(new_character(), goal) is :conflict(conflict)
     and conflict.suspects.all(each => each.is_certain)
     and ["a d b", "a d c", "a b c", "d b c"].any(clash => listed_choices(conflict) == marks(clash))
 }
@@ -64,7 +67,7 @@ test "every choice is offered when any one of three can go" {
     {"id": "b", "spends": {"coin": 1}}, {"id": "c", "spends": {"coin": 1}}
     `)
   goal = Goal { quest: mark("end"), choices: marks("a purse b c") }
-  expect Planner(book, 1_000_000).propose(Sheet.blank(), goal) is :conflict(conflict)
+  expect Planner(book, 1_000_000).propose(new_character(), goal) is :conflict(conflict)
     and conflict.suspects == marks("a b c").map(choice => Suspect { choice, is_certain: true })
 }
 
@@ -78,7 +81,7 @@ test "a character who can already play one option isn't prepared for another" {
     ]}
     `)
   story = Planner(book, each(1_000_000, 1))
-  expect story.propose(Sheet.blank(), Goal { quest: mark("gate") }) is :ready(plan)
+  expect story.propose(new_character(), Goal { quest: mark("gate") }) is :ready(plan)
     and plan.steps.is_empty()
   expect story.rebuild(Sheet.blank(), Goal { quest: mark("gate") }) is :ready(plan)
     and plan.steps.is_empty()
@@ -91,7 +94,7 @@ test "whatever the tester answers, the questions end in a plan that has their an
   before = sheets.replay(book, samples.random_history(edit rng, book)).sheet
   var goal = samples.random_goal(edit rng, book, before.history)
 
-  var proposal = story.propose(before, goal) catch refusal {
+  var proposal = story.propose(Origin.of_jump(before), goal) catch refusal {
     expect refusal.code == :impossible and not plain.can_reach(book, before.history, goal)
     return
   }
@@ -128,7 +131,7 @@ fn with_options_swapped(book: Book) -> Book {
 // Follows every answer to every question. A fork's plan counts, since ANSWER any previews it.
 fn expect_no_detour(story: Planner, proposal: Proposal) {
   if proposal is :ready(plan) | :fork(plan, _) {
-    history = plan.before.history
+    history = plan.origin.before.history
     expect not plain.has_needless_step(story.book, history, plan.steps, plan.goal)
     expect plan.steps.is_empty() == plain.meets_goal(story.book, history, plan.goal)
   }
@@ -152,7 +155,7 @@ test "every quest of a preview is needed, in whatever order the options are list
     choices = samples.random_goal(edit rng, book, before.history).choices
     goal = Goal { quest: Mark { quest }, choices: choices.first_items(rng.below(3)) }
     for story in stories {
-      proposal = story.propose(before, goal) catch refusal {
+      proposal = story.propose(Origin.of_jump(before), goal) catch refusal {
         expect refusal.code == :impossible and not plain.can_reach(book, before.history, goal)
         continue
       }

@@ -2,38 +2,20 @@
 // a Plan, so nothing that the search proposes is shown or saved without that.
 import ./legality { is_covered, is_done, is_legal, may_play }
 import ./losses
+import ./origins { Origin }
 import ./quests { Book, Goal, Step }
 import ./sheets { Sheet }
 
 pub type Plan {
+  pub readonly origin: Origin,
   pub readonly goal: Goal,
-  pub readonly before: Sheet,
-  pub readonly rebuild: Rebuild? = none,  // This is none for a jump.
   pub readonly steps: List<Step>,
   pub readonly after: Sheet,
 }
-  claim if @rebuild is some(rebuild) {
-    rebuild.kept.history.is_prefix_of(@before.history)
-      and @after.history == rebuild.kept.history + @steps
-  } else {
-    @after.history == @before.history + @steps
-  }
-
-// `kept` has today's amounts. `is_certain` is false if a search gave up before it knew whether more
-// could be kept, or a swap avoided.
-pub data Rebuild { kept: Sheet, is_certain: Bool }
+  claim @after.history == @origin.start().history + @steps
 
 // What the steps are played from.
-pub fn Plan.start(self) -> read Sheet {
-  if @rebuild is some(rebuild) { rebuild.kept } else { @before }
-}
-
-// The same plan, for a character that has to be taken back to its start first.
-pub fn Plan.rebuilding(take self, before: Sheet, is_certain: Bool) -> Plan {
-  require before.continues(@start())
-
-  Plan { ..self, before, rebuild: Rebuild { kept: @start(), is_certain } }
-}
+pub fn Plan.start(self) -> read Sheet { @origin.start() }
 
 // The history is legal, has every stated choice, and leaves some way to play the quest open.
 pub spec fn meets(book: Book, history: [Step], goal: Goal) -> Bool {
@@ -59,13 +41,10 @@ pub spec fn Plan.is_sound(self, book: Book) -> Bool {
     }
 }
 
-// Returns none unless the steps are legal after `before`, and meet the goal.
-pub fn Plan.checked(book: Book, before: Sheet, goal: Goal, steps: [Step]) -> Plan? {
+// Returns none unless the steps are legal from the origin's start, and meet the goal.
+pub fn Plan.checked(book: Book, take origin: Origin, goal: Goal, steps: [Step]) -> Plan? {
   claim if result is some(plan) {
-    identical(plan.before, before)
-      and plan.rebuild is none
-      and plan.goal == goal
-      and plan.steps == steps
+    identical(plan.origin, origin) and plan.goal == goal and plan.steps == steps
   }
 
   // **Only a legal history that reaches the tester's goal** becomes a plan.
@@ -75,10 +54,12 @@ pub fn Plan.checked(book: Book, before: Sheet, goal: Goal, steps: [Step]) -> Pla
   claim if result is some(plan) { plan.after.replays(book) }
 
   // Steps that do all that are never refused.
-  claim if before.replays(book) and meets(book, before.history + steps, goal) { result is not none }
+  claim if origin.start().replays(book) and meets(book, origin.start().history + steps, goal) {
+    result is not none
+  }
 
-  if not before.replays(book) { return none }
-  playthrough = sheets.replay(book, before.history + steps) catch _ { return none }
+  if not origin.start().replays(book) { return none }
+  playthrough = sheets.replay(book, origin.start().history + steps) catch _ { return none }
   if not goal.choices.all(choice => playthrough.has_done(choice)) { return none }
   if not losses.swapped(book, goal.protected.value, playthrough.sheet.history).is_empty() {
     return none
@@ -86,7 +67,7 @@ pub fn Plan.checked(book: Book, before: Sheet, goal: Goal, steps: [Step]) -> Pla
 
   for step in book.steps_covered_by(goal.quest) {
     if playthrough.obstacle_to(book, step) is none {
-      return Plan { goal, before, steps, after: playthrough.sheet }
+      return Plan { origin, goal, steps, after: playthrough.sheet }
     }
   }
 

@@ -2,7 +2,8 @@ import ./samples { demo, mark, marks }
 
 fn plan_after_arrival(quest: Str, choices: Str, steps: Str) -> Plan? {
   before = sheets.replay(demo(), marks("arrival")).sheet
-  Plan.checked(demo(), before, Goal { quest: mark(quest), choices: marks(choices) }, marks(steps))
+  goal = Goal { quest: mark(quest), choices: marks(choices) }
+  Plan.checked(demo(), Origin.of_jump(before), goal, marks(steps))
 }
 
 test "a plan continues from what the character has" {
@@ -21,9 +22,8 @@ test "steps that are illegal, fall short, go too far or skip a choice make no pl
 
 test "steps that swap a protected one make no plan, though the quest to reach may be its rival" {
   goal = Goal { quest: mark("join-guard") }
+  origin = Origin.of_jump(Sheet.blank())
   steps = marks("arrival lost-seal seal-fate:return")
-  expect Plan.checked(demo(), Sheet.blank(), goal.protecting(marks("seal-fate:sell")), steps)
-    is none
-  expect Plan.checked(demo(), Sheet.blank(), goal.protecting(marks("join-rebels")), steps)
-    is not none
+  expect Plan.checked(demo(), origin, goal.protecting(marks("seal-fate:sell")), steps) is none
+  expect Plan.checked(demo(), origin, goal.protecting(marks("join-rebels")), steps) is not none
 }

@@ -1,4 +1,5 @@
 // What the planner offers a tester: a plan to preview, or a question to answer first.
+import ./origins { Origin }
 import ./plans { Plan }
 import ./quests { Book, Goal, Mark }
 import ./search/clashes { Suspect }
@@ -10,31 +11,25 @@ pub type Proposal =
   | fork(Plan, Fork)  // The plan takes a branch that the tester hasn't chosen.
   | conflict(Conflict)
 
-// The goal can't be met. The tester is asked which of the `suspects` can go. For a rebuild, those
-// are the ones that a new character would have.
-pub data Conflict { before: Sheet, goal: Goal, suspects: List<Suspect>, is_rebuild: Bool = false }
+// The goal can't be met, and the tester is asked which of the `suspects` can go. A rebuild only
+// comes to this when it keeps nothing.
+pub data Conflict { origin: Origin, goal: Goal, suspects: List<Suspect> }
+
+pub spec fn Proposal.origin(self) -> Origin {
+  match self {
+    :ready(plan) | :fork(plan, _) => plan.origin
+    :conflict(conflict) => conflict.origin
+  }
+}
 
 // The character as the proposal found it.
-pub spec fn Proposal.before(self) -> Sheet {
-  match self {
-    :ready(plan) | :fork(plan, _) => plan.before
-    :conflict(conflict) => conflict.before
-  }
-}
+pub spec fn Proposal.before(self) -> Sheet { @origin().before }
 
-pub spec fn Proposal.is_rebuild(self) -> Bool {
-  match self {
-    :ready(plan) | :fork(plan, _) => plan.rebuild is not none
-    :conflict(conflict) => conflict.is_rebuild
-  }
-}
+pub spec fn Proposal.is_rebuild(self) -> Bool { @origin().is_rebuild() }
 
 // What its goal was searched for from.
 pub spec fn Proposal.start(self) -> Sheet {
-  match self {
-    :ready(plan) | :fork(plan, _) => plan.start()
-    :conflict(conflict) => if conflict.is_rebuild { Sheet.blank() } else { conflict.before }
-  }
+  if self is :conflict(_) and @is_rebuild() { Sheet.blank() } else { @origin().start() }
 }
 
 pub spec fn Proposal.goal(self) -> Goal {
@@ -86,14 +81,5 @@ pub spec fn Proposal.hides_no_fork(self) -> Bool {
     ) returned none
   } else {
     true
-  }
-}
-
-// The proposal has a plan, which was made as a jump from what's kept of `before`.
-pub fn Proposal.rebuilding(take self, before: Sheet, is_certain: Bool) -> Proposal {
-  match take self {
-    :ready(plan) => :ready(plan.rebuilding(before, is_certain))
-    :fork(plan, fork) => :fork(plan.rebuilding(before, is_certain), fork)
-    :conflict(_) => panic("a rebuild only keeps quests that have a way to its goal")
   }
 }

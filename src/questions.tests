@@ -2,6 +2,7 @@
 import random { Rng }
 import ./drawing { Walkthrough }
 import ./futures { Futures }
+import ./origins { Origin }
 import ./plain
 import ./planner { Planner }
 import ./plans { Plan }
@@ -17,7 +18,7 @@ import ./trials { Trial }
 
 // Follows up to `paths` ways to answer, each to its end.
 fn Trial.jump(self, edit rng: Rng, goal: Goal, paths: Int) {
-  proposal = @planner.propose(@before, goal) catch refusal {
+  proposal = @planner.propose(Origin.of_jump(@before), goal) catch refusal {
     return @check_refusal(Goal { quest: goal.quest }, refusal)
   }
 
@@ -64,7 +65,7 @@ fn Trial.check(self, goal: Goal, proposal: Proposal) -> List<Goal> {
 }
 
 fn Trial.check_plan(self, goal: Goal, plan: Plan) {
-  expect plan.goal == goal and plan.before == @before
+  expect plan.goal == goal and plan.origin == Origin.of_jump(@before)
   expect @futures().can_reach(Goal { ..goal, choices: goal.choices + plan.steps })
   expect not plain.has_needless_step(@planner.book, @before.history, plan.steps, goal)
 }
@@ -166,7 +167,7 @@ fn jump_along_walkthrough(seed: Int) -> Bool {
   before = sheets.replay(planner.book, known.first_items(rng.below(10))).sheet
   goal = Goal { quest, choices: known.filter(_ => rng.below(6) == 0) }
   {
-    var proposal = planner.propose(before, goal)
+    var proposal = planner.propose(Origin.of_jump(before), goal)
     while answer_along(planner, known, proposal) is some(number) {
       proposal = planner.answer(proposal, number)
     }
@@ -180,7 +181,9 @@ fn jump_along_walkthrough(seed: Int) -> Bool {
 // The `known` steps meet the proposal's goal. Returns the answer that keeps to them, if one does.
 fn answer_along(planner: Planner, known: [Step], proposal: Proposal) -> Int? {
   :ready(plan) | :fork(plan, _) = proposal else panic("the choices all fit together")
-  expect not plain.has_needless_step(planner.book, plan.before.history, plan.steps, plan.goal)
+  expect not plain.has_needless_step(
+    planner.book, plan.origin.before.history, plan.steps, plan.goal,
+  )
 
   // Where the plan takes another option than they do, either would do, so that has to be asked.
   for step in plan.steps {

@@ -4,6 +4,7 @@ import random { Rng }
 import ./drawing
 import ./futures { Futures }
 import ./losses { Loss }
+import ./origins { Origin }
 import ./plain
 import ./plans { Plan }
 import ./proposals { Proposal }
@@ -20,7 +21,7 @@ fn Trial.swaps(self, history: [Step]) -> List<Step> {
 // The proposal is a REBUILD's first, or follows the dropping of a choice.
 fn Trial.check_fresh(self, edit rng: Rng, goal: Goal, proposal: Proposal) {
   if proposal is :ready(plan) | :fork(plan, _) {
-    rebuild = plan.rebuild else panic("it's a rebuild")
+    rebuild = plan.origin.rebuild else panic("it's a rebuild")
     kept = rebuild.kept.history.size
     swaps = @swaps(plan.after.history)
     expect rebuild.is_certain or @may_give_up
@@ -36,7 +37,7 @@ fn Trial.check_fresh(self, edit rng: Rng, goal: Goal, proposal: Proposal) {
 
   :conflict(conflict) = proposal else panic("it has no plan")
   expect not @futures().can_reach(goal)
-  as_new = @planner.propose(Sheet.blank(), goal) catch _ { return }
+  as_new = @planner.propose(Origin.of_jump(Sheet.blank()), goal) catch _ { return }
   expect as_new is :conflict(other) and other.suspects == conflict.suspects
 
   at = rng.below(conflict.suspects.size)
@@ -53,7 +54,7 @@ fn Trial.follow_forks(self, edit rng: Rng, goal: Goal, first: Plan, proposal: Pr
   :ready(plan) | :fork(plan, _) = proposal else panic("a branch never leads to a conflict")
   kept = plan.start().history
   allowed = @swaps(first.after.history)
-  expect plan.before == @before and plan.rebuild == first.rebuild
+  expect plan.origin.before == @before and plan.origin.rebuild == first.origin.rebuild
   expect @swaps(plan.after.history).all(step => allowed.has(step))
   @check_plan(goal, plan)
 

@@ -2,6 +2,7 @@
 import cores
 import server/saved_state
 import ./names { Name }
+import ./origins { Origin }
 import ./planner { Planner }
 import ./plans { Plan }
 import ./proposals { Proposal }
@@ -248,7 +249,7 @@ fn Session.jump(edit self, story: Planner, quest: Str, choices: [Text]) -> Text 
   name = @selected()
   goal = find_goal(story.book, quest, choices)
   before = database.state().character(name).sheet
-  proposal = cores.compute(() => story.propose(before, goal)) catch refusal {
+  proposal = cores.compute(() => story.propose(Origin.of_jump(before), goal)) catch refusal {
     fail if before.history.is_empty() { refusal } else { suggesting_rebuild(refusal) }
   }
 

@@ -186,7 +186,7 @@ pub fn State.confirm(edit self, name: Name, plan: Plan, tester: Str, now: Moment
   // the plan found it. The first checkpoint holds what it had, even if that's outdated.
   claim if succeeds {
     (old @characters).row(name) is some(was)
-      and was.sheet.is_like(plan.before)
+      and was.sheet.is_like(plan.origin.before)
       and @characters.row(name) is some(prepared)
       and identical(prepared.sheet, plan.after)
       and prepared.checkpoint == (result.start else result.backup)
@@ -195,14 +195,17 @@ pub fn State.confirm(edit self, name: Name, plan: Plan, tester: Str, now: Moment
   }
 
   // It's replayed from the plan's start, which only gets a checkpoint of its own if it differs.
-  claim if succeeds { (result.start is none) == plan.before.is_like(plan.start()) }
+  claim if succeeds {
+    (result.start is none) == plan.origin.before.is_like(plan.start())
+  }
+
   claim if succeeds and result.start is some(kept) {
     @checkpoints.row((name, kept)) is some(checkpoint) and identical(checkpoint.sheet, plan.start())
   }
 
   // It's only refused for a character that has changed, or has no room for the checkpoints.
-  claim if (old @characters).row(name) is some(was) and was.sheet.is_like(plan.before) {
-    needed = if plan.before.is_like(plan.start()) { 1 } else { 2 }
+  claim if (old @characters).row(name) is some(was) and was.sheet.is_like(plan.origin.before) {
+    needed = if plan.origin.before.is_like(plan.start()) { 1 } else { 2 }
     succeeds == ((old @checkpoints).count_in(:under(name)) + needed <= max_checkpoints)
   }
 
@@ -221,13 +224,13 @@ pub fn State.confirm(edit self, name: Name, plan: Plan, tester: Str, now: Moment
   }
 
   var character = @character(name)
-  if not character.sheet.matches(plan.before) {
-    command = if plan.rebuild is none { "JUMP" } else { "REBUILD" }
+  if not character.sheet.matches(plan.origin.before) {
+    command = if plan.origin.is_rebuild() { "REBUILD" } else { "JUMP" }
     fail Refusal(:changed, "{name} has changed since the preview, so {command} again")
   }
 
   quest = plan.goal.quest
-  saved = if plan.before.matches(plan.start()) {
+  saved = if plan.origin.before.matches(plan.start()) {
     @save_checkpoints(name, edit character, :jump(quest), tester, now)
   } else {
     kept = Checkpoint { sheet: plan.start(), occasion: :jump(quest), tester, saved: now }

@@ -1,12 +1,13 @@
+import ./origins { Origin }
 import ./quests { Goal }
 import ./samples { demo, mark, marks }
 
 const now = Moment.epoch()
 
 fn jump(edit state: State, quest: Str, steps: Str) -> CheckpointNumber {
-  before = state.character("hero").sheet
+  origin = Origin.of_jump(state.character("hero").sheet)
   plan =
-    Plan.checked(demo(), before, Goal { quest: mark(quest) }, marks(steps)) else panic("no plan")
+    Plan.checked(demo(), origin, Goal { quest: mark(quest) }, marks(steps)) else panic("no plan")
   state.confirm("hero", plan, "mina", now).backup
 }
 
@@ -62,9 +63,10 @@ test "forgetting a checkpoint makes room for another, under a new number" {
 // Takes the character back to its arrival, and plays on from there.
 fn rebuild(edit state: State) -> Saved {
   kept = sheets.replay(demo(), marks("arrival")).sheet
-  plan = Plan.checked(demo(), kept, Goal { quest: mark("seal-fate") }, marks("lost-seal"))
+  origin = Origin.of_rebuild(state.character("hero").sheet, kept, is_certain: true)
+  plan = Plan.checked(demo(), origin, Goal { quest: mark("seal-fate") }, marks("lost-seal"))
     else panic("no plan")
-  state.confirm("hero", plan.rebuilding(state.character("hero").sheet, true), "mina", now)
+  state.confirm("hero", plan, "mina", now)
 }
 
 test "a rebuild saves what the character had, and then what it's replayed from" {

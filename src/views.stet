@@ -34,15 +34,15 @@ pub fn proposal(book: Book, name: Name, shown: Proposal) -> Text {
 
 fn preview(book: Book, name: Name, plan: Plan) -> Text {
   plays = plan.steps.map(step => "play {titled(book, step)}")
-  amounts = changed_amounts(plan.before, plan.after)
+  amounts = changed_amounts(plan.origin.before, plan.after)
   offer = "{name} can play {plan.goal.quest}; CONFIRM or CANCEL"
-  rebuild = plan.rebuild else {
+  rebuild = plan.origin.rebuild else {
     count = plan.steps.size.with_noun("quest", "quests")
     return reply.ok("preview: after {count}, {offer}", plays + amounts)
   }
 
   var undos = List<Text>(), swaps = List<Text>()
-  for loss in losses(book, plan.before.history, plan.after.history) {
+  for loss in losses(book, plan.origin.before.history, plan.after.history) {
     if loss.replacement is some(replacement) {
       swaps.push("swap {loss.step} for {replacement}")
     } else {
@@ -72,7 +72,7 @@ fn conflict_question(book: Book, conflict: Conflict) -> Text {
   }
 
   // A jump only rules out the histories that continue the character's own.
-  question = if conflict.is_rebuild or conflict.before.history.is_empty() {
+  question = if conflict.origin.is_rebuild() or conflict.origin.before.history.is_empty() {
     "no legal history has all those choices; which can go? ANSWER a number, or CANCEL"
   } else {
     "no legal history from here has all those choices; which can go? ANSWER a number, CANCEL, or try REBUILD"
