@@ -61,9 +61,7 @@ pub fn Planner.propose(
     succeeds and result is :ready(plan) and plan.steps.is_empty()
   }
 
-  if not origin.start().replays(@book) {
-    fail Refusal(:outdated, "the quests have changed, and this character's history no longer fits")
-  }
+  if not origin.start().replays(@book) { fail reply.outdated_character() }
 
   // The search takes one option at a time, so it could miss that a later one needs nothing.
   has_options = @book.steps_covered_by(goal.quest).size > 1

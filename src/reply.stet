@@ -19,6 +19,11 @@ pub data Refusal { code: Code, message: Text }
 
 pub fn Refusal.new(code: Code, message: Str) -> Refusal { Refusal { code, message } }
 
+// JUMP and UNDO both refuse an outdated character with this.
+pub fn outdated_character() -> Refusal {
+  Refusal(:outdated, "the quests have changed, and this character's history no longer fits")
+}
+
 pub fn Refusal.reply(self) -> Text { "ERR {@code.name}: {@message}\n" }
 
 pub fn ok(summary: Str, details: [Text] = []) -> Text { "{indented(details)}OK {summary}\n" }

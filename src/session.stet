@@ -196,8 +196,8 @@ fn Session.run(edit self, story: Planner, command: Command) -> Text {
       reply.ok("deleted {name}")
     }
     :select(name) => @select(name)
-    :jump(quest, choices) => @jump(story, quest, choices)
-    :rebuild(quest, choices) => @rebuild(story, quest, choices)
+    :jump(quest, choices) => @plan(story, quest, choices, is_rebuild: false)
+    :rebuild(quest, choices) => @plan(story, quest, choices, is_rebuild: true)
     :answer(number) => @answer(story, number)
     :answer_any => {
       some(:fork(plan, _)) = @proposal else fail Refusal(:usage, "there's no fork to choose at")
@@ -245,28 +245,22 @@ fn Session.select(edit self, name: Name) -> Text {
   reply.ok("selected {name}")
 }
 
-fn Session.jump(edit self, story: Planner, quest: Str, choices: [Text]) -> Text {
+// Carries out a JUMP or a REBUILD.
+fn Session.plan(edit self, story: Planner, quest: Str, choices: [Text], is_rebuild: Bool) -> Text {
   name = @selected()
   goal = find_goal(story.book, quest, choices)
   before = database.state().character(name).sheet
-  proposal = cores.compute(() => story.propose(Origin.of_jump(before), goal)) catch refusal {
-    fail if before.history.is_empty() { refusal } else { suggesting_rebuild(refusal) }
+  proposal = cores.compute(() => {
+    if is_rebuild {
+      story.rebuild(before, goal)
+    } else {
+      story.propose(Origin.of_jump(before), goal)
+    }
+  }) catch refusal {
+    fail views.refused_plan(refusal, before, is_rebuild)
   }
 
   @offer(story.book, proposal else fail planner.gave_up())
-}
-
-fn suggesting_rebuild(refusal: Refusal) -> Refusal {
-  if refusal.code is not :outdated | :impossible { return refusal }
-  Refusal(refusal.code, "{refusal.message}; try REBUILD")
-}
-
-fn Session.rebuild(edit self, story: Planner, quest: Str, choices: [Text]) -> Text {
-  name = @selected()
-  goal = find_goal(story.book, quest, choices)
-  before = database.state().character(name).sheet
-  proposal = cores.compute(() => story.rebuild(before, goal)) else fail planner.gave_up()
-  @offer(story.book, proposal)
 }
 
 // If the answer leads nowhere, the question stays open.
@@ -313,7 +307,7 @@ fn Session.undo(edit self, book: Book, quest: Str) -> Text {
   name = @selected()
   named = parse_mark(quest)
   undone = state.change((draft, now) => draft.undo(book, name, named, @tester, now)) catch refusal {
-    fail suggesting_rebuild(refusal)
+    fail views.suggesting_rebuild(refusal)
   }
 
   @proposal = none

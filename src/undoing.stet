@@ -49,9 +49,7 @@ pub fn take_out(book: Book, before: Sheet, named: Mark) -> Undo fails Refusal {
     succeeds
   }
 
-  if not before.replays(book) {
-    fail Refusal(:outdated, "the quests have changed, and this character's history no longer fits")
-  }
+  if not before.replays(book) { fail reply.outdated_character() }
 
   history = before.history
   proof legality.no_two_steps_clash(book, history)

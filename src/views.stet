@@ -71,14 +71,28 @@ fn conflict_question(book: Book, conflict: Conflict) -> Text {
     lines.push("{i + 1} without {titled(book, each.choice)}{doubt(each.is_certain)}")
   }
 
-  // A jump only rules out the histories that continue the character's own.
-  question = if conflict.origin.is_rebuild() or conflict.origin.before.history.is_empty() {
-    "no legal history has all those choices; which can go? ANSWER a number, or CANCEL"
-  } else {
+  question = if could_rebuild(conflict.origin.before, conflict.origin.is_rebuild()) {
     "no legal history from here has all those choices; which can go? ANSWER a number, CANCEL, or try REBUILD"
+  } else {
+    "no legal history has all those choices; which can go? ANSWER a number, or CANCEL"
   }
 
   reply.ask(question, lines)
+}
+
+// A jump only rules out the histories that continue the character's own, so REBUILD is suggested
+// once it has done any quest.
+fn could_rebuild(before: Sheet, is_rebuild: Bool) -> Bool {
+  not is_rebuild and not before.history.is_empty()
+}
+
+pub fn refused_plan(refusal: Refusal, before: Sheet, is_rebuild: Bool) -> Refusal {
+  if could_rebuild(before, is_rebuild) { suggesting_rebuild(refusal) } else { refusal }
+}
+
+pub fn suggesting_rebuild(refusal: Refusal) -> Refusal {
+  if refusal.code is not :outdated | :impossible { return refusal }
+  Refusal(refusal.code, "{refusal.message}; try REBUILD")
 }
 
 fn doubt(is_certain: Bool) -> Text {
