@@ -211,15 +211,7 @@ fn Session.run(edit self, story: Planner, command: Command) -> Text {
     :undo(quest) => @undo(story.book, quest)
     :show => views.character(story.book, database.state(), @selected())
     :checkpoints => views.checkpoint_list(database.state(), @selected())
-    :restore(number, anyway) => {
-      name = @selected()
-      restored = state.change((draft, now) => {
-        draft.restore(story.book, name, number, @tester, now, anyway)
-      })
-
-      @proposal = none
-      views.restored(name, number, restored)
-    }
+    :restore(number, anyway) => @restore(story.book, number, anyway)
     :forget(number) => {
       name = @selected()
       state.change((draft, _) => draft.forget(name, number))
@@ -280,15 +272,9 @@ fn Session.confirm(edit self) -> Text {
   some(:ready(plan)) = @proposal else fail Refusal(:usage, "there's no preview to confirm")
   name = @selected()
   saved = save_plan(name, plan, @tester)
-  numbers = if saved.start is some(kept) {
-    "checkpoints {saved.backup} (before) and {kept} (kept)"
-  } else {
-    "checkpoint {saved.backup}"
-  }
-
-  summary = "{name} can play {plan.goal.quest}; saved {numbers}"
+  text = views.confirmed(name, plan.goal.quest, saved)
   @proposal = none
-  reply.ok(summary)
+  text
 }
 
 // The store makes each change in a task of its own, where the connection's claim can't follow it.
@@ -312,6 +298,13 @@ fn Session.undo(edit self, book: Book, quest: Str) -> Text {
 
   @proposal = none
   views.undone(name, undone)
+}
+
+fn Session.restore(edit self, book: Book, number: Int, anyway: Bool) -> Text {
+  name = @selected()
+  restored = state.change((draft, now) => draft.restore(book, name, number, @tester, now, anyway))
+  @proposal = none
+  views.restored(name, number, restored)
 }
 
 fn find_goal(book: Book, quest: Str, choices: [Text]) -> Goal {

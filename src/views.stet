@@ -4,11 +4,11 @@ import ./losses { losses }
 import ./names { Name }
 import ./plans { Plan }
 import ./proposals { Conflict, Proposal }
-import ./quests { Book, Step }
+import ./quests { Book, Mark, Step }
 import ./reply { Refusal }
 import ./search/forks { Fork }
 import ./sheets { Sheet }
-import ./state { CheckpointNumber, Restored, State, Undone }
+import ./state { CheckpointNumber, Restored, Saved, State, Undone }
 
 pub fn quest_list(book: Book, word: Str) -> Text {
   wanted = unicode.fold_full(word)
@@ -97,6 +97,16 @@ pub fn suggesting_rebuild(refusal: Refusal) -> Refusal {
 
 fn doubt(is_certain: Bool) -> Text {
   if is_certain { "" } else { "  [the search gave up on this one]" }
+}
+
+pub fn confirmed(name: Name, quest: Mark, saved: Saved) -> Text {
+  numbers = if saved.start is some(kept) {
+    "checkpoints {saved.backup} (before) and {kept} (kept)"
+  } else {
+    "checkpoint {saved.backup}"
+  }
+
+  reply.ok("{name} can play {quest}; saved {numbers}")
 }
 
 pub fn restored(name: Name, number: CheckpointNumber, outcome: Restored) -> Text {
