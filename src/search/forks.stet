@@ -1,8 +1,8 @@
 // Finds where a history took one of several exclusive branches, and another might have done too.
 import ../quests { Goal, Step }
+import ./approach
 import ./effort { Effort }
 import ./graph { Graph }
-import ./outlook
 import ./position { Position }
 import ./search
 
@@ -72,15 +72,18 @@ pub fn first_fork(
 fn possible_moves(graph: Graph, history: [Step], goal: Goal, edit effort: Effort) -> List<Bool> {
   var is_possible = List.filled(graph.moves.size, false)
   for ending in graph.gates[graph.gate_of(goal.quest)].members {
-    var position = Position(graph, history)
-    position.reserve(graph, ending, goal.protected.value)
-    finish = search.finish_for(graph, ending, goal.choices)
-    var surveyed = outlook.survey(graph, position, finish, edit effort) else continue
+    // Unlike a search, this doesn't pay for the position or skip a blocked ending. Neither would be
+    // wrong, but either would change when a jump gives up.
+    var ahead =
+      approach.look_ahead(graph, Position(graph, history), ending, goal, edit effort) else continue
 
     // A survey also leaves out moves that are possible but no help, so put those back.
-    for move, edit is_live in surveyed.is_live { is_live = not position.is_blocked(move) }
-    _ = surveyed.drop_rivals_of_agenda(graph, edit effort)
-    for move, is_live in surveyed.is_live {
+    for move, edit is_live in ahead.outlook.is_live {
+      is_live = not ahead.position.is_blocked(move)
+    }
+
+    _ = ahead.outlook.drop_rivals_of_agenda(graph, edit effort)
+    for move, is_live in ahead.outlook.is_live {
       if is_live { is_possible[move] = true }
     }
   }

@@ -1,6 +1,7 @@
 // Looks for steps that leave a character ready for a quest. Nothing here is trusted to be legal,
 // since every answer is replayed by the rules before a tester sees it.
-import ../quests { Goal, Mark, Step }
+import ../quests { Goal, Step }
+import ./approach { Approach }
 import ./candidates { Guide }
 import ./effort { Effort, GaveUp }
 import ./graph { Conditions, Graph, MoveId }
@@ -58,13 +59,9 @@ fn search_for_ending(
 ) -> Outcome {
   claim if succeeds { Effort.spend never failed and explore never failed }
 
-  effort.spend(graph.size)
-  var position = Position(graph, history)
-  if position.is_blocked(ending) { return :impossible }
-  position.reserve(graph, ending, goal.protected.value)
-
-  finish = finish_for(graph, ending, goal.choices)
-  first_look = outlook.survey(graph, position, finish, edit effort) else return :impossible
+  Approach { position: start, finish, outlook: first_look } =
+    approach.set_out(graph, history, ending, goal, edit effort) else return :impossible
+  var position = start
   is_found = guess(graph, edit position, finish, first_look, edit effort)
     or explore(graph, edit position, finish, edit effort)
   if not is_found { return :impossible }
@@ -75,12 +72,6 @@ fn search_for_ending(
   trim(graph, edit position, Goal { ..goal, quest: option }, edit effort)
   if option != goal.quest { trim(graph, edit position, goal, edit effort) }
   :found(position.path.map(move => graph.moves[move].step))
-}
-
-pub fn finish_for(graph: Graph, ending: MoveId, choices: [Mark]) -> Conditions {
-  var finish = graph.moves[ending].conditions
-  finish.gates.append(choices.map(choice => graph.gate_of(choice)))
-  finish
 }
 
 // A position that had several candidates, of which these haven't been tried. The last is next.

@@ -77,7 +77,7 @@ test "exploring alone finds a history exactly when a plain search does" (seed: u
     var position = Position(graph, []), effort = Effort(10_000_000)
     ending = graph.move_of(step)
     position.reserve(graph, ending)
-    finish = finish_for(graph, ending, goal.choices)
+    finish = approach.finish_for(graph, ending, goal.choices)
     expect explore(graph, edit position, finish, edit effort)
       == can_reach(book, [], Goal { ..goal, quest: step })
   }

@@ -1,10 +1,9 @@
 // Improves a way to a rebuild's goal, until each old step that it swaps has to be swapped.
 import ../losses
 import ../quests { Book, Goal, Step }
+import ./approach
 import ./effort { Effort, GaveUp }
 import ./graph { GateId, Graph, MoveId }
-import ./outlook
-import ./position { Position }
 import ./search
 
 // After the first try, there's no telling how many there will be. Each gets this part of the effort
@@ -139,13 +138,7 @@ fn keep_unavoidable(
   edit suspects: List<Step>,
   edit effort: Effort,
 ) {
-  effort.spend(graph.size)
-  var position = Position(graph, kept)
-  if position.is_blocked(ending) { return }
-  position.reserve(graph, ending)
-  finish = search.finish_for(graph, ending, goal.choices)
-  surveyed = outlook.survey(graph, position, finish, edit effort) else return
-
+  surveyed = (approach.set_out(graph, kept, ending, goal, edit effort) else return).outlook
   openers = Map.of(surveyed.agenda, gate => {
     (gate, graph.gates[gate].members.count(move => surveyed.is_live[move]))
   })
