@@ -51,54 +51,91 @@ pub fn minimize(
     every step in result.swapped { is_needed(step, result.swapped, book, kept, former, goal) }
   }
 
-  var way = Way { steps, swapped: losses.swapped(book, former, kept + steps), is_certain: true }
-  if way.swapped.is_empty() { return way }
+  swapped = losses.swapped(book, former, kept + steps)
+  if swapped.is_empty() { return Way { steps, swapped, is_certain: true } }
 
-  var first_effort = Effort(units), effort = Effort(units)
-  var needed = Set.of(losses.swapped(book, way.swapped, kept))
-  needed.extend(unavoidable(graph, kept, way.swapped, goal, edit first_effort))
-
-  // This tries to do without all of the others at once. A run that fails is halved, and one that
-  // works is doubled, so it takes few searches whether the needed swaps are rare or all in a row.
+  // The first try is to do without all of the swaps that aren't plainly needed. That often works,
+  // so it has as much effort as all of the later tries together.
+  var first_effort = Effort(units)
+  var needed = Set.of(losses.swapped(book, swapped, kept))
+  needed.extend(unavoidable(graph, kept, swapped, goal, edit first_effort))
+  var progress = Progress(steps, swapped, needed)
   contested = former.filter(step => not graph.displacers_of(step).is_empty())
-  var untried = way.swapped.filter(step => not needed.has(step))
-  var length = untried.size, is_first = true, has_improved = false
-  while not untried.is_empty() {
-    invariant every step in needed { is_needed(step, way.swapped, book, kept, former, goal) }
+  task = Task { book, graph, kept, contested, goal }
+  if not progress.is_done() { progress.try_next_run(task, edit first_effort) }
 
-    run = copy untried.first_items(length)
-    stricter = goal.protecting(without(contested, without(way.swapped, run)))
-    outcome = if replace(edit is_first, false) {
-      search.search(graph, kept, stricter, edit first_effort)
-    } else {
-      effort.spend(contested.size) catch GaveUp {} { break }
-      effort.share(
-        min(untried.size, shares),
-        share => search.search(graph, kept, stricter, edit share),
-      )
+  var effort = Effort(units)
+  while not progress.is_done() {
+    invariant every step in progress.needed {
+      is_needed(step, progress.swapped, book, kept, former, goal)
     }
 
-    if outcome is :found(better) {
-      way.swapped = losses.swapped(book, way.swapped, kept + better)
-      way.steps = better
-      untried = losses.swapped(book, untried[run.size..], kept + better)
-      length = 2 * run.size
-      has_improved = true
-    } else if run.size > 1 {
-      length = run.size.ceil_div(2)
-    } else {
-      step = untried.remove(0)
-      if outcome is :impossible { needed.add(step) }
-    }
-
-    // With fewer swaps allowed there's less to search, so one that it gave up on may be easy now.
-    if untried.is_empty() and replace(edit has_improved, false) {
-      untried = way.swapped.filter(step => not needed.has(step))
-    }
+    effort.spend(contested.size) catch GaveUp {} { break }
+    effort.share(
+      min(progress.untried.size, shares),
+      share => progress.try_next_run(task, edit share),
+    )
   }
 
-  way.is_certain = way.swapped.all(step => needed.has(step))
-  way
+  is_certain = progress.in_doubt().is_empty()
+  Way { steps: take progress.steps, swapped: take progress.swapped, is_certain }
+}
+
+// `contested` has the former steps that some move could swap.
+data Task { book: read Book, graph: read Graph, kept: [Step], contested: [Step], goal: read Goal }
+
+// The best way so far. Each pass goes through the swaps that are in doubt, a run at a time.
+data Progress {
+  steps: List<Step>,
+  swapped: List<Step>,
+  needed: Set<Step>,
+  untried: List<Step> = [],  // What's left of this pass.
+  run_length: Int = 0,
+  swaps_before_pass: Size = 0,
+}
+
+fn Progress.new(
+  take steps: List<Step>,
+  take swapped: List<Step>,
+  take needed: Set<Step>,
+) -> Progress {
+  var progress = Progress { steps, swapped, needed }
+  progress.begin_pass()
+  progress.run_length = progress.untried.size
+  progress
+}
+
+fn Progress.in_doubt(self) -> List<Step> { @swapped.filter(step => not @needed.has(step)) }
+
+fn Progress.begin_pass(edit self) {
+  @untried = @in_doubt()
+  @swaps_before_pass = @swapped.size
+}
+
+fn Progress.is_done(self) -> Bool { @untried.is_empty() }
+
+// Searches for a way without the next run of swaps, or any new one. A run that fails is halved, and
+// one that works is doubled, so it takes few searches whether the needed swaps are rare or in a
+// row.
+fn Progress.try_next_run(edit self, task: Task, edit effort: Effort) {
+  run = copy @untried.first_items(@run_length)
+  stricter = task.goal.protecting(without(task.contested, without(@swapped, run)))
+  outcome = search.search(task.graph, task.kept, stricter, edit effort)
+  if outcome is :found(better) {
+    history = task.kept + better
+    @swapped = losses.swapped(task.book, @swapped, history)
+    @untried = losses.swapped(task.book, @untried[run.size..], history)
+    @steps = better
+    @run_length = 2 * run.size
+  } else if run.size > 1 {
+    @run_length = run.size.ceil_div(2)
+  } else {
+    step = @untried.remove(0)
+    if outcome is :impossible { @needed.add(step) }
+  }
+
+  // With fewer swaps allowed there's less to search, so one that it gave up on may be easy now.
+  if @untried.is_empty() and @swapped.size < @swaps_before_pass { @begin_pass() }
 }
 
 pub fn without(steps: [Step], others: [Step]) -> List<Step> {
