@@ -16,13 +16,13 @@ import ./quests { Book }
 import ./state { database }
 import ./talk
 
-type Effort = Int where 1 <= it <= 2_000_000_000
+type EffortLimit = Int where 1 <= it <= 2_000_000_000
 
 data Options is cli.Cli {
-  listen: net.Address,           // where testers connect
-  quests: cli.File,              // the quest definitions, in JSON
-  data: cli.File?,               // the folder that holds the characters (data by default)
-  effort: Effort = 200_000_000,  // how much work a search does before it gives up
+  listen: net.Address,                // where testers connect
+  quests: cli.File,                   // the quest definitions, in JSON
+  data: cli.File?,                    // the folder that holds the characters (data by default)
+  effort: EffortLimit = 200_000_000,  // how much work a search does before it gives up
 }
 
 // This can't read the environment, so no setting can make it overlook a field.

@@ -7,6 +7,10 @@ import ./position { Position }
 import ./search { Outcome }
 import ./swaps
 
+// When a search gives up, a second try with the old choices gets the effort that the search had,
+// divided by this. It needs less, since those choices are settled.
+const retry_divisor = 4
+
 // `steps` meet the goal after the history's first `length` steps.
 pub data Beginning { length: Size, steps: List<Step> }
 
@@ -77,7 +81,7 @@ fn Bounds.bisect(
     invariant @too_long == old @too_long or is_ruled_out(history, @too_long, goal)
 
     length = (low + high) / 2
-    searches_left = 64 - u64(high - low).leading_zeros()
+    searches_left = (high - low).bit_width()  // Each one halves the range, until it's empty.
     is_settled =
       effort.share(searches_left, share => @settle(graph, history, length, goal, edit share))
     goes_on = if is_settled { length < @too_long } else { on_giving_up is :longer }
@@ -116,7 +120,7 @@ fn search_from(
   // A search takes one option at a time, so it could miss that a later one needs nothing.
   if is_met(graph, kept, goal) { return :found([]) }
 
-  var extra = Effort(effort.left / 4)
+  var extra = Effort(effort.left / retry_divisor)
   outcome = search.search(graph, kept, goal, edit effort)
   if outcome is not :gave_up or former.is_empty() { return outcome }
 
