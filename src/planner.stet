@@ -63,7 +63,7 @@ pub fn Planner.propose(
 
   if not origin.start().replays(@book) { fail reply.outdated_character() }
 
-  // The search takes one option at a time, so it could miss that a later one needs nothing.
+  // This is the proved counterpart of search.search_if_needed, which says why there are two.
   has_options = @book.steps_covered_by(goal.quest).size > 1
   if has_options and Plan.checked(@book, origin, goal, []) is some(plan) { return :ready(plan) }
 

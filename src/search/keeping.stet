@@ -3,7 +3,6 @@
 import ../quests { Goal, Step }
 import ./effort { Effort }
 import ./graph { Graph }
-import ./position { Position }
 import ./search { Outcome }
 import ./swaps
 
@@ -117,11 +116,8 @@ fn search_from(
   goal: Goal,
   edit effort: Effort,
 ) -> Outcome {
-  // A search takes one option at a time, so it could miss that a later one needs nothing.
-  if is_met(graph, kept, goal) { return :found([]) }
-
   var extra = Effort(effort.left / retry_divisor)
-  outcome = search.search(graph, kept, goal, edit effort)
+  outcome = search.search_if_needed(graph, kept, goal, edit effort)
   if outcome is not :gave_up or former.is_empty() { return outcome }
 
   // The tester may have solved the hard part already, so it's worth a try with the old choices.
@@ -132,10 +128,4 @@ fn search_from(
   } else {
     :gave_up
   }
-}
-
-fn is_met(graph: Graph, history: [Step], goal: Goal) -> Bool {
-  position = Position(graph, history)
-  goal.choices.all(choice => position.is_open(graph.gate_of(choice)))
-    and graph.gates[graph.gate_of(goal.quest)].members.any(ending => position.allows(graph, ending))
 }

@@ -50,6 +50,21 @@ pub fn search(graph: Graph, history: [Step], goal: Goal, edit effort: Effort) ->
   outcome
 }
 
+// `search` takes one option at a time, so it could miss that a later one needs nothing. This first
+// looks at them all, at no cost in effort.
+//
+// A jump to a quest with options asks Plan.checked instead, which lets it prove that it makes no
+// detour. That replays the history by the rules, which is too slow for each step of a bisection.
+pub fn search_if_needed(graph: Graph, history: [Step], goal: Goal, edit effort: Effort) -> Outcome {
+  if is_met(graph, history, goal) { :found([]) } else { search(graph, history, goal, edit effort) }
+}
+
+fn is_met(graph: Graph, history: [Step], goal: Goal) -> Bool {
+  position = Position(graph, history)
+  goal.choices.all(choice => position.is_open(graph.gate_of(choice)))
+    and graph.gates[graph.gate_of(goal.quest)].members.any(ending => position.allows(graph, ending))
+}
+
 fn search_for_ending(
   graph: Graph,
   history: [Step],
