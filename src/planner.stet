@@ -236,6 +236,10 @@ fn Planner.review(
 
 // The goal has been ruled out from the origin's start.
 fn Planner.ask_what_can_go(self, take origin: Origin, goal: Goal) -> Proposal {
+  claim if fails and not goal.choices.is_empty() {
+    is_ruled_out(origin.start().history, Goal { quest: goal.quest })
+  }
+
   suspects = clashes.choices_to_offer(@graph, origin.start().history, goal, @effort)
   if suspects.is_empty() { fail impossible(goal) }
   :conflict(Conflict { origin, goal, suspects })

@@ -12,7 +12,12 @@ pub type Plan {
   pub readonly steps: List<Step>,
   pub readonly after: Sheet,
 }
-  claim @after.history == @origin.start().history + @steps
+  // This doesn't call `start`, so that a slip there can't change both the code and the claim.
+  claim if @origin.rebuild is some(rebuild) {
+    @after.history == rebuild.kept.history + @steps
+  } else {
+    @after.history == @origin.before.history + @steps
+  }
 
 // What the steps are played from.
 pub fn Plan.start(self) -> read Sheet { @origin.start() }

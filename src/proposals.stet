@@ -25,7 +25,7 @@ pub spec fn Proposal.origin(self) -> Origin {
 // The character as the proposal found it.
 pub spec fn Proposal.before(self) -> Sheet { @origin().before }
 
-pub spec fn Proposal.is_rebuild(self) -> Bool { @origin().is_rebuild() }
+pub spec fn Proposal.is_rebuild(self) -> Bool { @origin().rebuild is not none }
 
 // What its goal was searched for from.
 pub spec fn Proposal.start(self) -> Sheet {
