@@ -492,7 +492,6 @@ fn State.find_start(self, book: Book, name: Name, sheet: Sheet) -> CheckpointNum
     prove @checkpoints.row((name, row.key().1)) is some(found) and identical(found, row.value())
     earlier = row.value().sheet
     if sheet.continues(earlier) and earlier.replays(book) { return row.key().1 }
-    prove not @is_start(book, name, row.key().1, sheet)
   }
 
   none

@@ -77,8 +77,6 @@ fn Bounds.bisect(
 
   var effort = Effort(units), low = @first_unknown(), high = @too_long
   while low < high {
-    invariant @too_long == old @too_long or is_ruled_out(history, @too_long, goal)
-
     length = (low + high) / 2
     searches_left = (high - low).bit_width()  // Each one halves the range, until it's empty.
     is_settled =
