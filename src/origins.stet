@@ -2,7 +2,8 @@
 import ./sheets { Sheet }
 
 pub type Origin {
-  pub readonly before: Sheet,             // The character as the request found it.
+  // The character as the request found it. It may be large, and each plan that's tried shares it.
+  pub readonly before: Frozen<Sheet>,
   pub readonly rebuild: Rebuild? = none,  // This is none for a jump.
 }
   claim if @rebuild is some(rebuild) { rebuild.kept.history.is_prefix_of(@before.history) }
@@ -11,12 +12,12 @@ pub type Origin {
 // could be kept, or a swap avoided.
 pub data Rebuild { kept: Sheet, is_certain: Bool }
 
-pub fn Origin.of_jump(take before: Sheet) -> Origin { Origin { before } }
+pub fn Origin.of_jump(take before: Sheet) -> Origin { Origin { before: Frozen.of(before) } }
 
 pub fn Origin.of_rebuild(take before: Sheet, take kept: Sheet, is_certain: Bool) -> Origin {
   require before.continues(kept)
 
-  Origin { before, rebuild: Rebuild { kept, is_certain } }
+  Origin { before: Frozen.of(before), rebuild: Rebuild { kept, is_certain } }
 }
 
 pub fn Origin.is_rebuild(self) -> Bool { @rebuild is not none }

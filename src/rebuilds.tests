@@ -54,7 +54,7 @@ fn Trial.follow_forks(self, edit rng: Rng, goal: Goal, first: Plan, proposal: Pr
   :ready(plan) | :fork(plan, _) = proposal else panic("a branch never leads to a conflict")
   kept = plan.start().history
   allowed = @swaps(first.after.history)
-  expect plan.origin.before == @before and plan.origin.rebuild == first.origin.rebuild
+  expect plan.origin.before.value == @before and plan.origin.rebuild == first.origin.rebuild
   expect @swaps(plan.after.history).all(step => allowed.has(step))
   @check_plan(goal, plan)
 
