@@ -1,4 +1,4 @@
-// Rule 9 needs `parse` and `first_word` to agree on which lines are a SELECT, a JUMP or a REBUILD.
+// Rule 15 needs `parse` and `first_word` to agree on which lines are a SELECT, a JUMP or a REBUILD.
 fn expect_agreement(line: [u8]) {
   command = parse(line) catch _ { return }
   expect (first_word(line) == "SELECT") == (command is some(:select(_)))
