@@ -6,7 +6,7 @@ None.
 ## Rules that must always hold
 A prepared character is one that a JUMP, a REBUILD or an UNDO has changed.
 
-1. A prepared character can be reproduced by legally replaying its listed quests from its checkpoint.
+1. A prepared character can be reproduced by legally replaying its listed quests from its checkpoint. If no checkpoint fits the quests that an UNDO leaves, it saves a blank one.
 2. Choices that exclude each other never appear together.
 3. Spent items stay spent, and nobody spends what they don't have.
 4. When I confirm a jump or a rebuild, the character can play the quest that I named, and has made every choice that I stated. No choice is dropped unless I picked it.
@@ -19,7 +19,7 @@ A prepared character is one that a JUMP, a REBUILD or an UNDO has changed.
 11. A rebuild undoes and swaps no more than it has to, or says that the search gave up.
 12. UNDO takes out no quest but the one that I named, and adds none. If a later step needed that quest, it gets `ERR impossible`, which names the first step that couldn't have been played.
 13. A successful UNDO says that its step can't be played now exactly when that's true, for the option that it had.
-14. A refused UNDO or RESTORE changes nothing and saves nothing.
+14. A refused UNDO or RESTORE changes nothing and saves nothing, though after `ERR unknown` the change may have been saved.
 15. After a SELECT that failed, for whatever reason, no command falls on the character that I had selected before.
 16. The server never runs on definitions with a field that it ignored.
 
@@ -49,7 +49,7 @@ These are the ones that neither SPEC.md nor README.md gives.
 - RESTORE keeps every checkpoint, including later ones. The checkpoint that a character is replayed from, which SHOW names, can't be forgotten.
 - UNDO always saves what the character had, even if a checkpoint already holds that. Its refusals come in the order `ERR usage`, `ERR outdated`, `ERR missing`, `ERR impossible` and `ERR full`. Its `ERR outdated` and `ERR impossible` end `; try REBUILD`.
 - UNDO only asks that the other steps are still legal, so it may take out a stated choice.
-- After an UNDO, a checkpoint fits the character if it holds a beginning of the new history, and isn't outdated. If none does, UNDO saves a blank one, and says so in a line after the amounts. A character with no quests left needs none.
+- After an UNDO, a checkpoint fits the character if it holds a beginning of the new history, and isn't outdated. The line that reports a blank one comes after the amounts. A character with no quests left needs none.
 - If only a character's checkpoint is outdated, SHOW still says so, but a JUMP or an UNDO works, and leaves it with a good one. Having 0 of something is the same as having none, so renaming an item that's used up outdates nothing.
 
 ### Connections

@@ -72,8 +72,8 @@ pub fn first_fork(
 fn possible_moves(graph: Graph, history: [Step], goal: Goal, edit effort: Effort) -> List<Bool> {
   var is_possible = List.filled(graph.moves.size, false)
   for ending in graph.gates[graph.gate_of(goal.quest)].members {
-    // Unlike a search, this doesn't pay for the position or skip a blocked ending. Neither would be
-    // wrong, but either would change when a jump gives up.
+    // A search uses `set_out`, which also pays for the position and skips a blocked ending. That
+    // would be just as correct here, but would change when a jump gives up.
     var ahead =
       approach.look_ahead(graph, Position(graph, history), ending, goal, edit effort) else continue
 
